@@ -1,0 +1,110 @@
+// What participants do. A study has conditions, and sessions that are made of tasks.
+import json { Json }
+
+// Beyond these, the tables and the timeline would no longer fit on a page.
+pub const max_conditions = 8
+pub const max_sessions = 8
+
+pub type Minutes = Int where 1 <= it <= 1440, "Enter a whole number of minutes from 1 to 1,440."
+pub type Seats = Int where 1 <= it <= 500, "Enter a whole number from 1 to 500."
+
+pub table Place | label: Str {
+  lab           | "In the lab"
+  online        | "Online"
+}
+
+// Something about a task that participants have to be told before they agree to it.
+pub table Involves | label: Str {
+  nothing          | "Nothing"
+  recording        | "Audio or video"
+  sensors          | "Body sensors"
+  distress         | "Upsetting content"
+  deception        | "Deception"
+}
+
+pub data Condition { key id: Int, name: Text = "" }
+
+// A task lists the conditions that skip it, so a new condition starts out doing every task.
+pub data Task {
+  key id: Int,
+  name: Text = "",
+  minutes: Minutes = 5,
+  skipped_by: List<Int> = [],
+  involves: Involves = :nothing,
+}
+
+pub data Session {
+  key id: Int,
+  place: Place = :lab,
+  seats: Seats = 1,  // How many people the lab can run at once.
+  tasks: List<Task> = [],
+  slot: Minutes? = none,  // The length that the researcher would like to advertise.
+}
+
+pub data Design { conditions: List<Condition>, sessions: List<Session> }
+  where 1 <= conditions.size <= max_conditions and 1 <= sessions.size <= max_sessions
+
+pub Design is Json
+
+fn are_distinct(ids: [Int]) -> Bool { Set.of(ids).size == ids.size }
+
+fn next_id(ids: [Int]) -> Int { (ids.max() else 0) + 1 }
+
+pub fn Design.new() -> Design {
+  Design { conditions: [Condition { id: 1 }], sessions: [Session { id: 1 }] }
+}
+
+// The functions here keep this true, but a file may have been edited by hand.
+pub fn Design.has_distinct_ids(self) -> Bool {
+  are_distinct(@conditions.map(condition => condition.id))
+    and are_distinct(@sessions.map(session => session.id))
+    and @sessions.all(session => are_distinct(session.tasks.map(task => task.id)))
+}
+
+pub fn Task.is_done_in(self, condition: Condition) -> Bool { not @skipped_by.has(condition.id) }
+
+pub fn Task.title(self) -> Str {
+  if @name.is_blank() { "Unnamed task" } else { @name.trim() }
+}
+
+pub fn Task.set_done_in(edit self, condition_id: Int, is_done: Bool) {
+  @skipped_by.retain(id => id != condition_id)
+  if not is_done { @skipped_by.push(condition_id) }
+}
+
+pub fn Session.add_task(edit self) -> Int {
+  id = next_id(@tasks.map(task => task.id))
+  @tasks.push(Task { id })
+  id
+}
+
+pub fn Design.tasks(self) -> List<Task> { @sessions.flat_map(session => session.tasks) }
+
+pub fn Design.condition_title(self, index: Size) -> Text {
+  name = @conditions[index].name.trim()
+  if name.is_empty() { "Condition {index + 1}" } else { name }
+}
+
+pub fn Design.add_condition(edit self) {
+  if @conditions.size == max_conditions { return }
+  @conditions.push(Condition { id: next_id(@conditions.map(condition => condition.id)) })
+}
+
+// The tasks forget the condition too, since its id may be given to a new one.
+pub fn Design.remove_condition(edit self, id: Int) {
+  if @conditions.size == 1 { return }
+  @conditions.retain(condition => condition.id != id)
+  for edit session in @sessions {
+    for edit task in session.tasks { task.skipped_by.retain(other => other != id) }
+  }
+}
+
+pub fn Design.add_session(edit self) {
+  if @sessions.size == max_sessions { return }
+  @sessions.push(Session { id: next_id(@sessions.map(session => session.id)) })
+}
+
+pub fn Design.remove_session(edit self, id: Int) {
+  if @sessions.size == 1 { return }
+  @sessions.retain(session => session.id != id)
+}

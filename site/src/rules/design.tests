@@ -1,0 +1,34 @@
+test "a new condition doesn't inherit what a removed one skipped" {
+  var design = Design()
+  design.add_condition()
+  design.sessions[0].tasks.push(Task { id: 1, skipped_by: [2] })
+  design.remove_condition(2)
+  design.add_condition()
+  expect design.sessions[0].tasks[0].is_done_in(design.conditions[1])
+}
+
+test "a design always has from one to eight conditions and sessions" {
+  var design = Design()
+  design.remove_condition(1)
+  design.remove_session(1)
+  expect design == Design()
+
+  for _ in 0..20 {
+    design.add_condition()
+    design.add_session()
+  }
+
+  expect (design.conditions.size, design.sessions.size) == (8, 8)
+}
+
+test "ids stay distinct when one from the middle is removed" {
+  var design = Design()
+  design.add_session()
+  design.add_session()
+  design.remove_session(2)
+  design.add_session()
+  expect design.has_distinct_ids()
+
+  design.sessions[0].tasks = [Task { id: 1 }, Task { id: 1 }]
+  expect not design.has_distinct_ids()
+}
