@@ -1,5 +1,6 @@
 // What participants do. A study has conditions, and sessions that are made of tasks.
 import json { Json }
+import ./credit { Offer }
 
 // Beyond these, the tables and the timeline would no longer fit on a page.
 pub const max_conditions = 8
@@ -39,6 +40,7 @@ pub data Session {
   seats: Seats = 1,  // How many people the lab can run at once.
   tasks: List<Task> = [],
   slot: Minutes? = none,  // The length that the researcher would like to advertise.
+  credits: Offer = 0.5,
 }
 
 pub data Design { conditions: List<Condition>, sessions: List<Session> }

@@ -1,0 +1,25 @@
+// How figures are written for people to read.
+import ./credit { Credits }
+
+pub fn minutes(count: Int) -> Text { count.with_noun("minute", "minutes") }
+
+pub fn people(count: Int) -> Text { count.with_noun("person", "people") }
+
+// It's rounded up to a tenth, so that a request never asks for too few hours.
+pub fn hours(minutes: Int) -> Text {
+  tenths = minutes.ceil_div(6)
+  whole = (tenths / 10).with_commas()
+  if tenths % 10 == 0 { whole } else { "{whole}.{tenths % 10}" }
+}
+
+pub fn credit_count(amount: Credits) -> Text { "{amount}".without_trailing_zeros().with_commas() }
+
+pub fn credits(amount: Credits) -> Text {
+  if amount == 1 { "1 credit" } else { "{credit_count(amount)} credits" }
+}
+
+// Joins items as in "tea, coffee and cola", where `last` is "and".
+pub fn listed(items: [Text], last: Str) -> Text {
+  if items.size <= 1 { return items.join("") }
+  "{items[..items.size - 1].join(", ")} {last} {items[items.size - 1]}"
+}

@@ -1,0 +1,8 @@
+expect [0, 1, 60, 61, 90, 72_000].map(hours) == ["0", "0.1", "1", "1.1", "1.5", "1,200"]
+
+expect [0, 25, 100, 150, 1000, 120_000].map(units => credits(Credits.units(units)))
+  == ["0 credits", "0.25 credits", "1 credit", "1.5 credits", "10 credits", "1,200 credits"]
+
+expect listed([], "or") == ""
+expect listed(["tea"], "or") == "tea"
+expect listed(["tea", "coffee", "cola"], "or") == "tea, coffee or cola"
