@@ -1,0 +1,118 @@
+// Finds the lengths of time, the credits and the counts of sessions in a sentence.
+import ../rules/credit { Credits }
+import ./numbers { Number, past }
+import ./sentences { Sentence }
+
+pub type Amount = minutes(Int) | credits(Credits) | sessions(Int)
+
+// It's made of the sentence's tokens from `first` up to `end`.
+pub data Figure { amount: Amount, first: Int, end: Int }
+
+pub fn is_session_word(word: Str) -> Bool { word is "session" | "visit" | "part" | "appointment" }
+
+fn is_hour_word(word: Str) -> Bool { word is "hour" | "hours" | "hr" | "hrs" | "h" }
+
+fn is_minute_word(word: Str) -> Bool { word is "minute" | "minutes" | "min" | "mins" }
+
+pub fn find(sentence: Sentence) -> List<Figure> {
+  var found = List<Figure>(), at = 0
+  while at < sentence.tokens.size {
+    if figure_at(sentence, at) is some(figure) {
+      at = figure.end
+      found.push(figure)
+    } else {
+      at += 1
+    }
+  }
+
+  found
+}
+
+fn figure_at(sentence: Sentence, at: Int) -> Figure? {
+  time_range_at(sentence, at) else credits_at(sentence, at) else sessions_at(sentence, at)
+}
+
+// A range, such as "30 to 45 minutes", promises no more than its upper end.
+fn time_range_at(sentence: Sentence, first: Int) -> Figure? {
+  low_at = past(sentence, first, "between")
+  low = time_at(sentence, low_at)
+  low_end = low?.1 else (try numbers.read(sentence, low_at)).end
+  joiner = sentence.word(low_end)
+  is_joined = joiner is "to" | "-" | "or" or (low_at > first and joiner == "and")
+
+  // "Session 1 - 30 minutes" is no range.
+  is_label = low is none and is_session_word(sentence.word(first - 1))
+  if is_joined
+      and not is_label
+      and time_at(sentence, low_end + 1) is some((high, end))
+      and high >= (low?.0 else 0) {
+    return Figure { amount: :minutes(high), first, end }
+  }
+
+  (minutes, end) = try time_at(sentence, first)
+  Figure { amount: :minutes(minutes), first, end }
+}
+
+// Returns the minutes, and the position after them.
+fn time_at(sentence: Sentence, at: Int) -> (Int, Int)? {
+  (hours, end) = hours_at(sentence, at) else return minutes_at(sentence, at)
+  if numbers.added_fraction(sentence, end) is some(part) {
+    return (hours + part.hundredths * 60 / 100, part.end)
+  }
+
+  // In "between 1 hour and 90 minutes", the minutes are no part of the hour.
+  if minutes_at(sentence, past(sentence, end, "and")) is some((minutes, later_end))
+      and minutes < 60 {
+    return (hours + minutes, later_end)
+  }
+
+  (hours, end)
+}
+
+fn hours_at(sentence: Sentence, at: Int) -> (Int, Int)? {
+  if sentence.has_at(at, ["an", "hour"]) { return (60, at + 2) }
+  if sentence.has_at(at, ["a", "couple", "of", "hours"]) { return (120, at + 4) }
+
+  number = try numbers.read(sentence, at)
+  unit_at = past(sentence, number.end, "-")
+  if is_hour_word(sentence.word(unit_at)) {
+    (number.hundredths * 60 / 100, unit_at + 1)
+  } else {
+    none
+  }
+}
+
+fn minutes_at(sentence: Sentence, at: Int) -> (Int, Int)? {
+  number = try numbers.read(sentence, at)
+  unit_at = past(sentence, number.end, "-")
+  if is_minute_word(sentence.word(unit_at)) { (number.hundredths / 100, unit_at + 1) } else { none }
+}
+
+fn credits_at(sentence: Sentence, first: Int) -> Figure? {
+  number = try numbers.read(sentence, first)
+  var unit_at = past(sentence, number.end, "-")
+  while sentence.word(unit_at) is "course" | "research" | "participation" | "extra" | "sona"
+      | "pool" {
+    unit_at += 1
+  }
+
+  if sentence.word(unit_at) is not ("credit" | "credits") { return none }
+  Figure { amount: :credits(Credits.units(number.hundredths)), first, end: unit_at + 1 }
+}
+
+fn sessions_at(sentence: Sentence, first: Int) -> Figure? {
+  number = if sentence.word(first) == "single" {
+    Number { hundredths: 100, end: first + 1 }
+  } else {
+    try numbers.read(sentence, first)
+  }
+
+  // The length in "two 30-minute sessions" is a figure of its own, so this one stops before it.
+  length = time_at(sentence, number.end)
+  unit_at = past(sentence, length?.1 else number.end, "separate")
+  is_count = sentence.word(unit_at) is "session" | "sessions" | "visit" | "visits"
+  if not is_count or number.hundredths % 100 != 0 { return none }
+
+  end = if length is none { unit_at + 1 } else { number.end }
+  Figure { amount: :sessions(number.hundredths / 100), first, end }
+}

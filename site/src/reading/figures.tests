@@ -1,0 +1,43 @@
+import ./sentences
+
+fn amounts(text: Str) -> List<Amount> {
+  sentences.split(text).flat_map(find).map(figure => figure.amount)
+}
+
+test "the ways that people write a length of time" {
+  cases = [
+    ("30 minutes", 30), ("45min", 45), ("a 20-minute task", 20), ("Forty-five minutes", 45),
+    ("twenty five mins", 25), ("a hundred and ten minutes", 110), ("1,200 minutes", 1200),
+    ("an hour", 60), ("1.5 hours", 90), ("1,5 h", 90), (".5 hr", 30), ("1½ hours", 90),
+    ("1 1/2 hours", 90), ("one and a half hours", 90), ("an hour and a half", 90),
+    ("half an hour", 30), ("a half-hour", 30), ("1/2 hour", 30), ("a quarter of an hour", 15),
+    ("three-quarters of an hour", 45), ("1 hour and 15 minutes", 75), ("1h 5min", 65),
+    ("a couple of hours", 120), ("30\nminutes", 30),
+  ]
+  for (text, minutes) in cases { expect (text, amounts(text)) == (text, [:minutes(minutes)]) }
+}
+
+test "a range counts as its upper end" {
+  for text in [
+    "30–60 minutes",
+    "30 to 60 minutes",
+    "half an hour to an hour",
+    "between 30 minutes and 1 hour",
+  ] {
+    expect (text, amounts(text)) == (text, [:minutes(60)])
+  }
+}
+
+test "credits and sessions" {
+  expect amounts("1.5 research credits, or half a credit") == [:credits(1.5), :credits(0.5)]
+  expect amounts("two 30-minute sessions") == [:sessions(2), :minutes(30)]
+  expect amounts("a single visit") == [:sessions(1)]
+}
+
+test "other numbers aren't figures" {
+  expect amounts(
+    "Take a minute. Bring a credit card to a session in room 30. Call 99999999999999999999 h."
+  ) == []
+}
+
+test "no text upsets the reader" (text: Text) { _ = amounts(text) }

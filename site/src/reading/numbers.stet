@@ -1,0 +1,106 @@
+// Reads a number that's written in digits or in words.
+import ./sentences { Sentence }
+
+// `end` is the position of the first token after the number.
+pub data Number { hundredths: Int, end: Int }
+
+const small_numbers: List<Text> = [
+  "zero", "one", "two", "three", "four", "five", "six", "seven", "eight", "nine", "ten", "eleven",
+  "twelve", "thirteen", "fourteen", "fifteen", "sixteen", "seventeen", "eighteen", "nineteen",
+]
+
+const tens: List<Text> = [
+  "twenty", "thirty", "forty", "fifty", "sixty", "seventy", "eighty", "ninety",
+]
+
+// Anything longer is a phone number or the like, and might overflow.
+const longest_numeral = 7
+
+table fraction(word: Str) -> Int? {
+  "½" or "1/2" => 50
+  "¼" or "1/4" => 25
+  "¾" or "3/4" => 75
+  _            => none
+}
+
+pub fn read(sentence: Sentence, at: Int) -> Number? {
+  if fraction_at(sentence, at) is some(part) { return part }
+
+  whole = numeral_at(sentence, at) else try spelled_at(sentence, at)
+  part = added_fraction(sentence, whole.end) else return whole
+  Number { hundredths: whole.hundredths + part.hundredths, end: part.end }
+}
+
+// The end of "1½", "1 1/2" or "one and a half".
+pub fn added_fraction(sentence: Sentence, at: Int) -> Number? {
+  if fraction(sentence.word(at)) is some(hundredths) { return Number { hundredths, end: at + 1 } }
+
+  and_at = past(sentence, at, "-")
+  article_at = past(sentence, and_at + 1, "-")
+  part_at = past(sentence, article_at + 1, "-")
+  match (sentence.word(and_at), sentence.word(article_at), sentence.word(part_at)) {
+    ("and", "a", "half") => Number { hundredths: 50, end: part_at + 1 }
+    ("and", "a", "quarter") => Number { hundredths: 25, end: part_at + 1 }
+    else => none
+  }
+}
+
+// Steps over this word if it's there.
+pub fn past(sentence: Sentence, at: Int, word: Str) -> Int {
+  if sentence.word(at) == word { at + 1 } else { at }
+}
+
+// A fraction takes in the words that lead to its unit, as in "a quarter of an hour".
+fn fraction_at(sentence: Sentence, at: Int) -> Number? {
+  next = past(sentence, at + 1, "-")
+  (hundredths, end) = match (sentence.word(at), sentence.word(next)) {
+    ("a" | "one", "half") => (50, next + 1)
+    ("a" | "one", "quarter") => (25, next + 1)
+    ("three", "quarters") => (75, next + 1)
+    ("half", _) => (50, at + 1)
+    ("quarter", _) => (25, at + 1)
+    (word, _) => (try fraction(word), at + 1)
+  }
+
+  article_at = past(sentence, past(sentence, end, "of"), "-")
+  Number {
+    hundredths,
+    end: if sentence.word(article_at) is "a" | "an" { article_at + 1 } else { end },
+  }
+}
+
+fn numeral_at(sentence: Sentence, at: Int) -> Number? {
+  word = sentence.word(at)
+  if word.size > longest_numeral { return none }
+
+  // The comma in 1,200 separates thousands, and the one in 1,5 is a decimal mark.
+  has_thousands = word.cut_last(',').1?.size == 3
+  (whole, decimals) = word.replace(",", if has_thousands { "" } else { "." }).cut('.')
+  hundredths = try "{whole}{(decimals else "").first_bytes(2).pad_end(2, '0')}".parse_digits(10)
+  if word is "" | "." | "," { return none }
+  Number { hundredths, end: at + 1 }
+}
+
+fn spelled_at(sentence: Sentence, at: Int) -> Number? {
+  if sentence.word(at + 1) != "hundred" { return below_hundred(sentence, at) }
+
+  count = if sentence.word(at) == "a" { 1 } else { try small_numbers.find(sentence.word(at)) }
+  rest = below_hundred(sentence, past(sentence, at + 2, "and"))
+    else Number { hundredths: 0, end: at + 2 }
+  Number { hundredths: count * 10_000 + rest.hundredths, end: rest.end }
+}
+
+fn below_hundred(sentence: Sentence, at: Int) -> Number? {
+  word = sentence.word(at)
+  if small_numbers.find(word) is some(value) {
+    return Number { hundredths: value * 100, end: at + 1 }
+  }
+
+  round = (try tens.find(word) + 2) * 10
+  ones_at = past(sentence, at + 1, "-")
+  if small_numbers[..10].find(sentence.word(ones_at)) is some(ones) {
+    return Number { hundredths: (round + ones) * 100, end: ones_at + 1 }
+  }
+
+  Number { hundredths: round * 100, end: at + 1 }
+}

@@ -1,0 +1,99 @@
+// Splits a consent sheet into sentences of words.
+import unicode
+
+// A word, a number or a mark, in lower case. `from` and `to` are byte offsets in the sheet.
+pub data Token { word: Text, from: Int, to: Int }
+pub data Sentence { tokens: List<Token> }
+
+const abbreviations: List<Text> = ["approx", "ca", "dr", "prof", "e", "g", "i", "vs"]
+
+// It's "" beyond either end, so a reader can look around freely.
+pub fn Sentence.word(self, at: Int) -> Str {
+  if 0 <= at < @tokens.size { @tokens[at].word } else { "" }
+}
+
+pub fn Sentence.words(self) -> List<Text> { @tokens.map(token => token.word) }
+
+pub fn Sentence.has_at(self, at: Int, words: [Text]) -> Bool {
+  for offset, word in words {
+    if @word(at + offset) != word { return false }
+  }
+
+  true
+}
+
+pub fn words_of(text: Str) -> List<Text> { tokens(text).map(token => token.word) }
+
+pub fn split(text: Str) -> List<Sentence> {
+  var sentences = List<Sentence>(), previous = "", previous_end = 0, is_open = false
+  for token in tokens(text) {
+    if not is_open or starts_paragraph(text[previous_end..token.from], text[token.from..]) {
+      sentences.push(Sentence { tokens: [] })
+    }
+
+    sentences[sentences.size - 1].tokens.push(token)
+    is_open = token.word is not ("." | "!" | "?") or abbreviations.has(previous)
+    (previous, previous_end) = (token.word, token.to)
+  }
+
+  sentences
+}
+
+// Text that's pasted from a PDF has line breaks in the middle of its sentences. So one break ends a
+// sentence only if the next line looks like a beginning.
+fn starts_paragraph(gap: Str, rest: Str) -> Bool {
+  match gap.count("\n") {
+    0 => false
+    1 => rest[0] is not ('a'..='z' | '0'..='9')
+    else => true
+  }
+}
+
+fn tokens(text: Str) -> List<Token> {
+  var found = List<Token>(), from = 0
+  while from < text.size {
+    to = from + token_size(text[from..])
+    word = unicode.trim(text[from..to])
+    if not word.is_empty() { found.push(Token { word: respelled(word), from, to }) }
+    from = to
+  }
+
+  found
+}
+
+fn respelled(word: Str) -> Text {
+  match word {
+    "–" | "‐" | "‑" => "-"
+    "’" => "'"
+    else => unicode.lower(word)
+  }
+}
+
+fn token_size(text: Str) -> Int {
+  digits = number_size(text)
+  if digits > 0 { return digits }
+
+  var size = 0
+  for char in text.chars {
+    if not unicode.is_letter(char) {
+      return if size == 0 { "{char}".size } else { size }
+    }
+
+    size += "{char}".size
+  }
+
+  size
+}
+
+// A number takes in a point, a comma or a slash that has a digit after it, as in .5, 1,200 and 1/2.
+fn number_size(text: Str) -> Int {
+  var size = 0
+  while size < text.size {
+    is_joiner = text[size] == '.' or (size > 0 and text[size] is ',' | '/')
+    has_digit_next = text.get(size + 1) is some(next) and next.is_digit()
+    if not (text[size].is_digit() or (is_joiner and has_digit_next)) { break }
+    size += 1
+  }
+
+  size
+}
