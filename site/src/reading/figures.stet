@@ -8,6 +8,12 @@ pub type Amount = minutes(Int) | credits(Credits) | sessions(Int)
 // It's made of the sentence's tokens from `first` up to `end`.
 pub data Figure { amount: Amount, first: Int, end: Int }
 
+pub fn Amount.is_like(self, other: Amount) -> Bool {
+  (self, other) is (:minutes(_), :minutes(_))
+    | (:credits(_), :credits(_))
+    | (:sessions(_), :sessions(_))
+}
+
 pub fn is_session_word(word: Str) -> Bool { word is "session" | "visit" | "part" | "appointment" }
 
 fn is_hour_word(word: Str) -> Bool { word is "hour" | "hours" | "hr" | "hrs" | "h" }
@@ -28,7 +34,7 @@ pub fn find(sentence: Sentence) -> List<Figure> {
   found
 }
 
-fn figure_at(sentence: Sentence, at: Int) -> Figure? {
+pub fn figure_at(sentence: Sentence, at: Int) -> Figure? {
   time_range_at(sentence, at) else credits_at(sentence, at) else sessions_at(sentence, at)
 }
 

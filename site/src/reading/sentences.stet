@@ -14,6 +14,11 @@ pub fn Sentence.word(self, at: Int) -> Str {
 
 pub fn Sentence.words(self) -> List<Text> { @tokens.map(token => token.word) }
 
+// The byte offsets of the tokens from `first` up to `end`.
+pub fn Sentence.span(self, first: Int, end: Int) -> (Int, Int) {
+  (@tokens[first].from, @tokens[end - 1].to)
+}
+
 pub fn Sentence.has_at(self, at: Int, words: [Text]) -> Bool {
   for offset, word in words {
     if @word(at + offset) != word { return false }

@@ -1,0 +1,82 @@
+fn subjects_in(sheet: Str, corrections: [Correction] = []) -> Text {
+  read(sheet, ["Nap", "Study", "Word recall", "5-minute break"], corrections)
+    .map(it => match it.subject {
+      :whole_study => "whole"
+      :each_session => "each"
+      :session(number) => "{number}"
+      :task(name) => name
+      :other => "other"
+    })
+    .join(", ")
+}
+
+fn expect_all(cases: [(Str, Str)]) {
+  for (sheet, expected) in cases { expect (sheet, subjects_in(sheet)) == (sheet, expected) }
+}
+
+test "promises about the whole study" {
+  expect_all([
+    ("You will be done within 30 minutes.", "whole"),
+    ("Taking part takes 30 minutes.", "whole"),
+    ("The nap study takes 30 minutes.", "whole"),
+    ("The study takes an hour with the nap.", "whole"),
+    ("It takes 30 minutes before lunch.", "whole"),
+    ("It will not take more than 30 minutes.", "whole"),
+    ("There are two sessions of 60 minutes in total.", "whole, whole"),
+    ("You'll get 1 credit for this 45-minute study.", "whole, whole"),
+    ("You'll give 14 hours in total.", "whole"),
+  ])
+}
+
+test "promises about sessions" {
+  expect_all([
+    ("Session 1 takes 45 minutes and session two 20 minutes, 65 minutes in total.", "1, 2, whole"),
+    ("It's 45 minutes for the first lab session and 20 minutes for the second.", "1, 2"),
+    ("Session 1, which includes a nap, takes 45 minutes and earns 1 credit.", "1, 1"),
+    ("Part 2 - 30 minutes\nVisit 3 (half an hour)", "2, 3"),
+    ("Session 1 takes a total of 45 minutes.", "1"),
+    ("The study has two 30-minute sessions.", "whole, each"),
+    ("The study takes 30 minutes per session, for 0.5 credits each.", "each, each"),
+    ("You'll get 1 credit for each 45-minute session.", "each, each"),
+  ])
+}
+
+test "promises about tasks" {
+  expect_all([
+    ("In session 1 you'll take a 20-minute nap, and word recall (5 minutes).", "Nap, Word recall"),
+    ("In session 1 you will nap for 20 minutes.", "Nap"),
+    ("Session 1 has a 5-minute break.", "5-minute break"),
+  ])
+}
+
+test "figures that promise nothing" {
+  expect_all([
+    ("Avoid caffeine for 4 hours before session 1, and arrive 5 minutes early.", "other, other"),
+    ("Do not take aspirin for 4 hours before you come.", "other"),
+    ("Credit is granted within 48 hours.", "other"),
+    ("The pool pays 0.5 credits per half hour, or $10 an hour.", "other, other, other"),
+    ("If you miss one session, you still get 0.5 credits.", "other, other"),
+  ])
+}
+
+test "a correction outlasts a new number, but not new words" {
+  [first, _] = read("Rest for 5 minutes, then 10 minutes.", [], []) else panic("two figures")
+  corrections = [Correction { context: first.context, subject: :other }]
+  expect subjects_in("Hello. Rest for half an hour, then 9 minutes.", corrections) == "other, whole"
+  expect subjects_in("It takes 5 minutes, then 10 minutes.", corrections) == "whole, whole"
+}
+
+type Pick = Int where 0 <= it < 24
+
+test "statements come in order and never overlap, however the words are jumbled" (
+  picks: List<Pick>,
+) {
+  words = "1 30 two half a an and - to between hour minutes credit session sessions first , . nap per of single ½ é".words()
+    .list()
+  sheet = picks.map(at => words[at]).join(" ")
+  var end = 0
+  for statement in read(sheet, ["Nap"], []) {
+    expect end <= statement.from and sheet[statement.from..statement.to] == statement.quote
+    end = statement.to
+  }
+}
