@@ -82,6 +82,11 @@ pub fn Session.add_task(edit self) -> Int {
 
 pub fn Design.tasks(self) -> List<Task> { @sessions.flat_map(session => session.tasks) }
 
+// People count sessions from 1.
+pub fn Design.session_numbered(self, number: Int) -> read Session? {
+  if number < 1 { none } else { @sessions.get(number - 1) }
+}
+
 pub fn Design.condition_title(self, index: Size) -> Text {
   name = @conditions[index].name.trim()
   if name.is_empty() { "Condition {index + 1}" } else { name }

@@ -1,0 +1,86 @@
+// Holds each figure in a consent sheet against the design.
+import ../reading/figures { Amount }
+import ../reading/subjects { Subject }
+import ./budget
+import ./credit { Credits }
+import ./design { Design }
+import ./timing
+
+pub type Verdict =
+  | agrees
+  | not_a_promise
+  | too_short(needed: Int, advertised: Int)
+  | too_long(advertised: Int)
+  | wrong_credits(offered: Credits)
+  | uneven_credits  // It gives one figure for each session, but their credits differ.
+  | wrong_session_count
+  | no_such_subject
+
+// Whether someone who trusted a promise of this many minutes could be kept longer.
+pub spec fn overruns(design: Design, subject: Subject, minutes: Int) -> Bool {
+  any condition in design.conditions {
+    match subject {
+      :whole_study => timing.total_minutes_in(design, condition) > minutes
+      :each_session => any session in design.sessions {
+        timing.minutes_in(session, condition) > minutes
+      }
+      :session(number) => 1 <= number <= design.sessions.size
+        and timing.minutes_in(design.sessions[number - 1], condition) > minutes
+      :task(name) => any task in design.tasks() { task.name == name and task.minutes > minutes }
+      :other => false
+    }
+  }
+}
+
+pub fn judge(design: Design, amount: Amount, subject: Subject) -> Verdict {
+  // Every promise that's too short is caught, and no other is called that.
+  claim if amount is :minutes(minutes) and minutes >= 0 {
+    (result is :too_short(_, _)) == overruns(design, subject, minutes)
+  }
+
+  if subject == :other { return :not_a_promise }
+  match amount {
+    :minutes(minutes) => judge_time(design, subject, minutes)
+    :credits(credits) => judge_credits(design, subject, credits)
+    :sessions(count) => if count == design.sessions.size { :agrees } else { :wrong_session_count }
+  }
+}
+
+fn judge_time(design: Design, subject: Subject, minutes: Int) -> Verdict {
+  (needed, advertised) = lengths(design, subject) else return :no_such_subject
+  if minutes < needed { return :too_short(needed, advertised) }
+  if minutes > advertised { :too_long(advertised) } else { :agrees }
+}
+
+// The minutes that a subject needs, and those that are advertised for it.
+fn lengths(design: Design, subject: Subject) -> (Int, Int)? {
+  match subject {
+    :whole_study => (timing.total_needed(design), timing.total_advertised(design))
+    :each_session => (
+      try design.sessions.map(session => timing.needed(design, session)).max(),
+      try design.sessions.map(session => timing.advertised(design, session)).max(),
+    )
+    :session(number) => {
+      session = try design.session_numbered(number)
+      (timing.needed(design, session), timing.advertised(design, session))
+    }
+    :task(name) => {
+      longest = try design.tasks().filter(task => task.name == name).max_by(task => task.minutes)
+      (longest.minutes, longest.minutes)
+    }
+    :other => none
+  }
+}
+
+fn judge_credits(design: Design, subject: Subject, credits: Credits) -> Verdict {
+  first = design.sessions[0].credits
+  offered: Credits = match subject {
+    :whole_study => budget.total_offered(design)
+    :each_session if design.sessions.all(session => session.credits == first) => first
+    :each_session => return :uneven_credits
+    :session(number) => design.session_numbered(number)?.credits else return :no_such_subject
+    else => return :no_such_subject
+  }
+
+  if credits == offered { :agrees } else { :wrong_credits(offered) }
+}
