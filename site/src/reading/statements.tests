@@ -24,6 +24,7 @@ test "promises about the whole study" {
     ("It will not take more than 30 minutes.", "whole"),
     ("There are two sessions of 60 minutes in total.", "whole, whole"),
     ("You'll get 1 credit for this 45-minute study.", "whole, whole"),
+    ("The study takes up to 720 minutes.", "whole"),
     ("You'll give 14 hours in total.", "whole"),
   ])
 }
@@ -53,6 +54,7 @@ test "figures that promise nothing" {
   expect_all([
     ("Avoid caffeine for 4 hours before session 1, and arrive 5 minutes early.", "other, other"),
     ("Do not take aspirin for 4 hours before you come.", "other"),
+    ("Credit takes 48 hours to appear.", "other"),
     ("Credit is granted within 48 hours.", "other"),
     ("The pool pays 0.5 credits per half hour, or $10 an hour.", "other, other, other"),
     ("If you miss one session, you still get 0.5 credits.", "other, other"),

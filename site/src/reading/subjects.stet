@@ -76,12 +76,12 @@ fn is_aside(sentence: Sentence, figure: Figure, all: [Figure], clause: Clause) -
 fn is_time_aside(sentence: Sentence, figure: Figure, clause: Clause, minutes: Int) -> Bool {
   if is_unit_of_pay(sentence, figure) { return true }
 
+  words = sentence.words()
   lead = Clause { first: clause.first, end: figure.first }
-  if clause_has(sentence, lead, word => word is "takes" | "lasts" | "take" | "last")
-      and minutes < half_a_day
-      and not sentence.words().has("not") {
-    return false
-  }
+  is_a_length = clause_has(sentence, lead, word => word is "takes" | "lasts" | "take" | "last")
+    and not words.has("not")
+    and (minutes < half_a_day or words.any(word => is_study_word(word) or is_session_word(word)))
+  if is_a_length { return false }
 
   match sentence.word(figure.end) {
     "before" | "beforehand" | "prior" | "early" | "late" | "later" | "after" | "apart" | "notice"

@@ -1,0 +1,46 @@
+// Everything that the researcher enters. All else is worked out from this.
+import json { Json }
+import ../reading/statements { Correction, Statement }
+import ./credit { Rate }
+import ./design { Design }
+import ./recruiting { Dropout, Goal, Target }
+import ./screening { Requirement }
+
+pub type WeeklyHours = Int where 1 <= it <= 168, "Enter a whole number of hours from 1 to 168."
+
+pub data Study {
+  title: Text = "",
+  summary: Text = "",
+  researcher: Text = "",
+  email: Text = "",
+  supervisor: Text = "",
+  approval: Text = "",
+  design: Design,
+  goal: Goal = 40,
+  dropout: Dropout = 10,
+  rate: Rate = :half_per_30,
+  lab_hours_a_week: WeeklyHours = 10,
+  requirements: List<Requirement> = [],
+  untested_requirements: Text = "",
+  sheet: Text = "",
+  corrections: List<Correction> = [],
+}
+
+pub Study is Json
+
+pub fn Study.new() -> Study { Study { design: Design() } }
+
+pub fn Study.target(self) -> Target { recruiting.target(@goal, @dropout, @design.conditions.size) }
+
+pub fn Study.task_names(self) -> List<Text> {
+  @design.tasks().filter(task => not task.name.is_blank()).map(task => task.name)
+}
+
+pub fn Study.statements(self) -> List<Statement> {
+  statements.read(@sheet, @task_names(), @corrections)
+}
+
+pub fn Study.correct(edit self, correction: Correction) {
+  @corrections.retain(other => other.context != correction.context)
+  @corrections.push(correction)
+}
