@@ -36,7 +36,7 @@ pub fn read(sheet: Str, task_names: [Text], corrections: [Correction]) -> List<S
         is_corrected: subject != guess,
         from,
         to,
-        quote: sheet[from..to].words().list().join(" "),
+        quote: sheet[from..to],
         sentence: sheet[start..stop].words().list().join(" "),
         context,
       })

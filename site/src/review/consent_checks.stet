@@ -1,0 +1,108 @@
+// Checks a consent sheet's words against the design and the credit.
+import ../reading/statements { Statement }
+import ../reading/subjects { Subject }
+import ../rules/design { Design }
+import ../rules/promises
+import ../rules/study { Study }
+import ../rules/template
+import ../rules/topics { Topic }
+import ../rules/wording
+import ./findings { Finding, Fix, caution, problem }
+
+pub fn subject_name(subject: Subject) -> Text {
+  match subject {
+    :whole_study => "the whole study"
+    :each_session => "each session"
+    :session(number) => "session {number}"
+    :task(name) => "the task “{name.trim()}”"
+    :other => "something else"
+  }
+}
+
+pub fn check_statement(design: Design, statement: Statement) -> Finding? {
+  says = "The consent sheet says “{statement.quote.words().list().join(" ")}”"
+  about = "{says} for {subject_name(statement.subject)}"
+  match promises.judge(design, statement.amount, statement.subject) {
+    :agrees | :not_a_promise => none
+    :too_short(needed, advertised) => problem(
+      :consent,
+      "{about}, but the tasks take up to {wording.minutes(needed)}.",
+      say_minutes(statement, advertised),
+    )
+    :too_long(advertised) => caution(
+      :consent,
+      "{about}, which is longer than the {wording.minutes(advertised)} advertised.",
+      say_minutes(statement, advertised),
+    )
+    :wrong_credits(offered) => problem(
+      :consent,
+      "{about}, but you offer {wording.credits(offered)}.",
+      say(statement, wording.credits(offered)),
+    )
+    :uneven_credits => problem(:consent, "{about}, but the sessions earn different amounts.")
+    :wrong_session_count => problem(
+      :consent,
+      "{says}, but the design has {design.sessions.size.with_noun("session", "sessions")}.",
+    )
+    :no_such_subject => problem(:consent, "{about}, which isn't in the design.")
+  }
+}
+
+fn say(statement: Statement, replacement: Str) -> Fix {
+  Fix {
+    label: "Say “{replacement}”",
+    change: :reword(statement.from, statement.quote, replacement),
+  }
+}
+
+// The figure in "a 45-minute session" or "a half-hour session" has to stay an adjective.
+fn say_minutes(statement: Statement, minutes: Int) -> Fix {
+  quote = statement.quote.lower_ascii()
+  if not (quote.ends_with("-minute") or quote.ends_with("-hour")) {
+    return say(statement, wording.minutes(minutes))
+  }
+
+  article = if quote.starts_with("a ") { statement.quote.first_bytes(2) } else { "" }
+  say(statement, "{article}{minutes}-minute")
+}
+
+// What the sheet leaves unsaid.
+pub fn omissions(study: Study, stated: [Statement]) -> List<Finding> {
+  if study.sheet.is_blank() {
+    fix = Fix { label: "Draft one from the design", change: :append(template.sheet(study)) }
+    return [problem(:consent, "There is no consent sheet yet.", fix)]
+  }
+
+  design = study.design
+  var found = List<Finding>()
+  if not covers_study(design, stated.filter(it => it.amount is :minutes(_))) {
+    fix = Fix { label: "Add the times", change: :append(template.time_paragraph(design)) }
+    found.push(
+      problem(:consent, "The consent sheet doesn't say how long all of the study takes.", fix)
+    )
+  }
+
+  if not covers_study(design, stated.filter(it => it.amount is :credits(_))) {
+    fix = Fix { label: "Add the credit", change: :append(template.credit_sentence(design)) }
+    found.push(problem(:consent, "The consent sheet doesn't say what credit the study earns.", fix))
+  }
+
+  found + topics.required(design)
+    .filter(topic => not topics.is_mentioned(topic, study.sheet))
+    .map(missing_topic)
+}
+
+fn covers_study(design: Design, stated: [Statement]) -> Bool {
+  subjects = stated.map(statement => statement.subject)
+  if subjects.has(:whole_study) or subjects.has(:each_session) { return true }
+  for number in 1..=design.sessions.size {
+    if not subjects.has(:session(number)) { return false }
+  }
+
+  true
+}
+
+fn missing_topic(topic: Topic) -> Finding {
+  fix = Fix { label: "Add a sentence", change: :append(topics.standard_sentence(topic)) }
+  problem(:consent, "The consent sheet doesn't mention {topic.label}.", fix)
+}
