@@ -87,6 +87,12 @@ pub fn Design.session_numbered(self, number: Int) -> read Session? {
   if number < 1 { none } else { @sessions.get(number - 1) }
 }
 
+pub fn Design.number_of(self, session: Session) -> Int {
+  (@sessions.find_where(other => other.id == session.id)
+      else panic("the session isn't in this design"))
+    + 1
+}
+
 pub fn Design.condition_title(self, index: Size) -> Text {
   name = @conditions[index].name.trim()
   if name.is_empty() { "Condition {index + 1}" } else { name }
