@@ -30,6 +30,11 @@ pub Study is Json
 
 pub fn Study.new() -> Study { Study { design: Design() } }
 
+pub fn Study.read(text: Str) -> Study? {
+  study = try json.try_decode<Study>(text)
+  if study.design.has_distinct_ids() { study } else { none }
+}
+
 pub fn Study.target(self) -> Target { recruiting.target(@goal, @dropout, @design.conditions.size) }
 
 pub fn Study.task_names(self) -> List<Text> {

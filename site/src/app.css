@@ -1,0 +1,30 @@
+.app { max-width: 82rem; margin: 0 auto; padding: 0 clamp(0.6rem, 2.5vw, 2rem) 4rem; }
+
+.bar { display: flex; align-items: center; gap: 0.25rem; padding: 0.8rem 0; }
+
+h1 {
+  display: flex;
+  align-items: center;
+  gap: 0.5rem;
+  margin-inline-end: auto;
+  color: var(--good);
+  font-family: var(--font-sans);
+  font-size: 0.95rem;
+  font-weight: 650;
+}
+
+main { display: grid; grid-template-columns: minmax(0, 1fr); gap: 1rem; }
+
+.title {
+  min-height: 0;
+  padding: 0.1rem 0;
+  border: 0;
+  border-bottom: 1px dashed transparent;
+  border-radius: 0;
+  background: none;
+  box-shadow: none;
+  font: 600 clamp(1.5rem, 4vw, 2.2rem) / 1.2 var(--font-heading);
+  resize: none;
+}
+
+.title:hover, .title:placeholder-shown { border-color: var(--input); }

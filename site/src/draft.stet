@@ -1,0 +1,29 @@
+// The request that's being written. It's saved in the browser at every change.
+import storage
+import ./rules/design { Session, Task }
+import ./rules/example
+import ./rules/study { Study }
+
+live store = storage.slot("study", example.nap_study(), from_text: Study.read)
+
+pub live current = @store.value
+
+pub fn change(make_change: pure fn(edit Study)) { @store.change(make_change) }
+
+// This does nothing if the session has gone, as it may have in another tab.
+pub fn change_session(id: Int, make_change: pure fn(edit Session)) {
+  change(
+    it => for edit session in it.design.sessions {
+      if session.id == id { make_change(edit session) }
+    }
+  )
+}
+
+pub fn change_task(session_id: Int, id: Int, make_change: pure fn(edit Task)) {
+  change_session(
+    session_id,
+    session => for edit task in session.tasks {
+      if task.id == id { make_change(edit task) }
+    },
+  )
+}

@@ -1,0 +1,14 @@
+.conditions { display: flex; flex-wrap: wrap; gap: 0.5rem; outline: none; }
+.conditions .input { width: 10.5rem; }
+
+header select { width: auto; }
+
+footer {
+  display: flex;
+  flex-wrap: wrap;
+  align-items: center;
+  justify-content: space-between;
+  gap: 0.5rem 1rem;
+  padding-top: 1rem;
+  border-top: 1px solid var(--border);
+}

@@ -1,0 +1,132 @@
+// The conditions and the sessions.
+import icons { Icon }
+import ../draft
+import ../rules/design { Design, Place, Session }
+import ../rules/timing
+import ../rules/wording
+import ./task_list { TaskList }
+
+pub view DesignStep() {
+  live plan = draft.current.design
+
+  <Conditions plan={@plan}/>
+  for session in @plan.sessions { <SessionPanel plan={@plan} session={session}/> }
+  <div>
+    <button
+      disabled={@plan.sessions.size == design.max_sessions}
+      on.click={draft.change(it => it.design.add_session())}
+    >
+      <Icon name={icons.plus}/>"Add a session"
+    </button>
+  </div>
+}
+
+view Conditions(plan: Design) {
+  fn rename(id: Int, name: Str) {
+    draft.change(
+      it => for edit condition in it.design.conditions {
+        if condition.id == id { condition.name = name }
+      }
+    )
+  }
+
+  <section class="panel">
+    <hgroup><h2>"Conditions"</h2><p>"Each participant is put in just one of these."</p></hgroup>
+    <div class="conditions" tabindex="-1">
+      for index, condition in plan.conditions {
+        <div class="input">
+          <input
+            aria-label="Name of condition {index + 1}"
+            placeholder="Condition {index + 1}"
+            value={condition.name}
+            on.input={rename(condition.id, value)}
+          />
+          if plan.conditions.size > 1 {
+            <button
+              class="ghost icon small"
+              aria-label="Remove condition {index + 1}"
+              on.click={draft.change(it => it.design.remove_condition(condition.id))}
+            >
+              <Icon name={icons.x}/>
+            </button>
+          }
+        </div>
+      }
+      <button
+        class="ghost"
+        disabled={plan.conditions.size == design.max_conditions}
+        on.click={draft.change(it => it.design.add_condition())}
+      >
+        <Icon name={icons.plus}/>"Add a condition"
+      </button>
+    </div>
+  </section>
+}
+
+view SessionPanel(plan: Design, session: Session) {
+  live number = plan.number_of(session)
+
+  <section class="panel">
+    <header>
+      <h2>"Session {@number}"</h2>
+      <div class="row">
+        <select
+          aria-label="Place of session {@number}"
+          value={session.place}
+          on.change={draft.change_session(session.id, it => it.place = value)}
+        >
+          for place in Place.all { <option value={place.name}>{place.label}</option> }
+        </select>
+        if session.place == :lab {
+          <label class="inline">
+            <input
+              class="short"
+              inputmode="numeric"
+              aria-label="People at a time in session {@number}"
+              value={session.seats}
+              on.change={draft.change_session(session.id, it => it.seats = value)}
+            />
+            "at a time"
+          </label>
+        }
+        if plan.sessions.size > 1 {
+          <button
+            class="ghost icon"
+            aria-label="Remove session {@number}"
+            on.click={draft.change(it => it.design.remove_session(session.id))}
+          >
+            <Icon name={icons.trash_2}/>
+          </button>
+        }
+      </div>
+    </header>
+    <TaskList plan={plan} session={session}/>
+    if timing.needed(plan, session) > 0 { <AdvertisedLength plan={plan} session={session}/> }
+  </section>
+}
+
+view AdvertisedLength(plan: Design, session: Session) {
+  live needed = timing.needed(plan, session)
+
+  <footer>
+    <p class="advertised">
+      <strong>"Advertised as {wording.minutes(timing.advertised(plan, session))}."</strong>
+      if session.slot is some(slot) and slot < @needed {
+        <span class="warning">" Your {slot} won't do, since the tasks take up to {@needed}."</span>
+      } else {
+        " The tasks take up to {@needed}."
+      }
+    </p>
+    <label class="inline">
+      "Or choose a length"
+      <input
+        class="short"
+        inputmode="numeric"
+        placeholder="Auto"
+        aria-label="Length to advertise for session {plan.number_of(session)}"
+        value={session.slot}
+        on.change={draft.change_session(session.id, it => it.slot = value)}
+      />
+    </label>
+  </footer>
+}
