@@ -14,8 +14,9 @@
 
 body { background: var(--desk); }
 
-h2 { font-size: 1.35rem; }
-h3 { font-size: 1.1rem; }
+h1, h2, h3, p, dl { margin: 0; }
+h2 { font: 600 1.35rem / 1.3 var(--font-heading); }
+h3 { font: 600 1.1rem / 1.3 var(--font-heading); }
 
 input:invalid { border-color: var(--bad); }
 

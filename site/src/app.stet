@@ -1,6 +1,7 @@
 // An application to recruit from a psychology department's pool of volunteers.
 import icons { Icon }
 import site
+import widgets/tooltips
 import ./draft
 import ./views/design_step { DesignStep }
 
@@ -23,5 +24,6 @@ view Page() {
       ></textarea>
       <DesignStep/>
     </main>
+    <tooltips.Tooltips/>
   </div>
 }

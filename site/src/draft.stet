@@ -7,6 +7,7 @@ import ./rules/study { Study }
 live store = storage.slot("study", example.nap_study(), from_text: Study.read)
 
 pub live current = @store.value
+pub live statements = @current.statements()
 
 pub fn change(make_change: pure fn(edit Study)) { @store.change(make_change) }
 

@@ -1,5 +1,6 @@
 // Holds each figure in a consent sheet against the design.
 import ../reading/figures { Amount }
+import ../reading/statements { Statement }
 import ../reading/subjects { Subject }
 import ./budget
 import ./credit { Credits }
@@ -83,4 +84,16 @@ fn judge_credits(design: Design, subject: Subject, credits: Credits) -> Verdict 
   }
 
   if credits == offered { :agrees } else { :wrong_credits(offered) }
+}
+
+// The least time that the sheet promises for the session with this number.
+pub fn shortest_for_session(design: Design, stated: [Statement], number: Int) -> Int? {
+  stated
+    .filter_map(statement => match (statement.amount, statement.subject) {
+      (:minutes(minutes), :each_session) => some(minutes)
+      (:minutes(minutes), :session(other)) if other == number => some(minutes)
+      (:minutes(minutes), :whole_study) if design.sessions.size == 1 => some(minutes)
+      else => none
+    })
+    .min()
 }

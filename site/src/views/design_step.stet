@@ -5,6 +5,7 @@ import ../rules/design { Design, Place, Session }
 import ../rules/timing
 import ../rules/wording
 import ./task_list { TaskList }
+import ./timeline { Timeline }
 
 pub view DesignStep() {
   live plan = draft.current.design
@@ -100,6 +101,7 @@ view SessionPanel(plan: Design, session: Session) {
         }
       </div>
     </header>
+    if timing.needed(plan, session) > 0 { <Timeline plan={plan} session={session}/> }
     <TaskList plan={plan} session={session}/>
     if timing.needed(plan, session) > 0 { <AdvertisedLength plan={plan} session={session}/> }
   </section>

@@ -1,6 +1,8 @@
 .tasks { container-type: inline-size; display: grid; gap: 0.4rem; outline: none; }
 .tasks > button { justify-self: start; }
 
+.tasks :global(li) { padding: 0; border: 0; background: var(--paper); }
+
 .task {
   flex: 1;
   min-width: 0;
@@ -10,10 +12,10 @@
   gap: 0.4rem 0.6rem;
 }
 
-.headings { padding-inline-start: 2rem; color: var(--muted-foreground); font-size: 0.78rem; }
+.headings { padding-inline-start: 1.9rem; color: var(--muted-foreground); font-size: 0.78rem; }
 
 .name { display: flex; align-items: center; gap: 0.5rem; }
-.name input { min-width: 0; }
+.name input { flex: 1; min-width: 0; }
 .minutes { text-align: end; }
 
 @container (width < 42rem) {

@@ -1,0 +1,25 @@
+import test_tabs { css, open_tab }
+import ./helpers { enter }
+
+with test_tabs
+
+test "each condition's row has its own tasks and its length" {
+  tab = open_tab("/")
+  expect tab.texts(css(".timeline .length"))
+    == ["58 min", "48 min", "43 min", "13 min", "13 min", "13 min"]
+  expect tab.texts(css(".block"))[..9] == [
+    "Welcome", "Word learning", "EEG setup", "Lights out", "Recall test",
+    "Welcome", "Word learning", "Lights out", "Recall test",
+  ]
+}
+
+test "the tasks and the broken promise are drawn to the same scale" {
+  tab = open_tab("/")
+  expect tab.texts(css(".mark"))
+    == ["Advertised: 60 min", "Consent sheet: 45 min", "Advertised: 15 min"]
+  expect tab.attribute(css(".overrun"), "style") == "left: 75%;"
+  expect tab.attribute(css(`.track:nth-child(2) [data-tip^="Word"]`), "style") == "width: 20%;"
+
+  enter(tab, "Minutes for task 4 of session 1", "12")
+  expect tab.texts(css(".mark")) == ["Advertised: 45 min", "Advertised: 15 min"]
+}
