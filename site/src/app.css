@@ -28,3 +28,5 @@ main { display: grid; grid-template-columns: minmax(0, 1fr); gap: 1rem; }
 }
 
 .title:hover, .title:placeholder-shown { border-color: var(--input); }
+
+.step { display: grid; grid-template-columns: minmax(0, 1fr); align-content: start; gap: 1rem; padding: 0; }

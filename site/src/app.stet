@@ -1,11 +1,16 @@
 // An application to recruit from a psychology department's pool of volunteers.
 import icons { Icon }
 import site
+import widgets/tabs
 import widgets/tooltips
 import ./draft
+import ./review/findings { Step }
 import ./views/design_step { DesignStep }
+import ./views/recruits_step { RecruitsStep }
 
 const config = site.Config { base: "./" }
+
+var step = Step.design
 
 view Page() {
   <div class="app">
@@ -22,7 +27,19 @@ view Page() {
         on.keydown.enter.prevent={{}}
         on.input={draft.change(it => it.title = value.replace("\n", " "))}
       ></textarea>
-      <DesignStep/>
+      <tabs.Tabs
+        id="steps"
+        class="steps"
+        aria-label="Steps"
+        items={Step.all[..2]}
+        selected={@step}
+        on.select={@step = value}
+      >
+        view label(item) { {item.label} }
+      </tabs.Tabs>
+      <tabs.Panel id="steps" class="step">
+        if @step == :design { <DesignStep/> } else { <RecruitsStep/> }
+      </tabs.Panel>
     </main>
     <tooltips.Tooltips/>
   </div>

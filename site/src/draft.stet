@@ -1,5 +1,6 @@
 // The request that's being written. It's saved in the browser at every change.
 import storage
+import ./rules/budget
 import ./rules/design { Session, Task }
 import ./rules/example
 import ./rules/study { Study }
@@ -7,6 +8,8 @@ import ./rules/study { Study }
 live store = storage.slot("study", example.nap_study(), from_text: Study.read)
 
 pub live current = @store.value
+pub live target = @current.target()
+pub live cost = budget.budget(@current.design, @target)
 pub live statements = @current.statements()
 
 pub fn change(make_change: pure fn(edit Study)) { @store.change(make_change) }

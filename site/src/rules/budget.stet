@@ -13,6 +13,8 @@ pub data Budget {
   credits: Credits,
 }
 
+pub fn Budget.lab_weeks(self, hours_a_week: Int) -> Int { @lab_minutes.ceil_div(hours_a_week * 60) }
+
 pub fn total_offered(design: Design) -> Credits {
   Credits.units(design.sessions.sum(session => session.credits.units))
 }
