@@ -40,6 +40,9 @@ input:invalid { border-color: var(--bad); }
   gap: 0.5rem 1rem;
 }
 
+/* The sentence that answers a panel's question. */
+.answer strong { color: var(--good); font: 600 1.35rem var(--font-heading); }
+
 .fields {
   display: grid;
   grid-template-columns: repeat(auto-fit, minmax(12rem, 1fr));

@@ -6,6 +6,7 @@ import widgets/tooltips
 import ./draft
 import ./review/findings { Step }
 import ./views/design_step { DesignStep }
+import ./views/eligibility_step { EligibilityStep }
 import ./views/recruits_step { RecruitsStep }
 
 const config = site.Config { base: "./" }
@@ -31,14 +32,18 @@ view Page() {
         id="steps"
         class="steps"
         aria-label="Steps"
-        items={Step.all[..2]}
+        items={Step.all[..3]}
         selected={@step}
         on.select={@step = value}
       >
         view label(item) { {item.label} }
       </tabs.Tabs>
       <tabs.Panel id="steps" class="step">
-        if @step == :design { <DesignStep/> } else { <RecruitsStep/> }
+        match @step {
+          :design => <DesignStep/>
+          :recruits => <RecruitsStep/>
+          else => <EligibilityStep/>
+        }
       </tabs.Panel>
     </main>
     <tooltips.Tooltips/>

@@ -3,6 +3,8 @@ import storage
 import ./rules/budget
 import ./rules/design { Session, Task }
 import ./rules/example
+import ./rules/pool
+import ./rules/screening
 import ./rules/study { Study }
 
 live store = storage.slot("study", example.nap_study(), from_text: Study.read)
@@ -10,6 +12,11 @@ live store = storage.slot("study", example.nap_study(), from_text: Study.read)
 pub live current = @store.value
 pub live target = @current.target()
 pub live cost = budget.budget(@current.design, @target)
+pub live members = pool.synthetic()
+
+// This stands between the study and the screening, so that other edits don't screen the pool again.
+pub live requirements = @current.requirements
+pub live screened = screening.screen(@members, @requirements)
 pub live statements = @current.statements()
 
 pub fn change(make_change: pure fn(edit Study)) { @store.change(make_change) }

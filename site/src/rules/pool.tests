@@ -1,3 +1,5 @@
+import ./screening { greatest_age, least_age }
+
 test "the shares of each question's answers come to 100" {
   expect Question.all.all(question => question.answers().sum(answer => answer.share) == 100)
 }
@@ -5,6 +7,7 @@ test "the shares of each question's answers come to 100" {
 test "all 1,200 members have answered each question once" {
   members = synthetic()
   expect members.size == 1200
+  expect members.all(member => least_age <= member.age <= greatest_age)
   expect members.all(member => member.answers.map(answer => answer.question) == Question.all)
 }
 

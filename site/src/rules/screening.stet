@@ -2,7 +2,11 @@
 import json { Json }
 import ./prescreen { Answer, Member, Question }
 
-pub type Age = Int where 0 <= it <= 120, "Enter an age in whole years."
+// Everyone in the pool is between these, so a limit at either end is no limit.
+pub const least_age = 16
+pub const greatest_age = 70
+
+pub type Age = Int where least_age <= it <= greatest_age
 
 pub data AgeLimits { youngest: Age, oldest: Age } where youngest <= oldest
 pub data AnswerRule { question: Question, refused: List<Answer> }
@@ -19,6 +23,42 @@ pub data Screening {
   excluded: Int,
   excluded_for_several: Int,
   effects: List<Effect>,  // In the order of the requirements.
+}
+
+// A study has at most one requirement with each label.
+pub fn Requirement.label(self) -> Text {
+  match self {
+    :age(_) => "Age"
+    :answer(rule) => rule.question.label
+  }
+}
+
+// Who is accepted, as in "18 to 30".
+pub fn Requirement.accepted(self) -> Text {
+  match self {
+    :age(limits) if limits.oldest == greatest_age => "{limits.youngest} or older"
+    :age(limits) => "{limits.youngest} to {limits.oldest}"
+    :answer(rule) => {
+      kept = rule.question.answers().filter(answer => not rule.refused.has(answer))
+      if kept.is_empty() { "Nobody" } else { kept.map(answer => Text(answer.label)).join("; ") }
+    }
+  }
+}
+
+// Each requirement that can be added, as it starts out.
+pub fn suggestions() -> List<Requirement> {
+  var all: List<Requirement> = [:age(AgeLimits { youngest: 18, oldest: greatest_age })]
+  for question in Question.all {
+    refused = question.answers().filter(answer => answer.is_usually_refused)
+    all.push(:answer(AnswerRule { question, refused }))
+  }
+
+  all
+}
+
+pub fn AnswerRule.accepting(self, answer: Answer, is_accepted: Bool) -> AnswerRule {
+  others = @refused.filter(other => other != answer)
+  AnswerRule { question: @question, refused: if is_accepted { others } else { others + [answer] } }
 }
 
 pub fn Requirement.excludes(self, member: Member) -> Bool {

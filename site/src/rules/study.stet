@@ -32,7 +32,12 @@ pub fn Study.new() -> Study { Study { design: Design() } }
 
 pub fn Study.read(text: Str) -> Study? {
   study = try json.try_decode<Study>(text)
-  if study.design.has_distinct_ids() { study } else { none }
+  labels = Set.of(study.requirements.map(requirement => requirement.label()))
+  if study.design.has_distinct_ids() and labels.size == study.requirements.size {
+    study
+  } else {
+    none
+  }
 }
 
 pub fn Study.target(self) -> Target { recruiting.target(@goal, @dropout, @design.conditions.size) }
@@ -48,4 +53,16 @@ pub fn Study.statements(self) -> List<Statement> {
 pub fn Study.correct(edit self, correction: Correction) {
   @corrections.retain(other => other.context != correction.context)
   @corrections.push(correction)
+}
+
+// This takes the place of any requirement that has the same label.
+pub fn Study.set_requirement(edit self, requirement: Requirement) {
+  match @requirements.find_where(other => other.label() == requirement.label()) {
+    some(at) => @requirements[at] = requirement
+    none => @requirements.push(requirement)
+  }
+}
+
+pub fn Study.drop_requirement(edit self, label: Str) {
+  @requirements.retain(requirement => requirement.label() != label)
 }

@@ -1,5 +1,3 @@
-.answer strong { color: var(--good); font: 600 1.35rem var(--font-heading); }
-
 .groups { display: grid; grid-template-columns: repeat(auto-fill, minmax(13rem, 1fr)); gap: 0.75rem; }
 
 figure { display: grid; align-content: start; gap: 0.6rem; margin: 0; padding: 0.8rem; border-radius: var(--radius); background: var(--desk); }
