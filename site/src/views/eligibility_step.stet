@@ -4,8 +4,13 @@ import widgets/menus
 import widgets/range_slider { Range }
 import ../draft
 import ../rules/screening { Age, AgeLimits, AnswerRule, Effect, Requirement }
+import ./crowd { Crowd }
+import ./member_table { MemberTable }
 
 pub view EligibilityStep() {
+  var spotlight: Int? = none
+  var shows_members = false
+
   screened = draft.screened
 
   <section class="panel">
@@ -15,12 +20,13 @@ pub view EligibilityStep() {
       </strong>
       " The pool is synthetic, so take this as a guide."
     </p>
+    <Crowd spotlight={@spotlight}/>
   </section>
   <section class="panel">
     <header><h2>"Requirements"</h2><AddMenu/></header>
-    <ul class="requirements" tabindex="-1">
+    <ul class="requirements" tabindex="-1" on.pointerleave={@spotlight = none}>
       for at, requirement in draft.requirements key requirement.label() {
-        <li class="tint-{at % 8}">
+        <li class="tint-{at % 8}" on.pointerenter={@spotlight = at}>
           <Rule requirement={requirement} is_toughest={screened.is_toughest(at)}/>
           <Cost effect={screened.effects[at]}/>
           <button
@@ -47,6 +53,15 @@ pub view EligibilityStep() {
       ></textarea>
       <small>"This goes in the request, but can't be counted."</small>
     </label>
+  </section>
+  <section class="panel">
+    <header>
+      <h2>"The pool, person by person"</h2>
+      <button aria-expanded={@shows_members} on.click={@shows_members = not @shows_members}>
+        if @shows_members { "Hide the members" } else { "Show the members" }
+      </button>
+    </header>
+    if @shows_members { <MemberTable/> }
   </section>
 }
 

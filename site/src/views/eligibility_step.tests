@@ -54,3 +54,34 @@ test "requirements are dropped and added, and the ages follow the slider" {
   expect tab.is_visible("18 to 19")
   expect_eligible(tab, pool.synthetic().count(member => member.age is 18 | 19))
 }
+
+fn dots_in(tab: BrowserTab, selector: Str) -> List<Text> {
+  path = tab.attribute(css(selector), "d") else panic("it has no dots")
+  path.split('M').list()[1..].map(dot => Text(dot))
+}
+
+test "everyone has one dot, and a requirement lights up all whom it excludes" {
+  tab = open_eligibility()
+  rows = pool.synthetic().map(failures)
+  bands = ["needed", "spare", "tint-0", "tint-1", "tint-2", "tint-3", "tint-4", "several"]
+  dots = bands.map(band => dots_in(tab, "figure path.{band}"))
+  expect dots.sum(band => band.size) == 1200 and Set.of(dots.flat_map(band => band)).size == 1200
+  expect dots[0].size == 108 and dots[1].size == rows.count(row => not row.has(true)) - 108
+  expect dots[7].size == rows.count(row => row.count(it => it) > 1)
+  expect tab.texts(css(".key b")) == dots.map(band => "{band.size}")
+
+  tab.hover(css("li.tint-2"))
+  expect tab.count(css("figure path.dim")) == 7
+  expect dots[4].size + dots_in(tab, "path.shared").size == rows.count(row => row[2])
+}
+
+test "the table says why each member is excluded" {
+  tab = open_eligibility()
+  tab.click("Show the members")
+  first_page = pool.synthetic()[..25].map(failures)
+  expect tab.texts(css("tbody td:nth-child(3)")).map(status => status.ends_with("Excluded"))
+    == first_page.map(row => row.has(true))
+  expect tab.texts(css("tbody td:nth-child(4)"))
+      .map(reasons => reasons.contains("Usual sleep (Under 6 hours)"))
+    == first_page.map(row => row[2])
+}
