@@ -95,3 +95,9 @@ label.toggle:has(:focus-visible) { outline: 2px solid var(--ring); outline-offse
 .tint-7 { --tint: #a8825e; }
 
 .swatch { flex: none; width: 0.7rem; height: 0.7rem; border-radius: 50%; background: var(--tint); }
+
+/* What a check made of something. */
+.agrees { --tone: var(--good); }
+.aside { --tone: var(--input); }
+.caution { --tone: var(--wary); }
+.problem { --tone: var(--bad); }

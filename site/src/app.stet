@@ -5,6 +5,7 @@ import widgets/tabs
 import widgets/tooltips
 import ./draft
 import ./review/findings { Step }
+import ./views/consent_step { ConsentStep }
 import ./views/design_step { DesignStep }
 import ./views/eligibility_step { EligibilityStep }
 import ./views/recruits_step { RecruitsStep }
@@ -32,7 +33,7 @@ view Page() {
         id="steps"
         class="steps"
         aria-label="Steps"
-        items={Step.all[..3]}
+        items={Step.all[..4]}
         selected={@step}
         on.select={@step = value}
       >
@@ -42,7 +43,8 @@ view Page() {
         match @step {
           :design => <DesignStep/>
           :recruits => <RecruitsStep/>
-          else => <EligibilityStep/>
+          :eligibility => <EligibilityStep/>
+          else => <ConsentStep/>
         }
       </tabs.Panel>
     </main>

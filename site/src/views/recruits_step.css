@@ -8,5 +8,5 @@ figcaption { display: flex; flex-wrap: wrap; justify-content: space-between; gap
 .people .spare { border-style: dashed; background: none; }
 
 progress { width: 100%; }
-label.inline { white-space: nowrap; }
+label.inline { flex: none; white-space: nowrap; }
 .owed.danger { color: var(--bad); }

@@ -1,0 +1,50 @@
+import test_tabs { BrowserTab, css, open_tab }
+
+with test_tabs
+
+fn open_consent() -> BrowserTab {
+  tab = open_tab("/")
+  tab.click("Consent")
+  tab
+}
+
+test "the example's figures are marked by their verdicts" {
+  tab = open_consent()
+  expect tab.texts(css("mark.problem")) == ["45 minutes", "1 credit"]
+  expect tab.texts(css("mark.agrees")) == ["two sessions", "15 minutes"]
+  expect tab.texts(css("mark.aside")) == ["4 hours"]
+  expect tab.texts(css(".topic.problem")) == ["the body sensors (missing)"]
+}
+
+test "a short promise is mended in the text itself" {
+  tab = open_consent()
+  tab.type("Consent sheet", "Voilà: the study takes about an hour. Thanks!")
+  expect tab.texts(css(".verdict p")) == [
+    "The consent sheet says “an hour” for the whole study, but the tasks take up to 71 minutes.",
+  ]
+  tab.click(css(".verdict button"))
+  expect tab.value("Consent sheet") == "Voilà: the study takes about 75 minutes. Thanks!"
+  expect tab.texts(css(".marks")) == [tab.value("Consent sheet")]
+  expect tab.texts(css(".verdict p")) == ["Agrees with the design."]
+}
+
+test "a wrong guess can be corrected, and the correction is kept" {
+  tab = open_consent()
+  tab.type("Consent sheet", "You will lie down for 20 minutes.")
+  tab.type("Subject of figure 1", "the task “Lights out”")
+  tab.click(css(".verdict button", text: "Say “25 minutes”"))
+  tab.reload()
+  tab.click("Consent")
+  expect tab.texts(css("mark.agrees")) == ["25 minutes"]
+  expect tab.is_visible("Corrected")
+}
+
+test "an empty sheet can start from a draft, which passes" {
+  tab = open_consent()
+  tab.type("Consent sheet", "")
+  expect tab.is_visible("No figures have been found yet.")
+  tab.click("Start from a draft")
+  expect tab.texts(css("mark.agrees"))
+    == ["2 sessions", "60 minutes", "15 minutes", "75 minutes", "1.5 credits"]
+  expect tab.count(css(".topic.agrees")) == 6 and tab.count(css(".topic.problem")) == 0
+}
