@@ -2,6 +2,7 @@
 import icons { Icon }
 import site
 import widgets/tabs
+import widgets/toasts
 import widgets/tooltips
 import ./draft
 import ./review/findings { Step }
@@ -9,6 +10,7 @@ import ./views/consent_step { ConsentStep }
 import ./views/design_step { DesignStep }
 import ./views/eligibility_step { EligibilityStep }
 import ./views/recruits_step { RecruitsStep }
+import ./views/request_step { RequestStep }
 
 const config = site.Config { base: "./" }
 
@@ -33,7 +35,7 @@ view Page() {
         id="steps"
         class="steps"
         aria-label="Steps"
-        items={Step.all[..4]}
+        items={Step.all}
         selected={@step}
         on.select={@step = value}
       >
@@ -44,10 +46,12 @@ view Page() {
           :design => <DesignStep/>
           :recruits => <RecruitsStep/>
           :eligibility => <EligibilityStep/>
-          else => <ConsentStep/>
+          :consent => <ConsentStep/>
+          :request => <RequestStep/>
         }
       </tabs.Panel>
     </main>
+    <toasts.ToastList/>
     <tooltips.Tooltips/>
   </div>
 }

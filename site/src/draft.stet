@@ -1,5 +1,6 @@
 // The request that's being written. It's saved in the browser at every change.
 import storage
+import ./review/review
 import ./rules/budget
 import ./rules/design { Session, Task }
 import ./rules/example
@@ -18,6 +19,7 @@ pub live members = pool.synthetic()
 pub live requirements = @current.requirements
 pub live screened = screening.screen(@members, @requirements)
 pub live statements = @current.statements()
+pub live found = review.review(@current, @screened.eligible)
 
 pub fn change(make_change: pure fn(edit Study)) { @store.change(make_change) }
 

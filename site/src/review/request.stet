@@ -1,0 +1,158 @@
+// The request that goes to the coordinator. The page and the plain text both come from this.
+import ../rules/budget
+import ../rules/design { Design }
+import ../rules/screening { Screening }
+import ../rules/study { Study }
+import ../rules/timing
+import ../rules/wording
+import ./consent_checks
+import ./findings { Finding }
+import ./review
+
+pub data Entry { label: Text, value: Text }
+pub data Section { heading: Text, entries: List<Entry> }
+pub data Request { title: Text, is_ready: Bool, sections: List<Section>, sheet: Text }
+
+pub fn write(study: Study, screened: Screening, found: [Finding]) -> Request {
+  sections = [
+    Section { heading: "Researcher", entries: researcher(study) },
+    Section { heading: "Requested", entries: requested(study) },
+    Section { heading: "Listing", entries: listing(study) },
+    Section { heading: "Design", entries: schedule(study.design) },
+    Section { heading: "Eligibility", entries: eligibility(study, screened) },
+    Section { heading: "For your attention", entries: notes(study, found) },
+  ]
+  Request {
+    title: if study.title.is_blank() { "Untitled study" } else { study.title.trim() },
+    is_ready: review.is_ready(found),
+    sections: sections.filter(section => not section.entries.is_empty()),
+    sheet: study.sheet.trim(),
+  }
+}
+
+pub fn Request.status(self) -> Str {
+  if @is_ready { "Ready to send" } else { "Draft, with open problems" }
+}
+
+pub fn Request.text(self) -> Text {
+  var text = "PARTICIPANT STUDY REQUEST\n{@title}\n{@status()}\n"
+  for section in @sections {
+    text.add("\n{section.heading.upper_ascii()}\n")
+    for it in section.entries { text.add("{it.label}: {it.value}\n") }
+  }
+
+  "{text}\nCONSENT SHEET\n{@sheet}\n"
+}
+
+fn entry(label: Str, value: Str) -> Entry {
+  Entry { label, value: if value.is_blank() { "Not given" } else { value.trim() } }
+}
+
+fn researcher(study: Study) -> List<Entry> {
+  [
+    entry("Name", study.researcher),
+    entry("Email", study.email),
+    entry("Supervisor", study.supervisor),
+    entry("Ethics approval", study.approval),
+  ]
+}
+
+fn requested(study: Study) -> List<Entry> {
+  target = study.target()
+  cost = budget.budget(study.design, target)
+  conditions = study.design.conditions.size
+  split = if conditions == 1 {
+    ""
+  } else {
+    ", {target.recruits_each.with_commas()} in each of {conditions} conditions"
+  }
+
+  var entries: List<Entry> = [
+    entry("Recruits", "{target.recruits.with_commas()}{split}"),
+    entry(
+      "Expected to finish",
+      "{target.finishers.with_commas()} after {study.dropout}% dropout, for a goal of {study.goal.with_commas()}",
+    ),
+    entry("Participant hours", wording.hours(cost.booked_minutes)),
+    entry(
+      "Credits",
+      "{wording.credit_count(cost.credits)}, where the pool's rate is {study.rate.label}",
+    ),
+  ]
+  if cost.lab_slots > 0 {
+    weeks = cost.lab_weeks(study.lab_hours_a_week).with_noun("week", "weeks")
+    entries.push(
+      entry(
+        "Lab hours",
+        "{wording.hours(cost.lab_minutes)} in {cost.lab_slots.with_noun("slot", "slots")}, over {weeks}",
+      )
+    )
+  }
+
+  entries
+}
+
+fn listing(study: Study) -> List<Entry> {
+  design = study.design
+  var entries: List<Entry> = [entry("Description", study.summary)]
+  for index, session in design.sessions {
+    place = if session.place == :online { "online" } else { "in the lab" }
+    length = wording.minutes(timing.advertised(design, session))
+    entries.push(
+      entry("Session {index + 1}", "{length} {place}, for {wording.credits(session.credits)}")
+    )
+  }
+
+  if design.sessions.size > 1 {
+    length = wording.minutes(timing.total_advertised(design))
+    entries.push(entry("In all", "{length}, for {wording.credits(budget.total_offered(design))}"))
+  }
+
+  entries
+}
+
+fn schedule(design: Design) -> List<Entry> {
+  var entries = List<Entry>()
+  for index, condition in design.conditions {
+    lines = design.sessions.map(session => {
+      tasks = session.tasks
+        .filter(task => task.is_done_in(condition))
+        .map(task => "{task.title()} ({task.minutes})")
+      length = wording.minutes(timing.minutes_in(session, condition))
+      "Session {design.number_of(session)}, {length}: {if tasks.is_empty() { "no tasks" } else { tasks.join(", ") }}"
+    })
+
+    entries.push(entry(design.condition_title(index), lines.join("\n")))
+  }
+
+  entries
+}
+
+fn eligibility(study: Study, screened: Screening) -> List<Entry> {
+  pool =
+    "{screened.eligible.with_commas()} of a synthetic pool of {screened.pool_size.with_commas()}"
+  var entries: List<Entry> = [entry("Could take part", pool)]
+  for at, requirement in study.requirements {
+    most = if screened.is_toughest(at) { ", the most" } else { "" }
+    excludes = screened.effects[at].excludes.with_commas()
+    entries.push(entry(requirement.label(), "{requirement.accepted()} (excludes {excludes}{most})"))
+  }
+
+  if not study.untested_requirements.is_blank() {
+    entries.push(entry("Not counted", study.untested_requirements))
+  }
+
+  entries
+}
+
+// A correction can silence a check, so the coordinator is told of each one.
+fn notes(study: Study, found: [Finding]) -> List<Entry> {
+  open =
+    found.map(it => entry(if it.severity == :problem { "Problem" } else { "Caution" }, it.message))
+  corrected = study.statements().filter(it => it.is_corrected).map(it => {
+    subject = consent_checks.subject_name(it.subject)
+    entry("Corrected", "The researcher says that “{it.quote}” is about {subject} in: {it.sentence}")
+  })
+
+  open + corrected
+}
