@@ -13,7 +13,12 @@ h1 {
   font-weight: 650;
 }
 
-main { display: grid; grid-template-columns: minmax(0, 1fr); gap: 1rem; }
+main { display: grid; grid-template-columns: minmax(0, 1fr); gap: 1rem 1.25rem; scroll-margin-top: 5rem; outline: none; }
+
+@media screen and (width >= 62rem) {
+  main { grid-template-columns: minmax(0, 1fr) 21rem; }
+  .title, .steps { grid-column: 1 / -1; }
+}
 
 .title {
   min-height: 0;
@@ -30,3 +35,15 @@ main { display: grid; grid-template-columns: minmax(0, 1fr); gap: 1rem; }
 .title:hover, .title:placeholder-shown { border-color: var(--input); }
 
 .step { display: grid; grid-template-columns: minmax(0, 1fr); align-content: start; gap: 1rem; padding: 0; }
+
+.steps :global([role="tab"]) { font-size: 1rem; }
+.dot { width: 0.45rem; height: 0.45rem; border-radius: 50%; background: var(--bad); }
+
+.next { justify-self: end; }
+
+@media (width < 40rem) {
+  .steps { justify-content: space-between; gap: 0; }
+  .steps :global([role="tab"]) { gap: 0.2rem; font-size: 0.88rem; }
+}
+
+@media print { .bar, .title, .steps, .next { display: none; } }

@@ -11,47 +11,77 @@ import ./views/design_step { DesignStep }
 import ./views/eligibility_step { EligibilityStep }
 import ./views/recruits_step { RecruitsStep }
 import ./views/request_step { RequestStep }
+import ./views/summary { Summary }
 
 const config = site.Config { base: "./" }
 
 var step = Step.design
+
+fn go_to(next: Step) {
+  @step = next
+  Window.scroll_to("top")
+  Window.focus("top")
+}
 
 view Page() {
   <div class="app">
     <header class="bar">
       <h1><Icon name={icons.clipboard_check}/>"Participant Study Request"</h1>
     </header>
-    <main>
-      <textarea
-        class="title"
-        rows="1"
-        aria-label="Study title"
-        placeholder="Give your study a title"
-        value={draft.current.title}
-        on.keydown.enter.prevent={{}}
-        on.input={draft.change(it => it.title = value.replace("\n", " "))}
-      ></textarea>
-      <tabs.Tabs
-        id="steps"
-        class="steps"
-        aria-label="Steps"
-        items={Step.all}
-        selected={@step}
-        on.select={@step = value}
-      >
-        view label(item) { {item.label} }
-      </tabs.Tabs>
-      <tabs.Panel id="steps" class="step">
-        match @step {
-          :design => <DesignStep/>
-          :recruits => <RecruitsStep/>
-          :eligibility => <EligibilityStep/>
-          :consent => <ConsentStep/>
-          :request => <RequestStep/>
-        }
-      </tabs.Panel>
+    <main id="top" tabindex="-1">
+      <Title/>
+      <StepTabs/>
+      <tabs.Panel id="steps" class="step"><CurrentStep/></tabs.Panel>
+      <Summary on.go={go_to(value)}/>
     </main>
     <toasts.ToastList/>
     <tooltips.Tooltips/>
   </div>
+}
+
+// It's a textarea so that a long title wraps.
+view Title() {
+  <textarea
+    class="title"
+    rows="1"
+    aria-label="Study title"
+    placeholder="Give your study a title"
+    value={draft.current.title}
+    on.keydown.enter={event.prevent_default()}
+    on.input={draft.change(it => it.title = value.replace("\n", " "))}
+  ></textarea>
+}
+
+// A tab's dot is hidden from screen readers, since the checks say the same in words.
+view StepTabs() {
+  <tabs.Tabs
+    id="steps"
+    class="steps"
+    aria-label="Steps"
+    items={Step.all}
+    selected={@step}
+    on.select={@step = value}
+  >
+    view label(item) {
+      {item.label}
+      if draft.found.any(finding => finding.step == item and finding.severity == :problem) {
+        <i class="dot" aria-hidden="true"></i>
+      }
+    }
+  </tabs.Tabs>
+}
+
+view CurrentStep() {
+  match @step {
+    :design => <DesignStep/>
+    :recruits => <RecruitsStep/>
+    :eligibility => <EligibilityStep/>
+    :consent => <ConsentStep/>
+    :request => <RequestStep/>
+  }
+  if Step.all.get(Int(@step) + 1) is some(next) {
+    <button class="next" on.click={go_to(next)}>
+      "Next: {next.label}"<Icon name={icons.arrow_right}/>
+    </button>
+  }
 }

@@ -1,0 +1,21 @@
+aside { display: grid; grid-template-columns: minmax(0, 1fr); align-content: start; gap: 1rem; }
+
+.figures { grid-template-columns: 1fr 1fr; gap: 0.9rem; border: 0; background: light-dark(#14453f, #16322e); color: #fff; }
+.figures div { display: flex; flex-direction: column-reverse; justify-content: flex-end; }
+dt { margin: 0; color: #b5d8d2; font-size: 0.82rem; font-weight: 400; }
+dd { margin: 0; font: 600 2rem / 1.15 var(--font-heading); font-variant-numeric: lining-nums tabular-nums; }
+
+.checks { outline: none; }
+
+ul { display: grid; gap: 1rem; margin: 0; padding: 0; list-style: none; }
+ul:empty { display: none; }
+
+li { display: grid; grid-template-columns: auto minmax(0, 1fr); gap: 0.4rem 0.6rem; margin: 0; overflow-wrap: anywhere; }
+li > :global(svg) { margin-top: 0.15rem; color: var(--tone); }
+li .row { --gap: 0.25rem; grid-column: 2; }
+
+@media (width >= 62rem) {
+  aside { position: sticky; top: 1rem; align-self: start; max-height: calc(100dvh - 2rem); overflow-y: auto; }
+}
+
+@media print { aside { display: none; } }

@@ -1,0 +1,65 @@
+// The main figures and the checks, which stay beside every step.
+import icons { Icon }
+import ../draft
+import ../review/findings { Finding, Step }
+import ../review/review
+import ../rules/timing
+import ../rules/wording
+import ./fix_button { FixButton }
+
+pub view Summary(on.go: Step) {
+  <aside aria-label="Summary">
+    <Figures/>
+    <Checks on.go={on.go(value)}/>
+  </aside>
+}
+
+view Figures() {
+  <dl class="panel figures">
+    <div><dt>"Recruits"</dt><dd>{draft.target.recruits.with_commas()}</dd></div>
+    <div><dt>"Could take part"</dt><dd>{draft.screened.eligible.with_commas()}</dd></div>
+    <div>
+      <dt>"Minutes advertised"</dt>
+      <dd>{timing.total_advertised(draft.current.design).with_commas()}</dd>
+    </div>
+    <div><dt>"Participant hours"</dt><dd>{wording.hours(draft.cost.booked_minutes)}</dd></div>
+  </dl>
+}
+
+pub fn verdict(found: [Finding]) -> Text {
+  problems = found.count(finding => finding.severity == :problem)
+  if problems == 0 { "Ready to send" } else { "{problems.with_noun("problem", "problems")} to fix" }
+}
+
+view Checks(on.go: Step) {
+  live problems_first = draft.found.sorted_by(finding => Int(finding.severity))
+
+  <section class="panel checks" id="checks" tabindex="-1">
+    <h2 aria-live="polite">{verdict(draft.found)}</h2>
+    <ul>
+      for at, finding in @problems_first key at {
+        <li class={finding.severity.name}>
+          <Icon
+            name={if finding.severity == :problem { icons.circle_x } else { icons.triangle_alert }}
+          />
+          <p>
+            <span class="sr-only">"{finding.severity.name}: "</span>
+            <span class="message">{finding.message}</span>
+          </p>
+          <div class="row">
+            if finding.fix is some(fix) { <FixButton fix={fix}/> }
+            <button class="ghost small" on.click={on.go(finding.step)}>
+              "Go to {finding.step.label}"
+            </button>
+          </div>
+        </li>
+      }
+    </ul>
+    if review.is_ready(draft.found) {
+      <p class="muted">
+        "The checks found nothing that stops this request. They don't replace an ethics review."
+      </p>
+      <button class="primary" on.click={on.go(:request)}>"See the request"</button>
+    }
+  </section>
+}

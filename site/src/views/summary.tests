@@ -1,0 +1,54 @@
+import test_tabs { BrowserTab, css, open_tab }
+import ./helpers { enter }
+
+with test_tabs
+
+fn heading(tab: BrowserTab) -> Text { tab.texts(css(".checks h2")).join("") }
+
+test "the example is ready after its three fixes" {
+  tab = open_tab("/")
+  expect tab.texts(css(".figures dd")) == ["108", "563", "75", "135"]
+  expect heading(tab) == "3 problems to fix"
+  expect tab.texts(css("[role=tab]:has(.dot)")) == ["Consent"]
+
+  for fix in ["Say “60 minutes”", "Say “1.5 credits”", "Add a sentence"] { tab.click(fix) }
+
+  expect heading(tab) == "Ready to send" and tab.count(css(".dot")) == 0
+  tab.click("See the request")
+  expect tab.has_text(css(".stamp"), "Ready to send")
+  expect tab.has_text(css(".sheet"), "in the lab and takes about 60 minutes. The second")
+}
+
+test "a longer task is caught by the credit and the consent sheet together" {
+  tab = open_tab("/")
+  enter(tab, "Minutes for task 1 of session 2", "27")
+  expect tab.texts(css(".figures dd")) == ["108", "563", "95", "171"]
+  messages = tab.texts(css(".message"))
+  expect messages.has(
+    "Session 2 offers 0.5 credits, but the pool's rate for 35 minutes is 1 credit."
+  )
+  expect messages.has(
+    "The consent sheet says “15 minutes” for session 2, but the tasks take up to 31 minutes."
+  )
+
+  tab.click("Go to Recruits")
+  tab.click("Offer 1 credit")
+  expect tab.value("Credits offered for session 2") == "1.00"
+  expect tab.is_visible("Say “2 credits”")
+}
+
+test "a caution comes after the problems, and isn't counted as one" {
+  tab = open_tab("/")
+  enter(tab, "Length to advertise for session 1", "50")
+  expect heading(tab) == "3 problems to fix"
+  expect tab.texts(css(".message"))[3]
+    == "Session 1 doesn't fit in 50 minutes, so it's advertised as 60 minutes."
+}
+
+test "a goal that the pool can't meet is a problem" {
+  tab = open_tab("/")
+  tab.click("Next: Recruits")
+  enter(tab, "People who must finish", "510")
+  expect tab.texts(css(".message"))[0]
+    == "You need 600 people, but only 563 in the pool could take part."
+}
