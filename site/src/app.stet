@@ -1,6 +1,7 @@
 // An application to recruit from a psychology department's pool of volunteers.
 import icons { Icon }
 import site
+import widgets/shortcuts { Command }
 import widgets/tabs
 import widgets/toasts
 import widgets/tooltips
@@ -12,9 +13,18 @@ import ./views/eligibility_step { EligibilityStep }
 import ./views/recruits_step { RecruitsStep }
 import ./views/request_step { RequestStep }
 import ./views/summary { Summary }
+import ./views/toolbar { Toolbar }
 
 const config = site.Config { base: "./" }
 
+type Shortcut = undo | redo
+
+const commands = [
+  Command { id: Shortcut.undo, label: "Undo", keys: "mod+z" },
+  Command { id: Shortcut.redo, label: "Redo", keys: "mod+shift+z" },
+]
+
+var listener = shortcuts.Listener()
 var step = Step.design
 
 fn go_to(next: Step) {
@@ -23,10 +33,19 @@ fn go_to(next: Step) {
   Window.focus("top")
 }
 
+fn press(key: KeyEvent) {
+  shortcut = @listener.press(key, commands) else return
+  match shortcut {
+    :undo => draft.undo()
+    :redo => draft.redo()
+  }
+}
+
 view Page() {
-  <div class="app">
+  <div class="app" on.keydown={press(event)}>
     <header class="bar">
       <h1><Icon name={icons.clipboard_check}/>"Participant Study Request"</h1>
+      <Toolbar/>
     </header>
     <main id="top" tabindex="-1">
       <Title/>
@@ -48,7 +67,7 @@ view Title() {
     placeholder="Give your study a title"
     value={draft.current.title}
     on.keydown.enter={event.prevent_default()}
-    on.input={draft.change(it => it.title = value.replace("\n", " "))}
+    on.input={draft.change(it => it.title = value.replace("\n", " "), burst: "title")}
   ></textarea>
 }
 

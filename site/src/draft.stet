@@ -1,14 +1,27 @@
 // The request that's being written. It's saved in the browser at every change.
 import storage
+import extra/undo { History }
 import ./review/review
 import ./rules/budget
-import ./rules/design { Session, Task }
+import ./rules/design { Session }
 import ./rules/example
 import ./rules/pool
 import ./rules/screening
 import ./rules/study { Study }
 
-live store = storage.slot("study", example.nap_study(), from_text: Study.read)
+// A pause this long ends a burst of typing or sliding.
+const pause = 1500ms
+
+var history = History<Study>.new(max_steps: 200)
+var open_burst: (Text, Moment)? = none
+
+// Undo would erase another tab's work, so a change there empties the history.
+live store = storage.slot(
+  "study",
+  example.nap_study(),
+  from_text: Study.read,
+  on.outside_change: forget_history(),
+)
 
 pub live current = @store.value
 pub live target = @current.target()
@@ -21,22 +34,42 @@ pub live screened = screening.screen(@members, @requirements)
 pub live statements = @current.statements()
 pub live found = review.review(@current, @screened.eligible)
 
-pub fn change(make_change: pure fn(edit Study)) { @store.change(make_change) }
+pub live can_undo = @history.can_undo()
+pub live can_redo = @history.can_redo()
 
-// This does nothing if the session has gone, as it may have in another tab.
-pub fn change_session(id: Int, make_change: pure fn(edit Session)) {
-  change(
-    it => for edit session in it.design.sessions {
-      if session.id == id { make_change(edit session) }
-    }
-  )
+// Changes that follow each other with the same `burst`, which names a field, are undone as one.
+pub fn change(make_change: pure fn(edit Study), burst: Str = "") {
+  before = copy @current
+  @store.change(make_change)
+  if @current == before { return }
+
+  now = Clock.now()
+  goes_on = @open_burst is some((name, last)) and name == burst and now - last < pause
+  if not goes_on { @history.record(before) }
+  @open_burst = if burst.is_empty() { none } else { (burst, now) }
 }
 
-pub fn change_task(session_id: Int, id: Int, make_change: pure fn(edit Task)) {
-  change_session(
-    session_id,
-    session => for edit task in session.tasks {
-      if task.id == id { make_change(edit task) }
-    },
-  )
+// This does nothing if the session has gone, as it may have in another tab.
+pub fn change_session(id: Int, make_change: pure fn(edit Session), burst: Str = "") {
+  change(it => it.design.change_session(id, make_change), burst: burst)
+}
+
+pub fn undo() {
+  var earlier = copy @current
+  if @history.undo(edit earlier) { restore(earlier) }
+}
+
+pub fn redo() {
+  var later = copy @current
+  if @history.redo(edit later) { restore(later) }
+}
+
+fn restore(version: Study) {
+  @store.set(version)
+  @open_burst = none
+}
+
+fn forget_history() {
+  @history.clear()
+  @open_burst = none
 }

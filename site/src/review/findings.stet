@@ -38,8 +38,6 @@ pub fn Change.apply(self, edit study: Study) {
     :append(text) => if not study.sheet.contains(text) {
       study.sheet = "{study.sheet.trim()}\n\n{text}".trim()
     }
-    :offer(session_id, credits) => for edit session in study.design.sessions {
-      if session.id == session_id { session.credits = credits }
-    }
+    :offer(id, credits) => study.design.change_session(id, it => it.credits = credits)
   }
 }

@@ -74,10 +74,12 @@ pub fn Task.set_done_in(edit self, condition_id: Int, is_done: Bool) {
   if not is_done { @skipped_by.push(condition_id) }
 }
 
-pub fn Session.add_task(edit self) -> Int {
-  id = next_id(@tasks.map(task => task.id))
-  @tasks.push(Task { id })
-  id
+pub fn Session.add_task(edit self) {
+  @tasks.push(Task { id: next_id(@tasks.map(task => task.id)) })
+}
+
+pub fn Session.change_task(edit self, id: Int, make_change: fn(edit Task)) {
+  if edit @tasks.first_where(task => task.id == id) is some(task) { make_change(edit task) }
 }
 
 pub fn Design.tasks(self) -> List<Task> { @sessions.flat_map(session => session.tasks) }
@@ -103,6 +105,12 @@ pub fn Design.add_condition(edit self) {
   @conditions.push(Condition { id: next_id(@conditions.map(condition => condition.id)) })
 }
 
+pub fn Design.rename_condition(edit self, id: Int, name: Str) {
+  if edit @conditions.first_where(condition => condition.id == id) is some(condition) {
+    condition.name = name
+  }
+}
+
 // The tasks forget the condition too, since its id may be given to a new one.
 pub fn Design.remove_condition(edit self, id: Int) {
   if @conditions.size == 1 { return }
@@ -115,6 +123,12 @@ pub fn Design.remove_condition(edit self, id: Int) {
 pub fn Design.add_session(edit self) {
   if @sessions.size == max_sessions { return }
   @sessions.push(Session { id: next_id(@sessions.map(session => session.id)) })
+}
+
+pub fn Design.change_session(edit self, id: Int, make_change: fn(edit Session)) {
+  if edit @sessions.first_where(session => session.id == id) is some(session) {
+    make_change(edit session)
+  }
 }
 
 pub fn Design.remove_session(edit self, id: Int) {

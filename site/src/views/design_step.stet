@@ -23,14 +23,6 @@ pub view DesignStep() {
 }
 
 view Conditions(plan: Design) {
-  fn rename(id: Int, name: Str) {
-    draft.change(
-      it => for edit condition in it.design.conditions {
-        if condition.id == id { condition.name = name }
-      }
-    )
-  }
-
   <section class="panel">
     <hgroup><h2>"Conditions"</h2><p>"Each participant is put in just one of these."</p></hgroup>
     <div class="conditions" tabindex="-1">
@@ -40,7 +32,10 @@ view Conditions(plan: Design) {
             aria-label="Name of condition {index + 1}"
             placeholder="Condition {index + 1}"
             value={condition.name}
-            on.input={rename(condition.id, value)}
+            on.input={draft.change(
+              it => it.design.rename_condition(condition.id, value),
+              burst: "condition {condition.id}",
+            )}
           />
           if plan.conditions.size > 1 {
             <button

@@ -49,7 +49,10 @@ pub view EligibilityStep() {
         rows="1"
         placeholder="Owns a smartphone"
         value={draft.current.untested_requirements}
-        on.input={draft.change(it => it.untested_requirements = copy value)}
+        on.input={draft.change(
+          it => it.untested_requirements = copy value,
+          burst: "untested_requirements",
+        )}
       ></textarea>
       <small>"This goes in the request, but can't be counted."</small>
     </label>
@@ -65,7 +68,9 @@ pub view EligibilityStep() {
   </section>
 }
 
-fn save(requirement: Requirement) { draft.change(it => it.set_requirement(requirement)) }
+fn save(requirement: Requirement, burst: Str = "") {
+  draft.change(it => it.set_requirement(requirement), burst: burst)
+}
 
 view AddMenu() {
   live used = draft.requirements.map(requirement => requirement.label())
@@ -112,7 +117,7 @@ view AgeSlider(limits: AgeLimits) {
     min={screening.least_age}
     max={screening.greatest_age}
     value={edit @range}
-    on.input={save(:age(AgeLimits { youngest: @range.low, oldest: @range.high }))}
+    on.input={save(:age(AgeLimits { youngest: @range.low, oldest: @range.high }), burst: "ages")}
   />
 }
 

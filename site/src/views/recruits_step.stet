@@ -38,7 +38,7 @@ view Recruits() {
           min="0"
           max="90"
           value={study.dropout}
-          on.input={draft.change(it => it.dropout = value)}
+          on.input={draft.change(it => it.dropout = value, burst: "dropout")}
         />
       </label>
     </div>

@@ -40,7 +40,7 @@ view Details() {
         <input
           autocomplete="name"
           value={study.researcher}
-          on.input={draft.change(it => it.researcher = copy value)}
+          on.input={draft.change(it => it.researcher = copy value, burst: "researcher")}
         />
       </label>
       <label>
@@ -49,23 +49,29 @@ view Details() {
           inputmode="email"
           autocomplete="email"
           value={study.email}
-          on.input={draft.change(it => it.email = copy value)}
+          on.input={draft.change(it => it.email = copy value, burst: "email")}
         />
       </label>
       <label>
         "Supervisor"
-        <input value={study.supervisor} on.input={draft.change(it => it.supervisor = copy value)}/>
+        <input
+          value={study.supervisor}
+          on.input={draft.change(it => it.supervisor = copy value, burst: "supervisor")}
+        />
       </label>
       <label>
         "Ethics approval"
-        <input value={study.approval} on.input={draft.change(it => it.approval = copy value)}/>
+        <input
+          value={study.approval}
+          on.input={draft.change(it => it.approval = copy value, burst: "approval")}
+        />
       </label>
     </div>
     <label>
       "Description for the listing"
       <textarea
         value={study.summary}
-        on.input={draft.change(it => it.summary = copy value)}
+        on.input={draft.change(it => it.summary = copy value, burst: "summary")}
       ></textarea>
     </label>
   </section>

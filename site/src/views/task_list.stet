@@ -8,7 +8,7 @@ pub view TaskList(plan: Design, session: Session) {
   live number = plan.number_of(session)
 
   fn add_task() {
-    draft.change_session(session.id, it => _ = it.add_task())
+    draft.change_session(session.id, it => it.add_task())
     tasks = draft.current.design.sessions.first_where(it => it.id == session.id)?.tasks else return
     if tasks.last() is some(task) { Window.focus("task-{session.id}-{task.id}") }
   }
@@ -46,7 +46,10 @@ view TaskRow(plan: Design, session: Session, task: Task) {
   live position = (session.tasks.find_where(other => other.id == task.id) else 0) + 1
   live name = "task {@position} of session {plan.number_of(session)}"
 
-  fn change(make_change: pure fn(edit Task)) { draft.change_task(session.id, task.id, make_change) }
+  fn change(make_change: pure fn(edit Task), burst: Str = "") {
+    id = task.id
+    draft.change_session(session.id, it => it.change_task(id, make_change), burst: burst)
+  }
 
   <div class="task tint-{task.id % 8}">
     <div class="name">
@@ -56,7 +59,7 @@ view TaskRow(plan: Design, session: Session, task: Task) {
         aria-label="Name of {@name}"
         placeholder="Name this task"
         value={task.name}
-        on.input={change(it => it.name = copy value)}
+        on.input={change(it => it.name = copy value, burst: @name)}
       />
     </div>
     <input

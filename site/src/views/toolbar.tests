@@ -1,0 +1,53 @@
+import test_tabs { css, open_tab, wait }
+
+with test_tabs
+
+test "a removed session comes back with its tasks" {
+  tab = open_tab("/")
+  expect tab.is_disabled("Undo")
+  tab.click("Remove session 1")
+  tab.press("ctrl+z")
+  expect tab.value("Name of task 3 of session 1") == "EEG setup"
+  tab.click("Redo")
+  expect tab.value("Name of task 1 of session 1") == "Delayed recall"
+}
+
+test "typing is undone a burst at a time" {
+  tab = open_tab("/")
+  tab.type("Study title", "N")
+  tab.type("Study title", "Naps")
+  wait(2s)
+  tab.type("Study title", "Naps!")
+  tab.type("Name of condition 1", "Doze")
+  tab.click("Undo")
+  expect (tab.value("Study title"), tab.value("Name of condition 1")) == ("Naps!", "Nap")
+  tab.click("Undo")
+  expect tab.value("Study title") == "Naps"
+  tab.click("Undo")
+  expect tab.is_disabled("Undo")
+}
+
+test "the age slider follows Undo" {
+  tab = open_tab("/")
+  tab.click("Eligibility")
+  tab.type("Oldest", "22")
+  tab.click("Undo")
+  expect tab.value("Oldest") == "30" and tab.is_visible("18 to 30")
+}
+
+test "two tabs share the request, and neither can undo the other's work" {
+  first = open_tab("/")
+  second = open_tab("/")
+  first.click("Say “60 minutes”")
+  second.click("Say “1.5 credits”")
+  first.type("Study title", "Naps")
+  first.click("Undo")
+  expect first.is_disabled("Undo") and second.is_disabled("Undo")
+  expect first.texts(css(".checks h2")) == ["1 problem to fix"]
+}
+
+test "a double click makes one fix" {
+  tab = open_tab("/")
+  tab.double_click("Say “60 minutes”")
+  expect tab.texts(css(".checks h2")) == ["2 problems to fix"]
+}
