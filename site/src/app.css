@@ -1,6 +1,7 @@
 .app { max-width: 82rem; margin: 0 auto; padding: 0 clamp(0.6rem, 2.5vw, 2rem) 4rem; }
 
-.bar { display: flex; align-items: center; gap: 0.25rem; padding: 0.8rem 0; }
+.bar { display: flex; flex-wrap: wrap; align-items: center; gap: 0.25rem; padding: 0.8rem 0; }
+.tools { display: flex; align-items: center; }
 
 h1 {
   display: flex;
@@ -17,8 +18,10 @@ main { display: grid; grid-template-columns: minmax(0, 1fr); gap: 1rem 1.25rem; 
 
 @media screen and (width >= 62rem) {
   main { grid-template-columns: minmax(0, 1fr) 21rem; }
-  .title, .steps { grid-column: 1 / -1; }
+  .heading, .steps { grid-column: 1 / -1; }
 }
+
+.heading { display: grid; grid-template-columns: minmax(0, 1fr); gap: 0.1rem; }
 
 .title {
   min-height: 0;
@@ -46,4 +49,4 @@ main { display: grid; grid-template-columns: minmax(0, 1fr); gap: 1rem 1.25rem; 
   .steps :global([role="tab"]) { gap: 0.2rem; font-size: 0.88rem; }
 }
 
-@media print { .bar, .title, .steps, .next { display: none; } }
+@media print { .bar, .heading, .steps, .next { display: none; } }

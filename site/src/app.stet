@@ -13,7 +13,7 @@ import ./views/eligibility_step { EligibilityStep }
 import ./views/recruits_step { RecruitsStep }
 import ./views/request_step { RequestStep }
 import ./views/summary { Summary }
-import ./views/toolbar { Toolbar }
+import ./views/toolbar { Notice, Toolbar }
 
 const config = site.Config { base: "./" }
 
@@ -45,10 +45,10 @@ view Page() {
   <div class="app" on.keydown={press(event)}>
     <header class="bar">
       <h1><Icon name={icons.clipboard_check}/>"Participant Study Request"</h1>
-      <Toolbar/>
+      <div class="tools"><Toolbar/></div>
     </header>
     <main id="top" tabindex="-1">
-      <Title/>
+      <div class="heading"><Title/><Notice/></div>
       <StepTabs/>
       <tabs.Panel id="steps" class="step"><CurrentStep/></tabs.Panel>
       <Summary on.go={go_to(value)}/>

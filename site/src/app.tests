@@ -1,4 +1,5 @@
-import test_tabs { open_tab }
+import test_tabs { css, open_tab }
+import ./views/helpers { enter }
 
 with test_tabs
 
@@ -7,4 +8,31 @@ test "the request is still there after a reload" {
   tab.type("Study title", "Stroop at dawn")
   tab.reload()
   expect tab.value("Study title") == "Stroop at dawn"
+}
+
+test "a request goes from blank to ready" {
+  tab = open_tab("/")
+  tab.click("start your own")
+  tab.type("Study title", "Stroop at dawn")
+  tab.click("Add a condition")
+  tab.click("Add a task to session 1")
+  tab.type("Name of task 1 of session 1", "Stroop")
+  enter(tab, "Minutes for task 1 of session 1", "31")
+  tab.type("To disclose about task 1 of session 1", "Deception")
+  tab.click("Offer 1 credit")
+  tab.click("Draft one from the design")
+  tab.click("Go to Request")
+  tab.type("Your name", "Ada")
+  tab.type("Supervisor", "Dr. Who")
+  tab.type("Ethics approval", "7")
+  tab.type("Email", "ada")
+  expect tab.texts(css(".message")) == ["The request needs a valid email address."]
+
+  tab.type("Email", "ada@example.edu")
+  expect tab.has_text(css(".stamp"), "Ready to send")
+  expect tab.has_text(css(".sheet"), "takes up to 35 minutes")
+    and tab.has_text(css(".sheet"), "debriefing")
+
+  // Twenty in each condition have to finish, and 10% of 22 would leave 19.8.
+  expect tab.texts(css(".figures dd")) == ["46", "1,200", "35", "26.9"]
 }

@@ -34,6 +34,7 @@ pub live screened = screening.screen(@members, @requirements)
 pub live statements = @current.statements()
 pub live found = review.review(@current, @screened.eligible)
 
+pub live is_unreadable = @store.is_unreadable
 pub live can_undo = @history.can_undo()
 pub live can_redo = @history.can_redo()
 

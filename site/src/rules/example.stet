@@ -3,6 +3,8 @@ import ./design { Condition, Design, Session, Task }
 import ./screening { AgeLimits, AnswerRule }
 import ./study { Study }
 
+pub const title = "Does a short nap protect new memories?"
+
 const nap = 1
 const rest = 2
 const puzzles = 3
@@ -19,7 +21,7 @@ const sheet = """
 
 pub fn nap_study() -> Study {
   Study {
-    title: "Does a short nap protect new memories?",
+    title,
     summary: "Learn some word pairs, take a break, and find out how many stayed with you overnight.",
     researcher: "Maya Okafor",
     email: "m.okafor@example.edu",

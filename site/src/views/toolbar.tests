@@ -51,3 +51,39 @@ test "a double click makes one fix" {
   tab.double_click("Say “60 minutes”")
   expect tab.texts(css(".checks h2")) == ["2 problems to fix"]
 }
+
+test "a saved copy opens again, after a blank request has replaced it" {
+  tab = open_tab("/")
+  tab.type("Study title", "Naps")
+  tab.click("Save a copy")
+  tab.click("New")
+  tab.click("Blank request")
+  expect tab.texts(css(".figures dd")) == ["45", "1,200", "0", "0"]
+
+  tab.add_file("copy.json", "application/json", tab.downloads()[0].body)
+  tab.type(css("input[type=file]"), "copy.json")
+  expect tab.value("Study title") == "Naps"
+  expect tab.texts(css(".figures dd")) == ["108", "563", "75", "135"]
+}
+
+test "a file that isn't a sound request is refused" {
+  text = each(
+    "hello",
+    "\{}",
+    `{"design":{"conditions":[],"sessions":[{"id":1}]}}`,
+    `{"design":{"conditions":[{"id":1},{"id":1}],"sessions":[{"id":1}]}}`,
+    `{"design":{"conditions":[{"id":1}],"sessions":[{"id":1}]},"dropout":100}`,
+  )
+  tab = open_tab("/")
+  tab.add_file("bad.json", "application/json", text.bytes)
+  tab.type(css("input[type=file]"), "bad.json")
+  expect tab.is_visible("That file isn't a request that was saved from this page.")
+  expect tab.is_disabled("Undo")
+}
+
+test "the page says so if what was saved can't be read" {
+  tab = open_tab("/")
+  tab.store(:local, "study", "oops")
+  tab.reload()
+  expect tab.has_text(css(".notice"), "couldn't be read")
+}
