@@ -61,6 +61,8 @@ fn time_range_at(sentence: Sentence, first: Int) -> Figure? {
 
 // Returns the minutes, and the position after them.
 fn time_at(sentence: Sentence, at: Int) -> (Int, Int)? {
+  if clock_time_at(sentence, at) is some(found) { return found }
+
   (hours, end) = hours_at(sentence, at) else return minutes_at(sentence, at)
   if numbers.added_fraction(sentence, end) is some(part) {
     return (hours + part.hundredths * 60 / 100, part.end)
@@ -73,6 +75,19 @@ fn time_at(sentence: Sentence, at: Int) -> (Int, Int)? {
   }
 
   (hours, end)
+}
+
+// As in "1:30 hours" and "1h30".
+fn clock_time_at(sentence: Sentence, at: Int) -> (Int, Int)? {
+  if not is_hour_word(sentence.word(at + 1)) { return none }
+  (hours, minutes, end) = match sentence.word(at).cut(':') {
+    (before, some(after)) => (before, after, at + 2)
+    (before, none) if sentence.word(at + 1) == "h" => (before, sentence.word(at + 2), at + 3)
+    else => return none
+  }
+
+  if hours.size > 2 or minutes.size != 2 or is_minute_word(sentence.word(end)) { return none }
+  (try hours.parse_digits(10) * 60 + try minutes.parse_digits(10), end)
 }
 
 fn hours_at(sentence: Sentence, at: Int) -> (Int, Int)? {

@@ -6,13 +6,36 @@ fn amounts(text: Str) -> List<Amount> {
 
 test "the ways that people write a length of time" {
   cases = [
-    ("30 minutes", 30), ("45min", 45), ("a 20-minute task", 20), ("Forty-five minutes", 45),
-    ("twenty five mins", 25), ("a hundred and ten minutes", 110), ("1,200 minutes", 1200),
-    ("an hour", 60), ("1.5 hours", 90), ("1,5 h", 90), (".5 hr", 30), ("1½ hours", 90),
-    ("1 1/2 hours", 90), ("one and a half hours", 90), ("an hour and a half", 90),
-    ("half an hour", 30), ("a half-hour", 30), ("1/2 hour", 30), ("a quarter of an hour", 15),
-    ("three-quarters of an hour", 45), ("1 hour and 15 minutes", 75), ("1h 5min", 65),
-    ("a couple of hours", 120), ("30\nminutes", 30),
+    ("30 minutes", 30),
+    ("45min", 45),
+    ("a 20-minute task", 20),
+    ("Forty-five minutes", 45),
+    ("twenty five mins", 25),
+    ("a hundred and ten minutes", 110),
+    ("1,200 minutes", 1200),
+    ("an hour", 60),
+    ("1.5 hours", 90),
+    ("1,5 h", 90),
+    (".5 hr", 30),
+    ("1½ hours", 90),
+    ("1 1/2 hours", 90),
+    ("one and a half hours", 90),
+    ("an hour and a half", 90),
+    ("half an hour", 30),
+    ("a half-hour", 30),
+    ("1/2 hour", 30),
+    ("a quarter of an hour", 15),
+    ("three-quarters of an hour", 45),
+    ("1 hour and 15 minutes", 75),
+    ("1h 5min", 65),
+    ("a couple of hours", 120),
+    ("30\nminutes", 30),
+    ("thirty (30) minutes", 30),
+    ("30+ minutes", 30),
+    ("30 or so minutes", 30),
+    ("1:30 hours", 90),
+    ("1h30", 90),
+    ("1h 30 min", 90),
   ]
   for (text, minutes) in cases { expect (text, amounts(text)) == (text, [:minutes(minutes)]) }
 }
@@ -31,6 +54,7 @@ test "a range counts as its upper end" {
 test "credits and sessions" {
   expect amounts("1.5 research credits, or half a credit") == [:credits(1.5), :credits(0.5)]
   expect amounts("two 30-minute sessions") == [:sessions(2), :minutes(30)]
+  expect amounts("one (1) credit") == [:credits(1)]
   expect amounts("a single visit") == [:sessions(1)]
 }
 

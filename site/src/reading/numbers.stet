@@ -23,7 +23,20 @@ table fraction(word: Str) -> Int? {
   _            => none
 }
 
+// This takes in what may stand between a number and its unit: "thirty (30)", "30+" or "30 or so".
 pub fn read(sentence: Sentence, at: Int) -> Number? {
+  number = try bare_at(sentence, at)
+  if sentence.word(number.end) == "("
+      and bare_at(sentence, number.end + 1) is some(again)
+      and sentence.word(again.end) == ")" {
+    return Number { hundredths: min(number.hundredths, again.hundredths), end: again.end + 1 }
+  }
+
+  is_rough = sentence.has_at(number.end, ["or", "so"])
+  Number { ..number, end: if is_rough { number.end + 2 } else { past(sentence, number.end, "+") } }
+}
+
+fn bare_at(sentence: Sentence, at: Int) -> Number? {
   if fraction_at(sentence, at) is some(part) { return part }
 
   whole = numeral_at(sentence, at) else try spelled_at(sentence, at)

@@ -37,11 +37,18 @@ pub fn split(text: Str) -> List<Sentence> {
     }
 
     sentences[sentences.size - 1].tokens.push(token)
-    is_open = token.word is not ("." | "!" | "?") or abbreviations.has(previous)
+    is_open = token.word is not ("." | "!" | "?") or is_abbreviation(previous, text[token.to..])
     (previous, previous_end) = (token.word, token.to)
   }
 
   sentences
+}
+
+// The stop after "min" may end the sentence too, so that depends on what follows.
+fn is_abbreviation(word: Str, rest: Str) -> Bool {
+  abbreviations.has(word)
+    or (word is "min" | "mins" | "hr" | "hrs"
+      and rest.trim_start().get(0) is some('a'..='z' | '0'..='9'))
 }
 
 // Text that's pasted from a PDF has line breaks in the middle of its sentences. So one break ends a
@@ -90,11 +97,11 @@ fn token_size(text: Str) -> Int {
   size
 }
 
-// A number takes in a point, a comma or a slash that has a digit after it, as in .5, 1,200 and 1/2.
+// A number takes in a mark that has a digit after it, as in .5, 1,200, 1/2 and 1:30.
 fn number_size(text: Str) -> Int {
   var size = 0
   while size < text.size {
-    is_joiner = text[size] == '.' or (size > 0 and text[size] is ',' | '/')
+    is_joiner = text[size] == '.' or (size > 0 and text[size] is ',' | '/' | ':')
     has_digit_next = text.get(size + 1) is some(next) and next.is_digit()
     if not (text[size].is_digit() or (is_joiner and has_digit_next)) { break }
     size += 1

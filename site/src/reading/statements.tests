@@ -25,6 +25,11 @@ test "promises about the whole study" {
     ("There are two sessions of 60 minutes in total.", "whole, whole"),
     ("You'll get 1 credit for this 45-minute study.", "whole, whole"),
     ("The study takes up to 720 minutes.", "whole"),
+    ("You will be finished 30 minutes after you arrive.", "whole"),
+    ("The study will not last longer than 30 minutes after it begins.", "whole"),
+    ("Including the nap the study takes 30 minutes.", "whole"),
+    ("The study takes an hour because of the nap.", "whole"),
+    ("Session 1 takes 30 minutes, and both take 50 minutes.", "1, whole"),
     ("You'll give 14 hours in total.", "whole"),
   ])
 }
@@ -35,6 +40,9 @@ test "promises about sessions" {
     ("It's 45 minutes for the first lab session and 20 minutes for the second.", "1, 2"),
     ("Session 1, which includes a nap, takes 45 minutes and earns 1 credit.", "1, 1"),
     ("Part 2 - 30 minutes\nVisit 3 (half an hour)", "2, 3"),
+    ("The session with the nap takes 30 min. and earns .5 credit.", "each, each"),
+    ("Sessions last 30 minutes. Both sessions take 30 minutes each.", "each, each"),
+    ("The 2nd session takes place 24 hours after session 1 and takes 15 minutes.", "other, 2"),
     ("Session 1 takes a total of 45 minutes.", "1"),
     ("The study has two 30-minute sessions.", "whole, each"),
     ("The study takes 30 minutes per session, for 0.5 credits each.", "each, each"),
@@ -55,6 +63,7 @@ test "figures that promise nothing" {
     ("Avoid caffeine for 4 hours before session 1, and arrive 5 minutes early.", "other, other"),
     ("Do not take aspirin for 4 hours before you come.", "other"),
     ("Credit takes 48 hours to appear.", "other"),
+    ("You'll get 1 hour of research credit, with 2 hours' notice.", "other, other"),
     ("Credit is granted within 48 hours.", "other"),
     ("The pool pays 0.5 credits per half hour, or $10 an hour.", "other, other, other"),
     ("If you miss one session, you still get 0.5 credits.", "other, other"),

@@ -1,0 +1,58 @@
+// Tells the figures that promise nothing about the study, as in "cancel 24 hours before".
+import ./clauses { Clause, is_study_word, is_total_word }
+import ./figures { Figure, is_session_word }
+import ./sentences { Sentence }
+
+// A time this long is a deadline or a wait, unless the sentence says otherwise.
+const half_a_day = 720
+
+pub fn is_aside(sentence: Sentence, figure: Figure, all: [Figure], clause: Clause) -> Bool {
+  is_about_leaving = sentence.words().has("if")
+    and sentence.words().any(word => word is "withdraw" | "stop" | "leave" | "miss")
+  match figure.amount {
+    :minutes(minutes) => is_time_aside(sentence, figure, clause, minutes)
+    :credits(_) => is_about_leaving or all.any(other => is_rate(sentence, figure, other))
+    :sessions(_) => is_about_leaving
+  }
+}
+
+fn is_time_aside(sentence: Sentence, figure: Figure, clause: Clause, minutes: Int) -> Bool {
+  if is_unit_of_pay(sentence, figure) { return true }
+
+  is_about_study = sentence.words().any(word => is_study_word(word) or is_session_word(word))
+  if follows_verb_of_length(figure, clause) and (minutes < half_a_day or is_about_study) {
+    return false
+  }
+
+  (next, after_that) = (sentence.word(figure.end), sentence.word(figure.end + 1))
+  match next {
+    "before" | "beforehand" | "prior" | "early" | "late" | "later" | "after" | "apart" | "notice" =>
+      true
+    "'" => after_that == "notice"
+    "in" => after_that == "advance"
+    "of" => after_that is "sleep" | "credit" or sentence.word(figure.end + 2) == "credit"
+    else => minutes >= half_a_day and not clause.words.any(word => is_total_word(word))
+  }
+}
+
+// "Take" doesn't count in "take place" or in "do not take aspirin".
+fn follows_verb_of_length(figure: Figure, clause: Clause) -> Bool {
+  lead = clause.words[..figure.first - clause.first]
+  lead.any(word => word is "lasts" | "last" | "finished" | "done")
+    or (lead.any(word => word is "takes" | "take")
+      and not lead.has("not")
+      and not lead.has("place"))
+}
+
+// As in "for every 30 minutes" and "$10 an hour", but not "for each 30-minute session".
+fn is_unit_of_pay(sentence: Sentence, time: Figure) -> Bool {
+  if sentence.word(time.first - 2) == "$" and sentence.word(time.first) == "an" { return true }
+  sentence.word(time.first - 1) is "per" | "every" | "each"
+    and not is_session_word(sentence.word(time.end))
+}
+
+fn is_rate(sentence: Sentence, credits: Figure, time: Figure) -> Bool {
+  time.amount is :minutes(_)
+    and 0 < time.first - credits.end <= 2
+    and is_unit_of_pay(sentence, time)
+}

@@ -1,0 +1,75 @@
+// Finds the words in a sentence that name a session or a task.
+import ./clauses { is_study_word }
+import ./figures { is_session_word }
+import ./numbers
+import ./sentences { Sentence }
+import ./subjects { Subject }
+
+// It's made of the sentence's tokens from `first` up to `end`.
+pub data Cue { subject: Subject, first: Int, end: Int }
+
+const ordinals: List<Text> = [
+  "first", "second", "third", "fourth", "fifth", "sixth", "seventh", "eighth",
+]
+
+pub fn find(sentence: Sentence, task_names: [Text]) -> List<Cue> {
+  names = task_names.map(name => (name, sentences.words_of(name)))
+  var found = List<Cue>(), at = 0
+  while at < sentence.tokens.size {
+    if (session_cue_at(sentence, at) else task_cue_at(sentence, at, names)) is some(cue) {
+      at = cue.end
+      if not is_in_passing(sentence, cue) { found.push(cue) }
+    } else {
+      at += 1
+    }
+  }
+
+  found
+}
+
+// As in "after session 1" and "including the nap".
+fn is_in_passing(sentence: Sentence, cue: Cue) -> Bool {
+  has_article = sentence.word(cue.first - 1) is "the" | "a" | "an"
+  lead = sentence.word(cue.first - (if has_article { 2 } else { 1 }))
+  lead is "after" | "before" | "since" | "including" | "with"
+}
+
+// Returns the number in "second" or "2nd", and the position after it.
+fn ordinal_at(sentence: Sentence, at: Int) -> (Int, Int)? {
+  if ordinals.find(sentence.word(at)) is some(index) { return (index + 1, at + 1) }
+  if sentence.word(at + 1) is not ("st" | "nd" | "rd" | "th") { return none }
+  (try sentence.word(at).parse_digits(10), at + 2)
+}
+
+fn session_cue_at(sentence: Sentence, first: Int) -> Cue? {
+  if ordinal_at(sentence, first) is some((number, next)) {
+    subject = Subject.session(number)
+    for noun_at in next..=next + 1 {
+      if is_session_word(sentence.word(noun_at)) { return Cue { subject, first, end: noun_at + 1 } }
+    }
+
+    // As in "the first session takes an hour, and the second 20 minutes".
+    follows_session = sentence.tokens[..first].any(token => is_session_word(token.word))
+    return if number > 1 and follows_session { Cue { subject, first, end: next } } else { none }
+  }
+
+  word = sentence.word(first)
+  if not is_session_word(word) { return none }
+  is_figure_next = figures.figure_at(sentence, first + 1) is not none
+  if numbers.read(sentence, first + 1) is some(number) and not is_figure_next {
+    return Cue { subject: :session(number.hundredths / 100), first, end: number.end }
+  }
+
+  // A part that has no number is usually the one in "take part".
+  if word == "part" { none } else { Cue { subject: :each_session, first, end: first + 1 } }
+}
+
+// "The nap study" isn't the nap, and "the study" isn't a task that's called Study.
+fn task_cue_at(sentence: Sentence, first: Int, names: [(Text, List<Text>)]) -> Cue? {
+  (name, words) = try names
+    .filter(it => not it.1.is_empty() and sentence.has_at(first, it.1))
+    .max_by(it => it.1.size)
+  end = first + words.size
+  if is_study_word(sentence.word(end)) or is_study_word(words.join(" ")) { return none }
+  Cue { subject: :task(name), first, end }
+}
