@@ -1,4 +1,4 @@
-// Checks a consent sheet's words against the design and the credit.
+// Checks the words of the consent sheet and the listing against the design and the credit.
 import ../reading/statements { Statement }
 import ../reading/subjects { Subject }
 import ../rules/design { Design }
@@ -7,7 +7,7 @@ import ../rules/study { Study }
 import ../rules/template
 import ../rules/topics { Topic }
 import ../rules/wording
-import ./findings { Finding, Fix, caution, problem }
+import ./findings { Finding, Fix, Severity, caution, problem }
 
 pub fn subject_name(subject: Subject) -> Text {
   match subject {
@@ -105,4 +105,22 @@ fn covers_study(design: Design, stated: [Statement]) -> Bool {
 fn missing_topic(topic: Topic) -> Finding {
   fix = Fix { label: "Add a sentence", change: :append(topics.standard_sentence(topic)) }
   problem(:consent, "The consent sheet doesn't mention {topic.label}.", fix)
+}
+
+// The listing's own words advertise a length too. A time in a title is often what's being studied,
+// as in "Does a 20-minute walk help?", so that one is only a caution.
+pub fn check_listing(study: Study) -> List<Finding> {
+  short_promises(study, "title", study.title, :caution)
+    + short_promises(study, "description", study.summary, :problem)
+}
+
+fn short_promises(study: Study, name: Str, text: Str, severity: Severity) -> List<Finding> {
+  var found = List<Finding>()
+  for it in statements.read(text, study.task_names(), []) {
+    :too_short(needed, _) = promises.judge(study.design, it.amount, it.subject) else continue
+    message = "The {name} seems to promise “{it.quote}” for {subject_name(it.subject)}, but the tasks take up to {wording.minutes(needed)}."
+    found.push(Finding { severity, step: :request, message })
+  }
+
+  found
 }

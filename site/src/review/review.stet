@@ -41,6 +41,7 @@ pub fn review(study: Study, eligible: Int) -> List<Finding> {
   found.extend(pool_findings)
   found.extend(promise_findings)
   found.extend(consent_checks.omissions(study, stated))
+  found.extend(consent_checks.check_listing(study))
   found.extend(study_checks.check_details(study))
   prove if is_ready(found) {
     is_ready(credit_findings) and is_ready(pool_findings) and is_ready(promise_findings)
