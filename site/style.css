@@ -12,13 +12,15 @@
   --good: light-dark(#17665f, #6fd0c4);
 }
 
-body { background: var(--desk); }
+html, body { background: var(--desk); }
 
 h1, h2, h3, p, dl { margin: 0; }
 h2 { font: 600 1.35rem / 1.3 var(--font-heading); }
 h3 { font: 600 1.1rem / 1.3 var(--font-heading); }
 
 input:invalid { border-color: var(--bad); }
+
+@media print { html, body { background: none; } }
 
 /* A sheet of paper on the desk. Each part of a step is one. */
 .panel {

@@ -46,7 +46,7 @@ main { display: grid; grid-template-columns: minmax(0, 1fr); gap: 1rem 1.25rem; 
 
 @media (width < 40rem) {
   .steps { justify-content: space-between; gap: 0; }
-  .steps :global([role="tab"]) { gap: 0.2rem; font-size: 0.88rem; }
+  .steps :global([role="tab"]) { gap: 0.2rem; margin: 0; padding-inline: 0; font-size: 0.88rem; }
 }
 
 @media print { .bar, .heading, .steps, .next { display: none; } }

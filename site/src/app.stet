@@ -12,7 +12,7 @@ import ./views/design_step { DesignStep }
 import ./views/eligibility_step { EligibilityStep }
 import ./views/recruits_step { RecruitsStep }
 import ./views/request_step { RequestStep }
-import ./views/summary { Summary }
+import ./views/summary { Summary, VerdictButton }
 import ./views/toolbar { Notice, Toolbar }
 
 const config = site.Config { base: "./" }
@@ -50,7 +50,7 @@ view Page() {
     <main id="top" tabindex="-1">
       <div class="heading"><Title/><Notice/></div>
       <StepTabs/>
-      <tabs.Panel id="steps" class="step"><CurrentStep/></tabs.Panel>
+      <tabs.Panel id="steps" class="step"><CurrentStep/><VerdictButton/></tabs.Panel>
       <Summary on.go={go_to(value)}/>
     </main>
     <toasts.ToastList/>

@@ -36,3 +36,24 @@ test "a request goes from blank to ready" {
   // Twenty in each condition have to finish, and 10% of 22 would leave 19.8.
   expect tab.texts(css(".figures dd")) == ["46", "1,200", "35", "26.9"]
 }
+
+test "every step fits a phone, with the most conditions and a long name" {
+  set_time_limit(120s)
+  tab = open_tab("/")
+  tab.resize(360, 740)
+  for _ in 0..5 { tab.click("Add a condition") }
+
+  expect tab.is_disabled("Add a condition")
+  tab.type("Name of condition 1", "Supercalifragilistic".repeat(4))
+  for step in ["Design", "Recruits", "Eligibility", "Consent", "Request"] {
+    tab.click(step)
+    expect (step, tab.overflows_horizontally(css("html"))) == (step, false)
+  }
+}
+
+test "random use doesn't break the page" {
+  set_time_limit(120s)
+  tab = open_tab("/")
+  tab.click(each("Design", "Recruits", "Eligibility", "Consent", "Request"))
+  tab.run_random_steps(30)
+}

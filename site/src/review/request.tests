@@ -43,11 +43,11 @@ test "the example's request, in full" {
     In all: 75 minutes, for 1.5 credits
 
     DESIGN
-    Nap: Session 1, 58 minutes: Welcome (5), Word learning (12), EEG setup (10), Lights out (25), Recall test (6)
+    Nap: Session 1, 58 minutes: Intro (5), Word learning (12), EEG setup (10), Lights out (25), Recall test (6)
     Session 2, 13 minutes: Delayed recall (9), Sleep diary (4)
-    Quiet rest: Session 1, 48 minutes: Welcome (5), Word learning (12), Lights out (25), Recall test (6)
+    Quiet rest: Session 1, 48 minutes: Intro (5), Word learning (12), Lights out (25), Recall test (6)
     Session 2, 13 minutes: Delayed recall (9), Sleep diary (4)
-    Puzzles: Session 1, 43 minutes: Welcome (5), Word learning (12), Jigsaw (20), Recall test (6)
+    Puzzles: Session 1, 43 minutes: Intro (5), Word learning (12), Jigsaw (20), Recall test (6)
     Session 2, 13 minutes: Delayed recall (9), Sleep diary (4)
 
     ELIGIBILITY

@@ -16,7 +16,7 @@ pub table Place | label: Str {
 
 // Something about a task that participants have to be told before they agree to it.
 pub table Involves | label: Str {
-  nothing          | "Nothing"
+  nothing          | "Nothing to disclose"
   recording        | "Audio or video"
   sensors          | "Body sensors"
   distress         | "Upsetting content"

@@ -43,7 +43,7 @@ pub fn nap_study() -> Study {
 
 fn nap_design() -> Design {
   in_lab = [
-    Task { id: 1, name: "Welcome", minutes: 5 },
+    Task { id: 1, name: "Intro", minutes: 5 },
     Task { id: 2, name: "Word learning", minutes: 12 },
     Task { id: 3, name: "EEG setup", minutes: 10, skipped_by: [rest, puzzles], involves: :sensors },
     Task { id: 4, name: "Lights out", minutes: 25, skipped_by: [puzzles] },

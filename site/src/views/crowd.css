@@ -5,7 +5,7 @@ path { fill: none; stroke: var(--tint); stroke-width: 0.74; stroke-linecap: roun
 .dim { opacity: 0.18; }
 
 .needed { --tint: var(--good); }
-.spare { --tint: color-mix(in oklab, var(--good) 32%, var(--paper)); }
+.spare { --tint: color-mix(in oklab, var(--good) 38%, var(--paper)); }
 .several { --tint: light-dark(#57524c, #a8a29a); }
 
 figcaption { display: flex; flex-wrap: wrap; gap: 0.25rem 1rem; margin: 0; color: inherit; font-size: 0.82rem; }

@@ -1,5 +1,5 @@
 .conditions { display: flex; flex-wrap: wrap; gap: 0.5rem; outline: none; }
-.conditions .input { width: 10.5rem; }
+.conditions .input { width: min(10.5rem, 50% - 0.25rem); }
 
 header select { width: auto; }
 

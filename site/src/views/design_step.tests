@@ -47,3 +47,15 @@ test "a new session takes tasks, and the sessions are renumbered when one goes" 
   expect tab.value("Name of task 1 of session 1") == "Survey"
   expect tab.count("Remove session 1") == 0
 }
+
+test "a task is moved by the keys, and a move that's canceled changes nothing" {
+  tab = open_tab("/")
+  for last_key in ["escape", "space"] {
+    expect tab.value("Name of task 1 of session 1") == "Intro"
+    tab.press_in("Move Intro", "space")
+    tab.press("down")
+    tab.press(last_key)
+  }
+
+  expect tab.texts(css(".block"))[..2] == ["Word learning", "Intro"]
+}

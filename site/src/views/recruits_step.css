@@ -9,4 +9,5 @@ figcaption { display: flex; flex-wrap: wrap; justify-content: space-between; gap
 
 progress { width: 100%; }
 label.inline { flex: none; white-space: nowrap; }
+.owed { white-space: normal; }
 .owed.danger { color: var(--bad); }

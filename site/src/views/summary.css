@@ -12,10 +12,22 @@ ul:empty { display: none; }
 
 li { display: grid; grid-template-columns: auto minmax(0, 1fr); gap: 0.4rem 0.6rem; margin: 0; overflow-wrap: anywhere; }
 li > :global(svg) { margin-top: 0.15rem; color: var(--tone); }
-li .row { --gap: 0.25rem; grid-column: 2; }
+li .row { gap: 0.3rem 0.75rem; grid-column: 2; }
+li .link { font-size: 0.82rem; }
+
+.verdict {
+  position: sticky;
+  bottom: 0.75rem;
+  justify-self: center;
+  border-radius: 2rem;
+  background: var(--tone);
+  box-shadow: 0 3px 14px rgb(0 0 0 / 25%);
+  color: var(--paper);
+}
 
 @media (width >= 62rem) {
+  .verdict { display: none; }
   aside { position: sticky; top: 1rem; align-self: start; max-height: calc(100dvh - 2rem); overflow-y: auto; }
 }
 
-@media print { aside { display: none; } }
+@media print { aside, .verdict { display: none; } }

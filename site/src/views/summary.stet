@@ -14,6 +14,18 @@ pub view Summary(on.go: Step) {
   </aside>
 }
 
+// On a narrow screen the checks come after the step, so this keeps their verdict in sight.
+pub view VerdictButton() {
+  <button
+    class="verdict"
+    class.agrees={review.is_ready(draft.found)}
+    class.problem={not review.is_ready(draft.found)}
+    on.click={Window.scroll_to("checks")}
+  >
+    {verdict(draft.found)}<Icon name={icons.arrow_down}/>
+  </button>
+}
+
 view Figures() {
   <dl class="panel figures">
     <div><dt>"Recruits"</dt><dd>{draft.target.recruits.with_commas()}</dd></div>
@@ -26,7 +38,7 @@ view Figures() {
   </dl>
 }
 
-pub fn verdict(found: [Finding]) -> Text {
+fn verdict(found: [Finding]) -> Text {
   problems = found.count(finding => finding.severity == :problem)
   if problems == 0 { "Ready to send" } else { "{problems.with_noun("problem", "problems")} to fix" }
 }
@@ -37,7 +49,9 @@ view Checks(on.go: Step) {
   <section class="panel checks" id="checks" tabindex="-1">
     <h2 aria-live="polite">{verdict(draft.found)}</h2>
     <ul>
-      for at, finding in @problems_first key at {
+      // With the message in the key, a click can't land on a fix that has just taken another's
+      // place.
+      for at, finding in @problems_first key "{at} {finding.message}" {
         <li class={finding.severity.name}>
           <Icon
             name={if finding.severity == :problem { icons.circle_x } else { icons.triangle_alert }}
@@ -48,7 +62,7 @@ view Checks(on.go: Step) {
           </p>
           <div class="row">
             if finding.fix is some(fix) { <FixButton fix={fix}/> }
-            <button class="ghost small" on.click={on.go(finding.step)}>
+            <button class="link" on.click={on.go(finding.step)}>
               "Go to {finding.step.label}"
             </button>
           </div>

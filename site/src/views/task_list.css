@@ -7,19 +7,19 @@
   flex: 1;
   min-width: 0;
   display: grid;
-  grid-template-columns: minmax(8rem, 1fr) 4rem minmax(0, 1.25fr) 9.5rem 1.75rem;
+  grid-template-columns: minmax(8rem, 1fr) 5.4rem minmax(0, 1.35fr) 10.5rem 1.75rem;
   align-items: center;
   gap: 0.4rem 0.6rem;
 }
 
-.headings { padding-inline-start: 1.9rem; color: var(--muted-foreground); font-size: 0.78rem; }
+.headings { padding-inline-start: 2.1rem; color: var(--muted-foreground); font-size: 0.78rem; }
 
 .name { display: flex; align-items: center; gap: 0.5rem; }
 .name input { flex: 1; min-width: 0; }
-.minutes { text-align: end; }
+.minutes { min-width: 0; text-align: end; }
 
 @container (width < 42rem) {
   .headings { display: none; }
-  .task { grid-template-columns: minmax(0, 1fr) 4rem 1.75rem; padding-block: 0.4rem; }
+  .task { grid-template-columns: minmax(0, 1fr) 5.4rem 1.75rem; padding-block: 0.4rem; }
   .task .toggles, .task select { grid-column: 1 / -1; order: 1; }
 }

@@ -20,7 +20,7 @@ pub view TaskList(plan: Design, session: Session) {
       </p>
     } else {
       <div class="task headings" aria-hidden="true">
-        <span>"Task"</span><span>"Minutes"</span><span>"Done in"</span><span>"To disclose"</span>
+        <span>"Task"</span><span>"Length"</span><span>"Done in"</span><span>"Involves"</span>
       </div>
       <Sortable
         items={session.tasks}
@@ -62,13 +62,16 @@ view TaskRow(plan: Design, session: Session, task: Task) {
         on.input={change(it => it.name = copy value, burst: @name)}
       />
     </div>
-    <input
-      class="minutes"
-      inputmode="numeric"
-      aria-label="Minutes for {@name}"
-      value={task.minutes}
-      on.change={change(it => it.minutes = value)}
-    />
+    <div class="input">
+      <input
+        class="minutes"
+        inputmode="numeric"
+        aria-label="Minutes for {@name}"
+        value={task.minutes}
+        on.change={change(it => it.minutes = value)}
+      />
+      <span>"min"</span>
+    </div>
     <div class="toggles">
       for index, condition in plan.conditions {
         title = plan.condition_title(index)

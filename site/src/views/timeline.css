@@ -1,5 +1,5 @@
 .timeline {
-  --name-width: clamp(4rem, 14%, 8rem);
+  --name-width: clamp(4.7rem, 11%, 8rem);
   --length-width: 3.6rem;
   position: relative;
   display: grid;

@@ -8,8 +8,8 @@ test "each condition's row has its own tasks and its length" {
   expect tab.texts(css(".timeline .length"))
     == ["58 min", "48 min", "43 min", "13 min", "13 min", "13 min"]
   expect tab.texts(css(".block"))[..9] == [
-    "Welcome", "Word learning", "EEG setup", "Lights out", "Recall test",
-    "Welcome", "Word learning", "Lights out", "Recall test",
+    "Intro", "Word learning", "EEG setup", "Lights out", "Recall test",
+    "Intro", "Word learning", "Lights out", "Recall test",
   ]
 }
 
