@@ -48,3 +48,11 @@ test "an empty sheet can start from a draft, which passes" {
     == ["2 sessions", "60 minutes", "15 minutes", "75 minutes", "1.5 credits"]
   expect tab.count(css(".topic.agrees")) == 6 and tab.count(css(".topic.problem")) == 0
 }
+
+test "a short promise is found at the end of a sheet of 2,500 words" {
+  tab = open_consent()
+  tab.type("Consent sheet", "")
+  filler = "You’re free to ask us about anything on this sheet.\n".repeat(250)
+  tab.paste("Consent sheet", "{filler}Session 2 takes ten minutes.")
+  expect tab.texts(css("mark.problem")) == ["ten minutes"]
+}
