@@ -42,3 +42,14 @@ test "a blank sheet is one problem, and its draft has none" {
   expect findings_in(with_sheet(" \n")).size == 1
   expect findings_in(with_sheet(after_first_fix(" \n"))) == []
 }
+
+test "too long a promise is a caution, and the other mismatches are problems" {
+  sheet =
+    "It takes 2 hours. There are 3 visits. You get 1 credit per session. Session 4 takes 5 minutes."
+  expect findings_in(with_sheet(sheet))[..4].map(it => "{it.severity.name}: {it.message}") == [
+    "caution: The consent sheet says “2 hours” for the whole study, which is longer than the 75 minutes advertised.",
+    "problem: The consent sheet says “3 visits”, but the design has 2 sessions.",
+    "problem: The consent sheet says “1 credit” for each session, but the sessions earn different amounts.",
+    "problem: The consent sheet says “5 minutes” for session 4, which isn't in the design.",
+  ]
+}

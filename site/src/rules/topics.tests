@@ -1,4 +1,4 @@
-import ./design { Task }
+import ./design { Involves, Task }
 
 test "each standard sentence mentions its topic" {
   expect Topic.all.all(topic => is_mentioned(topic, standard_sentence(topic)))
@@ -13,6 +13,13 @@ test "a stem counts only at the start of a word" {
 test "a task adds the topic that it involves" {
   var design = Design()
   expect required(design) == [:voluntary, :withdrawal, :risks, :privacy, :contact]
-  design.sessions[0].tasks = [Task { id: 1, involves: :deception }]
-  expect required(design)[5..] == [:debriefing]
+  for (involves, topic) in [
+    (Involves.recording, Topic.recording),
+    (:sensors, :sensors),
+    (:distress, :distress),
+    (:deception, :debriefing),
+  ] {
+    design.sessions[0].tasks = [Task { id: 1, involves }]
+    expect required(design)[5..] == [topic]
+  }
 }

@@ -85,3 +85,11 @@ test "the table says why each member is excluded" {
       .map(reasons => reasons.contains("Usual sleep (Under 6 hours)"))
     == first_page.map(row => row[2])
 }
+
+test "a bar is solid for those excluded alone, on the scale of the toughest requirement" {
+  tab = open_eligibility()
+
+  // Age excludes 66 alone and 58 with others, and caffeine excludes 297.
+  expect tab.attribute(css("li.tint-0 .bar :first-child"), "style") == "width: 22%;"
+  expect tab.attribute(css("li.tint-0 .bar .shared"), "style") == "width: 19%;"
+}

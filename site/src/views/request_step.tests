@@ -20,3 +20,13 @@ test "what's copied and downloaded is what the page shows" {
   tab.click("Download")
   expect tab.downloads().map(file => (file.name, file.text())) == [("study-request.txt", text)]
 }
+
+test "only the request is printed" {
+  tab = open_tab("/")
+  tab.click("Request")
+  controls = [".bar", ".steps", ".details", ".exports", ".checks"]
+  expect controls.all(selector => tab.is_visible(css(selector)))
+  tab.set_printing(true)
+  expect tab.is_visible(css(".letter"))
+    and not controls.any(selector => tab.is_visible(css(selector)))
+}

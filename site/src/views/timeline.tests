@@ -23,3 +23,13 @@ test "the tasks and the broken promise are drawn to the same scale" {
   enter(tab, "Minutes for task 4 of session 1", "12")
   expect tab.texts(css(".mark")) == ["Advertised: 45 min", "Advertised: 15 min"]
 }
+
+test "a promise about each session is drawn, and so is one about a study of one session" {
+  tab = open_tab("/")
+  tab.click("Consent")
+  tab.type("Consent sheet", "Each session takes 30 minutes. In total it's 10 minutes.")
+  tab.click("Design")
+  expect tab.texts(css(".overrun")) == ["Consent sheet: 30 min"]
+  tab.click("Remove session 2")
+  expect tab.texts(css(".overrun")) == ["Consent sheet: 10 min"]
+}
