@@ -1,6 +1,7 @@
 .conditions { display: flex; flex-wrap: wrap; gap: 0.5rem; outline: none; }
 .conditions .input { width: min(10.5rem, 50% - 0.25rem); }
 
+header .row { align-items: center; }
 header select { width: auto; }
 
 footer {

@@ -4,6 +4,7 @@ import ../draft
 import ../rules/design { Design, Place, Session }
 import ../rules/timing
 import ../rules/wording
+import ./remove_button { RemoveButton }
 import ./task_list { TaskList }
 import ./timeline { Timeline }
 
@@ -38,13 +39,10 @@ view Conditions(plan: Design) {
             )}
           />
           if plan.conditions.size > 1 {
-            <button
-              class="ghost icon small"
-              aria-label="Remove condition {index + 1}"
-              on.click={draft.change(it => it.design.remove_condition(condition.id))}
-            >
-              <Icon name={icons.x}/>
-            </button>
+            <RemoveButton
+              label="Remove condition {index + 1}"
+              on.remove={draft.change(it => it.design.remove_condition(condition.id))}
+            />
           }
         </div>
       }
@@ -86,13 +84,10 @@ view SessionPanel(plan: Design, session: Session) {
           </label>
         }
         if plan.sessions.size > 1 {
-          <button
-            class="ghost icon"
-            aria-label="Remove session {@number}"
-            on.click={draft.change(it => it.design.remove_session(session.id))}
-          >
-            <Icon name={icons.trash_2}/>
-          </button>
+          <RemoveButton
+            label="Remove session {@number}"
+            on.remove={draft.change(it => it.design.remove_session(session.id))}
+          />
         }
       </div>
     </header>

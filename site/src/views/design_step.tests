@@ -59,3 +59,9 @@ test "a task is moved by the keys, and a move that's canceled changes nothing" {
 
   expect tab.texts(css(".block"))[..2] == ["Word learning", "Intro"]
 }
+
+test "a double click removes one task" {
+  tab = open_tab("/")
+  tab.double_click("Remove task 1 of session 1")
+  expect tab.value("Name of task 1 of session 1") == "Word learning"
+}

@@ -6,6 +6,7 @@ import ../draft
 import ../rules/screening { Age, AgeLimits, AnswerRule, Effect, Requirement }
 import ./crowd { Crowd }
 import ./member_table { MemberTable }
+import ./remove_button { RemoveButton }
 
 pub view EligibilityStep() {
   var spotlight: Int? = none
@@ -29,13 +30,10 @@ pub view EligibilityStep() {
         <li class="tint-{at % 8}" on.pointerenter={@spotlight = at}>
           <Rule requirement={requirement} is_toughest={screened.is_toughest(at)}/>
           <Cost effect={screened.effects[at]}/>
-          <button
-            class="ghost icon small"
-            aria-label="Drop {requirement.label()}"
-            on.click={draft.change(it => it.drop_requirement(requirement.label()))}
-          >
-            <Icon name={icons.x}/>
-          </button>
+          <RemoveButton
+            label="Drop {requirement.label()}"
+            on.remove={draft.change(it => it.drop_requirement(requirement.label()))}
+          />
         </li>
       }
     </ul>

@@ -3,6 +3,7 @@ import icons { Icon }
 import extra/sortable { Sortable }
 import ../draft
 import ../rules/design { Design, Involves, Session, Task }
+import ./remove_button { RemoveButton }
 
 pub view TaskList(plan: Design, session: Session) {
   live number = plan.number_of(session)
@@ -94,15 +95,12 @@ view TaskRow(plan: Design, session: Session, task: Task) {
     >
       for choice in Involves.all { <option value={choice.name}>{choice.label}</option> }
     </select>
-    <button
-      class="ghost icon small"
-      aria-label="Remove {@name}"
-      on.click={draft.change_session(
+    <RemoveButton
+      label="Remove {@name}"
+      on.remove={draft.change_session(
         session.id,
         it => it.tasks.retain(other => other.id != task.id),
       )}
-    >
-      <Icon name={icons.x}/>
-    </button>
+    />
   </div>
 }
