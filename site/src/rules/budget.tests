@@ -20,3 +20,16 @@ test "a lab session in groups of four, and an online one" {
     credits: 30,
   }
 }
+
+test "the most that a study can ask for" {
+  tasks = List.filled_by(20, at => Task { id: at, minutes: 1440 })
+  design = Design {
+    conditions: List.filled_by(8, at => Condition { id: at }),
+    sessions: List.filled_by(8, at => Session { id: at, tasks, credits: 100 }),
+  }
+
+  // There are 100,000 recruits, who each come to eight sessions of 28,800 minutes.
+  cost = budget(design, recruiting.target(10_000, 90, 8))
+  expect (cost.booked_minutes, cost.lab_slots) == (23_040_000_000, 800_000)
+  expect cost.credits == 80_000_000 and cost.lab_weeks(1) == 384_000_000
+}

@@ -40,7 +40,16 @@ pub fn Study.read(text: Str) -> Study? {
   }
 }
 
-pub fn Study.target(self) -> Target { recruiting.target(@goal, @dropout, @design.conditions.size) }
+pub fn Study.target(self) -> Target {
+  // The target is the least that's even and enough for this study's own goal, dropout and
+  // conditions.
+  spec conditions = @design.conditions.size
+  claim result.recruits == result.recruits_each * conditions
+  claim result.recruits_each * (100 - @dropout) / 100 * conditions >= @goal
+  claim (result.recruits_each - 1) * (100 - @dropout) / 100 * conditions < @goal
+
+  recruiting.target(@goal, @dropout, @design.conditions.size)
+}
 
 pub fn Study.task_names(self) -> List<Text> {
   @design.tasks().filter(task => not task.name.is_blank()).map(task => task.name)

@@ -13,6 +13,17 @@ pub fn minutes_in(session: Session, condition: Condition) -> Int {
 }
 
 pub fn total_minutes_in(design: Design, condition: Condition) -> Int {
+  // Other claims lean on this total, so it's tied to the tasks themselves.
+  claim result
+    == design.sessions.sum(
+      session => session.tasks.sum(task => if task.skipped_by.has(condition.id) {
+        0
+      } else {
+        task.minutes
+      })
+    )
+  claim result >= 0
+
   design.sessions.sum(session => minutes_in(session, condition))
 }
 
@@ -45,7 +56,7 @@ pub fn advertised(design: Design, session: Session) -> Int {
   claim if session.slot is some(slot) and slot >= needed(design, session) {
     result == slot
   } else {
-    result < needed(design, session) + 5
+    result < needed(design, session) + 5 and result % 5 == 0
   }
 
   least = needed(design, session)

@@ -5,8 +5,19 @@ pub fn minutes(count: Int) -> Text { count.with_noun("minute", "minutes") }
 
 pub fn people(count: Int) -> Text { count.with_noun("person", "people") }
 
+// As in "1,200" for 12,000 tenths, and "1.5" for 15.
+spec fn written_tenths(tenths: Int) -> [u8] {
+  decimal_with_commas(tenths / 10)
+    + if tenths % 10 == 0 { "".bytes } else { ".".bytes + signed_decimal(tenths % 10) }
+}
+
 // It's rounded up to a tenth, so that a request never asks for too few hours.
 pub fn hours(minutes: Int) -> Text {
+  require minutes >= 0
+  claim any tenths: Int {
+    (tenths - 1) * 6 < minutes <= tenths * 6 and result == written_tenths(tenths)
+  }
+
   tenths = minutes.ceil_div(6)
   whole = (tenths / 10).with_commas()
   if tenths % 10 == 0 { whole } else { "{whole}.{tenths % 10}" }

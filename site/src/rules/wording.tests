@@ -6,3 +6,8 @@ expect [0, 25, 100, 150, 1000, 120_000].map(units => credits(Credits.units(units
 expect listed([], "or") == ""
 expect listed(["tea"], "or") == "tea"
 expect listed(["tea", "coffee", "cola"], "or") == "tea, coffee or cola"
+
+test "credits are written exactly" (units: u32) {
+  amount = Credits.units(units)
+  expect Credits.read(credit_count(amount).replace(",", "")) == amount
+}
