@@ -82,19 +82,46 @@ fn reason_count(member: Member, requirements: [Requirement]) -> Int {
   requirements.count(requirement => requirement.excludes(member))
 }
 
+// How many of the pool meet every one of these requirements.
+pub spec fn qualifying(pool: [Member], requirements: [Requirement]) -> Int {
+  pool.count(member => requirements.all(it => not it.excludes(member)))
+}
+
 pub fn screen(pool: [Member], requirements: [Requirement]) -> Screening {
   // A person is subtracted once, however many requirements exclude them.
   claim result.excluded == pool.count(member => requirements.any(it => it.excludes(member)))
   claim result.pool_size == pool.size and result.eligible == pool.size - result.excluded
 
   // Everyone who could take part is counted, and nobody else is.
-  claim result.eligible == pool.count(member => requirements.all(it => not it.excludes(member)))
+  claim result.eligible == qualifying(pool, requirements)
 
   // Each requirement is charged with all whom it excludes, wherever it stands in the list.
   claim result.effects.size == requirements.size
   claim every at in 0..requirements.size {
     result.effects[at].excludes == pool.count(member => requirements[at].excludes(member))
   }
+
+  // Dropping a requirement wins back just as many people as the page says.
+  claim every at in 0..requirements.size {
+    qualifying(pool, requirements.without(at)) == result.eligible + result.effects[at].alone
+  }
+
+  // Each excluded person is in one group: that of their only reason, or that of several reasons.
+  claim result.effects.sum(it => it.alone) + result.excluded_for_several == result.excluded
+
+  prove every at in 0..requirements.size {
+    qualifying(pool, requirements.without(at))
+      == qualifying(pool, requirements) + excluded_alone(pool, requirements, requirements[at])
+  } by {
+    dropping_wins_back(pool, requirements, at)
+  }
+
+  proof groups_add_up(pool, requirements)
+  prove pool.count(member => reasons(member, requirements) == 1)
+      + pool.count(member => reasons(member, requirements) > 1)
+    == pool.count(member => reasons(member, requirements) > 0)
+  prove requirements.map(it => effect(pool, requirements, it)).sum(it => it.alone)
+    == requirements.sum(it => excluded_alone(pool, requirements, it))
 
   excluded = pool.count(member => reason_count(member, requirements) > 0)
   Screening {
@@ -107,6 +134,8 @@ pub fn screen(pool: [Member], requirements: [Requirement]) -> Screening {
 }
 
 fn effect(pool: [Member], requirements: [Requirement], requirement: Requirement) -> Effect {
+  claim result.alone == excluded_alone(pool, requirements, requirement)
+
   Effect {
     excludes: pool.count(member => requirement.excludes(member)),
     alone: pool.count(
@@ -125,4 +154,43 @@ pub fn Screening.is_toughest(self, at: Size) -> Bool {
 
   count = @effects[at].excludes
   count > 0 and not @effects.any(other => other.excludes > count)
+}
+
+spec fn reasons(member: Member, requirements: [Requirement]) -> Int {
+  requirements.count(it => it.excludes(member))
+}
+
+spec fn excluded_alone(
+  pool: [Member],
+  requirements: [Requirement],
+  requirement: Requirement,
+) -> Int {
+  pool.count(member => requirement.excludes(member) and reasons(member, requirements) == 1)
+}
+
+proof fn dropping_wins_back(pool: [Member], requirements: [Requirement], at: Int) {
+  require 0 <= at < requirements.size
+  claim qualifying(pool, requirements.without(at))
+    == qualifying(pool, requirements) + excluded_alone(pool, requirements, requirements[at])
+
+  if pool.last() is some(member) {
+    dropping_wins_back(pool[..pool.size - 1], requirements, at)
+    prove reasons(member, requirements.without(at))
+      == reasons(member, requirements) - Int(requirements[at].excludes(member))
+    count_range(requirements, it => it.excludes(member))
+    count_range(requirements.without(at), it => it.excludes(member))
+  }
+}
+
+proof fn groups_add_up(pool: [Member], requirements: [Requirement]) {
+  claim requirements.sum(it => excluded_alone(pool, requirements, it))
+    == pool.count(member => reasons(member, requirements) == 1)
+
+  sum_by_rows_or_columns(
+    requirements,
+    pool,
+    (it, member) => Int(it.excludes(member) and reasons(member, requirements) == 1),
+    it => excluded_alone(pool, requirements, it),
+    member => Int(reasons(member, requirements) == 1),
+  )
 }

@@ -30,7 +30,15 @@ pub Study is Json
 
 pub fn Study.new() -> Study { Study { design: Design() } }
 
+spec fn has_distinct_labels(requirements: [Requirement]) -> Bool {
+  every later in 0..requirements.size {
+    every earlier in 0..later { requirements[earlier].label() != requirements[later].label() }
+  }
+}
+
 pub fn Study.read(text: Str) -> Study? {
+  claim if result is some(opened) { has_distinct_labels(opened.requirements) }
+
   study = try json.try_decode<Study>(text)
   labels = Set.of(study.requirements.map(requirement => requirement.label()))
   if study.design.has_distinct_ids() and labels.size == study.requirements.size {
@@ -66,6 +74,13 @@ pub fn Study.correct(edit self, correction: Correction) {
 
 // This takes the place of any requirement that has the same label.
 pub fn Study.set_requirement(edit self, requirement: Requirement) {
+  claim @requirements.has(requirement)
+  claim every other in old @requirements {
+    other.label() == requirement.label() or @requirements.has(other)
+  }
+
+  claim if has_distinct_labels(old @requirements) { has_distinct_labels(@requirements) }
+
   match @requirements.find_where(other => other.label() == requirement.label()) {
     some(at) => @requirements[at] = requirement
     none => @requirements.push(requirement)
@@ -73,5 +88,14 @@ pub fn Study.set_requirement(edit self, requirement: Requirement) {
 }
 
 pub fn Study.drop_requirement(edit self, label: Str) {
+  // It drops the requirement that was counted as won back, and no other.
+  claim every at, requirement in old @requirements {
+    if requirement.label() == label and has_distinct_labels(old @requirements) {
+      @requirements == (old @requirements).without(at)
+    }
+  }
+
+  claim if has_distinct_labels(old @requirements) { has_distinct_labels(@requirements) }
+
   @requirements.retain(requirement => requirement.label() != label)
 }
