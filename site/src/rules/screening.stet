@@ -45,6 +45,13 @@ pub fn Requirement.accepted(self) -> Text {
   }
 }
 
+// The page keeps this true, but a file may have been edited by hand. An answer to another question
+// would exclude people without being listed.
+pub fn Requirement.keeps_to_its_question(self) -> Bool {
+  :answer(rule) = self else return true
+  rule.refused.all(answer => answer.question == rule.question)
+}
+
 // Each requirement that can be added, as it starts out.
 pub fn suggestions() -> List<Requirement> {
   var all: List<Requirement> = [:age(AgeLimits { youngest: 18, oldest: greatest_age })]

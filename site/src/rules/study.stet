@@ -41,7 +41,9 @@ pub fn Study.read(text: Str) -> Study? {
 
   study = try json.try_decode<Study>(text)
   labels = Set.of(study.requirements.map(requirement => requirement.label()))
-  if study.design.has_distinct_ids() and labels.size == study.requirements.size {
+  if study.design.has_distinct_ids()
+      and labels.size == study.requirements.size
+      and study.requirements.all(requirement => requirement.keeps_to_its_question()) {
     study
   } else {
     none

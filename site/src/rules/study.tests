@@ -1,8 +1,21 @@
 import ./example
+import ./screening { AnswerRule }
 
 test "a study reads back, unless it has a requirement twice" {
   var study = example.nap_study()
   expect Study.read(json.encode(study)) == study
   study.requirements.push(study.requirements[0])
+  expect Study.read(json.encode(study)) is none
+}
+
+test "a study reads back with every requirement that the page offers" {
+  study = Study { ..example.nap_study(), requirements: screening.suggestions() }
+  expect Study.read(json.encode(study)) == study
+}
+
+// The request would list every answer about English as accepted, and still count 193 people out.
+test "a file can't hide a refused answer under another question" {
+  hidden = AnswerRule { question: :english, refused: [:medicated] }
+  study = Study { ..example.nap_study(), requirements: [:answer(hidden)] }
   expect Study.read(json.encode(study)) is none
 }
