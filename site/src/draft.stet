@@ -1,7 +1,7 @@
 // The request that's being written. It's saved in the browser at every change.
 import storage
 import extra/undo { History }
-import ./review/review
+import ./review/review { Review }
 import ./rules/budget
 import ./rules/design { Session }
 import ./rules/example
@@ -32,7 +32,8 @@ pub live members = pool.synthetic()
 pub live requirements = @current.requirements
 pub live screened = screening.screen(@members, @requirements)
 pub live statements = @current.statements()
-pub live found = review.review(@current, @screened.eligible)
+pub live reviewed = Review(@current, @screened)
+pub live found = @reviewed.found
 
 pub live is_unreadable = @store.is_unreadable
 pub live can_undo = @history.can_undo()

@@ -1,19 +1,39 @@
 // The request that goes to the coordinator. The page and the plain text both come from this.
 import ../rules/budget
 import ../rules/design { Design }
-import ../rules/screening { Screening }
+import ../rules/screening { Screening, qualifying }
 import ../rules/study { Study }
 import ../rules/timing
 import ../rules/wording
 import ./consent_checks
 import ./findings { Finding }
-import ./review
+import ./review { Review }
 
 pub data Entry { label: Text, value: Text }
 pub data Section { heading: Text, entries: List<Entry> }
-pub data Request { title: Text, is_ready: Bool, sections: List<Section>, sheet: Text }
 
-pub fn write(study: Study, screened: Screening, found: [Finding]) -> Request {
+// Only `write` makes one, so no other file can change its stamp.
+pub type Request {
+  pub readonly title: Text,
+  pub readonly is_ready: Bool,
+  pub readonly sections: List<Section>,
+  pub readonly sheet: Text,
+}
+
+pub fn write(reviewed: Review) -> Request {
+  // The stamp follows what the checks found, and the sheet that's sent is the one that they read.
+  claim result.is_ready == review.is_ready(reviewed.found)
+  claim result.sheet == reviewed.study.sheet.trim()
+
+  // It's never ready while too few in the pool meet this study's own requirements.
+  claim if result.is_ready {
+    qualifying(reviewed.screened.pool, reviewed.study.requirements)
+      >= reviewed.study.target().recruits
+  }
+
+  study = reviewed.study
+  screened = reviewed.screened
+  found = reviewed.found
   sections = [
     Section { heading: "Researcher", entries: researcher(study) },
     Section { heading: "Requested", entries: requested(study) },
@@ -31,10 +51,16 @@ pub fn write(study: Study, screened: Screening, found: [Finding]) -> Request {
 }
 
 pub fn Request.status(self) -> Str {
+  claim (result == "Ready to send") == @is_ready
+
   if @is_ready { "Ready to send" } else { "Draft, with open problems" }
 }
 
 pub fn Request.text(self) -> Text {
+  // What's copied or downloaded has the stamp at its top, and the whole sheet at its end.
+  claim result.starts_with("PARTICIPANT STUDY REQUEST\n{@title}\n{@status()}\n")
+  claim result.ends_with("\n{@sheet}\n")
+
   var text = "PARTICIPANT STUDY REQUEST\n{@title}\n{@status()}\n"
   for section in @sections {
     text.add("\n{section.heading.upper_ascii()}\n")

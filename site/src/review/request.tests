@@ -4,8 +4,7 @@ import ../rules/pool
 import ../rules/screening
 
 fn request_for(study: Study) -> Request {
-  screened = screening.screen(pool.synthetic(), study.requirements)
-  write(study, screened, review.review(study, screened.eligible))
+  write(Review(study, screening.screen(pool.synthetic(), study.requirements)))
 }
 
 test "the example's request, in full" {

@@ -1,16 +1,48 @@
 // Runs every check on a study.
 import ../rules/credit
 import ../rules/promises
+import ../rules/screening { Screening }
 import ../rules/study { Study }
 import ../rules/timing
 import ./consent_checks
 import ./findings { Finding }
 import ./study_checks
 
-pub fn is_ready(found: [Finding]) -> Bool { found.all(finding => finding.severity != :problem) }
+// A study with its own screening and all that the checks found in it. Only this file can make one,
+// so a request can't be stamped by other findings, or by a count for other requirements.
+pub type Review {
+  pub readonly study: Study,
+  pub readonly screened: Screening,
+  pub readonly found: List<Finding>,
+}
+  claim @screened.requirements == @study.requirements
+  claim @found == review(@study, @screened.eligible)
+  claim if is_ready(@found) { @screened.eligible >= @study.target().recruits }
+
+// The screening is passed in so that the page needn't screen the pool again at every keystroke.
+pub fn Review.new(study: Study, screened: Screening) -> Review {
+  require screened.requirements == study.requirements
+  claim result.study == study and identical(result.screened, screened)
+
+  Review { study, screened, found: review(study, screened.eligible) }
+}
+
+pub fn is_ready(found: [Finding]) -> Bool {
+  claim result == not any finding in found { finding.severity == :problem }
+
+  found.all(finding => finding.severity != :problem)
+}
+
+// The heading of the checks.
+pub fn verdict(found: [Finding]) -> Text {
+  claim (result == "Ready to send") == is_ready(found)
+
+  problems = found.count(finding => finding.severity == :problem)
+  if problems == 0 { "Ready to send" } else { "{problems.with_noun("problem", "problems")} to fix" }
+}
 
 // `eligible` is how many of the pool meet the study's requirements.
-pub fn review(study: Study, eligible: Int) -> List<Finding> {
+fn review(study: Study, eligible: Int) -> List<Finding> {
   // A request is never ready while its sheet is read as promising too short a time.
   claim if is_ready(result) {
     every it in study.statements() {

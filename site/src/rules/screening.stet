@@ -17,13 +17,19 @@ pub Requirement is Json { tag = :member("type") }
 // What one requirement does. Dropping it would win back only those whom it excludes `alone`.
 pub data Effect { excludes: Int, alone: Int }
 
-pub data Screening {
-  pool_size: Int,
-  eligible: Int,
-  excluded: Int,
-  excluded_for_several: Int,
-  effects: List<Effect>,  // In the order of the requirements.
+// It remembers what was screened, so that its counts can't be passed off as another study's.
+pub type Screening {
+  pub readonly pool: ProofOnly<List<Member>>,
+  pub readonly requirements: List<Requirement>,
+  pub readonly pool_size: Int,
+  pub readonly eligible: Int,
+  pub readonly excluded: Int,
+  pub readonly excluded_for_several: Int,
+  pub readonly effects: List<Effect>,  // In the order of the requirements.
 }
+  claim @pool_size == @pool.size and @effects.size == @requirements.size
+
+  claim @eligible == qualifying(@pool, @requirements)
 
 // A study has at most one requirement with each label.
 pub fn Requirement.label(self) -> Text {
@@ -95,6 +101,8 @@ pub spec fn qualifying(pool: [Member], requirements: [Requirement]) -> Int {
 }
 
 pub fn screen(pool: [Member], requirements: [Requirement]) -> Screening {
+  claim result.pool == pool and result.requirements == requirements
+
   // A person is subtracted once, however many requirements exclude them.
   claim result.excluded == pool.count(member => requirements.any(it => it.excludes(member)))
   claim result.pool_size == pool.size and result.eligible == pool.size - result.excluded
@@ -132,6 +140,8 @@ pub fn screen(pool: [Member], requirements: [Requirement]) -> Screening {
 
   excluded = pool.count(member => reason_count(member, requirements) > 0)
   Screening {
+    pool: proof_only(pool),
+    requirements,
     pool_size: pool.size,
     eligible: pool.size - excluded,
     excluded,

@@ -6,7 +6,7 @@ import ../draft
 import ../review/request { Request }
 
 pub view RequestStep() {
-  live finished = request.write(draft.current, draft.screened, draft.found)
+  live finished = request.write(draft.reviewed)
 
   <Details/>
   <div class="row exports">

@@ -2,7 +2,7 @@
 import icons { Icon }
 import ../draft
 import ../review/findings { Finding, Step }
-import ../review/review
+import ../review/review { verdict }
 import ../rules/timing
 import ../rules/wording
 import ./fix_button { FixButton }
@@ -36,11 +36,6 @@ view Figures() {
     </div>
     <div><dt>"Participant hours"</dt><dd>{wording.hours(draft.cost.booked_minutes)}</dd></div>
   </dl>
-}
-
-fn verdict(found: [Finding]) -> Text {
-  problems = found.count(finding => finding.severity == :problem)
-  if problems == 0 { "Ready to send" } else { "{problems.with_noun("problem", "problems")} to fix" }
 }
 
 view Checks(on.go: Step) {

@@ -52,3 +52,18 @@ test "a goal that the pool can't meet is a problem" {
   expect tab.texts(css(".message"))[0]
     == "You need 600 people, but only 563 in the pool could take part."
 }
+
+test "a stricter requirement turns a ready request back into a draft" {
+  tab = open_tab("/")
+  for fix in ["Say “60 minutes”", "Say “1.5 credits”", "Add a sentence"] { tab.click(fix) }
+
+  tab.click("Eligibility")
+  tab.click("English: accept First language")
+  tab.click("Usual sleep: accept 7 hours or more")
+  expect heading(tab) == "1 problem to fix"
+  tab.click("Request")
+  expect tab.texts(css(".stamp")) == ["Draft, with open problems"]
+  tab.click("Undo")
+  tab.click("Undo")
+  expect tab.texts(css(".stamp")) == ["Ready to send"]
+}
