@@ -7,7 +7,8 @@ import ../rules/study { Study }
 import ../rules/template
 import ../rules/topics { Topic }
 import ../rules/wording
-import ./findings { Finding, Fix, Severity, caution, problem }
+import ./findings { Finding, Fix, Severity, caution, has_problem, problem }
+import ./soundness
 
 pub fn subject_name(subject: Subject) -> Text {
   match subject {
@@ -20,6 +21,9 @@ pub fn subject_name(subject: Subject) -> Text {
 }
 
 pub fn check_statement(design: Design, statement: Statement) -> Finding? {
+  claim (result?.severity == :problem)
+    == not promises.is_kept(design, statement.amount, statement.subject)
+
   says = "The consent sheet says “{statement.quote.words().list().join(" ")}”"
   about = "{says} for {subject_name(statement.subject)}"
   match promises.judge(design, statement.amount, statement.subject) {
@@ -68,31 +72,48 @@ fn say_minutes(statement: Statement, minutes: Int) -> Fix {
 
 // What the sheet leaves unsaid.
 pub fn omissions(study: Study, stated: [Statement]) -> List<Finding> {
+  claim has_problem(result) == not soundness.leaves_nothing_out(study, stated)
+
   if study.sheet.is_blank() {
     fix = Fix { label: "Draft one from the design", change: :append(template.sheet(study)) }
     return [problem(:consent, "There is no consent sheet yet.", fix)]
   }
 
   design = study.design
+  has_times = covers_study(design, stated.filter(it => it.amount is :minutes(_)))
+  has_credits = covers_study(design, stated.filter(it => it.amount is :credits(_)))
+  missing = topics.required(design).filter(topic => not topics.is_mentioned(topic, study.sheet))
+  prove has_times == soundness.times_every_session(design, stated)
+  prove has_credits == soundness.credits_every_session(design, stated)
+  prove every topic: Topic {
+    missing.has(topic)
+      == (topics.is_owed(topic, design) and not topics.is_mentioned(topic, study.sheet))
+  }
+
+  prove if missing.first() is some(topic) { missing.has(topic) }
+  prove missing.is_empty() == soundness.mentions_every_topic(study)
+
   var found = List<Finding>()
-  if not covers_study(design, stated.filter(it => it.amount is :minutes(_))) {
+  if not has_times {
     fix = Fix { label: "Add the times", change: :append(template.time_paragraph(design)) }
     found.push(
       problem(:consent, "The consent sheet doesn't say how long all of the study takes.", fix)
     )
   }
 
-  if not covers_study(design, stated.filter(it => it.amount is :credits(_))) {
+  if not has_credits {
     fix = Fix { label: "Add the credit", change: :append(template.credit_sentence(design)) }
     found.push(problem(:consent, "The consent sheet doesn't say what credit the study earns.", fix))
   }
 
-  found + topics.required(design)
-    .filter(topic => not topics.is_mentioned(topic, study.sheet))
-    .map(missing_topic)
+  found + missing.map(missing_topic)
 }
 
 fn covers_study(design: Design, stated: [Statement]) -> Bool {
+  claim result == every number in 1..=design.sessions.size {
+    any it in stated { soundness.speaks_of(it, number) }
+  }
+
   subjects = stated.map(statement => statement.subject)
   if subjects.has(:whole_study) or subjects.has(:each_session) { return true }
   for number in 1..=design.sessions.size {
@@ -110,14 +131,30 @@ fn missing_topic(topic: Topic) -> Finding {
 // The listing's own words advertise a length too. A time in a title is often what's being studied,
 // as in "Does a 20-minute walk help?", so that one is only a caution.
 pub fn check_listing(study: Study) -> List<Finding> {
-  short_promises(study, "title", study.title, :caution)
-    + short_promises(study, "description", study.summary, :problem)
+  claim has_problem(result) == not soundness.description_is_long_enough(study)
+
+  names = study.task_names()
+  short_promises(study.design, "title", statements.read(study.title, names, []), :caution)
+    + short_promises(
+      study.design,
+      "description",
+      statements.read(study.summary, names, []),
+      :problem,
+    )
 }
 
-fn short_promises(study: Study, name: Str, text: Str, severity: Severity) -> List<Finding> {
+fn short_promises(
+  design: Design,
+  name: Str,
+  stated: [Statement],
+  severity: Severity,
+) -> List<Finding> {
+  claim every finding in result { finding.severity == severity }
+  claim result.is_empty() == soundness.no_time_is_short(design, stated)
+
   var found = List<Finding>()
-  for it in statements.read(text, study.task_names(), []) {
-    :too_short(needed, _) = promises.judge(study.design, it.amount, it.subject) else continue
+  for it in stated {
+    :too_short(needed, _) = promises.judge(design, it.amount, it.subject) else continue
     message = "The {name} seems to promise “{it.quote}” for {subject_name(it.subject)}, but the tasks take up to {wording.minutes(needed)}."
     found.push(Finding { severity, step: :request, message })
   }

@@ -21,6 +21,10 @@ pub type Change =
 pub data Fix { label: Text, change: Change }
 pub data Finding { severity: Severity, step: Step, message: Text, fix: Fix? = none }
 
+pub spec fn has_problem(found: [Finding]) -> Bool {
+  any finding in found { finding.severity == :problem }
+}
+
 pub fn problem(step: Step, message: Str, fix: Fix? = none) -> Finding {
   Finding { severity: :problem, step, message, fix }
 }

@@ -5,7 +5,7 @@ import ../rules/screening { Screening }
 import ../rules/study { Study }
 import ../rules/timing
 import ./consent_checks
-import ./findings { Finding }
+import ./findings { Finding, has_problem }
 import ./study_checks
 
 // A study with its own screening and all that the checks found in it. Only this file can make one,
@@ -28,7 +28,7 @@ pub fn Review.new(study: Study, screened: Screening) -> Review {
 }
 
 pub fn is_ready(found: [Finding]) -> Bool {
-  claim result == not any finding in found { finding.severity == :problem }
+  claim result == not has_problem(found)
 
   found.all(finding => finding.severity != :problem)
 }

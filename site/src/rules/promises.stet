@@ -27,17 +27,52 @@ pub spec fn overruns(design: Design, subject: Subject, minutes: Int) -> Bool {
       }
       :session(number) => 1 <= number <= design.sessions.size
         and timing.minutes_in(design.sessions[number - 1], condition) > minutes
-      :task(name) => any task in design.tasks() { task.name == name and task.minutes > minutes }
+      :task(name) => any session in design.sessions {
+        any task in session.tasks { task.name == name and task.minutes > minutes }
+      }
       :other => false
     }
   }
 }
 
+spec fn is_in_design(design: Design, subject: Subject) -> Bool {
+  match subject {
+    :session(number) => 1 <= number <= design.sessions.size
+    :task(name) => any session in design.sessions {
+      any task in session.tasks { task.name == name }
+    }
+    else => true
+  }
+}
+
+// Whether this is just the credit that's offered. A task earns none of its own.
+spec fn earns(design: Design, subject: Subject, credits: Credits) -> Bool {
+  match subject {
+    :whole_study => design.sessions.sum(session => session.credits.units) == credits.units
+    :each_session => every session in design.sessions { session.credits == credits }
+    :session(number) =>
+      1 <= number <= design.sessions.size and design.sessions[number - 1].credits == credits
+    else => false
+  }
+}
+
+// Whether a participant could rely on this figure. Finishing early does them no harm.
+pub spec fn is_kept(design: Design, amount: Amount, subject: Subject) -> Bool {
+  subject == :other or match amount {
+    :minutes(minutes) => is_in_design(design, subject) and not overruns(design, subject, minutes)
+    :credits(credits) => earns(design, subject, credits)
+    :sessions(count) => count == design.sessions.size
+  }
+}
+
 pub fn judge(design: Design, amount: Amount, subject: Subject) -> Verdict {
   // Every promise that's too short is caught, and no other is called that.
-  claim if amount is :minutes(minutes) and minutes >= 0 {
+  claim if amount is :minutes(minutes) {
     (result is :too_short(_, _)) == overruns(design, subject, minutes)
   }
+
+  // So is every wrong credit and count of sessions, and a figure that's right always passes.
+  claim (result is :agrees | :not_a_promise | :too_long(_)) == is_kept(design, amount, subject)
 
   if subject == :other { return :not_a_promise }
   match amount {

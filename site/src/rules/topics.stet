@@ -1,6 +1,6 @@
 // What a consent sheet has to mention. This only looks for words, and can't tell what they mean.
 import unicode
-import ./design { Design }
+import ./design { Design, Involves }
 
 pub table Topic | label: Str                      | stems: Str {
   voluntary     | "that taking part is voluntary" | "voluntar,your choice,up to you"
@@ -26,7 +26,24 @@ pub table standard_sentence(topic: Topic) -> Str {
   :debriefing => "Some details are withheld for now, and will be explained in a debriefing at the end."
 }
 
+spec fn has_task_with(design: Design, involves: Involves) -> Bool {
+  any session in design.sessions {
+    any task in session.tasks { task.involves == involves }
+  }
+}
+
+// Whether participants have to be told of this before they agree.
+pub spec fn is_owed(topic: Topic, design: Design) -> Bool {
+  topic is :voluntary | :withdrawal | :risks | :privacy | :contact
+    or (topic == :recording and has_task_with(design, :recording))
+    or (topic == :sensors and has_task_with(design, :sensors))
+    or (topic == :distress and has_task_with(design, :distress))
+    or (topic == :debriefing and has_task_with(design, :deception))
+}
+
 pub fn is_required(topic: Topic, design: Design) -> Bool {
+  claim result == is_owed(topic, design)
+
   involved = design.tasks().map(task => task.involves)
   match topic {
     :recording => involved.has(:recording)
@@ -38,6 +55,8 @@ pub fn is_required(topic: Topic, design: Design) -> Bool {
 }
 
 pub fn required(design: Design) -> List<Topic> {
+  claim every topic: Topic { result.has(topic) == is_owed(topic, design) }
+
   Topic.all.filter(topic => is_required(topic, design))
 }
 
