@@ -8,6 +8,7 @@ import ../rules/wording
 import ./consent_checks
 import ./findings { Finding }
 import ./review { Review }
+import ./soundness
 
 pub data Entry { label: Text, value: Text }
 pub data Section { heading: Text, entries: List<Entry> }
@@ -25,11 +26,11 @@ pub fn write(reviewed: Review) -> Request {
   claim result.is_ready == review.is_ready(reviewed.found)
   claim result.sheet == reviewed.study.sheet.trim()
 
-  // It's never ready while too few in the pool meet this study's own requirements.
-  claim if result.is_ready {
-    qualifying(reviewed.screened.pool, reviewed.study.requirements)
-      >= reviewed.study.target().recruits
-  }
+  // It's ready just when the study is sound, counting those who meet the study's own requirements.
+  claim result.is_ready == soundness.is_sound(
+    reviewed.study,
+    qualifying(reviewed.screened.pool, reviewed.study.requirements),
+  )
 
   study = reviewed.study
   screened = reviewed.screened

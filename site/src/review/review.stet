@@ -6,6 +6,7 @@ import ../rules/study { Study }
 import ../rules/timing
 import ./consent_checks
 import ./findings { Finding, has_problem }
+import ./soundness
 import ./study_checks
 
 // A study with its own screening and all that the checks found in it. Only this file can make one,
@@ -17,7 +18,7 @@ pub type Review {
 }
   claim @screened.requirements == @study.requirements
   claim @found == review(@study, @screened.eligible)
-  claim if is_ready(@found) { @screened.eligible >= @study.target().recruits }
+  claim is_ready(@found) == soundness.is_sound(@study, @screened.eligible)
 
 // The screening is passed in so that the page needn't screen the pool again at every keystroke.
 pub fn Review.new(study: Study, screened: Screening) -> Review {
@@ -43,12 +44,13 @@ pub fn verdict(found: [Finding]) -> Text {
 
 // `eligible` is how many of the pool meet the study's requirements.
 fn review(study: Study, eligible: Int) -> List<Finding> {
+  // Anything unsound keeps a request a draft, and a sound one always passes.
+  claim is_ready(result) == soundness.is_sound(study, eligible)
+
   // A request is never ready while its sheet is read as promising too short a time.
   claim if is_ready(result) {
     every it in study.statements() {
-      if it.amount is :minutes(minutes) and minutes >= 0 {
-        not promises.overruns(study.design, it.subject, minutes)
-      }
+      if it.amount is :minutes(minutes) { not promises.overruns(study.design, it.subject, minutes) }
     }
   }
 
@@ -75,9 +77,8 @@ fn review(study: Study, eligible: Int) -> List<Finding> {
   found.extend(consent_checks.omissions(study, stated))
   found.extend(consent_checks.check_listing(study))
   found.extend(study_checks.check_details(study))
-  prove if is_ready(found) {
-    is_ready(credit_findings) and is_ready(pool_findings) and is_ready(promise_findings)
-  }
+  prove has_problem(credit_findings) == not soundness.pays_the_rate(study)
+  prove has_problem(promise_findings) == not soundness.figures_are_kept(design, stated)
 
   found
 }

@@ -1,5 +1,6 @@
 import ../rules/example
 import ../rules/template
+import ./helpers { Plan }
 
 fn sound_study() -> Study {
   study = example.nap_study()
@@ -68,4 +69,53 @@ test "the listing's words can't promise too short a time either" {
     "problem: The description seems to promise “30-minute” for the whole study, but the tasks take up to 71 minutes.",
   ]
   expect summary(Study { ..sound_study(), summary: "Session 1 takes an hour." }) == []
+}
+
+fn problems(study: Study) -> List<Text> {
+  review(study, 600).filter(it => it.severity == :problem).map(it => it.message)
+}
+
+// The proofs take the reading of a sheet as given, so these tests start from its words.
+test "any sound design is ready with its drafted sheet" (plan: Plan) {
+  expect problems(plan.study()) == []
+}
+
+test "a minute too few keeps any design a draft, in the sheet or the description" (plan: Plan) {
+  sound = plan.study()
+  longest = sound.design.conditions
+      .map(
+        condition => sound.design.tasks()
+          .filter(it => it.is_done_in(condition))
+          .sum(it => it.minutes)
+      )
+      .max()
+    else panic("no conditions")
+  for minutes in [longest - 1, longest] {
+    promise = "The study takes {minutes} minutes."
+    expect is_ready(review(Study { ..sound, sheet: "{sound.sheet} {promise}" }, 600))
+      == (minutes == longest)
+    expect is_ready(review(Study { ..sound, summary: promise }, 600)) == (minutes == longest)
+  }
+}
+
+test "one slip in a sound sheet is enough to keep the request a draft" {
+  (right, wrong, problem) = each(
+    (
+      "1.5 credits",
+      "2 credits",
+      "says “2 credits” for the whole study, but you offer 1.5 credits.",
+    ),
+    ("1.5 credits", "our thanks", "doesn't say what credit the study earns."),
+    ("2 sessions", "3 sessions", "says “3 sessions”, but the design has 2 sessions."),
+    (
+      "Session 2 takes up to 15 minutes. That is 75 minutes in total.",
+      "",
+      "doesn't say how long all of the study takes.",
+    ),
+    ("voluntary", "fun", "doesn't mention that taking part is voluntary."),
+    ("sensors", "a hat", "doesn't mention the body sensors."),
+  )
+  study = sound_study()
+  expect problems(Study { ..study, sheet: study.sheet.replace(right, wrong) })
+    == ["The consent sheet {problem}"]
 }

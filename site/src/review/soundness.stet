@@ -1,10 +1,65 @@
 // What it takes for a request to be ready, said without the checks, which are proved to agree.
 // None of this runs. It takes the sheet's figures as they were read, which is only tested.
+import email { Email }
+import unicode
 import ../reading/statements { Statement }
-import ../rules/design { Design }
+import ../rules/credit
+import ../rules/design { Condition, Design, Session }
 import ../rules/promises
 import ../rules/study { Study }
+import ../rules/timing
 import ../rules/topics { Topic }
+
+// `eligible` is how many of the pool meet the study's requirements.
+pub spec fn is_sound(study: Study, eligible: Int) -> Bool {
+  design_is_complete(study.design)
+    and pays_the_rate(study)
+    and eligible >= study.target().recruits
+    and figures_are_kept(study.design, study.statements())
+    and leaves_nothing_out(study, study.statements())
+    and description_is_long_enough(study)
+    and has_details(study)
+}
+
+pub spec fn does_something(session: Session, condition: Condition) -> Bool {
+  any task in session.tasks { not task.skipped_by.has(condition.id) }
+}
+
+pub spec fn has_tasks(design: Design, condition: Condition) -> Bool {
+  any session in design.sessions { does_something(session, condition) }
+}
+
+pub spec fn repeats_a_name(design: Design, index: Size) -> Bool {
+  index < design.conditions.size and any earlier in 0..index {
+    unicode.equals_no_case(design.condition_title(earlier), design.condition_title(index))
+  }
+}
+
+pub spec fn session_is_complete(design: Design, session: Session) -> Bool {
+  (any condition in design.conditions { does_something(session, condition) })
+    and every task in session.tasks { not task.name.is_blank() }
+}
+
+pub spec fn design_is_complete(design: Design) -> Bool {
+  (every session in design.sessions { session_is_complete(design, session) })
+    and every index, condition in design.conditions {
+      has_tasks(design, condition) and not repeats_a_name(design, index)
+    }
+}
+
+pub spec fn pays_the_rate(study: Study) -> Bool {
+  every session in study.design.sessions {
+    session.credits >= credit.owed(study.rate, timing.advertised(study.design, session))
+  }
+}
+
+pub spec fn has_details(study: Study) -> Bool {
+  not (study.title.is_blank()
+      or study.researcher.is_blank()
+      or study.supervisor.is_blank()
+      or study.approval.is_blank())
+    and Email.read(study.email.trim()) is not none
+}
 
 pub spec fn figures_are_kept(design: Design, stated: [Statement]) -> Bool {
   every it in stated { promises.is_kept(design, it.amount, it.subject) }

@@ -6,20 +6,35 @@ import ../rules/design { Design, Session }
 import ../rules/study { Study }
 import ../rules/timing
 import ../rules/wording
-import ./findings { Finding, Fix, caution, problem }
+import ./findings { Finding, Fix, caution, has_problem, problem }
+import ./soundness
 
 pub fn check_design(design: Design) -> List<Finding> {
+  claim has_problem(result) == not soundness.design_is_complete(design)
+
   var found = List<Finding>()
   for index in 0..design.conditions.size {
+    invariant has_problem(found) == any earlier in 0..index { is_at_fault(design, earlier) }
+
     if check_condition(design, index) is some(finding) { found.push(finding) }
   }
 
-  for index in 0..design.sessions.size { found.append(check_session(design, index)) }
+  spec has_faulty_condition = has_problem(found)
+  for index in 0..design.sessions.size {
+    invariant has_problem(found)
+      == (has_faulty_condition or any earlier in 0..index {
+        not soundness.session_is_complete(design, design.sessions[earlier])
+      })
+
+    found.append(check_session(design, index))
+  }
 
   found
 }
 
 fn check_session(design: Design, index: Size) -> List<Finding> {
+  claim has_problem(result) == not soundness.session_is_complete(design, design.sessions[index])
+
   session = design.sessions[index]
   name = "Session {index + 1}"
   needed = timing.needed(design, session)
@@ -51,7 +66,17 @@ fn check_session(design: Design, index: Size) -> List<Finding> {
   found
 }
 
+// If no condition has any tasks, that's left to the checks of the sessions.
+spec fn is_at_fault(design: Design, index: Size) -> Bool {
+  soundness.repeats_a_name(design, index)
+    or (index < design.conditions.size
+      and not soundness.has_tasks(design, design.conditions[index])
+      and any other in design.conditions { soundness.has_tasks(design, other) })
+}
+
 fn check_condition(design: Design, index: Size) -> Finding? {
+  claim (result?.severity == :problem) == is_at_fault(design, index)
+
   title = design.condition_title(index)
   for earlier in 0..index {
     if unicode.equals_no_case(design.condition_title(earlier), title) {
@@ -86,6 +111,8 @@ pub fn check_credit(study: Study, session: Session) -> Finding? {
 }
 
 pub fn check_pool(recruits: Int, eligible: Int) -> List<Finding> {
+  claim has_problem(result) == (eligible < recruits)
+
   need = "You need {wording.people(recruits)}"
   count = eligible.with_commas()
   if eligible < recruits {
@@ -97,6 +124,8 @@ pub fn check_pool(recruits: Int, eligible: Int) -> List<Finding> {
 }
 
 pub fn check_details(study: Study) -> List<Finding> {
+  claim has_problem(result) == not soundness.has_details(study)
+
   var missing = List<Text>()
   if study.title.is_blank() { missing.push("a title") }
   if study.researcher.is_blank() { missing.push("your name") }
