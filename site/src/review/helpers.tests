@@ -41,6 +41,7 @@ pub fn Plan.study(self) -> Study {
     conditions: List.filled_by(@conditions, id => Condition { id }),
     sessions: List.filled_by(visits.size, id => session_for(visits[id], id)),
   }
+
   for at in 0..visits.size {
     owed = credit.owed(@rate, timing.advertised(design, design.sessions[at]))
     design.sessions[at].credits = Offer.of(owed) else panic("the session is too long")

@@ -1,4 +1,5 @@
 // The request that goes to the coordinator. The page and the plain text both come from this.
+import ../reading/statements { Statement }
 import ../rules/budget
 import ../rules/design { Design }
 import ../rules/screening { Screening, qualifying }
@@ -21,6 +22,51 @@ pub type Request {
   pub readonly sheet: Text,
 }
 
+// Whether there's an entry with this label, whose value starts with these words.
+spec fn lists(entries: [Entry], label: [u8], opening: [u8]) -> Bool {
+  any it in entries { it.label == label and opening.is_prefix_of(it.value) }
+}
+
+// What the coordinator grants.
+spec fn asks_for_the_budget(entries: [Entry], study: Study) -> Bool {
+  target = study.target()
+  cost = budget.budget(study.design, target)
+  recruits = decimal_with_commas(target.recruits)
+  ((any it in entries { it.label == "Recruits" and it.value == recruits })
+      or lists(entries, "Recruits", recruits + ", "))
+    and (any it in entries {
+      it.label == "Participant hours" and it.value == wording.hours(cost.booked_minutes)
+    })
+    and lists(entries, "Credits", wording.credit_count(cost.credits) + ", ")
+    and (cost.lab_slots <= 0
+      or lists(entries, "Lab hours", wording.hours(cost.lab_minutes) + " in "))
+}
+
+// What the volunteers sign up for.
+spec fn advertises_every_session(entries: [Entry], design: Design) -> Bool {
+  every index, session in design.sessions {
+    lists(
+      entries,
+      "Session {index + 1}",
+      decimal_with_commas(timing.advertised(design, session)) + " minute",
+    )
+  }
+}
+
+spec fn reports(entries: [Entry], found: [Finding]) -> Bool {
+  every it in found {
+    lists(entries, if it.severity == :problem { "Problem" } else { "Caution" }, it.message)
+  }
+}
+
+spec fn reports_corrections(entries: [Entry], stated: [Statement]) -> Bool {
+  every it in stated {
+    if it.is_corrected {
+      lists(entries, "Corrected", "The researcher says that “{it.quote}”")
+    }
+  }
+}
+
 pub fn write(reviewed: Review) -> Request {
   // The stamp follows what the checks found, and the sheet that's sent is the one that they read.
   claim result.is_ready == review.is_ready(reviewed.found)
@@ -31,6 +77,19 @@ pub fn write(reviewed: Review) -> Request {
     reviewed.study,
     qualifying(reviewed.screened.pool, reviewed.study.requirements),
   )
+
+  // The figures that were proved are the ones that reach the coordinator.
+  claim any it in result.sections { asks_for_the_budget(it.entries, reviewed.study) }
+  claim any it in result.sections { advertises_every_session(it.entries, reviewed.study.design) }
+  claim any it in result.sections {
+    lists(it.entries, "Could take part", decimal_with_commas(reviewed.screened.eligible) + " of ")
+  }
+
+  // Nothing that the checks found is kept from the coordinator, and nor is any correction.
+  claim any it in result.sections {
+    reports(it.entries, reviewed.found)
+      and reports_corrections(it.entries, reviewed.study.statements())
+  }
 
   study = reviewed.study
   screened = reviewed.screened
@@ -71,20 +130,25 @@ pub fn Request.text(self) -> Text {
   "{text}\nCONSENT SHEET\n{@sheet}\n"
 }
 
-fn entry(label: Str, value: Str) -> Entry {
+fn entry(label: Str, value: Str) -> Entry { Entry { label, value } }
+
+// An entry for something that the researcher typed.
+fn typed(label: Str, value: Str) -> Entry {
   Entry { label, value: if value.is_blank() { "Not given" } else { value.trim() } }
 }
 
 fn researcher(study: Study) -> List<Entry> {
   [
-    entry("Name", study.researcher),
-    entry("Email", study.email),
-    entry("Supervisor", study.supervisor),
-    entry("Ethics approval", study.approval),
+    typed("Name", study.researcher),
+    typed("Email", study.email),
+    typed("Supervisor", study.supervisor),
+    typed("Ethics approval", study.approval),
   ]
 }
 
 fn requested(study: Study) -> List<Entry> {
+  claim asks_for_the_budget(result, study)
+
   target = study.target()
   cost = budget.budget(study.design, target)
   conditions = study.design.conditions.size
@@ -120,8 +184,10 @@ fn requested(study: Study) -> List<Entry> {
 }
 
 fn listing(study: Study) -> List<Entry> {
+  claim advertises_every_session(result, study.design)
+
   design = study.design
-  var entries: List<Entry> = [entry("Description", study.summary)]
+  var entries: List<Entry> = [typed("Description", study.summary)]
   for index, session in design.sessions {
     place = if session.place == :online { "online" } else { "in the lab" }
     length = wording.minutes(timing.advertised(design, session))
@@ -156,6 +222,8 @@ fn schedule(design: Design) -> List<Entry> {
 }
 
 fn eligibility(study: Study, screened: Screening) -> List<Entry> {
+  claim lists(result, "Could take part", decimal_with_commas(screened.eligible) + " of ")
+
   pool =
     "{screened.eligible.with_commas()} of a synthetic pool of {screened.pool_size.with_commas()}"
   var entries: List<Entry> = [entry("Could take part", pool)]
@@ -166,7 +234,7 @@ fn eligibility(study: Study, screened: Screening) -> List<Entry> {
   }
 
   if not study.untested_requirements.is_blank() {
-    entries.push(entry("Not counted", study.untested_requirements))
+    entries.push(typed("Not counted", study.untested_requirements))
   }
 
   entries
@@ -174,6 +242,8 @@ fn eligibility(study: Study, screened: Screening) -> List<Entry> {
 
 // A correction can silence a check, so the coordinator is told of each one.
 fn notes(study: Study, found: [Finding]) -> List<Entry> {
+  claim reports(result, found) and reports_corrections(result, study.statements())
+
   open =
     found.map(it => entry(if it.severity == :problem { "Problem" } else { "Caution" }, it.message))
   corrected = study.statements().filter(it => it.is_corrected).map(it => {
