@@ -53,3 +53,13 @@ test "too long a promise is a caution, and the other mismatches are problems" {
     "problem: The consent sheet says “5 minutes” for session 4, which isn't in the design.",
   ]
 }
+
+test "an addition leaves the sheet's own spacing as it was" {
+  (sheet, gap) = each(
+    ("\n    CONSENT", "\n\n"),
+    ("Sign: ____  ", "\n\n"),
+    ("Hello.\n", "\n"),
+    ("Hello.\n\n\n", ""),
+  )
+  expect after_first_fix(sheet).starts_with("{sheet}{gap}The study has 2 sessions.")
+}

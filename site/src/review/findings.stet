@@ -1,5 +1,6 @@
 // Something that the checks have found, and the change that would mend it.
 import ../rules/credit { Offer }
+import ../rules/design { Session }
 import ../rules/study { Study }
 
 pub table Step | label: Str {
@@ -35,13 +36,57 @@ pub fn caution(step: Step, message: Str, fix: Fix? = none) -> Finding {
 
 // A change that has been made already, or whose words have moved since, does nothing.
 pub fn Change.apply(self, edit study: Study) {
+  spec was = old study
+
+  // A change to the sheet touches nothing else, and a change of credit doesn't touch the sheet.
+  claim if self is :offer(_, _) {
+    identical(study, Study { ..was, design: study.design })
+  } else {
+    identical(study, Study { ..was, sheet: study.sheet })
+  }
+
+  // Just the quoted words are replaced, and only if they're still where they were.
+  claim if self is :reword(from, quote, replacement) {
+    if was.sheet.slice(from, from + quote.size) == quote {
+      study.sheet.bytes == was.sheet.bytes[..from] + replacement + was.sheet.bytes[from + quote.size..]
+    } else {
+      study.sheet == was.sheet
+    }
+  }
+
+  // An addition comes after all that was written, down to its spaces, and is made only once.
+  claim if self is :append(text) {
+    if was.sheet.contains(text) {
+      study.sheet == was.sheet
+    } else if was.sheet.is_blank() {
+      study.sheet == text
+    } else {
+      any gap in ["", "\n", "\n\n"] { study.sheet.bytes == was.sheet.bytes + gap + text }
+    }
+  }
+
+  // An offer changes only the credits of its own session.
+  claim if self is :offer(id, credits) {
+    study.design.conditions == was.design.conditions
+      and study.design.sessions == match was.design.sessions.find_where(it => it.id == id) {
+        some(at) => was.design.sessions.with_item_at(at, Session { ..was.design.sessions[at], credits })
+        none => was.design.sessions
+      }
+  }
+
   match self {
     :reword(from, quote, replacement) => if study.sheet.slice(from, from + quote.size) == quote {
       study.sheet = "{study.sheet[..from]}{replacement}{study.sheet[from + quote.size..]}"
     }
     :append(text) => if not study.sheet.contains(text) {
-      study.sheet = "{study.sheet.trim()}\n\n{text}".trim()
+      study.sheet = if study.sheet.is_blank() { text } else { "{study.sheet}{paragraph_break(study.sheet)}{text}" }
     }
     :offer(id, credits) => study.design.change_session(id, it => it.credits = credits)
   }
+}
+
+// What it takes to leave an empty line after the sheet.
+fn paragraph_break(sheet: Str) -> Str {
+  if sheet.ends_with("\n\n") { return "" }
+  if sheet.ends_with("\n") { "\n" } else { "\n\n" }
 }
