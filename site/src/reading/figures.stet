@@ -16,6 +16,13 @@ pub fn Amount.is_like(self, other: Amount) -> Bool {
 
 pub fn is_session_word(word: Str) -> Bool { word is "session" | "visit" | "part" | "appointment" }
 
+// The number after one of these says which one is meant.
+fn is_numbered_word(word: Str) -> Bool {
+  is_session_word(word)
+    or word is "day" | "week" | "task" | "step" | "stage" | "phase" | "block" | "round" | "study"
+      | "experiment" | "group" | "condition"
+}
+
 fn is_hour_word(word: Str) -> Bool { word is "hour" | "hours" | "hr" | "hrs" | "h" }
 
 fn is_minute_word(word: Str) -> Bool { word is "minute" | "minutes" | "min" | "mins" }
@@ -46,8 +53,8 @@ fn time_range_at(sentence: Sentence, first: Int) -> Figure? {
   joiner = sentence.word(low_end)
   is_joined = joiner is "to" | "-" | "or" or (low_at > first and joiner == "and")
 
-  // "Session 1 - 30 minutes" is no range.
-  is_label = low is none and is_session_word(sentence.word(first - 1))
+  // "Day 1 - 30 minutes" is no range, and a fix that took it for one would erase the day's number.
+  is_label = low is none and is_numbered_word(sentence.word(first - 1))
   if is_joined
       and not is_label
       and time_at(sentence, low_end + 1) is some((high, end))

@@ -21,6 +21,8 @@ pub data Statement {
 }
 
 pub fn read(sheet: Str, task_names: [Text], corrections: [Correction]) -> List<Statement> {
+  claim every it in result { sheet.slice(it.from, it.to) == it.quote }
+
   var found = List<Statement>()
   for sentence in sentences.split(sheet) {
     all = figures.find(sentence)

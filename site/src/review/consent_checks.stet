@@ -21,6 +21,11 @@ pub fn subject_name(subject: Subject) -> Text {
 }
 
 pub fn check_statement(design: Design, statement: Statement) -> Finding? {
+  // A fix rewrites the figure that's at fault, and no other words.
+  claim if result?.fix is some(fix) {
+    fix.change is :reword(from, quote, _) and from == statement.from and quote == statement.quote
+  }
+
   claim (result?.severity == :problem)
     == not promises.is_kept(design, statement.amount, statement.subject)
 
@@ -95,18 +100,18 @@ pub fn omissions(study: Study, stated: [Statement]) -> List<Finding> {
 
   var found = List<Finding>()
   if not has_times {
-    fix = Fix { label: "Add the times", change: :append(template.time_paragraph(design)) }
+    fix = addition(study, "Add the times", template.time_paragraph(design))
     found.push(
       problem(:consent, "The consent sheet doesn't say how long all of the study takes.", fix)
     )
   }
 
   if not has_credits {
-    fix = Fix { label: "Add the credit", change: :append(template.credit_sentence(design)) }
+    fix = addition(study, "Add the credit", template.credit_sentence(design))
     found.push(problem(:consent, "The consent sheet doesn't say what credit the study earns.", fix))
   }
 
-  found + missing.map(missing_topic)
+  found + missing.map(topic => missing_topic(study, topic))
 }
 
 fn covers_study(design: Design, stated: [Statement]) -> Bool {
@@ -123,8 +128,13 @@ fn covers_study(design: Design, stated: [Statement]) -> Bool {
   true
 }
 
-fn missing_topic(topic: Topic) -> Finding {
-  fix = Fix { label: "Add a sentence", change: :append(topics.standard_sentence(topic)) }
+// The words may be there already and not count, as after a correction. Then there's nothing to add.
+fn addition(study: Study, label: Str, text: Str) -> Fix? {
+  if study.sheet.contains(text) { none } else { Fix { label, change: :append(text) } }
+}
+
+fn missing_topic(study: Study, topic: Topic) -> Finding {
+  fix = addition(study, "Add a sentence", topics.standard_sentence(topic))
   problem(:consent, "The consent sheet doesn't mention {topic.label}.", fix)
 }
 

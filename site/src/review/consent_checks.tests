@@ -1,4 +1,6 @@
+import ../reading/statements { Correction }
 import ../rules/example
+import ./helpers { Plan }
 
 fn findings_in(study: Study) -> List<Finding> {
   stated = study.statements()
@@ -62,4 +64,54 @@ test "an addition leaves the sheet's own spacing as it was" {
     ("Hello.\n\n\n", ""),
   )
   expect after_first_fix(sheet).starts_with("{sheet}{gap}The study has 2 sessions.")
+}
+
+// Each has the words before a figure, the figure, and the words after it.
+const phrases: List<(Text, Text, Text)> = [
+  ("  Café hours: the study takes ", "half an\nhour", " (we hope).\n"),
+  ("Session 1 - ", "20–30 minutes", "\n\n"),
+  ("Each session lasts ", "1h30", ". "),
+  ("It’s a ", "45-minute", " study! "),
+  ("You earn ", "one (1) credit", ", with our thanks. "),
+  ("The first session earns ", "½ credit", ".\t"),
+]
+
+type Phrase = Int where 0 <= it < 6
+type Phrases = List<Phrase> where it.size <= 5
+
+test "fixes in any order mend every figure, and keep all the words around them" (
+  plan: Plan,
+  picks: Phrases,
+  is_backward: Bool,
+) {
+  used = picks.map(at => phrases[at])
+  var study = Study { ..plan.study(), sheet: used.map(it => it.0 + it.1 + it.2).join("") }
+  for turn in 0..used.size {
+    at = if is_backward { used.size - 1 - turn } else { turn }
+    fix = check_statement(study.design, study.statements()[at])?.fix else continue
+    fix.change.apply(edit study)
+  }
+
+  stated = study.statements()
+  expect stated.size == used.size
+  expect study.sheet
+    == List.filled_by(used.size, at => used[at].0 + stated[at].quote + used[at].2).join("")
+  expect stated.filter_map(it => check_statement(study.design, it)) == []
+}
+
+test "a fix keeps the number of a day or a task that comes before the time" {
+  label = each("Day 2", "Week 1", "Task 3", "Step 2", "Phase 1", "Block 2", "Study 1")
+  expect after_first_fix("{label} - 30 minutes") == "{label} - 75 minutes"
+}
+
+test "no fix is offered that would do nothing" {
+  var study = with_sheet(after_first_fix(""))
+  for it in study.statements() {
+    study.correct(Correction { context: it.context, subject: :other })
+  }
+
+  expect findings_in(study).map(it => (it.message, it.fix)) == [
+    ("The consent sheet doesn't say how long all of the study takes.", none),
+    ("The consent sheet doesn't say what credit the study earns.", none),
+  ]
 }

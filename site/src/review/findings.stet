@@ -48,7 +48,8 @@ pub fn Change.apply(self, edit study: Study) {
   // Just the quoted words are replaced, and only if they're still where they were.
   claim if self is :reword(from, quote, replacement) {
     if was.sheet.slice(from, from + quote.size) == quote {
-      study.sheet.bytes == was.sheet.bytes[..from] + replacement + was.sheet.bytes[from + quote.size..]
+      study.sheet.bytes
+        == was.sheet.bytes[..from] + replacement + was.sheet.bytes[from + quote.size..]
     } else {
       study.sheet == was.sheet
     }
@@ -69,7 +70,8 @@ pub fn Change.apply(self, edit study: Study) {
   claim if self is :offer(id, credits) {
     study.design.conditions == was.design.conditions
       and study.design.sessions == match was.design.sessions.find_where(it => it.id == id) {
-        some(at) => was.design.sessions.with_item_at(at, Session { ..was.design.sessions[at], credits })
+        some(at) =>
+          was.design.sessions.with_item_at(at, Session { ..was.design.sessions[at], credits })
         none => was.design.sessions
       }
   }
@@ -79,7 +81,11 @@ pub fn Change.apply(self, edit study: Study) {
       study.sheet = "{study.sheet[..from]}{replacement}{study.sheet[from + quote.size..]}"
     }
     :append(text) => if not study.sheet.contains(text) {
-      study.sheet = if study.sheet.is_blank() { text } else { "{study.sheet}{paragraph_break(study.sheet)}{text}" }
+      study.sheet = if study.sheet.is_blank() {
+        text
+      } else {
+        "{study.sheet}{paragraph_break(study.sheet)}{text}"
+      }
     }
     :offer(id, credits) => study.design.change_session(id, it => it.credits = credits)
   }

@@ -96,6 +96,13 @@ pub fn check_credit(study: Study, session: Session) -> Finding? {
   claim (result?.severity == :problem)
     == (session.credits < credit.owed(study.rate, timing.advertised(study.design, session)))
 
+  // A fix offers this session just what it's owed.
+  claim if result?.fix is some(fix) {
+    fix.change is :offer(id, credits)
+      and id == session.id
+      and credits == credit.owed(study.rate, timing.advertised(study.design, session))
+  }
+
   minutes = timing.advertised(study.design, session)
   owed = credit.owed(study.rate, minutes)
   if minutes == 0 or session.credits == owed { return none }

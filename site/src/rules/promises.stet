@@ -82,6 +82,17 @@ pub fn judge(design: Design, amount: Amount, subject: Subject) -> Verdict {
   }
 }
 
+// The figure that a fix puts in the sheet is one that the checks have no quarrel with.
+pub proof fn suggested_figures_agree(design: Design, amount: Amount, subject: Subject) {
+  claim if judge(design, amount, subject) is :too_short(_, minutes) | :too_long(minutes) {
+    judge(design, :minutes(minutes), subject) == :agrees
+  }
+
+  claim if judge(design, amount, subject) is :wrong_credits(offered) {
+    judge(design, :credits(offered), subject) == :agrees
+  }
+}
+
 fn judge_time(design: Design, subject: Subject, minutes: Int) -> Verdict {
   (needed, advertised) = lengths(design, subject) else return :no_such_subject
   if minutes < needed { return :too_short(needed, advertised) }
