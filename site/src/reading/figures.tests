@@ -21,6 +21,8 @@ test "the ways that people write a length of time" {
     ("1 1/2 hours", 90),
     ("one and a half hours", 90),
     ("an hour and a half", 90),
+    ("an hour and a quarter", 75),
+    ("two hundred minutes", 200),
     ("half an hour", 30),
     ("a half-hour", 30),
     ("1/2 hour", 30),

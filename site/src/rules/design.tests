@@ -32,3 +32,38 @@ test "ids stay distinct when one from the middle is removed" {
   design.sessions[0].tasks = [Task { id: 1 }, Task { id: 1 }]
   expect not design.has_distinct_ids()
 }
+
+type Id = Int where 1 <= it <= 3
+
+type Edit =
+  | add_condition
+  | remove_condition(Id)
+  | add_session
+  | remove_session(Id)
+  | add_task(Id)
+  | remove_task(Id, Id)
+
+// A saved request whose ids clash wouldn't open again.
+test "ids stay distinct through any edits" (edits: List<Edit>) {
+  var design = Design()
+  for step in edits {
+    match step {
+      :add_condition => design.add_condition()
+      :remove_condition(id) => design.remove_condition(id)
+      :add_session => design.add_session()
+      :remove_session(id) => design.remove_session(id)
+      :add_task(id) => design.change_session(id, it => it.add_task())
+      :remove_task(id, task_id) =>
+        design.change_session(id, it => it.tasks.retain(task => task.id != task_id))
+    }
+
+    expect design.has_distinct_ids()
+  }
+}
+
+test "two sessions with one id are noticed" {
+  expect not Design {
+    ..Design(),
+    sessions: [Session { id: 1 }, Session { id: 1 }],
+  }.has_distinct_ids()
+}

@@ -43,3 +43,8 @@ test "dropping a requirement wins back just those whom it alone excludes" (refus
     expect screen(six_people(), others).eligible == found.eligible + it.alone
   }
 }
+
+test "a requirement that refuses every answer says so" {
+  rule = AnswerRule { question: :hearing, refused: [:normal_hearing, :poor_hearing] }
+  expect Requirement.answer(rule).accepted() == "Nobody"
+}

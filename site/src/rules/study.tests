@@ -19,3 +19,13 @@ test "a file can't hide a refused answer under another question" {
   study = Study { ..example.nap_study(), requirements: [:answer(hidden)] }
   expect Study.read(json.encode(study)) is none
 }
+
+test "a sheet is read with the study's own task names, and its latest correction" {
+  var study = Study { ..example.nap_study(), sheet: "Word learning takes 10 minutes." }
+  expect study.statements().map(it => it.subject) == [:task("Word learning")]
+
+  context = study.statements()[0].context
+  study.correct(Correction { context, subject: :other })
+  study.correct(Correction { context, subject: :session(2) })
+  expect study.statements().map(it => (it.subject, it.is_corrected)) == [(:session(2), true)]
+}

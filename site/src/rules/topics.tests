@@ -23,3 +23,24 @@ test "a task adds the topic that it involves" {
     expect required(design)[5..] == [topic]
   }
 }
+
+test "no topic is taken as mentioned by the sentences about the others" {
+  for topic in Topic.all {
+    others = Topic.all.filter(other => other != topic).map(other => Text(standard_sentence(other)))
+    expect (topic, is_mentioned(topic, others.join(" "))) == (topic, false)
+  }
+}
+
+test "a topic can be mentioned in the researcher's own words" {
+  (topic, sheet) = each(
+    (Topic.voluntary, "Whether to join is your choice."),
+    (:withdrawal, "You may leave at any point."),
+    (:privacy, "Answers are de-identified."),
+    (:contact, "Write to ada@example.edu."),
+    (:recording, "You will be filmed."),
+    (:sensors, "We measure your heart rate."),
+    (:distress, "Some pictures are disturbing."),
+    (:debriefing, "We explain the full purpose afterward."),
+  )
+  expect Topic.all.filter(it => is_mentioned(it, sheet)) == [topic]
+}

@@ -52,3 +52,12 @@ test "credit is compared with the pool's rate" {
   expect tab.texts(css(".owed.danger")) == ["The rate for 60 minutes is 2 credits."]
   expect tab.texts(css(".answer"))[1] == "Ask for 243 credits, at 2.25 for each recruit."
 }
+
+test "running more people at a time takes fewer lab hours" {
+  tab = open_tab("/")
+  enter(tab, "People at a time in session 1", "5")
+  tab.click("Recruits")
+
+  // Each of the three conditions has 36 recruits, who fill eight slots of an hour.
+  expect tab.texts(css(".hours dd"))[2..4] == ["24", "24 slots, one condition in each"]
+}
