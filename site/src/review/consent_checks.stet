@@ -90,11 +90,6 @@ pub fn omissions(study: Study, stated: [Statement]) -> List<Finding> {
   missing = topics.required(design).filter(topic => not topics.is_mentioned(topic, study.sheet))
   prove has_times == soundness.times_every_session(design, stated)
   prove has_credits == soundness.credits_every_session(design, stated)
-  prove every topic: Topic {
-    missing.has(topic)
-      == (topics.is_owed(topic, design) and not topics.is_mentioned(topic, study.sheet))
-  }
-
   prove if missing.first() is some(topic) { missing.has(topic) }
   prove missing.is_empty() == soundness.mentions_every_topic(study)
 

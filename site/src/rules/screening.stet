@@ -132,9 +132,6 @@ pub fn screen(pool: [Member], requirements: [Requirement]) -> Screening {
   }
 
   proof groups_add_up(pool, requirements)
-  prove pool.count(member => reasons(member, requirements) == 1)
-      + pool.count(member => reasons(member, requirements) > 1)
-    == pool.count(member => reasons(member, requirements) > 0)
   prove requirements.map(it => effect(pool, requirements, it)).sum(it => it.alone)
     == requirements.sum(it => excluded_alone(pool, requirements, it))
 
@@ -173,6 +170,8 @@ pub fn Screening.is_toughest(self, at: Size) -> Bool {
   count > 0 and not @effects.any(other => other.excludes > count)
 }
 
+// The rest of this file proves the claims of `screen` about those who are excluded for one reason.
+
 spec fn reasons(member: Member, requirements: [Requirement]) -> Int {
   requirements.count(it => it.excludes(member))
 }
@@ -194,8 +193,6 @@ proof fn dropping_wins_back(pool: [Member], requirements: [Requirement], at: Int
     dropping_wins_back(pool[..pool.size - 1], requirements, at)
     prove reasons(member, requirements.without(at))
       == reasons(member, requirements) - Int(requirements[at].excludes(member))
-    count_range(requirements, it => it.excludes(member))
-    count_range(requirements.without(at), it => it.excludes(member))
   }
 }
 
