@@ -7,7 +7,7 @@ import ../rules/study { Study }
 import ../rules/template
 import ../rules/topics { Topic }
 import ../rules/wording
-import ./findings { Finding, Fix, Severity, caution, has_problem, problem }
+import ./findings { Finding, Fix, Severity, caution, fixes_only_append, has_problem, problem }
 import ./soundness
 
 pub fn subject_name(subject: Subject) -> Text {
@@ -78,6 +78,7 @@ fn say_minutes(statement: Statement, minutes: Int) -> Fix {
 // What the sheet leaves unsaid.
 pub fn omissions(study: Study, stated: [Statement]) -> List<Finding> {
   claim has_problem(result) == not soundness.leaves_nothing_out(study, stated)
+  claim fixes_only_append(result)
 
   if study.sheet.is_blank() {
     fix = Fix { label: "Draft one from the design", change: :append(template.sheet(study)) }
@@ -137,6 +138,7 @@ fn missing_topic(study: Study, topic: Topic) -> Finding {
 // as in "Does a 20-minute walk help?", so that one is only a caution.
 pub fn check_listing(study: Study) -> List<Finding> {
   claim has_problem(result) == not soundness.description_is_long_enough(study)
+  claim fixes_only_append(result)
 
   names = study.task_names()
   short_promises(study.design, "title", statements.read(study.title, names, []), :caution)
@@ -154,7 +156,7 @@ fn short_promises(
   stated: [Statement],
   severity: Severity,
 ) -> List<Finding> {
-  claim every finding in result { finding.severity == severity }
+  claim every finding in result { finding.severity == severity and finding.fix is none }
   claim result.is_empty() == soundness.no_time_is_short(design, stated)
 
   var found = List<Finding>()

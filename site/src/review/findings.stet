@@ -26,6 +26,12 @@ pub spec fn has_problem(found: [Finding]) -> Bool {
   any finding in found { finding.severity == :problem }
 }
 
+pub spec fn fixes_only_append(found: [Finding]) -> Bool {
+  every finding in found {
+    finding.fix is none or finding.fix?.change is some(:append(_))
+  }
+}
+
 pub fn problem(step: Step, message: Str, fix: Fix? = none) -> Finding {
   Finding { severity: :problem, step, message, fix }
 }

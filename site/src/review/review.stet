@@ -1,4 +1,5 @@
 // Runs every check on a study.
+import ../reading/statements { Statement }
 import ../rules/credit
 import ../rules/promises
 import ../rules/screening { Screening }
@@ -42,6 +43,18 @@ pub fn verdict(found: [Finding]) -> Text {
   if problems == 0 { "Ready to send" } else { "{problems.with_noun("problem", "problems")} to fix" }
 }
 
+spec fn fix_is_confined(study: Study, stated: [Statement], finding: Finding) -> Bool {
+  fix = finding.fix else return true
+  match fix.change {
+    :reword(from, quote, _) => any it in stated { it.from == from and it.quote == quote }
+    :append(_) => true
+    :offer(id, credits) => any session in study.design.sessions {
+      session.id == id
+        and credits == credit.owed(study.rate, timing.advertised(study.design, session))
+    }
+  }
+}
+
 // `eligible` is how many of the pool meet the study's requirements.
 fn review(study: Study, eligible: Int) -> List<Finding> {
   // Anything unsound keeps a request a draft, and a sound one always passes.
@@ -62,6 +75,9 @@ fn review(study: Study, eligible: Int) -> List<Finding> {
   }
 
   claim if is_ready(result) { eligible >= study.target().recruits }
+
+  // Whichever check offers a fix, it rewrites no words but a figure's, and offers only what's owed.
+  claim every finding in result { fix_is_confined(study, study.statements(), finding) }
 
   design = study.design
   stated = study.statements()

@@ -6,11 +6,12 @@ import ../rules/design { Design, Session }
 import ../rules/study { Study }
 import ../rules/timing
 import ../rules/wording
-import ./findings { Finding, Fix, caution, has_problem, problem }
+import ./findings { Finding, Fix, caution, fixes_only_append, has_problem, problem }
 import ./soundness
 
 pub fn check_design(design: Design) -> List<Finding> {
   claim has_problem(result) == not soundness.design_is_complete(design)
+  claim fixes_only_append(result)
 
   var found = List<Finding>()
   for index in 0..design.conditions.size {
@@ -34,6 +35,7 @@ pub fn check_design(design: Design) -> List<Finding> {
 
 fn check_session(design: Design, index: Size) -> List<Finding> {
   claim has_problem(result) == not soundness.session_is_complete(design, design.sessions[index])
+  claim fixes_only_append(result)
 
   session = design.sessions[index]
   name = "Session {index + 1}"
@@ -76,6 +78,7 @@ spec fn is_at_fault(design: Design, index: Size) -> Bool {
 
 fn check_condition(design: Design, index: Size) -> Finding? {
   claim (result?.severity == :problem) == is_at_fault(design, index)
+  claim result?.fix is none
 
   title = design.condition_title(index)
   for earlier in 0..index {
@@ -119,6 +122,7 @@ pub fn check_credit(study: Study, session: Session) -> Finding? {
 
 pub fn check_pool(recruits: Int, eligible: Int) -> List<Finding> {
   claim has_problem(result) == (eligible < recruits)
+  claim fixes_only_append(result)
 
   need = "You need {wording.people(recruits)}"
   count = eligible.with_commas()
@@ -132,6 +136,7 @@ pub fn check_pool(recruits: Int, eligible: Int) -> List<Finding> {
 
 pub fn check_details(study: Study) -> List<Finding> {
   claim has_problem(result) == not soundness.has_details(study)
+  claim fixes_only_append(result)
 
   var missing = List<Text>()
   if study.title.is_blank() { missing.push("a title") }
