@@ -1,3 +1,4 @@
+import ../reading/statements { Correction }
 import ../rules/example
 import ../rules/template
 import ./helpers { Plan }
@@ -118,4 +119,13 @@ test "one slip in a sound sheet is enough to keep the request a draft" {
   study = sound_study()
   expect problems(Study { ..study, sheet: study.sheet.replace(right, wrong) })
     == ["The consent sheet {problem}"]
+}
+
+test "two sessions that are described in the same words can each be corrected" {
+  var study = sound_study()
+  study.sheet += "\n\nIn the lab\nThis takes 60 minutes.\n\nAt home\nThis takes 15 minutes."
+  stated = study.statements()
+  study.correct(Correction { context: stated[stated.size - 2].context, subject: :session(1) })
+  study.correct(Correction { context: stated[stated.size - 1].context, subject: :session(2) })
+  expect review(study, 600) == []
 }
