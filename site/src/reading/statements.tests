@@ -91,3 +91,31 @@ test "statements come in order and never overlap, however the words are jumbled"
     end = statement.to
   }
 }
+
+const frames: List<Text> = [
+  "It takes # minutes.",
+  "It takes # credits.",
+  "Rest for # minutes, then # minutes.",
+]
+
+type Frame = Int where 0 <= it < 3
+type Frames = List<(Frame, u8)> where it.size <= 6
+
+test "a correction changes its own figure, and no other" (picks: Frames) {
+  sheet = picks.map(((at, number)) => frames[at].replace("#", "{number}")).join(" ")
+  stated = read(sheet, [], [])
+  for at, statement in stated {
+    var expected = stated.map(it => (it.subject, false))
+    expected[at] = (:session(7), true)
+    corrections = [Correction { context: statement.context, subject: :session(7) }]
+    expect read(sheet, [], corrections).map(it => (it.subject, it.is_corrected)) == expected
+  }
+}
+
+test "a correction isn't handed on when a sentence in the same words comes or goes" {
+  stated = read("It takes 5 minutes. It takes 9 minutes.", [], [])
+  corrections = [Correction { context: stated[0].context, subject: :other }]
+  expect subjects_in("It takes 9 minutes.", corrections) == "whole"
+  expect subjects_in("It takes 1 minute. It takes 5 minutes. It takes 9 minutes.", corrections)
+    == "whole, whole, whole"
+}
