@@ -23,24 +23,33 @@ pub data Statement {
 pub fn read(sheet: Str, task_names: [Text], corrections: [Correction]) -> List<Statement> {
   claim every it in result { sheet.slice(it.from, it.to) == it.quote }
 
+  var found = guesses(sheet, task_names)
+  number_repeats(edit found)
+  for edit statement in found {
+    correction = corrections.first_where(it => it.context == statement.context) else continue
+    statement.is_corrected = correction.subject != statement.subject
+    statement.subject = correction.subject
+  }
+
+  found
+}
+
+fn guesses(sheet: Str, task_names: [Text]) -> List<Statement> {
   var found = List<Statement>()
   for sentence in sentences.split(sheet) {
     all = figures.find(sentence)
     for figure in all {
-      context = context_of(sentence, figure, all)
-      guess = subjects.guess(sentence, figure, all, task_names)
-      subject = corrections.first_where(it => it.context == context)?.subject else guess
       (from, to) = sentence.span(figure.first, figure.end)
       (start, stop) = sentence.span(0, sentence.tokens.size)
       found.push(Statement {
         amount: figure.amount,
-        subject,
-        is_corrected: subject != guess,
+        subject: subjects.guess(sentence, figure, all, task_names),
+        is_corrected: false,
         from,
         to,
         quote: sheet[from..to],
         sentence: sheet[start..stop].words().list().join(" "),
-        context,
+        context: context_of(sentence, figure, all),
       })
     }
   }
@@ -51,13 +60,29 @@ pub fn read(sheet: Str, task_names: [Text], corrections: [Correction]) -> List<S
 // A figure's sentence with all of its figures blanked out. So a correction lasts while the numbers
 // change, and lapses if the sentence is reworded.
 fn context_of(sentence: Sentence, figure: Figure, all: [Figure]) -> Text {
-  var words = List<Text>(), at = 0
+  words = sentence.words()
+  var kept = List<Text>(), at = 0
   for other in all {
-    words.extend(sentence.words()[at..other.first])
-    words.push(if other == figure { "<this>" } else { "<figure>" })
+    kept.extend(words[at..other.first])
+    kept.push(if other == figure { "<this>" } else { "<figure>" })
     at = other.end
   }
 
-  words.extend(sentence.words()[at..])
-  words.join(" ")
+  kept.extend(words[at..])
+  kept.join(" ")
+}
+
+// Sentences in the same words are told apart as in "<1 of 2>". So if one of them comes or goes,
+// their corrections lapse, and don't pass to a neighbor.
+fn number_repeats(edit found: List<Statement>) {
+  var totals = Map<Text, Int>(), seen = Map<Text, Int>()
+  for it in found { totals.get_or_insert(it.context, 0) += 1 }
+
+  for edit it in found {
+    total = totals.get(it.context) else panic("every context was counted")
+    if total == 1 { continue }
+    edit place = seen.get_or_insert(it.context, 0)
+    place += 1
+    it.context.add(" <{place} of {total}>")
+  }
 }
