@@ -56,3 +56,27 @@ test "a short promise is found at the end of a sheet of 2,500 words" {
   tab.paste("Consent sheet", "{filler}Session 2 takes ten minutes.")
   expect tab.texts(css("mark.problem")) == ["ten minutes"]
 }
+
+// The new third session takes 5 minutes, and the second takes 13.
+fn open_with_correction(number: Int) -> BrowserTab {
+  tab = open_tab("/")
+  tab.click("Add a session")
+  tab.click("Add a task to session 3")
+  tab.click("Consent")
+  tab.type("Consent sheet", "The follow-up takes 5 minutes.")
+  tab.type("Subject of figure 1", "session {number}")
+  tab
+}
+
+fn remove_session(tab: BrowserTab, number: Int) {
+  tab.click("Design")
+  tab.click("Remove session {number}")
+  tab.click("Consent")
+}
+
+test "a short promise is still caught after an earlier session is removed" {
+  tab = open_with_correction(2)
+  remove_session(tab, 1)
+  expect tab.texts(css(".verdict p"))
+    == ["The consent sheet says “5 minutes” for session 1, but the tasks take up to 13 minutes."]
+}
