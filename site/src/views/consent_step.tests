@@ -80,3 +80,14 @@ test "a short promise is still caught after an earlier session is removed" {
   expect tab.texts(css(".verdict p"))
     == ["The consent sheet says “5 minutes” for session 1, but the tasks take up to 13 minutes."]
 }
+
+test "whichever session is removed, a correction stays with its own, or goes with it" {
+  (corrected, removed) = (each(1..=3), each(1..=3))
+  tab = open_with_correction(corrected)
+  remove_session(tab, removed)
+
+  left = [1, 2, 3].filter(number => number != removed)
+  subject = left.find(corrected).map(at => "session {at + 1}") else "the whole study"
+  expect tab.texts(css(".figure option:checked")) == [subject]
+  expect tab.is_visible("Corrected") == (corrected != removed)
+}
