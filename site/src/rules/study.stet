@@ -74,6 +74,18 @@ pub fn Study.correct(edit self, correction: Correction) {
   @corrections.push(correction)
 }
 
+// A correction gives a session by its number, so those about later sessions move up with them.
+pub fn Study.remove_session(edit self, id: Int) {
+  if @design.sessions.size == 1 { return }
+  at = @design.sessions.find_where(session => session.id == id) else return
+  removed = at + 1
+  @design.remove_session(id)
+  @corrections.retain(it => it.subject != :session(removed))
+  for edit it in @corrections {
+    if it.subject is :session(number) and number > removed { it.subject = :session(number - 1) }
+  }
+}
+
 // This takes the place of any requirement that has the same label.
 pub fn Study.set_requirement(edit self, requirement: Requirement) {
   claim @requirements.has(requirement)

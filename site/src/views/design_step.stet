@@ -86,7 +86,7 @@ view SessionPanel(plan: Design, session: Session) {
         if plan.sessions.size > 1 {
           <RemoveButton
             label="Remove session {@number}"
-            on.remove={draft.change(it => it.design.remove_session(session.id))}
+            on.remove={draft.change(it => it.remove_session(session.id))}
           />
         }
       </div>
