@@ -129,3 +129,12 @@ test "two sessions that are described in the same words can each be corrected" {
   study.correct(Correction { context: stated[stated.size - 1].context, subject: :session(2) })
   expect review(study, 600) == []
 }
+
+test "a promise about a task covers every task of that name, however it's typed" {
+  var study = sound_study()
+  study.design.sessions[1].tasks[0].name = each("recall test", "Recall test ", "Recall  Test")
+  study.sheet += " The recall test takes 6 minutes."
+  expect problems(study) == [
+    "The consent sheet says “6 minutes” for the task “Recall test”, but the tasks take up to 9 minutes.",
+  ]
+}
