@@ -1,5 +1,6 @@
 // What participants do. A study has conditions, and sessions that are made of tasks.
 import json { Json }
+import ../reading/sentences
 import ./credit { Offer }
 
 // Beyond these, the tables and the timeline would no longer fit on a page.
@@ -64,6 +65,11 @@ pub fn Design.has_distinct_ids(self) -> Bool {
 }
 
 pub fn Task.is_done_in(self, condition: Condition) -> Bool { not @skipped_by.has(condition.id) }
+
+// A sheet can't tell apart two names that differ only in case or spacing.
+pub fn Task.is_called(self, name: Str) -> Bool {
+  sentences.words_of(@name) == sentences.words_of(name)
+}
 
 pub fn Task.title(self) -> Str {
   if @name.is_blank() { "Unnamed task" } else { @name.trim() }

@@ -28,7 +28,7 @@ pub spec fn overruns(design: Design, subject: Subject, minutes: Int) -> Bool {
       :session(number) => 1 <= number <= design.sessions.size
         and timing.minutes_in(design.sessions[number - 1], condition) > minutes
       :task(name) => any session in design.sessions {
-        any task in session.tasks { task.name == name and task.minutes > minutes }
+        any task in session.tasks { task.is_called(name) and task.minutes > minutes }
       }
       :other => false
     }
@@ -39,7 +39,7 @@ spec fn is_in_design(design: Design, subject: Subject) -> Bool {
   match subject {
     :session(number) => 1 <= number <= design.sessions.size
     :task(name) => any session in design.sessions {
-      any task in session.tasks { task.name == name }
+      any task in session.tasks { task.is_called(name) }
     }
     else => true
   }
