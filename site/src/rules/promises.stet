@@ -112,7 +112,7 @@ fn lengths(design: Design, subject: Subject) -> (Int, Int)? {
       (timing.needed(design, session), timing.advertised(design, session))
     }
     :task(name) => {
-      longest = try design.tasks().filter(task => task.name == name).max_by(task => task.minutes)
+      longest = try design.tasks().filter(task => task.is_called(name)).max_by(task => task.minutes)
       (longest.minutes, longest.minutes)
     }
     :other => none
