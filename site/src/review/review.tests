@@ -138,3 +138,14 @@ test "a promise about a task covers every task of that name, however it's typed"
     "The consent sheet says “6 minutes” for the task “Recall test”, but the tasks take up to 9 minutes.",
   ]
 }
+
+test "a listing that promises what the study doesn't give keeps the request a draft" {
+  words = each(
+    "Earn 3 credits!",
+    "Just one session.",
+    "Session 3 takes 5 minutes.",
+    "A quick 10-minute memory study",
+  )
+  expect problems(Study { ..sound_study(), summary: words }).size == 1
+  expect problems(Study { ..sound_study(), title: words }).size == 1
+}
