@@ -17,7 +17,7 @@ pub spec fn is_sound(study: Study, eligible: Int) -> Bool {
     and eligible >= study.target().recruits
     and figures_are_kept(study.design, study.statements())
     and leaves_nothing_out(study, study.statements())
-    and description_is_long_enough(study)
+    and figures_are_kept(study.design, study.listing_statements())
     and has_details(study)
 }
 

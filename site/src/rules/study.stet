@@ -69,6 +69,12 @@ pub fn Study.statements(self) -> List<Statement> {
   statements.read(@sheet, @task_names(), @corrections)
 }
 
+// The title and the description, which volunteers read before they sign up.
+pub fn Study.listing_statements(self) -> List<Statement> {
+  names = @task_names()
+  statements.read(@title, names, []) + statements.read(@summary, names, [])
+}
+
 pub fn Study.correct(edit self, correction: Correction) {
   @corrections.retain(other => other.context != correction.context)
   @corrections.push(correction)
