@@ -1,4 +1,4 @@
-// What a consent sheet states, with the researcher's corrections where a guess was wrong.
+// What a sheet or a listing states, with the researcher's corrections where a guess was wrong.
 import json { Json }
 import ./figures { Amount, Figure }
 import ./sentences { Sentence }
@@ -8,8 +8,15 @@ pub data Correction { context: Text, subject: Subject }
 
 pub Correction is Json
 
-// `from` and `to` are byte offsets in the sheet, and `quote` is what lies between them.
+pub table Source | label: Str {
+  sheet          | "consent sheet"
+  title          | "title"
+  description    | "description"
+}
+
+// `from` and `to` are byte offsets in the source, and `quote` is what lies between them.
 pub data Statement {
+  source: Source,
   amount: Amount,
   subject: Subject,
   is_corrected: Bool,
@@ -20,10 +27,17 @@ pub data Statement {
   context: Text,
 }
 
-pub fn read(sheet: Str, task_names: [Text], corrections: [Correction]) -> List<Statement> {
-  claim every it in result { sheet.slice(it.from, it.to) == it.quote }
+pub fn read(
+  text: Str,
+  task_names: [Text],
+  corrections: [Correction],
+  source: Source = :sheet,
+) -> List<Statement> {
+  claim every it in result {
+    it.source == source and text.slice(it.from, it.to) == it.quote
+  }
 
-  var found = guesses(sheet, task_names)
+  var found = guesses(source, text, task_names)
   number_repeats(edit found)
   for edit statement in found {
     correction = corrections.first_where(it => it.context == statement.context) else continue
@@ -34,21 +48,22 @@ pub fn read(sheet: Str, task_names: [Text], corrections: [Correction]) -> List<S
   found
 }
 
-fn guesses(sheet: Str, task_names: [Text]) -> List<Statement> {
+fn guesses(source: Source, text: Str, task_names: [Text]) -> List<Statement> {
   var found = List<Statement>()
-  for sentence in sentences.split(sheet) {
+  for sentence in sentences.split(text) {
     all = figures.find(sentence)
     for figure in all {
       (from, to) = sentence.span(figure.first, figure.end)
       (start, stop) = sentence.span(0, sentence.tokens.size)
       found.push(Statement {
+        source,
         amount: figure.amount,
         subject: subjects.guess(sentence, figure, all, task_names),
         is_corrected: false,
         from,
         to,
-        quote: sheet[from..to],
-        sentence: sheet[start..stop].words().list().join(" "),
+        quote: text[from..to],
+        sentence: text[start..stop].words().list().join(" "),
         context: context_of(sentence, figure, all),
       })
     }

@@ -7,7 +7,7 @@ import ../rules/study { Study }
 import ../rules/template
 import ../rules/topics { Topic }
 import ../rules/wording
-import ./findings { Finding, Fix, Severity, caution, fixes_only_append, has_problem, problem }
+import ./findings { Finding, Fix, Step, caution, fixes_only_append, has_problem, problem }
 import ./soundness
 
 pub fn subject_name(subject: Subject) -> Text {
@@ -21,43 +21,49 @@ pub fn subject_name(subject: Subject) -> Text {
 }
 
 pub fn check_statement(design: Design, statement: Statement) -> Finding? {
-  // A fix rewrites the figure that's at fault, and no other words.
+  // A fix rewrites the sheet's figure that's at fault, and no other words.
   claim if result?.fix is some(fix) {
-    fix.change is :reword(from, quote, _) and from == statement.from and quote == statement.quote
+    statement.source == :sheet
+      and fix.change is :reword(from, quote, _)
+      and from == statement.from
+      and quote == statement.quote
   }
 
   claim (result?.severity == :problem)
     == not promises.is_kept(design, statement.amount, statement.subject)
 
-  says = "The consent sheet says “{statement.quote.words().list().join(" ")}”"
+  step: Step = if statement.source == :sheet { :consent } else { :request }
+  says = "The {statement.source.label} says “{statement.quote.words().list().join(" ")}”"
   about = "{says} for {subject_name(statement.subject)}"
   match promises.judge(design, statement.amount, statement.subject) {
     :agrees | :not_a_promise => none
     :too_short(needed, advertised) => problem(
-      :consent,
+      step,
       "{about}, but the tasks take up to {wording.minutes(needed)}.",
       say_minutes(statement, advertised),
     )
     :too_long(advertised) => caution(
-      :consent,
+      step,
       "{about}, which is longer than the {wording.minutes(advertised)} advertised.",
       say_minutes(statement, advertised),
     )
     :wrong_credits(offered) => problem(
-      :consent,
+      step,
       "{about}, but you offer {wording.credits(offered)}.",
       say(statement, wording.credits(offered)),
     )
-    :uneven_credits => problem(:consent, "{about}, but the sessions earn different amounts.")
+    :uneven_credits => problem(step, "{about}, but the sessions earn different amounts.")
     :wrong_session_count => problem(
-      :consent,
+      step,
       "{says}, but the design has {design.sessions.size.with_noun("session", "sessions")}.",
     )
-    :no_such_subject => problem(:consent, "{about}, which isn't in the design.")
+    :no_such_subject => problem(step, "{about}, which isn't in the design.")
   }
 }
 
-fn say(statement: Statement, replacement: Str) -> Fix {
+// The listing is short, so it's left to be mended by hand.
+fn say(statement: Statement, replacement: Str) -> Fix? {
+  if statement.source != :sheet { return none }
   Fix {
     label: "Say “{replacement}”",
     change: :reword(statement.from, statement.quote, replacement),
@@ -65,7 +71,7 @@ fn say(statement: Statement, replacement: Str) -> Fix {
 }
 
 // The figure in "a 45-minute session" or "a half-hour session" has to stay an adjective.
-fn say_minutes(statement: Statement, minutes: Int) -> Fix {
+fn say_minutes(statement: Statement, minutes: Int) -> Fix? {
   quote = statement.quote.lower_ascii()
   if not (quote.ends_with("-minute") or quote.ends_with("-hour")) {
     return say(statement, wording.minutes(minutes))
@@ -132,39 +138,4 @@ fn addition(study: Study, label: Str, text: Str) -> Fix? {
 fn missing_topic(study: Study, topic: Topic) -> Finding {
   fix = addition(study, "Add a sentence", topics.standard_sentence(topic))
   problem(:consent, "The consent sheet doesn't mention {topic.label}.", fix)
-}
-
-// The listing's own words advertise a length too. A time in a title is often what's being studied,
-// as in "Does a 20-minute walk help?", so that one is only a caution.
-pub fn check_listing(study: Study) -> List<Finding> {
-  claim has_problem(result) == not soundness.description_is_long_enough(study)
-  claim fixes_only_append(result)
-
-  names = study.task_names()
-  short_promises(study.design, "title", statements.read(study.title, names, []), :caution)
-    + short_promises(
-      study.design,
-      "description",
-      statements.read(study.summary, names, []),
-      :problem,
-    )
-}
-
-fn short_promises(
-  design: Design,
-  name: Str,
-  stated: [Statement],
-  severity: Severity,
-) -> List<Finding> {
-  claim every finding in result { finding.severity == severity and finding.fix is none }
-  claim result.is_empty() == soundness.no_time_is_short(design, stated)
-
-  var found = List<Finding>()
-  for it in stated {
-    :too_short(needed, _) = promises.judge(design, it.amount, it.subject) else continue
-    message = "The {name} seems to promise “{it.quote}” for {subject_name(it.subject)}, but the tasks take up to {wording.minutes(needed)}."
-    found.push(Finding { severity, step: :request, message })
-  }
-
-  found
 }

@@ -60,9 +60,9 @@ fn review(study: Study, eligible: Int) -> List<Finding> {
   // Anything unsound keeps a request a draft, and a sound one always passes.
   claim is_ready(result) == soundness.is_sound(study, eligible)
 
-  // A request is never ready while its sheet is read as promising too short a time.
+  // A request is never ready while its sheet or listing is read as promising too short a time.
   claim if is_ready(result) {
-    every it in study.statements() {
+    every it in study.statements() + study.listing_statements() {
       if it.amount is :minutes(minutes) { not promises.overruns(study.design, it.subject, minutes) }
     }
   }
@@ -85,16 +85,20 @@ fn review(study: Study, eligible: Int) -> List<Finding> {
   pool_findings = study_checks.check_pool(study.target().recruits, eligible)
   promise_findings =
     stated.filter_map(statement => consent_checks.check_statement(design, statement))
+  listed = study.listing_statements()
+  listing_findings =
+    listed.filter_map(statement => consent_checks.check_statement(design, statement))
 
   var found = study_checks.check_design(design)
   found.extend(credit_findings)
   found.extend(pool_findings)
   found.extend(promise_findings)
   found.extend(consent_checks.omissions(study, stated))
-  found.extend(consent_checks.check_listing(study))
+  found.extend(listing_findings)
   found.extend(study_checks.check_details(study))
   prove has_problem(credit_findings) == not soundness.pays_the_rate(study)
   prove has_problem(promise_findings) == not soundness.figures_are_kept(design, stated)
+  prove has_problem(listing_findings) == not soundness.figures_are_kept(design, listed)
 
   found
 }

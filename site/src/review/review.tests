@@ -66,8 +66,8 @@ test "slips in the design" {
 test "the listing's words can't promise too short a time either" {
   study = Study { ..sound_study(), title: "A 20-minute nap", summary: "A quick 30-minute study!" }
   expect summary(study) == [
-    "caution: The title seems to promise “20-minute” for the whole study, but the tasks take up to 71 minutes.",
-    "problem: The description seems to promise “30-minute” for the whole study, but the tasks take up to 71 minutes.",
+    "problem: The title says “20-minute” for the whole study, but the tasks take up to 71 minutes.",
+    "problem: The description says “30-minute” for the whole study, but the tasks take up to 71 minutes.",
   ]
   expect summary(Study { ..sound_study(), summary: "Session 1 takes an hour." }) == []
 }

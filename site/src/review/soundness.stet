@@ -1,5 +1,5 @@
 // What it takes for a request to be ready, said without the checks, which are proved to agree.
-// None of this runs. It takes the sheet's figures as they were read, which is only tested.
+// None of this runs. It takes the figures as they were read, which is only tested.
 import email { Email }
 import unicode
 import ../reading/statements { Statement }
@@ -92,15 +92,4 @@ pub spec fn leaves_nothing_out(study: Study, stated: [Statement]) -> Bool {
     and times_every_session(study.design, stated)
     and credits_every_session(study.design, stated)
     and mentions_every_topic(study)
-}
-
-pub spec fn no_time_is_short(design: Design, stated: [Statement]) -> Bool {
-  every it in stated {
-    if it.amount is :minutes(minutes) { not promises.overruns(design, it.subject, minutes) }
-  }
-}
-
-// No correction applies to the listing's words.
-pub spec fn description_is_long_enough(study: Study) -> Bool {
-  no_time_is_short(study.design, statements.read(study.summary, study.task_names(), []))
 }

@@ -71,8 +71,11 @@ pub fn Study.statements(self) -> List<Statement> {
 
 // The title and the description, which volunteers read before they sign up.
 pub fn Study.listing_statements(self) -> List<Statement> {
+  claim every it in result { it.source != :sheet }
+
   names = @task_names()
-  statements.read(@title, names, []) + statements.read(@summary, names, [])
+  statements.read(@title, names, [], source: :title)
+    + statements.read(@summary, names, [], source: :description)
 }
 
 pub fn Study.correct(edit self, correction: Correction) {
