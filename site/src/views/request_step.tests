@@ -30,3 +30,19 @@ test "only the request is printed" {
   expect tab.is_visible(css(".letter"))
     and not controls.any(selector => tab.is_visible(css(selector)))
 }
+
+test "a figure in the listing that promises nothing can be corrected, and the coordinator is told" {
+  field = each("Study title", "Description for the listing")
+  tab = open_tab("/")
+  for fix in ["Say “60 minutes”", "Say “1.5 credits”", "Add a sentence"] { tab.click(fix) }
+
+  tab.click("Request")
+  tab.type(field, "Does a 20-minute walk help?")
+  expect tab.texts(css(".stamp")) == ["Draft, with open problems"]
+
+  tab.type("Subject of figure 1", "something else")
+  expect tab.texts(css(".stamp")) == ["Ready to send"]
+  expect tab.texts(css(".letter dd")).has(
+    "The researcher says that “20-minute” is about something else in: Does a 20-minute walk help?"
+  )
+}
