@@ -89,6 +89,7 @@ pub fn write(reviewed: Review) -> Request {
   claim any it in result.sections {
     reports(it.entries, reviewed.found)
       and reports_corrections(it.entries, reviewed.study.statements())
+      and reports_corrections(it.entries, reviewed.study.listing_statements())
   }
 
   study = reviewed.study

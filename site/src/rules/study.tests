@@ -29,3 +29,13 @@ test "a sheet is read with the study's own task names, and its latest correction
   study.correct(Correction { context, subject: :session(2) })
   expect study.statements().map(it => (it.subject, it.is_corrected)) == [(:session(2), true)]
 }
+
+test "any figure can be corrected by itself, even if the sheet and the listing use the same words" {
+  words = "It takes 20 minutes. It takes 30 minutes."
+  var study = Study { ..example.nap_study(), sheet: words, title: words, summary: words }
+  at = each(0..6)
+  context = (study.statements() + study.listing_statements())[at].context
+  study.correct(Correction { context, subject: :other })
+  expect (study.statements() + study.listing_statements()).map(it => it.is_corrected)
+    == List.filled_by(6, other => other == at)
+}
