@@ -64,7 +64,7 @@ fn guesses(source: Source, text: Str, task_names: [Text]) -> List<Statement> {
         to,
         quote: text[from..to],
         sentence: text[start..stop].words().list().join(" "),
-        context: context_of(sentence, figure, all),
+        context: context_of(source, sentence, figure, all),
       })
     }
   }
@@ -74,7 +74,7 @@ fn guesses(source: Source, text: Str, task_names: [Text]) -> List<Statement> {
 
 // A figure's sentence with all of its figures blanked out. So a correction lasts while the numbers
 // change, and lapses if the sentence is reworded.
-fn context_of(sentence: Sentence, figure: Figure, all: [Figure]) -> Text {
+fn context_of(source: Source, sentence: Sentence, figure: Figure, all: [Figure]) -> Text {
   words = sentence.words()
   var kept = List<Text>(), at = 0
   for other in all {
@@ -84,6 +84,7 @@ fn context_of(sentence: Sentence, figure: Figure, all: [Figure]) -> Text {
   }
 
   kept.extend(words[at..])
+  if source != :sheet { kept.push("<{source.name}>") }
   kept.join(" ")
 }
 

@@ -244,10 +244,12 @@ fn eligibility(study: Study, screened: Screening) -> List<Entry> {
 // A correction can silence a check, so the coordinator is told of each one.
 fn notes(study: Study, found: [Finding]) -> List<Entry> {
   claim reports(result, found) and reports_corrections(result, study.statements())
+  claim reports_corrections(result, study.listing_statements())
 
   open =
     found.map(it => entry(if it.severity == :problem { "Problem" } else { "Caution" }, it.message))
-  corrected = study.statements().filter(it => it.is_corrected).map(it => {
+  stated = study.statements() + study.listing_statements()
+  corrected = stated.filter(it => it.is_corrected).map(it => {
     subject = consent_checks.subject_name(it.subject)
     entry("Corrected", "The researcher says that “{it.quote}” is about {subject} in: {it.sentence}")
   })

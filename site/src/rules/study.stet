@@ -74,8 +74,8 @@ pub fn Study.listing_statements(self) -> List<Statement> {
   claim every it in result { it.source != :sheet }
 
   names = @task_names()
-  statements.read(@title, names, [], source: :title)
-    + statements.read(@summary, names, [], source: :description)
+  statements.read(@title, names, @corrections, source: :title)
+    + statements.read(@summary, names, @corrections, source: :description)
 }
 
 pub fn Study.correct(edit self, correction: Correction) {

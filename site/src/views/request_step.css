@@ -25,6 +25,6 @@ dd { margin: 0; white-space: pre-line; }
 .sheet { font: 1.05rem / 1.55 var(--font-heading); white-space: pre-wrap; }
 
 @media print {
-  .details, .exports { display: none; }
+  .details, .listing, .exports { display: none; }
   .letter { padding: 0.5rem; border: 0; box-shadow: none; }
 }

@@ -4,11 +4,18 @@ import icons { Icon }
 import widgets/toasts
 import ../draft
 import ../review/request { Request }
+import ./readings { Readings }
 
 pub view RequestStep() {
   live finished = request.write(draft.reviewed)
+  live listed = draft.current.listing_statements()
 
   <Details/>
+  if not @listed.is_empty() {
+    <div class="listing">
+      <Readings heading="How the title and description were read" stated={@listed}/>
+    </div>
+  }
   <div class="row exports">
     <button class.primary={@finished.is_ready} on.click={await copy_text(@finished.text())}>
       <Icon name={icons.clipboard}/>"Copy as text"

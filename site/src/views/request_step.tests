@@ -24,7 +24,8 @@ test "what's copied and downloaded is what the page shows" {
 test "only the request is printed" {
   tab = open_tab("/")
   tab.click("Request")
-  controls = [".bar", ".steps", ".details", ".exports", ".checks"]
+  tab.type("Description for the listing", "It takes 75 minutes.")
+  controls = [".bar", ".steps", ".details", ".readings", ".exports", ".checks"]
   expect controls.all(selector => tab.is_visible(css(selector)))
   tab.set_printing(true)
   expect tab.is_visible(css(".letter"))
