@@ -149,3 +149,17 @@ test "a listing that promises what the study doesn't give keeps the request a dr
   expect problems(Study { ..sound_study(), summary: words }).size == 1
   expect problems(Study { ..sound_study(), title: words }).size == 1
 }
+
+test "a false promise isn't let off for the words around it" {
+  promise = each(
+    "You will receive 3 credits even if you withdraw.",
+    "Even if you leave early, you will receive 3 credits.",
+    "You will receive 3 credits, and if you leave early you keep them.",
+    "There are three sessions, and you may stop if you wish.",
+    "The session ends 30 minutes after you arrive.",
+    "The study will be over 30 minutes later.",
+    "You will get credit for each 15-minute lab session.",
+  )
+  study = sound_study()
+  expect problems(Study { ..study, sheet: "{study.sheet} {promise}" }).size == 1
+}
