@@ -59,10 +59,12 @@ spec fn reports(entries: [Entry], found: [Finding]) -> Bool {
   }
 }
 
-spec fn reports_corrections(entries: [Entry], stated: [Statement]) -> Bool {
+spec fn reports_readings(entries: [Entry], stated: [Statement]) -> Bool {
   every it in stated {
     if it.is_corrected {
       lists(entries, "Corrected", "The researcher says that “{it.quote}”")
+    } else {
+      it.subject != :other or lists(entries, "Not checked", "“{it.quote}”")
     }
   }
 }
@@ -85,11 +87,12 @@ pub fn write(reviewed: Review) -> Request {
     lists(it.entries, "Could take part", decimal_with_commas(reviewed.screened.eligible) + " of ")
   }
 
-  // Nothing that the checks found is kept from the coordinator, and nor is any correction.
+  // Nothing that the checks found is kept from the coordinator. Nor is any correction, or any
+  // figure that was let off.
   claim any it in result.sections {
     reports(it.entries, reviewed.found)
-      and reports_corrections(it.entries, reviewed.study.statements())
-      and reports_corrections(it.entries, reviewed.study.listing_statements())
+      and reports_readings(it.entries, reviewed.study.statements())
+      and reports_readings(it.entries, reviewed.study.listing_statements())
   }
 
   study = reviewed.study
@@ -243,8 +246,8 @@ fn eligibility(study: Study, screened: Screening) -> List<Entry> {
 
 // A correction can silence a check, so the coordinator is told of each one.
 fn notes(study: Study, found: [Finding]) -> List<Entry> {
-  claim reports(result, found) and reports_corrections(result, study.statements())
-  claim reports_corrections(result, study.listing_statements())
+  claim reports(result, found) and reports_readings(result, study.statements())
+  claim reports_readings(result, study.listing_statements())
 
   open =
     found.map(it => entry(if it.severity == :problem { "Problem" } else { "Caution" }, it.message))
