@@ -7,13 +7,28 @@ import ./sentences { Sentence }
 const half_a_day = 720
 
 pub fn is_aside(sentence: Sentence, figure: Figure, all: [Figure], clause: Clause) -> Bool {
-  is_about_leaving = sentence.words().has("if")
-    and sentence.words().any(word => word is "withdraw" | "stop" | "leave" | "miss")
+  is_about_leaving = depends_on_leaving(sentence, clause)
   match figure.amount {
     :minutes(minutes) => is_time_aside(sentence, figure, clause, minutes)
     :credits(_) => is_about_leaving or all.any(other => is_rate(sentence, figure, other))
     :sessions(_) => is_about_leaving
   }
+}
+
+// As in "if you miss one session". What holds "even if you withdraw" holds for everyone, and so
+// does what's said before the "if" in a clause of its own.
+fn depends_on_leaving(sentence: Sentence, clause: Clause) -> Bool {
+  var is_in_condition = false
+  for at, word in sentence.words() {
+    match word {
+      "if" => is_in_condition = at < clause.end and sentence.word(at - 1) != "even"
+      "," | ";" | "and" => is_in_condition = false
+      "withdraw" | "stop" | "leave" | "miss" if is_in_condition => return true
+      else => {}
+    }
+  }
+
+  false
 }
 
 fn is_time_aside(sentence: Sentence, figure: Figure, clause: Clause, minutes: Int) -> Bool {
@@ -26,8 +41,8 @@ fn is_time_aside(sentence: Sentence, figure: Figure, clause: Clause, minutes: In
 
   (next, after_that) = (sentence.word(figure.end), sentence.word(figure.end + 1))
   match next {
-    "before" | "beforehand" | "prior" | "early" | "late" | "later" | "after" | "apart" | "notice" =>
-      true
+    "before" | "beforehand" | "prior" | "early" | "late" | "apart" | "notice" => true
+    "later" | "after" => not (is_about_study and follows_verb_of_ending(figure, clause))
     "'" => after_that == "notice"
     "in" => after_that == "advance"
     "of" => after_that is "sleep" | "credit" or sentence.word(figure.end + 2) == "credit"
@@ -44,11 +59,19 @@ fn follows_verb_of_length(figure: Figure, clause: Clause) -> Bool {
       and not lead.has("place"))
 }
 
-// As in "for every 30 minutes" and "$10 an hour", but not "for each 30-minute session".
+// As in "the session ends 30 minutes after you arrive".
+fn follows_verb_of_ending(figure: Figure, clause: Clause) -> Bool {
+  lead = clause.words[..figure.first - clause.first]
+  lead.any(word => word is "end" | "ends" | "finish" | "finishes" | "over")
+}
+
+// As in "for every 30 minutes" and "$10 an hour", but not "for each 30-minute lab session".
 fn is_unit_of_pay(sentence: Sentence, time: Figure) -> Bool {
   if sentence.word(time.first - 2) == "$" and sentence.word(time.first) == "an" { return true }
-  sentence.word(time.first - 1) is "per" | "every" | "each"
-    and not is_session_word(sentence.word(time.end))
+  next = sentence.word(time.end)
+  describes_session = is_session_word(next)
+    or (is_session_word(sentence.word(time.end + 1)) and next is not ("per" | "of" | "in" | "a"))
+  sentence.word(time.first - 1) is "per" | "every" | "each" and not describes_session
 }
 
 fn is_rate(sentence: Sentence, credits: Figure, time: Figure) -> Bool {

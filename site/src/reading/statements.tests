@@ -66,6 +66,9 @@ test "figures that promise nothing" {
     ("You'll get 1 hour of research credit, with 2 hours' notice.", "other, other"),
     ("Credit is granted within 48 hours.", "other"),
     ("The pool pays 0.5 credits per half hour, or $10 an hour.", "other, other, other"),
+    ("You get 0.5 credits if you choose to leave early.", "other"),
+    ("You get 0.5 credits for every 30 minutes per session.", "other, other"),
+    ("Come back 2 hours after the session ends.", "other"),
     ("If you miss one session, you still get 0.5 credits.", "other, other"),
   ])
 }

@@ -244,7 +244,8 @@ fn eligibility(study: Study, screened: Screening) -> List<Entry> {
   entries
 }
 
-// A correction can silence a check, so the coordinator is told of each one.
+// A correction or a wrong guess can silence a check, so the coordinator is told of each correction,
+// and of each figure that was guessed to promise nothing.
 fn notes(study: Study, found: [Finding]) -> List<Entry> {
   claim reports(result, found) and reports_readings(result, study.statements())
   claim reports_readings(result, study.listing_statements())
@@ -257,5 +258,8 @@ fn notes(study: Study, found: [Finding]) -> List<Entry> {
     entry("Corrected", "The researcher says that “{it.quote}” is about {subject} in: {it.sentence}")
   })
 
-  open + corrected
+  unchecked = stated
+    .filter(it => it.subject == :other and not it.is_corrected)
+    .map(it => entry("Not checked", "“{it.quote}” in: {it.sentence}"))
+  open + corrected + unchecked
 }

@@ -82,3 +82,12 @@ test "the coordinator is told of open problems, and of a promise that was explai
     "Corrected: The researcher says that “45 minutes” is about something else in: The first session"
   )
 }
+
+test "the coordinator is told of a figure that was guessed to promise nothing" {
+  study = Study { ..example.nap_study(), summary: "Earn 2 credits per 30 minutes." }
+  expect request_for(study).text().lines().filter(line => line.starts_with("Not checked")) == [
+    "Not checked: “4 hours” in: Please avoid caffeine for 4 hours before you come in.",
+    "Not checked: “2 credits” in: Earn 2 credits per 30 minutes.",
+    "Not checked: “30 minutes” in: Earn 2 credits per 30 minutes.",
+  ]
+}
