@@ -163,3 +163,15 @@ test "a false promise isn't let off for the words around it" {
   study = sound_study()
   expect problems(Study { ..study, sheet: "{study.sheet} {promise}" }).size == 1
 }
+
+test "a promise about several things isn't held against just the last of them" {
+  promise = each(
+    "Session 1 and session 2 each take 15 minutes.",
+    "The total time for session 1 and session 2 is 20 minutes.",
+    "Session 1, like session 2, takes 15 minutes.",
+    "Session 1, which is followed by session 2 the next day, takes 15 minutes.",
+    "Word learning and recall test take 10 minutes.",
+  )
+  study = sound_study()
+  expect problems(Study { ..study, sheet: "{study.sheet} {promise}" }).size == 1
+}
