@@ -175,3 +175,31 @@ test "a promise about several things isn't held against just the last of them" {
   study = sound_study()
   expect problems(Study { ..study, sheet: "{study.sheet} {promise}" }).size == 1
 }
+
+test "a promise about two sessions is refused just when it's too short for them" (plan: Plan) {
+  var design = plan.study().design
+  if design.sessions.size < 2 { return }
+  design.sessions.truncate(2)
+  pair = Study { ..plan.study(), design }
+  sound = Study { ..pair, sheet: template.sheet(pair) }
+  longer = max(timing.needed(design, design.sessions[0]), timing.needed(design, design.sessions[1]))
+
+  for names in [
+    "Session 1 and session 2",
+    "Session 2 and session 1",
+    "The first visit and the second",
+  ] {
+    for (words, needed) in [
+      ("each take # minutes", longer),
+      ("take # minutes each", longer),
+      ("take # minutes in total", timing.total_needed(design)),
+      ("together take # minutes", timing.total_needed(design)),
+    ] {
+      for minutes in [needed - 1, needed] {
+        promise = "{names} {words.replace("#", "{minutes}")}."
+        found = problems(Study { ..sound, sheet: "{sound.sheet} {promise}" })
+        expect (promise, found.is_empty()) == (promise, minutes == needed)
+      }
+    }
+  }
+}
