@@ -1,6 +1,6 @@
 // Finds the words in a sentence that name a session or a task.
 import ./clauses { is_study_word }
-import ./figures { is_session_word }
+import ./figures { Figure, is_session_word }
 import ./numbers
 import ./sentences { Sentence }
 import ./subjects { Subject }
@@ -27,11 +27,46 @@ pub fn find(sentence: Sentence, task_names: [Text]) -> List<Cue> {
   found
 }
 
+// Steps back over an article.
+fn lead_at(sentence: Sentence, cue: Cue) -> Int {
+  cue.first - (if sentence.word(cue.first - 1) is "the" | "a" | "an" { 2 } else { 1 })
+}
+
 // As in "after session 1" and "including the nap".
 fn is_in_passing(sentence: Sentence, cue: Cue) -> Bool {
-  has_article = sentence.word(cue.first - 1) is "the" | "a" | "an"
-  lead = sentence.word(cue.first - (if has_article { 2 } else { 1 }))
-  lead is "after" | "before" | "since" | "including" | "with"
+  sentence.word(lead_at(sentence, cue)) is "after" | "before" | "since" | "including" | "with"
+}
+
+// As in "session 1, which leads to session 2, takes an hour".
+pub fn is_in_a_remark(sentence: Sentence, cue: Cue) -> Bool {
+  comma = sentence.tokens[..cue.first].find_last_where(token => token.word == ",") else return false
+  sentence.word(comma + 1) is "which" | "like" | "unlike"
+}
+
+// A figure for "session 1 and session 2" is about neither alone. So such a list counts as each
+// session if "each" follows, and otherwise names nothing.
+pub fn without_lists(sentence: Sentence, found: [Cue], all: [Figure]) -> List<Cue> {
+  var kept = List<Cue>()
+  for at, cue in found {
+    if found.get(at + 1) is some(next) and are_listed(sentence, cue, next, all) { continue }
+    if at == 0 or not are_listed(sentence, found[at - 1], cue, all) {
+      kept.push(cue)
+    } else if cue.subject is :session(_) and sentence.word(cue.end) == "each" {
+      kept.push(Cue { ..cue, subject: :each_session })
+    }
+  }
+
+  kept
+}
+
+fn are_listed(sentence: Sentence, left: Cue, right: Cue, all: [Figure]) -> Bool {
+  // As in "you get 1 credit for session 1 and session 2 earns half a credit".
+  have_their_own = all.any(figure => figure.end == lead_at(sentence, left))
+    and all.any(figure => figure.first >= right.end)
+  (left.subject, right.subject) is (:session(_), :session(_)) | (:task(_), :task(_))
+    and lead_at(sentence, right) == left.end
+    and sentence.word(left.end) is "and" | "plus" | "&"
+    and not have_their_own
 }
 
 // Returns the number in "second" or "2nd", and the position after it.

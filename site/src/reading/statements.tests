@@ -43,6 +43,9 @@ test "promises about sessions" {
     ("The session with the nap takes 30 min. and earns .5 credit.", "each, each"),
     ("Sessions last 30 minutes. Both sessions take 30 minutes each.", "each, each"),
     ("The 2nd session takes place 24 hours after session 1 and takes 15 minutes.", "other, 2"),
+    ("You get 1 credit for session 1 and session 2 earns half a credit.", "1, 2"),
+    ("Session 1 is in the lab and session 2 takes 15 minutes.", "2"),
+    ("Session 1 (an hour), which is followed by session 2 (15 minutes), is first.", "1, 2"),
     ("Session 1 takes a total of 45 minutes.", "1"),
     ("The study has two 30-minute sessions.", "whole, each"),
     ("The study takes 30 minutes per session, for 0.5 credits each.", "each, each"),

@@ -17,11 +17,13 @@ pub fn guess(sentence: Sentence, figure: Figure, all: [Figure], task_names: [Tex
   clause = clauses.around(sentence, figure, all)
   if asides.is_aside(sentence, figure, all, clause) { return :other }
 
-  match figure.amount {
-    :minutes(_) => nearest(sentence, figure, clause, cues.find(sentence, task_names))
-    :credits(_) => nearest(sentence, figure, clause, cues.find(sentence, []))
-    :sessions(_) => :whole_study
+  found = match figure.amount {
+    :minutes(_) => cues.find(sentence, task_names)
+    :credits(_) => cues.find(sentence, [])
+    :sessions(_) => return :whole_study
   }
+
+  nearest(sentence, figure, clause, cues.without_lists(sentence, found, all))
 }
 
 fn nearest(sentence: Sentence, figure: Figure, clause: Clause, found: [Cue]) -> Subject {
@@ -43,7 +45,10 @@ fn nearest(sentence: Sentence, figure: Figure, clause: Clause, found: [Cue]) -> 
 
   if is_about_each(sentence, figure, clause) { return :each_session }
   if names_study or clause.words.has("both") { return :whole_study }
-  earlier.last_where(cue => cue.subject is not :task(_))?.subject else :whole_study
+  session = earlier.last_where(
+    cue => cue.subject is not :task(_) and not cues.is_in_a_remark(sentence, cue)
+  )
+  session?.subject else :whole_study
 }
 
 // As in "two 30-minute sessions", "sessions of 30 minutes" and "30 minutes each".
