@@ -203,3 +203,20 @@ test "a promise about two sessions is refused just when it's too short for them"
     }
   }
 }
+
+test "a false promise in everyday words isn't overlooked" {
+  promise = each(
+    "Welcome to this hour-long study.",
+    "Session 1 takes ___30___ minutes.",
+    "Session 1 takes 2/3 of an hour.",
+    "Session 1 takes 0.5 of an hour.",
+    "You get 3 psychology credits.",
+    "You get 3 SONA points.",
+    "Credits: 3",
+    "This is a three-session study.",
+    "This is a three-part study.",
+    "There are three testing sessions.",
+  )
+  study = sound_study()
+  expect problems(Study { ..study, sheet: "{study.sheet} {promise}" }).size == 1
+}
