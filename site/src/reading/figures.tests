@@ -67,3 +67,32 @@ test "other numbers aren't figures" {
 }
 
 test "no text upsets the reader" (text: Text) { _ = amounts(text) }
+
+test "a number is read however it's dressed" (number: u8) {
+  for (before, after) in [("", ""), ("___", "___"), ("__ ", " __"), ("**", "**"), ("[", "]")] {
+    dressed = "{before}{number}{after}"
+    for (words, amount) in [
+      ("It takes # minutes.", Amount.minutes(number)),
+      ("It takes # hours.", :minutes(Int(number) * 60)),
+      ("You get # credits.", :credits(Credits.units(Int(number) * 100))),
+      ("You get # bonus psychology credits.", :credits(Credits.units(Int(number) * 100))),
+      ("Credit: #\nPlace: the lab", :credits(Credits.units(Int(number) * 100))),
+      ("There are # weekly study sessions.", :sessions(number)),
+      ("It's a #-session study.", :sessions(number)),
+      ("It's a #-part experiment.", :sessions(number)),
+    ] {
+      text = words.replace("#", dressed)
+      expect (text, amounts(text)) == (text, [amount])
+    }
+  }
+}
+
+test "a share of an hour is never read as the whole hour" {
+  (share, minutes) = each(("1/3", 20), ("⅓", 20), ("2/3", 40), ("⅔", 40), ("3/4", 45), ("0.25", 15))
+  for unit in ["hour", "of an hour"] { expect amounts("{share} {unit}") == [:minutes(minutes)] }
+}
+
+test "a number that counts only some of the sessions, or something else, is no figure" {
+  expect amounts("There is one lab session, and a survey in three parts. You score 5 points.") == []
+  expect amounts("Credit: 2 working days after session 1 earns credit.") == []
+}
