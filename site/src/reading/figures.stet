@@ -1,5 +1,6 @@
 // Finds the lengths of time, the credits and the counts of sessions in a sentence.
 import ../rules/credit { Credits }
+import ./clauses { is_study_word }
 import ./numbers { Number, past }
 import ./sentences { Sentence }
 
@@ -21,6 +22,17 @@ fn is_numbered_word(word: Str) -> Bool {
   is_session_word(word)
     or word is "day" | "week" | "task" | "step" | "stage" | "phase" | "block" | "round" | "study"
       | "experiment" | "group" | "condition"
+}
+
+// As in "1 research credit".
+fn describes_credit(word: Str) -> Bool {
+  word is "course" | "research" | "participation" | "extra" | "sona" | "pool" | "psychology"
+    | "psych" | "bonus" | "full" | "class" | "experiment" | "study"
+}
+
+// "Lab" and "online" aren't among these, since "one lab session" may count only some of them.
+fn describes_sessions(word: Str) -> Bool {
+  word is "separate" | "study" | "testing" | "experimental" | "weekly" | "daily"
 }
 
 fn is_hour_word(word: Str) -> Bool { word is "hour" | "hours" | "hr" | "hrs" | "h" }
@@ -100,9 +112,13 @@ fn clock_time_at(sentence: Sentence, at: Int) -> (Int, Int)? {
 fn hours_at(sentence: Sentence, at: Int) -> (Int, Int)? {
   if sentence.has_at(at, ["an", "hour"]) { return (60, at + 2) }
   if sentence.has_at(at, ["a", "couple", "of", "hours"]) { return (120, at + 4) }
+  if sentence.has_at(at, ["hour", "-", "long"]) or sentence.word(at) == "hourlong" {
+    return (60, at + 1)
+  }
 
   number = try numbers.read(sentence, at)
-  unit_at = past(sentence, number.end, "-")
+  is_share = number.hundredths < 100 and sentence.has_at(number.end, ["of", "an"])
+  unit_at = if is_share { number.end + 2 } else { past(sentence, number.end, "-") }
   if is_hour_word(sentence.word(unit_at)) {
     (number.hundredths * 60 / 100, unit_at + 1)
   } else {
@@ -119,13 +135,22 @@ fn minutes_at(sentence: Sentence, at: Int) -> (Int, Int)? {
 fn credits_at(sentence: Sentence, first: Int) -> Figure? {
   number = try numbers.read(sentence, first)
   var unit_at = past(sentence, number.end, "-")
-  while sentence.word(unit_at) is "course" | "research" | "participation" | "extra" | "sona"
-      | "pool" {
-    unit_at += 1
+  while describes_credit(sentence.word(unit_at)) { unit_at += 1 }
+
+  amount = Amount.credits(Credits.units(number.hundredths))
+  unit = sentence.word(unit_at)
+  if unit is "credit" | "credits"
+      or (unit is "point" | "points" and sentence.word(unit_at - 1) == "sona") {
+    return Figure { amount, first, end: unit_at + 1 }
   }
 
-  if sentence.word(unit_at) is not ("credit" | "credits") { return none }
-  Figure { amount: :credits(Credits.units(number.hundredths)), first, end: unit_at + 1 }
+  // As in "Credits: 2".
+  is_labeled = sentence.word(first - 2) is "credit" | "credits" and sentence.word(first - 1) == ":"
+  if is_labeled and sentence.word(number.end) is "" | "." {
+    Figure { amount, first, end: number.end }
+  } else {
+    none
+  }
 }
 
 fn sessions_at(sentence: Sentence, first: Int) -> Figure? {
@@ -137,8 +162,17 @@ fn sessions_at(sentence: Sentence, first: Int) -> Figure? {
 
   // The length in "two 30-minute sessions" is a figure of its own, so this one stops before it.
   length = time_at(sentence, number.end)
-  unit_at = past(sentence, length?.1 else number.end, "separate")
+  var unit_at = length?.1 else number.end
+
+  // The number in "day 1 testing session" counts nothing.
+  lead = sentence.word(first - 1)
+  if is_study_word(lead) or not is_numbered_word(lead) {
+    if sentence.is_hyphen(unit_at) { unit_at += 1 }
+    while describes_sessions(sentence.word(unit_at)) { unit_at += 1 }
+  }
+
   is_count = sentence.word(unit_at) is "session" | "sessions" | "visit" | "visits"
+    or (sentence.word(unit_at) == "part" and is_study_word(sentence.word(unit_at + 1)))
   if not is_count or number.hundredths % 100 != 0 { return none }
 
   end = if length is none { unit_at + 1 } else { number.end }

@@ -94,5 +94,6 @@ test "a share of an hour is never read as the whole hour" {
 
 test "a number that counts only some of the sessions, or something else, is no figure" {
   expect amounts("There is one lab session, and a survey in three parts. You score 5 points.") == []
+  expect amounts("Come to the day 1 testing session.\n\n1 - Session in the lab") == []
   expect amounts("Credit: 2 working days after session 1 earns credit.") == []
 }

@@ -16,15 +16,35 @@ const tens: List<Text> = [
 // Anything longer is a phone number or the like, and might overflow.
 const longest_numeral = 7
 
+// Thirds are rounded up, so that a third of an hour comes to 20 minutes.
 table fraction(word: Str) -> Int? {
   "½" or "1/2" => 50
   "¼" or "1/4" => 25
   "¾" or "3/4" => 75
+  "⅓" or "1/3" => 34
+  "⅔" or "2/3" => 67
   _            => none
 }
 
-// This takes in what may stand between a number and its unit: "thirty (30)", "30+" or "30 or so".
+fn is_mark(word: Str) -> Bool { word is "_" | "*" | "[" | "]" }
+
+fn past_marks(sentence: Sentence, at: Int) -> Int {
+  var end = at
+  while is_mark(sentence.word(end)) { end += 1 }
+
+  end
+}
+
+// This takes in the marks around "__30__" or "[30]". One that isn't closed is a bullet or the like.
 pub fn read(sentence: Sentence, at: Int) -> Number? {
+  start = if is_mark(sentence.word(at - 1)) { at } else { past_marks(sentence, at) }
+  number = try unmarked_at(sentence, start)
+  end = past_marks(sentence, number.end)
+  if start > at and end == number.end { none } else { Number { ..number, end } }
+}
+
+// This takes in what may stand between a number and its unit: "thirty (30)", "30+" or "30 or so".
+fn unmarked_at(sentence: Sentence, at: Int) -> Number? {
   number = try bare_at(sentence, at)
   if sentence.word(number.end) == "("
       and bare_at(sentence, number.end + 1) is some(again)

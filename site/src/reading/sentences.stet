@@ -19,6 +19,13 @@ pub fn Sentence.span(self, first: Int, end: Int) -> (Int, Int) {
   (@tokens[first].from, @tokens[end - 1].to)
 }
 
+// A dash that has a space on either side is no hyphen.
+pub fn Sentence.is_hyphen(self, at: Int) -> Bool {
+  1 <= at < @tokens.size - 1
+    and @word(at) == "-"
+    and @tokens[at + 1].from - @tokens[at - 1].to == @tokens[at].to - @tokens[at].from
+}
+
 pub fn Sentence.has_at(self, at: Int, words: [Text]) -> Bool {
   for offset, word in words {
     if @word(at + offset) != word { return false }
