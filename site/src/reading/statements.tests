@@ -19,6 +19,8 @@ test "promises about the whole study" {
     ("You will be done within 30 minutes.", "whole"),
     ("Taking part takes 30 minutes.", "whole"),
     ("The nap study takes 30 minutes.", "whole"),
+    ("This two-session study takes 60 minutes.", "whole, whole"),
+    ("This multi-visit experiment takes 60 minutes, for 1 credit.", "whole, whole"),
     ("The study takes an hour with the nap.", "whole"),
     ("It takes 30 minutes before lunch.", "whole"),
     ("It will not take more than 30 minutes.", "whole"),
