@@ -89,7 +89,9 @@ fn session_cue_at(sentence: Sentence, first: Int) -> Cue? {
   }
 
   word = sentence.word(first)
-  if not is_session_word(word) { return none }
+
+  // "This two-session study" names no session.
+  if not is_session_word(word) or is_study_word(sentence.word(first + 1)) { return none }
   is_figure_next = figures.figure_at(sentence, first + 1) is not none
   if numbers.read(sentence, first + 1) is some(number) and not is_figure_next {
     return Cue { subject: :session(number.hundredths / 100), first, end: number.end }
