@@ -115,3 +115,16 @@ test "no fix is offered that would do nothing" {
     ("The consent sheet doesn't say what credit the study earns.", none),
   ]
 }
+
+test "a fix changes the figure's value, and loses nothing else" {
+  (sheet, fixed) = each(
+    ("Trial 2 - 30 minutes", "Trial 2 - 75 minutes"),
+    ("1 - 30 minutes of tasks", "1 - 75 minutes of tasks"),
+    ("You get 1 research credit.", "You get 1.5 research credits."),
+    ("You get 1 SONA point.", "You get 1.5 SONA credits."),
+    ("It is an hour-long study.", "It is a 75-minute-long study."),
+    ("It is a 30-min study.", "It is a 75-minute study."),
+    ("Credits: 1", "Credits: 1.5"),
+  )
+  expect after_first_fix(sheet) == fixed
+}
