@@ -128,3 +128,23 @@ test "a fix changes the figure's value, and loses nothing else" {
   )
   expect after_first_fix(sheet) == fixed
 }
+
+type Letter = u8 where 'a' <= it <= 'z'
+type Letters = List<Letter> where it.size <= 8
+
+test "a fix keeps the number of anything that's named before the time" (
+  letters: Letters,
+  number: u8,
+) {
+  label = "X{letters.map(letter => "{Char(letter)}").join("")} {number}"
+  for dash in [" - ", " – ", "-", "–", ": "] {
+    expect after_first_fix("{label}{dash}30 minutes") == "{label}{dash}75 minutes"
+  }
+}
+
+test "a fix still replaces the whole of a range" {
+  lead = each("It takes ", "It lasts about ", "Time: ", "The study (", "Allow ", "")
+  for range in ["20-30", "20–30", "20 to 30", "80 to 90", "between 20 and 30"] {
+    expect after_first_fix("{lead}{range} minutes") == "{lead}75 minutes"
+  }
+}
