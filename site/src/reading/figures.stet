@@ -25,7 +25,7 @@ fn is_numbered_word(word: Str) -> Bool {
 }
 
 // As in "1 research credit".
-fn describes_credit(word: Str) -> Bool {
+pub fn describes_credit(word: Str) -> Bool {
   word is "course" | "research" | "participation" | "extra" | "sona" | "pool" | "psychology"
     | "psych" | "bonus" | "full" | "class" | "experiment" | "study"
 }
@@ -66,7 +66,7 @@ fn time_range_at(sentence: Sentence, first: Int) -> Figure? {
   is_joined = joiner is "to" | "-" | "or" or (low_at > first and joiner == "and")
 
   // "Day 1 - 30 minutes" is no range, and a fix that took it for one would erase the day's number.
-  is_label = low is none and is_numbered_word(sentence.word(first - 1))
+  is_label = low is none and low_at == first and not may_start_range(sentence, first, low_end)
   if is_joined
       and not is_label
       and time_at(sentence, low_end + 1) is some((high, end))
@@ -76,6 +76,24 @@ fn time_range_at(sentence: Sentence, first: Int) -> Figure? {
 
   (minutes, end) = try time_at(sentence, first)
   Figure { amount: :minutes(minutes), first, end }
+}
+
+// Any word might name something that's numbered, so it's the words which lead to a length that are
+// listed. Either way, the time that's read is the same.
+const range_leads: List<Text> = [
+  ":", "(", ",", ".", "-", "—", "~", "a", "an", "the", "this", "is", "be", "for", "of", "in",
+  "from", "within", "about", "around", "roughly", "approximately", "only", "just", "take", "takes",
+  "taking", "last", "lasts", "lasting", "need", "needs", "require", "requires", "spend", "allow",
+  "per", "every", "each",
+]
+
+fn may_start_range(sentence: Sentence, first: Int, joiner_at: Int) -> Bool {
+  // As in a numbered list.
+  if first == 0 {
+    return sentence.word(joiner_at) != "-" or sentence.is_hyphen(joiner_at)
+  }
+
+  range_leads.has(sentence.word(first - 1))
 }
 
 // Returns the minutes, and the position after them.

@@ -1,6 +1,8 @@
 // Checks the words of the consent sheet and the listing against the design and the credit.
+import ../reading/figures
 import ../reading/statements { Statement }
 import ../reading/subjects { Subject }
+import ../rules/credit { Credits }
 import ../rules/design { Design }
 import ../rules/promises
 import ../rules/study { Study }
@@ -50,7 +52,7 @@ pub fn check_statement(design: Design, statement: Statement) -> Finding? {
     :wrong_credits(offered) => problem(
       step,
       "{about}, but you offer {wording.credits(offered)}.",
-      say(statement, wording.credits(offered)),
+      say_credits(statement, offered),
     )
     :uneven_credits => problem(step, "{about}, but the sessions earn different amounts.")
     :wrong_session_count => problem(
@@ -70,15 +72,28 @@ fn say(statement: Statement, replacement: Str) -> Fix? {
   }
 }
 
-// The figure in "a 45-minute session" or "a half-hour session" has to stay an adjective.
+// The figure in "a 45-minute session" or "an hour-long session" has to stay an adjective.
 fn say_minutes(statement: Statement, minutes: Int) -> Fix? {
   quote = statement.quote.lower_ascii()
-  if not (quote.ends_with("-minute") or quote.ends_with("-hour")) {
-    return say(statement, wording.minutes(minutes))
-  }
+  is_adjective = ["-minute", "-min", "-hour", "-hr", "hourlong"].any(end => quote.ends_with(end))
+    or statement.sentence.lower_ascii().contains("{quote}-long")
+  if not is_adjective { return say(statement, wording.minutes(minutes)) }
 
-  article = if quote.starts_with("a ") { statement.quote.first_bytes(2) } else { "" }
+  has_article = quote.starts_with("a ") or quote.starts_with("an ")
+  article = if has_article { "{statement.quote.first_bytes(1)} " } else { "" }
   say(statement, "{article}{minutes}-minute")
+}
+
+// The "research" in "1 research credit" stays. The bare number in "Credits: 1" gets no fix, since
+// it would still be found at the start of "1.5", and could be replaced again.
+fn say_credits(statement: Statement, credits: Credits) -> Fix? {
+  quote = statement.quote.lower_ascii()
+  if not (quote.contains("credit") or quote.contains("point")) { return none }
+
+  kinds =
+    statement.quote.words().list().filter(word => figures.describes_credit(word.lower_ascii()))
+  unit = if credits == 1 { "credit" } else { "credits" }
+  say(statement, "{wording.credit_count(credits)} {kinds.map(word => "{word} ").join("")}{unit}")
 }
 
 // What the sheet leaves unsaid.

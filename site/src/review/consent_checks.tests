@@ -124,7 +124,6 @@ test "a fix changes the figure's value, and loses nothing else" {
     ("You get 1 SONA point.", "You get 1.5 SONA credits."),
     ("It is an hour-long study.", "It is a 75-minute-long study."),
     ("It is a 30-min study.", "It is a 75-minute study."),
-    ("Credits: 1", "Credits: 1.5"),
   )
   expect after_first_fix(sheet) == fixed
 }
@@ -147,4 +146,10 @@ test "a fix still replaces the whole of a range" {
   for range in ["20-30", "20–30", "20 to 30", "80 to 90", "between 20 and 30"] {
     expect after_first_fix("{lead}{range} minutes") == "{lead}75 minutes"
   }
+}
+
+test "a wrong credit that has no unit is left to be mended by hand" {
+  finding = findings_in(with_sheet("Credits: 1"))[0]
+  expect (finding.message, finding.fix)
+    == ("The consent sheet says “1” for the whole study, but you offer 1.5 credits.", none)
 }
