@@ -44,3 +44,8 @@ test "a topic can be mentioned in the researcher's own words" {
   )
   expect Topic.all.filter(it => is_mentioned(it, sheet)) == [topic]
 }
+
+test "a topic is found after a bullet or a quotation mark" {
+  expect is_mentioned(:risks, "•Risks: none") and is_mentioned(:voluntary, "It's “voluntary”.")
+  expect is_mentioned(:recording, "You will be audio-recorded.")
+}
