@@ -49,3 +49,11 @@ test "a topic is found after a bullet or a quotation mark" {
   expect is_mentioned(:risks, "•Risks: none") and is_mentioned(:voluntary, "It's “voluntary”.")
   expect is_mentioned(:recording, "You will be audio-recorded.")
 }
+
+test "whatever mark stands between words, each topic is found" {
+  mark = each("\u{a0}", "\n", "-", "—", "•", "“", "\"", "*", "[", ":", ".", "1")
+  for topic in Topic.all {
+    sheet = standard_sentence(topic).replace(" ", mark)
+    expect Topic.all.filter(it => is_mentioned(it, sheet)) == [topic]
+  }
+}
