@@ -6,10 +6,10 @@ pub table Topic | label: Str                      | stems: Str {
   voluntary     | "that taking part is voluntary" | "voluntar,your choice,up to you"
   withdrawal    | "the right to withdraw"         | "withdraw,stop at any,leave at any"
   risks         | "the risks"                     | "risk"
-  privacy       | "how data is protected"         | "confidential,anonym,de-identif"
+  privacy       | "how data is protected"         | "confidential,anonym,de identif"
   contact       | "whom to contact"               | "contact,@"
   recording     | "the audio or video recording"  | "recording,videotap,audiotap,video record,audio record,filmed"
-  sensors       | "the body sensors"              | "sensor,electrode,eeg,mri,eye track,eye-track,heart rate"
+  sensors       | "the body sensors"              | "sensor,electrode,eeg,mri,eye track,heart rate"
   distress      | "the upsetting content"         | "upset,distress,disturbing"
   debriefing    | "the debriefing"                | "debrief,full purpose,withheld"
 }
@@ -61,9 +61,14 @@ pub fn required(design: Design) -> List<Topic> {
 }
 
 // A stem has to begin a word, so that "asterisk" says nothing about risks. An "@" is in the middle
-// of an address.
+// of an address. Every other mark counts as a space.
 pub fn is_mentioned(topic: Topic, sheet: Str) -> Bool {
-  text = " " + unicode.lower(sheet).replace("(", " ").replace("/", " ").words().list().join(" ")
+  var letters = ""
+  for char in unicode.lower(sheet).chars {
+    letters.push_char(if unicode.is_letter(char) or char == '@' { char } else { ' ' })
+  }
+
+  text = " " + letters.words().list().join(" ")
   topic.stems.split(',')
     .list()
     .any(stem => text.contains(if stem == "@" { stem } else { " {stem}" }))
