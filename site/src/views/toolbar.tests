@@ -87,3 +87,14 @@ test "the page says so if what was saved can't be read" {
   tab.reload()
   expect tab.has_text(css(".notice"), "couldn't be read")
 }
+
+test "a request that was replaced can be had back after a reload" {
+  tab = open_tab("/")
+  tab.type("Study title", "Naps")
+  tab.click("New")
+  tab.click("Blank request")
+  tab.reload()
+  tab.click("New")
+  tab.click("The one you had before")
+  expect tab.value("Study title") == "Naps"
+}
