@@ -98,3 +98,31 @@ test "a request that was replaced can be had back after a reload" {
   tab.click("The one you had before")
   expect tab.value("Study title") == "Naps"
 }
+
+// The page's own blank and example are nobody's work, so passing through them loses nothing.
+test "however a request is replaced, another tab can bring it back, and then swap again" {
+  ways = each(["Blank request"], ["The example"], ["Blank request", "The example"], ["Open"])
+  first = open_tab("/")
+  first.type("Study title", "Naps")
+  first.add_file(
+    "other.json",
+    "application/json",
+    json.encode(Study { ..Study(), title: "Other" }).bytes,
+  )
+  for way in ways {
+    if way == "Open" {
+      first.type(css("input[type=file]"), "other.json")
+    } else {
+      first.click("New")
+      first.click(way)
+    }
+  }
+
+  second = open_tab("/")
+  second.type("Study title", "Dreams")
+  for title in ["Naps", "Dreams"] {
+    second.click("New")
+    second.click("The one you had before")
+    expect (first.value("Study title"), second.value("Study title")) == (title, title)
+  }
+}
