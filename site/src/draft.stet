@@ -23,6 +23,9 @@ live store = storage.slot(
   on.outside_change: forget_history(),
 )
 
+live set_aside = storage.slot("set_aside", Study(), from_text: Study.read)
+
+pub live previous = @set_aside.found
 pub live current = @store.value
 pub live target = @current.target()
 pub live cost = budget.budget(@current.design, @target)
@@ -49,6 +52,12 @@ pub fn change(make_change: pure fn(edit Study), burst: Str = "") {
   goes_on = @open_burst is some((name, last)) and name == burst and now - last < pause
   if not goes_on { @history.record(before) }
   @open_burst = if burst.is_empty() { none } else { (burst, now) }
+}
+
+// Undo doesn't outlast a reload, so the request that's replaced is saved too, if it's anyone's work.
+pub fn start_over(next: Study) {
+  if @current != Study() and @current != example.nap_study() { @set_aside.set(@current) }
+  change(it => it = copy next)
 }
 
 // This does nothing if the session has gone, as it may have in another tab.

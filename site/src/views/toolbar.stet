@@ -11,7 +11,7 @@ import ../rules/study { Study }
 
 fn start_over(with_study: Study, notice: Str) {
   if with_study == draft.current { return }
-  draft.change(it => it = copy with_study)
+  draft.start_over(with_study)
   toasts.show("{notice} Undo brings back what you had.")
 }
 
@@ -65,6 +65,11 @@ pub view Toolbar() {
     <menus.MenuItem on.click={start_over(example.nap_study(), "This is the example.")}>
       "The example"
     </menus.MenuItem>
+    if draft.previous is some(previous) and previous != draft.current {
+      <menus.MenuItem on.click={start_over(previous, "This is the one you had before.")}>
+        "The one you had before"
+      </menus.MenuItem>
+    }
   </menus.Menu>
 }
 
