@@ -54,7 +54,7 @@ pub fn change(make_change: pure fn(edit Study), burst: Str = "") {
   @open_burst = if burst.is_empty() { none } else { (burst, now) }
 }
 
-// Undo doesn't outlast a reload, so the request that's replaced is saved too, if it's anyone's work.
+// Undo doesn't outlast a reload, so a request that someone wrote is saved when it's replaced.
 pub fn start_over(next: Study) {
   if @current != Study() and @current != example.nap_study() { @set_aside.set(@current) }
   change(it => it = copy next)

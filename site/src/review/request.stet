@@ -42,15 +42,17 @@ spec fn asks_for_the_budget(entries: [Entry], study: Study) -> Bool {
       or lists(entries, "Lab hours", wording.hours(cost.lab_minutes) + " in "))
 }
 
+spec fn advertises(entries: [Entry], label: [u8], minutes: Int) -> Bool {
+  lists(entries, label, decimal_with_commas(minutes) + " minute")
+}
+
 // What the volunteers sign up for.
 spec fn advertises_every_session(entries: [Entry], design: Design) -> Bool {
-  every index, session in design.sessions {
-    lists(
-      entries,
-      "Session {index + 1}",
-      decimal_with_commas(timing.advertised(design, session)) + " minute",
-    )
-  }
+  (every index, session in design.sessions {
+    advertises(entries, "Session {index + 1}", timing.advertised(design, session))
+  })
+    and (design.sessions.size == 1
+      or advertises(entries, "In all", timing.total_advertised(design)))
 }
 
 spec fn reports(entries: [Entry], found: [Finding]) -> Bool {
@@ -193,6 +195,14 @@ fn listing(study: Study) -> List<Entry> {
   design = study.design
   var entries: List<Entry> = [typed("Description", study.summary)]
   for index, session in design.sessions {
+    invariant every earlier in 0..index {
+      advertises(
+        entries,
+        "Session {earlier + 1}",
+        timing.advertised(design, design.sessions[earlier]),
+      )
+    }
+
     place = if session.place == :online { "online" } else { "in the lab" }
     length = wording.minutes(timing.advertised(design, session))
     entries.push(
