@@ -97,3 +97,5 @@ test "a number that counts only some of the sessions, or something else, is no f
   expect amounts("Come to the day 1 testing session.\n\n1 - Session in the lab") == []
   expect amounts("Credit: 2 working days after session 1 earns credit.") == []
 }
+
+expect amounts("Session 2 ______ minutes. PSY 101 class credit is available.") == []

@@ -74,6 +74,9 @@ test "figures that promise nothing" {
     ("You get 0.5 credits if you choose to leave early.", "other"),
     ("You get 0.5 credits for every 30 minutes per session.", "other, other"),
     ("Come back 2 hours after the session ends.", "other"),
+    ("If, for any reason, you start and then withdraw, you get 0.5 credits.", "other"),
+    ("At the end of the study you get an email 2 hours later.", "other"),
+    ("Credit is posted over 2 hours after the session.", "other"),
     ("If you miss one session, you still get 0.5 credits.", "other, other"),
   ])
 }
