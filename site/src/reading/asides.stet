@@ -22,7 +22,7 @@ fn depends_on_leaving(sentence: Sentence, clause: Clause) -> Bool {
   for at, word in sentence.words() {
     match word {
       "if" => is_in_condition = at < clause.end and sentence.word(at - 1) != "even"
-      "," | ";" | "and" => is_in_condition = false
+      "," | ";" | "and" if at >= clause.end => is_in_condition = false
       "withdraw" | "stop" | "leave" | "miss" if is_in_condition => return true
       else => {}
     }
@@ -42,7 +42,7 @@ fn is_time_aside(sentence: Sentence, figure: Figure, clause: Clause, minutes: In
   (next, after_that) = (sentence.word(figure.end), sentence.word(figure.end + 1))
   match next {
     "before" | "beforehand" | "prior" | "early" | "late" | "apart" | "notice" => true
-    "later" | "after" => not (is_about_study and follows_verb_of_ending(figure, clause))
+    "later" | "after" => not (is_about_study and follows_verb_of_ending(sentence, figure))
     "'" => after_that == "notice"
     "in" => after_that == "advance"
     "of" => after_that is "sleep" | "credit" or sentence.word(figure.end + 2) == "credit"
@@ -60,9 +60,12 @@ fn follows_verb_of_length(figure: Figure, clause: Clause) -> Bool {
 }
 
 // As in "the session ends 30 minutes after you arrive".
-fn follows_verb_of_ending(figure: Figure, clause: Clause) -> Bool {
-  lead = clause.words[..figure.first - clause.first]
-  lead.any(word => word is "end" | "ends" | "finish" | "finishes" | "over")
+fn follows_verb_of_ending(sentence: Sentence, figure: Figure) -> Bool {
+  is_rough =
+    sentence.word(figure.first - 1) is "about" | "around" | "roughly" | "approximately" | "within"
+  at = figure.first - (if is_rough { 2 } else { 1 })
+  sentence.word(at) is "end" | "ends" | "finish" | "finishes"
+    or (sentence.word(at) == "over" and sentence.word(at - 1) is "be" | "is")
 }
 
 // As in "for every 30 minutes" and "$10 an hour", but not "for each 30-minute lab session".

@@ -27,7 +27,7 @@ fn is_numbered_word(word: Str) -> Bool {
 // As in "1 research credit".
 pub fn describes_credit(word: Str) -> Bool {
   word is "course" | "research" | "participation" | "extra" | "sona" | "pool" | "psychology"
-    | "psych" | "bonus" | "full" | "class" | "experiment" | "study"
+    | "psych" | "bonus" | "full" | "experiment"
 }
 
 // "Lab" and "online" aren't among these, since "one lab session" may count only some of them.
@@ -84,7 +84,7 @@ const range_leads: List<Text> = [
   ":", "(", ",", ".", "-", "—", "~", "a", "an", "the", "this", "is", "be", "for", "of", "in",
   "from", "within", "about", "around", "roughly", "approximately", "only", "just", "take", "takes",
   "taking", "last", "lasts", "lasting", "need", "needs", "require", "requires", "spend", "allow",
-  "per", "every", "each",
+  "involve", "involves", "per", "every", "each",
 ]
 
 fn may_start_range(sentence: Sentence, first: Int, joiner_at: Int) -> Bool {

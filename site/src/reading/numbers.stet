@@ -39,8 +39,9 @@ fn past_marks(sentence: Sentence, at: Int) -> Int {
 pub fn read(sentence: Sentence, at: Int) -> Number? {
   start = if is_mark(sentence.word(at - 1)) { at } else { past_marks(sentence, at) }
   number = try unmarked_at(sentence, start)
+  if start == at { return number }
   end = past_marks(sentence, number.end)
-  if start > at and end == number.end { none } else { Number { ..number, end } }
+  if end == number.end { none } else { Number { ..number, end } }
 }
 
 // This takes in what may stand between a number and its unit: "thirty (30)", "30+" or "30 or so".

@@ -157,6 +157,7 @@ test "a false promise isn't let off for the words around it" {
     "You will receive 3 credits, and if you leave early you keep them.",
     "There are three sessions, and you may stop if you wish.",
     "The session ends 30 minutes after you arrive.",
+    "Session 1 will end about 30 minutes after it starts.",
     "The study will be over 30 minutes later.",
     "You will get credit for each 15-minute lab session.",
   )
