@@ -1,6 +1,7 @@
 import ../rules/credit { Offer, Rate }
 import ../rules/design { Condition, Design, Involves, Session, Task }
 import ../rules/example
+import ../rules/screening { AgeLimits }
 import ../rules/study { Study }
 import ../rules/template
 import ../rules/timing
@@ -49,4 +50,26 @@ pub fn Plan.study(self) -> Study {
 
   study = Study { ..example.nap_study(), design, rate: @rate }
   Study { ..study, sheet: template.sheet(study) }
+}
+
+// One session of 55 minutes, for 1 credit. Its sheet starts with these words, and has all that it
+// needs but a time.
+pub fn stroop_study(words: Str) -> Study {
+  tasks: List<Task> = [
+    Task { id: 1, name: "Consent", minutes: 5 },
+    Task { id: 2, name: "Survey", minutes: 20 },
+    Task { id: 3, name: "Stroop task", minutes: 25 },
+    Task { id: 4, name: "Debriefing", minutes: 5 },
+  ]
+  Study {
+    ..example.nap_study(),
+    title: "Colors and words",
+    summary: "Name some colors.",
+    design: Design {
+      conditions: [Condition { id: 1 }],
+      sessions: [Session { id: 1, tasks, credits: 1 }],
+    },
+    requirements: [:age(AgeLimits { youngest: 18, oldest: 30 })],
+    sheet: "{words}\n\nYou get 1 credit. Voluntary; withdraw; risks; anonymous; contact.",
+  }
 }

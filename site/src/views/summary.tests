@@ -1,5 +1,6 @@
 import test_tabs { BrowserTab, css, open_tab }
-import ./helpers { enter }
+import ../review/helpers as studies { stroop_study }
+import ./helpers { enter, open_with }
 
 with test_tabs
 
@@ -66,4 +67,12 @@ test "a stricter requirement turns a ready request back into a draft" {
   tab.click("Undo")
   tab.click("Undo")
   expect tab.texts(css(".stamp")) == ["Ready to send"]
+}
+
+test "the checks show the sentence that a button would reword" {
+  sentence = "You will have a 5-minute break halfway."
+  tab = open_with(stroop_study("The study takes 55 minutes. {sentence}"))
+  expect heading(tab) == "1 problem to fix"
+  expect tab.texts(css(".checks li button.small")) == ["Say “55-minute”"]
+  expect tab.texts(css(".checks li q")) == [sentence]
 }
