@@ -76,3 +76,32 @@ test "the checks show the sentence that a button would reword" {
   expect tab.texts(css(".checks li button.small")) == ["Say “55-minute”"]
   expect tab.texts(css(".checks li q")) == [sentence]
 }
+
+// The first two get the same message and the same button.
+const faulty: List<Text> = [
+  "You rest for 5 minutes.",
+  "You wait for 5 minutes.",
+  "It takes 2 hours.",
+  "You earn 3 credits.",
+]
+
+test "on every step, each button that rewords the sheet has beside it the sentence that it changes" {
+  (step, list) = each(
+    ("Design", ".checks"),
+    ("Recruits", ".checks"),
+    ("Eligibility", ".checks"),
+    ("Consent", ".checks"),
+    ("Consent", ".readings"),
+    ("Request", ".checks"),
+  )
+  tab = open_with(stroop_study(faulty.join(" ")))
+  tab.click(step)
+  for number in 1..=faulty.size {
+    row = "{list} li:nth-child({number})"
+    shown = tab.texts(css("{row} q"))
+    tab.click(css("{row} button.small"))
+    saved = tab.stored(:local, "study") else panic("nothing was saved")
+    expect faulty.filter(sentence => not saved.contains(sentence)) == shown
+    tab.click("Undo")
+  }
+}
