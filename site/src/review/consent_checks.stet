@@ -29,6 +29,7 @@ pub fn check_statement(design: Design, statement: Statement) -> Finding? {
       and fix.change is :reword(from, quote, _)
       and from == statement.from
       and quote == statement.quote
+      and fix.sentence == statement.sentence
   }
 
   claim (result?.severity == :problem)
@@ -69,6 +70,7 @@ fn say(statement: Statement, replacement: Str) -> Fix? {
   Fix {
     label: "Say “{replacement}”",
     change: :reword(statement.from, statement.quote, replacement),
+    sentence: statement.sentence,
   }
 }
 

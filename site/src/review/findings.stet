@@ -19,7 +19,8 @@ pub type Change =
   | append(Text)
   | offer(session_id: Int, credits: Offer)
 
-pub data Fix { label: Text, change: Change }
+// A fix that rewords the sheet has the sentence that it would change.
+pub data Fix { label: Text, change: Change, sentence: Text? = none }
 pub data Finding { severity: Severity, step: Step, message: Text, fix: Fix? = none }
 
 pub spec fn has_problem(found: [Finding]) -> Bool {

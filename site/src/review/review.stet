@@ -46,7 +46,9 @@ pub fn verdict(found: [Finding]) -> Text {
 spec fn fix_is_confined(study: Study, stated: [Statement], finding: Finding) -> Bool {
   fix = finding.fix else return true
   match fix.change {
-    :reword(from, quote, _) => any it in stated { it.from == from and it.quote == quote }
+    :reword(from, quote, _) => any it in stated {
+      it.from == from and it.quote == quote and fix.sentence == it.sentence
+    }
     :append(_) => true
     :offer(id, credits) => any session in study.design.sessions {
       session.id == id
@@ -77,6 +79,7 @@ fn review(study: Study, eligible: Int) -> List<Finding> {
   claim if is_ready(result) { eligible >= study.target().recruits }
 
   // Whichever check offers a fix, it rewrites no words but a figure's, and offers only what's owed.
+  // One that rewords a figure comes with its sentence.
   claim every finding in result { fix_is_confined(study, study.statements(), finding) }
 
   design = study.design

@@ -12,6 +12,7 @@ ul:empty { display: none; }
 
 li { display: grid; grid-template-columns: auto minmax(0, 1fr); gap: 0.4rem 0.6rem; margin: 0; overflow-wrap: anywhere; }
 li > :global(svg) { margin-top: 0.15rem; color: var(--tone); }
+li q { grid-column: 2; color: var(--muted-foreground); font: italic 0.95rem var(--font-heading); }
 li .row { gap: 0.3rem 0.75rem; grid-column: 2; }
 li .link { font-size: 0.82rem; }
 

@@ -44,9 +44,10 @@ view Checks(on.go: Step) {
   <section class="panel checks" id="checks" tabindex="-1">
     <h2 aria-live="polite">{verdict(draft.found)}</h2>
     <ul>
-      // With the message in the key, a click can't land on a fix that has just taken another's
-      // place.
-      for at, finding in @problems_first key "{at} {finding.message}" {
+      // With the message and the sentence in the key, a click can't land on a fix that has just
+      // taken another's place.
+      for at, finding in @problems_first
+          key "{at} {finding.message} {finding.fix?.sentence else ""}" {
         <li class={finding.severity.name}>
           <Icon
             name={if finding.severity == :problem { icons.circle_x } else { icons.triangle_alert }}
@@ -55,6 +56,7 @@ view Checks(on.go: Step) {
             <span class="sr-only">"{finding.severity.name}: "</span>
             <span class="message">{finding.message}</span>
           </p>
+          if finding.fix?.sentence is some(sentence) { <q>{sentence}</q> }
           <div class="row">
             if finding.fix is some(fix) { <FixButton fix={fix}/> }
             <button class="link" on.click={on.go(finding.step)}>
