@@ -1,6 +1,6 @@
 import ../reading/statements { Correction }
 import ../rules/example
-import ./helpers { Plan }
+import ./helpers { Plan, stroop_study }
 
 fn findings_in(study: Study) -> List<Finding> {
   stated = study.statements()
@@ -152,4 +152,25 @@ test "a wrong credit that has no unit is left to be mended by hand" {
   finding = findings_in(with_sheet("Credits: 1"))[0]
   expect (finding.message, finding.fix)
     == ("The consent sheet says “1” for the whole study, but you offer 1.5 credits.", none)
+}
+
+// What each button would turn these words into, in the study of 55 minutes.
+fn rewordings(words: Str) -> List<Text> {
+  study = stroop_study(words)
+  rest = study.sheet[words.size..]
+  findings_in(study).filter_map(finding => {
+    fix = try finding.fix
+    if fix.change is not :reword(_, _, _) { return none }
+    var fixed = copy study
+    fix.change.apply(edit fixed)
+    Text(fixed.sheet.strip_suffix(rest) else panic("the rest was changed"))
+  })
+}
+
+test "a fix doesn't turn a range upside down" {
+  expect findings_in(stroop_study("Please expect 60 to 90 minutes.")).map(it => it.severity)
+    == [:caution]
+  expect rewordings("Please expect 60 to 90 minutes.") == []
+  expect rewordings("The study takes 60 to 90 minutes.") == ["The study takes 55 minutes."]
+  expect rewordings("Trial 2 - 30 minutes") == ["Trial 2 - 55 minutes"]
 }
