@@ -1,3 +1,4 @@
+import ../reading/sentences
 import ../reading/statements { Correction }
 import ../rules/example
 import ./helpers { Plan, stroop_study }
@@ -173,4 +174,47 @@ test "a fix doesn't turn a range upside down" {
   expect rewordings("Please expect 60 to 90 minutes.") == []
   expect rewordings("The study takes 60 to 90 minutes.") == ["The study takes 55 minutes."]
   expect rewordings("Trial 2 - 30 minutes") == ["Trial 2 - 55 minutes"]
+}
+
+// The ends of a range are # and %.
+const range_forms: List<Text> = [
+  "# to %", "#-%", "# – %", "#—%", "#--%", "#~%", "# or %", "#- to %", "# through %", "# up to %",
+  "# to about %", "**#** to **%**", "#+ to %", "# to as much as %", "between about # and %",
+]
+
+type End = Int where 1 <= it <= 120
+
+fn numbers_in(text: Str) -> List<Int> {
+  sentences.words_of(text).filter_map(word => word.parse_digits(10))
+}
+
+test "a range that a fix leaves always rises" (first: End, second: End) {
+  for lead in ["Please expect", "It takes", "Time for the study"] {
+    for form in range_forms {
+      for unit in ["minutes", "credits"] {
+        for (first_unit, second_unit) in [
+          ("", " {unit}"),
+          (" {unit}", " {unit}"),
+          (" {unit}", ""),
+        ] {
+          range = form.replace("#", "{first}{first_unit}").replace("%", "{second}{second_unit}")
+          for fixed in rewordings("{lead} {range}.") {
+            if numbers_in(fixed) is [low, high] { expect (fixed, low < high) == (fixed, true) }
+          }
+        }
+      }
+    }
+  }
+}
+
+test "a fix never leaves the start of a range of hours to be read as minutes" (
+  low: End,
+  more: End,
+) {
+  for form in range_forms {
+    range = form.replace("#", "{low}").replace("%", "{low + more}")
+    for fixed in rewordings("Please expect {range} hours.") {
+      expect (fixed, numbers_in(fixed)) == (fixed, [55])
+    }
+  }
 }
