@@ -35,7 +35,7 @@ fn describes_sessions(word: Str) -> Bool {
   word is "separate" | "study" | "testing" | "experimental" | "weekly" | "daily"
 }
 
-fn is_hour_word(word: Str) -> Bool { word is "hour" | "hours" | "hr" | "hrs" | "h" }
+pub fn is_hour_word(word: Str) -> Bool { word is "hour" | "hours" | "hr" | "hrs" | "h" }
 
 fn is_minute_word(word: Str) -> Bool { word is "minute" | "minutes" | "min" | "mins" }
 

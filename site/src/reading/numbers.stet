@@ -26,7 +26,12 @@ table fraction(word: Str) -> Int? {
   _            => none
 }
 
-fn is_mark(word: Str) -> Bool { word is "_" | "*" | "[" | "]" }
+pub fn is_mark(word: Str) -> Bool { word is "_" | "*" | "[" | "]" }
+
+// A stop in the middle of a sentence is an abbreviation's, as in "approx."
+pub fn is_hedge(word: Str) -> Bool {
+  word is "about" | "around" | "roughly" | "approximately" | "approx" | "." | "~"
+}
 
 fn past_marks(sentence: Sentence, at: Int) -> Int {
   var end = at

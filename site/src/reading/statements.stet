@@ -24,6 +24,7 @@ pub data Statement {
   to: Int,
   quote: Text,
   sentence: Text,
+  passage: (Int, Int),  // The offsets of its sentence and the one before, which a fix may join.
   context: Text,
 }
 
@@ -49,12 +50,12 @@ pub fn read(
 }
 
 fn guesses(source: Source, text: Str, task_names: [Text]) -> List<Statement> {
-  var found = List<Statement>()
+  var found = List<Statement>(), previous_start = 0
   for sentence in sentences.split(text) {
+    (start, stop) = sentence.span(0, sentence.tokens.size)
     all = figures.find(sentence)
     for figure in all {
       (from, to) = sentence.span(figure.first, figure.end)
-      (start, stop) = sentence.span(0, sentence.tokens.size)
       found.push(Statement {
         source,
         amount: figure.amount,
@@ -64,9 +65,12 @@ fn guesses(source: Source, text: Str, task_names: [Text]) -> List<Statement> {
         to,
         quote: text[from..to],
         sentence: text[start..stop].words().list().join(" "),
+        passage: (previous_start, stop),
         context: context_of(source, sentence, figure, all),
       })
     }
+
+    previous_start = start
   }
 
   found

@@ -1,5 +1,6 @@
 // Checks the words of the consent sheet and the listing against the design and the credit.
 import ../reading/figures
+import ../reading/rewording
 import ../reading/statements { Statement }
 import ../reading/subjects { Subject }
 import ../rules/credit { Credits }
@@ -22,7 +23,7 @@ pub fn subject_name(subject: Subject) -> Text {
   }
 }
 
-pub fn check_statement(design: Design, statement: Statement) -> Finding? {
+pub fn check_statement(study: Study, statement: Statement) -> Finding? {
   // A fix rewrites the sheet's figure that's at fault, and no other words.
   claim if result?.fix is some(fix) {
     statement.source == :sheet
@@ -33,8 +34,9 @@ pub fn check_statement(design: Design, statement: Statement) -> Finding? {
   }
 
   claim (result?.severity == :problem)
-    == not promises.is_kept(design, statement.amount, statement.subject)
+    == not promises.is_kept(study.design, statement.amount, statement.subject)
 
+  design = study.design
   step: Step = if statement.source == :sheet { :consent } else { :request }
   says = "The {statement.source.label} says “{statement.quote.words().list().join(" ")}”"
   about = "{says} for {subject_name(statement.subject)}"
@@ -43,17 +45,17 @@ pub fn check_statement(design: Design, statement: Statement) -> Finding? {
     :too_short(needed, advertised) => problem(
       step,
       "{about}, but the tasks take up to {wording.minutes(needed)}.",
-      say_minutes(statement, advertised),
+      say_minutes(study, statement, advertised),
     )
     :too_long(advertised) => caution(
       step,
       "{about}, which is longer than the {wording.minutes(advertised)} advertised.",
-      say_minutes(statement, advertised),
+      say_minutes(study, statement, advertised),
     )
     :wrong_credits(offered) => problem(
       step,
       "{about}, but you offer {wording.credits(offered)}.",
-      say_credits(statement, offered),
+      say_credits(study, statement, offered),
     )
     :uneven_credits => problem(step, "{about}, but the sessions earn different amounts.")
     :wrong_session_count => problem(
@@ -65,8 +67,9 @@ pub fn check_statement(design: Design, statement: Statement) -> Finding? {
 }
 
 // The listing is short, so it's left to be mended by hand.
-fn say(statement: Statement, replacement: Str) -> Fix? {
+fn say(study: Study, statement: Statement, replacement: Str) -> Fix? {
   if statement.source != :sheet { return none }
+  if not rewording.is_safe(study.sheet, statement, replacement) { return none }
   Fix {
     label: "Say “{replacement}”",
     change: :reword(statement.from, statement.quote, replacement),
@@ -75,27 +78,31 @@ fn say(statement: Statement, replacement: Str) -> Fix? {
 }
 
 // The figure in "a 45-minute session" or "an hour-long session" has to stay an adjective.
-fn say_minutes(statement: Statement, minutes: Int) -> Fix? {
+fn say_minutes(study: Study, statement: Statement, minutes: Int) -> Fix? {
   quote = statement.quote.lower_ascii()
   is_adjective = ["-minute", "-min", "-hour", "-hr", "hourlong"].any(end => quote.ends_with(end))
     or statement.sentence.lower_ascii().contains("{quote}-long")
-  if not is_adjective { return say(statement, wording.minutes(minutes)) }
+  if not is_adjective { return say(study, statement, wording.minutes(minutes)) }
 
   has_article = quote.starts_with("a ") or quote.starts_with("an ")
   article = if has_article { "{statement.quote.first_bytes(1)} " } else { "" }
-  say(statement, "{article}{minutes}-minute")
+  say(study, statement, "{article}{minutes}-minute")
 }
 
 // The "research" in "1 research credit" stays. The bare number in "Credits: 1" gets no fix, since
 // it would still be found at the start of "1.5", and could be replaced again.
-fn say_credits(statement: Statement, credits: Credits) -> Fix? {
+fn say_credits(study: Study, statement: Statement, credits: Credits) -> Fix? {
   quote = statement.quote.lower_ascii()
   if not (quote.contains("credit") or quote.contains("point")) { return none }
 
   kinds =
     statement.quote.words().list().filter(word => figures.describes_credit(word.lower_ascii()))
   unit = if credits == 1 { "credit" } else { "credits" }
-  say(statement, "{wording.credit_count(credits)} {kinds.map(word => "{word} ").join("")}{unit}")
+  say(
+    study,
+    statement,
+    "{wording.credit_count(credits)} {kinds.map(word => "{word} ").join("")}{unit}",
+  )
 }
 
 // What the sheet leaves unsaid.

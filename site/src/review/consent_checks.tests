@@ -5,7 +5,7 @@ import ./helpers { Plan, stroop_study }
 
 fn findings_in(study: Study) -> List<Finding> {
   stated = study.statements()
-  stated.filter_map(it => check_statement(study.design, it)) + omissions(study, stated)
+  stated.filter_map(it => check_statement(study, it)) + omissions(study, stated)
 }
 
 fn with_sheet(sheet: Str) -> Study { Study { ..example.nap_study(), sheet } }
@@ -89,7 +89,7 @@ test "fixes in any order mend every figure, and keep all the words around them" 
   var study = Study { ..plan.study(), sheet: used.map(it => it.0 + it.1 + it.2).join("") }
   for turn in 0..used.size {
     at = if is_backward { used.size - 1 - turn } else { turn }
-    fix = check_statement(study.design, study.statements()[at])?.fix else continue
+    fix = check_statement(study, study.statements()[at])?.fix else continue
     fix.change.apply(edit study)
   }
 
@@ -97,7 +97,7 @@ test "fixes in any order mend every figure, and keep all the words around them" 
   expect stated.size == used.size
   expect study.sheet
     == List.filled_by(used.size, at => used[at].0 + stated[at].quote + used[at].2).join("")
-  expect stated.filter_map(it => check_statement(study.design, it)) == []
+  expect stated.filter_map(it => check_statement(study, it)) == []
 }
 
 test "a fix keeps the number of a day or a task that comes before the time" {
@@ -138,7 +138,12 @@ test "a fix keeps the number of anything that's named before the time" (
 ) {
   label = "X{letters.map(letter => "{Char(letter)}").join("")} {number}"
   for dash in [" - ", " – ", "-", "–", ": "] {
-    expect after_first_fix("{label}{dash}30 minutes") == "{label}{dash}75 minutes"
+    // From 75 up, what's left could be taken for a range that fails to rise.
+    if number < 75 or dash == ": " {
+      expect after_first_fix("{label}{dash}30 minutes") == "{label}{dash}75 minutes"
+    } else {
+      expect findings_in(with_sheet("{label}{dash}30 minutes"))[0].fix is none
+    }
   }
 }
 
@@ -213,8 +218,19 @@ test "a fix never leaves the start of a range of hours to be read as minutes" (
 ) {
   for form in range_forms {
     range = form.replace("#", "{low}").replace("%", "{low + more}")
-    for fixed in rewordings("Please expect {range} hours.") {
-      expect (fixed, numbers_in(fixed)) == (fixed, [55])
-    }
+    expect rewordings("Please expect {range} hours.").filter(it => numbers_in(it) != [55]) == []
   }
+}
+
+test "a number nearby that starts no range doesn't cost the button" {
+  (words, fixed) = each(
+    ("Please expect 20 to 30 minutes.", "Please expect 20 to 55 minutes."),
+    ("Session 1 - 2 hours", "Session 1 - 55 minutes"),
+    ("Session 1 - 2 credits", "Session 1 - 1 credit"),
+    ("Trial 2 - 1 hour", "Trial 2 - 55 minutes"),
+    ("Come to room 101 and stay 30 minutes.", "Come to room 101 and stay 55 minutes."),
+    ("It takes 30 minutes - 25 questions.", "It takes 55 minutes - 25 questions."),
+    ("It takes 30 minutes - 1 credit.", "It takes 55 minutes - 1 credit."),
+  )
+  expect rewordings(words) == [fixed]
 }

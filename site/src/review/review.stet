@@ -87,10 +87,10 @@ fn review(study: Study, eligible: Int) -> List<Finding> {
   credit_findings = design.sessions.filter_map(session => study_checks.check_credit(study, session))
   pool_findings = study_checks.check_pool(study.target().recruits, eligible)
   promise_findings =
-    stated.filter_map(statement => consent_checks.check_statement(design, statement))
+    stated.filter_map(statement => consent_checks.check_statement(study, statement))
   listed = study.listing_statements()
   listing_findings =
-    listed.filter_map(statement => consent_checks.check_statement(design, statement))
+    listed.filter_map(statement => consent_checks.check_statement(study, statement))
 
   var found = study_checks.check_design(design)
   found.extend(credit_findings)

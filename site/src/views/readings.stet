@@ -45,7 +45,7 @@ view Reading(number: Int, statement: Statement) {
       if statement.is_corrected { <span class="badge">"Corrected"</span> }
     </div>
     <div class="verdict">
-      if consent_checks.check_statement(draft.current.design, statement) is some(finding) {
+      if consent_checks.check_statement(draft.current, statement) is some(finding) {
         <p>{finding.message}</p>
         if finding.fix is some(fix) { <FixButton fix={fix}/> }
       } else {
