@@ -234,3 +234,20 @@ test "a number nearby that starts no range doesn't cost the button" {
   )
   expect rewordings(words) == [fixed]
 }
+
+test "a correction outlasts a fix that changes the words around its number" {
+  var study = stroop_study("You answer a half-hour quiz.")
+  study.correct(Correction { context: study.statements()[0].context, subject: :task("Survey") })
+  fix = findings_in(study)[0].fix else panic("there's no fix")
+  fix.change.apply(edit study)
+  expect study.sheet.starts_with("You answer a 20-minute quiz.")
+  expect check_statement(study, study.statements()[0]) is none
+}
+
+test "no button is offered whose time would be read as another, or as about something else" {
+  expect rewordings("It takes 1 hour and 90 minutes.") == ["It takes 55 minutes and 90 minutes."]
+
+  var study = stroop_study("There is a 5-minute break.")
+  study.design.sessions[0].tasks[1].name = "5-minute break"
+  expect findings_in(study)[0].fix is none
+}
