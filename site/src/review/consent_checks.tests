@@ -251,3 +251,50 @@ test "no button is offered whose time would be read as another, or as about some
   study.design.sessions[0].tasks[1].name = "5-minute break"
   expect findings_in(study)[0].fix is none
 }
+
+const leads: List<Text> = [
+  "It takes ",
+  "The survey takes ",
+  "Survey\n",
+  "Session 1.",
+  "If you consent it takes ",
+  "Expect 60 to ",
+  "1 hour and ",
+  "",
+]
+
+const times: List<Text> = [
+  "5 minutes", "30 minutes", "90 minutes", "Half an hour", "a half-hour", "an hour-long",
+  "5-minute", "30 min. or so",
+]
+
+const endings: List<Text> = [". ", " break. ", " survey. ", ", ", " or ", " and ", "\n", "\n\n"]
+
+const answers: List<Subject> = [
+  :whole_study, :session(1), :task("Survey"), :task("Consent"), :other,
+]
+
+type Choice = Int where 0 <= it < 8
+type Pieces = List<(Choice, Choice, Choice, Choice)> where it.size <= 4
+
+test "a button leaves a time that passes, and every correction as it was" (pieces: Pieces) {
+  var study = stroop_study(pieces.map(it => leads[it.0] + times[it.1] + endings[it.2]).join(""))
+  study.design.sessions[0].tasks[2].name = "5-minute break"
+  for at, it in study.statements() {
+    subject = answers.get(pieces.get(at)?.3 else continue) else continue
+    study.correct(Correction { context: it.context, subject })
+  }
+
+  before = study.statements()
+  for at, it in before {
+    fix = check_statement(study, it)?.fix else continue
+    var fixed = copy study
+    fix.change.apply(edit fixed)
+    after = fixed.statements()
+    expect after.size == before.size
+    expect (fixed.sheet, check_statement(fixed, after[at])) == (fixed.sheet, none)
+    for other, was in before {
+      if was.is_corrected { expect after[other].subject == was.subject }
+    }
+  }
+}
