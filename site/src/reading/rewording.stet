@@ -1,21 +1,34 @@
 // Tries a fix before it's offered, since new words can change how those around them are read.
-import ./figures { Figure }
+import ./figures { Amount, Figure }
 import ./ranges
 import ./sentences { Sentence }
 import ./statements { Statement }
+import ./subjects { Subject }
 
-// Whether this figure of the sheet can be replaced, and leave no range that has gone wrong.
-pub fn is_safe(sheet: Str, statement: Statement, replacement: Str) -> Bool {
+// How this figure of the sheet would be read once it's replaced. It's none if the new words would
+// run into another figure, or leave a range that has gone wrong.
+pub fn reread(
+  sheet: Str,
+  task_names: [Text],
+  statement: Statement,
+  replacement: Str,
+) -> (Amount, Subject)? {
   (start, stop) = statement.passage
   opening = "{sheet[start..statement.from]}{replacement}"
   for sentence in sentences.split("{opening}{sheet[statement.to..stop]}") {
     all = figures.find(sentence)
     figure = all.first_where(it => sentence.span(it.first, it.end).1 == opening.size) else continue
-    return not ranges.fails_to_rise(sentence, figure, all)
-      and not takes_away_hours(sentence, figure, statement)
+    if sentence.tokens[figure.first].from < opening.size - replacement.size
+        or ranges.fails_to_rise(sentence, figure, all)
+        or takes_away_hours(sentence, figure, statement) {
+      return none
+    }
+
+    guess = subjects.guess(sentence, figure, all, task_names)
+    return (figure.amount, if statement.is_answered { statement.subject } else { guess })
   }
 
-  false
+  none
 }
 
 // "Expect 1 to 2 hours" mustn't become "expect 1 to 55 minutes".

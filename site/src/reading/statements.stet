@@ -19,7 +19,8 @@ pub data Statement {
   source: Source,
   amount: Amount,
   subject: Subject,
-  is_corrected: Bool,
+  is_answered: Bool,  // She has said what it's about,
+  is_corrected: Bool,  // and that isn't what was guessed.
   from: Int,
   to: Int,
   quote: Text,
@@ -42,6 +43,7 @@ pub fn read(
   number_repeats(edit found)
   for edit statement in found {
     correction = corrections.first_where(it => it.context == statement.context) else continue
+    statement.is_answered = true
     statement.is_corrected = correction.subject != statement.subject
     statement.subject = correction.subject
   }
@@ -60,6 +62,7 @@ fn guesses(source: Source, text: Str, task_names: [Text]) -> List<Statement> {
         source,
         amount: figure.amount,
         subject: subjects.guess(sentence, figure, all, task_names),
+        is_answered: false,
         is_corrected: false,
         from,
         to,

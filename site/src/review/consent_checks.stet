@@ -66,10 +66,12 @@ pub fn check_statement(study: Study, statement: Statement) -> Finding? {
   }
 }
 
-// The listing is short, so it's left to be mended by hand.
+// The listing is short, so it's left to be mended by hand. So is a figure whose new words wouldn't
+// pass.
 fn say(study: Study, statement: Statement, replacement: Str) -> Fix? {
   if statement.source != :sheet { return none }
-  if not rewording.is_safe(study.sheet, statement, replacement) { return none }
+  (amount, subject) = try rewording.reread(study.sheet, study.task_names(), statement, replacement)
+  if promises.judge(study.design, amount, subject) is not (:agrees | :not_a_promise) { return none }
   Fix {
     label: "Say “{replacement}”",
     change: :reword(statement.from, statement.quote, replacement),

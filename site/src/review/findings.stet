@@ -45,11 +45,12 @@ pub fn caution(step: Step, message: Str, fix: Fix? = none) -> Finding {
 pub fn Change.apply(self, edit study: Study) {
   spec was = old study
 
-  // A change to the sheet touches nothing else, and a change of credit doesn't touch the sheet.
-  claim if self is :offer(_, _) {
-    identical(study, Study { ..was, design: study.design })
-  } else {
-    identical(study, Study { ..was, sheet: study.sheet })
+  // A change to the sheet touches nothing else, but for the corrections that follow a rewording. A
+  // change of credit doesn't touch the sheet.
+  claim match self {
+    :reword(_, _, _) => identical(study, Study { ..was, sheet: study.sheet, corrections: study.corrections })
+    :append(_) => identical(study, Study { ..was, sheet: study.sheet })
+    :offer(_, _) => identical(study, Study { ..was, design: study.design })
   }
 
   // Just the quoted words are replaced, and only if they're still where they were.
@@ -85,7 +86,7 @@ pub fn Change.apply(self, edit study: Study) {
 
   match self {
     :reword(from, quote, replacement) => if study.sheet.slice(from, from + quote.size) == quote {
-      study.sheet = "{study.sheet[..from]}{replacement}{study.sheet[from + quote.size..]}"
+      study.reword(from, from + quote.size, replacement)
     }
     :append(text) => if not study.sheet.contains(text) {
       study.sheet = if study.sheet.is_blank() {

@@ -83,6 +83,22 @@ pub fn Study.correct(edit self, correction: Correction) {
   @corrections.push(correction)
 }
 
+// Replaces the sheet's words between these byte offsets. A fix may change more than a number, so
+// each correction is handed on to its figure's new context.
+pub fn Study.reword(edit self, from: Int, to: Int, replacement: Str) {
+  before = @statements()
+  @sheet = "{@sheet[..from]}{replacement}{@sheet[to..]}"
+  after = @statements()
+
+  @corrections.retain(it => not after.any(now => now.context == it.context))
+  for was in before {
+    if not was.is_answered { continue }
+    end = if was.to <= from { was.to } else { was.to - to + from + replacement.size }
+    now = after.first_where(it => it.to == end) else continue
+    @corrections.push(Correction { context: now.context, subject: was.subject })
+  }
+}
+
 // A correction gives a session by its number, so those about later sessions move up with them.
 pub fn Study.remove_session(edit self, id: Int) {
   if @design.sessions.size == 1 { return }
