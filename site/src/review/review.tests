@@ -1,7 +1,7 @@
 import ../reading/statements { Correction }
 import ../rules/example
 import ../rules/template
-import ./helpers { Plan }
+import ./helpers { Plan, stroop_study }
 
 fn sound_study() -> Study {
   study = example.nap_study()
@@ -220,4 +220,26 @@ test "a false promise in everyday words isn't overlooked" {
   )
   study = sound_study()
   expect problems(Study { ..study, sheet: "{study.sheet} {promise}" }).size == 1
+}
+
+test "less than the tasks need is too short, and its fix leaves a true sentence" {
+  time = each("less than 55 minutes", "under half an hour")
+  var study = stroop_study("The study takes {time}.")
+  found = review(study, 600)
+  expect found.map(it => (it.severity, it.message)) == [
+    (
+      :problem,
+      "The consent sheet says “{time}” for the whole study, but the tasks take up to 55 minutes.",
+    ),
+  ]
+
+  fix = found[0].fix else panic("there's no fix")
+  fix.change.apply(edit study)
+  expect study == stroop_study("The study takes up to 55 minutes.")
+  expect review(study, 600) == []
+}
+
+test "a bound that the tasks keep to is ready" {
+  time = each("less than an hour", "no more than 55 minutes", "no less than 55 minutes")
+  expect problems(stroop_study("The study takes {time}.")) == []
 }
