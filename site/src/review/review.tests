@@ -243,3 +243,43 @@ test "a bound that the tasks keep to is ready" {
   time = each("less than an hour", "no more than 55 minutes", "no less than 55 minutes")
   expect problems(stroop_study("The study takes {time}.")) == []
 }
+
+// Each has a way to put a time, and whether it rules out that many minutes.
+const bounds: List<(Text, Bool)> = [
+  ("less than # minutes", true),
+  ("Fewer Than # mins", true),
+  ("under # minutes", true),
+  ("just under #\nminutes", true),
+  ("a little less than about # minutes", true),
+  ("less than **# minutes**", true),
+  ("less than ___#___ minutes", true),
+  ("under 0-# minutes", true),
+  ("up to # minutes", false),
+  ("no more than # minutes", false),
+  ("no less than # minutes", false),
+  ("not much under # minutes", false),
+  ("# minutes or less", false),
+]
+
+test "a time is ready just when it's true of the tasks, and so is what its button leaves" (
+  plan: Plan,
+) {
+  sound = plan.study()
+  needed = timing.total_needed(sound.design)
+  for (words, is_ruled_out) in bounds {
+    for minutes in [needed - 1, needed, needed + 1, needed + 40] {
+      promise = "The study takes {words.replace("#", "{minutes}")}."
+      is_true = if is_ruled_out { needed < minutes } else { needed <= minutes }
+      expect (promise, is_ready(review(Study { ..sound, summary: promise }, 600)))
+        == (promise, is_true)
+
+      var study = Study { ..sound, sheet: "{promise}\n\n{sound.sheet}" }
+      found = review(study, 600).filter(it => it.step == :consent)
+      expect (promise, is_ready(found)) == (promise, is_true)
+
+      fix = found.first()?.fix else continue
+      fix.change.apply(edit study)
+      expect review(study, 600).filter(it => it.step == :consent) == []
+    }
+  }
+}
