@@ -9,7 +9,7 @@ const half_a_day = 720
 pub fn is_aside(sentence: Sentence, figure: Figure, all: [Figure], clause: Clause) -> Bool {
   is_about_leaving = depends_on_leaving(sentence, clause)
   match figure.amount {
-    :minutes(minutes) => is_time_aside(sentence, figure, clause, minutes)
+    :minutes(minutes) | :under(minutes) => is_time_aside(sentence, figure, clause, minutes)
     :credits(_) => is_about_leaving or all.any(other => is_rate(sentence, figure, other))
     :sessions(_) => is_about_leaving
   }
@@ -78,7 +78,7 @@ fn is_unit_of_pay(sentence: Sentence, time: Figure) -> Bool {
 }
 
 fn is_rate(sentence: Sentence, credits: Figure, time: Figure) -> Bool {
-  time.amount is :minutes(_)
+  time.amount.is_time()
     and 0 < time.first - credits.end <= 2
     and is_unit_of_pay(sentence, time)
 }

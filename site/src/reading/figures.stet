@@ -1,18 +1,21 @@
 // Finds the lengths of time, the credits and the counts of sessions in a sentence.
 import ../rules/credit { Credits }
+import ./bounds
 import ./clauses { is_study_word }
 import ./numbers { Number, past }
 import ./sentences { Sentence }
 
-pub type Amount = minutes(Int) | credits(Credits) | sessions(Int)
+// `under` is a time that rules out its own number of minutes, as "less than an hour" does.
+pub type Amount = minutes(Int) | under(Int) | credits(Credits) | sessions(Int)
 
 // It's made of the sentence's tokens from `first` up to `end`.
 pub data Figure { amount: Amount, first: Int, end: Int }
 
+pub fn Amount.is_time(self) -> Bool { self is :minutes(_) | :under(_) }
+
 pub fn Amount.is_like(self, other: Amount) -> Bool {
-  (self, other) is (:minutes(_), :minutes(_))
-    | (:credits(_), :credits(_))
-    | (:sessions(_), :sessions(_))
+  (@is_time() and other.is_time())
+    or (self, other) is (:credits(_), :credits(_)) | (:sessions(_), :sessions(_))
 }
 
 pub fn is_session_word(word: Str) -> Bool { word is "session" | "visit" | "part" | "appointment" }
@@ -44,13 +47,21 @@ pub fn find(sentence: Sentence) -> List<Figure> {
   while at < sentence.tokens.size {
     if figure_at(sentence, at) is some(figure) {
       at = figure.end
-      found.push(figure)
+      found.push(with_bound(sentence, figure))
     } else {
       at += 1
     }
   }
 
   found
+}
+
+fn with_bound(sentence: Sentence, figure: Figure) -> Figure {
+  if figure.amount is :minutes(minutes) and bounds.before(sentence, figure) is not none {
+    Figure { ..figure, amount: :under(minutes) }
+  } else {
+    figure
+  }
 }
 
 pub fn figure_at(sentence: Sentence, at: Int) -> Figure? {

@@ -38,7 +38,7 @@ pub fn start_before(sentence: Sentence, figure: Figure) -> Start? {
 
 fn hundredths(amount: Amount) -> Int {
   match amount {
-    :minutes(count) | :sessions(count) => count * 100
+    :minutes(count) | :under(count) | :sessions(count) => count * 100
     :credits(credits) => credits.units
   }
 }
@@ -95,5 +95,5 @@ fn is_joiner(sentence: Sentence, at: Int) -> Bool {
 fn is_filler(word: Str) -> Bool {
   numbers.is_mark(word)
     or numbers.is_hedge(word)
-    or word is "," | "+" | "up" | "as" | "much" | "long" | "at" | "most" | "even" | "maybe" | "perhaps"
+    or word is "," | "+" | "up" | "as" | "much" | "long" | "at" | "most" | "even" | "maybe" | "perhaps" | "less" | "fewer" | "than" | "under"
 }

@@ -33,7 +33,7 @@ pub fn reread(
 
 // "Expect 1 to 2 hours" mustn't become "expect 1 to 55 minutes".
 fn takes_away_hours(sentence: Sentence, figure: Figure, was: Statement) -> Bool {
-  was.amount is :minutes(minutes)
+  was.amount is :minutes(minutes) | :under(minutes)
     and sentences.words_of(was.quote).any(word => figures.is_hour_word(word))
     and ranges.start_before(sentence, figure) is some(low)
     and low.hundredths * 60 < minutes * 100

@@ -1,5 +1,6 @@
 // What a sheet or a listing states, with the researcher's corrections where a guess was wrong.
 import json { Json }
+import ./bounds
 import ./figures { Amount, Figure }
 import ./sentences { Sentence }
 import ./subjects { Subject }
@@ -19,11 +20,14 @@ pub data Statement {
   source: Source,
   amount: Amount,
   subject: Subject,
-  is_answered: Bool,  // She has said what it's about,
+  is_answered: Bool,   // She has said what it's about,
   is_corrected: Bool,  // and that isn't what was guessed.
   from: Int,
   to: Int,
   quote: Text,
+  bare: Text,  // The quote without any "less than".
+  // What a fix puts before the new figure, such as "up to ". With none, there's no fix.
+  opening: Text?,
   sentence: Text,
   passage: (Int, Int),  // The offsets of its sentence and the one before, which a fix may join.
   context: Text,
@@ -57,7 +61,8 @@ fn guesses(source: Source, text: Str, task_names: [Text]) -> List<Statement> {
     (start, stop) = sentence.span(0, sentence.tokens.size)
     all = figures.find(sentence)
     for figure in all {
-      (from, to) = sentence.span(figure.first, figure.end)
+      bound = bounds.before(sentence, figure)
+      (from, to) = sentence.span(bound?.first else figure.first, figure.end)
       found.push(Statement {
         source,
         amount: figure.amount,
@@ -67,6 +72,8 @@ fn guesses(source: Source, text: Str, task_names: [Text]) -> List<Statement> {
         from,
         to,
         quote: text[from..to],
+        bare: text[sentence.tokens[figure.first].from..to],
+        opening: if bound is some(it) { bounds.eased(text, sentence, it, figure) } else { "" },
         sentence: text[start..stop].words().list().join(" "),
         passage: (previous_start, stop),
         context: context_of(source, sentence, figure, all),

@@ -88,12 +88,12 @@ test "a correction outlasts a new number, but not new words" {
   expect subjects_in("It takes 5 minutes, then 10 minutes.", corrections) == "whole, whole"
 }
 
-type Pick = Int where 0 <= it < 38
+type Pick = Int where 0 <= it < 43
 
 test "statements come in order and never overlap, however the words are jumbled" (
   picks: List<Pick>,
 ) {
-  words = "1 30 two half a an and - to between hour minutes credit session sessions first , . nap per of single ½ é _ * : long part study each which if leave ends after 2/3 second".words()
+  words = "1 30 two half a an and - to between hour minutes credit session sessions first , . nap per of single ½ é _ * : long part study each which if leave ends after 2/3 second less than under little not".words()
     .list()
   sheet = picks.map(at => words[at]).join(" ").replace(" - ", each(" - ", "-"))
   var end = 0

@@ -18,7 +18,7 @@ pub fn guess(sentence: Sentence, figure: Figure, all: [Figure], task_names: [Tex
   if asides.is_aside(sentence, figure, all, clause) { return :other }
 
   found = match figure.amount {
-    :minutes(_) => cues.find(sentence, task_names)
+    :minutes(_) | :under(_) => cues.find(sentence, task_names)
     :credits(_) => cues.find(sentence, [])
     :sessions(_) => return :whole_study
   }

@@ -81,14 +81,15 @@ fn say(study: Study, statement: Statement, replacement: Str) -> Fix? {
 
 // The figure in "a 45-minute session" or "an hour-long session" has to stay an adjective.
 fn say_minutes(study: Study, statement: Statement, minutes: Int) -> Fix? {
-  quote = statement.quote.lower_ascii()
+  opening = try statement.opening
+  quote = statement.bare.lower_ascii()
   is_adjective = ["-minute", "-min", "-hour", "-hr", "hourlong"].any(end => quote.ends_with(end))
     or statement.sentence.lower_ascii().contains("{quote}-long")
-  if not is_adjective { return say(study, statement, wording.minutes(minutes)) }
+  if not is_adjective { return say(study, statement, "{opening}{wording.minutes(minutes)}") }
 
   has_article = quote.starts_with("a ") or quote.starts_with("an ")
-  article = if has_article { "{statement.quote.first_bytes(1)} " } else { "" }
-  say(study, statement, "{article}{minutes}-minute")
+  article = if has_article { "{statement.bare.first_bytes(1)} " } else { "" }
+  say(study, statement, "{opening}{article}{minutes}-minute")
 }
 
 // The "research" in "1 research credit" stays. The bare number in "Credits: 1" gets no fix, since
@@ -118,7 +119,7 @@ pub fn omissions(study: Study, stated: [Statement]) -> List<Finding> {
   }
 
   design = study.design
-  has_times = covers_study(design, stated.filter(it => it.amount is :minutes(_)))
+  has_times = covers_study(design, stated.filter(it => it.amount.is_time()))
   has_credits = covers_study(design, stated.filter(it => it.amount is :credits(_)))
   missing = topics.required(design).filter(topic => not topics.is_mentioned(topic, study.sheet))
   prove has_times == soundness.times_every_session(design, stated)

@@ -184,7 +184,7 @@ test "a fix doesn't turn a range upside down" {
 // The ends of a range are # and %.
 const range_forms: List<Text> = [
   "# to %", "#-%", "# – %", "#—%", "#--%", "#~%", "# or %", "#- to %", "# through %", "# up to %",
-  "# to about %", "**#** to **%**", "#+ to %", "# to as much as %", "between about # and %",
+  "# to about %", "**#** to **%**", "#+ to %", "# to as much as %", "# to less than %", "between about # and %",
 ]
 
 type End = Int where 1 <= it <= 120
@@ -264,7 +264,7 @@ const leads: List<Text> = [
 ]
 
 const times: List<Text> = [
-  "5 minutes", "30 minutes", "90 minutes", "Half an hour", "a half-hour", "an hour-long",
+  "5 minutes", "less than 30 minutes", "Under an hour", "30 minutes", "90 minutes", "Half an hour", "a half-hour", "an hour-long",
   "5-minute", "30 min. or so",
 ]
 
@@ -275,7 +275,8 @@ const answers: List<Subject> = [
 ]
 
 type Choice = Int where 0 <= it < 8
-type Pieces = List<(Choice, Choice, Choice, Choice)> where it.size <= 4
+type TimeChoice = Int where 0 <= it < 10
+type Pieces = List<(Choice, TimeChoice, Choice, Choice)> where it.size <= 4
 
 test "a button leaves a time that passes, and every correction as it was" (pieces: Pieces) {
   var study = stroop_study(pieces.map(it => leads[it.0] + times[it.1] + endings[it.2]).join(""))
@@ -297,4 +298,21 @@ test "a button leaves a time that passes, and every correction as it was" (piece
       if was.is_corrected { expect after[other].subject == was.subject }
     }
   }
+}
+
+test "a fix to a time that's ruled out says “up to”, or isn't offered" {
+  (words, fixed) = each(
+    ("It takes less than an hour.", "It takes up to 55 minutes."),
+    ("It takes a little under 55 minutes.", "It takes up to 55 minutes."),
+    ("Fewer than 20 minutes are needed.", "Up to 55 minutes are needed."),
+    ("It takes less than about **30 minutes**.", "It takes up to about **55 minutes**."),
+    ("Join this less-than-30-minute study.", "Join this up to 55-minute study."),
+    ("It won't take less than 30 minutes.", "It won't take less than 55 minutes."),
+  )
+  expect rewordings(words) == [fixed]
+}
+
+test "there's no button where “up to” could be false" {
+  words = each("Nobody is done in under 30 minutes.", "It takes less than 20 to 30 minutes.")
+  expect findings_in(stroop_study(words)).map(it => (it.severity, it.fix)) == [(:problem, none)]
 }

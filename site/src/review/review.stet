@@ -69,6 +69,17 @@ fn review(study: Study, eligible: Int) -> List<Finding> {
     }
   }
 
+  // Nor while anyone's tasks would fill a time that the study is said to stay under.
+  claim if is_ready(result) {
+    every it in study.statements() + study.listing_statements() {
+      if it.amount is :under(minutes) and it.subject == :whole_study {
+        every condition in study.design.conditions {
+          timing.total_minutes_in(study.design, condition) < minutes
+        }
+      }
+    }
+  }
+
   // Nor while a session pays less than the pool's rate, or the pool has too few people.
   claim if is_ready(result) {
     every session in study.design.sessions {

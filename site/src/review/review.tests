@@ -257,7 +257,7 @@ const bounds: List<(Text, Bool)> = [
   ("up to # minutes", false),
   ("no more than # minutes", false),
   ("no less than # minutes", false),
-  ("not much under # minutes", false),
+  ("never much under # minutes", false),
   ("# minutes or less", false),
 ]
 

@@ -71,7 +71,7 @@ pub spec fn speaks_of(statement: Statement, session_number: Int) -> Bool {
 
 pub spec fn times_every_session(design: Design, stated: [Statement]) -> Bool {
   every number in 1..=design.sessions.size {
-    any it in stated { it.amount is :minutes(_) and speaks_of(it, number) }
+    any it in stated { it.amount.is_time() and speaks_of(it, number) }
   }
 }
 

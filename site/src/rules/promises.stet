@@ -60,6 +60,7 @@ spec fn earns(design: Design, subject: Subject, credits: Credits) -> Bool {
 pub spec fn is_kept(design: Design, amount: Amount, subject: Subject) -> Bool {
   subject == :other or match amount {
     :minutes(minutes) => is_in_design(design, subject) and not overruns(design, subject, minutes)
+    :under(minutes) => is_in_design(design, subject) and not overruns(design, subject, minutes - 1)
     :credits(credits) => earns(design, subject, credits)
     :sessions(count) => count == design.sessions.size
   }
@@ -71,12 +72,17 @@ pub fn judge(design: Design, amount: Amount, subject: Subject) -> Verdict {
     (result is :too_short(_, _)) == overruns(design, subject, minutes)
   }
 
-  // So is every wrong credit and count of sessions, and a figure that's right always passes.
+  // A time that follows "less than" is too short unless the tasks need less than it.
+  claim if amount is :under(minutes) {
+    (result is :too_short(_, _)) == overruns(design, subject, minutes - 1)
+  }
+
+  // Every wrong credit and count of sessions is caught too, and a figure that's right always passes.
   claim (result is :agrees | :not_a_promise | :too_long(_)) == is_kept(design, amount, subject)
 
   if subject == :other { return :not_a_promise }
   match amount {
-    :minutes(minutes) => judge_time(design, subject, minutes)
+    :minutes(minutes) | :under(minutes) => judge_time(design, subject, minutes, amount is :under(_))
     :credits(credits) => judge_credits(design, subject, credits)
     :sessions(count) => if count == design.sessions.size { :agrees } else { :wrong_session_count }
   }
@@ -93,9 +99,9 @@ pub proof fn suggested_figures_agree(design: Design, amount: Amount, subject: Su
   }
 }
 
-fn judge_time(design: Design, subject: Subject, minutes: Int) -> Verdict {
+fn judge_time(design: Design, subject: Subject, minutes: Int, is_under: Bool) -> Verdict {
   (needed, advertised) = lengths(design, subject) else return :no_such_subject
-  if minutes < needed { return :too_short(needed, advertised) }
+  if minutes < needed or (is_under and minutes == needed) { return :too_short(needed, advertised) }
   if minutes > advertised { :too_long(advertised) } else { :agrees }
 }
 
@@ -132,14 +138,17 @@ fn judge_credits(design: Design, subject: Subject, credits: Credits) -> Verdict 
   if credits == offered { :agrees } else { :wrong_credits(offered) }
 }
 
-// The least time that the sheet promises for the session with this number.
-pub fn shortest_for_session(design: Design, stated: [Statement], number: Int) -> Int? {
+// The least time that the sheet promises for the session with this number, if that's too short, and
+// whether it's a promise to stay under it.
+pub fn broken_for_session(design: Design, stated: [Statement], number: Int) -> (Int, Bool)? {
   stated
-    .filter_map(statement => match (statement.amount, statement.subject) {
-      (:minutes(minutes), :each_session) => some(minutes)
-      (:minutes(minutes), :session(other)) if other == number => some(minutes)
-      (:minutes(minutes), :whole_study) if design.sessions.size == 1 => some(minutes)
-      else => none
+    .filter_map(statement => {
+      (:minutes(minutes) | :under(minutes)) = statement.amount else return none
+      is_about_it = statement.subject == :each_session
+        or statement.subject == :session(number)
+        or (statement.subject == :whole_study and design.sessions.size == 1)
+      is_broken = is_about_it and judge(design, statement.amount, :session(number)) is :too_short(_, _)
+      if is_broken { some((minutes, statement.amount is :under(_))) } else { none }
     })
-    .min()
+    .min_by(((minutes, is_under)) => (minutes, not is_under))
 }

@@ -66,7 +66,7 @@ fn subjects_for(study: Study, statement: Statement) -> List<Subject> {
     for number in 1..=study.design.sessions.size { choices.push(:session(number)) }
   }
 
-  if statement.amount is :minutes(_) {
+  if statement.amount.is_time() {
     for name in Set.of(study.task_names()) { choices.push(:task(name)) }
   }
 

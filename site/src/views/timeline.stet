@@ -8,7 +8,7 @@ import ../rules/wording
 pub view Timeline(plan: Design, session: Session) {
   live number = plan.number_of(session)
   live advertised = timing.advertised(plan, session)
-  live promised = promises.shortest_for_session(plan, draft.statements, @number)
+  live broken = promises.broken_for_session(plan, draft.statements, @number)
 
   <figure class="timeline" aria-label="Timeline of session {@number}">
     for index, condition in plan.conditions {
@@ -28,13 +28,13 @@ pub view Timeline(plan: Design, session: Session) {
     }
     <div class="marks">
       <div class="mark limit"><span>"Advertised: {@advertised} min"</span></div>
-      if @promised is some(minutes) and minutes < timing.needed(plan, session) {
+      if @broken is some((minutes, is_under)) {
         <div
           class="mark overrun"
           class.early={minutes * 2 < @advertised}
           style.left="{percent(minutes, @advertised)}%"
         >
-          <span>"Consent sheet: {minutes} min"</span>
+          <span>"Consent sheet: {if is_under { "under " } else { "" }}{minutes} min"</span>
         </div>
       }
     </div>

@@ -33,3 +33,12 @@ test "a promise about each session is drawn, and so is one about a study of one 
   tab.click("Remove session 2")
   expect tab.texts(css(".overrun")) == ["Consent sheet: 10 min"]
 }
+
+test "a promise to stay under what the tasks need is drawn too" {
+  tab = open_tab("/")
+  tab.click("Consent")
+  tab.type("Consent sheet", "Session 1 takes less than 58 minutes. Session 2 is under 14 minutes.")
+  expect tab.texts(css("mark.problem")) == ["less than 58 minutes"]
+  tab.click("Design")
+  expect tab.texts(css(".overrun")) == ["Consent sheet: under 58 min"]
+}
