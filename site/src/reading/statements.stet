@@ -33,6 +33,11 @@ pub data Statement {
   context: Text,
 }
 
+// She has said that it's about the task that was guessed, which settles any doubt.
+pub fn Statement.is_confirmed(self) -> Bool {
+  @is_answered and not @is_corrected and @subject is :task(_)
+}
+
 pub fn read(
   text: Str,
   task_names: [Text],

@@ -34,11 +34,23 @@ pub fn check_statement(study: Study, statement: Statement) -> Finding? {
   }
 
   claim (result?.severity == :problem)
-    == not promises.is_kept(study.design, statement.amount, statement.subject)
+    == (not promises.is_kept(study.design, statement.amount, statement.subject)
+      or promises.needs_an_answer(study.design, statement))
+
+  // No button rewords a time until she has said what it's about.
+  claim if promises.needs_an_answer(study.design, statement) { result?.fix is none }
 
   design = study.design
   step: Step = if statement.source == :sheet { :consent } else { :request }
   says = "The {statement.source.label} says “{statement.quote.words().list().join(" ")}”"
+  if promises.is_in_doubt(design, statement) {
+    guess = subject_name(statement.subject)
+    return problem(
+      step,
+      "{says}, which is longer than {guess} but too short for the whole study. Choose what it's about.",
+    )
+  }
+
   about = "{says} for {subject_name(statement.subject)}"
   match promises.judge(design, statement.amount, statement.subject) {
     :agrees | :not_a_promise => none

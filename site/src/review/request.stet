@@ -65,6 +65,8 @@ spec fn reports_readings(entries: [Entry], stated: [Statement]) -> Bool {
   every it in stated {
     if it.is_corrected {
       lists(entries, "Corrected", "The researcher says that “{it.quote}”")
+    } else if it.is_answered and it.subject is :task(_) {
+      lists(entries, "Confirmed", "The researcher says that “{it.quote}”")
     } else {
       it.subject != :other or lists(entries, "Not checked", "“{it.quote}”")
     }
@@ -89,8 +91,8 @@ pub fn write(reviewed: Review) -> Request {
     lists(it.entries, "Could take part", decimal_with_commas(reviewed.screened.eligible) + " of ")
   }
 
-  // Nothing that the checks found is kept from the coordinator. Nor is any correction, or any
-  // figure that was let off.
+  // Nothing that the checks found is kept from the coordinator. Nor is any correction or
+  // answer, or any figure that was let off.
   claim any it in result.sections {
     reports(it.entries, reviewed.found)
       and reports_readings(it.entries, reviewed.study.statements())
@@ -254,8 +256,8 @@ fn eligibility(study: Study, screened: Screening) -> List<Entry> {
   entries
 }
 
-// A correction or a wrong guess can silence a check, so the coordinator is told of each correction,
-// and of each figure that was guessed to promise nothing.
+// An answer or a wrong guess can silence a check, so the coordinator is told of each answer, and
+// of each figure that was guessed to promise nothing.
 fn notes(study: Study, found: [Finding]) -> List<Entry> {
   claim reports(result, found) and reports_readings(result, study.statements())
   claim reports_readings(result, study.listing_statements())
@@ -263,13 +265,14 @@ fn notes(study: Study, found: [Finding]) -> List<Entry> {
   open =
     found.map(it => entry(if it.severity == :problem { "Problem" } else { "Caution" }, it.message))
   stated = study.statements() + study.listing_statements()
-  corrected = stated.filter(it => it.is_corrected).map(it => {
+  answered = stated.filter(it => it.is_corrected or it.is_confirmed()).map(it => {
     subject = consent_checks.subject_name(it.subject)
-    entry("Corrected", "The researcher says that “{it.quote}” is about {subject} in: {it.sentence}")
+    label = if it.is_corrected { "Corrected" } else { "Confirmed" }
+    entry(label, "The researcher says that “{it.quote}” is about {subject} in: {it.sentence}")
   })
 
   unchecked = stated
     .filter(it => it.subject == :other and not it.is_corrected)
     .map(it => entry("Not checked", "“{it.quote}” in: {it.sentence}"))
-  open + corrected + unchecked
+  open + answered + unchecked
 }

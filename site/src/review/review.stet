@@ -80,7 +80,20 @@ fn review(study: Study, eligible: Int) -> List<Finding> {
     }
   }
 
-  // Nor while a session pays less than the pool's rate, or the pool has too few people.
+  // A guess can't hide a time that's too short for the study. Unless she has answered for it, a time
+  // that's taken for a task's is that task's very length, or else is enough for the whole study.
+  claim if is_ready(result) {
+    every it in study.statements() + study.listing_statements() {
+      if it.amount is :minutes(minutes) and it.subject is :task(name) and not it.is_answered {
+        not promises.overruns(study.design, :whole_study, minutes)
+          or any session in study.design.sessions {
+            any task in session.tasks { task.is_called(name) and task.minutes == minutes }
+          }
+      }
+    }
+  }
+
+  // Nor is it ready while a session pays less than the pool's rate, or the pool has too few people.
   claim if is_ready(result) {
     every session in study.design.sessions {
       session.credits >= credit.owed(study.rate, timing.advertised(study.design, session))

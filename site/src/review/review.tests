@@ -283,3 +283,23 @@ test "a time is ready just when it's true of the tasks, and so is what its butto
     }
   }
 }
+
+test "a time that's guessed to be a task's is in doubt just when it's between that and the study" {
+  (frame, task) = each(("If you consent it takes #.", 5), ("The survey takes #.", 20))
+  sound = stroop_study("The study takes 55 minutes.")
+  for minutes in task..=60 {
+    for (time, is_short) in [("{minutes} minutes", minutes < 55), ("under {minutes + 1} minutes", minutes < 55)] {
+      words = frame.replace("#", time)
+      is_longer = minutes > task or time.starts_with("under")
+      for study in [
+        Study { ..sound, sheet: "{words} {sound.sheet}" },
+        Study { ..sound, title: words },
+        Study { ..sound, summary: words },
+      ] {
+        doubts = review(study, 600).filter(it => it.severity == :problem)
+        expect (words, doubts.size) == (words, Int(is_longer and is_short))
+        expect doubts.all(it => it.fix is none and it.message.ends_with("Choose what it's about."))
+      }
+    }
+  }
+}

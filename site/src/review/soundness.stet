@@ -62,7 +62,9 @@ pub spec fn has_details(study: Study) -> Bool {
 }
 
 pub spec fn figures_are_kept(design: Design, stated: [Statement]) -> Bool {
-  every it in stated { promises.is_kept(design, it.amount, it.subject) }
+  every it in stated {
+    promises.is_kept(design, it.amount, it.subject) and not promises.needs_an_answer(design, it)
+  }
 }
 
 pub spec fn speaks_of(statement: Statement, session_number: Int) -> Bool {

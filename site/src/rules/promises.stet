@@ -88,6 +88,33 @@ pub fn judge(design: Design, amount: Amount, subject: Subject) -> Verdict {
   }
 }
 
+// Whether a time that's only guessed to be about a task is longer than that task, and shorter than
+// the whole study's tasks.
+pub spec fn needs_an_answer(design: Design, statement: Statement) -> Bool {
+  :task(name) = statement.subject else return false
+  (minutes, most) = match statement.amount {
+    :minutes(minutes) => (minutes, minutes)
+    :under(minutes) => (minutes, minutes - 1)
+    else => return false
+  }
+
+  not statement.is_answered
+    and is_in_design(design, statement.subject)
+    and (every session in design.sessions {
+      every task in session.tasks { not task.is_called(name) or task.minutes < minutes }
+    })
+    and overruns(design, :whole_study, most)
+}
+
+pub fn is_in_doubt(design: Design, statement: Statement) -> Bool {
+  claim result == needs_an_answer(design, statement)
+
+  not statement.is_answered
+    and statement.subject is :task(_)
+    and judge(design, statement.amount, statement.subject) is :too_long(_)
+    and judge(design, statement.amount, :whole_study) is :too_short(_, _)
+}
+
 // The figure that a fix puts in the sheet is one that the checks have no quarrel with.
 pub proof fn suggested_figures_agree(design: Design, amount: Amount, subject: Subject) {
   claim if judge(design, amount, subject) is :too_short(_, minutes) | :too_long(minutes) {

@@ -1,4 +1,6 @@
 import test_tabs { BrowserTab, css, open_tab }
+import ../review/helpers as studies { stroop_study }
+import ./helpers { open_with }
 
 with test_tabs
 
@@ -90,4 +92,65 @@ test "whichever session is removed, a correction stays with its own, or goes wit
   subject = left.find(corrected).map(at => "session {at + 1}") else "the whole study"
   expect tab.texts(css(".figure option:checked")) == [subject]
   expect tab.is_visible("Corrected") == (corrected != removed)
+}
+
+fn open_with_sentence(sentence: Str) -> BrowserTab {
+  tab = open_with(stroop_study("{sentence} The study takes 55 minutes."))
+  tab.click("Consent")
+  tab
+}
+
+fn verdict(tab: BrowserTab) -> Text { tab.texts(css(".checks h2")).join("") }
+
+test "a time in doubt has no button until she says that it's about the whole study" {
+  (time, fixed) = each(("30 minutes", "55 minutes"), ("under 55 minutes", "up to 55 minutes"))
+  tab = open_with_sentence("If you consent the study will take {time}.")
+  expect tab.texts(css(".message")) == [
+    "The consent sheet says “{time}”, which is longer than the task “Consent” but too short for the whole study. Choose what it's about.",
+  ]
+  expect verdict(tab) == "1 problem to fix" and tab.texts(css("mark.problem")) == [time]
+  expect tab.texts(css(".figure option:checked"))[0] == "Choose…"
+  expect tab.count(css("button.small")) == 0
+
+  tab.type("Subject of figure 1", "the whole study")
+  expect tab.texts(css(".message"))
+    == ["The consent sheet says “{time}” for the whole study, but the tasks take up to 55 minutes."]
+  tab.click(css(".checks button.small", text: "Say “{fixed}”"))
+  expect tab.value("Consent sheet").starts_with("If you consent the study will take {fixed}.")
+  expect verdict(tab) == "Ready to send" and tab.count(css(".message")) == 0
+}
+
+test "a task's own length needs no answer" {
+  tab = open_with_sentence("The survey takes 20 minutes.")
+  expect verdict(tab) == "Ready to send" and tab.count(css(".message")) == 0
+  expect tab.texts(css(".figure option:checked"))[0] == "the task “Survey”"
+}
+
+test "she may answer that the guess was right, which is saved and listed until it lapses" {
+  tab = open_with_sentence("The survey takes 25 minutes.")
+  expect verdict(tab) == "1 problem to fix"
+  tab.type("Subject of figure 1", "the task “Survey”")
+  expect tab.texts(css(".figure option:checked"))[0] == "the task “Survey”"
+  expect tab.texts(css(".figure .badge")) == ["Confirmed"]
+  tab.click("Undo")
+  expect tab.texts(css(".figure option:checked"))[0] == "Choose…"
+  tab.click("Redo")
+
+  for _ in 0..2 {
+    tab.click("Request")
+    expect tab.texts(css(".stamp")) == ["Ready to send"]
+    expect tab.texts(css(".letter dt")).reversed()[..2] == ["Confirmed", "Caution"]
+    expect tab.texts(css(".letter dd")).reversed()[..2] == [
+      "The researcher says that “25 minutes” is about the task “Survey” in: The survey takes 25 minutes.",
+      "The consent sheet says “25 minutes” for the task “Survey”, which is longer than the 20 minutes advertised.",
+    ]
+    tab.reload()
+  }
+
+  tab.click("Consent")
+  tab.type(
+    "Consent sheet",
+    stroop_study("Our survey lasts 25 minutes. The study takes 55 minutes.").sheet,
+  )
+  expect verdict(tab) == "1 problem to fix"
 }

@@ -3,6 +3,7 @@ import ../draft
 import ../reading/statements { Correction, Statement }
 import ../reading/subjects { Subject }
 import ../review/consent_checks
+import ../rules/promises
 import ../rules/study { Study }
 import ./fix_button { FixButton }
 import ./sheet_editor
@@ -26,7 +27,10 @@ pub view Readings(heading: Str, stated: [Statement]) {
 
 view Reading(number: Int, statement: Statement) {
   live choices = subjects_for(draft.current, statement)
-  live chosen: Int = @choices.find(statement.subject) else 0
+  live is_in_doubt = promises.is_in_doubt(draft.current.design, statement)
+
+  // A time in doubt has nothing chosen, so that choosing the guess is an answer too.
+  live chosen: Int = if @is_in_doubt { -1 } else { @choices.find(statement.subject) else 0 }
 
   fn correct(choice: Int) {
     correction = Correction { context: statement.context, subject: @choices[choice] }
@@ -38,11 +42,13 @@ view Reading(number: Int, statement: Statement) {
       <strong>"“{statement.quote}”"</strong>
       <span class="muted">"is about"</span>
       <select aria-label="Subject of figure {number}" value={@chosen} on.change={correct(value)}>
+        if @is_in_doubt { <option value="-1" disabled>"Choose…"</option> }
         for at, subject in @choices key at {
           <option value="{at}">{consent_checks.subject_name(subject)}</option>
         }
       </select>
       if statement.is_corrected { <span class="badge">"Corrected"</span> }
+      if statement.is_confirmed() { <span class="badge">"Confirmed"</span> }
     </div>
     <div class="verdict">
       if consent_checks.check_statement(draft.current, statement) is some(finding) {

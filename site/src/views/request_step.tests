@@ -1,4 +1,6 @@
 import test_tabs { css, open_tab }
+import ../review/helpers as studies { stroop_study }
+import ./helpers { open_with }
 
 with test_tabs
 
@@ -46,4 +48,17 @@ test "a figure in the listing that promises nothing can be corrected, and the co
   expect tab.texts(css(".letter dd")).has(
     "The researcher says that “20-minute” is about something else in: Does a 20-minute walk help?"
   )
+}
+
+test "a time in doubt in the listing is answered here" {
+  field = each("Study title", "Description for the listing")
+  tab = open_with(stroop_study("The study takes 55 minutes."))
+  tab.click("Request")
+  tab.type(field, "A 30-minute survey")
+  expect tab.texts(css(".stamp")) == ["Draft, with open problems"]
+
+  tab.type("Subject of figure 1", "the task “Survey”")
+  expect tab.texts(css(".stamp")) == ["Ready to send"]
+  expect tab.texts(css(".letter dd")).last()
+    == "The researcher says that “30-minute” is about the task “Survey” in: A 30-minute survey"
 }

@@ -28,6 +28,7 @@ pub view SheetEditor() {
 }
 
 pub fn tone(design: Design, statement: Statement) -> HtmlName {
+  if promises.is_in_doubt(design, statement) { return "problem" }
   match promises.judge(design, statement.amount, statement.subject) {
     :agrees => "agrees"
     :not_a_promise => "aside"
