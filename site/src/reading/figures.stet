@@ -40,7 +40,7 @@ fn describes_sessions(word: Str) -> Bool {
 
 pub fn is_hour_word(word: Str) -> Bool { word is "hour" | "hours" | "hr" | "hrs" | "h" }
 
-fn is_minute_word(word: Str) -> Bool { word is "minute" | "minutes" | "min" | "mins" }
+pub fn is_minute_word(word: Str) -> Bool { word is "minute" | "minutes" | "min" | "mins" }
 
 pub fn find(sentence: Sentence) -> List<Figure> {
   var found = List<Figure>(), at = 0

@@ -19,6 +19,12 @@ pub fn Sentence.span(self, first: Int, end: Int) -> (Int, Int) {
   (@tokens[first].from, @tokens[end - 1].to)
 }
 
+// Its words as they were written in this text, on one line.
+pub fn Sentence.quoted(self, text: Str) -> Text {
+  (start, stop) = @span(0, @tokens.size)
+  text[start..stop].words().list().join(" ")
+}
+
 // A dash that has a space on either side is no hyphen.
 pub fn Sentence.is_hyphen(self, at: Int) -> Bool {
   1 <= at < @tokens.size - 1

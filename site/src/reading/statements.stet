@@ -79,7 +79,7 @@ fn guesses(source: Source, text: Str, task_names: [Text]) -> List<Statement> {
         quote: text[from..to],
         bare: text[sentence.tokens[figure.first].from..to],
         opening: if bound is some(it) { bounds.eased(text, sentence, it, figure) } else { "" },
-        sentence: text[start..stop].words().list().join(" "),
+        sentence: sentence.quoted(text),
         passage: (previous_start, stop),
         context: context_of(source, sentence, figure, all),
       })

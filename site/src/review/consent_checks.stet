@@ -1,8 +1,9 @@
 // Checks the words of the consent sheet and the listing against the design and the credit.
 import ../reading/figures
 import ../reading/rewording
-import ../reading/statements { Statement }
+import ../reading/statements { Source, Statement }
 import ../reading/subjects { Subject }
+import ../reading/unread
 import ../rules/credit { Credits }
 import ../rules/design { Design }
 import ../rules/promises
@@ -23,6 +24,10 @@ pub fn subject_name(subject: Subject) -> Text {
   }
 }
 
+fn step_of(source: Source) -> Step {
+  if source == :sheet { :consent } else { :request }
+}
+
 pub fn check_statement(study: Study, statement: Statement) -> Finding? {
   // A fix rewrites the sheet's figure that's at fault, and no other words.
   claim if result?.fix is some(fix) {
@@ -41,7 +46,7 @@ pub fn check_statement(study: Study, statement: Statement) -> Finding? {
   claim if promises.needs_an_answer(study.design, statement) { result?.fix is none }
 
   design = study.design
-  step: Step = if statement.source == :sheet { :consent } else { :request }
+  step = step_of(statement.source)
   says = "The {statement.source.label} says “{statement.quote.words().list().join(" ")}”"
   if promises.is_in_doubt(design, statement) {
     guess = subject_name(statement.subject)
@@ -118,6 +123,24 @@ fn say_credits(study: Study, statement: Statement, credits: Credits) -> Fix? {
     statement,
     "{wording.credit_count(credits)} {kinds.map(word => "{word} ").join("")}{unit}",
   )
+}
+
+// Whether each sentence of this text that has a time which wasn't read is quoted in a caution.
+pub spec fn reports_unread(found: [Finding], source: Source, text: Str) -> Bool {
+  every sentence in unread.sentences_in(text) {
+    any it in found {
+      it.severity == :caution
+        and it.message == "The {source.label} says “{sentence}” This time wasn't checked."
+    }
+  }
+}
+
+pub fn check_unread(source: Source, text: Str) -> List<Finding> {
+  claim reports_unread(result, source, text)
+  claim not has_problem(result) and fixes_only_append(result)
+
+  unread.sentences_in(text)
+    .map(it => caution(step_of(source), "The {source.label} says “{it}” This time wasn't checked."))
 }
 
 // What the sheet leaves unsaid.

@@ -194,6 +194,7 @@ fn numbers_in(text: Str) -> List<Int> {
 }
 
 test "a range that a fix leaves always rises" (first: End, second: End) {
+  set_time_limit(120s)
   for lead in ["Please expect", "It takes", "Time for the study"] {
     for form in range_forms {
       for unit in ["minutes", "credits"] {

@@ -102,6 +102,11 @@ fn review(study: Study, eligible: Int) -> List<Finding> {
 
   claim if is_ready(result) { eligible >= study.target().recruits }
 
+  // Every mention of minutes or hours that wasn't read as a figure is reported.
+  claim consent_checks.reports_unread(result, :sheet, study.sheet)
+  claim consent_checks.reports_unread(result, :title, study.title)
+  claim consent_checks.reports_unread(result, :description, study.summary)
+
   // Whichever check offers a fix, it rewrites no words but a figure's, and offers only what's owed.
   // One that rewords a figure comes with its sentence.
   claim every finding in result { fix_is_confined(study, study.statements(), finding) }
@@ -121,7 +126,10 @@ fn review(study: Study, eligible: Int) -> List<Finding> {
   found.extend(pool_findings)
   found.extend(promise_findings)
   found.extend(consent_checks.omissions(study, stated))
+  found.extend(consent_checks.check_unread(:sheet, study.sheet))
   found.extend(listing_findings)
+  found.extend(consent_checks.check_unread(:title, study.title))
+  found.extend(consent_checks.check_unread(:description, study.summary))
   found.extend(study_checks.check_details(study))
   prove has_problem(credit_findings) == not soundness.pays_the_rate(study)
   prove has_problem(promise_findings) == not soundness.figures_are_kept(design, stated)

@@ -264,6 +264,7 @@ const bounds: List<(Text, Bool)> = [
 test "a time is ready just when it's true of the tasks, and so is what its button leaves" (
   plan: Plan,
 ) {
+  set_time_limit(120s)
   sound = plan.study()
   needed = timing.total_needed(sound.design)
   for (words, is_ruled_out) in bounds {

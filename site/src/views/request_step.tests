@@ -62,3 +62,22 @@ test "a time in doubt in the listing is answered here" {
   expect tab.texts(css(".letter dd")).last()
     == "The researcher says that “30-minute” is about the task “Survey” in: A 30-minute survey"
 }
+
+test "a time that wasn't read is passed on to the coordinator" {
+  sheet = "The study takes 55 minutes. Duration (minutes): 30. A reminder comes from the administrator."
+  var study = stroop_study(sheet)
+  study.summary = "It only takes a few minutes!"
+  tab = open_with(study)
+  tab.click("Request")
+  cautions: List<Text> = [
+    "The consent sheet says “Duration (minutes): 30.” This time wasn't checked.",
+    "The description says “It only takes a few minutes!” This time wasn't checked.",
+  ]
+  expect tab.texts(css(".stamp")) == ["Ready to send"]
+  expect tab.texts(css(".checks .caution .message")) == cautions
+  expect tab.texts(css(".letter dd")).reversed()[..2] == cautions.reversed()
+
+  tab.type("Study title", "Spare a minute?")
+  expect tab.texts(css(".checks .caution .message"))[1]
+    == "The title says “Spare a minute?” This time wasn't checked."
+}
