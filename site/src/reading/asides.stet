@@ -78,7 +78,5 @@ fn is_unit_of_pay(sentence: Sentence, time: Figure) -> Bool {
 }
 
 fn is_rate(sentence: Sentence, credits: Figure, time: Figure) -> Bool {
-  time.amount.is_time()
-    and 0 < time.first - credits.end <= 2
-    and is_unit_of_pay(sentence, time)
+  time.amount.is_time() and 0 < time.first - credits.end <= 2 and is_unit_of_pay(sentence, time)
 }

@@ -95,5 +95,6 @@ fn is_joiner(sentence: Sentence, at: Int) -> Bool {
 fn is_filler(word: Str) -> Bool {
   numbers.is_mark(word)
     or numbers.is_hedge(word)
-    or word is "," | "+" | "up" | "as" | "much" | "long" | "at" | "most" | "even" | "maybe" | "perhaps" | "less" | "fewer" | "than" | "under"
+    or word is "," | "+" | "up" | "as" | "much" | "long" | "at" | "most" | "even" | "maybe"
+      | "perhaps" | "less" | "fewer" | "than" | "under"
 }

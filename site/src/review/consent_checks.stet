@@ -102,7 +102,9 @@ fn say_minutes(study: Study, statement: Statement, minutes: Int) -> Fix? {
   quote = statement.bare.lower_ascii()
   is_adjective = ["-minute", "-min", "-hour", "-hr", "hourlong"].any(end => quote.ends_with(end))
     or statement.sentence.lower_ascii().contains("{quote}-long")
-  if not is_adjective { return say(study, statement, "{opening}{wording.minutes(minutes)}") }
+  if not is_adjective {
+    return say(study, statement, "{opening}{wording.minutes(minutes)}")
+  }
 
   has_article = quote.starts_with("a ") or quote.starts_with("an ")
   article = if has_article { "{statement.bare.first_bytes(1)} " } else { "" }

@@ -183,8 +183,22 @@ test "a fix doesn't turn a range upside down" {
 
 // The ends of a range are # and %.
 const range_forms: List<Text> = [
-  "# to %", "#-%", "# – %", "#—%", "#--%", "#~%", "# or %", "#- to %", "# through %", "# up to %",
-  "# to about %", "**#** to **%**", "#+ to %", "# to as much as %", "# to less than %", "between about # and %",
+  "# to %",
+  "#-%",
+  "# – %",
+  "#—%",
+  "#--%",
+  "#~%",
+  "# or %",
+  "#- to %",
+  "# through %",
+  "# up to %",
+  "# to about %",
+  "**#** to **%**",
+  "#+ to %",
+  "# to as much as %",
+  "# to less than %",
+  "between about # and %",
 ]
 
 type End = Int where 1 <= it <= 120
@@ -265,8 +279,16 @@ const leads: List<Text> = [
 ]
 
 const times: List<Text> = [
-  "5 minutes", "less than 30 minutes", "Under an hour", "30 minutes", "90 minutes", "Half an hour", "a half-hour", "an hour-long",
-  "5-minute", "30 min. or so",
+  "5 minutes",
+  "less than 30 minutes",
+  "Under an hour",
+  "30 minutes",
+  "90 minutes",
+  "Half an hour",
+  "a half-hour",
+  "an hour-long",
+  "5-minute",
+  "30 min. or so",
 ]
 
 const endings: List<Text> = [". ", " break. ", " survey. ", ", ", " or ", " and ", "\n", "\n\n"]

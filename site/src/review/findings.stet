@@ -48,7 +48,8 @@ pub fn Change.apply(self, edit study: Study) {
   // A change to the sheet touches nothing else, but for the corrections that follow a rewording. A
   // change of credit doesn't touch the sheet.
   claim match self {
-    :reword(_, _, _) => identical(study, Study { ..was, sheet: study.sheet, corrections: study.corrections })
+    :reword(_, _, _) =>
+      identical(study, Study { ..was, sheet: study.sheet, corrections: study.corrections })
     :append(_) => identical(study, Study { ..was, sheet: study.sheet })
     :offer(_, _) => identical(study, Study { ..was, design: study.design })
   }

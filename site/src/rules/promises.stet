@@ -77,7 +77,8 @@ pub fn judge(design: Design, amount: Amount, subject: Subject) -> Verdict {
     (result is :too_short(_, _)) == overruns(design, subject, minutes - 1)
   }
 
-  // Every wrong credit and count of sessions is caught too, and a figure that's right always passes.
+  // Every wrong credit and count of sessions is caught too, and a figure that's right always
+  // passes.
   claim (result is :agrees | :not_a_promise | :too_long(_)) == is_kept(design, amount, subject)
 
   if subject == :other { return :not_a_promise }
@@ -174,7 +175,8 @@ pub fn broken_for_session(design: Design, stated: [Statement], number: Int) -> (
       is_about_it = statement.subject == :each_session
         or statement.subject == :session(number)
         or (statement.subject == :whole_study and design.sessions.size == 1)
-      is_broken = is_about_it and judge(design, statement.amount, :session(number)) is :too_short(_, _)
+      is_broken =
+        is_about_it and judge(design, statement.amount, :session(number)) is :too_short(_, _)
       if is_broken { some((minutes, statement.amount is :under(_))) } else { none }
     })
     .min_by(((minutes, is_under)) => (minutes, not is_under))
