@@ -26,7 +26,10 @@ test "a request goes from blank to ready" {
   tab.type("Supervisor", "Dr. Who")
   tab.type("Ethics approval", "7")
   tab.type("Email", "ada")
-  expect tab.texts(css(".message")) == ["The request needs a valid email address."]
+  expect tab.texts(css(".message")) == [
+    "The request needs a valid email address.",
+    "43 of those who could take part are under 18, and may need a parent's permission.",
+  ]
 
   tab.type("Email", "ada@example.edu")
   expect tab.has_text(css(".stamp"), "Ready to send")

@@ -18,7 +18,7 @@ pub type Review {
   pub readonly found: List<Finding>,
 }
   claim @screened.requirements == @study.requirements
-  claim @found == review(@study, @screened.eligible)
+  claim @found == review(@study, @screened.eligible, @screened.minors)
   claim is_ready(@found) == soundness.is_sound(@study, @screened.eligible)
 
 // The screening is passed in so that the page needn't screen the pool again at every keystroke.
@@ -26,7 +26,7 @@ pub fn Review.new(study: Study, screened: Screening) -> Review {
   require screened.requirements == study.requirements
   claim result.study == study and identical(result.screened, screened)
 
-  Review { study, screened, found: review(study, screened.eligible) }
+  Review { study, screened, found: review(study, screened.eligible, screened.minors) }
 }
 
 pub fn is_ready(found: [Finding]) -> Bool {
@@ -57,8 +57,9 @@ spec fn fix_is_confined(study: Study, stated: [Statement], finding: Finding) -> 
   }
 }
 
-// `eligible` is how many of the pool meet the study's requirements.
-fn review(study: Study, eligible: Int) -> List<Finding> {
+// `eligible` is how many of the pool meet the study's requirements, and `minors` is how many of
+// those are under 18.
+fn review(study: Study, eligible: Int, minors: Int) -> List<Finding> {
   // Anything unsound keeps a request a draft, and a sound one always passes.
   claim is_ready(result) == soundness.is_sound(study, eligible)
 
@@ -80,8 +81,9 @@ fn review(study: Study, eligible: Int) -> List<Finding> {
     }
   }
 
-  // A guess can't hide a time that's too short for the study. Unless she has answered for it, a time
-  // that's taken for a task's is that task's very length, or else is enough for the whole study.
+  // A guess can't hide a time that's too short for the study. Unless she has answered for it, a
+  // time that's taken for a task's is that task's very length, or else is enough for the whole
+  // study.
   claim if is_ready(result) {
     every it in study.statements() + study.listing_statements() {
       if it.amount is :minutes(minutes) and it.subject is :task(name) and not it.is_answered {
@@ -107,6 +109,11 @@ fn review(study: Study, eligible: Int) -> List<Finding> {
   claim consent_checks.reports_unread(result, :title, study.title)
   claim consent_checks.reports_unread(result, :description, study.summary)
 
+  // If any who could take part are under 18, a caution gives their number.
+  claim minors == 0 or any it in result {
+    it.severity == :caution and decimal_with_commas(minors).is_prefix_of(it.message)
+  }
+
   // Whichever check offers a fix, it rewrites no words but a figure's, and offers only what's owed.
   // One that rewords a figure comes with its sentence.
   claim every finding in result { fix_is_confined(study, study.statements(), finding) }
@@ -124,6 +131,7 @@ fn review(study: Study, eligible: Int) -> List<Finding> {
   var found = study_checks.check_design(design)
   found.extend(credit_findings)
   found.extend(pool_findings)
+  found.extend(study_checks.check_minors(minors))
   found.extend(promise_findings)
   found.extend(consent_checks.omissions(study, stated))
   found.extend(consent_checks.check_unread(:sheet, study.sheet))

@@ -9,14 +9,14 @@ fn sound_study() -> Study {
 }
 
 fn summary(study: Study, eligible: Int = 600) -> List<Text> {
-  review(study, eligible)
+  review(study, eligible, 0)
     .filter(it => it.step != :consent)
     .map(it => "{it.severity.name}: {it.message}")
 }
 
 test "a sound study is ready, and the example isn't" {
-  expect review(sound_study(), 600) == []
-  expect not is_ready(review(example.nap_study(), 600))
+  expect review(sound_study(), 600, 0) == []
+  expect not is_ready(review(example.nap_study(), 600, 0))
 }
 
 test "a blank study says what it needs" {
@@ -31,7 +31,7 @@ test "the pool has to hold the recruits, and should hold twice as many" {
     == ["problem: You need 108 people, but only 107 in the pool could take part."]
   expect summary(sound_study(), eligible: 108)
     == ["caution: You need 108 people, which is over half of the 108 who could take part."]
-  expect is_ready(review(sound_study(), 108))
+  expect is_ready(review(sound_study(), 108, 0))
   expect summary(sound_study(), eligible: 216) == []
 }
 
@@ -73,7 +73,7 @@ test "the listing's words can't promise too short a time either" {
 }
 
 fn problems(study: Study) -> List<Text> {
-  review(study, 600).filter(it => it.severity == :problem).map(it => it.message)
+  review(study, 600, 0).filter(it => it.severity == :problem).map(it => it.message)
 }
 
 // The proofs take the reading of a sheet as given, so these tests start from its words.
@@ -93,9 +93,9 @@ test "a minute too few keeps any design a draft, in the sheet or the description
     else panic("no conditions")
   for minutes in [longest - 1, longest] {
     promise = "The study takes {minutes} minutes."
-    expect is_ready(review(Study { ..sound, sheet: "{sound.sheet} {promise}" }, 600))
+    expect is_ready(review(Study { ..sound, sheet: "{sound.sheet} {promise}" }, 600, 0))
       == (minutes == longest)
-    expect is_ready(review(Study { ..sound, summary: promise }, 600)) == (minutes == longest)
+    expect is_ready(review(Study { ..sound, summary: promise }, 600, 0)) == (minutes == longest)
   }
 }
 
@@ -127,7 +127,7 @@ test "two sessions that are described in the same words can each be corrected" {
   stated = study.statements()
   study.correct(Correction { context: stated[stated.size - 2].context, subject: :session(1) })
   study.correct(Correction { context: stated[stated.size - 1].context, subject: :session(2) })
-  expect review(study, 600) == []
+  expect review(study, 600, 0) == []
 }
 
 test "a promise about a task covers every task of that name, however it's typed" {
@@ -225,7 +225,7 @@ test "a false promise in everyday words isn't overlooked" {
 test "less than the tasks need is too short, and its fix leaves a true sentence" {
   time = each("less than 55 minutes", "under half an hour")
   var study = stroop_study("The study takes {time}.")
-  found = review(study, 600)
+  found = review(study, 600, 0)
   expect found.map(it => (it.severity, it.message)) == [
     (
       :problem,
@@ -236,7 +236,7 @@ test "less than the tasks need is too short, and its fix leaves a true sentence"
   fix = found[0].fix else panic("there's no fix")
   fix.change.apply(edit study)
   expect study == stroop_study("The study takes up to 55 minutes.")
-  expect review(study, 600) == []
+  expect review(study, 600, 0) == []
 }
 
 test "a bound that the tasks keep to is ready" {
@@ -271,16 +271,16 @@ test "a time is ready just when it's true of the tasks, and so is what its butto
     for minutes in [needed - 1, needed, needed + 1, needed + 40] {
       promise = "The study takes {words.replace("#", "{minutes}")}."
       is_true = if is_ruled_out { needed < minutes } else { needed <= minutes }
-      expect (promise, is_ready(review(Study { ..sound, summary: promise }, 600)))
+      expect (promise, is_ready(review(Study { ..sound, summary: promise }, 600, 0)))
         == (promise, is_true)
 
       var study = Study { ..sound, sheet: "{promise}\n\n{sound.sheet}" }
-      found = review(study, 600).filter(it => it.step == :consent)
+      found = review(study, 600, 0).filter(it => it.step == :consent)
       expect (promise, is_ready(found)) == (promise, is_true)
 
       fix = found.first()?.fix else continue
       fix.change.apply(edit study)
-      expect review(study, 600).filter(it => it.step == :consent) == []
+      expect review(study, 600, 0).filter(it => it.step == :consent) == []
     }
   }
 }
@@ -289,7 +289,10 @@ test "a time that's guessed to be a task's is in doubt just when it's between th
   (frame, task) = each(("If you consent it takes #.", 5), ("The survey takes #.", 20))
   sound = stroop_study("The study takes 55 minutes.")
   for minutes in task..=60 {
-    for (time, is_short) in [("{minutes} minutes", minutes < 55), ("under {minutes + 1} minutes", minutes < 55)] {
+    for (time, is_short) in [
+      ("{minutes} minutes", minutes < 55),
+      ("under {minutes + 1} minutes", minutes < 55),
+    ] {
       words = frame.replace("#", time)
       is_longer = minutes > task or time.starts_with("under")
       for study in [
@@ -297,10 +300,16 @@ test "a time that's guessed to be a task's is in doubt just when it's between th
         Study { ..sound, title: words },
         Study { ..sound, summary: words },
       ] {
-        doubts = review(study, 600).filter(it => it.severity == :problem)
+        doubts = review(study, 600, 0).filter(it => it.severity == :problem)
         expect (words, doubts.size) == (words, Int(is_longer and is_short))
         expect doubts.all(it => it.fix is none and it.message.ends_with("Choose what it's about."))
       }
     }
   }
+}
+
+test "minors are a caution, even if there's only one" {
+  expect review(sound_study(), 600, 1).map(it => (it.severity, it.message)) == [
+    (:caution, "1 of those who could take part is under 18, and may need a parent's permission."),
+  ]
 }

@@ -134,6 +134,16 @@ pub fn check_pool(recruits: Int, eligible: Int) -> List<Finding> {
   [caution(:eligibility, "{need}, which is over half of the {count} who could take part.")]
 }
 
+pub fn check_minors(minors: Int) -> List<Finding> {
+  claim not has_problem(result) and fixes_only_append(result)
+  claim result.is_empty() == (minors == 0)
+
+  if minors == 0 { return [] }
+  who =
+    "{minors.with_commas()} of those who could take part {if minors == 1 { "is" } else { "are" }}"
+  [caution(:eligibility, "{who} under 18, and may need a parent's permission.")]
+}
+
 pub fn check_details(study: Study) -> List<Finding> {
   claim has_problem(result) == not soundness.has_details(study)
   claim fixes_only_append(result)

@@ -6,6 +6,8 @@ import ./prescreen { Answer, Member, Question }
 pub const least_age = 16
 pub const greatest_age = 70
 
+const adult_age = 18
+
 pub type Age = Int where least_age <= it <= greatest_age
 
 pub data AgeLimits { youngest: Age, oldest: Age } where youngest <= oldest
@@ -23,6 +25,7 @@ pub type Screening {
   pub readonly requirements: List<Requirement>,
   pub readonly pool_size: Int,
   pub readonly eligible: Int,
+  pub readonly minors: Int,  // They're among the eligible.
   pub readonly excluded: Int,
   pub readonly excluded_for_several: Int,
   pub readonly effects: List<Effect>,  // In the order of the requirements.
@@ -30,6 +33,7 @@ pub type Screening {
   claim @pool_size == @pool.size and @effects.size == @requirements.size
 
   claim @eligible == qualifying(@pool, @requirements)
+  claim @minors == qualifying_minors(@pool, @requirements)
 
 // A study has at most one requirement with each label.
 pub fn Requirement.label(self) -> Text {
@@ -60,7 +64,7 @@ pub fn Requirement.keeps_to_its_question(self) -> Bool {
 
 // Each requirement that can be added, as it starts out.
 pub fn suggestions() -> List<Requirement> {
-  var all: List<Requirement> = [:age(AgeLimits { youngest: 18, oldest: greatest_age })]
+  var all: List<Requirement> = [:age(AgeLimits { youngest: adult_age, oldest: greatest_age })]
   for question in Question.all {
     refused = question.answers().filter(answer => answer.is_usually_refused)
     all.push(:answer(AnswerRule { question, refused }))
@@ -98,6 +102,10 @@ fn reason_count(member: Member, requirements: [Requirement]) -> Int {
 // How many of the pool meet every one of these requirements.
 pub spec fn qualifying(pool: [Member], requirements: [Requirement]) -> Int {
   pool.count(member => requirements.all(it => not it.excludes(member)))
+}
+
+pub spec fn qualifying_minors(pool: [Member], requirements: [Requirement]) -> Int {
+  pool.count(member => member.age < 18 and requirements.all(it => not it.excludes(member)))
 }
 
 pub fn screen(pool: [Member], requirements: [Requirement]) -> Screening {
@@ -141,6 +149,9 @@ pub fn screen(pool: [Member], requirements: [Requirement]) -> Screening {
     requirements,
     pool_size: pool.size,
     eligible: pool.size - excluded,
+    minors: pool.count(
+      member => member.age < adult_age and reason_count(member, requirements) == 0
+    ),
     excluded,
     excluded_for_several: pool.count(member => reason_count(member, requirements) > 1),
     effects: requirements.map(requirement => effect(pool, requirements, requirement)),

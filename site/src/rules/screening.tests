@@ -48,3 +48,9 @@ test "a requirement that refuses every answer says so" {
   rule = AnswerRule { question: :hearing, refused: [:normal_hearing, :poor_hearing] }
   expect Requirement.answer(rule).accepted() == "Nobody"
 }
+
+test "a minor is counted only if no requirement excludes them" {
+  expect screen(six_people(), []).minors == 1
+  expect screen(six_people(), [refusing(:left_hand)]).minors == 0
+  expect screen(six_people(), [adults()]).minors == 0
+}

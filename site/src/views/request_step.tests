@@ -64,7 +64,8 @@ test "a time in doubt in the listing is answered here" {
 }
 
 test "a time that wasn't read is passed on to the coordinator" {
-  sheet = "The study takes 55 minutes. Duration (minutes): 30. A reminder comes from the administrator."
+  sheet =
+    "The study takes 55 minutes. Duration (minutes): 30. A reminder comes from the administrator."
   var study = stroop_study(sheet)
   study.summary = "It only takes a few minutes!"
   tab = open_with(study)
@@ -80,4 +81,18 @@ test "a time that wasn't read is passed on to the coordinator" {
   tab.type("Study title", "Spare a minute?")
   expect tab.texts(css(".checks .caution .message"))[1]
     == "The title says “Spare a minute?” This time wasn't checked."
+}
+
+test "the coordinator is told of those under 18, who still count" {
+  tab = open_with(stroop_study("The study takes 55 minutes."))
+  expect tab.count(css(".message")) == 0
+
+  tab.click("Eligibility")
+  tab.click("Drop Age")
+  tab.click("Request")
+  caution = "43 of those who could take part are under 18, and may need a parent's permission."
+  expect tab.texts(css(".checks .caution .message")) == [caution]
+  expect tab.texts(css(".stamp")) == ["Ready to send"]
+  expect tab.texts(css(".letter dd")).reversed()[..2]
+    == [caution, "1,200 of a synthetic pool of 1,200"]
 }
