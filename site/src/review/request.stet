@@ -1,7 +1,7 @@
 // The request that goes to the coordinator. The page and the plain text both come from this.
 import ../reading/statements { Statement }
 import ../rules/budget
-import ../rules/design { Design }
+import ../rules/design { Design, Involves }
 import ../rules/screening { Screening, qualifying }
 import ../rules/study { Study }
 import ../rules/timing
@@ -106,7 +106,7 @@ pub fn write(reviewed: Review) -> Request {
     Section { heading: "Researcher", entries: researcher(study) },
     Section { heading: "Requested", entries: requested(study) },
     Section { heading: "Listing", entries: listing(study) },
-    Section { heading: "Design", entries: schedule(study.design) },
+    Section { heading: "Design", entries: schedule(study.design) + disclosures(study.design) },
     Section { heading: "Eligibility", entries: eligibility(study, screened) },
     Section { heading: "For your attention", entries: notes(study, found) },
   ]
@@ -235,6 +235,18 @@ fn schedule(design: Design) -> List<Entry> {
   }
 
   entries
+}
+
+// The tasks that participants have to be told about, by what they involve.
+fn disclosures(design: Design) -> List<Entry> {
+  Involves.all.filter(it => it != :nothing).filter_map(involves => {
+    names = design.sessions.flat_map(
+      session => session.tasks
+        .filter(task => task.involves == involves)
+        .map(task => "{task.title()} (session {design.number_of(session)})")
+    )
+    if names.is_empty() { none } else { entry(involves.label, names.join(", ")) }
+  })
 }
 
 fn eligibility(study: Study, screened: Screening) -> List<Entry> {

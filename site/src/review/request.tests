@@ -2,6 +2,7 @@ import ../reading/statements { Correction }
 import ../rules/example
 import ../rules/pool
 import ../rules/screening
+import ./helpers { Plan }
 
 fn request_for(study: Study) -> Request {
   write(Review(study, screening.screen(pool.synthetic(), study.requirements)))
@@ -48,6 +49,7 @@ test "the example's request, in full" {
     Session 2, 13 minutes: Delayed recall (9), Sleep diary (4)
     Puzzles: Session 1, 43 minutes: Intro (5), Word learning (12), Jigsaw (20), Recall test (6)
     Session 2, 13 minutes: Delayed recall (9), Sleep diary (4)
+    Body sensors: EEG setup (session 1)
 
     ELIGIBILITY
     Could take part: 563 of a synthetic pool of 1,200
@@ -90,4 +92,28 @@ test "the coordinator is told of a figure that was guessed to promise nothing" {
     "Not checked: “2 credits” in: Earn 2 credits per 30 minutes.",
     "Not checked: “30 minutes” in: Earn 2 credits per 30 minutes.",
   ]
+}
+
+test "the design names just the tasks that involve each thing, in order" (plan: Plan) {
+  var design = plan.study().design
+  for edit session in design.sessions { session.id = 20 - session.id }
+
+  var expected = List<Entry>()
+  for (involves, label) in [
+    (Involves.recording, "Audio or video"),
+    (:sensors, "Body sensors"),
+    (:distress, "Upsetting content"),
+    (:deception, "Deception"),
+  ] {
+    var names = List<Text>()
+    for at, session in design.sessions {
+      for task in session.tasks {
+        if task.involves == involves { names.push("{task.name} (session {at + 1})") }
+      }
+    }
+
+    if not names.is_empty() { expected.push(Entry { label, value: names.join(", ") }) }
+  }
+
+  expect disclosures(design) == expected
 }

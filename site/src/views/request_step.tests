@@ -96,3 +96,26 @@ test "the coordinator is told of those under 18, who still count" {
   expect tab.texts(css(".letter dd")).reversed()[..2]
     == [caution, "1,200 of a synthetic pool of 1,200"]
 }
+
+test "the design says what the tasks involve, on the page and in the copy" {
+  tab = open_with(
+    stroop_study("The study takes 55 minutes. There is a recording and a debriefing.")
+  )
+  tab.type("To disclose about task 2 of session 1", "Deception")
+  tab.type("To disclose about task 3 of session 1", "Audio or video")
+  tab.type("To disclose about task 4 of session 1", "Audio or video")
+  tab.click("Request")
+  expect tab.texts(css(".stamp")) == ["Ready to send"]
+
+  design = ".letter section:nth-of-type(4)"
+  recorded = "Stroop task (session 1), Debriefing (session 1)"
+  expect tab.texts(css("{design} h3")) == ["Design"]
+  expect tab.texts(css("{design} dt")) == ["Condition 1", "Audio or video", "Deception"]
+  expect tab.texts(css("{design} dd"))[1..] == [recorded, "Survey (session 1)"]
+
+  tab.click("Copy as text")
+  text = tab.copied() else panic("nothing was copied")
+  expect text.contains(
+    "(5)\nAudio or video: {recorded}\nDeception: Survey (session 1)\n\nELIGIBILITY"
+  )
+}
