@@ -39,3 +39,10 @@ test "any figure can be corrected by itself, even if the sheet and the listing u
   expect (study.statements() + study.listing_statements()).map(it => it.is_corrected)
     == List.filled_by(6, other => other == at)
 }
+
+test "a request that was saved before bounds were read opens with its corrections" {
+  saved = `{"title":"","summary":"","researcher":"","email":"","supervisor":"","approval":"","design":{"conditions":[{"id":1,"name":""}],"sessions":[{"id":1,"place":"lab","seats":1,"tasks":[],"credits":0.50}]},"goal":40,"dropout":10,"rate":"half_per_30","lab_hours_a_week":10,"requirements":[],"untested_requirements":"","sheet":"You rest for less than 5 minutes. You wait under 2-3 minutes.","corrections":[{"context":"you rest for less than <this> .","subject":"other"},{"context":"you wait under 2 - <this> .","subject":"other"}]}`
+  study = Study.read(saved) else panic("it didn't open")
+  expect study.statements().map(it => (it.amount, it.subject, it.is_corrected))
+    == [(:under(5), :other, true), (:under(3), :other, true)]
+}
