@@ -128,7 +128,7 @@ fn say_credits(study: Study, statement: Statement, credits: Credits) -> Fix? {
 }
 
 // Whether each sentence of this text that has a time which wasn't read is quoted in a caution.
-pub spec fn reports_unread(found: [Finding], source: Source, text: Str) -> Bool {
+spec fn quotes_unread(found: [Finding], source: Source, text: Str) -> Bool {
   every sentence in unread.sentences_in(text) {
     any it in found {
       it.severity == :caution
@@ -137,8 +137,23 @@ pub spec fn reports_unread(found: [Finding], source: Source, text: Str) -> Bool 
   }
 }
 
-pub fn check_unread(source: Source, text: Str) -> List<Finding> {
-  claim reports_unread(result, source, text)
+pub spec fn reports_unread_times(found: [Finding], study: Study) -> Bool {
+  quotes_unread(found, :sheet, study.sheet)
+    and quotes_unread(found, :title, study.title)
+    and quotes_unread(found, :description, study.summary)
+}
+
+pub fn check_unread(study: Study) -> List<Finding> {
+  claim reports_unread_times(result, study)
+  claim not has_problem(result) and fixes_only_append(result)
+
+  unread_in(:sheet, study.sheet)
+    + unread_in(:title, study.title)
+    + unread_in(:description, study.summary)
+}
+
+fn unread_in(source: Source, text: Str) -> List<Finding> {
+  claim quotes_unread(result, source, text)
   claim not has_problem(result) and fixes_only_append(result)
 
   unread.sentences_in(text)

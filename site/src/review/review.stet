@@ -105,9 +105,7 @@ fn review(study: Study, eligible: Int, minors: Int) -> List<Finding> {
   claim if is_ready(result) { eligible >= study.target().recruits }
 
   // Every mention of minutes or hours that wasn't read as a figure is reported.
-  claim consent_checks.reports_unread(result, :sheet, study.sheet)
-  claim consent_checks.reports_unread(result, :title, study.title)
-  claim consent_checks.reports_unread(result, :description, study.summary)
+  claim consent_checks.reports_unread_times(result, study)
 
   // If any who could take part are under 18, a caution gives their number.
   claim minors == 0 or any it in result {
@@ -119,29 +117,37 @@ fn review(study: Study, eligible: Int, minors: Int) -> List<Finding> {
   claim every finding in result { fix_is_confined(study, study.statements(), finding) }
 
   design = study.design
-  stated = study.statements()
   credit_findings = design.sessions.filter_map(session => study_checks.check_credit(study, session))
-  pool_findings = study_checks.check_pool(study.target().recruits, eligible)
-  promise_findings =
-    stated.filter_map(statement => consent_checks.check_statement(study, statement))
-  listed = study.listing_statements()
-  listing_findings =
-    listed.filter_map(statement => consent_checks.check_statement(study, statement))
+  minor_findings = study_checks.check_minors(minors)
+  unread_findings = consent_checks.check_unread(study)
 
   var found = study_checks.check_design(design)
   found.extend(credit_findings)
-  found.extend(pool_findings)
-  found.extend(study_checks.check_minors(minors))
-  found.extend(promise_findings)
-  found.extend(consent_checks.omissions(study, stated))
-  found.extend(consent_checks.check_unread(:sheet, study.sheet))
-  found.extend(listing_findings)
-  found.extend(consent_checks.check_unread(:title, study.title))
-  found.extend(consent_checks.check_unread(:description, study.summary))
+  found.extend(study_checks.check_pool(study.target().recruits, eligible))
+  found.extend(minor_findings)
+  found.extend(check_texts(study))
+  found.extend(unread_findings)
   found.extend(study_checks.check_details(study))
   prove has_problem(credit_findings) == not soundness.pays_the_rate(study)
-  prove has_problem(promise_findings) == not soundness.figures_are_kept(design, stated)
-  prove has_problem(listing_findings) == not soundness.figures_are_kept(design, listed)
+  prove every it in minor_findings { found.has(it) }
+  prove every it in unread_findings { found.has(it) }
 
   found
+}
+
+// The sheet, the title and the description.
+fn check_texts(study: Study) -> List<Finding> {
+  claim has_problem(result) == not soundness.texts_are_sound(study)
+  claim every finding in result { fix_is_confined(study, study.statements(), finding) }
+
+  stated = study.statements()
+  listed = study.listing_statements()
+  promise_findings =
+    stated.filter_map(statement => consent_checks.check_statement(study, statement))
+  listing_findings =
+    listed.filter_map(statement => consent_checks.check_statement(study, statement))
+  prove has_problem(promise_findings) == not soundness.figures_are_kept(study.design, stated)
+  prove has_problem(listing_findings) == not soundness.figures_are_kept(study.design, listed)
+
+  promise_findings + consent_checks.omissions(study, stated) + listing_findings
 }

@@ -15,10 +15,14 @@ pub spec fn is_sound(study: Study, eligible: Int) -> Bool {
   design_is_complete(study.design)
     and pays_the_rate(study)
     and eligible >= study.target().recruits
-    and figures_are_kept(study.design, study.statements())
+    and texts_are_sound(study)
+    and has_details(study)
+}
+
+pub spec fn texts_are_sound(study: Study) -> Bool {
+  figures_are_kept(study.design, study.statements())
     and leaves_nothing_out(study, study.statements())
     and figures_are_kept(study.design, study.listing_statements())
-    and has_details(study)
 }
 
 pub spec fn does_something(session: Session, condition: Condition) -> Bool {

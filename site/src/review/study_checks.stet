@@ -137,6 +137,7 @@ pub fn check_pool(recruits: Int, eligible: Int) -> List<Finding> {
 pub fn check_minors(minors: Int) -> List<Finding> {
   claim not has_problem(result) and fixes_only_append(result)
   claim result.is_empty() == (minors == 0)
+  claim every it in result { decimal_with_commas(minors).is_prefix_of(it.message) }
 
   if minors == 0 { return [] }
   who =
