@@ -87,14 +87,17 @@ fn gap_after(sentence: Sentence, first: Int) -> Int? {
 fn is_joiner(sentence: Sentence, at: Int) -> Bool {
   match sentence.word(at) {
     "to" | "or" | "through" | "until" | "-" | "—" | "−" | "~" => true
-    "and" => sentence.tokens[..at].any(token => token.word == "between")
+    "and" => sentence.tokens[..at].any(token => token.word is "between" | "least" | "minimum")
     else => false
   }
 }
 
+// As in "60 to as much as 90 minutes".
+const fillers: List<Text> = [
+  ",", "+", "up", "as", "much", "many", "long", "at", "most", "a", "maximum", "of", "no", "more",
+  "less", "fewer", "than", "under", "even", "maybe", "perhaps",
+]
+
 fn is_filler(word: Str) -> Bool {
-  numbers.is_mark(word)
-    or numbers.is_hedge(word)
-    or word is "," | "+" | "up" | "as" | "much" | "long" | "at" | "most" | "even" | "maybe"
-      | "perhaps" | "less" | "fewer" | "than" | "under"
+  numbers.is_mark(word) or numbers.is_hedge(word) or fillers.has(word)
 }

@@ -198,7 +198,11 @@ const range_forms: List<Text> = [
   "#+ to %",
   "# to as much as %",
   "# to less than %",
+  "# to as many as %",
+  "# to a maximum of %",
+  "# to no more than %",
   "between about # and %",
+  "at least # and at most %",
 ]
 
 type End = Int where 1 <= it <= 120
