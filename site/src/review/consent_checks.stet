@@ -42,8 +42,8 @@ pub fn check_statement(study: Study, statement: Statement) -> Finding? {
     == (not promises.is_kept(study.design, statement.amount, statement.subject)
       or promises.needs_an_answer(study.design, statement))
 
-  // No button rewords a time until she has said what it's about.
-  claim if promises.needs_an_answer(study.design, statement) { result?.fix is none }
+  // No button cuts a time down to a guessed task until she has said what it's about.
+  claim if promises.outlasts_guessed_task(study.design, statement) { result?.fix is none }
 
   design = study.design
   step = step_of(statement.source)
@@ -67,7 +67,11 @@ pub fn check_statement(study: Study, statement: Statement) -> Finding? {
     :too_long(advertised) => caution(
       step,
       "{about}, which is longer than the {wording.minutes(advertised)} advertised.",
-      say_minutes(study, statement, advertised),
+      if promises.is_unsettled(design, statement) {
+        none
+      } else {
+        say_minutes(study, statement, advertised)
+      },
     )
     :wrong_credits(offered) => problem(
       step,

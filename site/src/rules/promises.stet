@@ -89,30 +89,41 @@ pub fn judge(design: Design, amount: Amount, subject: Subject) -> Verdict {
   }
 }
 
-// Whether a time that's only guessed to be about a task is longer than that task, and shorter than
-// the whole study's tasks.
-pub spec fn needs_an_answer(design: Design, statement: Statement) -> Bool {
+// Whether a time that's only guessed to be about a task is longer than that task.
+pub spec fn outlasts_guessed_task(design: Design, statement: Statement) -> Bool {
   :task(name) = statement.subject else return false
-  (minutes, most) = match statement.amount {
-    :minutes(minutes) => (minutes, minutes)
-    :under(minutes) => (minutes, minutes - 1)
-    else => return false
-  }
-
+  (:minutes(minutes) | :under(minutes)) = statement.amount else return false
   not statement.is_answered
     and is_in_design(design, statement.subject)
     and (every session in design.sessions {
       every task in session.tasks { not task.is_called(name) or task.minutes < minutes }
     })
-    and overruns(design, :whole_study, most)
+}
+
+// Whether such a time is shorter than the whole study's tasks, too.
+pub spec fn needs_an_answer(design: Design, statement: Statement) -> Bool {
+  most = match statement.amount {
+    :minutes(minutes) => minutes
+    :under(minutes) => minutes - 1
+    else => return false
+  }
+
+  outlasts_guessed_task(design, statement) and overruns(design, :whole_study, most)
+}
+
+// If the guess is wrong, cutting such a time down to its task would make a false promise.
+pub fn is_unsettled(design: Design, statement: Statement) -> Bool {
+  claim result == outlasts_guessed_task(design, statement)
+
+  not statement.is_answered
+    and statement.subject is :task(_)
+    and judge(design, statement.amount, statement.subject) is :too_long(_)
 }
 
 pub fn is_in_doubt(design: Design, statement: Statement) -> Bool {
   claim result == needs_an_answer(design, statement)
 
-  not statement.is_answered
-    and statement.subject is :task(_)
-    and judge(design, statement.amount, statement.subject) is :too_long(_)
+  is_unsettled(design, statement)
     and judge(design, statement.amount, :whole_study) is :too_short(_, _)
 }
 

@@ -154,3 +154,27 @@ test "she may answer that the guess was right, which is saved and listed until i
   )
   expect verdict(tab) == "1 problem to fix"
 }
+
+test "a time that's enough for the study isn't cut down to a guessed task until she answers" {
+  tab = open_with(
+    stroop_study("The study takes 55 minutes. If you consent the study will take 55 minutes.")
+  )
+  tab.click("Consent")
+  expect verdict(tab) == "Ready to send"
+  expect tab.texts(css(".checks .caution .message")) == [
+    "The consent sheet says “55 minutes” for the task “Consent”, which is longer than the 5 minutes advertised.",
+  ]
+  expect tab.count(css("button.small")) == 0
+  expect tab.texts(css(".figure option:checked"))[1] == "Choose…"
+
+  tab.type("Subject of figure 2", "the whole study")
+  expect tab.count(css(".message")) == 0
+
+  tab.click("Undo")
+  tab.type("Subject of figure 2", "the task “Consent”")
+  expect tab.texts(css(".checks button.small")) == ["Say “5 minutes”"]
+  tab.click("Request")
+  expect tab.texts(css(".letter dt")).last() == "Confirmed"
+  expect tab.texts(css(".letter dd")).last()
+    == "The researcher says that “55 minutes” is about the task “Consent” in: If you consent the study will take 55 minutes."
+}

@@ -27,10 +27,10 @@ pub view Readings(heading: Str, stated: [Statement]) {
 
 view Reading(number: Int, statement: Statement) {
   live choices = subjects_for(draft.current, statement)
-  live is_in_doubt = promises.is_in_doubt(draft.current.design, statement)
+  live is_unsettled = promises.is_unsettled(draft.current.design, statement)
 
-  // A time in doubt has nothing chosen, so that choosing the guess is an answer too.
-  live chosen: Int = if @is_in_doubt { -1 } else { @choices.find(statement.subject) else 0 }
+  // An unsettled time has nothing chosen, so that choosing the guess is an answer too.
+  live chosen: Int = if @is_unsettled { -1 } else { @choices.find(statement.subject) else 0 }
 
   fn correct(choice: Int) {
     correction = Correction { context: statement.context, subject: @choices[choice] }
@@ -42,7 +42,7 @@ view Reading(number: Int, statement: Statement) {
       <strong>"“{statement.quote}”"</strong>
       <span class="muted">"is about"</span>
       <select aria-label="Subject of figure {number}" value={@chosen} on.change={correct(value)}>
-        if @is_in_doubt { <option value="-1" disabled>"Choose…"</option> }
+        if @is_unsettled { <option value="-1" disabled>"Choose…"</option> }
         for at, subject in @choices key at {
           <option value="{at}">{consent_checks.subject_name(subject)}</option>
         }
