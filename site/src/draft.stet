@@ -56,7 +56,8 @@ pub fn change(make_change: pure fn(edit Study), burst: Str = "") {
 
 // Undo doesn't outlast a reload, so a request that someone wrote is saved when it's replaced.
 pub fn start_over(next: Study) {
-  if @current != Study() and @current != example.nap_study() { @set_aside.set(@current) }
+  unwritten = [Study(), example.nap_study(), example.undated_nap_study()]
+  if not unwritten.has(@current) { @set_aside.set(@current) }
   change(it => it = copy next)
 }
 

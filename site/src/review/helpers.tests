@@ -1,5 +1,5 @@
 import ../rules/credit { Offer, Rate }
-import ../rules/design { Condition, Design, Involves, Session, Task }
+import ../rules/design { Condition, Design, Gap, Involves, Session, Task }
 import ../rules/example
 import ../rules/screening { AgeLimits }
 import ../rules/study { Study }
@@ -14,7 +14,7 @@ type Length = Int where 1 <= it <= 240
 type Conditions = Int where 1 <= it <= 8
 
 data Chore { name: Pick, minutes: Length, is_skipped_by_first: Bool, involves: Involves }
-data Visit { minutes: Length, chores: List<Chore> } where chores.size <= 4
+data Visit { minutes: Length, chores: List<Chore>, gap: Gap? } where chores.size <= 4
 
 // The makings of a sound study, small enough that no session earns more than can be offered.
 pub data Plan { conditions: Conditions, first: Visit, later: List<Visit>, rate: Rate }
@@ -32,7 +32,7 @@ fn session_for(visit: Visit, id: Int) -> Session {
     })
   }
 
-  Session { id, tasks }
+  Session { id, tasks, gap: visit.gap }
 }
 
 // It pays the pool's rate, and has the sheet that the page drafts.
@@ -48,7 +48,7 @@ pub fn Plan.study(self) -> Study {
     design.sessions[at].credits = Offer.of(owed) else panic("the session is too long")
   }
 
-  study = Study { ..example.nap_study(), design, rate: @rate }
+  study = Study { ..example.undated_nap_study(), design, rate: @rate }
   Study { ..study, sheet: template.sheet(study) }
 }
 
@@ -73,3 +73,6 @@ pub fn stroop_study(words: Str) -> Study {
     sheet: "{words}\n\nYou get 1 credit. Voluntary; withdraw; risks; anonymous; contact.",
   }
 }
+
+// The build before timetables wrote this, with a correction to "two sessions".
+pub const old_example = `{"title":"Does a short nap protect new memories?","summary":"Learn some word pairs, take a break, and find out how many stayed with you overnight.","researcher":"Maya Okafor","email":"m.okafor@example.edu","supervisor":"Dr. Lena Brandt","approval":"PSY-0412","design":{"conditions":[{"id":1,"name":"Nap"},{"id":2,"name":"Quiet rest"},{"id":3,"name":"Puzzles"}],"sessions":[{"id":1,"place":"lab","seats":3,"tasks":[{"id":1,"name":"Intro","minutes":5,"skipped_by":[],"involves":"nothing"},{"id":2,"name":"Word learning","minutes":12,"skipped_by":[],"involves":"nothing"},{"id":3,"name":"EEG setup","minutes":10,"skipped_by":[2,3],"involves":"sensors"},{"id":4,"name":"Lights out","minutes":25,"skipped_by":[3],"involves":"nothing"},{"id":5,"name":"Jigsaw","minutes":20,"skipped_by":[1,2],"involves":"nothing"},{"id":6,"name":"Recall test","minutes":6,"skipped_by":[],"involves":"nothing"}],"credits":1.00},{"id":2,"place":"online","seats":1,"tasks":[{"id":1,"name":"Delayed recall","minutes":9,"skipped_by":[],"involves":"nothing"},{"id":2,"name":"Sleep diary","minutes":4,"skipped_by":[],"involves":"nothing"}],"credits":0.50}]},"goal":90,"dropout":15,"rate":"half_per_30","lab_hours_a_week":10,"requirements":[{"type":"age","youngest":18,"oldest":30},{"type":"answer","question":"english","refused":["learning"]},{"type":"answer","question":"sleep","refused":["short_sleep"]},{"type":"answer","question":"caffeine","refused":["much_caffeine"]},{"type":"answer","question":"medication","refused":["medicated"]}],"untested_requirements":"","sheet":"You are invited to take part in a study of how rest affects memory. You will learn pairs of words, take a break, and then be asked what you remember.\n\nThere are two sessions. The first session is in the lab and takes about 45 minutes. The second session is online the next day, and takes 15 minutes. Please avoid caffeine for 4 hours before you come in.\n\nYou will receive 1 credit for the study.\n\nTaking part is voluntary, and you may withdraw at any time without penalty. The risks are no greater than those of daily life. Your answers are confidential. If you have questions, contact Maya Okafor.","corrections":[{"context":"there are <this> .","subject":"other"}]}`

@@ -207,8 +207,9 @@ fn listing(study: Study) -> List<Entry> {
 
     place = if session.place == :online { "online" } else { "in the lab" }
     length = wording.minutes(timing.advertised(design, session))
+    gap = wording.gap(design, index).map(words => ", {words}") else ""
     entries.push(
-      entry("Session {index + 1}", "{length} {place}, for {wording.credits(session.credits)}")
+      entry("Session {index + 1}", "{length} {place}{gap}, for {wording.credits(session.credits)}")
     )
   }
 

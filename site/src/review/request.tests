@@ -39,7 +39,7 @@ test "the example's request, in full" {
     LISTING
     Description: Rest.
     Session 1: 60 minutes in the lab, for 1 credit
-    Session 2: 15 minutes online, for 0.5 credits
+    Session 2: 15 minutes online, 1 day after session 1, for 0.5 credits
     In all: 75 minutes, for 1.5 credits
 
     DESIGN

@@ -9,6 +9,7 @@ pub const max_sessions = 8
 
 pub type Minutes = Int where 1 <= it <= 1440, "Enter a whole number of minutes from 1 to 1,440."
 pub type Seats = Int where 1 <= it <= 500, "Enter a whole number from 1 to 500."
+pub type Gap = Int where 1 <= it <= 180, "Enter a whole number of days from 1 to 180."
 
 pub table Place | label: Str {
   lab           | "In the lab"
@@ -42,6 +43,7 @@ pub data Session {
   tasks: List<Task> = [],
   slot: Minutes? = none,  // The length that the researcher would like to advertise.
   credits: Offer = 0.5,
+  gap: Gap? = none,  // The days since the session before. The first session's is never used.
 }
 
 pub data Design { conditions: List<Condition>, sessions: List<Session> }
@@ -137,7 +139,10 @@ pub fn Design.change_session(edit self, id: Int, make_change: fn(edit Session)) 
   }
 }
 
+// The next session's gap was counted from this one, so it goes blank.
 pub fn Design.remove_session(edit self, id: Int) {
   if @sessions.size == 1 { return }
+  at = @sessions.find_where(session => session.id == id) else return
+  if at + 1 < @sessions.size { @sessions[at + 1].gap = none }
   @sessions.retain(session => session.id != id)
 }

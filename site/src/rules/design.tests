@@ -67,3 +67,9 @@ test "two sessions with one id are noticed" {
     sessions: [Session { id: 1 }, Session { id: 1 }],
   }.has_distinct_ids()
 }
+
+test "removing a session blanks just the gap that was counted from it" {
+  var design = Design { ..Design(), sessions: List.filled_by(4, id => Session { id, gap: id + 1 }) }
+  design.remove_session(1)
+  expect design.sessions[1..].map(it => it.gap) == [none, 4]
+}

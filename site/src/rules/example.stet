@@ -1,7 +1,9 @@
 // The request that a first visit shows. Its consent sheet has three mistakes for the page to catch.
+import time { Date }
 import ./design { Condition, Design, Session, Task }
 import ./screening { AgeLimits, AnswerRule }
 import ./study { Study }
+import ./term { Opening, Term }
 
 pub const title = "Does a short nap protect new memories?"
 
@@ -30,6 +32,12 @@ pub fn nap_study() -> Study {
     design: nap_design(),
     goal: 90,
     dropout: 15,
+    term: Term {
+      first_day: Date { year: 2027, month: 2, day: 1 },
+      last_day: Date { year: 2027, month: 4, day: 30 },
+      week: term.on_weekdays(Opening { opens: 13 * 60, closes: 17 * 60 }),
+      reset: 15,
+    },
     requirements: [
       :age(AgeLimits { youngest: 18, oldest: 30 }),
       :answer(AnswerRule { question: :english, refused: [:learning] }),
@@ -39,6 +47,13 @@ pub fn nap_study() -> Study {
     ],
     sheet,
   }
+}
+
+// The example as a browser may have saved it before there were timetables.
+pub fn undated_nap_study() -> Study {
+  var study = Study { ..nap_study(), term: Term {} }
+  study.design.sessions[1].gap = none
+  study
 }
 
 fn nap_design() -> Design {
@@ -62,7 +77,7 @@ fn nap_design() -> Design {
     ],
     sessions: [
       Session { id: 1, seats: 3, tasks: in_lab, credits: 1 },
-      Session { id: 2, place: :online, tasks: next_day, credits: 0.5 },
+      Session { id: 2, place: :online, tasks: next_day, credits: 0.5, gap: 1 },
     ],
   }
 }

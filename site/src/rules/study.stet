@@ -5,6 +5,7 @@ import ./credit { Rate }
 import ./design { Design }
 import ./recruiting { Dropout, Goal, Target }
 import ./screening { Requirement }
+import ./term { Term }
 
 pub type WeeklyHours = Int where 1 <= it <= 168, "Enter a whole number of hours from 1 to 168."
 
@@ -20,6 +21,7 @@ pub data Study {
   dropout: Dropout = 10,
   rate: Rate = :half_per_30,
   lab_hours_a_week: WeeklyHours = 10,
+  term: Term = Term {},
   requirements: List<Requirement> = [],
   untested_requirements: Text = "",
   sheet: Text = "",

@@ -1,3 +1,4 @@
+import ../review/helpers { old_example }
 import ./example
 import ./screening { AnswerRule }
 
@@ -45,4 +46,24 @@ test "a request that was saved before bounds were read opens with its correction
   study = Study.read(saved) else panic("it didn't open")
   expect study.statements().map(it => (it.amount, it.subject, it.is_corrected))
     == [(:under(5), :other, true), (:under(3), :other, true)]
+}
+
+test "the example that was saved before timetables opens with its correction, no dates and no gap" {
+  study = Study.read(old_example) else panic("it didn't open")
+  expect (study.term.first_day, study.term.last_day) == (none, none)
+  expect study.design.sessions[1].gap is none
+  expect study.statements().filter(it => it.is_corrected).map(it => it.quote) == ["two sessions"]
+  expect Study { ..study, corrections: [] } == example.undated_nap_study()
+}
+
+test "a file isn't opened with a term or a gap that the page would refuse" {
+  (right, wrong) = each(
+    (`"closes":1020`, `"closes":780`),
+    (`"closes":1020`, `"closes":1440`),
+    (`"reset":15`, `"reset":121`),
+    (`"gap":1`, `"gap":0`),
+    (`null,null]`, `null]`),
+    (`"closures":[]`, `"closures":[{"from":"2027-02-09","to":"2027-02-08"}]`),
+  )
+  expect Study.read(json.encode(example.nap_study()).replace(right, wrong)) is none
 }

@@ -9,7 +9,7 @@ import ./wording
 pub fn sheet(study: Study) -> Text {
   paragraphs = [
     "You are invited to take part in a psychology study.",
-    time_paragraph(study.design),
+    time_paragraph(study.design) + gap_sentences(study.design),
     credit_sentence(study.design),
     topics.required(study.design).map(topic => Text(topics.standard_sentence(topic))).join(" "),
   ]
@@ -31,6 +31,15 @@ pub fn time_paragraph(design: Design) -> Text {
 
   lines.push("That is {total} in total.")
   lines.join(" ")
+}
+
+fn gap_sentences(design: Design) -> Text {
+  var sentences = ""
+  for index in 0..design.sessions.size {
+    if wording.gap(design, index) is some(gap) { sentences.add(" Session {index + 1} is {gap}.") }
+  }
+
+  sentences
 }
 
 pub fn credit_sentence(design: Design) -> Text {

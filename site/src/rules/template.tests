@@ -25,3 +25,14 @@ test "a drafted sheet agrees with any design" (first: Minutes, later: List<Minut
   verdicts = study.statements().map(it => promises.judge(study.design, it.amount, it.subject))
   expect verdicts == List.filled(if count == 1 { 3 } else { count + 3 }, promises.Verdict.agrees)
 }
+
+test "a drafted sheet states just the gaps that are given" {
+  var study = example.nap_study()
+  for _ in 0..2 { study.design.add_session() }
+
+  study.design.sessions[0].gap = 5
+  study.design.sessions[3].gap = 7
+  expect sheet(study).contains(
+    " in total. Session 2 is 1 day after session 1. Session 4 is 7 days after session 3.\n"
+  )
+}

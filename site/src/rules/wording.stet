@@ -1,5 +1,6 @@
 // How figures are written for people to read.
 import ./credit { Credits }
+import ./design { Design }
 
 pub fn minutes(count: Int) -> Text { count.with_noun("minute", "minutes") }
 
@@ -33,4 +34,11 @@ pub fn credits(amount: Credits) -> Text {
 pub fn listed(items: [Text], last: Str) -> Text {
   if items.size <= 1 { return items.join("") }
   "{items[..items.size - 1].join(", ")} {last} {items[items.size - 1]}"
+}
+
+// As in "7 days after session 1", for the session at index 1.
+pub fn gap(design: Design, index: Size) -> Text? {
+  if index == 0 { return none }
+  days = try design.sessions[index].gap
+  "{days.with_noun("day", "days")} after session {index}"
 }

@@ -126,3 +126,15 @@ test "however a request is replaced, another tab can bring it back, and then swa
     expect (first.value("Study title"), second.value("Study title")) == (title, title)
   }
 }
+
+test "the example from before timetables doesn't push out the request that she had before" {
+  tab = open_tab("/")
+  tab.store(:local, "set_aside", json.encode(Study { ..Study(), title: "Mine" }))
+  tab.store(:local, "study", json.encode(example.undated_nap_study()))
+  for choice in ["Blank request", "The one you had before"] {
+    tab.click("New")
+    tab.click(choice)
+  }
+
+  expect tab.value("Study title") == "Mine"
+}

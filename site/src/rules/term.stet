@@ -1,0 +1,36 @@
+// When a study is tested, and when the lab can be had.
+import time { Date }
+
+// The minutes since midnight.
+pub type ClockTime = Int where 0 <= it < 1440
+pub type Reset = Int where 0 <= it <= 120, "Enter a whole number of minutes from 0 to 120."
+
+pub data Opening { opens: ClockTime, closes: ClockTime } where opens < closes
+
+// Both ends are included, so for a single day they're the same.
+pub data Closure { from: Date, to: Date } where from.day_number() <= to.day_number()
+
+// It starts with Monday, and has none for a day when the lab is closed.
+pub type Week = List<Opening?> where it.size == 7
+
+pub const office_hours = Opening { opens: 9 * 60, closes: 17 * 60 }
+
+pub data Term {
+  first_day: Date? = none,
+  last_day: Date? = none,
+  week: Week = on_weekdays(office_hours),
+  closures: List<Closure> = [],
+  reset: Reset = 0,
+}
+
+pub fn on_weekdays(opening: Opening) -> Week {
+  [opening, opening, opening, opening, opening, none, none]
+}
+
+pub fn Closure.covers(self, date: Date) -> Bool {
+  @from.day_number() <= date.day_number() <= @to.day_number()
+}
+
+pub fn Term.opening_on(self, date: Date) -> Opening? {
+  if @closures.any(closure => closure.covers(date)) { none } else { @week[date.weekday() - 1] }
+}
