@@ -1,9 +1,11 @@
+import time { Date }
 import ../rules/credit { Offer, Rate }
 import ../rules/design { Condition, Design, Gap, Involves, Session, Task }
 import ../rules/example
 import ../rules/screening { AgeLimits }
 import ../rules/study { Study }
 import ../rules/template
+import ../rules/term { Closure, Opening, Term }
 import ../rules/timing
 
 // Some of these are words that the drafted sheet uses too.
@@ -76,3 +78,79 @@ pub fn stroop_study(words: Str) -> Study {
 
 // The build before timetables wrote this, with a correction to "two sessions".
 pub const old_example = `{"title":"Does a short nap protect new memories?","summary":"Learn some word pairs, take a break, and find out how many stayed with you overnight.","researcher":"Maya Okafor","email":"m.okafor@example.edu","supervisor":"Dr. Lena Brandt","approval":"PSY-0412","design":{"conditions":[{"id":1,"name":"Nap"},{"id":2,"name":"Quiet rest"},{"id":3,"name":"Puzzles"}],"sessions":[{"id":1,"place":"lab","seats":3,"tasks":[{"id":1,"name":"Intro","minutes":5,"skipped_by":[],"involves":"nothing"},{"id":2,"name":"Word learning","minutes":12,"skipped_by":[],"involves":"nothing"},{"id":3,"name":"EEG setup","minutes":10,"skipped_by":[2,3],"involves":"sensors"},{"id":4,"name":"Lights out","minutes":25,"skipped_by":[3],"involves":"nothing"},{"id":5,"name":"Jigsaw","minutes":20,"skipped_by":[1,2],"involves":"nothing"},{"id":6,"name":"Recall test","minutes":6,"skipped_by":[],"involves":"nothing"}],"credits":1.00},{"id":2,"place":"online","seats":1,"tasks":[{"id":1,"name":"Delayed recall","minutes":9,"skipped_by":[],"involves":"nothing"},{"id":2,"name":"Sleep diary","minutes":4,"skipped_by":[],"involves":"nothing"}],"credits":0.50}]},"goal":90,"dropout":15,"rate":"half_per_30","lab_hours_a_week":10,"requirements":[{"type":"age","youngest":18,"oldest":30},{"type":"answer","question":"english","refused":["learning"]},{"type":"answer","question":"sleep","refused":["short_sleep"]},{"type":"answer","question":"caffeine","refused":["much_caffeine"]},{"type":"answer","question":"medication","refused":["medicated"]}],"untested_requirements":"","sheet":"You are invited to take part in a study of how rest affects memory. You will learn pairs of words, take a break, and then be asked what you remember.\n\nThere are two sessions. The first session is in the lab and takes about 45 minutes. The second session is online the next day, and takes 15 minutes. Please avoid caffeine for 4 hours before you come in.\n\nYou will receive 1 credit for the study.\n\nTaking part is voluntary, and you may withdraw at any time without penalty. The risks are no greater than those of daily life. Your answers are confidential. If you have questions, contact Maya Okafor.","corrections":[{"context":"there are <this> .","subject":"other"}]}`
+
+pub fn february(day: Int) -> Date { Date.of(2027, 2, day) else panic("no such day") }
+
+// It pays the pool's rate.
+pub fn lab_session(id: Int, minutes: Int, seats: Int = 1, gap: Gap? = none) -> Session {
+  credits = Offer.of(credit.owed(:half_per_30, minutes)) else panic("the session is too long")
+  Session { id, seats, gap, credits, tasks: [Task { id: 1, name: "Puzzles", minutes }] }
+}
+
+// Four people, in a lab that's open from 09:00 to 11:00 on weekdays, from 1 February to 30 April.
+pub fn morning_study(conditions: Int, sessions: [Session]) -> Study {
+  var study = Study { ..example.nap_study(), goal: 4, dropout: 0 }
+  study.design = Design { conditions: List.filled_by(conditions, id => Condition { id }), sessions }
+  study.term.week = term.on_weekdays(Opening { opens: 9 * 60, closes: 11 * 60 })
+  study.term.reset = 0
+  Study { ..study, sheet: template.sheet(study) }
+}
+
+// Two conditions come back after a week, and 8 February is closed.
+pub fn follow_up_study() -> Study {
+  var study = morning_study(2, [lab_session(1, 60), lab_session(2, 30, gap: 7)])
+  study.term.closures.push(Closure { from: february(8), to: february(8) })
+  study
+}
+
+// The first session seats four, but only two can come back the next day.
+pub fn pair_study() -> Study {
+  morning_study(1, [lab_session(1, 60, seats: 4), lab_session(2, 60, gap: 1)])
+}
+
+pub fn only_mondays(take study: Study) -> Study {
+  for weekday in 1..7 { study.term.week[weekday] = none }
+
+  study
+}
+
+type Few = Int where 1 <= it <= 4
+type Several = Int where 1 <= it <= 24
+
+data SketchedSession { quarters: Few, seats: Few, gap: Pick, place: Few }
+
+// The makings of a study with dates, whose few recruits have to compete for the room.
+pub data Sketch {
+  conditions: Few,
+  goal: Several,
+  first: SketchedSession,
+  later: List<SketchedSession>,
+  quarters_lost: [Pick; 7],
+  closes_early: Bool,
+  closures: List<(Several, Few)>,
+  reset: Few,
+  first_day: Few,
+  days: Several,
+} where later.size <= 3 and closures.size <= 3
+
+pub fn Sketch.study(self) -> Study {
+  var sessions = List<Session>()
+  for id, it in [@first] + @later {
+    session = lab_session(id, it.quarters * 15 - 2, seats: it.seats, gap: it.gap + 1)
+    sessions.push(Session { ..session, place: if it.place == 4 { :online } else { :lab } })
+  }
+
+  var study = Study { ..morning_study(@conditions, sessions), goal: 25 - @goal }
+  study.term.first_day = february(@first_day)
+  study.term.last_day = february(@first_day + 24 - @days)
+  study.term.closures =
+    @closures.map(((from, days)) => Closure { from: february(from), to: february(from + days - 1) })
+  study.term.reset = (@reset - 1) * 5
+  for weekday, quarters in @quarters_lost {
+    opens = 480 + weekday * 10
+    closes = opens + (8 - quarters) * 15 - Int(@closes_early)
+    study.term.week[weekday] = if quarters == 6 { none } else { Opening { opens, closes } }
+  }
+
+  study
+}
