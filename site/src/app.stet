@@ -13,6 +13,7 @@ import ./views/eligibility_step { EligibilityStep }
 import ./views/recruits_step { RecruitsStep }
 import ./views/request_step { RequestStep }
 import ./views/summary { Summary, VerdictButton }
+import ./views/timetable_step { TimetableStep }
 import ./views/toolbar { Notice, Toolbar }
 
 const config = site.Config { base: "./" }
@@ -94,6 +95,7 @@ view CurrentStep() {
   match @step {
     :design => <DesignStep/>
     :recruits => <RecruitsStep/>
+    :timetable => <TimetableStep/>
     :eligibility => <EligibilityStep/>
     :consent => <ConsentStep/>
     :request => <RequestStep/>

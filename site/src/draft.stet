@@ -8,6 +8,7 @@ import ./rules/example
 import ./rules/pool
 import ./rules/screening
 import ./rules/study { Study }
+import ./rules/timetable
 
 // A pause this long ends a burst of typing or sliding.
 const pause = 1500ms
@@ -28,6 +29,7 @@ live set_aside = storage.slot("set_aside", Study(), from_text: Study.read)
 pub live previous = @set_aside.found
 pub live current = @store.value
 pub live target = @current.target()
+pub live laid_out = timetable.lay_out(@current)
 pub live cost = budget.budget(@current.design, @target)
 pub live members = pool.synthetic()
 

@@ -6,6 +6,7 @@ import ../rules/study { Study }
 pub table Step | label: Str {
   design       | "Design"
   recruits     | "Recruits"
+  timetable    | "Timetable"
   eligibility  | "Eligibility"
   consent      | "Consent"
   request      | "Request"

@@ -9,6 +9,7 @@ import ./consent_checks
 import ./findings { Finding, has_problem }
 import ./soundness
 import ./study_checks
+import ./timetable_checks
 
 // A study with its own screening and all that the checks found in it. Only this file can make one,
 // so a request can't be stamped by other findings, or by a count for other requirements.
@@ -123,6 +124,7 @@ fn review(study: Study, eligible: Int, minors: Int) -> List<Finding> {
 
   var found = study_checks.check_design(design)
   found.extend(credit_findings)
+  found.extend(timetable_checks.check(study))
   found.extend(study_checks.check_pool(study.target().recruits, eligible))
   found.extend(minor_findings)
   found.extend(check_texts(study))

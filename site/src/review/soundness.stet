@@ -7,6 +7,7 @@ import ../rules/credit
 import ../rules/design { Condition, Design, Session }
 import ../rules/promises
 import ../rules/study { Study }
+import ../rules/timetable
 import ../rules/timing
 import ../rules/topics { Topic }
 
@@ -14,6 +15,7 @@ import ../rules/topics { Topic }
 pub spec fn is_sound(study: Study, eligible: Int) -> Bool {
   design_is_complete(study.design)
     and pays_the_rate(study)
+    and fits_the_term(study)
     and eligible >= study.target().recruits
     and texts_are_sound(study)
     and has_details(study)
@@ -54,6 +56,22 @@ pub spec fn design_is_complete(design: Design) -> Bool {
 pub spec fn pays_the_rate(study: Study) -> Bool {
   every session in study.design.sessions {
     session.credits >= credit.owed(study.rate, timing.advertised(study.design, session))
+  }
+}
+
+// With a date, there's a timetable that keeps to both. With none, a week's hours hold each lab
+// session.
+pub spec fn fits_the_term(study: Study) -> Bool {
+  if study.term.first_day is none and study.term.last_day is none {
+    lab_sessions_fit(study.design, study.lab_hours_a_week * 60)
+  } else {
+    timetable.lay_out(study) is some(table) and table.keeps_to_its_dates()
+  }
+}
+
+pub spec fn lab_sessions_fit(design: Design, minutes: Int) -> Bool {
+  every session in design.sessions {
+    if session.place == :lab { timing.advertised(design, session) <= minutes }
   }
 }
 

@@ -118,8 +118,21 @@ pub fn Timetable.ends(self) -> Date { @date(@extent().1) }
 
 pub fn Timetable.is_late(self, day: Int) -> Bool { day > time.days_between(@first_day, @last_day) }
 
+// Whether every session of every recruit falls on or before the last day. None is before day 0.
+pub spec fn Timetable.keeps_to_its_dates(self) -> Bool {
+  every starts in @placed {
+    every start, recruits in starts {
+      recruits == 0 or every visit in @visits {
+        start + visit.offset <= time.days_between(@first_day, @last_day)
+      }
+    }
+  }
+}
+
 // How many recruits would finish after the last day.
 pub fn Timetable.late_recruits(self) -> Int {
+  claim (result == 0) == @keeps_to_its_dates()
+
   var late = 0
   for day in 0..@slot_counts.size {
     if @is_late(day + @span()) { late += @starters_on(day) }

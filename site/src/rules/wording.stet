@@ -1,4 +1,5 @@
 // How figures are written for people to read.
+import time { Date }
 import ./credit { Credits }
 import ./design { Design }
 
@@ -41,4 +42,14 @@ pub fn gap(design: Design, index: Size) -> Text? {
   if index == 0 { return none }
   days = try design.sessions[index].gap
   "{days.with_noun("day", "days")} after session {index}"
+}
+
+pub fn date(day: Date) -> Text { "{day.day} {time.month_names[day.month - 1]} {day.year}" }
+
+// As in "1 to 17 February 2027". What the two dates share is said once.
+pub fn dates(from: Date, to: Date) -> Text {
+  if from == to { return date(to) }
+  if from.year != to.year { return "{date(from)} to {date(to)}" }
+  month = if from.month == to.month { "" } else { " {time.month_names[from.month - 1]}" }
+  "{from.day}{month} to {date(to)}"
 }

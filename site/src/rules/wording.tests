@@ -11,3 +11,13 @@ test "credits are written exactly" (units: u32) {
   amount = Credits.units(units)
   expect Credits.read(credit_count(amount).replace(",", "")) == amount
 }
+
+test "two dates say once what they share" {
+  (to, words) = each(
+    (Date { year: 2027, month: 2, day: 1 }, "1 February 2027"),
+    (Date { year: 2027, month: 2, day: 17 }, "1 to 17 February 2027"),
+    (Date { year: 2027, month: 4, day: 1 }, "1 February to 1 April 2027"),
+    (Date { year: 2028, month: 2, day: 1 }, "1 February 2027 to 1 February 2028"),
+  )
+  expect dates(Date { year: 2027, month: 2, day: 1 }, to) == words
+}

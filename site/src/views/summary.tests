@@ -50,8 +50,12 @@ test "a goal that the pool can't meet is a problem" {
   tab = open_tab("/")
   tab.click("Next: Recruits")
   enter(tab, "People who must finish", "510")
-  expect tab.texts(css(".message"))[0]
-    == "You need 600 people, but only 563 in the pool could take part."
+
+  // At nine people a weekday, 576 start by Thursday 29 April, and the last on Tuesday 4 May.
+  expect tab.texts(css(".message"))[..2] == [
+    "The timetable ends on 5 May 2027, after the last day of testing. 24 recruits would finish late.",
+    "You need 600 people, but only 563 in the pool could take part.",
+  ]
 }
 
 test "a stricter requirement turns a ready request back into a draft" {

@@ -1,0 +1,22 @@
+// When the lab can be had, and when every session then takes place.
+import ../draft
+import ../rules/wording
+
+pub view TimetableStep() {
+  <section class="panel">
+    <h2>"Timetable"</h2>
+    if draft.laid_out is some(table) {
+      <p class="answer">
+        <strong>{wording.dates(table.begins(), table.ends())}</strong>
+        if table.late_recruits() == 0 { ". That fits your dates." }
+      </p>
+    } else {
+      <p class="muted">
+        "There's no timetable yet. It takes both dates, every gap, a task in every session, and a place for every recruit."
+      </p>
+    }
+    for finding in draft.found if finding.step == :timetable key finding.message {
+      <p class="alert danger">{finding.message}</p>
+    }
+  </section>
+}
