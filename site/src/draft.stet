@@ -30,7 +30,7 @@ pub live previous = @set_aside.found
 pub live current = @store.value
 pub live target = @current.target()
 pub live laid_out = timetable.lay_out(@current)
-pub live cost = budget.budget(@current.design, @target)
+pub live cost = budget.budget(@current.design, @target).with_timetable(@laid_out)
 pub live members = pool.synthetic()
 
 // This stands between the study and the screening, so that other edits don't screen the pool again.

@@ -4,6 +4,8 @@ import ../rules/budget
 import ../rules/design { Design, Involves }
 import ../rules/screening { Screening, qualifying }
 import ../rules/study { Study }
+import ../rules/term { Week }
+import ../rules/timetable { Timetable }
 import ../rules/timing
 import ../rules/wording
 import ./consent_checks
@@ -30,7 +32,7 @@ spec fn lists(entries: [Entry], label: [u8], opening: [u8]) -> Bool {
 // What the coordinator grants.
 spec fn asks_for_the_budget(entries: [Entry], study: Study) -> Bool {
   target = study.target()
-  cost = budget.budget(study.design, target)
+  cost = budget.budget(study.design, target).with_timetable(timetable.lay_out(study))
   recruits = decimal_with_commas(target.recruits)
   ((any it in entries { it.label == "Recruits" and it.value == recruits })
       or lists(entries, "Recruits", recruits + ", "))
@@ -102,11 +104,13 @@ pub fn write(reviewed: Review) -> Request {
   study = reviewed.study
   screened = reviewed.screened
   found = reviewed.found
+  laid_out = timetable.lay_out(study)
   sections = [
     Section { heading: "Researcher", entries: researcher(study) },
-    Section { heading: "Requested", entries: requested(study) },
+    Section { heading: "Requested", entries: requested(study, laid_out) },
     Section { heading: "Listing", entries: listing(study) },
     Section { heading: "Design", entries: schedule(study.design) + disclosures(study.design) },
+    Section { heading: "Timetable", entries: bookings(laid_out) },
     Section { heading: "Eligibility", entries: eligibility(study, screened) },
     Section { heading: "For your attention", entries: notes(study, found) },
   ]
@@ -154,11 +158,12 @@ fn researcher(study: Study) -> List<Entry> {
   ]
 }
 
-fn requested(study: Study) -> List<Entry> {
+fn requested(study: Study, laid_out: Timetable?) -> List<Entry> {
+  proved require laid_out == timetable.lay_out(study)
   claim asks_for_the_budget(result, study)
 
   target = study.target()
-  cost = budget.budget(study.design, target)
+  cost = budget.budget(study.design, target).with_timetable(laid_out)
   conditions = study.design.conditions.size
   split = if conditions == 1 {
     ""
@@ -179,11 +184,15 @@ fn requested(study: Study) -> List<Entry> {
     ),
   ]
   if cost.lab_slots > 0 {
-    weeks = cost.lab_weeks(study.lab_hours_a_week).with_noun("week", "weeks")
+    period = match laid_out {
+      some(table) => wording.dates(table.begins(), table.ends())
+      none => "over at least {cost.lab_weeks(study.lab_hours_a_week).with_noun("week", "weeks")}"
+    }
+
     entries.push(
       entry(
         "Lab hours",
-        "{wording.hours(cost.lab_minutes)} in {cost.lab_slots.with_noun("slot", "slots")}, over {weeks}",
+        "{wording.hours(cost.lab_minutes)} in {cost.lab_slots.with_noun("slot", "slots")}, {period}",
       )
     )
   }
@@ -248,6 +257,37 @@ fn disclosures(design: Design) -> List<Entry> {
     )
     if names.is_empty() { none } else { entry(involves.label, names.join(", ")) }
   })
+}
+
+fn bookings(laid_out: Timetable?) -> List<Entry> {
+  table = laid_out else return []
+  closed = table.term.closures.map(it => wording.dates(it.from, it.to))
+  [
+    entry("Days of testing", wording.dates(table.first_day, table.last_day)),
+    entry("First session", wording.date(table.begins())),
+    entry("Last session", wording.date(table.ends())),
+    entry("Lab openings", openings(table.term.week)),
+    entry("Closed dates", if closed.is_empty() { "None" } else { closed.join("; ") }),
+    entry("Reset", "{wording.minutes(table.term.reset)} between slots"),
+  ]
+}
+
+// Days in a row that have the same hours are given together.
+fn openings(week: Week) -> Text {
+  var runs = List<Text>(), first = 0
+  for last, hours in week {
+    if last + 1 < week.size and week[last + 1] == hours { continue }
+    if hours is some(it) {
+      until = if first == last { "" } else { " to {term.weekdays[last]}" }
+      runs.push(
+        "{term.weekdays[first]}{until}, {wording.clock(it.opens)} to {wording.clock(it.closes)}"
+      )
+    }
+
+    first = last + 1
+  }
+
+  if runs.is_empty() { "None" } else { runs.join("; ") }
 }
 
 fn eligibility(study: Study, screened: Screening) -> List<Entry> {

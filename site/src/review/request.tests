@@ -2,7 +2,8 @@ import ../reading/statements { Correction }
 import ../rules/example
 import ../rules/pool
 import ../rules/screening
-import ./helpers { Plan }
+import ../rules/term { Closure, Opening, Term }
+import ./helpers { Plan, february, follow_up_study, old_example, pair_study }
 
 fn request_for(study: Study) -> Request {
   write(Review(study, screening.screen(pool.synthetic(), study.requirements)))
@@ -34,7 +35,7 @@ test "the example's request, in full" {
     Expected to finish: 90 after 15% dropout, for a goal of 90
     Participant hours: 135
     Credits: 162, where the pool's rate is 0.5 credits per 30 minutes
-    Lab hours: 36 in 36 slots, over 4 weeks
+    Lab hours: 36 in 36 slots, 1 to 17 February 2027
 
     LISTING
     Description: Rest.
@@ -50,6 +51,14 @@ test "the example's request, in full" {
     Puzzles: Session 1, 43 minutes: Intro (5), Word learning (12), Jigsaw (20), Recall test (6)
     Session 2, 13 minutes: Delayed recall (9), Sleep diary (4)
     Body sensors: EEG setup (session 1)
+
+    TIMETABLE
+    Days of testing: 1 February to 30 April 2027
+    First session: 1 February 2027
+    Last session: 17 February 2027
+    Lab openings: Monday to Friday, 13:00 to 17:00
+    Closed dates: None
+    Reset: 15 minutes between slots
 
     ELIGIBILITY
     Could take part: 563 of a synthetic pool of 1,200
@@ -67,11 +76,11 @@ test "the example's request, in full" {
 }
 
 test "figures that the example happens to have equal are told apart" {
-  var study = Study { ..example.nap_study(), goal: 100 }
+  var study = Study { ..example.undated_nap_study(), goal: 100 }
   study.design.sessions[0].slot = 90
   text = request_for(study).text()
   expect text.contains("Expected to finish: 102 after 15% dropout, for a goal of 100\n")
-  expect text.contains("Lab hours: 63 in 42 slots, over 7 weeks\n")
+  expect text.contains("Lab hours: 63 in 42 slots, over at least 7 weeks\n")
 }
 
 test "the coordinator is told of open problems, and of a promise that was explained away" {
@@ -116,4 +125,37 @@ test "the design names just the tasks that involve each thing, in order" (plan: 
   }
 
   expect disclosures(design) == expected
+}
+
+test "the lab's hours are the timetable's, and without one the weeks say “at least”" {
+  expect request_for(pair_study())
+    .text()
+    .contains("Lab hours: 6 in 6 slots, 1 to 4 February 2027\n")
+  for term in [Term {}, Term { ..pair_study().term, last_day: none }] {
+    text = request_for(Study { ..pair_study(), term }).text()
+    expect text.contains("Lab hours: 5 in 5 slots, over at least 1 week\n")
+    expect not text.contains("TIMETABLE")
+  }
+
+  saved = Study.read(old_example) else panic("it didn't open")
+  expect request_for(saved).text().contains("Lab hours: 36 in 36 slots, over at least 4 weeks\n")
+  expect request_for(saved).text().contains("Session 2: 15 minutes online, for 0.5 credits\n")
+}
+
+test "the request gives the sessions' own dates, the openings, the closed dates and each gap" {
+  var study = follow_up_study()
+  study.term.closures.push(Closure { from: february(15), to: february(19) })
+  study.term.week[3] = none
+  study.term.week[6] = Opening { opens: 605, closes: 1439 }
+  text = request_for(study).text()
+  expect text.contains(
+    "Session 2: 30 minutes in the lab, 7 days after session 1, for 0.5 credits\n"
+  )
+  expect text.contains("""
+    First session: 2 February 2027
+    Last session: 10 February 2027
+    Lab openings: Monday to Wednesday, 09:00 to 11:00; Friday, 09:00 to 11:00; Sunday, 10:05 to 23:59
+    Closed dates: 8 February 2027; 15 to 19 February 2027
+    Reset: 0 minutes between slots
+    """)
 }

@@ -3,6 +3,7 @@
 import ./credit { Credits }
 import ./design { Design, Session }
 import ./recruiting { Target }
+import ./timetable { Timetable }
 import ./timing
 
 pub data Budget {
@@ -20,6 +21,12 @@ pub fn Budget.lab_weeks(self, hours_a_week: Int) -> Int {
   claim (result - 1) * hours_a_week * 60 < @lab_minutes <= result * hours_a_week * 60
 
   @lab_minutes.ceil_div(hours_a_week * 60)
+}
+
+// A timetable may have to leave seats empty, so its slots take the place of the fewest possible.
+pub fn Budget.with_timetable(self, laid_out: Timetable?) -> Budget {
+  table = laid_out else return self
+  Budget { ..self, lab_slots: table.lab_slots(), lab_minutes: table.lab_minutes() }
 }
 
 pub fn total_offered(design: Design) -> Credits {

@@ -13,6 +13,10 @@ pub data Closure { from: Date, to: Date } where from.day_number() <= to.day_numb
 // It starts with Monday, and has none for a day when the lab is closed.
 pub type Week = List<Opening?> where it.size == 7
 
+pub const weekdays: List<Text> = [
+  "Monday", "Tuesday", "Wednesday", "Thursday", "Friday", "Saturday", "Sunday",
+]
+
 pub const office_hours = Opening { opens: 9 * 60, closes: 17 * 60 }
 
 pub data Term {

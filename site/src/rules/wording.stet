@@ -53,3 +53,6 @@ pub fn dates(from: Date, to: Date) -> Text {
   month = if from.month == to.month { "" } else { " {time.month_names[from.month - 1]}" }
   "{from.day}{month} to {date(to)}"
 }
+
+// As in "09:05", for the minutes since midnight.
+pub fn clock(minutes: Int) -> Text { "{(minutes / 60).zero_pad(2)}:{(minutes % 60).zero_pad(2)}" }

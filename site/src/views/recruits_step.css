@@ -11,3 +11,4 @@ progress { width: 100%; }
 label.inline { flex: none; white-space: nowrap; }
 .owed { white-space: normal; }
 .owed.danger { color: var(--bad); }
+.hours .dates { font-size: 1.15rem; white-space: normal; }

@@ -102,9 +102,17 @@ view Hours() {
           <dd>{wording.hours(cost.lab_minutes)}</dd>
           <dd>"{cost.lab_slots.with_noun("slot", "slots")}, one condition in each"</dd>
         </div>
+      }
+      if cost.lab_slots > 0 and draft.laid_out is some(table) {
+        <div>
+          <dt>"Dates of the sessions"</dt>
+          <dd class="dates">{wording.dates(table.begins(), table.ends())}</dd>
+          <dd>"By the timetable"</dd>
+        </div>
+      } else if cost.lab_slots > 0 {
         <div>
           <dt>"Weeks of testing"</dt>
-          <dd>{cost.lab_weeks(study.lab_hours_a_week).with_commas()}</dd>
+          <dd>"at least {cost.lab_weeks(study.lab_hours_a_week).with_commas()}"</dd>
           <dd>
             <label class="inline">
               <input

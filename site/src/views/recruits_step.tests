@@ -1,5 +1,7 @@
 import test_tabs { BrowserTab, css, open_tab }
-import ./helpers { enter }
+import ../review/helpers as studies { pair_study }
+import ../rules/example
+import ./helpers { enter, open_with }
 
 with test_tabs
 
@@ -19,12 +21,19 @@ test "the example's recruits, hours and credits" {
 
   // 108 people book 75 minutes. The conditions' tasks take 71, 61 and 56 minutes, for 36 people
   // each.
-  expect tab.texts(css(".hours dd"))[..5]
-    == ["135", "112.8 of them on tasks", "36", "36 slots, one condition in each", "4"]
+  expect tab.texts(css(".hours dd"))[..5] == [
+    "135",
+    "112.8 of them on tasks",
+    "36",
+    "36 slots, one condition in each",
+    "1 to 17 February 2027",
+  ]
+  expect not tab.is_visible("lab hours a week")
 }
 
 test "the figures follow the goal, the dropout and the lab's hours" {
-  tab = open_recruits()
+  tab = open_with(example.undated_nap_study())
+  tab.click("Recruits")
   enter(tab, "People who must finish", "1000")
   tab.type("Expected dropout", "30")
   enter(tab, "lab hours a week", "40")
@@ -33,7 +42,8 @@ test "the figures follow the goal, the dropout and the lab's hours" {
   expect tab.texts(css(".answer"))[0]
     == "Recruit 1,434 people, 478 in each condition. With 30% dropout, that leaves 1,002 for your goal of 1,000."
   expect tab.texts(css("figcaption .muted")) == List.filled(3, "334 finish, 144 spare")
-  expect tab.texts(css(".hours dd"))[2..5] == ["480", "480 slots, one condition in each", "12"]
+  expect tab.texts(css(".hours dd"))[2..5]
+    == ["480", "480 slots, one condition in each", "at least 12"]
 }
 
 test "a study that's all online needs no lab" {
@@ -60,4 +70,11 @@ test "running more people at a time takes fewer lab hours" {
 
   // Each of the three conditions has 36 recruits, who fill eight slots of an hour.
   expect tab.texts(css(".hours dd"))[2..4] == ["24", "24 slots, one condition in each"]
+}
+
+test "the lab's hours are the timetable's, even where that's more" {
+  tab = open_with(pair_study())
+  tab.click("Recruits")
+  expect tab.texts(css(".hours dd"))[2..5]
+    == ["6", "6 slots, one condition in each", "1 to 4 February 2027"]
 }

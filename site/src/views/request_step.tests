@@ -116,6 +116,6 @@ test "the design says what the tasks involve, on the page and in the copy" {
   tab.click("Copy as text")
   text = tab.copied() else panic("nothing was copied")
   expect text.contains(
-    "(5)\nAudio or video: {recorded}\nDeception: Survey (session 1)\n\nELIGIBILITY"
+    "(5)\nAudio or video: {recorded}\nDeception: Survey (session 1)\n\nTIMETABLE"
   )
 }
