@@ -48,7 +48,7 @@ test "every step fits a phone, with the most conditions and a long name" {
 
   expect tab.is_disabled("Add a condition")
   tab.type("Name of condition 1", "Supercalifragilistic".repeat(4))
-  for step in ["Design", "Recruits", "Eligibility", "Consent", "Request"] {
+  for step in ["Design", "Recruits", "Timetable", "Eligibility", "Consent", "Request"] {
     tab.click(step)
     expect (step, tab.overflows_horizontally(css("html"))) == (step, false)
   }
@@ -57,6 +57,6 @@ test "every step fits a phone, with the most conditions and a long name" {
 test "random use doesn't break the page" {
   set_time_limit(120s)
   tab = open_tab("/")
-  tab.click(each("Design", "Recruits", "Eligibility", "Consent", "Request"))
+  tab.click(each("Design", "Recruits", "Timetable", "Eligibility", "Consent", "Request"))
   tab.run_random_steps(30)
 }

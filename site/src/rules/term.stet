@@ -3,7 +3,7 @@ import time { Date }
 
 // The minutes since midnight.
 pub type ClockTime = Int where 0 <= it < 1440
-pub type Reset = Int where 0 <= it <= 120, "Enter a whole number of minutes from 0 to 120."
+pub type Reset = Int where 0 <= it <= 120
 
 pub data Opening { opens: ClockTime, closes: ClockTime } where opens < closes
 
@@ -37,4 +37,10 @@ pub fn Closure.covers(self, date: Date) -> Bool {
 
 pub fn Term.opening_on(self, date: Date) -> Opening? {
   if @closures.any(closure => closure.covers(date)) { none } else { @week[date.weekday() - 1] }
+}
+
+pub fn Term.close(edit self, closure: Closure) {
+  if @closures.has(closure) { return }
+  @closures.push(closure)
+  @closures.sort_by(it => it.from)
 }

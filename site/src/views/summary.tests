@@ -93,6 +93,7 @@ test "on every step, each button that rewords the sheet has beside it the senten
   (step, list) = each(
     ("Design", ".checks"),
     ("Recruits", ".checks"),
+    ("Timetable", ".checks"),
     ("Eligibility", ".checks"),
     ("Consent", ".checks"),
     ("Consent", ".readings"),

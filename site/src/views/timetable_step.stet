@@ -1,8 +1,11 @@
 // When the lab can be had, and when every session then takes place.
 import ../draft
 import ../rules/wording
+import ./term_fields { LabHours, TestingDays }
 
 pub view TimetableStep() {
+  <TestingDays/>
+  <LabHours/>
   <section class="panel">
     <h2>"Timetable"</h2>
     if draft.laid_out is some(table) {
