@@ -49,4 +49,8 @@ main { display: grid; grid-template-columns: minmax(0, 1fr); gap: 1rem 1.25rem; 
   .steps :global([role="tab"]) { gap: 0.2rem; margin: 0; padding-inline: 0; font-size: 0.88rem; }
 }
 
+@media screen and (width < 28rem) {
+  .steps { display: grid; grid-template-columns: repeat(3, 1fr); }
+}
+
 @media print { .bar, .heading, .steps, .next { display: none; } }

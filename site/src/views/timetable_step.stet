@@ -1,9 +1,13 @@
 // When the lab can be had, and when every session then takes place.
 import ../draft
 import ../rules/wording
+import ./calendar { Calendar }
 import ./term_fields { LabHours, TestingDays }
 
 pub view TimetableStep() {
+  live plan = draft.current.design
+  live names = List.filled_by(@plan.conditions.size, index => @plan.condition_title(index))
+
   <TestingDays/>
   <LabHours/>
   <section class="panel">
@@ -21,5 +25,6 @@ pub view TimetableStep() {
     for finding in draft.found if finding.step == :timetable key finding.message {
       <p class="alert danger">{finding.message}</p>
     }
+    if draft.laid_out is some(table) { <Calendar table={table} names={@names}/> }
   </section>
 }
