@@ -1,4 +1,6 @@
-import ../review/helpers { Sketch, february, follow_up_study, only_mondays, pair_study }
+import ../review/helpers {
+  Sketch, february, follow_up_study, largest_study, only_mondays, pair_study,
+}
 import ./example
 import ./term { Closure, Opening }
 
@@ -90,6 +92,12 @@ test "nobody is placed after the last date that can be written" {
   expect laid_out(study).ends() == Date { ..last_date, day: 17 }
   study.term.first_day = Date { ..last_date, day: 20 }
   expect lay_out(study) is none
+}
+
+test "the most that a study can ask for is placed" {
+  table = laid_out(largest_study())
+  expect (table.lab_slots(), table.lab_minutes()) == (400_000, 400_000)
+  expect table.slots_on(0).last()?.end == 1439
 }
 
 // The rest is a slow model, written from the ticket's words. It books each person into a slot.

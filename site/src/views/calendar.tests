@@ -62,3 +62,39 @@ test "a crowded day and a far-off week are drawn when she asks" {
   tab.click("Show week 21")
   expect shown_on(tab, "2027-06-21") == ["09:00–09:05 Condition 1 Session 2, 20 people"]
 }
+
+fn downloaded(study: Study) -> Text {
+  tab = open_calendar(study)
+  tab.click("Download CSV")
+  expect tab.downloads().map(file => file.name) == ["timetable.csv"]
+  tab.downloads()[0].text()
+}
+
+test "the example's CSV goes by date, with each day's online sessions after its slots" {
+  text = downloaded(example.nap_study())
+  expect text.lines().size == 73 and text.ends_with("2027-02-17,,,2,Puzzles,3\n")
+  expect text.starts_with("""
+    date,start,end,session,condition,people
+    2027-02-01,13:00,14:00,1,Nap,3
+    2027-02-01,14:15,15:15,1,Quiet rest,3
+    2027-02-01,15:30,16:30,1,Puzzles,3
+    2027-02-02,13:00,14:00,1,Quiet rest,3
+    2027-02-02,14:15,15:15,1,Puzzles,3
+    2027-02-02,15:30,16:30,1,Nap,3
+    2027-02-02,,,2,Nap,3
+    2027-02-02,,,2,Quiet rest,3
+    2027-02-02,,,2,Puzzles,3
+    2027-02-03,13:00,14:00,1,Puzzles,3
+    """)
+}
+
+test "a name is quoted if it needs to be, and can't run as a formula" {
+  var study = example.nap_study()
+  for at, name in ["Nap, short", `"Quiet" rest`, "=1+1"] { study.design.conditions[at].name = name }
+
+  expect downloaded(study).lines()[1..4] == [
+    `2027-02-01,13:00,14:00,1,"Nap, short",3`,
+    `2027-02-01,14:15,15:15,1,"""Quiet"" rest",3`,
+    `2027-02-01,15:30,16:30,1,"'=1+1",3`,
+  ]
+}

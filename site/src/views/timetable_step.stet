@@ -1,5 +1,8 @@
 // When the lab can be had, and when every session then takes place.
+import browser
+import icons { Icon }
 import ../draft
+import ../rules/timetable_csv
 import ../rules/wording
 import ./calendar { Calendar }
 import ./term_fields { LabHours, TestingDays }
@@ -11,7 +14,16 @@ pub view TimetableStep() {
   <TestingDays/>
   <LabHours/>
   <section class="panel">
-    <h2>"Timetable"</h2>
+    <header>
+      <h2>"Timetable"</h2>
+      if draft.laid_out is some(table) {
+        <button
+          on.click={Files.download(File([timetable_csv.write(table, @names)], "timetable.csv"))}
+        >
+          <Icon name={icons.download}/>"Download CSV"
+        </button>
+      }
+    </header>
     if draft.laid_out is some(table) {
       <p class="answer">
         <strong>{wording.dates(table.begins(), table.ends())}</strong>
