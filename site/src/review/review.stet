@@ -4,6 +4,7 @@ import ../rules/credit
 import ../rules/promises
 import ../rules/screening { Screening }
 import ../rules/study { Study }
+import ../rules/timetable
 import ../rules/timing
 import ./consent_checks
 import ./findings { Finding, has_problem }
@@ -104,6 +105,12 @@ fn review(study: Study, eligible: Int, minors: Int) -> List<Finding> {
   }
 
   claim if is_ready(result) { eligible >= study.target().recruits }
+
+  // A request with a date is ready only if every recruit's sessions fall within its dates.
+  claim if is_ready(result)
+      and (study.term.first_day is not none or study.term.last_day is not none) {
+    timetable.lay_out(study) is some(table) and table.keeps_to_its_dates()
+  }
 
   // Every mention of minutes or hours that wasn't read as a figure is reported.
   claim consent_checks.reports_unread_times(result, study)

@@ -9,7 +9,13 @@ import ./findings { Finding, fixes_only_append, has_problem, problem }
 import ./soundness
 
 pub fn check(study: Study) -> List<Finding> {
-  claim has_problem(result) == not soundness.fits_the_term(study)
+  claim if has_problem(result) { not soundness.fits_the_term(study) }
+
+  // A session that nobody does is left to the checks of the design.
+  claim if not has_problem(result) and soundness.design_is_complete(study.design) {
+    soundness.fits_the_term(study)
+  }
+
   claim fixes_only_append(result)
 
   match (study.term.first_day, study.term.last_day) {
@@ -33,6 +39,8 @@ fn check_weekly_hours(study: Study) -> List<Finding> {
 
 // Names each lab session that's longer than this, as in "Session 1 lasts 180 minutes".
 fn longer_than(design: Design, limit: Int) -> List<Text> {
+  claim result.is_empty() == soundness.lab_sessions_fit(design, limit)
+
   var named = List<Text>()
   for index, session in design.sessions {
     minutes = timing.advertised(design, session)
@@ -45,6 +53,9 @@ fn longer_than(design: Design, limit: Int) -> List<Text> {
 }
 
 fn check_gaps(design: Design) -> List<Finding> {
+  claim has_problem(result) == any session in design.sessions[1..] { session.gap is none }
+  claim fixes_only_append(result)
+
   var found = List<Finding>()
   for index in 1..design.sessions.size {
     if design.sessions[index].gap is none {

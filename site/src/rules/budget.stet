@@ -25,6 +25,12 @@ pub fn Budget.lab_weeks(self, hours_a_week: Int) -> Int {
 
 // A timetable may have to leave seats empty, so its slots take the place of the fewest possible.
 pub fn Budget.with_timetable(self, laid_out: Timetable?) -> Budget {
+  claim result == Budget { ..self, lab_slots: result.lab_slots, lab_minutes: result.lab_minutes }
+  claim match laid_out {
+    some(it) => result.lab_slots == it.slot_counts.sum() and result.lab_minutes == it.lab_minutes()
+    none => result == self
+  }
+
   table = laid_out else return self
   Budget { ..self, lab_slots: table.lab_slots(), lab_minutes: table.lab_minutes() }
 }

@@ -36,6 +36,13 @@ pub fn Closure.covers(self, date: Date) -> Bool {
 }
 
 pub fn Term.opening_on(self, date: Date) -> Opening? {
+  // The lab is open only in that weekday's hours, and never on a closed date.
+  claim if result is not none {
+    result == @week[date.weekday() - 1] and every it in @closures {
+      time.days_between(date, it.from) > 0 or time.days_between(it.to, date) > 0
+    }
+  }
+
   if @closures.any(closure => closure.covers(date)) { none } else { @week[date.weekday() - 1] }
 }
 

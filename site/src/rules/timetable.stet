@@ -1,10 +1,12 @@
 // When every session takes place. Days, conditions and sessions are all counted from 0.
 import time { Date }
 import ./design { Design }
-import ./placing { Starts, Visit }
+import ./placing { Starts, Visit, are_in_order, due, load, load_of, slots_for, starts_all }
 import ./study { Study }
-import ./term { Term }
+import ./term { Opening, Reset, Term }
 import ./timing
+
+part slots
 
 // Every session falls within this many days, counting the first day of testing.
 pub const max_days = 366
@@ -24,8 +26,41 @@ pub type Timetable {
   pub readonly first_day: Date,
   pub readonly last_day: Date,
   pub readonly visits: List<Visit>,
-  pub readonly placed: List<Starts>,    // By condition.
-  pub readonly slot_counts: List<Int>,  // By day.
+  pub readonly placed: List<Starts>,      // By condition.
+  pub readonly openings: List<Opening?>,  // By day,
+  pub readonly slot_counts: List<Int>,    // as these are.
+}
+  claim @visits.size >= 1 and are_in_order(@visits) and @slot_counts.size == @openings.size
+  claim every starts in @placed { starts_all(@visits, starts, starts.sum(), @openings.size) }
+  claim every day, opening in @openings {
+    load(@visits, @term.reset, @placed, day) <= room_in(opening, @term.reset)
+      and @slot_counts[day] == slots_needed(@visits, @placed, day)
+  }
+
+spec fn slots_needed(visits: [Visit], placed: [Starts], day: Int) -> Int {
+  placed.sum(starts => slots_needed_by(visits, starts, day))
+}
+
+spec fn slots_needed_by(visits: [Visit], starts: [Size], day: Int) -> Int {
+  visits.sum(visit => slots_for(visit, due(visit, starts, day)))
+}
+
+// Whether these are the design's sessions, at their advertised lengths and exactly the gaps apart.
+spec fn follow(visits: [Visit], design: Design) -> Bool {
+  visits.size <= design.sessions.size and every index, visit in visits {
+    visit.place == design.sessions[index].place
+      and visit.seats == design.sessions[index].seats
+      and visit.minutes == timing.advertised(design, design.sessions[index])
+      and if index == 0 {
+        visit.offset == 0
+      } else {
+        design.sessions[index].gap is some(gap) and visit.offset == visits[index - 1].offset + gap
+      }
+  }
+}
+
+spec fn people_in(groups: [Group], session: Int, condition: Int) -> Int {
+  groups.sum(it => if it.session == session and it.condition == condition { it.people } else { 0 })
 }
 
 // Whether there's enough to go on. Someone may still turn out to have no place.
@@ -39,11 +74,31 @@ pub fn can_be_tried(study: Study) -> Bool {
 }
 
 pub fn lay_out(study: Study) -> Timetable? {
+  // It has the study's own dates, sessions and openings.
+  claim if result is some(table) {
+    can_be_tried(study)
+      and table.term == study.term
+      and study.term.first_day == table.first_day
+      and study.term.last_day == table.last_day
+      and table.visits.size == study.design.sessions.size
+      and follow(table.visits, study.design)
+      and table.openings.size <= 366
+      and every day, opening in table.openings { opening == study.term.opening_on(table.date(day)) }
+  }
+
+  // Each of every condition's recruits starts once, and finishes within those days.
+  claim if result is some(table) {
+    table.placed.size == study.design.conditions.size and every starts in table.placed {
+      starts_all(table.visits, starts, study.target().recruits_each, table.openings.size)
+    }
+  }
+
   if not can_be_tried(study) { return none }
   term = study.term
   first_day = try term.first_day
   days = min(max_days, time.days_between(first_day, last_date) + 1)
-  room = List.filled_by(days, day => room_on(term, date_after(first_day, day)))
+  openings = List.filled_by(days, day => term.opening_on(date_after(first_day, day)))
+  room = openings.map(opening => room_in(opening, term.reset))
   visits = visits_of(study.design)
   conditions = study.design.conditions.size
   placed = try placing.place(visits, term.reset, room, conditions, study.target().recruits_each)
@@ -53,7 +108,49 @@ pub fn lay_out(study: Study) -> Timetable? {
     last_day: try term.last_day,
     visits,
     placed,
+    openings,
     slot_counts: List.filled_by(days, day => count_slots(visits, placed, day)),
+  }
+}
+
+// Nobody is booked into a slot that's too short for their tasks or has no seat for them, or into a
+// lab that's shut.
+pub proof fn every_slot_can_be_run(study: Study, table: Timetable, day: Size) {
+  require lay_out(study) == table and day < table.openings.size
+  claim every slot in table.slots_on(day) {
+    session = study.design.sessions[slot.group.session]
+    condition = study.design.conditions[slot.group.condition]
+    slot.end - slot.start >= timing.minutes_in(session, condition)
+      and slot.group.people <= session.seats
+      and study.term.opening_on(table.date(day)) is some(hours)
+      and hours.opens <= slot.start
+      and slot.end <= hours.closes
+  }
+}
+
+spec fn attending(slots: [Slot], online: [Group], session: Int, condition: Int) -> Int {
+  people_in(slots.map(slot => slot.group), session, condition)
+    + people_in(online, session, condition)
+}
+
+// As many of a condition as do a session on one day do the next session just its gap later.
+pub proof fn everyone_comes_back(
+  study: Study,
+  table: Timetable,
+  session: Size,
+  condition: Size,
+  day: Size,
+  later: Size,
+) {
+  require lay_out(study) == table and condition < study.design.conditions.size
+  require session + 1 < study.design.sessions.size and later < table.openings.size
+  require study.design.sessions[session + 1].gap is some(gap) and later == day + gap
+  claim if table.slots_on(day) returns slots
+      and table.online_on(day) returns online
+      and table.slots_on(later) returns later_slots
+      and table.online_on(later) returns later_online {
+    attending(later_slots, later_online, session + 1, condition)
+      == attending(slots, online, session, condition)
   }
 }
 
@@ -62,14 +159,19 @@ fn date_after(first_day: Date, days: Int) -> Date {
 }
 
 // The last slot of a day needs no reset, so the room counts as open for one reset longer.
-fn room_on(term: Term, date: Date) -> Size {
-  opening = term.opening_on(date) else return 0
-  opening.closes - opening.opens + term.reset
+fn room_in(opening: Opening?, reset: Reset) -> Size {
+  hours = opening else return 0
+  hours.closes - hours.opens + reset
 }
 
 fn visits_of(design: Design) -> List<Visit> {
+  claim result.size == design.sessions.size and follow(result, design) and are_in_order(result)
+
   var visits = List<Visit>(), offset = 0
   for index, session in design.sessions {
+    invariant visits.size == index and follow(visits, design) and are_in_order(visits)
+    invariant offset == if index == 0 { 0 } else { visits[index - 1].offset }
+
     if index > 0 { offset += session.gap else panic("the gap is blank") }
     minutes = timing.advertised(design, session)
     visits.push(Visit { place: session.place, seats: session.seats, minutes, offset })
@@ -79,10 +181,14 @@ fn visits_of(design: Design) -> List<Visit> {
 }
 
 fn slots_of(visit: Visit, starts: Starts, day: Size) -> Int {
+  claim result == slots_for(visit, due(visit, starts, day))
+
   if visit.place == :lab { visit.people_on(starts, day).ceil_div(visit.seats) } else { 0 }
 }
 
 fn count_slots(visits: [Visit], placed: [Starts], day: Size) -> Int {
+  claim result == slots_needed(visits, placed, day)
+
   placed.sum(starts => visits.sum(visit => slots_of(visit, starts, day)))
 }
 
@@ -91,8 +197,12 @@ pub fn Timetable.date(self, day: Size) -> Date { date_after(@first_day, day) }
 pub fn Timetable.lab_slots(self) -> Int { @slot_counts.sum() }
 
 pub fn Timetable.lab_minutes(self) -> Int {
+  claim result == range_list(0, @openings.size).sum(day => load(@visits, 0, @placed, day))
+
   var minutes = 0
   for day in 0..@slot_counts.size {
+    invariant minutes == range_list(0, day).sum(earlier => load(@visits, 0, @placed, earlier))
+
     minutes += @placed.sum(starts => @visits.sum(it => slots_of(it, starts, day) * it.minutes))
   }
 
@@ -135,44 +245,15 @@ pub fn Timetable.late_recruits(self) -> Int {
 
   var late = 0
   for day in 0..@slot_counts.size {
+    invariant late >= 0
+      and (late == 0) == every starts in @placed {
+        every start in 0..day {
+          starts[start] == 0 or start + @span() <= time.days_between(@first_day, @last_day)
+        }
+      }
+
     if @is_late(day + @span()) { late += @starters_on(day) }
   }
 
   late
-}
-
-pub fn Timetable.slots_on(self, day: Size) -> List<Slot> {
-  opening = @term.opening_on(@date(day)) else return []
-
-  // Each day that has slots begins one condition further on.
-  lead = @slot_counts[..day].count(count => count > 0)
-  var slots = List<Slot>(), start: Int = opening.opens
-  for turn in 0..@placed.size {
-    condition = (lead + turn) % @placed.size
-    for session, visit in @visits {
-      if visit.place != :lab { continue }
-      var waiting = visit.people_on(@placed[condition], day)
-      while waiting > 0 {
-        group = Group { session, condition, people: min(waiting, visit.seats) }
-        slots.push(Slot { start, end: start + visit.minutes, group })
-        start += visit.minutes + @term.reset
-        waiting -= group.people
-      }
-    }
-  }
-
-  slots
-}
-
-pub fn Timetable.online_on(self, day: Size) -> List<Group> {
-  var groups = List<Group>()
-  for session, visit in @visits {
-    if visit.place != :online { continue }
-    for condition, starts in @placed {
-      people = visit.people_on(starts, day)
-      if people > 0 { groups.push(Group { session, condition, people }) }
-    }
-  }
-
-  groups
 }

@@ -51,7 +51,7 @@ view Day(table: Timetable, names: [Text], day: Size) {
   live date = table.date(day)
   live slots = table.slots_on(day)
   live shown = if @is_unfolded { @slots.size } else { min(@slots.size, slots_unfolded) }
-  live is_closed = table.term.opening_on(@date) is none
+  live is_closed = table.openings[day] is none
 
   <div
     class="day"

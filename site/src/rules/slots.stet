@@ -1,0 +1,236 @@
+// Turns a timetable's counts into one day's slots and online sessions.
+part of timetable
+
+pub fn Timetable.slots_on(self, day: Size) -> List<Slot> {
+  require day < @openings.size
+
+  // No slot overlaps another, or the reset after it.
+  claim every later in 0..result.size {
+    every earlier in 0..later { result[earlier].end + @term.reset <= result[later].start }
+  }
+
+  // Each lies within the day's opening, has its session's length, and is neither empty nor
+  // overfull.
+  claim every slot in result {
+    @openings[day] is some(hours)
+      and hours.opens <= slot.start
+      and slot.end <= hours.closes
+      and @can_share_a_slot(slot.group)
+      and slot.end - slot.start == @visits[slot.group.session].minutes
+  }
+
+  // They hold everyone who is due in the lab that day, in their own condition, and nobody else.
+  claim @hold(result.map(slot => slot.group), day, 0, @placed.size)
+
+  // They're the slots and the minutes that the request asks for.
+  claim result.size == @slot_counts[day]
+  claim result.sum(slot => slot.end - slot.start) == load(@visits, 0, @placed, day)
+
+  groups = @lab_groups(day)
+  var slots = List<Slot>(), used = 0
+  for at, group in groups {
+    invariant slots.map(slot => slot.group) == groups[..at]
+    invariant used == @minutes_of(groups[..at], @term.reset)
+    invariant slots.sum(slot => slot.end - slot.start) == @minutes_of(groups[..at], 0)
+    invariant every later in 0..slots.size {
+      every earlier in 0..later { slots[earlier].end + @term.reset <= slots[later].start }
+    }
+
+    invariant every slot in slots {
+      @openings[day] is some(hours)
+        and hours.opens <= slot.start
+        and slot.end + @term.reset <= hours.opens + used
+        and @can_share_a_slot(slot.group)
+        and slot.end - slot.start == @visits[slot.group.session].minutes
+    }
+
+    opening = @openings[day] else panic("the lab is closed")
+    (start, minutes) = (opening.opens + used, @visits[group.session].minutes)
+    slots.push(Slot { start, end: start + minutes, group })
+    used += minutes + @term.reset
+  }
+
+  slots
+}
+
+spec fn Timetable.can_share_a_slot(self, group: Group) -> Bool {
+  group.session < @visits.size
+    and group.condition < @placed.size
+    and @visits[group.session].place == :lab
+    and 1 <= group.people <= @visits[group.session].seats
+}
+
+// Whether these groups have just those who are due in the lab, of the conditions in `from..to`.
+spec fn Timetable.hold(self, groups: [Group], day: Int, from: Int, to: Int) -> Bool {
+  every session, visit in @visits {
+    every condition, starts in @placed {
+      people_in(groups, session, condition)
+        == if visit.place == :lab and from <= condition < to { due(visit, starts, day) } else { 0 }
+    }
+  }
+}
+
+spec fn Timetable.minutes_of(self, groups: [Group], reset: Reset) -> Int {
+  claim result >= 0
+
+  groups.sum(it => if it.session < @visits.size { @visits[it.session].minutes + reset } else { 0 })
+}
+
+// Whether they do that in just the slots that were counted for those conditions.
+spec fn Timetable.are_booked(self, groups: [Group], day: Int, from: Int, to: Int) -> Bool {
+  0 <= from <= to <= @placed.size
+    and @hold(groups, day, from, to)
+    and (every group in groups { @can_share_a_slot(group) })
+    and groups.size == slots_needed(@visits, @placed[from..to], day)
+    and @minutes_of(groups, 0) == load(@visits, 0, @placed[from..to], day)
+    and @minutes_of(groups, @term.reset) == load(@visits, @term.reset, @placed[from..to], day)
+}
+
+// Each day that has slots begins one condition further on.
+fn Timetable.lab_groups(self, day: Size) -> List<Group> {
+  claim @are_booked(result, day, 0, @placed.size)
+
+  lead = @slot_counts[..day].count(count => count > 0) % @placed.size
+  prove @placed[0..lead] + @placed[lead..@placed.size] == @placed
+  @groups_between(day, lead, @placed.size) + @groups_between(day, 0, lead)
+}
+
+fn Timetable.groups_between(self, day: Size, from: Size, to: Size) -> List<Group> {
+  require from <= to <= @placed.size
+  claim @are_booked(result, day, from, to)
+
+  var groups = List<Group>()
+  for condition in from..to {
+    invariant @are_booked(groups, day, from, condition)
+
+    groups.append(@groups_of(day, condition))
+  }
+
+  groups
+}
+
+fn Timetable.groups_of(self, day: Size, condition: Size) -> List<Group> {
+  claim @are_booked(result, day, condition, condition + 1)
+
+  starts = @placed[condition]
+  var groups = List<Group>()
+  for session, visit in @visits {
+    invariant every group in groups { @can_share_a_slot(group) }
+    invariant groups.size == slots_needed_by(@visits[..session], starts, day)
+    invariant @minutes_of(groups, 0) == load_of(@visits[..session], 0, starts, day)
+    invariant @minutes_of(groups, @term.reset)
+      == load_of(@visits[..session], @term.reset, starts, day)
+    invariant every at, it in @visits {
+      every other in 0..@placed.size {
+        people_in(groups, at, other)
+          == if it.place == :lab and other == condition and at < session {
+            due(it, starts, day)
+          } else {
+            0
+          }
+      }
+    }
+
+    if visit.place == :lab {
+      groups.append(@split(Group { session, condition, people: visit.people_on(starts, day) }))
+    }
+  }
+
+  groups
+}
+
+// The full slots come first.
+fn Timetable.split(self, everyone: Group) -> List<Group> {
+  require everyone.session < @visits.size and @visits[everyone.session].place == :lab
+  require everyone.condition < @placed.size
+  claim every group in result { @can_share_a_slot(group) }
+  claim result.size == slots_for(@visits[everyone.session], everyone.people)
+  claim every reset: Reset {
+    @minutes_of(result, reset)
+      == placing.room_for(@visits[everyone.session], reset, everyone.people)
+  }
+
+  claim every session in 0..@visits.size {
+    every condition in 0..@placed.size {
+      people_in(result, session, condition)
+        == if session == everyone.session and condition == everyone.condition {
+          everyone.people
+        } else {
+          0
+        }
+    }
+  }
+
+  visit = @visits[everyone.session]
+  var groups = List<Group>(), seated = 0
+  while seated < everyone.people {
+    invariant seated == min(groups.size * visit.seats, everyone.people)
+      and (groups.size - 1) * visit.seats < everyone.people
+    invariant every group in groups { @can_share_a_slot(group) }
+    invariant every reset: Reset {
+      @minutes_of(groups, reset) == groups.size * (visit.minutes + reset)
+    }
+
+    invariant every session in 0..@visits.size {
+      every condition in 0..@placed.size {
+        people_in(groups, session, condition)
+          == if session == everyone.session and condition == everyone.condition {
+            seated
+          } else {
+            0
+          }
+      }
+    }
+
+    people = min(everyone.people - seated, visit.seats)
+    groups.push(Group { ..everyone, people })
+    seated += people
+  }
+
+  groups
+}
+
+pub fn Timetable.online_on(self, day: Size) -> List<Group> {
+  // They're everyone who is due online that day, in their own condition, and nobody else.
+  claim every at, visit in @visits {
+    every other, starts in @placed {
+      people_in(result, at, other)
+        == if visit.place == :online { due(visit, starts, day) } else { 0 }
+    }
+  }
+
+  var groups = List<Group>()
+  for session, visit in @visits {
+    invariant @list_online(groups, day, session, 0)
+
+    if visit.place != :online { continue }
+    for condition, starts in @placed {
+      invariant @list_online(groups, day, session, condition)
+
+      people = visit.people_on(starts, day)
+      if people > 0 { groups.push(Group { session, condition, people }) }
+    }
+  }
+
+  groups
+}
+
+// Whether these are the online groups that come before this session's for this condition.
+spec fn Timetable.list_online(
+  self,
+  groups: [Group],
+  day: Int,
+  session: Int,
+  condition: Int,
+) -> Bool {
+  every at, visit in @visits {
+    every other, starts in @placed {
+      people_in(groups, at, other)
+        == if visit.place == :online and (at < session or (at == session and other < condition)) {
+          due(visit, starts, day)
+        } else {
+          0
+        }
+    }
+  }
+}
