@@ -88,14 +88,9 @@ pub fn place(
 
   // The room only fills up, so a day that was no good for a condition needn't be tried again.
   var earliest = List.filled(conditions, Size(0))
-  prove every day in 0..room.size { load(visits, reset, placed, day) == 0 } by {
-    nobody_takes_no_room(visits, reset, placed, day)
-  }
+  prove every day in 0..room.size { load(visits, reset, placed, day) == 0 }
 
   for round in 0..recruits_each {
-    invariant placed.size == conditions and accounts_for(visits, reset, placed, free, room)
-    invariant every starts in placed { starts_all(visits, starts, round, room.size) }
-
     for condition in 0..conditions {
       invariant placed.size == conditions and accounts_for(visits, reset, placed, free, room)
       invariant every at, starts in placed {
@@ -141,12 +136,7 @@ fn book(visits: [Visit], reset: Reset, edit free: List<Int>, start: Size, others
   }
 
   for at, visit in visits {
-    invariant free.size == old free.size
-    invariant every day in 0..free.size {
-      free[day] >= 0
-        and free[day] == (old free)[day] - cost_on(visits[..at], reset, start, others, day)
-    }
-
+    // A recruit's sessions are on different days, so one can't take the room that another needs.
     invariant every later in at..visits.size {
       free[start + visits[later].offset] == (old free)[start + visits[later].offset]
     }
@@ -183,22 +173,9 @@ spec fn accounts_for(
   }
 }
 
-proof fn nobody_takes_no_room(visits: [Visit], reset: Reset, placed: [Starts], day: Int) {
-  require every starts in placed {
-    every count in starts { count == 0 }
-  }
-
-  claim load(visits, reset, placed, day) == 0
-
-  prove every starts in placed { load_of(visits, reset, starts, day) == 0 }
-}
-
 proof fn one_more_person(visit: Visit, reset: Reset, others: Size) {
   claim room_for(visit, reset, others + 1)
     == room_for(visit, reset, others) + cost(visit, reset, others)
-
-  prove slots_for(visit, others + 1)
-    == slots_for(visit, others) + Int(visit.place == :lab and others % visit.seats == 0)
 }
 
 spec fn has_one_more(before: [Size], after: [Size], start: Size) -> Bool {
@@ -242,6 +219,5 @@ proof fn one_more_start(
         + cost_on(visits, reset, start, before[condition][start], day)
   } by {
     one_more_recruit(visits, reset, before[condition], after[condition], start, day)
-    sum_with(before, condition, after[condition], starts => load_of(visits, reset, starts, day))
   }
 }

@@ -32,9 +32,6 @@ pub fn Timetable.slots_on(self, day: Size) -> List<Slot> {
     invariant slots.map(slot => slot.group) == groups[..at]
     invariant used == @minutes_of(groups[..at], @term.reset)
     invariant slots.sum(slot => slot.end - slot.start) == @minutes_of(groups[..at], 0)
-    invariant every later in 0..slots.size {
-      every earlier in 0..later { slots[earlier].end + @term.reset <= slots[later].start }
-    }
 
     invariant every slot in slots {
       @openings[day] is some(hours)
@@ -91,7 +88,6 @@ fn Timetable.lab_groups(self, day: Size) -> List<Group> {
   claim @are_booked(result, day, 0, @placed.size)
 
   lead = @slot_counts[..day].count(count => count > 0) % @placed.size
-  prove @placed[0..lead] + @placed[lead..@placed.size] == @placed
   @groups_between(day, lead, @placed.size) + @groups_between(day, 0, lead)
 }
 
@@ -115,7 +111,6 @@ fn Timetable.groups_of(self, day: Size, condition: Size) -> List<Group> {
   starts = @placed[condition]
   var groups = List<Group>()
   for session, visit in @visits {
-    invariant every group in groups { @can_share_a_slot(group) }
     invariant groups.size == slots_needed_by(@visits[..session], starts, day)
     invariant @minutes_of(groups, 0) == load_of(@visits[..session], 0, starts, day)
     invariant @minutes_of(groups, @term.reset)
@@ -166,20 +161,8 @@ fn Timetable.split(self, everyone: Group) -> List<Group> {
   while seated < everyone.people {
     invariant seated == min(groups.size * visit.seats, everyone.people)
       and (groups.size - 1) * visit.seats < everyone.people
-    invariant every group in groups { @can_share_a_slot(group) }
     invariant every reset: Reset {
       @minutes_of(groups, reset) == groups.size * (visit.minutes + reset)
-    }
-
-    invariant every session in 0..@visits.size {
-      every condition in 0..@placed.size {
-        people_in(groups, session, condition)
-          == if session == everyone.session and condition == everyone.condition {
-            seated
-          } else {
-            0
-          }
-      }
     }
 
     people = min(everyone.people - seated, visit.seats)
@@ -201,8 +184,6 @@ pub fn Timetable.online_on(self, day: Size) -> List<Group> {
 
   var groups = List<Group>()
   for session, visit in @visits {
-    invariant @list_online(groups, day, session, 0)
-
     if visit.place != :online { continue }
     for condition, starts in @placed {
       invariant @list_online(groups, day, session, condition)

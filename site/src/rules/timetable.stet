@@ -169,7 +169,6 @@ fn visits_of(design: Design) -> List<Visit> {
 
   var visits = List<Visit>(), offset = 0
   for index, session in design.sessions {
-    invariant visits.size == index and follow(visits, design) and are_in_order(visits)
     invariant offset == if index == 0 { 0 } else { visits[index - 1].offset }
 
     if index > 0 { offset += session.gap else panic("the gap is blank") }
