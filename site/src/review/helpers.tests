@@ -37,7 +37,7 @@ fn session_for(visit: Visit, id: Int) -> Session {
   Session { id, tasks, gap: visit.gap }
 }
 
-// It pays the pool's rate, and has the sheet that the page drafts.
+// It pays the pool's rate, has lab hours for the longest session, and has the drafted sheet.
 pub fn Plan.study(self) -> Study {
   visits = [@first] + @later
   var design = Design {
@@ -50,7 +50,7 @@ pub fn Plan.study(self) -> Study {
     design.sessions[at].credits = Offer.of(owed) else panic("the session is too long")
   }
 
-  study = Study { ..example.undated_nap_study(), design, rate: @rate }
+  study = Study { ..example.undated_nap_study(), design, rate: @rate, lab_hours_a_week: 20 }
   Study { ..study, sheet: template.sheet(study) }
 }
 
