@@ -108,6 +108,11 @@ pub fn pair_study() -> Study {
   morning_study(1, [lab_session(1, 60, seats: 4), lab_session(2, 60, gap: 1)])
 }
 
+pub fn on_quarter_hour(take study: Study) -> Study {
+  study.term.on_quarter_hour = true
+  study
+}
+
 pub fn only_mondays(take study: Study) -> Study {
   for weekday in 1..7 { study.term.week[weekday] = none }
 
@@ -115,9 +120,10 @@ pub fn only_mondays(take study: Study) -> Study {
 }
 
 type Few = Int where 1 <= it <= 4
+type Spare = Int where 0 <= it <= 2
 type Several = Int where 1 <= it <= 24
 
-data SketchedSession { quarters: Few, seats: Few, gap: Pick, place: Few }
+data SketchedSession { quarters: Few, fives_less: Spare, seats: Few, gap: Pick, place: Few }
 
 // The makings of a study with dates, whose few recruits have to compete for the room.
 pub data Sketch {
@@ -129,6 +135,7 @@ pub data Sketch {
   closes_early: Bool,
   closures: List<(Several, Few)>,
   reset: Few,
+  on_quarter_hour: Bool,
   first_day: Few,
   days: Several,
 } where later.size <= 3 and closures.size <= 3
@@ -136,7 +143,8 @@ pub data Sketch {
 pub fn Sketch.study(self) -> Study {
   var sessions = List<Session>()
   for id, it in [@first] + @later {
-    session = lab_session(id, it.quarters * 15 - 2, seats: it.seats, gap: it.gap + 1)
+    minutes = it.quarters * 15 - it.fives_less * 5 - 2
+    session = lab_session(id, minutes, seats: it.seats, gap: it.gap + 1)
     sessions.push(Session { ..session, place: if it.place == 4 { :online } else { :lab } })
   }
 
@@ -146,6 +154,7 @@ pub fn Sketch.study(self) -> Study {
   study.term.closures =
     @closures.map(((from, days)) => Closure { from: february(from), to: february(from + days - 1) })
   study.term.reset = (@reset - 1) * 5
+  study.term.on_quarter_hour = @on_quarter_hour
   for weekday, quarters in @quarters_lost {
     opens = 480 + weekday * 10
     closes = opens + (8 - quarters) * 15 - Int(@closes_early)

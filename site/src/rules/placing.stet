@@ -1,13 +1,16 @@
 // Finds the day on which each recruit starts. Days are counted from the first day of testing, which
 // is day 0. The gaps are exact, so a recruit's start settles all of their sessions.
 import ./design { Place, Seats }
-import ./term { Reset }
+import ./term { Spacing }
 
 // A session as the timetable sees it. It falls `offset` days after a recruit's start.
 pub data Visit { place: Place, seats: Seats, minutes: Int, offset: Size } where minutes >= 1
 
 // How many of one condition's recruits start on each day.
 pub type Starts = List<Size>
+
+// `leads` has the condition that each day's slots begin with.
+pub data Placement { placed: List<Starts>, leads: List<Size> }
 
 pub spec fn are_in_order(visits: [Visit]) -> Bool {
   every later in 0..visits.size {
@@ -22,27 +25,79 @@ pub spec fn due(visit: Visit, starts: [Size], day: Int) -> Int {
   if 0 <= day - visit.offset < starts.size { starts[day - visit.offset] } else { 0 }
 }
 
+pub spec fn has_slots(visit: Visit, starts: [Size], day: Int) -> Bool {
+  visit.place == :lab and due(visit, starts, day) > 0
+}
+
 pub spec fn slots_for(visit: Visit, people: Int) -> Int {
   claim result >= 0
 
   if visit.place == :lab and people > 0 { people.ceil_div(visit.seats) } else { 0 }
 }
 
-// The minutes of the room that this many people take, where every slot counts with a reset.
-pub spec fn room_for(visit: Visit, reset: Reset, people: Int) -> Int {
+// The minutes of the room that this many people take, where every slot counts up to the next
+// one's start.
+pub spec fn room_for(visit: Visit, spacing: Spacing, people: Int) -> Int {
   claim result >= 0
 
-  slots_for(visit, people) * (visit.minutes + reset)
+  slots_for(visit, people) * spacing.stride(visit.minutes)
 }
 
-pub spec fn load_of(visits: [Visit], reset: Reset, starts: [Size], day: Int) -> Int {
+pub spec fn load_of(visits: [Visit], spacing: Spacing, starts: [Size], day: Int) -> Int {
   claim result >= 0
 
-  visits.sum(visit => room_for(visit, reset, due(visit, starts, day)))
+  visits.sum(visit => room_for(visit, spacing, due(visit, starts, day)))
 }
 
-pub spec fn load(visits: [Visit], reset: Reset, placed: [Starts], day: Int) -> Int {
-  placed.sum(starts => load_of(visits, reset, starts, day))
+pub spec fn load(visits: [Visit], spacing: Spacing, placed: [Starts], day: Int) -> Int {
+  placed.sum(starts => load_of(visits, spacing, starts, day))
+}
+
+// Where a condition comes on a day that begins with `lead`.
+pub spec fn turn_of(condition: Int, lead: Int, conditions: Int) -> Int {
+  if condition >= lead { condition - lead } else { condition - lead + conditions }
+}
+
+// Whether this session and condition have the last slot of a day that begins with `lead`.
+pub spec fn comes_last(
+  visits: [Visit],
+  placed: [Starts],
+  day: Int,
+  lead: Int,
+  session: Size,
+  condition: Size,
+) -> Bool {
+  session < visits.size
+    and condition < placed.size
+    and has_slots(visits[session], placed[condition], day)
+    and every at, visit in visits {
+      every other, starts in placed {
+        if has_slots(visit, starts, day) {
+          turn_of(other, lead, placed.size) < turn_of(condition, lead, placed.size)
+            or (other == condition and at <= session)
+        }
+      }
+    }
+}
+
+// Whether a day's slots fit in this room, leaving out the wait after the last.
+pub spec fn holds(
+  visits: [Visit],
+  spacing: Spacing,
+  placed: [Starts],
+  day: Int,
+  lead: Int,
+  room: Int,
+) -> Bool {
+  over = load(visits, spacing, placed, day) - room
+  lead < placed.size
+    and (over <= 0 or every session, visit in visits {
+      every condition in 0..placed.size {
+        if comes_last(visits, placed, day, lead, session, condition) {
+          over <= spacing.wait_after(visit.minutes)
+        }
+      }
+    })
 }
 
 // Whether these are the starts of this many recruits, whose sessions all fall within these days.
@@ -59,66 +114,109 @@ pub fn Visit.people_on(self, starts: Starts, day: Size) -> Size {
 }
 
 // The minutes of the room that one more person takes, after this many. A free seat takes none.
-fn Visit.cost_of_another(self, people: Size, reset: Reset) -> Int {
-  claim result == cost(self, reset, people)
+fn Visit.cost_of_another(self, people: Size, spacing: Spacing) -> Int {
+  claim result == cost(self, spacing, people)
 
-  if @place == :lab and people % @seats == 0 { @minutes + reset } else { 0 }
+  if @place == :lab and people % @seats == 0 { spacing.stride(@minutes) } else { 0 }
 }
 
-// Gives each condition's starts, or none if someone can't be placed. `room` has the minutes that
-// each day can hold, where every slot counts with a reset.
+// Gives none if someone can't be placed. `room` has the minutes that each day can hold, where every
+// slot counts with a reset, and every slot but the last with its wait.
 pub fn place(
   visits: [Visit],
-  reset: Reset,
+  spacing: Spacing,
   room: [Size],
   conditions: Size,
   recruits_each: Size,
-) -> List<Starts>? {
-  proved require are_in_order(visits)
+) -> Placement? {
+  proved require are_in_order(visits) and conditions >= 1
 
   // Every recruit is placed, and no day is asked for more than it can hold.
-  claim if result is some(all) {
-    all.size == conditions
-      and (every starts in all { starts_all(visits, starts, recruits_each, room.size) })
-      and every day in 0..room.size { load(visits, reset, all, day) <= room[day] }
+  claim if result is some(it) {
+    it.placed.size == conditions
+      and (every starts in it.placed { starts_all(visits, starts, recruits_each, room.size) })
+      and it.leads.size == room.size
+      and every day, lead in it.leads { holds(visits, spacing, it.placed, day, lead, room[day]) }
   }
 
   var placed: List<Starts> = List.filled(conditions, List.filled(room.size, Size(0)))
   var free: List<Int> = room.map(minutes => Int(minutes))
+  var leads = leads_of(room, free, conditions)
+  longest_wait =
+    visits.filter(it => it.place == :lab).map(it => spacing.wait_after(it.minutes)).max() else 0
 
-  // The room only fills up, so a day that was no good for a condition needn't be tried again.
+  // The room only fills up, so a day that was no good for a condition needn't be tried again,
+  // unless there are waits and the days' orders have changed.
   var earliest = List.filled(conditions, Size(0))
-  prove every day in 0..room.size { load(visits, reset, placed, day) == 0 }
+  prove every day in 0..room.size { load(visits, spacing, placed, day) == 0 }
 
   for round in 0..recruits_each {
     for condition in 0..conditions {
-      invariant placed.size == conditions and accounts_for(visits, reset, placed, free, room)
+      invariant placed.size == conditions and accounts_for(visits, spacing, placed, free, room)
       invariant every at, starts in placed {
         starts_all(visits, starts, round + Int(at < condition), room.size)
       }
 
-      start = try first_fit(visits, reset, free, placed[condition], earliest[condition])
-      book(visits, reset, edit free, start, placed[condition][start])
-      spec before = placed
-      placed[condition][start] += 1
-      proof one_more_start(visits, reset, before, placed, condition, start)
-      earliest[condition] = start
+      loop {
+        start = try first_chance(
+          visits,
+          spacing,
+          free,
+          longest_wait,
+          placed[condition],
+          earliest[condition],
+        )
+        earliest[condition] = start
+        others = placed[condition][start]
+        opens_a_day =
+          visits.any(it => it.place == :lab and free[start + it.offset] == room[start + it.offset])
+        book(visits, spacing, edit free, start, others, 1)
+        spec before = placed
+        placed[condition][start] += 1
+        proof one_more_start(visits, spacing, before, placed, condition, start)
+
+        if opens_a_day {
+          // A day's first slot changes the order of every later day, which may then run over.
+          moved = leads_of(room, free, conditions)
+          if every day in 0..room.size { ends_in_time(visits, spacing, placed, free, moved, day) } {
+            leads = moved
+            if longest_wait > 0 { earliest.fill(0) }
+            break
+          }
+        } else if visits.all(
+          it => ends_in_time(visits, spacing, placed, free, leads, start + it.offset)
+        ) {
+          break
+        }
+
+        book(visits, spacing, edit free, start, others, -1)
+        placed[condition][start] -= 1
+        earliest[condition] += 1
+      }
     }
   }
 
-  placed
+  Placement { placed, leads }
 }
 
-fn first_fit(visits: [Visit], reset: Reset, free: [Int], starts: Starts, from: Size) -> Size? {
+// The first start that would fit if each of its days ended with the longest wait.
+fn first_chance(
+  visits: [Visit],
+  spacing: Spacing,
+  free: [Int],
+  longest_wait: Int,
+  starts: Starts,
+  from: Size,
+) -> Size? {
   claim if result is some(day) {
-    day < free.size and fits(visits, reset, free, day, starts[day])
+    day < free.size and every visit in visits { day + visit.offset < free.size }
   }
 
   for start in from..free.size {
     others = starts[start]
     has_room = visits.all(
       visit => start + visit.offset < free.size
-        and visit.cost_of_another(others, reset) <= free[start + visit.offset]
+        and visit.cost_of_another(others, spacing) <= free[start + visit.offset] + longest_wait
     )
     if has_room { return start }
   }
@@ -127,55 +225,80 @@ fn first_fit(visits: [Visit], reset: Reset, free: [Int], starts: Starts, from: S
 }
 
 // Takes the room for one more recruit, who starts on the same day as `others` of their condition.
-fn book(visits: [Visit], reset: Reset, edit free: List<Int>, start: Size, others: Size) {
-  proved require are_in_order(visits) and fits(visits, reset, free, start, others)
-  proved require every minutes in free { minutes >= 0 }
+// With a `sign` of -1, it gives that room back.
+fn book(
+  visits: [Visit],
+  spacing: Spacing,
+  edit free: List<Int>,
+  start: Size,
+  others: Size,
+  sign: Int,
+) {
   claim free.size == old free.size
   claim every day in 0..free.size {
-    free[day] >= 0 and free[day] == (old free)[day] - cost_on(visits, reset, start, others, day)
+    free[day] == (old free)[day] - sign * cost_on(visits, spacing, start, others, day)
   }
 
-  for at, visit in visits {
-    // A recruit's sessions are on different days, so one can't take the room that another needs.
-    invariant every later in at..visits.size {
-      free[start + visits[later].offset] == (old free)[start + visits[later].offset]
+  for visit in visits {
+    free[start + visit.offset] -= sign * visit.cost_of_another(others, spacing)
+  }
+}
+
+// Each day that has slots begins one condition further on.
+fn leads_of(room: [Size], free: [Int], conditions: Size) -> List<Size> {
+  var leads = List<Size>(), lead: Size = 0
+  for day, minutes in room {
+    leads.push(lead)
+    if free[day] < minutes { lead = (lead + 1) % conditions }
+  }
+
+  leads
+}
+
+// `free` counts a wait after every slot, but a day's last slot needs none.
+fn ends_in_time(
+  visits: [Visit],
+  spacing: Spacing,
+  placed: [Starts],
+  free: [Int],
+  leads: [Size],
+  day: Size,
+) -> Bool {
+  if free[day] >= 0 { return true }
+  for turn in reverse 0..placed.size {
+    starts = placed[(leads[day] + turn) % placed.size]
+    if visits.last_where(it => it.place == :lab and it.people_on(starts, day) > 0) is some(last) {
+      return free[day] + spacing.wait_after(last.minutes) >= 0
     }
-
-    free[start + visit.offset] -= visit.cost_of_another(others, reset)
   }
+
+  false
 }
 
 // The rest of this file proves that `free` keeps count of the room.
 
-spec fn cost(visit: Visit, reset: Reset, others: Int) -> Int {
-  if visit.place == :lab and others % visit.seats == 0 { visit.minutes + reset } else { 0 }
+spec fn cost(visit: Visit, spacing: Spacing, others: Int) -> Int {
+  if visit.place == :lab and others % visit.seats == 0 { spacing.stride(visit.minutes) } else { 0 }
 }
 
-spec fn cost_on(visits: [Visit], reset: Reset, start: Int, others: Int, day: Int) -> Int {
-  visits.sum(visit => if start + visit.offset == day { cost(visit, reset, others) } else { 0 })
-}
-
-spec fn fits(visits: [Visit], reset: Reset, free: [Int], start: Size, others: Int) -> Bool {
-  every visit in visits {
-    start + visit.offset < free.size and cost(visit, reset, others) <= free[start + visit.offset]
-  }
+spec fn cost_on(visits: [Visit], spacing: Spacing, start: Int, others: Int, day: Int) -> Int {
+  visits.sum(visit => if start + visit.offset == day { cost(visit, spacing, others) } else { 0 })
 }
 
 spec fn accounts_for(
   visits: [Visit],
-  reset: Reset,
+  spacing: Spacing,
   placed: [Starts],
   free: [Int],
   room: [Size],
 ) -> Bool {
-  free.size == room.size and every day in 0..room.size {
-    free[day] >= 0 and load(visits, reset, placed, day) + free[day] == room[day]
-  }
+  free.size == room.size
+    and every day in 0..room.size { load(visits, spacing, placed, day) + free[day] == room[day] }
 }
 
-proof fn one_more_person(visit: Visit, reset: Reset, others: Size) {
-  claim room_for(visit, reset, others + 1)
-    == room_for(visit, reset, others) + cost(visit, reset, others)
+proof fn one_more_person(visit: Visit, spacing: Spacing, others: Size) {
+  claim room_for(visit, spacing, others + 1)
+    == room_for(visit, spacing, others) + cost(visit, spacing, others)
 }
 
 spec fn has_one_more(before: [Size], after: [Size], start: Size) -> Bool {
@@ -186,25 +309,25 @@ spec fn has_one_more(before: [Size], after: [Size], start: Size) -> Bool {
 
 proof fn one_more_recruit(
   visits: [Visit],
-  reset: Reset,
+  spacing: Spacing,
   before: [Size],
   after: [Size],
   start: Size,
   day: Int,
 ) {
   require has_one_more(before, after, start)
-  claim load_of(visits, reset, after, day)
-    == load_of(visits, reset, before, day) + cost_on(visits, reset, start, before[start], day)
+  claim load_of(visits, spacing, after, day)
+    == load_of(visits, spacing, before, day) + cost_on(visits, spacing, start, before[start], day)
 
   if visits.last() is some(visit) {
-    one_more_recruit(visits[..visits.size - 1], reset, before, after, start, day)
-    one_more_person(visit, reset, before[start])
+    one_more_recruit(visits[..visits.size - 1], spacing, before, after, start, day)
+    one_more_person(visit, spacing, before[start])
   }
 }
 
 proof fn one_more_start(
   visits: [Visit],
-  reset: Reset,
+  spacing: Spacing,
   before: [Starts],
   after: [Starts],
   condition: Size,
@@ -214,10 +337,10 @@ proof fn one_more_start(
   require after == before.with_item_at(condition, after[condition])
   require has_one_more(before[condition], after[condition], start)
   claim every day: Int {
-    load(visits, reset, after, day)
-      == load(visits, reset, before, day)
-        + cost_on(visits, reset, start, before[condition][start], day)
+    load(visits, spacing, after, day)
+      == load(visits, spacing, before, day)
+        + cost_on(visits, spacing, start, before[condition][start], day)
   } by {
-    one_more_recruit(visits, reset, before[condition], after[condition], start, day)
+    one_more_recruit(visits, spacing, before[condition], after[condition], start, day)
   }
 }

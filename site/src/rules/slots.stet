@@ -24,27 +24,27 @@ pub fn Timetable.slots_on(self, day: Size) -> List<Slot> {
 
   // They're the slots and the minutes that the request asks for.
   claim result.size == @slot_counts[day]
-  claim result.sum(slot => slot.end - slot.start) == load(@visits, 0, @placed, day)
+  claim result.sum(slot => slot.end - slot.start) == load(@visits, back_to_back, @placed, day)
 
-  groups = @lab_groups(day)
+  (spacing, groups) = (@term.spacing(), @lab_groups(day))
   var slots = List<Slot>(), used = 0
   for at, group in groups {
     invariant slots.map(slot => slot.group) == groups[..at]
-    invariant used == @minutes_of(groups[..at], @term.reset)
-    invariant slots.sum(slot => slot.end - slot.start) == @minutes_of(groups[..at], 0)
+    invariant used == @minutes_of(groups[..at], spacing)
+    invariant slots.sum(slot => slot.end - slot.start) == @minutes_of(groups[..at], back_to_back)
 
     invariant every slot in slots {
       @openings[day] is some(hours)
         and hours.opens <= slot.start
-        and slot.end + @term.reset <= hours.opens + used
+        and slot.end + @term.reset <= spacing.next_start(hours.opens) + used
         and @can_share_a_slot(slot.group)
         and slot.end - slot.start == @visits[slot.group.session].minutes
     }
 
     opening = @openings[day] else panic("the lab is closed")
-    (start, minutes) = (opening.opens + used, @visits[group.session].minutes)
+    (start, minutes) = (spacing.next_start(opening.opens) + used, @visits[group.session].minutes)
     slots.push(Slot { start, end: start + minutes, group })
-    used += minutes + @term.reset
+    used += spacing.stride(minutes)
   }
 
   slots
@@ -67,10 +67,14 @@ spec fn Timetable.hold(self, groups: [Group], day: Int, from: Int, to: Int) -> B
   }
 }
 
-spec fn Timetable.minutes_of(self, groups: [Group], reset: Reset) -> Int {
+spec fn Timetable.minutes_of(self, groups: [Group], spacing: Spacing) -> Int {
   claim result >= 0
 
-  groups.sum(it => if it.session < @visits.size { @visits[it.session].minutes + reset } else { 0 })
+  groups.sum(it => if it.session < @visits.size {
+    spacing.stride(@visits[it.session].minutes)
+  } else {
+    0
+  })
 }
 
 // Whether they do that in just the slots that were counted for those conditions.
@@ -79,15 +83,15 @@ spec fn Timetable.are_booked(self, groups: [Group], day: Int, from: Int, to: Int
     and @hold(groups, day, from, to)
     and (every group in groups { @can_share_a_slot(group) })
     and groups.size == slots_needed(@visits, @placed[from..to], day)
-    and @minutes_of(groups, 0) == load(@visits, 0, @placed[from..to], day)
-    and @minutes_of(groups, @term.reset) == load(@visits, @term.reset, @placed[from..to], day)
+    and @minutes_of(groups, back_to_back) == load(@visits, back_to_back, @placed[from..to], day)
+    and @minutes_of(groups, @term.spacing())
+      == load(@visits, @term.spacing(), @placed[from..to], day)
 }
 
-// Each day that has slots begins one condition further on.
 fn Timetable.lab_groups(self, day: Size) -> List<Group> {
   claim @are_booked(result, day, 0, @placed.size)
 
-  lead = @slot_counts[..day].count(count => count > 0) % @placed.size
+  lead = @leads[day]
   @groups_between(day, lead, @placed.size) + @groups_between(day, 0, lead)
 }
 
@@ -112,9 +116,10 @@ fn Timetable.groups_of(self, day: Size, condition: Size) -> List<Group> {
   var groups = List<Group>()
   for session, visit in @visits {
     invariant groups.size == slots_needed_by(@visits[..session], starts, day)
-    invariant @minutes_of(groups, 0) == load_of(@visits[..session], 0, starts, day)
-    invariant @minutes_of(groups, @term.reset)
-      == load_of(@visits[..session], @term.reset, starts, day)
+    invariant @minutes_of(groups, back_to_back)
+      == load_of(@visits[..session], back_to_back, starts, day)
+    invariant @minutes_of(groups, @term.spacing())
+      == load_of(@visits[..session], @term.spacing(), starts, day)
     invariant every at, it in @visits {
       every other in 0..@placed.size {
         people_in(groups, at, other)
@@ -140,9 +145,9 @@ fn Timetable.split(self, everyone: Group) -> List<Group> {
   require everyone.condition < @placed.size
   claim every group in result { @can_share_a_slot(group) }
   claim result.size == slots_for(@visits[everyone.session], everyone.people)
-  claim every reset: Reset {
-    @minutes_of(result, reset)
-      == placing.room_for(@visits[everyone.session], reset, everyone.people)
+  claim every spacing: Spacing {
+    @minutes_of(result, spacing)
+      == placing.room_for(@visits[everyone.session], spacing, everyone.people)
   }
 
   claim every session in 0..@visits.size {
@@ -161,8 +166,8 @@ fn Timetable.split(self, everyone: Group) -> List<Group> {
   while seated < everyone.people {
     invariant seated == min(groups.size * visit.seats, everyone.people)
       and (groups.size - 1) * visit.seats < everyone.people
-    invariant every reset: Reset {
-      @minutes_of(groups, reset) == groups.size * (visit.minutes + reset)
+    invariant every spacing: Spacing {
+      @minutes_of(groups, spacing) == groups.size * spacing.stride(visit.minutes)
     }
 
     people = min(everyone.people - seated, visit.seats)

@@ -25,6 +25,32 @@ pub data Term {
   week: Week = on_weekdays(office_hours),
   closures: List<Closure> = [],
   reset: Reset = 0,
+  on_quarter_hour: Bool = false,
+}
+
+// What keeps one slot from the next.
+pub data Spacing { reset: Reset, on_quarter_hour: Bool }
+
+pub const back_to_back = Spacing { reset: 0, on_quarter_hour: false }
+
+pub fn Term.spacing(self) -> Spacing {
+  Spacing { reset: @reset, on_quarter_hour: @on_quarter_hour }
+}
+
+// The first time, at or after this one, when a slot may start.
+pub fn Spacing.next_start(self, time: Int) -> Int {
+  if @on_quarter_hour { time.ceil_div(15) * 15 } else { time }
+}
+
+// The minutes from the start of a slot of this length to the start of the next.
+pub fn Spacing.stride(self, minutes: Int) -> Int { @next_start(minutes + @reset) }
+
+// The part of that which comes after the reset.
+pub fn Spacing.wait_after(self, minutes: Int) -> Int { @stride(minutes) - minutes - @reset }
+
+// The minutes from a day's first start until closing.
+pub fn Spacing.usable_minutes(self, hours: Opening) -> Size {
+  max(hours.closes - @next_start(hours.opens), 0)
 }
 
 pub fn on_weekdays(opening: Opening) -> Week {

@@ -1,9 +1,11 @@
 // When every session takes place. Days, conditions and sessions are all counted from 0.
 import time { Date }
 import ./design { Design }
-import ./placing { Starts, Visit, are_in_order, due, load, load_of, slots_for, starts_all }
+import ./placing {
+  Placement, Starts, Visit, are_in_order, due, holds, load, load_of, slots_for, starts_all,
+}
 import ./study { Study }
-import ./term { Opening, Reset, Term }
+import ./term { Opening, Spacing, Term, back_to_back }
 import ./timing
 
 part slots
@@ -28,12 +30,14 @@ pub type Timetable {
   pub readonly visits: List<Visit>,
   pub readonly placed: List<Starts>,      // By condition.
   pub readonly openings: List<Opening?>,  // By day,
-  pub readonly slot_counts: List<Int>,    // as these are.
+  pub readonly slot_counts: List<Int>,    // as these are,
+  pub readonly leads: List<Size>,         // and the condition that comes first.
 }
   claim @visits.size >= 1 and are_in_order(@visits) and @slot_counts.size == @openings.size
+  claim @leads.size == @openings.size
   claim every starts in @placed { starts_all(@visits, starts, starts.sum(), @openings.size) }
   claim every day, opening in @openings {
-    load(@visits, @term.reset, @placed, day) <= room_in(opening, @term.reset)
+    holds(@visits, @term.spacing(), @placed, day, @leads[day], room_in(opening, @term.spacing()))
       and @slot_counts[day] == slots_needed(@visits, @placed, day)
   }
 
@@ -98,10 +102,11 @@ pub fn lay_out(study: Study) -> Timetable? {
   first_day = try term.first_day
   days = min(max_days, time.days_between(first_day, last_date) + 1)
   openings = List.filled_by(days, day => term.opening_on(date_after(first_day, day)))
-  room = openings.map(opening => room_in(opening, term.reset))
+  room = openings.map(opening => room_in(opening, term.spacing()))
   visits = visits_of(study.design)
   conditions = study.design.conditions.size
-  placed = try placing.place(visits, term.reset, room, conditions, study.target().recruits_each)
+  Placement { placed, leads } =
+    try placing.place(visits, term.spacing(), room, conditions, study.target().recruits_each)
   Timetable {
     term,
     first_day,
@@ -110,6 +115,7 @@ pub fn lay_out(study: Study) -> Timetable? {
     placed,
     openings,
     slot_counts: List.filled_by(days, day => count_slots(visits, placed, day)),
+    leads,
   }
 }
 
@@ -159,9 +165,9 @@ fn date_after(first_day: Date, days: Int) -> Date {
 }
 
 // The last slot of a day needs no reset, so the room counts as open for one reset longer.
-fn room_in(opening: Opening?, reset: Reset) -> Size {
+fn room_in(opening: Opening?, spacing: Spacing) -> Size {
   hours = opening else return 0
-  hours.closes - hours.opens + reset
+  spacing.usable_minutes(hours) + spacing.reset
 }
 
 fn visits_of(design: Design) -> List<Visit> {
@@ -196,11 +202,13 @@ pub fn Timetable.date(self, day: Size) -> Date { date_after(@first_day, day) }
 pub fn Timetable.lab_slots(self) -> Int { @slot_counts.sum() }
 
 pub fn Timetable.lab_minutes(self) -> Int {
-  claim result == range_list(0, @openings.size).sum(day => load(@visits, 0, @placed, day))
+  claim result
+    == range_list(0, @openings.size).sum(day => load(@visits, back_to_back, @placed, day))
 
   var minutes = 0
   for day in 0..@slot_counts.size {
-    invariant minutes == range_list(0, day).sum(earlier => load(@visits, 0, @placed, earlier))
+    invariant minutes
+      == range_list(0, day).sum(earlier => load(@visits, back_to_back, @placed, earlier))
 
     minutes += @placed.sum(starts => @visits.sum(it => slots_of(it, starts, day) * it.minutes))
   }

@@ -1,8 +1,10 @@
 import ../review/helpers {
-  Sketch, february, follow_up_study, largest_study, only_mondays, pair_study,
+  Sketch, february, follow_up_study, lab_session, largest_study, morning_study, on_quarter_hour,
+  only_mondays, pair_study,
 }
 import ./example
 import ./term { Closure, Opening }
+import ./wording
 
 fn laid_out(study: Study) -> Timetable { lay_out(study) else panic("there's no timetable") }
 
@@ -100,43 +102,143 @@ test "the most that a study can ask for is placed" {
   expect table.slots_on(0).last()?.end == 1439
 }
 
+test "on the quarter hour, the most recruits are placed if there are seats enough" {
+  var study = on_quarter_hour(largest_study())
+  expect lay_out(study) is none
+  for edit session in study.design.sessions { session.seats = 25 }
+
+  table = laid_out(study)
+  expect table.lab_slots() == 32_000 and table.slots_on(0).last()?.start == 23 * 60 + 45
+}
+
+// Each of a day's slots as its start, its session's number and its condition's.
+fn listed(study: Study, day: Size) -> List<Text> {
+  laid_out(study)
+    .slots_on(day)
+    .map(it => "{wording.clock(it.start)} s{it.group.session + 1} c{it.group.condition + 1}")
+}
+
+fn open_until(take study: Study, closes: Int) -> Study {
+  study.term.week = term.on_weekdays(Opening { opens: 9 * 60, closes })
+  study
+}
+
+test "on the quarter hour, a day's last slot needs no wait, but has to end by closing" {
+  study = on_quarter_hour(morning_study(1, [lab_session(1, 40)]))
+  expect listed(open_until(study, 10 * 60 + 25), 0) == ["09:00 s1 c1", "09:45 s1 c1"]
+  expect listed(open_until(study, 10 * 60 + 24), 0) == ["09:00 s1 c1"]
+}
+
+test "a day whose first quarter hour is too late has no slot" {
+  var study = on_quarter_hour(morning_study(1, [lab_session(1, 5)]))
+  study.term.reset = each(0, 120)
+  study.term.week[0] = Opening { opens: 9 * 60 + 1, closes: 9 * 60 + each(14, 19) }
+  study.term.week[1] = Opening { opens: 23 * 60 + 46, closes: 23 * 60 + 59 }
+  study.term.week[2] = Opening { opens: 9 * 60 + 1, closes: 9 * 60 + 20 }
+  expect laid_out(study).begins() == february(3) and listed(study, 2) == ["09:15 s1 c1"]
+}
+
+// One at a time, in a lab that closes at 09:50. A day holds 30 minutes and then 20, but not 20 and
+// then 30. Each session is its minutes and its gap.
+fn tight_study(conditions: Int, goal: Int, sessions: [(Int, Int)]) -> Study {
+  held = List.filled_by(sessions.size, at => lab_session(at, sessions[at].0, gap: sessions[at].1))
+  on_quarter_hour(open_until(Study { ..morning_study(conditions, held), goal }, 9 * 60 + 50))
+}
+
+test "whether a day has room goes by the order that it has" {
+  expect listed(tight_study(2, 2, [(30, 1), (20, 1)]), 1) == ["09:00 s1 c2", "09:30 s2 c1"]
+  expect listed(tight_study(2, 2, [(20, 1), (30, 1)]), 1) == ["09:00 s2 c1"]
+}
+
+// Starting on 4 February, the third recruit would put condition 2 first on the 9th, until 10:00.
+test "nobody starts on a day if its use would reorder a later one past closing" {
+  study = tight_study(3, 3, [(20, 1), (20, 7), (30, 1)])
+  expect listed(study, 3) == []
+  expect listed(study, 7) == ["09:00 s1 c3", "09:30 s2 c1"]
+  expect listed(study, 8) == ["09:00 s3 c1", "09:30 s2 c2"]
+  expect_as_the_model(study)
+}
+
+test "a day that had no room is tried again once its order has changed" {
+  study = tight_study(3, 6, [(20, 1), (30, 7), (20, 1)])
+  expect listed(study, 7) == ["09:00 s2 c1", "09:30 s1 c3"]
+  expect_as_the_model(study)
+}
+
 // The rest is a slow model, written from the ticket's words. It books each person into a slot.
 
 // An online session's booking takes no room, and holds everyone.
 data Booking { session: Size, condition: Size, people: Size }
+
+fn Booking.group(self) -> Group {
+  Group { session: @session, condition: @condition, people: @people }
+}
 
 fn model_opening(study: Study, date: Date) -> Opening? {
   if study.term.closures.any(it => it.from <= date and date <= it.to) { return none }
   study.term.week[date.weekday() - 1]
 }
 
-// The day's bookings with one more person, if there's a place for them.
-fn model_seat(
-  study: Study,
-  date: Date,
-  booked: [Booking],
-  session: Size,
-  condition: Size,
-) -> List<Booking>? {
-  sessions = study.design.sessions
-  is_online = sessions[session].place == :online
+// The day's bookings with one more person.
+fn model_seat(study: Study, booked: [Booking], session: Size, condition: Size) -> List<Booking> {
+  held = study.design.sessions[session]
   var after: List<Booking> = booked
   for at, it in booked {
     if (it.session, it.condition) == (session, condition)
-        and (is_online or it.people < sessions[session].seats) {
+        and (held.place == :online or it.people < held.seats) {
       after[at].people += 1
       return after
     }
   }
 
-  after.push(Booking { session, condition, people: 1 })
-  if is_online { return after }
+  after + [Booking { session, condition, people: 1 }]
+}
 
-  opening = try model_opening(study, date)
-  in_lab = after.map(it => sessions[it.session]).filter(it => it.place == :lab)
-  minutes =
-    in_lab.sum(it => timing.advertised(study.design, it)) + (in_lab.size - 1) * study.term.reset
-  if opening.opens + minutes <= opening.closes { after } else { none }
+// A day's slots, if they end by closing. `lead` counts the earlier days that have slots.
+fn model_slots(study: Study, date: Date, booked: [Booking], lead: Int) -> List<Slot>? {
+  (sessions, conditions) = (study.design.sessions, study.design.conditions.size)
+  in_lab = booked.filter(it => sessions[it.session].place == :lab)
+  var slots = List<Slot>()
+  for it in in_lab.sorted_by(
+    it => ((it.condition - lead).floor_mod(conditions), it.session, -it.people)
+  ) {
+    opening = try model_opening(study, date)
+    var start: Int = slots.last().map(slot => slot.end + study.term.reset) else opening.opens
+    while study.term.on_quarter_hour and start % 60 is not 0 | 15 | 30 | 45 { start += 1 }
+
+    end = start + timing.advertised(study.design, sessions[it.session])
+    if end > opening.closes { return none }
+    slots.push(Slot { start, end, group: it.group() })
+  }
+
+  slots
+}
+
+// Whether every day ends by closing, with these days' bookings in place of their old ones.
+fn model_fits(
+  study: Study,
+  dates: [Date],
+  days: [List<Booking>],
+  changed: Map<Int, List<Booking>>,
+) -> Bool {
+  // Most tries fail whichever condition leads, and it's quicker to rule those out first.
+  for day, booked in changed {
+    if every lead in 0..study.design.conditions.size {
+      model_slots(study, dates[day], booked, lead) is none
+    } {
+      return false
+    }
+  }
+
+  var lead = 0
+  for day, date in dates {
+    booked = changed.get(day) else days[day]
+    if booked.is_empty() { continue }
+    slots = model_slots(study, date, booked, lead) else return false
+    if not slots.is_empty() { lead += 1 }
+  }
+
+  true
 }
 
 // Each day's bookings, and the day on which each recruit finishes.
@@ -146,15 +248,14 @@ fn model(study: Study, dates: [Date]) -> (List<List<Booking>>, List<Date>)? {
   for recruit in 0..study.target().recruits {
     condition = recruit % study.design.conditions.size
     for start in 0..dates.size {
-      var changed = List<(Int, List<Booking>)>(), day: Int = start
+      var changed = Map<Int, List<Booking>>(), day: Int = start
       for index, session in sessions {
         if index > 0 { day += try session.gap }
-        date = dates.get(day) else break
-        changed.push((day, model_seat(study, date, days[day], index, condition) else break))
+        changed[day] = model_seat(study, days.get(day) else break, index, condition)
       }
 
-      if changed.size < sessions.size { continue }
-      for (at, bookings) in changed { days[at] = bookings }
+      if changed.size < sessions.size or not model_fits(study, dates, days, changed) { continue }
+      for at, bookings in changed { days[at] = bookings }
 
       finishes.push(dates[day])
       break
@@ -166,9 +267,7 @@ fn model(study: Study, dates: [Date]) -> (List<List<Booking>>, List<Date>)? {
   (days, finishes)
 }
 
-test "any timetable is the one that booking each person in turn gives" (sketch: Sketch) {
-  set_time_limit(120s)
-  study = sketch.study()
+fn expect_as_the_model(study: Study) {
   (some(first), some(last)) = (study.term.first_day, study.term.last_day) else panic("no dates")
   dates = first.through(first.plus_days(365) else panic("too late"))
   (days, finishes) = model(study, dates) else {
@@ -177,28 +276,14 @@ test "any timetable is the one that booking each person in turn gives" (sketch: 
   }
 
   table = laid_out(study)
-  (sessions, conditions) = (study.design.sessions, study.design.conditions.size)
+  sessions = study.design.sessions
   var lead = 0, all_slots = List<Slot>(), busy = List<Date>()
   for day, bookings in days {
-    groups =
-      bookings.map(it => Group { session: it.session, condition: it.condition, people: it.people })
+    groups = bookings.map(it => it.group())
     online = groups.filter(it => sessions[it.session].place == :online)
     expect table.online_on(day) == online.sorted_by(it => (it.session, it.condition))
 
-    in_lab = groups.filter(it => sessions[it.session].place == :lab)
-    var slots = List<Slot>()
-    for group in in_lab.sorted_by(
-      it => ((it.condition - lead).floor_mod(conditions), it.session, -it.people)
-    ) {
-      opening = model_opening(study, dates[day]) else panic("the lab is closed")
-      start: Int = slots.last().map(it => it.end + study.term.reset) else opening.opens
-      slots.push(Slot {
-        start,
-        end: start + timing.advertised(study.design, sessions[group.session]),
-        group,
-      })
-    }
-
+    slots = model_slots(study, dates[day], bookings, lead) else panic("the day runs over")
     expect (table.date(day), table.slots_on(day)) == (dates[day], slots)
     all_slots.extend(slots)
     if not slots.is_empty() { lead += 1 }
@@ -209,4 +294,25 @@ test "any timetable is the one that booking each person in turn gives" (sketch: 
   expect table.late_recruits() == finishes.count(date => date > last)
   expect table.lab_slots() == all_slots.size
   expect table.lab_minutes() == all_slots.sum(it => it.end - it.start)
+}
+
+test "any timetable is the one that booking each person in turn gives" (sketch: Sketch) {
+  set_time_limit(120s)
+  expect_as_the_model(sketch.study())
+}
+
+type Pick = Int where 0 <= it < 4
+
+// Few sketches have a day that fits in only some orders, and many of these do.
+test "so is one whose days fit in only some orders" (
+  sessions: [(Pick, Pick); 3],
+  conditions: Pick,
+  each_has: Pick,
+  quarters: Pick,
+) {
+  set_time_limit(120s)
+  count = conditions + 2
+  held = sessions.map(((length, gap)) => ([20, 30, 40, 45][length], [7, 1, 2, 8][gap]))
+  study = tight_study(count, count * (each_has + 1), held)
+  expect_as_the_model(open_until(study, 9 * 60 + 50 + quarters * 15))
 }
