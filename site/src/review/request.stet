@@ -262,7 +262,7 @@ fn disclosures(design: Design) -> List<Entry> {
 fn bookings(laid_out: Timetable?) -> List<Entry> {
   table = laid_out else return []
   closed = table.term.closures.map(it => wording.dates(it.from, it.to))
-  [
+  var entries: List<Entry> = [
     entry("Days of testing", wording.dates(table.first_day, table.last_day)),
     entry("First session", wording.date(table.begins())),
     entry("Last session", wording.date(table.ends())),
@@ -270,6 +270,9 @@ fn bookings(laid_out: Timetable?) -> List<Entry> {
     entry("Closed dates", if closed.is_empty() { "None" } else { closed.join("; ") }),
     entry("Reset", "{wording.minutes(table.term.reset)} between slots"),
   ]
+  if table.term.on_quarter_hour { entries.push(entry("Slots start", "On the quarter hour")) }
+
+  entries
 }
 
 // Days in a row that have the same hours are given together.

@@ -83,9 +83,12 @@ fn check_layout(study: Study) -> List<Finding> {
 }
 
 fn why_unplaced(study: Study) -> Text {
-  longest = study.term.week.filter_map(day => day.map(it => it.closes - it.opens)).max()
+  openings = study.term.week.filter_map(day => day)
+  longest = openings.map(it => study.term.spacing().usable_minutes(it)).max()
   why = if longest is none {
     "but the lab is never open"
+  } else if openings.any(it => it.closes - it.opens > (longest else 0)) {
+    "which is longer than every opening, counting from its first quarter hour"
   } else {
     "which is longer than every opening"
   }

@@ -1,9 +1,10 @@
 import ../rules/example
 import ../rules/pool
 import ../rules/screening
-import ../rules/term { Term }
+import ../rules/term { Opening, Term }
 import ./helpers {
-  Sketch, february, follow_up_study, lab_session, morning_study, only_mondays, pair_study,
+  Sketch, february, follow_up_study, lab_session, morning_study, on_quarter_hour, only_mondays,
+  pair_study,
 }
 import ./review { Review }
 
@@ -71,6 +72,26 @@ test "there's no timetable if someone can't be placed, and each lab session that
     study,
     "The recruits can't be placed. Session 1 lasts 30 minutes, but the lab is never open.",
   )
+}
+
+test "a session is named if it only fits an opening by starting off the quarter hour" {
+  var study = morning_study(1, [lab_session(1, 60)])
+  study.term.week = term.on_weekdays(Opening { opens: 13 * 60 + 5, closes: 14 * 60 + 14 })
+  expect problems(study) == []
+  expect_no_timetable(
+    on_quarter_hour(study),
+    "The recruits can't be placed. Session 1 lasts 60 minutes, which is longer than every opening, counting from its first quarter hour.",
+  )
+}
+
+test "a study that fitted is a problem if the waits make it late" {
+  var study = morning_study(1, [lab_session(1, 40)])
+  study.goal = 3
+  study.term.last_day = february(1)
+  expect problems(study) == []
+  expect problems(on_quarter_hour(study)) == [
+    "The timetable ends on 2 February 2027, after the last day of testing. 1 recruit would finish late.",
+  ]
 }
 
 test "there's no timetable with one date, dates the wrong way round, or a blank gap" {

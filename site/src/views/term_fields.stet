@@ -94,6 +94,14 @@ pub view LabHours() {
             on.change={enter_reset(value)}
           />
         </label>
+        <label>
+          <input
+            type="checkbox"
+            checked={draft.current.term.on_quarter_hour}
+            on.change={draft.change(it => it.term.on_quarter_hour = checked)}
+          />
+          "Start slots on the quarter hour"
+        </label>
         <Closures/>
       </div>
     </div>
