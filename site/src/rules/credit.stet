@@ -1,7 +1,9 @@
 // The course credit that a session earns.
 
 pub type Credits = Decimal(2)
-pub type Offer = Credits where 0 <= it <= 100, "Enter a number of credits from 0 to 100."
+pub type Offer = Credits where 0 <= it <= 100
+
+pub const offer_allowed = "Enter a number of credits from 0 to 100. It may have two decimal places."
 
 // Pools pay for each block of time that's begun.
 pub table Rate   | credits: Credits | minutes: Int | label: Str {

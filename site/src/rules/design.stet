@@ -7,9 +7,13 @@ import ./credit { Offer }
 pub const max_conditions = 8
 pub const max_sessions = 8
 
-pub type Minutes = Int where 1 <= it <= 1440, "Enter a whole number of minutes from 1 to 1,440."
-pub type Seats = Int where 1 <= it <= 500, "Enter a whole number from 1 to 500."
+pub type Minutes = Int where 1 <= it <= 1440
+pub type Seats = Int where 1 <= it <= 500
 pub type Gap = Int where 1 <= it <= 180
+
+pub const minutes_allowed = "Enter a whole number of minutes from 1 to 1,440."
+pub const seats_allowed = "Enter a whole number from 1 to 500."
+pub const gap_allowed = "Enter a whole number of days from 1 to 180."
 
 pub table Place | label: Str {
   lab           | "In the lab"

@@ -1,7 +1,9 @@
 // How many people to recruit, so that enough of them finish.
 
-pub type Goal = Int where 1 <= it <= 10_000, "Enter a whole number from 1 to 10,000."
+pub type Goal = Int where 1 <= it <= 10_000
 pub type Dropout = Int where 0 <= it <= 90, "Enter a whole percentage from 0 to 90."
+
+pub const goal_allowed = "Enter a whole number from 1 to 10,000."
 
 pub data Target {
   recruits: Int,

@@ -7,7 +7,9 @@ import ./recruiting { Dropout, Goal, Target }
 import ./screening { Requirement }
 import ./term { Term }
 
-pub type WeeklyHours = Int where 1 <= it <= 168, "Enter a whole number of hours from 1 to 168."
+pub type WeeklyHours = Int where 1 <= it <= 168
+
+pub const weekly_hours_allowed = "Enter a whole number of hours from 1 to 168."
 
 pub data Study {
   title: Text = "",

@@ -5,6 +5,8 @@ import time { Date }
 pub type ClockTime = Int where 0 <= it < 1440
 pub type Reset = Int where 0 <= it <= 120
 
+pub const reset_allowed = "Enter a whole number of minutes from 0 to 120."
+
 pub data Opening { opens: ClockTime, closes: ClockTime } where opens < closes
 
 // Both ends are included, so for a single day they're the same.

@@ -1,9 +1,10 @@
 // The conditions and the sessions.
 import icons { Icon }
 import ../draft
-import ../rules/design { Design, Place, Session }
+import ../rules/design { Design, Minutes, Place, Seats, Session }
 import ../rules/timing
 import ../rules/wording
+import ./number_fields { WholeField }
 import ./remove_button { RemoveButton }
 import ./task_list { TaskList }
 import ./timeline { Timeline }
@@ -73,12 +74,13 @@ view SessionPanel(plan: Design, session: Session) {
         </select>
         if session.place == :lab {
           <label class="inline">
-            <input
+            <WholeField
               class="short"
-              inputmode="numeric"
               aria-label="People at a time in session {@number}"
-              value={session.seats}
-              on.change={draft.change_session(session.id, it => it.seats = value)}
+              saved={session.seats}
+              admit={it => Seats.of(it)}
+              allowed={design.seats_allowed}
+              on.enter={draft.change_session(session.id, it => it.seats = value)}
             />
             "at a time"
           </label>
@@ -111,13 +113,16 @@ view AdvertisedLength(plan: Design, session: Session) {
     </p>
     <label class="inline">
       "Or choose a length"
-      <input
+      <WholeField
         class="short"
-        inputmode="numeric"
         placeholder="Auto"
         aria-label="Length to advertise for session {plan.number_of(session)}"
-        value={session.slot}
-        on.change={draft.change_session(session.id, it => it.slot = value)}
+        saved={session.slot}
+        admit={it => Minutes.of(it)}
+        allowed={design.minutes_allowed}
+        can_be_blank={true}
+        on.enter={draft.change_session(session.id, it => it.slot = value)}
+        on.clear={draft.change_session(session.id, it => it.slot = none)}
       />
     </label>
   </footer>

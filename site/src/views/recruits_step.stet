@@ -3,8 +3,11 @@ import ../draft
 import ../rules/budget
 import ../rules/credit { Rate }
 import ../rules/design { Session }
+import ../rules/recruiting { Goal }
+import ../rules/study { WeeklyHours, weekly_hours_allowed }
 import ../rules/timing
 import ../rules/wording
+import ./number_fields { OfferField, WholeField }
 
 // Beyond this many in a condition, a bar is clearer than a dot for each person.
 const most_dots = 120
@@ -24,10 +27,11 @@ view Recruits() {
     <div class="fields">
       <label>
         "People who must finish"
-        <input
-          inputmode="numeric"
-          value={study.goal}
-          on.change={draft.change(it => it.goal = value)}
+        <WholeField
+          saved={study.goal}
+          admit={it => Goal.of(it)}
+          allowed={recruiting.goal_allowed}
+          on.enter={draft.change(it => it.goal = value)}
         />
       </label>
       <label>
@@ -115,11 +119,12 @@ view Hours() {
           <dd>"at least {cost.lab_weeks(study.lab_hours_a_week).with_commas()}"</dd>
           <dd>
             <label class="inline">
-              <input
+              <WholeField
                 class="short"
-                inputmode="numeric"
-                value={study.lab_hours_a_week}
-                on.change={draft.change(it => it.lab_hours_a_week = value)}
+                saved={study.lab_hours_a_week}
+                admit={it => WeeklyHours.of(it)}
+                allowed={weekly_hours_allowed}
+                on.enter={draft.change(it => it.lab_hours_a_week = value)}
               />
               "lab hours a week"
             </label>
@@ -165,12 +170,11 @@ view SessionCredit(session: Session) {
     </div>
     <label class="inline">
       "You offer"
-      <input
+      <OfferField
         class="short"
-        inputmode="decimal"
         aria-label="Credits offered for session {number}"
-        value={session.credits}
-        on.change={draft.change_session(session.id, it => it.credits = value)}
+        saved={session.credits}
+        on.enter={draft.change_session(session.id, it => it.credits = value)}
       />
     </label>
   </li>

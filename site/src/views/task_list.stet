@@ -2,7 +2,8 @@
 import icons { Icon }
 import extra/sortable { Sortable }
 import ../draft
-import ../rules/design { Design, Involves, Session, Task }
+import ../rules/design { Design, Involves, Minutes, Session, Task }
+import ./number_fields { WholeField }
 import ./remove_button { RemoveButton }
 
 pub view TaskList(plan: Design, session: Session) {
@@ -64,12 +65,13 @@ view TaskRow(plan: Design, session: Session, task: Task) {
       />
     </div>
     <div class="input">
-      <input
+      <WholeField
         class="minutes"
-        inputmode="numeric"
         aria-label="Minutes for {@name}"
-        value={task.minutes}
-        on.change={change(it => it.minutes = value)}
+        saved={task.minutes}
+        admit={it => Minutes.of(it)}
+        allowed={design.minutes_allowed}
+        on.enter={change(it => it.minutes = value)}
       />
       <span>"min"</span>
     </div>

@@ -1,31 +1,13 @@
 // The days of testing, the gaps, and when the lab can be had.
 import icons { Icon }
 import time { Date }
-import widgets/toasts
 import ../draft
 import ../rules/design { Gap }
 import ../rules/term { Closure, Reset }
 import ../rules/wording
+import ./number_fields { WholeField }
 import ./opening_row { OpeningRow }
 import ./remove_button { RemoveButton }
-
-// These two read their own text, since a field for a number would only say "This isn't valid".
-fn enter_gap(session_id: Int, text: Str) {
-  gap = if text.trim().to_int() is some(days) { Gap.of(days) } else { none }
-  if gap is none and not text.is_blank() {
-    toasts.show("Enter a whole number of days from 1 to 180.", kind: :error)
-  } else {
-    draft.change_session(session_id, it => it.gap = gap)
-  }
-}
-
-fn enter_reset(text: Str) {
-  if text.trim().to_int() is some(minutes) and Reset.of(minutes) is some(reset) {
-    draft.change(it => it.term.reset = reset)
-  } else {
-    toasts.show("Enter a whole number of minutes from 0 to 120.", kind: :error)
-  }
-}
 
 pub view TestingDays() {
   study = draft.current
@@ -49,11 +31,14 @@ pub view TestingDays() {
     for index, session in study.design.sessions if index > 0 {
       <label class="inline">
         "Days from session {index} to session {index + 1}"
-        <input
+        <WholeField
           class="short"
-          inputmode="numeric"
-          value={session.gap.map(days => "{days}") else ""}
-          on.change={enter_gap(session.id, value)}
+          saved={session.gap}
+          admit={it => Gap.of(it)}
+          allowed={design.gap_allowed}
+          can_be_blank={true}
+          on.enter={draft.change_session(session.id, it => it.gap = value)}
+          on.clear={draft.change_session(session.id, it => it.gap = none)}
         />
       </label>
     }
@@ -87,11 +72,12 @@ pub view LabHours() {
       <div class="stack">
         <label class="inline">
           "Minutes to reset the room"
-          <input
+          <WholeField
             class="short"
-            inputmode="numeric"
-            value="{draft.current.term.reset}"
-            on.change={enter_reset(value)}
+            saved={draft.current.term.reset}
+            admit={it => Reset.of(it)}
+            allowed={term.reset_allowed}
+            on.enter={draft.change(it => it.term.reset = value)}
           />
         </label>
         <label>
