@@ -35,12 +35,18 @@ pub spec fn slots_for(visit: Visit, people: Int) -> Int {
   if visit.place == :lab and people > 0 { people.ceil_div(visit.seats) } else { 0 }
 }
 
+// As `Spacing.stride`, for a length of any size.
+pub spec fn stride_of(visit: Visit, spacing: Spacing) -> Int {
+  minutes = visit.minutes + spacing.reset
+  if spacing.on_quarter_hour { minutes.ceil_div(15) * 15 } else { minutes }
+}
+
 // The minutes of the room that this many people take, where every slot counts up to the next
 // one's start.
 pub spec fn room_for(visit: Visit, spacing: Spacing, people: Int) -> Int {
   claim result >= 0
 
-  slots_for(visit, people) * spacing.stride(visit.minutes)
+  slots_for(visit, people) * stride_of(visit, spacing)
 }
 
 pub spec fn load_of(visits: [Visit], spacing: Spacing, starts: [Size], day: Int) -> Int {
@@ -135,8 +141,7 @@ pub fn place(
   claim if result is some(it) {
     it.placed.size == conditions
       and (every starts in it.placed { starts_all(visits, starts, recruits_each, room.size) })
-      and it.leads.size == room.size
-      and every day, lead in it.leads { holds(visits, spacing, it.placed, day, lead, room[day]) }
+      and all_hold(visits, spacing, it.placed, it.leads, room)
   }
 
   var placed: List<Starts> = List.filled(conditions, List.filled(room.size, Size(0)))
@@ -157,7 +162,15 @@ pub fn place(
         starts_all(visits, starts, round + Int(at < condition), room.size)
       }
 
+      invariant all_hold(visits, spacing, placed, leads, room)
+
       loop {
+        invariant placed.size == conditions and accounts_for(visits, spacing, placed, free, room)
+        invariant all_hold(visits, spacing, placed, leads, room)
+        invariant every at, starts in placed {
+          starts_all(visits, starts, round + Int(at < condition), room.size)
+        }
+
         start = try first_chance(
           visits,
           spacing,
@@ -246,6 +259,8 @@ fn book(
 
 // Each day that has slots begins one condition further on.
 fn leads_of(room: [Size], free: [Int], conditions: Size) -> List<Size> {
+  claim result.size == room.size and every lead in result { lead < conditions or conditions == 0 }
+
   var leads = List<Size>(), lead: Size = 0
   for day, minutes in room {
     leads.push(lead)
@@ -264,8 +279,18 @@ fn ends_in_time(
   leads: [Size],
   day: Size,
 ) -> Bool {
+  proved require day < leads.size and leads[day] < placed.size
+  claim if result {
+    holds(visits, spacing, placed, day, leads[day], load(visits, spacing, placed, day) + free[day])
+  }
+
   if free[day] >= 0 { return true }
   for turn in reverse 0..placed.size {
+    invariant every other, starts in placed {
+      turn_of(other, leads[day], placed.size) <= turn
+        or every visit in visits { not has_slots(visit, starts, day) }
+    }
+
     starts = placed[(leads[day] + turn) % placed.size]
     if visits.last_where(it => it.place == :lab and it.people_on(starts, day) > 0) is some(last) {
       return free[day] + spacing.wait_after(last.minutes) >= 0
@@ -278,11 +303,22 @@ fn ends_in_time(
 // The rest of this file proves that `free` keeps count of the room.
 
 spec fn cost(visit: Visit, spacing: Spacing, others: Int) -> Int {
-  if visit.place == :lab and others % visit.seats == 0 { spacing.stride(visit.minutes) } else { 0 }
+  if visit.place == :lab and others % visit.seats == 0 { stride_of(visit, spacing) } else { 0 }
 }
 
 spec fn cost_on(visits: [Visit], spacing: Spacing, start: Int, others: Int, day: Int) -> Int {
   visits.sum(visit => if start + visit.offset == day { cost(visit, spacing, others) } else { 0 })
+}
+
+spec fn all_hold(
+  visits: [Visit],
+  spacing: Spacing,
+  placed: [Starts],
+  leads: [Size],
+  room: [Size],
+) -> Bool {
+  leads.size == room.size
+    and every day, lead in leads { holds(visits, spacing, placed, day, lead, room[day]) }
 }
 
 spec fn accounts_for(

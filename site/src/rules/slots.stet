@@ -19,6 +19,8 @@ pub fn Timetable.slots_on(self, day: Size) -> List<Slot> {
       and slot.end - slot.start == @visits[slot.group.session].minutes
   }
 
+  claim every at in 0..result.size { @starts_promptly(result, day, at) }
+
   // They hold everyone who is due in the lab that day, in their own condition, and nobody else.
   claim @hold(result.map(slot => slot.group), day, 0, @placed.size)
 
@@ -41,6 +43,12 @@ pub fn Timetable.slots_on(self, day: Size) -> List<Slot> {
         and slot.end - slot.start == @visits[slot.group.session].minutes
     }
 
+    invariant every earlier in 0..slots.size { @starts_promptly(slots, day, earlier) }
+    invariant if @term.on_quarter_hour { used % 15 == 0 }
+    invariant if slots.last() is some(last) and @openings[day] is some(hours) {
+      spacing.next_start(hours.opens) + used == last.start + spacing.stride(last.end - last.start)
+    }
+
     opening = @openings[day] else panic("the lab is closed")
     (start, minutes) = (spacing.next_start(opening.opens) + used, @visits[group.session].minutes)
     slots.push(Slot { start, end: start + minutes, group })
@@ -48,6 +56,20 @@ pub fn Timetable.slots_on(self, day: Size) -> List<Slot> {
   }
 
   slots
+}
+
+// Whether this slot starts as soon as the room is ready or, with the box ticked, on the first
+// quarter hour from then.
+spec fn Timetable.starts_promptly(self, slots: [Slot], day: Size, at: Size) -> Bool {
+  if at >= slots.size or day >= @openings.size { return false }
+  hours = @openings[day] else return false
+  ready = if at == 0 { hours.opens } else { slots[at - 1].end + @term.reset }
+  start = slots[at].start
+  if @term.on_quarter_hour {
+    start % 15 == 0 and ready <= start < ready + 15
+  } else {
+    start == ready
+  }
 }
 
 spec fn Timetable.can_share_a_slot(self, group: Group) -> Bool {
@@ -71,7 +93,7 @@ spec fn Timetable.minutes_of(self, groups: [Group], spacing: Spacing) -> Int {
   claim result >= 0
 
   groups.sum(it => if it.session < @visits.size {
-    spacing.stride(@visits[it.session].minutes)
+    placing.stride_of(@visits[it.session], spacing)
   } else {
     0
   })
@@ -88,8 +110,31 @@ spec fn Timetable.are_booked(self, groups: [Group], day: Int, from: Int, to: Int
       == load(@visits, @term.spacing(), @placed[from..to], day)
 }
 
+// Whether these end with the last session of the last of those conditions that has a slot.
+spec fn Timetable.end_with_the_last(self, groups: [Group], day: Int, from: Int, to: Int) -> Bool {
+  (if groups.last() is some(last) {
+    from <= last.condition < to
+      and last.condition < @placed.size
+      and last.session < @visits.size
+      and has_slots(@visits[last.session], @placed[last.condition], day)
+  })
+    and every session, visit in @visits {
+      every condition, starts in @placed {
+        if from <= condition < to and has_slots(visit, starts, day) {
+          groups.last() is some(last)
+            and (condition < last.condition
+              or (condition == last.condition and session <= last.session))
+        }
+      }
+    }
+}
+
 fn Timetable.lab_groups(self, day: Size) -> List<Group> {
+  require day < @openings.size
   claim @are_booked(result, day, 0, @placed.size)
+  claim if result.last() is some(last) {
+    placing.comes_last(@visits, @placed, day, @leads[day], last.session, last.condition)
+  }
 
   lead = @leads[day]
   @groups_between(day, lead, @placed.size) + @groups_between(day, 0, lead)
@@ -97,11 +142,12 @@ fn Timetable.lab_groups(self, day: Size) -> List<Group> {
 
 fn Timetable.groups_between(self, day: Size, from: Size, to: Size) -> List<Group> {
   require from <= to <= @placed.size
-  claim @are_booked(result, day, from, to)
+  claim @are_booked(result, day, from, to) and @end_with_the_last(result, day, from, to)
 
   var groups = List<Group>()
   for condition in from..to {
     invariant @are_booked(groups, day, from, condition)
+    invariant @end_with_the_last(groups, day, from, condition)
 
     groups.append(@groups_of(day, condition))
   }
@@ -111,10 +157,21 @@ fn Timetable.groups_between(self, day: Size, from: Size, to: Size) -> List<Group
 
 fn Timetable.groups_of(self, day: Size, condition: Size) -> List<Group> {
   claim @are_booked(result, day, condition, condition + 1)
+  claim @end_with_the_last(result, day, condition, condition + 1)
 
   starts = @placed[condition]
   var groups = List<Group>()
   for session, visit in @visits {
+    invariant if groups.last() is some(last) {
+      last.condition == condition
+        and last.session < session
+        and has_slots(@visits[last.session], starts, day)
+    }
+
+    invariant every at in 0..session {
+      if has_slots(@visits[at], starts, day) { groups.last() is some(last) and at <= last.session }
+    }
+
     invariant groups.size == slots_needed_by(@visits[..session], starts, day)
     invariant @minutes_of(groups, back_to_back)
       == load_of(@visits[..session], back_to_back, starts, day)
@@ -144,6 +201,7 @@ fn Timetable.split(self, everyone: Group) -> List<Group> {
   require everyone.session < @visits.size and @visits[everyone.session].place == :lab
   require everyone.condition < @placed.size
   claim every group in result { @can_share_a_slot(group) }
+  claim every group in result { group == Group { ..everyone, people: group.people } }
   claim result.size == slots_for(@visits[everyone.session], everyone.people)
   claim every spacing: Spacing {
     @minutes_of(result, spacing)
@@ -166,9 +224,6 @@ fn Timetable.split(self, everyone: Group) -> List<Group> {
   while seated < everyone.people {
     invariant seated == min(groups.size * visit.seats, everyone.people)
       and (groups.size - 1) * visit.seats < everyone.people
-    invariant every spacing: Spacing {
-      @minutes_of(groups, spacing) == groups.size * spacing.stride(visit.minutes)
-    }
 
     people = min(everyone.people - seated, visit.seats)
     groups.push(Group { ..everyone, people })

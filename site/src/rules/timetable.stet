@@ -2,7 +2,8 @@
 import time { Date }
 import ./design { Design }
 import ./placing {
-  Placement, Starts, Visit, are_in_order, due, holds, load, load_of, slots_for, starts_all,
+  Placement, Starts, Visit, are_in_order, due, has_slots, holds, load, load_of, slots_for,
+  starts_all,
 }
 import ./study { Study }
 import ./term { Opening, Spacing, Term, back_to_back }
@@ -132,6 +133,12 @@ pub proof fn every_slot_can_be_run(study: Study, table: Timetable, day: Size) {
       and hours.opens <= slot.start
       and slot.end <= hours.closes
   }
+}
+
+// With the box ticked, nobody is asked to come at a time like 09:57.
+pub proof fn every_slot_is_on_a_quarter_hour(study: Study, table: Timetable, day: Size) {
+  require lay_out(study) == table and day < table.openings.size and study.term.on_quarter_hour
+  claim every slot in table.slots_on(day) { slot.start % 60 is 0 | 15 | 30 | 45 }
 }
 
 spec fn attending(slots: [Slot], online: [Group], session: Int, condition: Int) -> Int {
