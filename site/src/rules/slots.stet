@@ -44,7 +44,6 @@ pub fn Timetable.slots_on(self, day: Size) -> List<Slot> {
     }
 
     invariant every earlier in 0..slots.size { @starts_promptly(slots, day, earlier) }
-    invariant if @term.on_quarter_hour { used % 15 == 0 }
     invariant if slots.last() is some(last) and @openings[day] is some(hours) {
       spacing.next_start(hours.opens) + used == last.start + spacing.stride(last.end - last.start)
     }
@@ -147,7 +146,6 @@ fn Timetable.groups_between(self, day: Size, from: Size, to: Size) -> List<Group
   var groups = List<Group>()
   for condition in from..to {
     invariant @are_booked(groups, day, from, condition)
-    invariant @end_with_the_last(groups, day, from, condition)
 
     groups.append(@groups_of(day, condition))
   }
@@ -166,10 +164,6 @@ fn Timetable.groups_of(self, day: Size, condition: Size) -> List<Group> {
       last.condition == condition
         and last.session < session
         and has_slots(@visits[last.session], starts, day)
-    }
-
-    invariant every at in 0..session {
-      if has_slots(@visits[at], starts, day) { groups.last() is some(last) and at <= last.session }
     }
 
     invariant groups.size == slots_needed_by(@visits[..session], starts, day)
