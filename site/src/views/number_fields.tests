@@ -122,3 +122,12 @@ test "a field follows another tab" {
   tab.store(:local, "study", json.encode(Study { ..example.nap_study(), goal: 12 }))
   expect tab.value("People who must finish") == "12"
 }
+
+test "a number that's entered by clicking Undo is undone in its field too" {
+  tab = open_at("Recruits")
+  enter(tab, "People who must finish", "12")
+  tab.type("People who must finish", "30")
+  tab.click("Undo")
+  expect tab.value("People who must finish") == "12"
+  expect tab.texts(css(".answer"))[0].ends_with("for your goal of 12.")
+}
