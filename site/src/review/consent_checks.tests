@@ -1,7 +1,7 @@
 import ../reading/sentences
 import ../reading/statements { Correction }
 import ../rules/example
-import ./helpers { Plan, stroop_study }
+import ./helpers { Plan, example_adding, example_replacing, stroop_study, the_credit, the_times }
 
 fn findings_in(study: Study) -> List<Finding> {
   stated = study.statements()
@@ -342,4 +342,30 @@ test "a fix to a time that's ruled out says “up to”, or isn't offered" {
 test "there's no button where “up to” could be false" {
   words = each("Nobody is done in under 30 minutes.", "It takes less than 20 to 30 minutes.")
   expect findings_in(stroop_study(words)).map(it => (it.severity, it.fix)) == [(:problem, none)]
+}
+
+test "no button spoils a true sheet whose figures were guessed wrongly" {
+  study = each(
+    example_replacing(the_times, "Day 1 takes 60 minutes. Day 2 takes 15 minutes."),
+    example_replacing(the_credit, "For every 30 minutes, you will receive 0.5 credits."),
+    example_replacing(the_credit, "You get 1 credit per hour."),
+    example_replacing(
+      the_credit,
+      "You will receive 1 credit for the lab and 0.5 credits for the online test.",
+    ),
+    example_adding("If you do not show up, you will lose 1 credit."),
+    example_adding("The study takes 1 hour, 15 minutes."),
+  )
+  found = findings_in(study)
+  expect not found.is_empty()
+  for it in found {
+    expect (it.severity, it.fix) == (:problem, none)
+    expect it.message.ends_with(". Choose what it's about.")
+  }
+}
+
+test "a drafted sheet that the design has outgrown has its buttons at once" {
+  var study = with_sheet(template.sheet(example.nap_study()))
+  study.design.sessions[0].tasks[0].minutes += 7
+  expect findings_in(study).map(it => it.fix?.label) == ["Say “65 minutes”", "Say “80 minutes”"]
 }

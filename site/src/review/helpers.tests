@@ -7,6 +7,7 @@ import ../rules/study { Study }
 import ../rules/template
 import ../rules/term { Closure, Opening, Term }
 import ../rules/timing
+import ../rules/topics
 
 // Some of these are words that the drafted sheet uses too.
 const task_names: List<Text> = ["Nap", "Study", "Session", "Part 2", "Total", "Credit", "Break"]
@@ -74,6 +75,29 @@ pub fn stroop_study(words: Str) -> Study {
     requirements: [:age(AgeLimits { youngest: 18, oldest: 30 })],
     sheet: "{words}\n\nYou get 1 credit. Voluntary; withdraw; risks; anonymous; contact.",
   }
+}
+
+pub const the_times =
+  "The first session is in the lab and takes about 60 minutes. The second session is online the next day, and takes 15 minutes."
+
+pub const the_credit = "You will receive 1.5 credits for the study."
+
+// The example as its three buttons leave it, which is ready. Its tasks take 58 and 13 minutes.
+pub fn mended_example() -> Study {
+  study = example.nap_study()
+  sheet = study.sheet.replace("45 minutes", "60 minutes").replace("1 credit", "1.5 credits")
+  Study { ..study, sheet: "{sheet}\n\n{topics.standard_sentence(:sensors)}" }
+}
+
+pub fn example_replacing(words: Str, others: Str) -> Study {
+  study = mended_example()
+  if not study.sheet.contains(words) { panic("the sheet doesn't say that") }
+  Study { ..study, sheet: study.sheet.replace(words, others) }
+}
+
+pub fn example_adding(line: Str) -> Study {
+  study = mended_example()
+  Study { ..study, sheet: "{study.sheet}\n{line}" }
 }
 
 // The build before timetables wrote this, with a correction to "two sessions".

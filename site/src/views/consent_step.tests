@@ -1,5 +1,5 @@
 import test_tabs { BrowserTab, css, open_tab }
-import ../review/helpers as studies { stroop_study }
+import ../review/helpers as studies { example_replacing, mended_example, stroop_study, the_times }
 import ./helpers { open_with }
 
 with test_tabs
@@ -177,4 +177,57 @@ test "a time that's enough for the study isn't cut down to a guessed task until 
   expect tab.texts(css(".letter dt")).last() == "Confirmed"
   expect tab.texts(css(".letter dd")).last()
     == "The researcher says that “55 minutes” is about the task “Consent” in: If you consent the study will take 55 minutes."
+}
+
+// The first visit after its three buttons, on the Consent step.
+fn open_mended() -> BrowserTab {
+  tab = open_consent()
+  for fix in ["Say “60 minutes”", "Say “1.5 credits”", "Add a sentence"] {
+    tab.click(css(".checks button", text: fix))
+  }
+
+  expect tab.value("Consent sheet") == mended_example().sheet and verdict(tab) == "Ready to send"
+  tab
+}
+
+test "a true total has no button on any step, and no finding once she says what it's about" {
+  tab = open_mended()
+  times = "Session 1 takes 60 minutes and session 2 takes 15 minutes, totaling 75 minutes."
+  tab.type("Consent sheet", example_replacing(the_times, times).sheet)
+  for step in ["Design", "Recruits", "Timetable", "Eligibility", "Request", "Consent"] {
+    tab.click(step)
+    expect tab.count(css(".checks button.small, .readings button")) == 0
+    expect tab.texts(css(".checks .caution .message")) == [
+      "The consent sheet says “75 minutes” for session 2, which is longer than the 15 minutes advertised. Choose what it's about.",
+    ]
+  }
+
+  tab.type("Subject of figure 4", "the whole study")
+  expect tab.count(css(".message")) == 0
+}
+
+test "a guess that she confirms gets its button, and is saved and listed until it lapses" {
+  tab = open_mended()
+  times = "Session 1 takes 45 minutes and session 2 takes 15 minutes."
+  tab.type("Consent sheet", example_replacing(the_times, times).sheet)
+  expect verdict(tab) == "1 problem to fix" and tab.count(css("button.small")) == 0
+  expect tab.texts(css(".figure option:checked"))[1..3] == ["Choose…", "session 2"]
+
+  tab.type("Subject of figure 2", "session 1")
+  expect tab.texts(css(".figure .badge")) == ["Confirmed"]
+  for _ in 0..2 {
+    expect tab.texts(css(".checks button.small")) == ["Say “60 minutes”"]
+    tab.click("Request")
+    expect tab.texts(css(".letter dt")).has("Confirmed")
+    expect tab.texts(css(".letter dd"))
+      .has("The researcher says that “45 minutes” is about session 1 in: {times}")
+    tab.reload()
+  }
+
+  tab.click("Say “60 minutes”")
+  expect verdict(tab) == "Ready to send"
+  tab.click("Undo")
+  tab.click("Consent")
+  tab.type("Consent sheet", example_replacing(the_times, times.replace("1 takes", "1 lasts")).sheet)
+  expect verdict(tab) == "1 problem to fix" and tab.count(css("button.small")) == 0
 }
