@@ -4,6 +4,7 @@ import ./bounds
 import ./figures { Amount, Figure }
 import ./sentences { Sentence }
 import ./subjects { Subject }
+import ./unread
 
 pub data Correction { context: Text, subject: Subject }
 
@@ -29,6 +30,7 @@ pub data Statement {
   // What a fix puts before the new figure, such as "up to ". With none, there's no fix.
   opening: Text?,
   sentence: Text,
+  is_beside_unread_time: Bool,  // Its sentence has a time that wasn't read.
   passage: (Int, Int),  // The offsets of its sentence and the one before, which a fix may join.
   context: Text,
 }
@@ -37,6 +39,8 @@ pub data Statement {
 pub fn Statement.is_confirmed(self) -> Bool {
   @is_answered and not @is_corrected and @subject is :task(_)
 }
+
+pub fn Statement.shares_sentence(self, other: Statement) -> Bool { @passage == other.passage }
 
 pub fn read(
   text: Str,
@@ -65,6 +69,7 @@ fn guesses(source: Source, text: Str, task_names: [Text]) -> List<Statement> {
   for sentence in sentences.split(text) {
     (start, stop) = sentence.span(0, sentence.tokens.size)
     all = figures.find(sentence)
+    is_beside_unread_time = not all.is_empty() and unread.has_time_outside(sentence, all)
     for figure in all {
       bound = bounds.before(sentence, figure)
       (from, to) = sentence.span(bound?.first else figure.first, figure.end)
@@ -80,6 +85,7 @@ fn guesses(source: Source, text: Str, task_names: [Text]) -> List<Statement> {
         bare: text[sentence.tokens[figure.first].from..to],
         opening: if bound is some(it) { bounds.eased(text, sentence, it, figure) } else { "" },
         sentence: sentence.quoted(text),
+        is_beside_unread_time,
         passage: (previous_start, stop),
         context: context_of(source, sentence, figure, all),
       })

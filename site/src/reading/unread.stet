@@ -1,5 +1,5 @@
 // Finds the sentences that speak of minutes or hours where no figure was read.
-import ./figures
+import ./figures { Figure }
 import ./sentences { Sentence }
 
 spec fn has_unread_time(sentence: Sentence) -> Bool {
@@ -20,9 +20,13 @@ fn has_word_left_over(sentence: Sentence) -> Bool {
   claim result == has_unread_time(sentence)
 
   // Most sentences have no such word, and needn't be read again.
-  if not sentence.tokens.any(token => is_time_word(token.word)) { return false }
+  sentence.tokens.any(token => is_time_word(token.word))
+    and has_time_outside(sentence, figures.find(sentence))
+}
 
-  all = figures.find(sentence)
+pub fn has_time_outside(sentence: Sentence, all: [Figure]) -> Bool {
+  claim if all == figures.find(sentence) { result == has_unread_time(sentence) }
+
   for at, token in sentence.tokens {
     if is_time_word(token.word) and not all.any(it => it.first <= at < it.end) { return true }
   }

@@ -364,6 +364,49 @@ test "no button spoils a true sheet whose figures were guessed wrongly" {
   }
 }
 
+// Each sentence has its figures, as their kinds and subjects, and whether it has an unread time.
+// Every figure is wrong for the example, and would have a button if it were confirmed.
+const wrong_sentences: List<(Text, List<Text>, Bool)> = [
+  ("The study takes 9 minutes.", ["time, study"], false),
+  ("Day 2 takes less than an hour.", ["time, study"], false),
+  ("Session 1 takes 3 hours.", ["time, 1"], false),
+  ("Of the 2 sessions, session 2 takes 5 minutes.", ["time, 2"], false),
+  ("You get 4 credits.", ["credit, study"], false),
+  ("Session 1 earns 3 credits.", ["credit, 1"], false),
+  ("Session 2 earns 2 credits per hour.", ["credit, 2"], true),
+  ("Session 1 takes 20 minutes, give or take a few minutes.", ["time, 1"], true),
+  ("Session 2 takes 6 minutes and earns 5 credits.", ["time, 2", "credit, 2"], false),
+  ("Session 1 takes 7 minutes and session 2 takes 8 minutes.", ["time, 1", "time, 2"], false),
+]
+
+type WrongSentence = Int where 0 <= it < 10
+type WrongSheet = List<(WrongSentence, Bool)> where it.size <= 4
+
+test "a figure has its button just when it stands alone, or she has confirmed it" (
+  picks: WrongSheet,
+) {
+  var study = with_sheet(picks.map(it => wrong_sentences[it.0].0).join(" "))
+  all = picks.flat_map(it => wrong_sentences[it.0].1)
+  stated = study.statements().filter(it => it.amount is not :sessions(_))
+  var expected = List<Bool>()
+  for (pick, is_confirmed) in picks {
+    (_, own, has_unread) = wrong_sentences[pick]
+    for figure in own {
+      it = stated[expected.size]
+      if is_confirmed {
+        study.correct(Correction { context: it.context, subject: it.subject })
+      }
+
+      is_alone = own.size == 1 and not has_unread and all.count(other => other == figure) == 1
+      expected.push(is_confirmed or is_alone)
+    }
+  }
+
+  found = findings_in(study)[..expected.size]
+  expect (study.sheet, found.map(it => it.fix is not none)) == (study.sheet, expected)
+  expect found.map(it => not it.message.ends_with("Choose what it's about.")) == expected
+}
+
 test "a drafted sheet that the design has outgrown has its buttons at once" {
   var study = with_sheet(template.sheet(example.nap_study()))
   study.design.sessions[0].tasks[0].minutes += 7

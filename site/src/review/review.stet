@@ -45,11 +45,25 @@ pub fn verdict(found: [Finding]) -> Text {
   if problems == 0 { "Ready to send" } else { "{problems.with_noun("problem", "problems")} to fix" }
 }
 
+// Whether nothing else in the sheet casts doubt on the guess of what this figure is about.
+spec fn stands_alone(study: Study, stated: [Statement], figure: Statement) -> Bool {
+  not figure.is_beside_unread_time and every other in stated {
+    if other.from != figure.from and other.amount is not :sessions(_) {
+      not other.shares_sentence(figure)
+        and not (other.amount.is_like(figure.amount)
+          and promises.are_the_same(study.design, other.subject, figure.subject))
+    }
+  }
+}
+
 spec fn fix_is_confined(study: Study, stated: [Statement], finding: Finding) -> Bool {
   fix = finding.fix else return true
   match fix.change {
     :reword(from, quote, _) => any it in stated {
-      it.from == from and it.quote == quote and fix.sentence == it.sentence
+      it.from == from
+        and it.quote == quote
+        and fix.sentence == it.sentence
+        and (it.is_answered or stands_alone(study, stated, it))
     }
     :append(_) => true
     :offer(id, credits) => any session in study.design.sessions {
@@ -121,7 +135,8 @@ fn review(study: Study, eligible: Int, minors: Int) -> List<Finding> {
   }
 
   // Whichever check offers a fix, it rewrites no words but a figure's, and offers only what's owed.
-  // One that rewords a figure comes with its sentence.
+  // One that rewords a figure comes with its sentence, and acts on a guess only if that figure
+  // stands alone.
   claim every finding in result { fix_is_confined(study, study.statements(), finding) }
 
   design = study.design

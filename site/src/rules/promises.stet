@@ -1,5 +1,6 @@
 // Holds each figure in a consent sheet against the design.
 import ../reading/figures { Amount }
+import ../reading/sentences
 import ../reading/statements { Statement }
 import ../reading/subjects { Subject }
 import ./budget
@@ -125,6 +126,16 @@ pub fn is_in_doubt(design: Design, statement: Statement) -> Bool {
 
   is_unsettled(design, statement)
     and judge(design, statement.amount, :whole_study) is :too_short(_, _)
+}
+
+// A task's name may be typed in two ways, and a study's only session is all of it.
+pub fn are_the_same(design: Design, left: Subject, right: Subject) -> Bool {
+  match (left, right) {
+    (:task(name), :task(other)) => sentences.words_of(name) == sentences.words_of(other)
+    (:whole_study | :each_session | :session(1), :whole_study | :each_session | :session(1)) =>
+      left == right or design.sessions.size == 1
+    else => left == right
+  }
 }
 
 // The figure that a fix puts in the sheet is one that the checks have no quarrel with.
