@@ -35,9 +35,9 @@ pub data Statement {
   context: Text,
 }
 
-// She has said that it's about the task that was guessed, which settles any doubt.
+// She has said that a time or a credit is about what was guessed, which settles any doubt.
 pub fn Statement.is_confirmed(self) -> Bool {
-  @is_answered and not @is_corrected and @subject is :task(_)
+  @is_answered and not @is_corrected and @subject != :other and @amount is not :sessions(_)
 }
 
 pub fn Statement.shares_sentence(self, other: Statement) -> Bool { @passage == other.passage }

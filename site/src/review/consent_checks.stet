@@ -28,7 +28,15 @@ fn step_of(source: Source) -> Step {
   if source == :sheet { :consent } else { :request }
 }
 
-pub fn check_statement(study: Study, statement: Statement) -> Finding? {
+// Whether she's asked what this figure is about. `stated` has every figure in its text.
+pub fn asks_about(design: Design, stated: [Statement], statement: Statement) -> Bool {
+  promises.is_unsettled(design, statement)
+    or (promises.judge(design, statement.amount, statement.subject) is not (:agrees
+        | :not_a_promise)
+      and promises.is_held_back(design, stated, statement))
+}
+
+pub fn check_statement(study: Study, stated: [Statement], statement: Statement) -> Finding? {
   // A fix rewrites the sheet's figure that's at fault, and no other words.
   claim if result?.fix is some(fix) {
     statement.source == :sheet
@@ -45,6 +53,11 @@ pub fn check_statement(study: Study, statement: Statement) -> Finding? {
   // No button cuts a time down to a guessed task until she has said what it's about.
   claim if promises.outlasts_guessed_task(study.design, statement) { result?.fix is none }
 
+  // Nor does one act on any guess, unless its figure stands alone.
+  claim if result?.fix is not none {
+    statement.is_answered or promises.stands_alone(study.design, stated, statement)
+  }
+
   design = study.design
   step = step_of(statement.source)
   says = "The {statement.source.label} says “{statement.quote.words().list().join(" ")}”"
@@ -57,8 +70,8 @@ pub fn check_statement(study: Study, statement: Statement) -> Finding? {
   }
 
   about = "{says} for {subject_name(statement.subject)}"
-  match promises.judge(design, statement.amount, statement.subject) {
-    :agrees | :not_a_promise => none
+  finding = match promises.judge(design, statement.amount, statement.subject) {
+    :agrees | :not_a_promise => return none
     :too_short(needed, advertised) => problem(
       step,
       "{about}, but the tasks take up to {wording.minutes(needed)}.",
@@ -85,6 +98,9 @@ pub fn check_statement(study: Study, statement: Statement) -> Finding? {
     )
     :no_such_subject => problem(step, "{about}, which isn't in the design.")
   }
+
+  if not promises.is_held_back(design, stated, statement) { return finding }
+  Finding { ..finding, message: "{finding.message} Choose what it's about.", fix: none }
 }
 
 // The listing is short, so it's left to be mended by hand. So is a figure whose new words wouldn't

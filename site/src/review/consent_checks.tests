@@ -1,11 +1,19 @@
 import ../reading/sentences
 import ../reading/statements { Correction }
 import ../rules/example
-import ./helpers { Plan, example_adding, example_replacing, stroop_study, the_credit, the_times }
+import ./helpers {
+  Plan, example_adding, example_replacing, stroop_study, the_credit, the_times,
+  with_guesses_confirmed,
+}
 
 fn findings_in(study: Study) -> List<Finding> {
   stated = study.statements()
-  stated.filter_map(it => check_statement(study, it)) + omissions(study, stated)
+  stated.filter_map(it => check_statement(study, stated, it)) + omissions(study, stated)
+}
+
+fn finding_at(study: Study, at: Int) -> Finding? {
+  stated = study.statements()
+  check_statement(study, stated, stated[at])
 }
 
 fn with_sheet(sheet: Str) -> Study { Study { ..example.nap_study(), sheet } }
@@ -87,9 +95,10 @@ test "fixes in any order mend every figure, and keep all the words around them" 
 ) {
   used = picks.map(at => phrases[at])
   var study = Study { ..plan.study(), sheet: used.map(it => it.0 + it.1 + it.2).join("") }
+  study = with_guesses_confirmed(study)
   for turn in 0..used.size {
     at = if is_backward { used.size - 1 - turn } else { turn }
-    fix = check_statement(study, study.statements()[at])?.fix else continue
+    fix = finding_at(study, at)?.fix else continue
     fix.change.apply(edit study)
   }
 
@@ -97,7 +106,7 @@ test "fixes in any order mend every figure, and keep all the words around them" 
   expect stated.size == used.size
   expect study.sheet
     == List.filled_by(used.size, at => used[at].0 + stated[at].quote + used[at].2).join("")
-  expect stated.filter_map(it => check_statement(study, it)) == []
+  expect stated.filter_map(it => check_statement(study, stated, it)) == []
 }
 
 test "a fix keeps the number of a day or a task that comes before the time" {
@@ -160,9 +169,10 @@ test "a wrong credit that has no unit is left to be mended by hand" {
     == ("The consent sheet says “1” for the whole study, but you offer 1.5 credits.", none)
 }
 
-// What each button would turn these words into, in the study of 55 minutes.
+// What each button would turn these words into, in the study of 55 minutes, once she has confirmed
+// its guess.
 fn rewordings(words: Str) -> List<Text> {
-  study = stroop_study(words)
+  study = with_guesses_confirmed(stroop_study(words))
   rest = study.sheet[words.size..]
   findings_in(study).filter_map(finding => {
     fix = try finding.fix
@@ -260,7 +270,7 @@ test "a correction outlasts a fix that changes the words around its number" {
   fix = findings_in(study)[0].fix else panic("there's no fix")
   fix.change.apply(edit study)
   expect study.sheet.starts_with("You answer a 20-minute quiz.")
-  expect check_statement(study, study.statements()[0]) is none
+  expect finding_at(study, 0) is none
 }
 
 test "no button is offered whose time would be read as another, or as about something else" {
@@ -313,14 +323,15 @@ test "a button leaves a time that passes, and every correction as it was" (piece
     study.correct(Correction { context: it.context, subject })
   }
 
+  study = with_guesses_confirmed(study)
   before = study.statements()
   for at, it in before {
-    fix = check_statement(study, it)?.fix else continue
+    fix = check_statement(study, before, it)?.fix else continue
     var fixed = copy study
     fix.change.apply(edit fixed)
     after = fixed.statements()
     expect after.size == before.size
-    expect (fixed.sheet, check_statement(fixed, after[at])) == (fixed.sheet, none)
+    expect (fixed.sheet, finding_at(fixed, at)) == (fixed.sheet, none)
     for other, was in before {
       if was.is_corrected { expect after[other].subject == was.subject }
     }
@@ -405,6 +416,27 @@ test "a figure has its button just when it stands alone, or she has confirmed it
   found = findings_in(study)[..expected.size]
   expect (study.sheet, found.map(it => it.fix is not none)) == (study.sheet, expected)
   expect found.map(it => not it.message.ends_with("Choose what it's about.")) == expected
+}
+
+test "two figures are about the same thing, however it's named" {
+  var study = stroop_study("The study takes 55 minutes. In the session you rest for 5 minutes.")
+  expect findings_in(study).map(it => it.fix) == [none]
+
+  study = stroop_study("It takes 55 minutes. The survey takes 9 minutes. Rest for 20 minutes.")
+  study.design.sessions[0].tasks[3].name = "SURVEY "
+  study.correct(Correction { context: study.statements()[2].context, subject: :task("Consent") })
+  expect finding_at(study, 1)?.fix?.label == "Say “20 minutes”"
+  for name in ["Survey", "SURVEY "] {
+    study.correct(Correction { context: study.statements()[2].context, subject: :task(name) })
+    expect findings_in(study).map(it => it.fix) == [none]
+  }
+}
+
+test "the title and the description hold back no button, and aren't asked about" {
+  study = Study { ..example.nap_study(), summary: "Session 1 takes 5 minutes, for 1 credit." }
+  expect finding_at(study, 1)?.fix?.label == "Say “60 minutes”"
+  listed = study.listing_statements()
+  expect listed.map(it => asks_about(study.design, listed, it)) == [false, false]
 }
 
 test "a drafted sheet that the design has outgrown has its buttons at once" {

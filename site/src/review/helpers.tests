@@ -1,7 +1,9 @@
 import time { Date }
+import ../reading/statements { Correction }
 import ../rules/credit { Offer, Rate }
 import ../rules/design { Condition, Design, Gap, Involves, Session, Task }
 import ../rules/example
+import ../rules/promises
 import ../rules/screening { AgeLimits }
 import ../rules/study { Study }
 import ../rules/template
@@ -77,8 +79,19 @@ pub fn stroop_study(words: Str) -> Study {
   }
 }
 
-pub const the_times =
-  "The first session is in the lab and takes about 60 minutes. The second session is online the next day, and takes 15 minutes."
+// She confirms each guess that's held back, so that its figure can have a button.
+pub fn with_guesses_confirmed(take study: Study) -> Study {
+  stated = study.statements()
+  for it in stated {
+    if promises.is_held_back(study.design, stated, it) {
+      study.correct(Correction { context: it.context, subject: it.subject })
+    }
+  }
+
+  study
+}
+
+pub const the_times = "The first session is in the lab and takes about 60 minutes. The second session is online the next day, and takes 15 minutes."
 
 pub const the_credit = "You will receive 1.5 credits for the study."
 

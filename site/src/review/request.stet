@@ -67,7 +67,7 @@ spec fn reports_readings(entries: [Entry], stated: [Statement]) -> Bool {
   every it in stated {
     if it.is_corrected {
       lists(entries, "Corrected", "The researcher says that “{it.quote}”")
-    } else if it.is_answered and it.subject is :task(_) {
+    } else if it.is_answered and it.subject != :other and it.amount is not :sessions(_) {
       lists(entries, "Confirmed", "The researcher says that “{it.quote}”")
     } else {
       it.subject != :other or lists(entries, "Not checked", "“{it.quote}”")

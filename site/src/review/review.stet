@@ -45,17 +45,6 @@ pub fn verdict(found: [Finding]) -> Text {
   if problems == 0 { "Ready to send" } else { "{problems.with_noun("problem", "problems")} to fix" }
 }
 
-// Whether nothing else in the sheet casts doubt on the guess of what this figure is about.
-spec fn stands_alone(study: Study, stated: [Statement], figure: Statement) -> Bool {
-  not figure.is_beside_unread_time and every other in stated {
-    if other.from != figure.from and other.amount is not :sessions(_) {
-      not other.shares_sentence(figure)
-        and not (other.amount.is_like(figure.amount)
-          and promises.are_the_same(study.design, other.subject, figure.subject))
-    }
-  }
-}
-
 spec fn fix_is_confined(study: Study, stated: [Statement], finding: Finding) -> Bool {
   fix = finding.fix else return true
   match fix.change {
@@ -63,7 +52,7 @@ spec fn fix_is_confined(study: Study, stated: [Statement], finding: Finding) -> 
       it.from == from
         and it.quote == quote
         and fix.sentence == it.sentence
-        and (it.is_answered or stands_alone(study, stated, it))
+        and (it.is_answered or promises.stands_alone(study.design, stated, it))
     }
     :append(_) => true
     :offer(id, credits) => any session in study.design.sessions {
@@ -167,9 +156,9 @@ fn check_texts(study: Study) -> List<Finding> {
   stated = study.statements()
   listed = study.listing_statements()
   promise_findings =
-    stated.filter_map(statement => consent_checks.check_statement(study, statement))
+    stated.filter_map(statement => consent_checks.check_statement(study, stated, statement))
   listing_findings =
-    listed.filter_map(statement => consent_checks.check_statement(study, statement))
+    listed.filter_map(statement => consent_checks.check_statement(study, listed, statement))
   prove has_problem(promise_findings) == not soundness.figures_are_kept(study.design, stated)
   prove has_problem(listing_findings) == not soundness.figures_are_kept(study.design, listed)
 

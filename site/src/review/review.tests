@@ -1,7 +1,7 @@
 import ../reading/statements { Correction }
 import ../rules/example
 import ../rules/template
-import ./helpers { Plan, stroop_study }
+import ./helpers { Plan, stroop_study, with_guesses_confirmed }
 
 fn sound_study() -> Study {
   study = example.nap_study()
@@ -274,7 +274,7 @@ test "a time is ready just when it's true of the tasks, and so is what its butto
       expect (promise, is_ready(review(Study { ..sound, summary: promise }, 600, 0)))
         == (promise, is_true)
 
-      var study = Study { ..sound, sheet: "{promise}\n\n{sound.sheet}" }
+      var study = with_guesses_confirmed(Study { ..sound, sheet: "{promise}\n\n{sound.sheet}" })
       found = review(study, 600, 0).filter(it => it.step == :consent)
       expect (promise, is_ready(found)) == (promise, is_true)
 

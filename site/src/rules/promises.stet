@@ -128,6 +128,34 @@ pub fn is_in_doubt(design: Design, statement: Statement) -> Bool {
     and judge(design, statement.amount, :whole_study) is :too_short(_, _)
 }
 
+// Whether nothing else in the sheet casts doubt on the guess of what this figure is about.
+pub spec fn stands_alone(design: Design, stated: [Statement], figure: Statement) -> Bool {
+  not figure.is_beside_unread_time and every other in stated {
+    if other.from != figure.from and other.amount is not :sessions(_) {
+      not other.shares_sentence(figure)
+        and not (other.amount.is_like(figure.amount)
+          and are_the_same(design, other.subject, figure.subject))
+    }
+  }
+}
+
+// Whether a time or a credit of the sheet is only guessed at, and other words there make that guess
+// unsafe to reword it by. `stated` has every figure in the sheet.
+pub fn is_held_back(design: Design, stated: [Statement], figure: Statement) -> Bool {
+  claim if figure.source == :sheet and figure.amount is not :sessions(_) {
+    result == not (figure.is_answered or stands_alone(design, stated, figure))
+  }
+
+  if figure.source != :sheet or figure.is_answered or figure.amount is :sessions(_) { return false }
+  figure.is_beside_unread_time or stated.any(other => casts_doubt(design, other, figure))
+}
+
+fn casts_doubt(design: Design, other: Statement, figure: Statement) -> Bool {
+  if other.from == figure.from or other.amount is :sessions(_) { return false }
+  other.shares_sentence(figure)
+    or (other.amount.is_like(figure.amount) and are_the_same(design, other.subject, figure.subject))
+}
+
 // A task's name may be typed in two ways, and a study's only session is all of it.
 pub fn are_the_same(design: Design, left: Subject, right: Subject) -> Bool {
   match (left, right) {

@@ -3,7 +3,6 @@ import ../draft
 import ../reading/statements { Correction, Statement }
 import ../reading/subjects { Subject }
 import ../review/consent_checks
-import ../rules/promises
 import ../rules/study { Study }
 import ./fix_button { FixButton }
 import ./sheet_editor
@@ -19,17 +18,17 @@ pub view Readings(heading: Str, stated: [Statement]) {
     if stated.is_empty() { <p class="muted">"No figures have been found yet."</p> }
     <ul class="readings">
       for at, statement in stated key at {
-        <Reading number={at + 1} statement={statement}/>
+        <Reading number={at + 1} statement={statement} stated={stated}/>
       }
     </ul>
   </section>
 }
 
-view Reading(number: Int, statement: Statement) {
+view Reading(number: Int, statement: Statement, stated: [Statement]) {
   live choices = subjects_for(draft.current, statement)
-  live is_unsettled = promises.is_unsettled(draft.current.design, statement)
+  live is_unsettled = consent_checks.asks_about(draft.current.design, stated, statement)
 
-  // An unsettled time has nothing chosen, so that choosing the guess is an answer too.
+  // An unsettled figure has nothing chosen, so that choosing the guess is an answer too.
   live chosen: Int = if @is_unsettled { -1 } else { @choices.find(statement.subject) else 0 }
 
   fn correct(choice: Int) {
@@ -51,7 +50,7 @@ view Reading(number: Int, statement: Statement) {
       if statement.is_confirmed() { <span class="badge">"Confirmed"</span> }
     </div>
     <div class="verdict">
-      if consent_checks.check_statement(draft.current, statement) is some(finding) {
+      if consent_checks.check_statement(draft.current, stated, statement) is some(finding) {
         <p>{finding.message}</p>
         if finding.fix is some(fix) { <FixButton fix={fix}/> }
       } else {

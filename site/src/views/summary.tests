@@ -1,5 +1,5 @@
 import test_tabs { BrowserTab, css, open_tab }
-import ../review/helpers as studies { stroop_study }
+import ../review/helpers as studies { stroop_study, with_guesses_confirmed }
 import ./helpers { enter, open_with }
 
 with test_tabs
@@ -75,7 +75,7 @@ test "a stricter requirement turns a ready request back into a draft" {
 
 test "the checks show the sentence that a button would reword" {
   sentence = "You will have a 5-minute break halfway."
-  tab = open_with(stroop_study("The study takes 55 minutes. {sentence}"))
+  tab = open_with(with_guesses_confirmed(stroop_study("The study takes 55 minutes. {sentence}")))
   expect heading(tab) == "1 problem to fix"
   expect tab.texts(css(".checks li button.small")) == ["Say “55-minute”"]
   expect tab.texts(css(".checks li q")) == [sentence]
@@ -99,7 +99,7 @@ test "on every step, each button that rewords the sheet has beside it the senten
     ("Consent", ".readings"),
     ("Request", ".checks"),
   )
-  tab = open_with(stroop_study(faulty.join(" ")))
+  tab = open_with(with_guesses_confirmed(stroop_study(faulty.join(" "))))
   tab.click(step)
   for number in 1..=faulty.size {
     row = "{list} li:nth-child({number})"
