@@ -47,8 +47,31 @@ test "a day's last slot needs no reset, but has to end by closing" {
 
   short = laid_out(closing_at(16 * 60 + 29))
   expect short.ends() == february(25)
-  expect short.slots_on(1).map(it => it.group.condition) == [2, 0]
-  expect short.slots_on(2).map(it => it.group.condition) == [2, 1]
+  expect [0, 1, 2].map(day => order_on(short, day)) == ["AB", "CA", "BC"]
+}
+
+// The conditions of a day's slots, as letters.
+fn order_on(table: Timetable, day: Size) -> Text {
+  table.slots_on(day).map(it => ["A", "B", "C", "D"][it.group.condition]).join("")
+}
+
+test "conditions that share days two at a time take turns to come first" {
+  var study = Study { ..morning_study(4, [lab_session(1, 90)]), goal: 80, dropout: 10 }
+  study.term = example.nap_study().term
+  table = laid_out(study)
+  expect List.filled_by(5, day => order_on(table, day)) == ["AB", "CD", "BA", "DC", "AB"]
+  expect table.ends() == Date { year: 2027, month: 4, day: 5 }
+
+  slots = List.filled_by(max_days, day => table.slots_on(day)).flat_map(it => it)
+  for (start, counts) in [(13 * 60, [12, 11, 12, 11]), (14 * 60 + 45, [11, 12, 11, 12])] {
+    expect [0, 1, 2, 3].map(at => slots.count(it => (it.start, it.group.condition) == (start, at)))
+      == counts
+  }
+}
+
+test "the example's days still begin with each condition in turn" {
+  table = laid_out(example.nap_study())
+  expect List.filled_by(max_days, day => order_on(table, day)).join("") == "ABCBCACAB".repeat(4)
 }
 
 test "a slot has her own length, if the tasks fit in it" {
@@ -136,6 +159,25 @@ test "a day whose first quarter hour is too late has no slot" {
   study.term.week[1] = Opening { opens: 23 * 60 + 46, closes: 23 * 60 + 59 }
   study.term.week[2] = Opening { opens: 9 * 60 + 1, closes: 9 * 60 + 20 }
   expect laid_out(study).begins() == february(3) and listed(study, 2) == ["09:15 s1 c1"]
+}
+
+test "a condition is passed over if beginning with it would run past closing" {
+  (closes, tuesday, ends) = each(
+    (30, "09:00 s2 c1, 10:00 s1 c2", 3),
+    (20, "09:00 s1 c2, 09:30 s2 c1", 3),
+    (19, "09:00 s2 c1", 4),
+  )
+  pair = Study { ..morning_study(2, [lab_session(1, 30), lab_session(2, 50, gap: 1)]), goal: 2 }
+  study = on_quarter_hour(open_until(pair, 10 * 60 + closes))
+  expect listed(study, 1).join(", ") == tuesday and laid_out(study).ends() == february(ends)
+}
+
+test "no day is left empty for the sake of another day's order" {
+  sessions = [lab_session(1, 40), lab_session(2, 60, gap: 60), lab_session(3, 55, gap: 3)]
+  var study = on_quarter_hour(open_until(Study { ..morning_study(4, sessions), goal: 32 }, 16 * 60))
+  study.term.reset = 5
+  table = laid_out(study)
+  expect (table.ends(), table.late_recruits()) == (Date { year: 2027, month: 4, day: 23 }, 0)
 }
 
 // One at a time, in a lab that closes at 09:50. A day holds 30 minutes and then 20, but not 20 and
