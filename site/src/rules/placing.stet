@@ -29,6 +29,10 @@ pub spec fn has_slots(visit: Visit, starts: [Size], day: Int) -> Bool {
   visit.place == :lab and due(visit, starts, day) > 0
 }
 
+pub spec fn takes_part(visits: [Visit], starts: [Size], day: Int) -> Bool {
+  any visit in visits { has_slots(visit, starts, day) }
+}
+
 pub spec fn slots_for(visit: Visit, people: Int) -> Int {
   claim result >= 0
 
@@ -104,6 +108,20 @@ pub spec fn holds(
         }
       }
     })
+}
+
+// Whether this condition has a slot that day, and the day would end in time if it came first.
+pub spec fn could_begin(
+  visits: [Visit],
+  spacing: Spacing,
+  placed: [Starts],
+  day: Int,
+  lead: Int,
+  room: Int,
+) -> Bool {
+  0 <= lead < placed.size
+    and takes_part(visits, placed[lead], day)
+    and holds(visits, spacing, placed, day, lead, room)
 }
 
 // Whether these are the starts of this many recruits, whose sessions all fall within these days.

@@ -21,6 +21,9 @@ pub fn Timetable.slots_on(self, day: Size) -> List<Slot> {
 
   claim every at in 0..result.size { @starts_promptly(result, day, at) }
 
+  // The day begins with the condition that was chosen for it.
+  claim if result.first() is some(first) { first.group.condition == @leads[day] }
+
   // They hold everyone who is due in the lab that day, in their own condition, and nobody else.
   claim @hold(result.map(slot => slot.group), day, 0, @placed.size)
 

@@ -8,6 +8,7 @@ import ./placing {
 import ./study { Study }
 import ./term { Opening, Spacing, Term, back_to_back }
 import ./timing
+import ./turns
 
 part slots
 
@@ -96,6 +97,13 @@ pub fn lay_out(study: Study) -> Timetable? {
     table.placed.size == study.design.conditions.size and every starts in table.placed {
       starts_all(table.visits, starts, study.target().recruits_each, table.openings.size)
     }
+  }
+
+  // No condition begins a shared day while another that could begin it has waited longer.
+  claim if result is some(table) {
+    spacing = study.term.spacing()
+    room = table.openings.map(opening => room_in(opening, spacing))
+    turns.are_fair(table.visits, spacing, table.placed, room, table.leads)
   }
 
   if not can_be_tried(study) { return none }

@@ -236,7 +236,7 @@ fn model_seat(study: Study, booked: [Booking], session: Size, condition: Size) -
   after + [Booking { session, condition, people: 1 }]
 }
 
-// A day's slots, if they end by closing. `lead` counts the earlier days that have slots.
+// A day's slots, going round from the condition `lead`, if they end by closing.
 fn model_slots(study: Study, date: Date, booked: [Booking], lead: Int) -> List<Slot>? {
   (sessions, conditions) = (study.design.sessions, study.design.conditions.size)
   in_lab = booked.filter(it => sessions[it.session].place == :lab)
@@ -256,31 +256,35 @@ fn model_slots(study: Study, date: Date, booked: [Booking], lead: Int) -> List<S
   slots
 }
 
-// Whether every day ends by closing, with these days' bookings in place of their old ones.
-fn model_fits(
-  study: Study,
-  dates: [Date],
-  days: [List<Booking>],
-  changed: Map<Int, List<Booking>>,
-) -> Bool {
-  // Most tries fail whichever condition leads, and it's quicker to rule those out first.
-  for day, booked in changed {
-    if every lead in 0..study.design.conditions.size {
-      model_slots(study, dates[day], booked, lead) is none
-    } {
-      return false
-    }
+// The conditions that have slots in these bookings.
+fn model_present(study: Study, booked: [Booking]) -> Set<Size> {
+  Set.of(
+    booked.filter(it => study.design.sessions[it.session].place == :lab).map(it => it.condition)
+  )
+}
+
+// A day fits if any of its conditions could begin it.
+fn model_fits(study: Study, date: Date, booked: [Booking]) -> Bool {
+  present = model_present(study, booked)
+  for lead in present {
+    if model_slots(study, date, booked, lead) is not none { return true }
   }
 
-  var lead = 0
-  for day, date in dates {
-    booked = changed.get(day) else days[day]
-    if booked.is_empty() { continue }
-    slots = model_slots(study, date, booked, lead) else return false
-    if not slots.is_empty() { lead += 1 }
+  present.size == 0
+}
+
+// `queue` has the conditions, from the one that has gone longest without beginning a shared day.
+fn model_day(study: Study, date: Date, booked: [Booking], edit queue: List<Size>) -> List<Slot> {
+  present = model_present(study, booked)
+  for at in 0..queue.size {
+    lead = queue[at]
+    if not present.has(lead) { continue }
+    slots = model_slots(study, date, booked, lead) else continue
+    if present.size >= 2 { queue.push(queue.remove(at)) }
+    return slots
   }
 
-  true
+  if present.size == 0 { [] } else { panic("the day runs over") }
 }
 
 // Each day's bookings, and the day on which each recruit finishes.
@@ -296,7 +300,8 @@ fn model(study: Study, dates: [Date]) -> (List<List<Booking>>, List<Date>)? {
         changed[day] = model_seat(study, days.get(day) else break, index, condition)
       }
 
-      if changed.size < sessions.size or not model_fits(study, dates, days, changed) { continue }
+      if changed.size < sessions.size { continue }
+      if changed.any((at, bookings) => not model_fits(study, dates[at], bookings)) { continue }
       for at, bookings in changed { days[at] = bookings }
 
       finishes.push(dates[day])
@@ -319,16 +324,16 @@ fn expect_as_the_model(study: Study) {
 
   table = laid_out(study)
   sessions = study.design.sessions
-  var lead = 0, all_slots = List<Slot>(), busy = List<Date>()
+  var queue = List.filled_by(study.design.conditions.size, at => Size(at))
+  var all_slots = List<Slot>(), busy = List<Date>()
   for day, bookings in days {
     groups = bookings.map(it => it.group())
     online = groups.filter(it => sessions[it.session].place == :online)
     expect table.online_on(day) == online.sorted_by(it => (it.session, it.condition))
 
-    slots = model_slots(study, dates[day], bookings, lead) else panic("the day runs over")
+    slots = model_day(study, dates[day], bookings, edit queue)
     expect (table.date(day), table.slots_on(day)) == (dates[day], slots)
     all_slots.extend(slots)
-    if not slots.is_empty() { lead += 1 }
     if not groups.is_empty() { busy.push(dates[day]) }
   }
 
