@@ -9,8 +9,8 @@ pub data Visit { place: Place, seats: Seats, minutes: Int, offset: Size } where 
 // How many of one condition's recruits start on each day.
 pub type Starts = List<Size>
 
-// `leads` has the condition that each day's slots begin with.
-pub data Placement { placed: List<Starts>, leads: List<Size> }
+// `free` has the minutes that are left of each day, counting a wait after every slot.
+pub data Placement { placed: List<Starts>, free: List<Int> }
 
 pub spec fn are_in_order(visits: [Visit]) -> Bool {
   every later in 0..visits.size {
@@ -124,6 +124,16 @@ pub spec fn could_begin(
     and holds(visits, spacing, placed, day, lead, room)
 }
 
+// A day fits if any of its conditions could begin it.
+spec fn day_fits(visits: [Visit], spacing: Spacing, placed: [Starts], day: Int, room: Int) -> Bool {
+  load(visits, spacing, placed, day) <= room
+    or any lead in 0..placed.size { could_begin(visits, spacing, placed, day, lead, room) }
+}
+
+pub spec fn all_fit(visits: [Visit], spacing: Spacing, placed: [Starts], room: [Size]) -> Bool {
+  every day, minutes in room { day_fits(visits, spacing, placed, day, minutes) }
+}
+
 // Whether these are the starts of this many recruits, whose sessions all fall within these days.
 pub spec fn starts_all(visits: [Visit], starts: [Size], recruits: Int, days: Int) -> Bool {
   starts.size == days and starts.sum() == recruits and every start, count in starts {
@@ -159,17 +169,16 @@ pub fn place(
   claim if result is some(it) {
     it.placed.size == conditions
       and (every starts in it.placed { starts_all(visits, starts, recruits_each, room.size) })
-      and all_hold(visits, spacing, it.placed, it.leads, room)
+      and accounts_for(visits, spacing, it.placed, it.free, room)
+      and all_fit(visits, spacing, it.placed, room)
   }
 
   var placed: List<Starts> = List.filled(conditions, List.filled(room.size, Size(0)))
   var free: List<Int> = room.map(minutes => Int(minutes))
-  var leads = leads_of(room, free, conditions)
   longest_wait =
     visits.filter(it => it.place == :lab).map(it => spacing.wait_after(it.minutes)).max() else 0
 
-  // The room only fills up, so a day that was no good for a condition needn't be tried again,
-  // unless there are waits and the days' orders have changed.
+  // The room only fills up, so a day that was no good for a condition needn't be tried again.
   var earliest = List.filled(conditions, Size(0))
   prove every day in 0..room.size { load(visits, spacing, placed, day) == 0 }
 
@@ -180,11 +189,11 @@ pub fn place(
         starts_all(visits, starts, round + Int(at < condition), room.size)
       }
 
-      invariant all_hold(visits, spacing, placed, leads, room)
+      invariant all_fit(visits, spacing, placed, room)
 
       loop {
         invariant placed.size == conditions and accounts_for(visits, spacing, placed, free, room)
-        invariant all_hold(visits, spacing, placed, leads, room)
+        invariant all_fit(visits, spacing, placed, room)
         invariant every at, starts in placed {
           starts_all(visits, starts, round + Int(at < condition), room.size)
         }
@@ -199,24 +208,13 @@ pub fn place(
         )
         earliest[condition] = start
         others = placed[condition][start]
-        opens_a_day =
-          visits.any(it => it.place == :lab and free[start + it.offset] == room[start + it.offset])
         book(visits, spacing, edit free, start, others, 1)
         spec before = placed
         placed[condition][start] += 1
         proof one_more_start(visits, spacing, before, placed, condition, start)
 
-        if opens_a_day {
-          // A day's first slot changes the order of every later day, which may then run over.
-          moved = leads_of(room, free, conditions)
-          if every day in 0..room.size { ends_in_time(visits, spacing, placed, free, moved, day) } {
-            leads = moved
-            if longest_wait > 0 { earliest.fill(0) }
-            break
-          }
-        } else if visits.all(
-          it => ends_in_time(visits, spacing, placed, free, leads, start + it.offset)
-        ) {
+        if visits.all(it => fits(visits, spacing, placed, free, start + it.offset)) {
+          proof other_days_still_fit(visits, spacing, before, placed, room, condition, start)
           break
         }
 
@@ -227,7 +225,7 @@ pub fn place(
     }
   }
 
-  Placement { placed, leads }
+  Placement { placed, free }
 }
 
 // The first start that would fit if each of its days ended with the longest wait.
@@ -275,50 +273,66 @@ fn book(
   }
 }
 
-// Each day that has slots begins one condition further on.
-fn leads_of(room: [Size], free: [Int], conditions: Size) -> List<Size> {
-  claim result.size == room.size and every lead in result { lead < conditions or conditions == 0 }
+fn fits(visits: [Visit], spacing: Spacing, placed: [Starts], free: [Int], day: Size) -> Bool {
+  proved require day < free.size
+  claim result
+    == day_fits(visits, spacing, placed, day, load(visits, spacing, placed, day) + free[day])
 
-  var leads = List<Size>(), lead: Size = 0
-  for day, minutes in room {
-    leads.push(lead)
-    if free[day] < minutes { lead = (lead + 1) % conditions }
-  }
+  free[day] >= 0
+    or any lead in 0..placed.size { can_begin(visits, spacing, placed, day, lead, free[day]) }
+}
 
-  leads
+pub fn has_a_slot(visits: [Visit], starts: Starts, day: Size) -> Bool {
+  claim result == takes_part(visits, starts, day)
+
+  visits.any(it => it.place == :lab and it.people_on(starts, day) > 0)
 }
 
 // `free` counts a wait after every slot, but a day's last slot needs none.
-fn ends_in_time(
+pub fn can_begin(
   visits: [Visit],
   spacing: Spacing,
   placed: [Starts],
-  free: [Int],
-  leads: [Size],
   day: Size,
+  lead: Size,
+  free: Int,
 ) -> Bool {
-  proved require day < leads.size and leads[day] < placed.size
-  claim if result {
-    holds(visits, spacing, placed, day, leads[day], load(visits, spacing, placed, day) + free[day])
-  }
+  proved require lead < placed.size
+  claim result
+    == could_begin(visits, spacing, placed, day, lead, load(visits, spacing, placed, day) + free)
 
-  if free[day] >= 0 { return true }
-  for turn in reverse 0..placed.size {
-    invariant every other, starts in placed {
-      turn_of(other, leads[day], placed.size) <= turn
-        or every visit in visits { not has_slots(visit, starts, day) }
-    }
-
-    starts = placed[(leads[day] + turn) % placed.size]
-    if visits.last_where(it => it.place == :lab and it.people_on(starts, day) > 0) is some(last) {
-      return free[day] + spacing.wait_after(last.minutes) >= 0
-    }
-  }
-
-  false
+  if not has_a_slot(visits, placed[lead], day) { return false }
+  if free >= 0 { return true }
+  (session, condition) = last_slot(visits, placed, day, lead)
+  prove comes_last(visits, placed, day, lead, session, condition)
+  free + spacing.wait_after(visits[session].minutes) >= 0
 }
 
-// The rest of this file proves that `free` keeps count of the room.
+// The session and the condition that end a day which begins with `lead`.
+fn last_slot(visits: [Visit], placed: [Starts], day: Size, lead: Size) -> (Size, Size) {
+  proved require lead < placed.size
+  claim comes_last(visits, placed, day, lead, result.0, result.1)
+
+  for turn in reverse 0..placed.size {
+    invariant every other, starts in placed {
+      turn_of(other, lead, placed.size) <= turn or not takes_part(visits, starts, day)
+    }
+
+    condition = (lead + turn) % placed.size
+    starts = placed[condition]
+    for session in reverse 0..visits.size {
+      invariant every at, visit in visits { at <= session or not has_slots(visit, starts, day) }
+
+      visit = visits[session]
+      if visit.place == :lab and visit.people_on(starts, day) > 0 { return (session, condition) }
+    }
+  }
+
+  panic("the day has no slots")
+}
+
+// The rest of this file proves that `free` keeps count of the room, and that a booking leaves the
+// other days as they were.
 
 spec fn cost(visit: Visit, spacing: Spacing, others: Int) -> Int {
   if visit.place == :lab and others % visit.seats == 0 { stride_of(visit, spacing) } else { 0 }
@@ -328,18 +342,7 @@ spec fn cost_on(visits: [Visit], spacing: Spacing, start: Int, others: Int, day:
   visits.sum(visit => if start + visit.offset == day { cost(visit, spacing, others) } else { 0 })
 }
 
-spec fn all_hold(
-  visits: [Visit],
-  spacing: Spacing,
-  placed: [Starts],
-  leads: [Size],
-  room: [Size],
-) -> Bool {
-  leads.size == room.size
-    and every day, lead in leads { holds(visits, spacing, placed, day, lead, room[day]) }
-}
-
-spec fn accounts_for(
+pub spec fn accounts_for(
   visits: [Visit],
   spacing: Spacing,
   placed: [Starts],
@@ -396,5 +399,50 @@ proof fn one_more_start(
         + cost_on(visits, spacing, start, before[condition][start], day)
   } by {
     one_more_recruit(visits, spacing, before[condition], after[condition], start, day)
+  }
+}
+
+proof fn other_days_still_fit(
+  visits: [Visit],
+  spacing: Spacing,
+  before: [Starts],
+  after: [Starts],
+  room: [Size],
+  condition: Size,
+  start: Size,
+) {
+  require condition < before.size and after.size == before.size
+  require after == before.with_item_at(condition, after[condition])
+  require has_one_more(before[condition], after[condition], start)
+  require all_fit(visits, spacing, before, room)
+  claim every day, minutes in room {
+    day_fits(visits, spacing, after, day, minutes)
+      or any visit in visits { start + visit.offset == day }
+  } by {
+    one_more_start(visits, spacing, before, after, condition, start)
+    if every visit in visits { start + visit.offset != day } {
+      same_day(visits, spacing, before, after, day, minutes)
+    }
+  }
+}
+
+proof fn same_day(
+  visits: [Visit],
+  spacing: Spacing,
+  before: [Starts],
+  after: [Starts],
+  day: Int,
+  room: Int,
+) {
+  require after.size == before.size
+    and load(visits, spacing, after, day) == load(visits, spacing, before, day)
+  require every condition, starts in before {
+    every visit in visits { due(visit, after[condition], day) == due(visit, starts, day) }
+  }
+
+  claim every lead in 0..before.size {
+    if could_begin(visits, spacing, before, day, lead, room) {
+      could_begin(visits, spacing, after, day, lead, room)
+    }
   }
 }

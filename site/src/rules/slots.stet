@@ -138,6 +138,8 @@ fn Timetable.lab_groups(self, day: Size) -> List<Group> {
     placing.comes_last(@visits, @placed, day, @leads[day], last.session, last.condition)
   }
 
+  claim if result.first() is some(first) { first.condition == @leads[day] }
+
   lead = @leads[day]
   @groups_between(day, lead, @placed.size) + @groups_between(day, 0, lead)
 }
@@ -145,10 +147,16 @@ fn Timetable.lab_groups(self, day: Size) -> List<Group> {
 fn Timetable.groups_between(self, day: Size, from: Size, to: Size) -> List<Group> {
   require from <= to <= @placed.size
   claim @are_booked(result, day, from, to) and @end_with_the_last(result, day, from, to)
+  claim if from < to and takes_part(@visits, @placed[from], day) {
+    result.first()?.condition == from
+  }
 
   var groups = List<Group>()
   for condition in from..to {
     invariant @are_booked(groups, day, from, condition)
+    invariant if from < condition and takes_part(@visits, @placed[from], day) {
+      groups.first()?.condition == from
+    }
 
     groups.append(@groups_of(day, condition))
   }
@@ -159,6 +167,7 @@ fn Timetable.groups_between(self, day: Size, from: Size, to: Size) -> List<Group
 fn Timetable.groups_of(self, day: Size, condition: Size) -> List<Group> {
   claim @are_booked(result, day, condition, condition + 1)
   claim @end_with_the_last(result, day, condition, condition + 1)
+  claim every group in result { group.condition == condition }
 
   starts = @placed[condition]
   var groups = List<Group>()

@@ -3,7 +3,7 @@ import time { Date }
 import ./design { Design }
 import ./placing {
   Placement, Starts, Visit, are_in_order, due, has_slots, holds, load, load_of, slots_for,
-  starts_all,
+  starts_all, takes_part,
 }
 import ./study { Study }
 import ./term { Opening, Spacing, Term, back_to_back }
@@ -41,6 +41,11 @@ pub type Timetable {
   claim every day, opening in @openings {
     holds(@visits, @term.spacing(), @placed, day, @leads[day], room_in(opening, @term.spacing()))
       and @slot_counts[day] == slots_needed(@visits, @placed, day)
+  }
+  claim every day, lead in @leads {
+    every starts in @placed {
+      if takes_part(@visits, starts, day) { takes_part(@visits, @placed[lead], day) }
+    }
   }
 
 spec fn slots_needed(visits: [Visit], placed: [Starts], day: Int) -> Int {
@@ -114,8 +119,9 @@ pub fn lay_out(study: Study) -> Timetable? {
   room = openings.map(opening => room_in(opening, term.spacing()))
   visits = visits_of(study.design)
   conditions = study.design.conditions.size
-  Placement { placed, leads } =
+  Placement { placed, free } =
     try placing.place(visits, term.spacing(), room, conditions, study.target().recruits_each)
+  leads = turns.choose_leads(visits, term.spacing(), placed, free, room)
   Timetable {
     term,
     first_day,

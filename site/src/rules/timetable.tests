@@ -187,23 +187,23 @@ fn tight_study(conditions: Int, goal: Int, sessions: [(Int, Int)]) -> Study {
   on_quarter_hour(open_until(Study { ..morning_study(conditions, held), goal }, 9 * 60 + 50))
 }
 
-test "whether a day has room goes by the order that it has" {
+test "a day has room if any of its conditions could begin it" {
   expect listed(tight_study(2, 2, [(30, 1), (20, 1)]), 1) == ["09:00 s1 c2", "09:30 s2 c1"]
-  expect listed(tight_study(2, 2, [(20, 1), (30, 1)]), 1) == ["09:00 s2 c1"]
+  expect listed(tight_study(2, 2, [(20, 1), (30, 1)]), 1) == ["09:00 s2 c1", "09:30 s1 c2"]
 }
 
-// Starting on 4 February, the third recruit would put condition 2 first on the 9th, until 10:00.
-test "nobody starts on a day if its use would reorder a later one past closing" {
+// Only the 30 minutes can begin a day, so each recruit starts the day after the one before.
+test "a start isn't held up by the order of a later day" {
   study = tight_study(3, 3, [(20, 1), (20, 7), (30, 1)])
-  expect listed(study, 3) == []
-  expect listed(study, 7) == ["09:00 s1 c3", "09:30 s2 c1"]
+  expect listed(study, 2) == ["09:00 s1 c3"]
   expect listed(study, 8) == ["09:00 s3 c1", "09:30 s2 c2"]
+  expect listed(study, 9) == ["09:00 s3 c2", "09:30 s2 c3"]
   expect_as_the_model(study)
 }
 
-test "a day that had no room is tried again once its order has changed" {
+test "a later recruit takes the room that's left after a longer session" {
   study = tight_study(3, 6, [(20, 1), (30, 7), (20, 1)])
-  expect listed(study, 7) == ["09:00 s2 c1", "09:30 s1 c3"]
+  expect listed(study, 7) == ["09:00 s2 c1", "09:30 s1 c2"]
   expect_as_the_model(study)
 }
 
