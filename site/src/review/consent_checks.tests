@@ -444,3 +444,38 @@ test "a drafted sheet that the design has outgrown has its buttons at once" {
   study.design.sessions[0].tasks[0].minutes += 7
   expect findings_in(study).map(it => it.fix?.label) == ["Say “65 minutes”", "Say “80 minutes”"]
 }
+
+fn quotes_in(study: Study) -> List<Text> { study.statements().map(it => it.quote) }
+
+// The sheet after the button of its only finding, which has this message.
+fn mended(take study: Study, message: Str) -> Text {
+  found = findings_in(study)
+  expect found.map(it => (it.severity, it.message)) == [(:problem, Text(message))]
+  (found[0].fix else panic("there's no fix")).change.apply(edit study)
+  study.sheet
+}
+
+test "a time on the next line isn't added to the hour before it" {
+  study = example_replacing(the_times, "\nTotal time: 1 hour\n15 minutes of this is online.\n")
+  expect quotes_in(study)[1..3] == ["1 hour", "15 minutes"]
+  expect finding_at(study, 1)?.message
+    == "The consent sheet says “1 hour” for the whole study, but the tasks take up to 71 minutes. Choose what it's about."
+}
+
+test "a session's number isn't added to the fraction in the next cell" {
+  table = "\nSession 1\t1/2 hour\nSession 2\t15 minutes\n"
+  expect mended(
+    example_replacing(the_times, table),
+    "The consent sheet says “1/2 hour” for session 1, but the tasks take up to 58 minutes.",
+  ) == example_replacing(the_times, table.replace("1/2 hour", "60 minutes")).sheet
+}
+
+test "a true table passes, and so does a time that wraps" {
+  lines = each(
+    "Session 1\t60 minutes\t1 credit\nSession 2\t1/4 hour\t1/2 credit",
+    "The study takes 75\nminutes.",
+    "The study takes 1 hour and\n15 minutes.",
+  )
+  study = example_replacing(the_times, "\n{lines}\n")
+  expect findings_in(study) + check_unread(study) == []
+}
