@@ -99,3 +99,50 @@ test "a number that counts only some of the sessions, or something else, is no f
 }
 
 expect amounts("Session 2 ______ minutes. PSY 101 class credit is available.") == []
+
+// Each makes sense by itself, as a line or a cell.
+const cells: List<Text> = [
+  "1", "2", "30", "one", "three", "twenty", "one hundred", "Session 1", "1h", "1 hour", "an hour",
+  "2 credits", "1/2", "½", "1/2 hour", "¼ hr", "half an hour", "quarter of an hour", "1/2 credit",
+  "15 minutes", "**15** min", "five minutes", "ten credits", "1 1/2 hours", "1 hour 5 minutes",
+]
+
+const breaks: List<Text> = ["\t", "\n", " \t ", "\t\t", "\r\n", "\r", "\u{b}", "\u{2028}"]
+
+type Cell = Int where 0 <= it < 25
+type Break = Int where 0 <= it < 8
+type Cells = List<(Cell, Break)> where it.size <= 8
+
+fn times_and_credits(text: Str) -> List<Amount> {
+  amounts(text).filter(it => it is not :sessions(_))
+}
+
+test "lines and cells give just the figures that each gives alone" (picks: Cells) {
+  text = picks.map(((cell, gap)) => cells[cell] + breaks[gap]).join("")
+  expect (text, times_and_credits(text)) == (text, picks.flat_map(it => amounts(cells[it.0])))
+}
+
+test "so does every pair of them" {
+  gap = each("\t", "\n")
+  for left in cells {
+    for right in cells {
+      text = "{left}{gap}{right}"
+      expect (text, times_and_credits(text)) == (text, amounts(left) + amounts(right))
+    }
+  }
+}
+
+test "“and” joins numbers over a break, and a number may wrap before its unit" {
+  (words, minutes) = each(
+    ("1 hour and 15 minutes", 75),
+    ("one and a half hours", 90),
+    ("an hour and a half", 90),
+    ("a hundred and ten minutes", 110),
+    ("three quarters of an hour", 45),
+  )
+  for at in 0..words.size {
+    if words[at] != ' ' { continue }
+    text = "{words[..at]}\n{words[at + 1..]}"
+    expect (text, amounts(text)) == (text, [:minutes(minutes)])
+  }
+}
