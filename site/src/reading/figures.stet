@@ -117,8 +117,10 @@ fn time_at(sentence: Sentence, at: Int) -> (Int, Int)? {
   }
 
   // In "between 1 hour and 90 minutes", the minutes are no part of the hour.
-  if minutes_at(sentence, past(sentence, end, "and")) is some((minutes, later_end))
-      and minutes < 60 {
+  minutes_first = past(sentence, end, "and")
+  if minutes_at(sentence, minutes_first) is some((minutes, later_end))
+      and minutes < 60
+      and numbers.may_add(sentence, end, minutes_first) {
     return (hours + minutes, later_end)
   }
 
@@ -130,7 +132,8 @@ fn clock_time_at(sentence: Sentence, at: Int) -> (Int, Int)? {
   if not is_hour_word(sentence.word(at + 1)) { return none }
   (hours, minutes, end) = match sentence.word(at).cut(':') {
     (before, some(after)) => (before, after, at + 2)
-    (before, none) if sentence.word(at + 1) == "h" => (before, sentence.word(at + 2), at + 3)
+    (before, none) if sentence.word(at + 1) == "h" and numbers.may_add(sentence, at + 2, at + 2) =>
+      (before, sentence.word(at + 2), at + 3)
     else => return none
   }
 

@@ -100,11 +100,13 @@ test "a number that counts only some of the sessions, or something else, is no f
 
 expect amounts("Session 2 ______ minutes. PSY 101 class credit is available.") == []
 
-// Each makes sense by itself, as a line or a cell.
+// Each makes sense by itself, as a line or a cell. None starts with a unit, such as "an hour", that
+// a number could wrap before.
 const cells: List<Text> = [
-  "1", "2", "30", "one", "three", "twenty", "one hundred", "Session 1", "1h", "1 hour", "an hour",
-  "2 credits", "1/2", "½", "1/2 hour", "¼ hr", "half an hour", "quarter of an hour", "1/2 credit",
-  "15 minutes", "**15** min", "five minutes", "ten credits", "1 1/2 hours", "1 hour 5 minutes",
+  "1", "2", "30", "one", "three", "twenty", "one hundred", "Session 1", "1h", "1 hour",
+  "just an hour", "2 credits", "1/2", "½", "1/2 hour", "¼ hr", "half an hour", "quarter of an hour",
+  "1/2 credit", "15 minutes", "**15** min", "five minutes", "ten credits", "1 1/2 hours",
+  "1 hour 5 minutes",
 ]
 
 const breaks: List<Text> = ["\t", "\n", " \t ", "\t\t", "\r\n", "\r", "\u{b}", "\u{2028}"]

@@ -70,9 +70,17 @@ fn bare_at(sentence: Sentence, at: Int) -> Number? {
   Number { hundredths: whole.hundredths + part.hundredths, end: part.end }
 }
 
+// Whether the number that starts at `next` may be added to what stops at `end`. Separate lines and
+// cells are separate numbers, unless "and" joins them.
+pub fn may_add(sentence: Sentence, end: Int, next: Int) -> Bool {
+  sentence.word(next - 1) == "and" or sentence.are_together(end - 1, next)
+}
+
 // The end of "1½", "1 1/2" or "one and a half".
 pub fn added_fraction(sentence: Sentence, at: Int) -> Number? {
-  if fraction(sentence.word(at)) is some(hundredths) { return Number { hundredths, end: at + 1 } }
+  if fraction(sentence.word(at)) is some(hundredths) and may_add(sentence, at, at) {
+    return Number { hundredths, end: at + 1 }
+  }
 
   and_at = past(sentence, at, "-")
   article_at = past(sentence, and_at + 1, "-")
@@ -124,9 +132,12 @@ fn spelled_at(sentence: Sentence, at: Int) -> Number? {
   if sentence.word(at + 1) != "hundred" { return below_hundred(sentence, at) }
 
   count = if sentence.word(at) == "a" { 1 } else { try small_numbers.find(sentence.word(at)) }
-  rest = below_hundred(sentence, past(sentence, at + 2, "and"))
-    else Number { hundredths: 0, end: at + 2 }
-  Number { hundredths: count * 10_000 + rest.hundredths, end: rest.end }
+  rest_at = past(sentence, at + 2, "and")
+  if below_hundred(sentence, rest_at) is some(rest) and may_add(sentence, at + 2, rest_at) {
+    return Number { hundredths: count * 10_000 + rest.hundredths, end: rest.end }
+  }
+
+  Number { hundredths: count * 10_000, end: at + 2 }
 }
 
 fn below_hundred(sentence: Sentence, at: Int) -> Number? {
@@ -137,7 +148,7 @@ fn below_hundred(sentence: Sentence, at: Int) -> Number? {
 
   round = (try tens.find(word) + 2) * 10
   ones_at = past(sentence, at + 1, "-")
-  if small_numbers[..10].find(sentence.word(ones_at)) is some(ones) {
+  if small_numbers[..10].find(sentence.word(ones_at)) is some(ones) and may_add(sentence, at + 1, ones_at) {
     return Number { hundredths: (round + ones) * 100, end: ones_at + 1 }
   }
 

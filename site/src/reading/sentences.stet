@@ -2,7 +2,13 @@
 import unicode
 
 // A word, a number or a mark, in lower case. `from` and `to` are byte offsets in the sheet.
-pub data Token { word: Text, from: Int, to: Int }
+pub data Token {
+  word: Text,
+  from: Int,
+  to: Int,
+  follows_break: Bool,  // A tab or a line break comes before it.
+}
+
 pub data Sentence { tokens: List<Token> }
 
 const abbreviations: List<Text> = ["approx", "ca", "dr", "prof", "e", "g", "i", "vs"]
@@ -30,6 +36,11 @@ pub fn Sentence.is_hyphen(self, at: Int) -> Bool {
   1 <= at < @tokens.size - 1
     and @word(at) == "-"
     and @tokens[at + 1].from - @tokens[at - 1].to == @tokens[at].to - @tokens[at].from
+}
+
+// Whether the tokens from `first` to `last` are all on one line, and in one cell of a table.
+pub fn Sentence.are_together(self, first: Int, last: Int) -> Bool {
+  0 <= first <= last < @tokens.size and not @tokens[first + 1..last + 1].any(it => it.follows_break)
 }
 
 pub fn Sentence.has_at(self, at: Int, words: [Text]) -> Bool {
@@ -75,15 +86,25 @@ fn starts_paragraph(gap: Str, rest: Str) -> Bool {
 }
 
 fn tokens(text: Str) -> List<Token> {
-  var found = List<Token>(), from = 0
+  var found = List<Token>(), from = 0, follows_break = false
   while from < text.size {
     to = from + token_size(text[from..])
     word = unicode.trim(text[from..to])
-    if not word.is_empty() { found.push(Token { word: respelled(word), from, to }) }
+    if word.is_empty() {
+      if is_break(text[from..to]) { follows_break = true }
+    } else {
+      found.push(Token { word: respelled(word), from, to, follows_break })
+      follows_break = false
+    }
+
     from = to
   }
 
   found
+}
+
+fn is_break(space: Str) -> Bool {
+  space is "\t" | "\n" | "\r" | "\u{b}" | "\u{c}" | "\u{85}" | "\u{2028}" | "\u{2029}"
 }
 
 fn respelled(word: Str) -> Text {
