@@ -479,3 +479,44 @@ test "a true table passes, and so does a time that wraps" {
   study = example_replacing(the_times, "\n{lines}\n")
   expect findings_in(study) + check_unread(study) == []
 }
+
+test "a fraction of an hour is read whole, and so its button replaces all of it" {
+  (time, minutes) = each(
+    ("three-fourths of an hour", 45),
+    ("two thirds of an hour", 40),
+    ("a third of an hour", 20),
+    ("half of one hour", 30),
+    ("1\u{2044}2 hour", 30),
+  )
+  study = example_replacing("about 60 minutes", time)
+  expect study.statements()[1].amount == :minutes(minutes)
+  expect mended(
+    study,
+    "The consent sheet says “{time}” for session 1, but the tasks take up to 58 minutes.",
+  ) == example_replacing("about 60 minutes", "60 minutes").sheet
+}
+
+test "any other fraction of an hour isn't read, and the coordinator is told" {
+  study = example_replacing("about 60 minutes", "two fifths of an hour")
+  expect quotes_in(study) == ["two sessions", "15 minutes", "4 hours", "1.5 credits"]
+  expect findings_in(study).map(it => it.severity) == [:problem]
+  expect check_unread(study).size == 1
+}
+
+test "a whole number and its fraction are one figure" {
+  study = each(
+    example_replacing("1.5 credits", "one and one-half credits"),
+    example_replacing("1.5 credits", "1 and 1/2 credits"),
+    example_replacing("1.5 credits", "1-1/2 credits"),
+    example_adding("The study takes one and one-quarter hours."),
+  )
+  expect findings_in(study) + check_unread(study) == []
+}
+
+test "one and one-half credits don't pass for half a credit" {
+  credit = "Session 1 earns 1 credit. Session 2 earns one and one-half credits."
+  expect mended(
+    example_replacing(the_credit, credit),
+    "The consent sheet says “one and one-half credits” for session 2, but you offer 0.5 credits.",
+  ) == example_replacing(the_credit, credit.replace("one and one-half", "0.5")).sheet
+}
