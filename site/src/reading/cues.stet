@@ -12,11 +12,19 @@ const ordinals: List<Text> = [
   "first", "second", "third", "fourth", "fifth", "sixth", "seventh", "eighth",
 ]
 
-pub fn find(sentence: Sentence, task_names: [Text]) -> List<Cue> {
+// `all` has every figure in the sentence.
+pub fn find(sentence: Sentence, task_names: [Text], all: [Figure]) -> List<Cue> {
   names = task_names.map(name => (name, sentences.words_of(name)))
   var found = List<Cue>(), at = 0
   while at < sentence.tokens.size {
-    if (session_cue_at(sentence, at) else task_cue_at(sentence, at, names)) is some(cue) {
+    // The "third" in "a third of an hour" names no session.
+    session = if all.any(it => it.first <= at < it.end) and ordinal_at(sentence, at) is not none {
+      none
+    } else {
+      session_cue_at(sentence, at)
+    }
+
+    if (session else task_cue_at(sentence, at, names)) is some(cue) {
       at = cue.end
       if not is_in_passing(sentence, cue) { found.push(cue) }
     } else {

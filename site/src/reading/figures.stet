@@ -2,6 +2,7 @@
 import ../rules/credit { Credits }
 import ./bounds
 import ./clauses { is_study_word }
+import ./fractions { Fraction }
 import ./numbers { Number, past }
 import ./sentences { Sentence }
 
@@ -21,7 +22,7 @@ pub fn Amount.is_like(self, other: Amount) -> Bool {
 pub fn is_session_word(word: Str) -> Bool { word is "session" | "visit" | "part" | "appointment" }
 
 // The number after one of these says which one is meant.
-fn is_numbered_word(word: Str) -> Bool {
+pub fn is_numbered_word(word: Str) -> Bool {
   is_session_word(word)
     or word is "day" | "week" | "task" | "step" | "stage" | "phase" | "block" | "round" | "study"
       | "experiment" | "group" | "condition"
@@ -47,7 +48,7 @@ pub fn find(sentence: Sentence) -> List<Figure> {
   while at < sentence.tokens.size {
     if figure_at(sentence, at) is some(figure) {
       at = figure.end
-      found.push(with_bound(sentence, figure))
+      if not fractions.run_into(sentence, figure.first) { found.push(with_bound(sentence, figure)) }
     } else {
       at += 1
     }
@@ -112,8 +113,8 @@ fn time_at(sentence: Sentence, at: Int) -> (Int, Int)? {
   if clock_time_at(sentence, at) is some(found) { return found }
 
   (hours, end) = hours_at(sentence, at) else return minutes_at(sentence, at)
-  if numbers.added_fraction(sentence, end) is some(part) {
-    return (hours + part.hundredths * 60 / 100, part.end)
+  if fraction_after_unit(sentence, end) is some(part) {
+    return (hours + try part.hundredths * 60 / 100, part.end)
   }
 
   // In "between 1 hour and 90 minutes", the minutes are no part of the hour.
@@ -125,6 +126,38 @@ fn time_at(sentence: Sentence, at: Int) -> (Int, Int)? {
   }
 
   (hours, end)
+}
+
+// The end of "an hour and a half" or "one credit and a third", whose unit stops at `at`.
+fn fraction_after_unit(sentence: Sentence, at: Int) -> Fraction? {
+  part = try fractions.added(sentence, at)
+  first = fractions.after_and(sentence, at)
+  if first is none and not is_hour_word(sentence.word(at - 1)) { return none }
+
+  // As in "an hour and half a credit", or "1 credit and a half-price coffee".
+  unit_at = past(sentence, numbers.past_one_whole(sentence, part.end), "-")
+  unit = sentence.word(unit_at)
+  has_own_unit = is_hour_word(unit)
+    or is_minute_word(unit)
+    or past_credit_unit(sentence, unit_at) is not none
+    or (sentence.is_hyphen(part.end) and unit != "long")
+  if has_own_unit or (first is some(start) and starts_a_clause(sentence, start, part.end)) {
+    return none
+  }
+
+  part
+}
+
+// As in "an hour and a third session", or "an hour and two thirds of you will nap".
+fn starts_a_clause(sentence: Sentence, first: Int, end: Int) -> Bool {
+  next = sentence.word(end)
+  if sentence.word(first) is not ("a" | "an") {
+    return next == "of" and sentence.word(end + 1) is "the" | "you" | "them" | "participants"
+  }
+
+  sentence.word(end - 1) is not ("half" | "quarter")
+    and next.get(0) is some('a'..='z')
+    and next is not ("in" | "for" | "to" | "or" | "and" | "long" | "each" | "total")
 }
 
 // As in "1:30 hours" and "1h30".
@@ -148,38 +181,57 @@ fn hours_at(sentence: Sentence, at: Int) -> (Int, Int)? {
     return (60, at + 1)
   }
 
-  number = try numbers.read(sentence, at)
-  is_share = number.hundredths < 100 and sentence.has_at(number.end, ["of", "an"])
-  unit_at = if is_share { number.end + 2 } else { past(sentence, number.end, "-") }
-  if is_hour_word(sentence.word(unit_at)) {
-    (number.hundredths * 60 / 100, unit_at + 1)
+  number = try numbers.before_unit(sentence, at)
+  if is_hour_word(sentence.word(number.end)) {
+    (number.hundredths * 60 / 100, number.end + 1)
   } else {
     none
   }
 }
 
 fn minutes_at(sentence: Sentence, at: Int) -> (Int, Int)? {
-  number = try numbers.read(sentence, at)
-  unit_at = past(sentence, number.end, "-")
-  if is_minute_word(sentence.word(unit_at)) { (number.hundredths / 100, unit_at + 1) } else { none }
+  number = try numbers.before_unit(sentence, at)
+  if not is_minute_word(sentence.word(number.end)) { return none }
+  total = try with_fraction(sentence, number.hundredths, number.end + 1)
+  (total.hundredths / 100, total.end)
+}
+
+// Adds any fraction that follows the unit which stops at `end`. With one that isn't read, it's
+// none.
+fn with_fraction(sentence: Sentence, hundredths: Int, end: Int) -> Number? {
+  part = fraction_after_unit(sentence, end) else return Number { hundredths, end }
+  Number { hundredths: hundredths + try part.hundredths, end: part.end }
+}
+
+// The position after "credit", "research credits" or "SONA points".
+fn past_credit_unit(sentence: Sentence, at: Int) -> Int? {
+  var unit_at = at
+  while describes_credit(sentence.word(unit_at)) { unit_at += 1 }
+
+  unit = sentence.word(unit_at)
+  is_credit = unit is "credit" | "credits"
+    or (unit is "point" | "points" and sentence.word(unit_at - 1) == "sona")
+  if is_credit { unit_at + 1 } else { none }
 }
 
 fn credits_at(sentence: Sentence, first: Int) -> Figure? {
-  number = try numbers.read(sentence, first)
-  var unit_at = past(sentence, number.end, "-")
-  while describes_credit(sentence.word(unit_at)) { unit_at += 1 }
+  // "A credit" counts only before a fraction, since it may be a credit card.
+  if sentence.has_at(first, ["a", "credit"]) {
+    total = try with_fraction(sentence, 100, first + 2)
+    if total.end == first + 2 { return none }
+    return Figure { amount: :credits(Credits.units(total.hundredths)), first, end: total.end }
+  }
 
-  amount = Amount.credits(Credits.units(number.hundredths))
-  unit = sentence.word(unit_at)
-  if unit is "credit" | "credits"
-      or (unit is "point" | "points" and sentence.word(unit_at - 1) == "sona") {
-    return Figure { amount, first, end: unit_at + 1 }
+  number = try numbers.before_unit(sentence, first)
+  if past_credit_unit(sentence, number.end) is some(end) {
+    total = try with_fraction(sentence, number.hundredths, end)
+    return Figure { amount: :credits(Credits.units(total.hundredths)), first, end: total.end }
   }
 
   // As in "Credits: 2".
   is_labeled = sentence.word(first - 2) is "credit" | "credits" and sentence.word(first - 1) == ":"
   if is_labeled and sentence.word(number.end) is "" | "." {
-    Figure { amount, first, end: number.end }
+    Figure { amount: :credits(Credits.units(number.hundredths)), first, end: number.end }
   } else {
     none
   }

@@ -250,6 +250,7 @@ test "other ways to write a share are read whole too" {
     ("one half (1/2) of an hour", 30),
     ("0.5 of one hour", 30),
     ("one and half hours", 90),
+    ("1 and a 1/2 hours", 90),
     ("one and a third hours", 80),
     ("an hour and a third", 80),
     ("an hour and half", 90),
@@ -296,6 +297,8 @@ test "a number isn't made into a fraction by the words near it" {
     ("The first takes less, and the second session one and a half hours", "one and a half hours"),
     ("It takes an hour and 1/2 credit is given", "an hour, 1/2 credit"),
     ("It takes an hour and half of you will nap", "an hour"),
+    ("It takes an hour and two thirds of you will nap", "an hour"),
+    ("You get a credit and a half, or $7.50 an hour", "a credit and a half, an hour"),
     ("It takes an hour and a third session is optional", "an hour"),
     ("It takes an hour and a half of the day", "an hour and a half"),
     ("You get 1 credit and a half-price coffee", "1 credit"),

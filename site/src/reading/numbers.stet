@@ -1,4 +1,6 @@
 // Reads a number that's written in digits or in words.
+import ./figures
+import ./fractions
 import ./sentences { Sentence }
 
 // `end` is the position of the first token after the number.
@@ -15,16 +17,6 @@ const tens: List<Text> = [
 
 // Anything longer is a phone number or the like, and might overflow.
 const longest_numeral = 7
-
-// Thirds are rounded up, so that a third of an hour comes to 20 minutes.
-table fraction(word: Str) -> Int? {
-  "½" or "1/2" => 50
-  "¼" or "1/4" => 25
-  "¾" or "3/4" => 75
-  "⅓" or "1/3" => 34
-  "⅔" or "2/3" => 67
-  _            => none
-}
 
 pub fn is_mark(word: Str) -> Bool { word is "_" | "*" | "[" | "]" }
 
@@ -62,58 +54,74 @@ fn unmarked_at(sentence: Sentence, at: Int) -> Number? {
   Number { ..number, end: if is_rough { number.end + 2 } else { past(sentence, number.end, "+") } }
 }
 
-fn bare_at(sentence: Sentence, at: Int) -> Number? {
-  if fraction_at(sentence, at) is some(part) { return part }
+// A number with the words that lead to its unit, as in "a quarter of an hour" or "30-minute".
+pub fn before_unit(sentence: Sentence, at: Int) -> Number? {
+  number = try read(sentence, at)
 
-  whole = numeral_at(sentence, at) else try spelled_at(sentence, at)
-  part = added_fraction(sentence, whole.end) else return whole
-  Number { hundredths: whole.hundredths + part.hundredths, end: part.end }
+  // The 7.50 in "7.50 an hour" is no share of it.
+  is_decimal = sentence.tokens[at..number.end].any(it => it.word.has('.') or it.word.has(','))
+  is_share = number.hundredths % 100 != 0 and (not is_decimal or sentence.word(number.end) == "of")
+  end = if is_share { past_one_whole(sentence, number.end) } else { number.end }
+  Number { ..number, end: past(sentence, end, "-") }
+}
+
+// Steps over the "an", "of an" or "of one" that follows a fraction.
+pub fn past_one_whole(sentence: Sentence, at: Int) -> Int {
+  next = fractions.past_hyphen(sentence, at)
+  is_of = sentence.word(next) == "of"
+  one_at = if is_of { fractions.past_hyphen(sentence, next + 1) } else { next }
+  if sentence.word(one_at) is "a" | "an" { return one_at + 1 }
+  if is_of and read(sentence, one_at) is some(one) and one.hundredths == 100 { one.end } else { at }
+}
+
+fn bare_at(sentence: Sentence, at: Int) -> Number? {
+  if fractions.read(sentence, at) is some(part) and part.hundredths is some(hundredths) {
+    return Number { hundredths, end: part.end }
+  }
+
+  whole = try plain_at(sentence, at)
+  part = fractions.added(sentence, whole.end) else return whole
+  hundredths = part.hundredths else return whole
+  if stands_apart(sentence, at, whole.end, part.end) { return whole }
+  Number { hundredths: whole.hundredths + hundredths, end: part.end }
+}
+
+// Whether the number from `at` to `end` is no part of the fraction that's joined to it, as in "1
+// credit for session 1 and 1/2 credit for session 2". "The session one and a half hours" has a
+// plural.
+fn stands_apart(sentence: Sentence, at: Int, end: Int, part_end: Int) -> Bool {
+  is_joined = sentence.word(end) is "and" | "&"
+    or (sentence.word(end) == "-" and fractions.after_and(sentence, end) is none)
+  if not is_joined or not is_label(sentence, at) { return false }
+
+  var unit_at = part_end
+  while figures.describes_credit(sentence.word(unit_at)) { unit_at += 1 }
+
+  sentence.word(at - 2) == "for"
+    or not figures.is_numbered_word(sentence.word(at - 1))
+    or sentence.word(unit_at) is not ("hours" | "hrs" | "credits" | "points")
+}
+
+// Whether the number here belongs to the word before it, as in "session 1" and "$5".
+pub fn is_label(sentence: Sentence, at: Int) -> Bool {
+  lead = sentence.word(at - 1)
+  (figures.is_numbered_word(lead) or lead is "$" | "£" | "€") and sentence.are_together(at - 1, at)
+}
+
+// In digits or in words, with no fraction after it.
+pub fn plain_at(sentence: Sentence, at: Int) -> Number? {
+  numeral_at(sentence, at) else spelled_at(sentence, at)
 }
 
 // Whether the number that starts at `next` may be added to what stops at `end`. Separate lines and
 // cells are separate numbers, unless "and" joins them.
 pub fn may_add(sentence: Sentence, end: Int, next: Int) -> Bool {
-  sentence.word(next - 1) == "and" or sentence.are_together(end - 1, next)
-}
-
-// The end of "1½", "1 1/2" or "one and a half".
-pub fn added_fraction(sentence: Sentence, at: Int) -> Number? {
-  if fraction(sentence.word(at)) is some(hundredths) and may_add(sentence, at, at) {
-    return Number { hundredths, end: at + 1 }
-  }
-
-  and_at = past(sentence, at, "-")
-  article_at = past(sentence, and_at + 1, "-")
-  part_at = past(sentence, article_at + 1, "-")
-  match (sentence.word(and_at), sentence.word(article_at), sentence.word(part_at)) {
-    ("and", "a", "half") => Number { hundredths: 50, end: part_at + 1 }
-    ("and", "a", "quarter") => Number { hundredths: 25, end: part_at + 1 }
-    else => none
-  }
+  (any at in end..next { sentence.word(at) is "and" | "&" }) or sentence.are_together(end - 1, next)
 }
 
 // Steps over this word if it's there.
 pub fn past(sentence: Sentence, at: Int, word: Str) -> Int {
   if sentence.word(at) == word { at + 1 } else { at }
-}
-
-// A fraction takes in the words that lead to its unit, as in "a quarter of an hour".
-fn fraction_at(sentence: Sentence, at: Int) -> Number? {
-  next = past(sentence, at + 1, "-")
-  (hundredths, end) = match (sentence.word(at), sentence.word(next)) {
-    ("a" | "one", "half") => (50, next + 1)
-    ("a" | "one", "quarter") => (25, next + 1)
-    ("three", "quarters") => (75, next + 1)
-    ("half", _) => (50, at + 1)
-    ("quarter", _) => (25, at + 1)
-    (word, _) => (try fraction(word), at + 1)
-  }
-
-  article_at = past(sentence, past(sentence, end, "of"), "-")
-  Number {
-    hundredths,
-    end: if sentence.word(article_at) is "a" | "an" { article_at + 1 } else { end },
-  }
 }
 
 fn numeral_at(sentence: Sentence, at: Int) -> Number? {

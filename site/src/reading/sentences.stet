@@ -38,6 +38,11 @@ pub fn Sentence.is_hyphen(self, at: Int) -> Bool {
     and @tokens[at + 1].from - @tokens[at - 1].to == @tokens[at].to - @tokens[at].from
 }
 
+// Whether there's no space before this token.
+pub fn Sentence.is_attached(self, at: Int) -> Bool {
+  1 <= at < @tokens.size and @tokens[at].from == @tokens[at - 1].to
+}
+
 // Whether the tokens from `first` to `last` are all on one line, and in one cell of a table.
 pub fn Sentence.are_together(self, first: Int, last: Int) -> Bool {
   0 <= first <= last < @tokens.size and not @tokens[first + 1..last + 1].any(it => it.follows_break)

@@ -18,8 +18,8 @@ pub fn guess(sentence: Sentence, figure: Figure, all: [Figure], task_names: [Tex
   if asides.is_aside(sentence, figure, all, clause) { return :other }
 
   found = match figure.amount {
-    :minutes(_) | :under(_) => cues.find(sentence, task_names)
-    :credits(_) => cues.find(sentence, [])
+    :minutes(_) | :under(_) => cues.find(sentence, task_names, all)
+    :credits(_) => cues.find(sentence, [], all)
     :sessions(_) => return :whole_study
   }
 
