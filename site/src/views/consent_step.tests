@@ -1,5 +1,7 @@
 import test_tabs { BrowserTab, css, open_tab }
-import ../review/helpers as studies { example_replacing, mended_example, stroop_study, the_times }
+import ../review/helpers as studies {
+  example_adding, example_replacing, mended_example, stroop_study, the_times,
+}
 import ./helpers { open_with }
 
 with test_tabs
@@ -230,4 +232,54 @@ test "a guess that she confirms gets its button, and is saved and listed until i
   tab.click("Consent")
   tab.type("Consent sheet", example_replacing(the_times, times.replace("1 takes", "1 lasts")).sheet)
   expect verdict(tab) == "1 problem to fix" and tab.count(css("button.small")) == 0
+}
+
+fn add_lines(tab: BrowserTab, lines: [Str]) {
+  tab.type("Consent sheet", example_adding(lines.join("\n")).sheet)
+}
+
+test "a correction lasts while its number is retyped, and never moves to another figure" {
+  (tour, short) = (
+    "A tour of the lab is optional. It takes 5 minutes.",
+    "The study is short. It takes 30 minutes.",
+  )
+  tab = open_mended()
+  add_lines(tab, [tour])
+  tab.type("Subject of figure 6", "something else")
+  for number in ["", "1", "10"] { add_lines(tab, [tour.replace("5", number)]) }
+
+  expect verdict(tab) == "Ready to send" and tab.texts(css(".figure .badge")) == ["Corrected"]
+
+  add_lines(tab, [tour])
+  add_lines(tab, [tour, short])
+  expect tab.texts(css("mark.problem")) == ["5 minutes", "30 minutes"]
+  if each(false, true) {
+    tab.reload()
+    tab.click("Consent")
+  }
+
+  add_lines(tab, [short])
+  expect tab.texts(css("mark.problem")) == ["30 minutes"]
+  tab.click("Request")
+  expect tab.texts(css(".stamp")) == ["Draft, with open problems"]
+  expect not tab.texts(css(".letter dt")).has("Corrected")
+}
+
+test "nor does a correction in the title or the description" {
+  field = each("Study title", "Description for the listing")
+  tab = open_mended()
+  tab.click("Request")
+  tab.type(field, "A tour. It takes 5 minutes.")
+  tab.type("Subject of figure 1", "something else")
+  for words in [
+    "tour. It takes  minutes",
+    "long tour. It takes  minutes",
+    "long tour. It takes 9 minutes",
+  ] {
+    tab.type(field, "A {words}.")
+  }
+
+  expect tab.texts(css(".letter dt")).has("Corrected") and verdict(tab) == "Ready to send"
+  tab.type(field, "A study. It takes 30 minutes.")
+  expect not tab.texts(css(".letter dt")).has("Corrected") and verdict(tab) == "1 problem to fix"
 }
