@@ -68,7 +68,7 @@ view Title() {
     placeholder="Give your study a title"
     value={draft.current.title}
     on.keydown.enter={event.prevent_default()}
-    on.input={draft.change(it => it.title = value.replace("\n", " "), burst: "title")}
+    on.input={draft.change(it => it.set_text(:title, value.replace("\n", " ")), burst: "title")}
   ></textarea>
 }
 

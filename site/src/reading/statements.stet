@@ -40,6 +40,11 @@ pub fn Statement.is_confirmed(self) -> Bool {
   @is_answered and not @is_corrected and @subject != :other and @amount is not :sessions(_)
 }
 
+// Her word that this figure is about that subject.
+pub fn Statement.answer(self, subject: Subject) -> Correction {
+  Correction { context: @context, subject }
+}
+
 pub fn Statement.shares_sentence(self, other: Statement) -> Bool { @passage == other.passage }
 
 pub fn read(

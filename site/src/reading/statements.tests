@@ -83,7 +83,7 @@ test "figures that promise nothing" {
 
 test "a correction outlasts a new number, but not new words" {
   [first, _] = read("Rest for 5 minutes, then 10 minutes.", [], []) else panic("two figures")
-  corrections = [Correction { context: first.context, subject: :other }]
+  corrections = [first.answer(:other)]
   expect subjects_in("Hello. Rest for half an hour, then 9 minutes.", corrections) == "other, whole"
   expect subjects_in("It takes 5 minutes, then 10 minutes.", corrections) == "whole, whole"
 }
@@ -118,14 +118,14 @@ test "a correction changes its own figure, and no other" (picks: Frames) {
   for at, statement in stated {
     var expected = stated.map(it => (it.subject, false))
     expected[at] = (:session(7), true)
-    corrections = [Correction { context: statement.context, subject: :session(7) }]
+    corrections = [statement.answer(:session(7))]
     expect read(sheet, [], corrections).map(it => (it.subject, it.is_corrected)) == expected
   }
 }
 
 test "a correction isn't handed on when a sentence in the same words comes or goes" {
   stated = read("It takes 5 minutes. It takes 9 minutes.", [], [])
-  corrections = [Correction { context: stated[0].context, subject: :other }]
+  corrections = [stated[0].answer(:other)]
   expect subjects_in("It takes 9 minutes.", corrections) == "whole"
   expect subjects_in("It takes 1 minute. It takes 5 minutes. It takes 9 minutes.", corrections)
     == "whole, whole, whole"

@@ -1,5 +1,4 @@
 import ../reading/sentences
-import ../reading/statements { Correction }
 import ../rules/example
 import ./helpers {
   Plan, example_adding, example_replacing, stroop_study, the_credit, the_times,
@@ -117,7 +116,7 @@ test "a fix keeps the number of a day or a task that comes before the time" {
 test "no fix is offered that would do nothing" {
   var study = with_sheet(after_first_fix(""))
   for it in study.statements() {
-    study.correct(Correction { context: it.context, subject: :other })
+    study.correct(it.answer(:other))
   }
 
   expect findings_in(study).map(it => (it.message, it.fix)) == [
@@ -266,7 +265,7 @@ test "a number nearby that starts no range doesn't cost the button" {
 
 test "a correction outlasts a fix that changes the words around its number" {
   var study = stroop_study("You answer a half-hour quiz.")
-  study.correct(Correction { context: study.statements()[0].context, subject: :task("Survey") })
+  study.correct(study.statements()[0].answer(:task("Survey")))
   fix = findings_in(study)[0].fix else panic("there's no fix")
   fix.change.apply(edit study)
   expect study.sheet.starts_with("You answer a 20-minute quiz.")
@@ -320,7 +319,7 @@ test "a button leaves a time that passes, and every correction as it was" (piece
   study.design.sessions[0].tasks[2].name = "5-minute break"
   for at, it in study.statements() {
     subject = answers.get(pieces.get(at)?.3 else continue) else continue
-    study.correct(Correction { context: it.context, subject })
+    study.correct(it.answer(subject))
   }
 
   study = with_guesses_confirmed(study)
@@ -405,7 +404,7 @@ test "a figure has its button just when it stands alone, or she has confirmed it
     for figure in own {
       it = stated[expected.size]
       if is_confirmed {
-        study.correct(Correction { context: it.context, subject: it.subject })
+        study.correct(it.answer(it.subject))
       }
 
       is_alone = own.size == 1 and not has_unread and all.count(other => other == figure) == 1
@@ -424,10 +423,10 @@ test "two figures are about the same thing, however it's named" {
 
   study = stroop_study("It takes 55 minutes. The survey takes 9 minutes. Rest for 20 minutes.")
   study.design.sessions[0].tasks[3].name = "SURVEY "
-  study.correct(Correction { context: study.statements()[2].context, subject: :task("Consent") })
+  study.correct(study.statements()[2].answer(:task("Consent")))
   expect finding_at(study, 1)?.fix?.label == "Say “20 minutes”"
   for name in ["Survey", "SURVEY "] {
-    study.correct(Correction { context: study.statements()[2].context, subject: :task(name) })
+    study.correct(study.statements()[2].answer(:task(name)))
     expect findings_in(study).map(it => it.fix) == [none]
   }
 }

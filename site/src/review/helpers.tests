@@ -1,5 +1,4 @@
 import time { Date }
-import ../reading/statements { Correction }
 import ../rules/credit { Offer, Rate }
 import ../rules/design { Condition, Design, Gap, Involves, Session, Task }
 import ../rules/example
@@ -84,7 +83,7 @@ pub fn with_guesses_confirmed(take study: Study) -> Study {
   stated = study.statements()
   for it in stated {
     if promises.is_held_back(study.design, stated, it) {
-      study.correct(Correction { context: it.context, subject: it.subject })
+      study.correct(it.answer(it.subject))
     }
   }
 

@@ -1,4 +1,3 @@
-import ../reading/statements { Correction }
 import ../rules/example
 import ../rules/pool
 import ../rules/screening
@@ -85,7 +84,7 @@ test "figures that the example happens to have equal are told apart" {
 
 test "the coordinator is told of open problems, and of a promise that was explained away" {
   var study = example.nap_study()
-  study.correct(Correction { context: study.statements()[1].context, subject: :other })
+  study.correct(study.statements()[1].answer(:other))
   text = request_for(study).text()
   expect text.contains("Draft, with open problems")
   expect text.contains("Problem: The consent sheet doesn't say how long all of the study takes.")

@@ -1,4 +1,3 @@
-import ../reading/statements { Correction }
 import ../rules/example
 import ../rules/template
 import ./helpers { Plan, stroop_study, with_guesses_confirmed }
@@ -125,8 +124,8 @@ test "two sessions that are described in the same words can each be corrected" {
   var study = sound_study()
   study.sheet += "\n\nIn the lab\nThis takes 60 minutes.\n\nAt home\nThis takes 15 minutes."
   stated = study.statements()
-  study.correct(Correction { context: stated[stated.size - 2].context, subject: :session(1) })
-  study.correct(Correction { context: stated[stated.size - 1].context, subject: :session(2) })
+  study.correct(stated[stated.size - 2].answer(:session(1)))
+  study.correct(stated[stated.size - 1].answer(:session(2)))
   expect review(study, 600, 0) == []
 }
 

@@ -1,6 +1,6 @@
 // Everything that the researcher enters. All else is worked out from this.
 import json { Json }
-import ../reading/statements { Correction, Statement }
+import ../reading/statements { Correction, Source, Statement }
 import ./credit { Rate }
 import ./design { Design }
 import ./recruiting { Dropout, Goal, Target }
@@ -82,6 +82,15 @@ pub fn Study.listing_statements(self) -> List<Statement> {
     + statements.read(@summary, names, @corrections, source: :description)
 }
 
+// She has edited one of the texts that are read for figures.
+pub fn Study.set_text(edit self, source: Source, text: Str) {
+  match source {
+    :sheet => @sheet = text
+    :title => @title = text
+    :description => @summary = text
+  }
+}
+
 pub fn Study.correct(edit self, correction: Correction) {
   @corrections.retain(other => other.context != correction.context)
   @corrections.push(correction)
@@ -99,7 +108,7 @@ pub fn Study.reword(edit self, from: Int, to: Int, replacement: Str) {
     if not was.is_answered { continue }
     end = if was.to <= from { was.to } else { was.to - to + from + replacement.size }
     now = after.first_where(it => it.to == end) else continue
-    @corrections.push(Correction { context: now.context, subject: was.subject })
+    @corrections.push(now.answer(was.subject))
   }
 }
 

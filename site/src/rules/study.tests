@@ -1,3 +1,4 @@
+import ../reading/subjects { Subject }
 import ../review/helpers { old_example }
 import ./example
 import ./screening { AnswerRule }
@@ -25,9 +26,10 @@ test "a sheet is read with the study's own task names, and its latest correction
   var study = Study { ..example.nap_study(), sheet: "Word learning takes 10 minutes." }
   expect study.statements().map(it => it.subject) == [:task("Word learning")]
 
-  context = study.statements()[0].context
-  study.correct(Correction { context, subject: :other })
-  study.correct(Correction { context, subject: :session(2) })
+  for subject in [Subject.other, :session(2)] {
+    study.correct(study.statements()[0].answer(subject))
+  }
+
   expect study.statements().map(it => (it.subject, it.is_corrected)) == [(:session(2), true)]
 }
 
@@ -35,8 +37,7 @@ test "any figure can be corrected by itself, even if the sheet and the listing u
   words = "It takes 20 minutes. It takes 30 minutes."
   var study = Study { ..example.nap_study(), sheet: words, title: words, summary: words }
   at = each(0..6)
-  context = (study.statements() + study.listing_statements())[at].context
-  study.correct(Correction { context, subject: :other })
+  study.correct((study.statements() + study.listing_statements())[at].answer(:other))
   expect (study.statements() + study.listing_statements()).map(it => it.is_corrected)
     == List.filled_by(6, other => other == at)
 }
@@ -66,4 +67,114 @@ test "a file isn't opened with a term or a gap that the page would refuse" {
     (`"closures":[]`, `"closures":[{"from":"2027-02-09","to":"2027-02-08"}]`),
   )
   expect Study.read(json.encode(example.nap_study()).replace(right, wrong)) is none
+}
+
+// The rest follows each line of a sheet through a series of edits, knowing which line is which.
+
+const frames: List<Text> = ["It takes # minutes.", "Rest for # minutes.", "# minutes is plenty."]
+
+type Pick = Int where 0 <= it < 3
+
+type Edit =
+  | add(at: Pick, frame: Pick, by_keys: Bool)
+  | remove(at: Pick, by_keys: Bool)
+  | paste_over(at: Pick, frame: Pick)
+  | clear_number(at: Pick)
+  | retype_number(at: Pick)
+  | correct(at: Pick)
+  | reload
+
+type Edits = List<Edit> where it.size <= 12
+
+// A line's correction says that it's about the session whose number is the line's id. It's sure to
+// last until the lines in the same words change, or any line does while a number is missing.
+data Line { id: Int, frame: Pick, number: Text, is_sure: Bool = false }
+
+fn new_line(id: Int, frame: Pick) -> Line { Line { id, frame, number: "{id + 10}" } }
+
+fn Line.text(self) -> Text { "Topic {@id}! {frames[@frame].replace("#", @number)}\n" }
+
+fn sheet_of(lines: [Line]) -> Text { lines.map(it => it.text()).join("") }
+
+// Types these words where the sheet has `old_size` bytes from `from`, after backspacing over them.
+fn type_keys(edit study: Study, from: Int, old_size: Int, words: Str) {
+  for at in reverse from..from + old_size {
+    study.set_text(:sheet, "{study.sheet[..at]}{study.sheet[at + 1..]}")
+  }
+
+  for at in 0..words.size {
+    study.set_text(
+      :sheet,
+      "{study.sheet[..from + at]}{words[at..at + 1]}{study.sheet[from + at..]}",
+    )
+  }
+}
+
+fn take_step(edit study: Study, edit lines: List<Line>, step: Edit, id: Int) {
+  match step {
+    :add(pick, frame, by_keys) => {
+      at = min(pick, lines.size)
+      unsettle(edit lines, frame)
+      lines.insert(at, new_line(id, frame))
+      if by_keys {
+        type_keys(edit study, sheet_of(lines[..at]).size, 0, lines[at].text())
+      }
+    }
+    :remove(at, by_keys) if at < lines.size => {
+      gone = lines.remove(at)
+      unsettle(edit lines, gone.frame)
+      if by_keys {
+        type_keys(edit study, sheet_of(lines[..at]).size, gone.text().size, "")
+      }
+    }
+    :paste_over(at, frame) if at < lines.size => {
+      unsettle(edit lines, lines[at].frame)
+      unsettle(edit lines, frame)
+      lines[at] = new_line(id, frame)
+    }
+    :clear_number(at) | :retype_number(at) if at < lines.size => {
+      line = copy lines[at]
+      number = if step is :clear_number(_) { "" } else { "{id + 10}" }
+      start = sheet_of(lines[..at]).size + "Topic {line.id}! ".size
+      type_keys(edit study, start + frames[line.frame].cut('#').0.size, line.number.size, number)
+      lines[at].number = number
+    }
+    :correct(at) if at < lines.size and lines.all(it => not it.number.is_empty()) => {
+      study.correct(study.statements()[at].answer(:session(lines[at].id)))
+      lines[at].is_sure = true
+    }
+    :reload => study = Study.read(json.encode(study)) else panic("it didn't open")
+    else => {}
+  }
+
+  study.set_text(:sheet, sheet_of(lines))
+}
+
+fn unsettle(edit lines: List<Line>, frame: Pick) {
+  is_retyping = lines.any(it => it.number.is_empty())
+  for edit it in lines {
+    if it.frame == frame or is_retyping { it.is_sure = false }
+  }
+}
+
+test "whatever she edits, a correction stays with its own figure, and outlasts a new number" (
+  first: [Pick; 2],
+  edits: Edits,
+) {
+  set_time_limit(120s)
+  var study = Study(), lines = List<Line>()
+  start: List<Edit> = [:add(0, first[0], false), :add(1, first[1], false), :correct(0)]
+  for id, step in start + edits {
+    take_step(edit study, edit lines, step, id)
+    numbered = lines.filter(it => not it.number.is_empty())
+    for at, it in study.statements() {
+      if it.is_answered {
+        expect (study.sheet, it.subject) == (study.sheet, :session(numbered[at].id))
+      }
+
+      if numbered[at].is_sure and numbered.size == lines.size {
+        expect (study.sheet, at, it.is_answered) == (study.sheet, at, true)
+      }
+    }
+  }
 }

@@ -14,7 +14,7 @@ pub view ConsentStep() {
         <p>"Times, credits and counts of sessions are checked as you type."</p>
       </hgroup>
       if draft.current.sheet.is_blank() {
-        <button on.click={draft.change(it => it.sheet = template.sheet(it))}>
+        <button on.click={draft.change(it => it.set_text(:sheet, template.sheet(it)))}>
           "Start from a draft"
         </button>
       }

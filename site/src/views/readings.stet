@@ -1,6 +1,6 @@
 // What each figure was taken to be about, with a way to correct it.
 import ../draft
-import ../reading/statements { Correction, Statement }
+import ../reading/statements { Statement }
 import ../reading/subjects { Subject }
 import ../review/consent_checks
 import ../rules/study { Study }
@@ -32,7 +32,7 @@ view Reading(number: Int, statement: Statement, stated: [Statement]) {
   live chosen: Int = if @is_unsettled { -1 } else { @choices.find(statement.subject) else 0 }
 
   fn correct(choice: Int) {
-    correction = Correction { context: statement.context, subject: @choices[choice] }
+    correction = statement.answer(@choices[choice])
     draft.change(it => it.correct(correction))
   }
 

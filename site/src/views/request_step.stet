@@ -78,7 +78,7 @@ view Details() {
       "Description for the listing"
       <textarea
         value={study.summary}
-        on.input={draft.change(it => it.summary = copy value, burst: "summary")}
+        on.input={draft.change(it => it.set_text(:description, value), burst: "summary")}
       ></textarea>
     </label>
   </section>

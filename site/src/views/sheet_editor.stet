@@ -22,7 +22,7 @@ pub view SheetEditor() {
       aria-label="Consent sheet"
       placeholder="Paste or type the text that participants will sign."
       value={sheet}
-      on.input={draft.change(it => it.sheet = copy value, burst: "sheet")}
+      on.input={draft.change(it => it.set_text(:sheet, value), burst: "sheet")}
     ></textarea>
   </div>
 }
