@@ -74,7 +74,8 @@ fn in_words(sentence: Sentence, at: Int, is_added: Bool) -> Fraction? {
   if sentence.word(at) is "half" | "quarter" { return share(1, bottom.parts, bottom.end) }
 
   // As in "a few tenths of an hour", but not "the third of 15 minutes".
-  is_share = sentence.word(bottom.end) == "of" and sentence.word(bottom.end + 1) is "a" | "an" | "one"
+  is_share =
+    sentence.word(bottom.end) == "of" and sentence.word(bottom.end + 1) is "a" | "an" | "one"
   if is_share { Fraction { hundredths: none, end: bottom.end } } else { none }
 }
 
@@ -155,12 +156,13 @@ pub fn added(sentence: Sentence, at: Int) -> Fraction? {
   part = if after_and(sentence, at) is none {
     try in_digits(sentence, first)
   } else {
-    in_digits(sentence, past(sentence, first, "a")) else try in_words(sentence, first, is_added: true)
+    in_digits(sentence, past(sentence, first, "a"))
+      else try in_words(sentence, first, is_added: true)
   }
 
   // As in "come at 2 and half an hour later".
-  starts_afresh =
-    sentence.word(first) is "half" | "quarter" and sentence.word(part.end) is "a" | "an" | "of" | "the"
+  starts_afresh = sentence.word(first) is "half" | "quarter"
+    and sentence.word(part.end) is "a" | "an" | "of" | "the"
   if starts_afresh or (part.hundredths is some(size) and size > 100) { none } else { part }
 }
 
@@ -184,7 +186,10 @@ pub fn run_into(sentence: Sentence, first: Int) -> Bool {
 // What may stand between a fraction and what it's a share of.
 fn is_glue(sentence: Sentence, at: Int) -> Bool {
   word = sentence.word(at)
-  word is "of" | "(" | ")" or numbers.is_mark(word) or numbers.is_hedge(word) or sentence.is_hyphen(at)
+  word is "of" | "(" | ")"
+    or numbers.is_mark(word)
+    or numbers.is_hedge(word)
+    or sentence.is_hyphen(at)
 }
 
 fn ends_at(sentence: Sentence, end: Int) -> Bool {

@@ -156,7 +156,8 @@ fn below_hundred(sentence: Sentence, at: Int) -> Number? {
 
   round = (try tens.find(word) + 2) * 10
   ones_at = past(sentence, at + 1, "-")
-  if small_numbers[..10].find(sentence.word(ones_at)) is some(ones) and may_add(sentence, at + 1, ones_at) {
+  if small_numbers[..10].find(sentence.word(ones_at)) is some(ones)
+      and may_add(sentence, at + 1, ones_at) {
     return Number { hundredths: (round + ones) * 100, end: ones_at + 1 }
   }
 

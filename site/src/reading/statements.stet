@@ -6,7 +6,11 @@ import ./sentences { Sentence }
 import ./subjects { Subject }
 import ./unread
 
-pub data Correction { context: Text, subject: Subject }
+// Where a figure is, in byte offsets, or what's left of it while she retypes it.
+pub data Place { source: Source, from: Int, to: Int }
+
+// Only a request that an older page saved has no `place`, and opening it gives it one.
+pub data Correction { context: Text, subject: Subject, place: Place? = none }
 
 pub Correction is Json
 
@@ -42,7 +46,20 @@ pub fn Statement.is_confirmed(self) -> Bool {
 
 // Her word that this figure is about that subject.
 pub fn Statement.answer(self, subject: Subject) -> Correction {
-  Correction { context: @context, subject }
+  Correction { context: @context, subject, place: @place() }
+}
+
+pub fn Statement.place(self) -> Place { Place { source: @source, from: @from, to: @to } }
+
+pub fn Correction.overlaps(self, other: Place) -> Bool {
+  @place is some(place)
+    and place.source == other.source
+    and max(place.from, other.from) < min(place.to, other.to)
+}
+
+// The same words elsewhere are another figure, and so are other words in the same place.
+pub fn Correction.is_for(self, statement: Statement) -> Bool {
+  @context == statement.context and @overlaps(statement.place())
 }
 
 pub fn Statement.shares_sentence(self, other: Statement) -> Bool { @passage == other.passage }
@@ -57,10 +74,17 @@ pub fn read(
     it.source == source and text.slice(it.from, it.to) == it.quote
   }
 
+  // A figure is answered only by a correction that was placed on it, and given for its words.
+  claim every it in result {
+    not it.is_answered or any correction in corrections {
+      correction.is_for(it) and correction.subject == it.subject
+    }
+  }
+
   var found = guesses(source, text, task_names)
   number_repeats(edit found)
   for edit statement in found {
-    correction = corrections.first_where(it => it.context == statement.context) else continue
+    correction = corrections.first_where(it => it.is_for(statement)) else continue
     statement.is_answered = true
     statement.is_corrected = correction.subject != statement.subject
     statement.subject = correction.subject
@@ -70,6 +94,10 @@ pub fn read(
 }
 
 fn guesses(source: Source, text: Str, task_names: [Text]) -> List<Statement> {
+  claim every it in result {
+    it.source == source and text.slice(it.from, it.to) == it.quote and not it.is_answered
+  }
+
   var found = List<Statement>(), previous_start = 0
   for sentence in sentences.split(text) {
     (start, stop) = sentence.span(0, sentence.tokens.size)

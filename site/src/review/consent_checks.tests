@@ -115,9 +115,7 @@ test "a fix keeps the number of a day or a task that comes before the time" {
 
 test "no fix is offered that would do nothing" {
   var study = with_sheet(after_first_fix(""))
-  for it in study.statements() {
-    study.correct(it.answer(:other))
-  }
+  for it in study.statements() { study.correct(it.answer(:other)) }
 
   expect findings_in(study).map(it => (it.message, it.fix)) == [
     ("The consent sheet doesn't say how long all of the study takes.", none),
@@ -403,9 +401,7 @@ test "a figure has its button just when it stands alone, or she has confirmed it
     (_, own, has_unread) = wrong_sentences[pick]
     for figure in own {
       it = stated[expected.size]
-      if is_confirmed {
-        study.correct(it.answer(it.subject))
-      }
+      if is_confirmed { study.correct(it.answer(it.subject)) }
 
       is_alone = own.size == 1 and not has_unread and all.count(other => other == figure) == 1
       expected.push(is_confirmed or is_alone)

@@ -82,9 +82,7 @@ pub fn stroop_study(words: Str) -> Study {
 pub fn with_guesses_confirmed(take study: Study) -> Study {
   stated = study.statements()
   for it in stated {
-    if promises.is_held_back(study.design, stated, it) {
-      study.correct(it.answer(it.subject))
-    }
+    if promises.is_held_back(study.design, stated, it) { study.correct(it.answer(it.subject)) }
   }
 
   study

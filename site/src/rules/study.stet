@@ -1,5 +1,6 @@
 // Everything that the researcher enters. All else is worked out from this.
 import json { Json }
+import ../reading/corrections
 import ../reading/statements { Correction, Source, Statement }
 import ./credit { Rate }
 import ./design { Design }
@@ -43,7 +44,14 @@ spec fn has_distinct_labels(requirements: [Requirement]) -> Bool {
 pub fn Study.read(text: Str) -> Study? {
   claim if result is some(opened) { has_distinct_labels(opened.requirements) }
 
-  study = try json.try_decode<Study>(text)
+  saved = try json.try_decode<Study>(text)
+  study = Study {
+    ..saved,
+    corrections: Source.all.flat_map(
+      it => corrections.on_opening(saved.corrections, it, saved.text(it))
+    ),
+  }
+
   labels = Set.of(study.requirements.map(requirement => requirement.label()))
   if study.design.has_distinct_ids()
       and labels.size == study.requirements.size
@@ -82,8 +90,17 @@ pub fn Study.listing_statements(self) -> List<Statement> {
     + statements.read(@summary, names, @corrections, source: :description)
 }
 
-// She has edited one of the texts that are read for figures.
+fn Study.text(self, source: Source) -> Str {
+  match source {
+    :sheet => @sheet
+    :title => @title
+    :description => @summary
+  }
+}
+
+// She has edited one of the texts that are read for figures. Its corrections follow their figures.
 pub fn Study.set_text(edit self, source: Source, text: Str) {
+  @corrections = corrections.after_edit(@corrections, source, @text(source), text)
   match source {
     :sheet => @sheet = text
     :title => @title = text
@@ -92,7 +109,7 @@ pub fn Study.set_text(edit self, source: Source, text: Str) {
 }
 
 pub fn Study.correct(edit self, correction: Correction) {
-  @corrections.retain(other => other.context != correction.context)
+  if correction.place is some(place) { @corrections.retain(other => not other.overlaps(place)) }
   @corrections.push(correction)
 }
 
@@ -100,15 +117,16 @@ pub fn Study.correct(edit self, correction: Correction) {
 // each correction is handed on to its figure's new context.
 pub fn Study.reword(edit self, from: Int, to: Int, replacement: Str) {
   before = @statements()
-  @sheet = "{@sheet[..from]}{replacement}{@sheet[to..]}"
+  sheet = @text(:sheet)
+  @set_text(:sheet, "{sheet[..from]}{replacement}{sheet[to..]}")
   after = @statements()
 
-  @corrections.retain(it => not after.any(now => now.context == it.context))
+  @corrections.retain(it => not after.any(now => it.is_for(now)))
   for was in before {
     if not was.is_answered { continue }
     end = if was.to <= from { was.to } else { was.to - to + from + replacement.size }
     now = after.first_where(it => it.to == end) else continue
-    @corrections.push(now.answer(was.subject))
+    @correct(now.answer(was.subject))
   }
 }
 

@@ -178,3 +178,59 @@ test "whatever she edits, a correction stays with its own figure, and outlasts a
     }
   }
 }
+
+// Which figures are answered, after a correction of the first figure and then these sheets.
+fn answers_after(first: Str, later: [Text]) -> List<Bool> {
+  var study = Study { ..Study(), sheet: first }
+  study.correct(study.statements()[0].answer(:other))
+  for sheet in later { study.set_text(:sheet, sheet) }
+
+  study.statements().map(it => it.is_answered)
+}
+
+test "a correction lasts however its number is retyped" {
+  times = each(
+    ["minutes.", "1minutes.", "10 minutes."],
+    ["1 minutes.", "1. minutes.", "1.5 minutes."],
+    ["t minutes.", "te minutes.", "ten minutes.", "h.", "half an hour."],
+    [" minutes.", "2 minutes.", "2- minutes.", "2-3 minutes."],
+    ["5 minutes", "5 ", "", "1", "1 hour", "1 hour."],
+    ["1", "10 minutes."],
+    ["½ minutes.", "¼ minutes.", "¼ hour."],
+  )
+  expect answers_after("Café. It takes 5 minutes.", times.map(it => Text("Café. It takes {it}")))
+    == [true]
+  expect answers_after("Credits: 2", ["Credits: ", "Credits: 3"]) == [true]
+}
+
+test "it outlasts a slip in its sentence, and a paste that leaves the sentence as it was" {
+  first = "Hello. A tour. It takes 5 minutes. Bye."
+  expect answers_after(first, [first.replace("takes", "taks"), first]) == [true]
+  expect answers_after(first, ["Hi. A tour. It takes 5 minutes. Thanks."]) == [true]
+  expect answers_after(first, ["Hi. A study. It takes 5 minutes. Thanks."]) == [false]
+}
+
+test "it doesn't come back on a figure that's typed in its place, or beside it" {
+  first = "A tour. It takes 5 minutes."
+  expect answers_after(first, ["", "A study. It takes 30 minutes."]) == [false]
+  expect answers_after(first, [
+    "A tour. It takes  minutes.",
+    "A tour. It takes  minutes. It takes 30 minutes.",
+  ]) == [false]
+  expect answers_after(first, ["A tour. It takes a few minutes. It takes 30 minutes."]) == [false]
+}
+
+test "a correction follows its figure when a button rewords one before it" {
+  var study = Study { ..Study(), sheet: "It takes half an hour. Rest for 5 minutes." }
+  study.correct(study.statements()[1].answer(:other))
+  study.reword(9, 21, "1 hour")
+  expect study.statements().map(it => (it.quote, it.is_answered))
+    == [("1 hour", false), ("5 minutes", true)]
+}
+
+test "a saved correction that had lapsed, or is placed outside the sheet, is dropped" {
+  var study = Study { ..Study(), sheet: "It takes 5 minutes. It takes 30 minutes." }
+  place = each(none, some(statements.Place { source: :sheet, from: 9, to: 99 }))
+  study.corrections = [Correction { context: "it takes <this> .", subject: :other, place }]
+  expect Study.read(json.encode(study))?.corrections == []
+}

@@ -181,6 +181,13 @@ test "a time that's enough for the study isn't cut down to a guessed task until 
     == "The researcher says that “55 minutes” is about the task “Consent” in: If you consent the study will take 55 minutes."
 }
 
+// This is one edit, where typing would erase the field and then make an edit at each key.
+fn paste_over(tab: BrowserTab, field: Str, text: Str) {
+  tab.press_in(field, "ctrl+a")
+  tab.paste(field, text)
+  expect tab.value(field) == text
+}
+
 // The first visit after its three buttons, on the Consent step.
 fn open_mended() -> BrowserTab {
   tab = open_consent()
@@ -195,7 +202,7 @@ fn open_mended() -> BrowserTab {
 test "a true total has no button on any step, and no finding once she says what it's about" {
   tab = open_mended()
   times = "Session 1 takes 60 minutes and session 2 takes 15 minutes, totaling 75 minutes."
-  tab.type("Consent sheet", example_replacing(the_times, times).sheet)
+  paste_over(tab, "Consent sheet", example_replacing(the_times, times).sheet)
   for step in ["Design", "Recruits", "Timetable", "Eligibility", "Request", "Consent"] {
     tab.click(step)
     expect tab.count(css(".checks button.small, .readings button")) == 0
@@ -211,7 +218,7 @@ test "a true total has no button on any step, and no finding once she says what 
 test "a guess that she confirms gets its button, and is saved and listed until it lapses" {
   tab = open_mended()
   times = "Session 1 takes 45 minutes and session 2 takes 15 minutes."
-  tab.type("Consent sheet", example_replacing(the_times, times).sheet)
+  paste_over(tab, "Consent sheet", example_replacing(the_times, times).sheet)
   expect verdict(tab) == "1 problem to fix" and tab.count(css("button.small")) == 0
   expect tab.texts(css(".figure option:checked"))[1..3] == ["Choose…", "session 2"]
 
@@ -230,12 +237,16 @@ test "a guess that she confirms gets its button, and is saved and listed until i
   expect verdict(tab) == "Ready to send"
   tab.click("Undo")
   tab.click("Consent")
-  tab.type("Consent sheet", example_replacing(the_times, times.replace("1 takes", "1 lasts")).sheet)
+  paste_over(
+    tab,
+    "Consent sheet",
+    example_replacing(the_times, times.replace("1 takes", "1 lasts")).sheet,
+  )
   expect verdict(tab) == "1 problem to fix" and tab.count(css("button.small")) == 0
 }
 
 fn add_lines(tab: BrowserTab, lines: [Str]) {
-  tab.type("Consent sheet", example_adding(lines.join("\n")).sheet)
+  paste_over(tab, "Consent sheet", example_adding(lines.join("\n")).sheet)
 }
 
 test "a correction lasts while its number is retyped, and never moves to another figure" {
@@ -269,17 +280,17 @@ test "nor does a correction in the title or the description" {
   field = each("Study title", "Description for the listing")
   tab = open_mended()
   tab.click("Request")
-  tab.type(field, "A tour. It takes 5 minutes.")
+  paste_over(tab, field, "A tour. It takes 5 minutes.")
   tab.type("Subject of figure 1", "something else")
   for words in [
     "tour. It takes  minutes",
     "long tour. It takes  minutes",
     "long tour. It takes 9 minutes",
   ] {
-    tab.type(field, "A {words}.")
+    paste_over(tab, field, "A {words}.")
   }
 
   expect tab.texts(css(".letter dt")).has("Corrected") and verdict(tab) == "Ready to send"
-  tab.type(field, "A study. It takes 30 minutes.")
+  paste_over(tab, field, "A study. It takes 30 minutes.")
   expect not tab.texts(css(".letter dt")).has("Corrected") and verdict(tab) == "1 problem to fix"
 }
