@@ -1,4 +1,5 @@
 // Keeps each correction with its own figure while the text around it is edited.
+import ./old_corrections
 import ./sentences
 import ./statements { Correction, Place, Source, Statement }
 
@@ -87,21 +88,19 @@ fn is_unchanged(was: Statement, before: Str, now: Statement, after: Str) -> Bool
       == sentences.words_of(after[now.passage.0..now.passage.1])
 }
 
-// The corrections of a request that has just been opened, for this source. One that was saved with
-// no place gets that of its figure, or is dropped if it had lapsed.
+// This source's corrections, in a request that has just been opened. One that was saved with no
+// place gets that of its figure. It's dropped if it had lapsed, or its figure is now read as two.
 pub fn on_opening(corrections: [Correction], source: Source, text: Str) -> List<Correction> {
-  stated = if corrections.any(it => it.place is none) {
-    statements.read(text, [], [], source: source)
-  } else {
-    []
-  }
+  placed = corrections.filter(
+    it => it.place is some(place) and place.source == source and 0 <= place.from <= place.to <= text.size
+  )
+  unplaced = corrections.filter(it => it.place is none)
+  if unplaced.is_empty() { return placed }
 
-  corrections.filter_map(correction => match correction.place {
-    some(place) => if place.source == source and place.from <= place.to <= text.size {
-      some(correction)
-    } else {
-      none
-    }
-    none => stated.first_where(it => it.context == correction.context)?.answer(correction.subject)
+  (all, stated) = (sentences.split(text), statements.read(text, [], [], source: source))
+  placed + unplaced.filter_map(saved => {
+    found = Correction { ..saved, place: try old_corrections.place_of(saved.context, source, all) }
+    [figure] = stated.filter(it => found.overlaps(it.place())) else return none
+    figure.answer(saved.subject)
   })
 }
