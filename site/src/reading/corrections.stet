@@ -2,6 +2,7 @@
 import ./old_corrections
 import ./sentences
 import ./statements { Correction, Place, Source, Statement }
+import ./subjects { Subject }
 
 // The bytes from `from` up to `to` were replaced, by `growth` more than there were.
 data Edit { from: Int, to: Int, growth: Int }
@@ -19,21 +20,29 @@ pub fn after_edit(
   // Most edits touch no corrected figure, and the text needn't be read for those.
   is_touched = corrections.any(it => it.place is some(place) and touches(change, place, source))
   was = if is_touched { statements.read(before, [], [], source: source) } else { [] }
-  now = if is_touched { statements.read(after, [], [], source: source) } else { [] }
-  corrections.filter_map(correction => {
-    place = try correction.place
-    if place.source != source { return some(correction) }
-
-    figure = was.first_where(it => correction.is_for(it))
-    if carried(figure?.place() else place, figure is not none, change, before, after)
-        is some(moved) {
-      return some(Correction { ..correction, place: moved })
+  var kept = List<Correction>(), replaced = List<(Statement, Subject)>()
+  for correction in corrections {
+    place = correction.place else continue
+    if place.source != source {
+      kept.push(correction)
+      continue
     }
 
-    // A paste may replace much of the text, and still leave this figure as it was.
-    original = try figure
-    now.first_where(it => is_unchanged(original, before, it, after))?.answer(correction.subject)
-  })
+    figure = was.first_where(it => correction.is_for(it))
+    if carried(figure?.place() else place, figure is not none, change, before, after) is some(moved) {
+      kept.push(Correction { ..correction, place: moved })
+    } else if figure is some(original) {
+      replaced.push((original, correction.subject))
+    }
+  }
+
+  if replaced.is_empty() { return kept }
+
+  // A paste may replace much of the text, and still leave a figure as it was.
+  now = statements.read(after, [], [], source: source)
+  kept + replaced.filter_map(
+    ((original, subject)) => now.first_where(it => is_unchanged(original, before, it, after))?.answer(subject)
+  )
 }
 
 // Repeated words can leave it open where an edit was made, and then this covers every place.

@@ -66,6 +66,13 @@ fn with_bound(sentence: Sentence, figure: Figure) -> Figure {
 }
 
 pub fn figure_at(sentence: Sentence, at: Int) -> Figure? {
+  // Most words start nothing, and one look for a number shows that.
+  word = sentence.word(at)
+  may_start = word is "between" | "a" | "an" | "hour" | "hourlong" | "single"
+    or word.has(':')
+    or numbers.read(sentence, at) is not none
+  if not may_start { return none }
+
   time_range_at(sentence, at) else credits_at(sentence, at) else sessions_at(sentence, at)
 }
 
