@@ -308,6 +308,7 @@ test "a number isn't made into a fraction by the words near it" {
     ("The second half of 30 minutes and the third of 15 minutes", "30 minutes, 15 minutes"),
     ("There is a third hour-long session and a fourth credit", "hour"),
     ("At that point five minutes are left", "five minutes"),
+    ("1 point\t5 minutes, and at each point 0.5 credits", "5 minutes, 0.5 credits"),
   )
   expect readings(text).map(it => it.0).join(", ") == quotes
 }

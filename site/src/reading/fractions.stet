@@ -208,7 +208,8 @@ fn follows_point(sentence: Sentence, first: Int) -> Bool {
 
   at < first
     and sentence.word(at) == "point"
+    and sentence.are_together(at, first)
     and (numbers.plain_at(sentence, at - 1) is not none
-      or (digits(sentence.word(first)) is none
+      or (not sentence.word(first)[0].is_digit()
         and sentence.word(at - 1) is not ("this" | "that" | "which" | "some" | "any" | "sona")))
 }
