@@ -29,7 +29,8 @@ pub fn after_edit(
     }
 
     figure = was.first_where(it => correction.is_for(it))
-    if carried(figure?.place() else place, figure is not none, change, before, after) is some(moved) {
+    if carried(figure?.place() else place, figure is not none, change, before, after)
+        is some(moved) {
       kept.push(Correction { ..correction, place: moved })
     } else if figure is some(original) {
       replaced.push((original, correction.subject))
@@ -41,7 +42,9 @@ pub fn after_edit(
   // A paste may replace much of the text, and still leave a figure as it was.
   now = statements.read(after, [], [], source: source)
   kept + replaced.filter_map(
-    ((original, subject)) => now.first_where(it => is_unchanged(original, before, it, after))?.answer(subject)
+    ((original, subject)) => now
+      .first_where(it => is_unchanged(original, before, it, after))
+      ?.answer(subject)
   )
 }
 
@@ -101,7 +104,9 @@ fn is_unchanged(was: Statement, before: Str, now: Statement, after: Str) -> Bool
 // place gets that of its figure. It's dropped if it had lapsed, or its figure is now read as two.
 pub fn on_opening(corrections: [Correction], source: Source, text: Str) -> List<Correction> {
   placed = corrections.filter(
-    it => it.place is some(place) and place.source == source and 0 <= place.from <= place.to <= text.size
+    it => it.place is some(place)
+      and place.source == source
+      and 0 <= place.from <= place.to <= text.size
   )
   unplaced = corrections.filter(it => it.place is none)
   if unplaced.is_empty() { return placed }

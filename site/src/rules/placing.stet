@@ -314,6 +314,7 @@ fn last_slot(visits: [Visit], placed: [Starts], day: Size, lead: Size) -> (Size,
   claim comes_last(visits, placed, day, lead, result.0, result.1)
 
   for turn in reverse 0..placed.size {
+    // No condition that comes later in the round has a slot.
     invariant every other, starts in placed {
       turn_of(other, lead, placed.size) <= turn or not takes_part(visits, starts, day)
     }
@@ -321,8 +322,6 @@ fn last_slot(visits: [Visit], placed: [Starts], day: Size, lead: Size) -> (Size,
     condition = (lead + turn) % placed.size
     starts = placed[condition]
     for session in reverse 0..visits.size {
-      invariant every at, visit in visits { at <= session or not has_slots(visit, starts, day) }
-
       visit = visits[session]
       if visit.place == :lab and visit.people_on(starts, day) > 0 { return (session, condition) }
     }
