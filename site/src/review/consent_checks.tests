@@ -1,8 +1,8 @@
 import ../reading/sentences
 import ../rules/example
-import ./helpers {
-  Plan, example_adding, example_replacing, stroop_study, the_credit, the_times,
-  with_guesses_confirmed,
+import ../testing/recipes { SoundRecipe }
+import ../testing/studies {
+  example_adding, example_replacing, stroop_study, the_credit, the_times, with_guesses_confirmed,
 }
 
 fn findings_in(study: Study) -> List<Finding> {
@@ -88,12 +88,12 @@ type Phrase = Int where 0 <= it < 6
 type Phrases = List<Phrase> where it.size <= 5
 
 test "fixes in any order mend every figure, and keep all the words around them" (
-  plan: Plan,
+  recipe: SoundRecipe,
   picks: Phrases,
   is_backward: Bool,
 ) {
   used = picks.map(at => phrases[at])
-  var study = Study { ..plan.study(), sheet: used.map(it => it.0 + it.1 + it.2).join("") }
+  var study = Study { ..recipe.study(), sheet: used.map(it => it.0 + it.1 + it.2).join("") }
   study = with_guesses_confirmed(study)
   for turn in 0..used.size {
     at = if is_backward { used.size - 1 - turn } else { turn }

@@ -2,7 +2,9 @@ import ../rules/example
 import ../rules/pool
 import ../rules/screening
 import ../rules/term { Closure, Opening, Term }
-import ./helpers { Plan, february, follow_up_study, old_example, pair_study }
+import ../testing/lab_studies { february, follow_up_study, pair_study }
+import ../testing/recipes { SoundRecipe }
+import ../testing/saved_requests { opened, without_term }
 
 fn request_for(study: Study) -> Request {
   write(Review(study, screening.screen(pool.synthetic(), study.requirements)))
@@ -102,8 +104,8 @@ test "the coordinator is told of a figure that was guessed to promise nothing" {
   ]
 }
 
-test "the design names just the tasks that involve each thing, in order" (plan: Plan) {
-  var design = plan.study().design
+test "the design names just the tasks that involve each thing, in order" (recipe: SoundRecipe) {
+  var design = recipe.study().design
   for edit session in design.sessions { session.id = 20 - session.id }
 
   var expected = List<Entry>()
@@ -136,7 +138,7 @@ test "the lab's hours are the timetable's, and without one the weeks say “at l
     expect not text.contains("TIMETABLE")
   }
 
-  saved = Study.read(old_example) else panic("it didn't open")
+  saved = opened(without_term)
   expect request_for(saved).text().contains("Lab hours: 36 in 36 slots, over at least 4 weeks\n")
   expect request_for(saved).text().contains("Session 2: 15 minutes online, for 0.5 credits\n")
 }

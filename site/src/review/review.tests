@@ -1,6 +1,7 @@
 import ../rules/example
 import ../rules/template
-import ./helpers { Plan, stroop_study, with_guesses_confirmed }
+import ../testing/recipes { SoundRecipe }
+import ../testing/studies { stroop_study, with_guesses_confirmed }
 
 fn sound_study() -> Study {
   study = example.nap_study()
@@ -76,12 +77,14 @@ fn problems(study: Study) -> List<Text> {
 }
 
 // The proofs take the reading of a sheet as given, so these tests start from its words.
-test "any sound design is ready with its drafted sheet" (plan: Plan) {
-  expect problems(plan.study()) == []
+test "any sound design is ready with its drafted sheet" (recipe: SoundRecipe) {
+  expect problems(recipe.study()) == []
 }
 
-test "a minute too few keeps any design a draft, in the sheet or the description" (plan: Plan) {
-  sound = plan.study()
+test "a minute too few keeps any design a draft, in the sheet or the description" (
+  recipe: SoundRecipe,
+) {
+  sound = recipe.study()
   longest = sound.design.conditions
       .map(
         condition => sound.design.tasks()
@@ -176,11 +179,13 @@ test "a promise about several things isn't held against just the last of them" {
   expect problems(Study { ..study, sheet: "{study.sheet} {promise}" }).size == 1
 }
 
-test "a promise about two sessions is refused just when it's too short for them" (plan: Plan) {
-  var design = plan.study().design
+test "a promise about two sessions is refused just when it's too short for them" (
+  recipe: SoundRecipe,
+) {
+  var design = recipe.study().design
   if design.sessions.size < 2 { return }
   design.sessions.truncate(2)
-  pair = Study { ..plan.study(), design }
+  pair = Study { ..recipe.study(), design }
   sound = Study { ..pair, sheet: template.sheet(pair) }
   longer = max(timing.needed(design, design.sessions[0]), timing.needed(design, design.sessions[1]))
 
@@ -261,10 +266,10 @@ const bounds: List<(Text, Bool)> = [
 ]
 
 test "a time is ready just when it's true of the tasks, and so is what its button leaves" (
-  plan: Plan,
+  recipe: SoundRecipe,
 ) {
   set_time_limit(120s)
-  sound = plan.study()
+  sound = recipe.study()
   needed = timing.total_needed(sound.design)
   for (words, is_ruled_out) in bounds {
     for minutes in [needed - 1, needed, needed + 1, needed + 40] {

@@ -2,10 +2,10 @@ import ../rules/example
 import ../rules/pool
 import ../rules/screening
 import ../rules/term { Opening, Term }
-import ./helpers {
-  Sketch, february, follow_up_study, lab_session, morning_study, on_quarter_hour, only_mondays,
-  pair_study,
+import ../testing/lab_studies {
+  february, follow_up_study, lab_session, morning_study, on_quarter_hour, only_mondays, pair_study,
 }
+import ../testing/recipes { CrowdedRecipe }
 import ./review { Review }
 
 // Every study here has the example's requirements.
@@ -129,9 +129,9 @@ test "the weekly hours have to hold each lab session, but only while there are n
 }
 
 test "a study with dates is ready just when every recruit's sessions fall within them" (
-  sketch: Sketch,
+  recipe: CrowdedRecipe,
 ) {
-  study = sketch.study()
+  study = recipe.study()
   var within = 0
   if timetable.lay_out(study) is some(table) {
     for day, _ in table.first_day.through(table.last_day) {

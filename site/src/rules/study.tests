@@ -1,5 +1,5 @@
 import ../reading/subjects { Subject }
-import ../review/helpers { old_example }
+import ../testing/saved_requests { opened, without_bounds, without_term }
 import ./example
 import ./screening { AnswerRule }
 
@@ -43,14 +43,13 @@ test "any figure can be corrected by itself, even if the sheet and the listing u
 }
 
 test "a request that was saved before bounds were read opens with its corrections" {
-  saved = `{"title":"","summary":"","researcher":"","email":"","supervisor":"","approval":"","design":{"conditions":[{"id":1,"name":""}],"sessions":[{"id":1,"place":"lab","seats":1,"tasks":[],"credits":0.50}]},"goal":40,"dropout":10,"rate":"half_per_30","lab_hours_a_week":10,"requirements":[],"untested_requirements":"","sheet":"You rest for less than 5 minutes. You wait under 2-3 minutes.","corrections":[{"context":"you rest for less than <this> .","subject":"other"},{"context":"you wait under 2 - <this> .","subject":"other"}]}`
-  study = Study.read(saved) else panic("it didn't open")
+  study = opened(without_bounds)
   expect study.statements().map(it => (it.amount, it.subject, it.is_corrected))
     == [(:under(5), :other, true), (:under(3), :other, true)]
 }
 
 test "the example that was saved before timetables opens with its correction, no dates and no gap" {
-  study = Study.read(old_example) else panic("it didn't open")
+  study = opened(without_term)
   expect (study.term.first_day, study.term.last_day) == (none, none)
   expect study.design.sessions[1].gap is none
   expect study.statements().filter(it => it.is_corrected).map(it => it.quote) == ["two sessions"]
@@ -143,7 +142,7 @@ fn take_step(edit study: Study, edit lines: List<Line>, step: Edit, id: Int) {
       study.correct(study.statements()[at].answer(:session(lines[at].id)))
       lines[at].is_sure = true
     }
-    :reload => study = Study.read(json.encode(study)) else panic("it didn't open")
+    :reload => study = opened(json.encode(study))
     else => {}
   }
 
@@ -266,7 +265,7 @@ test "an old correction stays with its figure, though the figure is now read dif
     ("Nap: 1 hour\n15 minutes", "nap : <this>", ""),
   )
   saved = Study { ..Study(), sheet, corrections: [Correction { context, subject: :session(7) }] }
-  study = Study.read(json.encode(saved)) else panic("it didn't open")
+  study = opened(json.encode(saved))
   expect study.statements().filter(it => it.is_corrected).map(it => it.quote).join(", ")
     == corrected
   expect Study.read(json.encode(study)) == study
@@ -277,7 +276,7 @@ test "so does an old correction in the title or the description" {
   contexts = ["it takes <this> . <title> <2 of 2>", "it takes <this> . <description> <1 of 2>"]
   corrections = contexts.map(context => Correction { context, subject: :other })
   saved = Study { ..Study(), sheet: words, title: words, summary: words, corrections }
-  study = Study.read(json.encode(saved)) else panic("it didn't open")
+  study = opened(json.encode(saved))
   expect (study.statements() + study.listing_statements()).map(it => it.is_corrected)
     == [false, false, false, true, true, false]
 }

@@ -1,18 +1,13 @@
-import ../review/helpers {
-  Sketch, february, follow_up_study, lab_session, largest_study, morning_study, on_quarter_hour,
+import ../testing/lab_studies {
+  closing_at, february, follow_up_study, lab_session, largest_study, morning_study, on_quarter_hour,
   only_mondays, pair_study,
 }
+import ../testing/recipes { CrowdedRecipe }
 import ./example
 import ./term { Closure, Opening }
 import ./wording
 
 fn laid_out(study: Study) -> Timetable { lay_out(study) else panic("there's no timetable") }
-
-fn closing_at(closes: Int) -> Study {
-  var study = example.nap_study()
-  study.term.week = term.on_weekdays(Opening { opens: 13 * 60, closes })
-  study
-}
 
 // Each group as its day of the month, its session's number and its people.
 fn attendance(table: Timetable) -> List<(Int, Int, Int)> {
@@ -42,10 +37,11 @@ test "closed dates hold up the lab, but not an online session" {
 }
 
 test "a day's last slot needs no reset, but has to end by closing" {
-  (usual, tight) = (laid_out(example.nap_study()), laid_out(closing_at(16 * 60 + 30)))
+  (usual, tight) =
+    (laid_out(example.nap_study()), laid_out(closing_at(example.nap_study(), 16 * 60 + 30)))
   for day in 0..max_days { expect tight.slots_on(day) == usual.slots_on(day) }
 
-  short = laid_out(closing_at(16 * 60 + 29))
+  short = laid_out(closing_at(example.nap_study(), 16 * 60 + 29))
   expect short.ends() == february(25)
   expect [0, 1, 2].map(day => order_on(short, day)) == ["AB", "CA", "BC"]
 }
@@ -141,15 +137,10 @@ fn listed(study: Study, day: Size) -> List<Text> {
     .map(it => "{wording.clock(it.start)} s{it.group.session + 1} c{it.group.condition + 1}")
 }
 
-fn open_until(take study: Study, closes: Int) -> Study {
-  study.term.week = term.on_weekdays(Opening { opens: 9 * 60, closes })
-  study
-}
-
 test "on the quarter hour, a day's last slot needs no wait, but has to end by closing" {
   study = on_quarter_hour(morning_study(1, [lab_session(1, 40)]))
-  expect listed(open_until(study, 10 * 60 + 25), 0) == ["09:00 s1 c1", "09:45 s1 c1"]
-  expect listed(open_until(study, 10 * 60 + 24), 0) == ["09:00 s1 c1"]
+  expect listed(closing_at(study, 10 * 60 + 25), 0) == ["09:00 s1 c1", "09:45 s1 c1"]
+  expect listed(closing_at(study, 10 * 60 + 24), 0) == ["09:00 s1 c1"]
 }
 
 test "a day whose first quarter hour is too late has no slot" {
@@ -168,13 +159,13 @@ test "a condition is passed over if beginning with it would run past closing" {
     (19, "09:00 s2 c1", 4),
   )
   pair = Study { ..morning_study(2, [lab_session(1, 30), lab_session(2, 50, gap: 1)]), goal: 2 }
-  study = on_quarter_hour(open_until(pair, 10 * 60 + closes))
+  study = on_quarter_hour(closing_at(pair, 10 * 60 + closes))
   expect listed(study, 1).join(", ") == tuesday and laid_out(study).ends() == february(ends)
 }
 
 test "no day is left empty for the sake of another day's order" {
   sessions = [lab_session(1, 40), lab_session(2, 60, gap: 60), lab_session(3, 55, gap: 3)]
-  var study = on_quarter_hour(open_until(Study { ..morning_study(4, sessions), goal: 32 }, 16 * 60))
+  var study = on_quarter_hour(closing_at(Study { ..morning_study(4, sessions), goal: 32 }, 16 * 60))
   study.term.reset = 5
   table = laid_out(study)
   expect (table.ends(), table.late_recruits()) == (Date { year: 2027, month: 4, day: 23 }, 0)
@@ -184,7 +175,7 @@ test "no day is left empty for the sake of another day's order" {
 // then 30. Each session is its minutes and its gap.
 fn tight_study(conditions: Int, goal: Int, sessions: [(Int, Int)]) -> Study {
   held = List.filled_by(sessions.size, at => lab_session(at, sessions[at].0, gap: sessions[at].1))
-  on_quarter_hour(open_until(Study { ..morning_study(conditions, held), goal }, 9 * 60 + 50))
+  on_quarter_hour(closing_at(Study { ..morning_study(conditions, held), goal }, 9 * 60 + 50))
 }
 
 test "a day has room if any of its conditions could begin it" {
@@ -343,14 +334,14 @@ fn expect_as_the_model(study: Study) {
   expect table.lab_minutes() == all_slots.sum(it => it.end - it.start)
 }
 
-test "any timetable is the one that booking each person in turn gives" (sketch: Sketch) {
+test "any timetable is the one that booking each person in turn gives" (recipe: CrowdedRecipe) {
   set_time_limit(120s)
-  expect_as_the_model(sketch.study())
+  expect_as_the_model(recipe.study())
 }
 
 type Pick = Int where 0 <= it < 4
 
-// Few sketches have a day that fits in only some orders, and many of these do.
+// Few crowded studies have a day that fits in only some orders, and many of these do.
 test "so is one whose days fit in only some orders" (
   sessions: [(Pick, Pick); 3],
   conditions: Pick,
@@ -361,5 +352,5 @@ test "so is one whose days fit in only some orders" (
   count = conditions + 2
   held = sessions.map(((length, gap)) => ([20, 30, 40, 45][length], [7, 1, 2, 8][gap]))
   study = tight_study(count, count * (each_has + 1), held)
-  expect_as_the_model(open_until(study, 9 * 60 + 50 + quarters * 15))
+  expect_as_the_model(closing_at(study, 9 * 60 + 50 + quarters * 15))
 }

@@ -1,6 +1,6 @@
 import json
 import test_tabs { BrowserTab, css }
-import ../review/helpers as studies { february, lab_session, morning_study }
+import ../testing/lab_studies { february, lab_session, morning_study }
 import ../rules/example
 import ../rules/study { Study }
 import ../rules/term { Closure }

@@ -1,5 +1,5 @@
 import test_tabs { BrowserTab, css, open_tab }
-import ../review/helpers as studies {
+import ../testing/studies {
   example_adding, example_replacing, mended_example, stroop_study, the_times,
 }
 import ./helpers { open_with }

@@ -1,5 +1,5 @@
 import test_tabs { BrowserTab, css, open_tab }
-import ../review/helpers as studies { pair_study }
+import ../testing/lab_studies { pair_study }
 import ../rules/example
 import ./helpers { enter, open_with }
 

@@ -1,5 +1,5 @@
 import test_tabs { css, open_tab }
-import ../review/helpers as studies { stroop_study }
+import ../testing/studies { stroop_study }
 import ./helpers { open_with }
 
 with test_tabs

@@ -1,5 +1,5 @@
 import test_tabs { BrowserTab, css, open_tab }
-import ../review/helpers as studies { stroop_study, with_guesses_confirmed }
+import ../testing/studies { stroop_study, with_guesses_confirmed }
 import ./helpers { enter, open_with }
 
 with test_tabs

@@ -1,5 +1,5 @@
 import test_tabs { BrowserTab, css, open_tab }
-import ../review/helpers as studies { old_example }
+import ../testing/saved_requests { opened, without_term }
 import ./helpers { enter }
 
 with test_tabs
@@ -15,7 +15,7 @@ fn dates(tab: BrowserTab) -> Text { tab.texts(css(".answer strong")).join("") }
 
 test "an old request starts blank, and gets a timetable once it has its dates and its gap" {
   tab = open_tab("/")
-  tab.store(:local, "study", old_example)
+  tab.store(:local, "study", without_term)
   tab.reload()
   tab.click("Timetable")
   fields = ["First day", "Last day", "Days from session 1 to session 2"]

@@ -2,17 +2,12 @@ import test_tabs { BrowserTab, css, open_tab }
 import ../rules/example
 import ../rules/study { Study }
 import ../rules/term { Opening }
+import ../testing/saved_requests { opened, without_quarter_hour }
 import ./helpers { enter, open_with }
 
 with test_tabs
 
 const box = "Start slots on the quarter hour"
-
-// The build before the box wrote this. Four people do 50 minutes, and 20 the next day, with a reset
-// of 7.
-const old_request = `{"title":"Does a short nap protect new memories?","summary":"","researcher":"Maya Okafor","email":"m.okafor@example.edu","supervisor":"Dr. Lena Brandt","approval":"PSY-0412","design":{"conditions":[{"id":0,"name":"A"}],"sessions":[{"id":1,"place":"lab","seats":1,"tasks":[{"id":1,"name":"Puzzles","minutes":50,"skipped_by":[],"involves":"nothing"}],"credits":1.00},{"id":2,"place":"lab","seats":1,"tasks":[{"id":1,"name":"Puzzles","minutes":20,"skipped_by":[],"involves":"nothing"}],"credits":0.50,"gap":1}]},"goal":4,"dropout":0,"rate":"half_per_30","lab_hours_a_week":10,"term":{"first_day":"2027-02-01","last_day":"2027-04-30","week":[{"opens":540,"closes":1020},{"opens":540,"closes":1020},{"opens":540,"closes":1020},{"opens":540,"closes":1020},{"opens":540,"closes":1020},null,null],"closures":[],"reset":7},"requirements":[],"untested_requirements":"","sheet":"","corrections":[]}`
-
-fn old_study() -> Study { Study.read(old_request) else panic("it didn't open") }
 
 fn open_ticked(study: Study) -> BrowserTab {
   tab = open_with(study)
@@ -80,7 +75,7 @@ test "the first slot waits for a quarter hour, and the request still gives the l
 }
 
 test "the CSV has the quarter hours, and the waits aren't lab hours" {
-  tab = open_ticked(old_study())
+  tab = open_ticked(opened(without_quarter_hour))
   expect request(tab).contains("Lab hours: 4.7 in 8 slots, ")
   expect csv(tab) == """
     date,start,end,session,condition,people
@@ -97,7 +92,7 @@ test "the CSV has the quarter hours, and the waits aren't lab hours" {
 }
 
 test "sessions of two lengths share a day, in their usual order" {
-  var study = Study { ..old_study(), goal: 3 }
+  var study = Study { ..opened(without_quarter_hour), goal: 3 }
   study.design.sessions[0].tasks[0].minutes = 40
   study.term.reset = 0
   study.term.week[0] = Opening { opens: 9 * 60, closes: 10 * 60 }
@@ -115,7 +110,7 @@ test "sessions of two lengths share a day, in their usual order" {
 
 test "an old request opens unticked, and without dates the box changes nothing in it" {
   tab = open_tab("/")
-  tab.store(:local, "study", old_request)
+  tab.store(:local, "study", without_quarter_hour)
   tab.reload()
   tab.click("Timetable")
   expect not tab.is_checked(box)
