@@ -40,6 +40,14 @@ test "a request goes from blank to ready" {
   expect tab.texts(css(".figures dd")) == ["46", "1,200", "35", "26.9"]
 }
 
+test "each step's Next button leads to the step after it" {
+  tab = open_tab("/")
+  for step in ["Recruits", "Timetable", "Eligibility", "Consent", "Request"] {
+    tab.click("Next: {step}")
+    expect tab.texts(css("[role=tab][aria-selected=true]")) == [Text(step)]
+  }
+}
+
 test "every step fits a phone, with the most conditions and a long name" {
   set_time_limit(120s)
   tab = open_tab("/")

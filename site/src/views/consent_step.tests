@@ -2,18 +2,12 @@ import test_tabs { BrowserTab, css, open_tab }
 import ../testing/studies {
   example_adding, example_replacing, mended_example, stroop_study, the_times,
 }
-import ./helpers { open_with }
+import ./helpers { checks_heading, open_mended, open_step, open_with }
 
 with test_tabs
 
-fn open_consent() -> BrowserTab {
-  tab = open_tab("/")
-  tab.click("Consent")
-  tab
-}
-
 test "the example's figures are marked by their verdicts" {
-  tab = open_consent()
+  tab = open_step("Consent")
   expect tab.texts(css("mark.problem")) == ["45 minutes", "1 credit"]
   expect tab.texts(css("mark.agrees")) == ["two sessions", "15 minutes"]
   expect tab.texts(css("mark.aside")) == ["4 hours"]
@@ -21,7 +15,7 @@ test "the example's figures are marked by their verdicts" {
 }
 
 test "a short promise is mended in the text itself" {
-  tab = open_consent()
+  tab = open_step("Consent")
   tab.type("Consent sheet", "Voilà: the study takes about an hour. Thanks!")
   expect tab.texts(css(".verdict p")) == [
     "The consent sheet says “an hour” for the whole study, but the tasks take up to 71 minutes.",
@@ -33,7 +27,7 @@ test "a short promise is mended in the text itself" {
 }
 
 test "a wrong guess can be corrected, and the correction is kept" {
-  tab = open_consent()
+  tab = open_step("Consent")
   tab.type("Consent sheet", "You will lie down for 20 minutes.")
   tab.type("Subject of figure 1", "the task “Lights out”")
   tab.click(css(".verdict button", text: "Say “25 minutes”"))
@@ -44,7 +38,7 @@ test "a wrong guess can be corrected, and the correction is kept" {
 }
 
 test "an empty sheet can start from a draft, which passes" {
-  tab = open_consent()
+  tab = open_step("Consent")
   tab.type("Consent sheet", "")
   expect tab.is_visible("No figures have been found yet.")
   tab.click("Start from a draft")
@@ -54,7 +48,7 @@ test "an empty sheet can start from a draft, which passes" {
 }
 
 test "a short promise is found at the end of a sheet of 2,500 words" {
-  tab = open_consent()
+  tab = open_step("Consent")
   tab.type("Consent sheet", "")
   filler = "You’re free to ask us about anything on this sheet.\n".repeat(250)
   tab.paste("Consent sheet", "{filler}Session 2 takes ten minutes.")
@@ -97,12 +91,9 @@ test "whichever session is removed, a correction stays with its own, or goes wit
 }
 
 fn open_with_sentence(sentence: Str) -> BrowserTab {
-  tab = open_with(stroop_study("{sentence} The study takes 55 minutes."))
-  tab.click("Consent")
+  tab = open_with(stroop_study("{sentence} The study takes 55 minutes."), step: "Consent")
   tab
 }
-
-fn verdict(tab: BrowserTab) -> Text { tab.texts(css(".checks h2")).join("") }
 
 test "a time in doubt has no button until she says that it's about the whole study" {
   (time, fixed) = each(("30 minutes", "55 minutes"), ("under 55 minutes", "up to 55 minutes"))
@@ -110,7 +101,7 @@ test "a time in doubt has no button until she says that it's about the whole stu
   expect tab.texts(css(".message")) == [
     "The consent sheet says “{time}”, which is longer than the task “Consent” but too short for the whole study. Choose what it's about.",
   ]
-  expect verdict(tab) == "1 problem to fix" and tab.texts(css("mark.problem")) == [time]
+  expect checks_heading(tab) == "1 problem to fix" and tab.texts(css("mark.problem")) == [time]
   expect tab.texts(css(".figure option:checked"))[0] == "Choose…"
   expect tab.count(css("button.small")) == 0
 
@@ -119,18 +110,18 @@ test "a time in doubt has no button until she says that it's about the whole stu
     == ["The consent sheet says “{time}” for the whole study, but the tasks take up to 55 minutes."]
   tab.click(css(".checks button.small", text: "Say “{fixed}”"))
   expect tab.value("Consent sheet").starts_with("If you consent the study will take {fixed}.")
-  expect verdict(tab) == "Ready to send" and tab.count(css(".message")) == 0
+  expect checks_heading(tab) == "Ready to send" and tab.count(css(".message")) == 0
 }
 
 test "a task's own length needs no answer" {
   tab = open_with_sentence("The survey takes 20 minutes.")
-  expect verdict(tab) == "Ready to send" and tab.count(css(".message")) == 0
+  expect checks_heading(tab) == "Ready to send" and tab.count(css(".message")) == 0
   expect tab.texts(css(".figure option:checked"))[0] == "the task “Survey”"
 }
 
 test "she may answer that the guess was right, which is saved and listed until it lapses" {
   tab = open_with_sentence("The survey takes 25 minutes.")
-  expect verdict(tab) == "1 problem to fix"
+  expect checks_heading(tab) == "1 problem to fix"
   tab.type("Subject of figure 1", "the task “Survey”")
   expect tab.texts(css(".figure option:checked"))[0] == "the task “Survey”"
   expect tab.texts(css(".figure .badge")) == ["Confirmed"]
@@ -154,7 +145,7 @@ test "she may answer that the guess was right, which is saved and listed until i
     "Consent sheet",
     stroop_study("Our survey lasts 25 minutes. The study takes 55 minutes.").sheet,
   )
-  expect verdict(tab) == "1 problem to fix"
+  expect checks_heading(tab) == "1 problem to fix"
 }
 
 test "a time that's enough for the study isn't cut down to a guessed task until she answers" {
@@ -162,7 +153,7 @@ test "a time that's enough for the study isn't cut down to a guessed task until 
     stroop_study("The study takes 55 minutes. If you consent the study will take 55 minutes.")
   )
   tab.click("Consent")
-  expect verdict(tab) == "Ready to send"
+  expect checks_heading(tab) == "Ready to send"
   expect tab.texts(css(".checks .caution .message")) == [
     "The consent sheet says “55 minutes” for the task “Consent”, which is longer than the 5 minutes advertised.",
   ]
@@ -188,17 +179,6 @@ fn paste_over(tab: BrowserTab, field: Str, text: Str) {
   expect tab.value(field) == text
 }
 
-// The first visit after its three buttons, on the Consent step.
-fn open_mended() -> BrowserTab {
-  tab = open_consent()
-  for fix in ["Say “60 minutes”", "Say “1.5 credits”", "Add a sentence"] {
-    tab.click(css(".checks button", text: fix))
-  }
-
-  expect tab.value("Consent sheet") == mended_example().sheet and verdict(tab) == "Ready to send"
-  tab
-}
-
 test "a true total has no button on any step, and no finding once she says what it's about" {
   tab = open_mended()
   times = "Session 1 takes 60 minutes and session 2 takes 15 minutes, totaling 75 minutes."
@@ -219,7 +199,7 @@ test "a guess that she confirms gets its button, and is saved and listed until i
   tab = open_mended()
   times = "Session 1 takes 45 minutes and session 2 takes 15 minutes."
   paste_over(tab, "Consent sheet", example_replacing(the_times, times).sheet)
-  expect verdict(tab) == "1 problem to fix" and tab.count(css("button.small")) == 0
+  expect checks_heading(tab) == "1 problem to fix" and tab.count(css("button.small")) == 0
   expect tab.texts(css(".figure option:checked"))[1..3] == ["Choose…", "session 2"]
 
   tab.type("Subject of figure 2", "session 1")
@@ -234,7 +214,7 @@ test "a guess that she confirms gets its button, and is saved and listed until i
   }
 
   tab.click("Say “60 minutes”")
-  expect verdict(tab) == "Ready to send"
+  expect checks_heading(tab) == "Ready to send"
   tab.click("Undo")
   tab.click("Consent")
   paste_over(
@@ -242,7 +222,7 @@ test "a guess that she confirms gets its button, and is saved and listed until i
     "Consent sheet",
     example_replacing(the_times, times.replace("1 takes", "1 lasts")).sheet,
   )
-  expect verdict(tab) == "1 problem to fix" and tab.count(css("button.small")) == 0
+  expect checks_heading(tab) == "1 problem to fix" and tab.count(css("button.small")) == 0
 }
 
 fn add_lines(tab: BrowserTab, lines: [Str]) {
@@ -259,7 +239,8 @@ test "a correction lasts while its number is retyped, and never moves to another
   tab.type("Subject of figure 6", "something else")
   for number in ["", "1", "10"] { add_lines(tab, [tour.replace("5", number)]) }
 
-  expect verdict(tab) == "Ready to send" and tab.texts(css(".figure .badge")) == ["Corrected"]
+  expect checks_heading(tab) == "Ready to send"
+    and tab.texts(css(".figure .badge")) == ["Corrected"]
 
   add_lines(tab, [tour])
   add_lines(tab, [tour, short])
@@ -290,7 +271,8 @@ test "nor does a correction in the title or the description" {
     paste_over(tab, field, "A {words}.")
   }
 
-  expect tab.texts(css(".letter dt")).has("Corrected") and verdict(tab) == "Ready to send"
+  expect tab.texts(css(".letter dt")).has("Corrected") and checks_heading(tab) == "Ready to send"
   paste_over(tab, field, "A study. It takes 30 minutes.")
-  expect not tab.texts(css(".letter dt")).has("Corrected") and verdict(tab) == "1 problem to fix"
+  expect not tab.texts(css(".letter dt")).has("Corrected")
+    and checks_heading(tab) == "1 problem to fix"
 }

@@ -1,14 +1,9 @@
 import test_tabs { BrowserTab, css, open_tab }
 import ../rules/pool
 import ../rules/prescreen { Answer, Member }
+import ./helpers { open_step }
 
 with test_tabs
-
-fn open_eligibility() -> BrowserTab {
-  tab = open_tab("/")
-  tab.click("Eligibility")
-  tab
-}
 
 // The example's five requirements, written out again without the screening code.
 fn failures(member: Member) -> List<Bool> {
@@ -21,7 +16,7 @@ fn expect_eligible(tab: BrowserTab, count: Int) {
 }
 
 test "the counts are those of a plain pass over the pool" {
-  tab = open_eligibility()
+  tab = open_step("Eligibility")
   rows = pool.synthetic().map(failures)
   expect_eligible(tab, rows.count(row => not row.has(true)))
   for at in 0..5 {
@@ -32,7 +27,7 @@ test "the counts are those of a plain pass over the pool" {
 }
 
 test "refusing more answers changes which requirement excludes the most" {
-  tab = open_eligibility()
+  tab = open_step("Eligibility")
   expect tab.texts(css(".name:has(.badge) strong")) == ["Caffeine"]
   tab.click("English: accept Fluent")
   expect tab.texts(css(".name:has(.badge) strong")) == ["English"]
@@ -41,7 +36,7 @@ test "refusing more answers changes which requirement excludes the most" {
 }
 
 test "requirements are dropped and added, and the ages follow the slider" {
-  tab = open_eligibility()
+  tab = open_step("Eligibility")
   for label in ["Age", "English", "Usual sleep", "Caffeine", "Medication"] {
     tab.click("Drop {label}")
   }
@@ -61,7 +56,7 @@ fn dots_in(tab: BrowserTab, selector: Str) -> List<Text> {
 }
 
 test "everyone has one dot, and a requirement lights up all whom it excludes" {
-  tab = open_eligibility()
+  tab = open_step("Eligibility")
   rows = pool.synthetic().map(failures)
   bands = ["needed", "spare", "tint-0", "tint-1", "tint-2", "tint-3", "tint-4", "several"]
   dots = bands.map(band => dots_in(tab, "figure path.{band}"))
@@ -76,7 +71,7 @@ test "everyone has one dot, and a requirement lights up all whom it excludes" {
 }
 
 test "the table says why each member is excluded" {
-  tab = open_eligibility()
+  tab = open_step("Eligibility")
   tab.click("Show the members")
   first_page = pool.synthetic()[..25].map(failures)
   expect tab.texts(css("tbody td:nth-child(3)")).map(status => status.ends_with("Excluded"))
@@ -87,7 +82,7 @@ test "the table says why each member is excluded" {
 }
 
 test "a bar is solid for those excluded alone, on the scale of the toughest requirement" {
-  tab = open_eligibility()
+  tab = open_step("Eligibility")
 
   // Age excludes 66 alone and 58 with others, and caffeine excludes 297.
   expect tab.attribute(css("li.tint-0 .bar :first-child"), "style") == "width: 22%;"

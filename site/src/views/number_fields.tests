@@ -69,16 +69,12 @@ const fields = [
 ]
 
 // The weekly hours are only asked for without dates.
-fn open_at(step: Str) -> BrowserTab {
-  tab = open_with(example.undated_nap_study())
-  tab.click(step)
-  tab
-}
+const undated = example.undated_nap_study()
 
 test "a field that refuses an entry says what's allowed, and goes back to its number" {
   set_time_limit(120s)
   field = fields[each(0..fields.size)]
-  tab = open_at(field.step)
+  tab = open_with(undated, step: field.step)
   before = tab.value(field.label)
   for text in field.refused + ["ten"] {
     enter(tab, field.label, text)
@@ -92,7 +88,7 @@ test "a field that refuses an entry says what's allowed, and goes back to its nu
 test "a field takes both ends of its range as they're written, and follows Undo" {
   set_time_limit(120s)
   field = fields[each(0..fields.size)]
-  tab = open_at(field.step)
+  tab = open_with(undated, step: field.step)
   var shown: List<Text> = []
   for text in field.ends {
     shown.push(tab.value(field.label))
@@ -118,13 +114,13 @@ test "a number may be written as it is in her language" {
 }
 
 test "a field follows another tab" {
-  tab = open_at("Recruits")
+  tab = open_with(undated, step: "Recruits")
   tab.store(:local, "study", json.encode(Study { ..example.nap_study(), goal: 12 }))
   expect tab.value("People who must finish") == "12"
 }
 
 test "a number that's entered by clicking Undo is undone in its field too" {
-  tab = open_at("Recruits")
+  tab = open_with(undated, step: "Recruits")
   enter(tab, "People who must finish", "12")
   tab.type("People who must finish", "30")
   tab.click("Undo")

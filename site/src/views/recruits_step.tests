@@ -1,18 +1,12 @@
 import test_tabs { BrowserTab, css, open_tab }
 import ../testing/lab_studies { pair_study }
 import ../rules/example
-import ./helpers { enter, open_with }
+import ./helpers { enter, open_step, open_with }
 
 with test_tabs
 
-fn open_recruits() -> BrowserTab {
-  tab = open_tab("/")
-  tab.click("Recruits")
-  tab
-}
-
 test "the example's recruits, hours and credits" {
-  tab = open_recruits()
+  tab = open_step("Recruits")
   expect tab.texts(css(".answer")) == [
     "Recruit 108 people, 36 in each condition. With 15% dropout, that leaves 90 for your goal of 90.",
     "Ask for 162 credits, at 1.5 for each recruit.",
@@ -32,8 +26,7 @@ test "the example's recruits, hours and credits" {
 }
 
 test "the figures follow the goal, the dropout and the lab's hours" {
-  tab = open_with(example.undated_nap_study())
-  tab.click("Recruits")
+  tab = open_with(example.undated_nap_study(), step: "Recruits")
   enter(tab, "People who must finish", "1000")
   tab.type("Expected dropout", "30")
   enter(tab, "lab hours a week", "40")
@@ -54,7 +47,7 @@ test "a study that's all online needs no lab" {
 }
 
 test "credit is compared with the pool's rate" {
-  tab = open_recruits()
+  tab = open_step("Recruits")
   tab.type("Pool's rate", "1 credit per 30 minutes")
   enter(tab, "Credits offered for session 2", "1.25")
   expect tab.texts(css(".owed"))
@@ -73,8 +66,7 @@ test "running more people at a time takes fewer lab hours" {
 }
 
 test "the lab's hours are the timetable's, even where that's more" {
-  tab = open_with(pair_study())
-  tab.click("Recruits")
+  tab = open_with(pair_study(), step: "Recruits")
   expect tab.texts(css(".hours dd"))[2..5]
     == ["6", "6 slots, one condition in each", "1 to 4 February 2027"]
 }

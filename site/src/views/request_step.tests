@@ -1,12 +1,11 @@
 import test_tabs { css, open_tab }
 import ../testing/studies { stroop_study }
-import ./helpers { open_with }
+import ./helpers { download, open_mended, open_step, open_with }
 
 with test_tabs
 
 test "what's copied and downloaded is what the page shows" {
-  tab = open_tab("/")
-  tab.click("Request")
+  tab = open_step("Request")
   tab.type("Your name", "Ada Byron")
   tab.type("Supervisor", " ")
   expect tab.texts(css(".letter dd"))[..4]
@@ -19,13 +18,11 @@ test "what's copied and downloaded is what the page shows" {
   labels = tab.texts(css(".letter dt"))
   for at, value in tab.texts(css(".letter dd")) { expect flat.contains("{labels[at]}: {value}") }
 
-  tab.click("Download")
-  expect tab.downloads().map(file => (file.name, file.text())) == [("study-request.txt", text)]
+  expect download(tab, "Download", "study-request.txt") == text
 }
 
 test "only the request is printed" {
-  tab = open_tab("/")
-  tab.click("Request")
+  tab = open_step("Request")
   tab.type("Description for the listing", "It takes 75 minutes.")
   controls = [".bar", ".steps", ".details", ".readings", ".exports", ".checks"]
   expect controls.all(selector => tab.is_visible(css(selector)))
@@ -36,9 +33,7 @@ test "only the request is printed" {
 
 test "a figure in the listing that promises nothing can be corrected, and the coordinator is told" {
   field = each("Study title", "Description for the listing")
-  tab = open_tab("/")
-  for fix in ["Say “60 minutes”", "Say “1.5 credits”", "Add a sentence"] { tab.click(fix) }
-
+  tab = open_mended()
   tab.click("Request")
   tab.type(field, "Does a 20-minute walk help?")
   expect tab.texts(css(".stamp")) == ["Draft, with open problems"]
@@ -52,8 +47,7 @@ test "a figure in the listing that promises nothing can be corrected, and the co
 
 test "a time in doubt in the listing is answered here" {
   field = each("Study title", "Description for the listing")
-  tab = open_with(stroop_study("The study takes 55 minutes."))
-  tab.click("Request")
+  tab = open_with(stroop_study("The study takes 55 minutes."), step: "Request")
   tab.type(field, "A 30-minute survey")
   expect tab.texts(css(".stamp")) == ["Draft, with open problems"]
 
@@ -68,8 +62,7 @@ test "a time that wasn't read is passed on to the coordinator" {
     "The study takes 55 minutes. Duration (minutes): 30. A reminder comes from the administrator."
   var study = stroop_study(sheet)
   study.summary = "It only takes a few minutes!"
-  tab = open_with(study)
-  tab.click("Request")
+  tab = open_with(study, step: "Request")
   cautions: List<Text> = [
     "The consent sheet says “Duration (minutes): 30.” This time wasn't checked.",
     "The description says “It only takes a few minutes!” This time wasn't checked.",

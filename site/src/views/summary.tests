@@ -1,20 +1,17 @@
 import test_tabs { BrowserTab, css, open_tab }
 import ../testing/studies { stroop_study, with_guesses_confirmed }
-import ./helpers { enter, open_with }
+import ./helpers { checks_heading, enter, open_mended, open_with, press_example_buttons }
 
 with test_tabs
-
-fn heading(tab: BrowserTab) -> Text { tab.texts(css(".checks h2")).join("") }
 
 test "the example is ready after its three fixes" {
   tab = open_tab("/")
   expect tab.texts(css(".figures dd")) == ["108", "563", "75", "135"]
-  expect heading(tab) == "3 problems to fix"
+  expect checks_heading(tab) == "3 problems to fix"
   expect tab.texts(css("[role=tab]:has(.dot)")) == ["Consent"]
 
-  for fix in ["Say “60 minutes”", "Say “1.5 credits”", "Add a sentence"] { tab.click(fix) }
-
-  expect heading(tab) == "Ready to send" and tab.count(css(".dot")) == 0
+  press_example_buttons(tab)
+  expect checks_heading(tab) == "Ready to send" and tab.count(css(".dot")) == 0
   tab.click("See the request")
   expect tab.has_text(css(".stamp"), "Ready to send")
   expect tab.has_text(css(".sheet"), "in the lab and takes about 60 minutes. The second")
@@ -41,7 +38,7 @@ test "a longer task is caught by the credit and the consent sheet together" {
 test "a caution comes after the problems, and isn't counted as one" {
   tab = open_tab("/")
   enter(tab, "Length to advertise for session 1", "50")
-  expect heading(tab) == "3 problems to fix"
+  expect checks_heading(tab) == "3 problems to fix"
   expect tab.texts(css(".message"))[3]
     == "Session 1 doesn't fit in 50 minutes, so it's advertised as 60 minutes."
 }
@@ -59,13 +56,11 @@ test "a goal that the pool can't meet is a problem" {
 }
 
 test "a stricter requirement turns a ready request back into a draft" {
-  tab = open_tab("/")
-  for fix in ["Say “60 minutes”", "Say “1.5 credits”", "Add a sentence"] { tab.click(fix) }
-
+  tab = open_mended()
   tab.click("Eligibility")
   tab.click("English: accept First language")
   tab.click("Usual sleep: accept 7 hours or more")
-  expect heading(tab) == "1 problem to fix"
+  expect checks_heading(tab) == "1 problem to fix"
   tab.click("Request")
   expect tab.texts(css(".stamp")) == ["Draft, with open problems"]
   tab.click("Undo")
@@ -76,7 +71,7 @@ test "a stricter requirement turns a ready request back into a draft" {
 test "the checks show the sentence that a button would reword" {
   sentence = "You will have a 5-minute break halfway."
   tab = open_with(with_guesses_confirmed(stroop_study("The study takes 55 minutes. {sentence}")))
-  expect heading(tab) == "1 problem to fix"
+  expect checks_heading(tab) == "1 problem to fix"
   expect tab.texts(css(".checks li button.small")) == ["Say “55-minute”"]
   expect tab.texts(css(".checks li q")) == [sentence]
 }

@@ -1,26 +1,16 @@
 import test_tabs { BrowserTab, css, open_tab }
 import ../testing/saved_requests { opened, without_term }
-import ./helpers { enter }
+import ./helpers { checks_heading, enter, open_saved, open_step }
 
 with test_tabs
-
-fn open_timetable() -> BrowserTab {
-  tab = open_tab("/")
-  tab.click("Recruits")
-  tab.click("Next: Timetable")
-  tab
-}
 
 fn dates(tab: BrowserTab) -> Text { tab.texts(css(".answer strong")).join("") }
 
 test "an old request starts blank, and gets a timetable once it has its dates and its gap" {
-  tab = open_tab("/")
-  tab.store(:local, "study", without_term)
-  tab.reload()
-  tab.click("Timetable")
+  tab = open_saved(without_term, step: "Timetable")
   fields = ["First day", "Last day", "Days from session 1 to session 2"]
   expect fields.all(field => tab.value(field) == "") and dates(tab) == ""
-  expect tab.texts(css(".checks h2")) == ["3 problems to fix"]
+  expect checks_heading(tab) == "3 problems to fix"
 
   tab.type("First day", "2027-02-01")
   tab.type("Last day", "2027-04-30")
@@ -45,7 +35,7 @@ test "each entry moves the timetable, is undone, and is saved" {
     ("Monday opens", "16:00", "1 to 19 February 2027"),
     ("Friday closes", "16:29", "1 to 18 February 2027"),
   )
-  tab = open_timetable()
+  tab = open_step("Timetable")
   before = tab.value(field)
   enter(tab, field, text)
   expect dates(tab) == expected
@@ -58,7 +48,7 @@ test "each entry moves the timetable, is undone, and is saved" {
 }
 
 test "a day of the week is opened with the others' hours, or closed" {
-  tab = open_timetable()
+  tab = open_step("Timetable")
   tab.click("Saturday")
   expect (tab.value("Saturday opens"), dates(tab)) == ("13:00", "1 to 14 February 2027")
   tab.click("Monday")
@@ -66,7 +56,7 @@ test "a day of the week is opened with the others' hours, or closed" {
 }
 
 test "closed dates are added as a range or a day, and removed" {
-  tab = open_timetable()
+  tab = open_step("Timetable")
   for (from, to) in [("2027-02-09", "2027-02-12"), ("2027-02-01", ""), ("2027-02-01", "")] {
     tab.type("Closed from", from)
     tab.type("Through (optional)", to)
@@ -83,7 +73,7 @@ test "closed dates are added as a range or a day, and removed" {
 }
 
 test "closed dates with no start, or that end before it, are refused" {
-  tab = open_timetable()
+  tab = open_step("Timetable")
   tab.type("Closed from", each("", "2027-02-10"))
   tab.type("Through (optional)", "2027-02-09")
   tab.click("Add closed dates")
@@ -100,7 +90,7 @@ test "a number that's refused says what's allowed" {
     ("Days from session 1 to session 2", "181", "days from 1 to 180"),
     ("Days from session 1 to session 2", "1.5", "days from 1 to 180"),
   )
-  tab = open_timetable()
+  tab = open_step("Timetable")
   tab.type(field, text)
   tab.focus("First day")
   expect tab.screen().contains("Enter a whole number of {allowed}.")
@@ -108,7 +98,7 @@ test "a number that's refused says what's allowed" {
 }
 
 test "closing that isn't after opening is refused, even by way of a time that's allowed" {
-  tab = open_timetable()
+  tab = open_step("Timetable")
   tab.type("Monday opens", "01:00")
   tab.type("Monday opens", "17:00")
   expect tab.texts(css(".refusal"))
@@ -125,7 +115,7 @@ test "closing that isn't after opening is refused, even by way of a time that's 
 
 test "a date that's typed a key at a time is kept only if there's such a day" {
   (last_key, saved) = each(("0", "2027-06-30"), ("1", ""))
-  tab = open_timetable()
+  tab = open_step("Timetable")
   tab.focus("Last day")
   for key in ["0", "6", "3", last_key] { tab.press(key) }
 

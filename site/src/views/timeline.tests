@@ -1,5 +1,5 @@
 import test_tabs { css, open_tab }
-import ./helpers { enter }
+import ./helpers { enter, open_step }
 
 with test_tabs
 
@@ -25,8 +25,7 @@ test "the tasks and the broken promise are drawn to the same scale" {
 }
 
 test "a promise about each session is drawn, and so is one about a study of one session" {
-  tab = open_tab("/")
-  tab.click("Consent")
+  tab = open_step("Consent")
   tab.type("Consent sheet", "Each session takes 30 minutes. In total it's 10 minutes.")
   tab.click("Design")
   expect tab.texts(css(".overrun")) == ["Consent sheet: 30 min"]
@@ -35,8 +34,7 @@ test "a promise about each session is drawn, and so is one about a study of one 
 }
 
 test "a promise to stay under what the tasks need is drawn too" {
-  tab = open_tab("/")
-  tab.click("Consent")
+  tab = open_step("Consent")
   tab.type("Consent sheet", "Session 1 takes less than 58 minutes. Session 2 is under 14 minutes.")
   expect tab.texts(css("mark.problem")) == ["less than 58 minutes"]
   tab.click("Design")

@@ -3,15 +3,14 @@ import ../rules/example
 import ../rules/study { Study }
 import ../rules/term { Opening }
 import ../testing/saved_requests { opened, without_quarter_hour }
-import ./helpers { enter, open_with }
+import ./helpers { download, enter, open_saved, open_step, open_with }
 
 with test_tabs
 
 const box = "Start slots on the quarter hour"
 
 fn open_ticked(study: Study) -> BrowserTab {
-  tab = open_with(study)
-  tab.click("Timetable")
+  tab = open_with(study, step: "Timetable")
   tab.click(box)
   tab
 }
@@ -20,20 +19,18 @@ fn starts_on(tab: BrowserTab, date: Str) -> List<Text> {
   tab.texts(css(".day:has([datetime='{date}']) .entry span")).map(it => it.first_bytes(5))
 }
 
-fn downloaded(tab: BrowserTab, step: Str, button: Str) -> Text {
-  tab.click(step)
-  tab.click(button)
-  text = (tab.downloads().last() else panic("nothing was downloaded")).text()
+fn csv(tab: BrowserTab) -> Text { download(tab, "Download CSV", "timetable.csv") }
+
+// It comes back to the Timetable step.
+fn request(tab: BrowserTab) -> Text {
+  tab.click("Request")
+  text = download(tab, "Download", "study-request.txt")
   tab.click("Timetable")
   text
 }
 
-fn csv(tab: BrowserTab) -> Text { downloaded(tab, "Timetable", "Download CSV") }
-
-fn request(tab: BrowserTab) -> Text { downloaded(tab, "Request", "Download") }
-
 test "ticking the box adds a line to the example's request, and changes nothing else" {
-  tab = open_tab("/")
+  tab = open_step("Timetable")
   (slots, before) = (csv(tab), request(tab))
   expect not tab.is_checked(box) and not before.contains("Slots start")
   tab.click(box)
@@ -43,8 +40,7 @@ test "ticking the box adds a line to the example's request, and changes nothing 
 }
 
 test "the box moves the slots but not the hours, and is undone and saved" {
-  tab = open_tab("/")
-  tab.click("Timetable")
+  tab = open_step("Timetable")
   enter(tab, "Minutes to reset the room", "10")
   for (button, is_ticked) in [(box, true), ("Undo", false), ("Redo", true)] {
     tab.click(button)
@@ -109,10 +105,7 @@ test "sessions of two lengths share a day, in their usual order" {
 }
 
 test "an old request opens unticked, and without dates the box changes nothing in it" {
-  tab = open_tab("/")
-  tab.store(:local, "study", without_quarter_hour)
-  tab.reload()
-  tab.click("Timetable")
+  tab = open_saved(without_quarter_hour, step: "Timetable")
   expect not tab.is_checked(box)
   expect starts_on(tab, "2027-02-01") == ["09:00", "09:57", "10:54", "11:51"]
 

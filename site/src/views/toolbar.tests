@@ -1,4 +1,5 @@
 import test_tabs { css, open_tab, wait }
+import ./helpers { checks_heading, open_step }
 
 with test_tabs
 
@@ -28,8 +29,7 @@ test "typing is undone a burst at a time" {
 }
 
 test "the age slider follows Undo" {
-  tab = open_tab("/")
-  tab.click("Eligibility")
+  tab = open_step("Eligibility")
   tab.type("Oldest", "22")
   tab.click("Undo")
   expect tab.value("Oldest") == "30" and tab.is_visible("18 to 30")
@@ -43,13 +43,13 @@ test "two tabs share the request, and neither can undo the other's work" {
   first.type("Study title", "Naps")
   first.click("Undo")
   expect first.is_disabled("Undo") and second.is_disabled("Undo")
-  expect first.texts(css(".checks h2")) == ["1 problem to fix"]
+  expect checks_heading(first) == "1 problem to fix"
 }
 
 test "a double click makes one fix" {
   tab = open_tab("/")
   tab.double_click("Say “60 minutes”")
-  expect tab.texts(css(".checks h2")) == ["2 problems to fix"]
+  expect checks_heading(tab) == "2 problems to fix"
 }
 
 test "a saved copy opens again, after a blank request has replaced it" {
