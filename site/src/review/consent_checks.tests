@@ -284,6 +284,39 @@ test "a fix changes the figure's value, and loses nothing else" {
   expect after_first_fix(sheet) == fixed
 }
 
+test "a button keeps the words that lead to its figure, unless they make it a range or a bound" {
+  (words, subject, fixed) = each(
+    (
+      "The study takes less than approx. 71 minutes.",
+      Subject.whole_study,
+      "The study takes up to approx. 75 minutes.",
+    ),
+    (
+      "The session ends within 30 minutes after you arrive.",
+      :each_session,
+      "The session ends within 60 minutes after you arrive.",
+    ),
+    (
+      "The study takes roughly 20 to 30 minutes.",
+      :whole_study,
+      "The study takes roughly 75 minutes.",
+    ),
+    (
+      "The study takes perhaps 20 to 30 minutes.",
+      :whole_study,
+      "The study takes perhaps 20 to 75 minutes.",
+    ),
+    ("Join this hourlong study.", :whole_study, "Join this 75-minute study."),
+    ("The study takes seventy-\nfive minutes.", :whole_study, "The study takes 75 minutes."),
+  )
+  var study = example_adding(words)
+  expect study.statements().last()?.subject == subject
+  found = findings_in(study) + check_unread(study)
+  expect found.map(it => it.severity) == [:problem]
+  (found[0].fix else panic("there's no fix")).change.apply(edit study)
+  expect study.sheet == example_adding(fixed).sheet
+}
+
 test "a wrong credit that has no unit is left to be mended by hand" {
   finding = findings_in(with_sheet("Credits: 1"))[0]
   expect (finding.message, finding.fix)

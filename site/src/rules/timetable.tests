@@ -163,6 +163,15 @@ test "a condition is passed over if beginning with it would run past closing" {
   expect listed(study, 1).join(", ") == tuesday and laid_out(study).ends() == february(ends)
 }
 
+test "a condition that's passed over keeps its place in the wait" {
+  three = Study { ..morning_study(3, [lab_session(1, 20), lab_session(2, 40, gap: 1)]), goal: 6 }
+  study = on_quarter_hour(closing_at(three, 10 * 60 + 50))
+  expect List.filled_by(6, day => order_on(laid_out(study), day))
+    == ["AB", "ABC", "BCA", "ABC", "C", ""]
+  expect listed(study, 2) == ["09:00 s1 c2", "09:30 s2 c3", "10:15 s1 c1"]
+  expect_as_the_model(study)
+}
+
 test "no day is left empty for the sake of another day's order" {
   sessions = [lab_session(1, 40), lab_session(2, 60, gap: 60), lab_session(3, 55, gap: 3)]
   var study = on_quarter_hour(closing_at(Study { ..morning_study(4, sessions), goal: 32 }, 16 * 60))

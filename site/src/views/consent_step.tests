@@ -2,7 +2,9 @@ import test_tabs { BrowserTab, css, open_tab }
 import ../testing/studies {
   example_adding, example_replacing, mended_example, stroop_study, the_times,
 }
-import ./helpers { checks_heading, open_mended, open_step, open_with }
+import ./helpers {
+  checks_heading, download, open_mended, open_step, open_with, press_example_buttons,
+}
 
 with test_tabs
 
@@ -227,6 +229,110 @@ test "a guess that she confirms gets its button, and is saved and listed until i
 
 fn add_lines(tab: BrowserTab, lines: [Str]) {
   paste_over(tab, "Consent sheet", example_adding(lines.join("\n")).sheet)
+}
+
+// The lines of the request under "For your attention".
+fn notes(tab: BrowserTab) -> List<Text> {
+  download(tab, "Download", "study-request.txt")
+    .lines()
+    .filter(
+      line => line.cut(':').0 is "Problem" | "Caution" | "Corrected" | "Confirmed" | "Not checked"
+    )
+    .map(line => Text(line))
+}
+
+test "a guess that she chooses again is listed only if it's a time or a credit that's checked" {
+  tab = open_mended()
+  for (number, other, guess) in [
+    (1, "something else", "the whole study"),
+    (3, "session 1", "session 2"),
+    (4, "the whole study", "something else"),
+  ] {
+    tab.type("Subject of figure {number}", other)
+    tab.type("Subject of figure {number}", guess)
+  }
+
+  expect tab.texts(css(".figure:has(.badge) strong")) == ["“15 minutes”"]
+  expect tab.texts(css(".figure .badge")) == ["Confirmed"]
+  tab.click("Request")
+  expect tab.texts(css(".stamp")) == ["Ready to send"]
+  expect notes(tab) == [
+    "Confirmed: The researcher says that “15 minutes” is about session 2 in: The second session is online the next day, and takes 15 minutes.",
+    "Not checked: “4 hours” in: Please avoid caffeine for 4 hours before you come in.",
+  ]
+}
+
+// The task takes 25 minutes, and the whole study's tasks take 71.
+test "a time that's taken for a task's has a button only if it's too short for that task" {
+  (minutes, tone, subject, message, buttons) = each(
+    (
+      20,
+      "problem",
+      "the task “Lights out”",
+      " for the task “Lights out”, but the tasks take up to 25 minutes.",
+      "Say “25 minutes”",
+    ),
+    (
+      30,
+      "problem",
+      "Choose…",
+      ", which is longer than the task “Lights out” but too short for the whole study. Choose what it's about.",
+      "",
+    ),
+    (
+      80,
+      "caution",
+      "Choose…",
+      " for the task “Lights out”, which is longer than the 25 minutes advertised.",
+      "",
+    ),
+  )
+  tab = open_mended()
+  add_lines(tab, ["Lights out takes {minutes} minutes."])
+  expect tab.texts(css("mark.{tone}")) == ["{minutes} minutes"]
+  expect tab.texts(css(".readings li.{tone} option:checked")) == [Text(subject)]
+  expect tab.texts(css(".checks .{tone} .message"))
+    == ["The consent sheet says “{minutes} minutes”{message}"]
+  expect tab.texts(css(".checks button.small")).join("") == buttons
+  expect tab.texts(css(".readings button")).join("") == buttons
+}
+
+test "beside a time that wasn't read, each of those is asked about once, and has no button" {
+  (minutes, tone, message) = each(
+    (20, "problem", " for the task “Lights out”, but the tasks take up to 25 minutes."),
+    (
+      30,
+      "problem",
+      ", which is longer than the task “Lights out” but too short for the whole study.",
+    ),
+    (80, "caution", " for the task “Lights out”, which is longer than the 25 minutes advertised."),
+  )
+  sentence = "Lights out takes {minutes} minutes, or a few minutes more."
+  tab = open_mended()
+  add_lines(tab, [sentence])
+  expect tab.texts(css("mark.{tone}")) == ["{minutes} minutes"]
+  expect tab.texts(css(".readings li.{tone} option:checked")) == ["Choose…"]
+  expect tab.count(css("button.small")) == 0
+  expect tab.texts(css(".message")) == [
+    "The consent sheet says “{minutes} minutes”{message} Choose what it's about.",
+    "The consent sheet says “{sentence}” This time wasn't checked.",
+  ]
+}
+
+test "corrections in the sheet and the description outlast the example's buttons and a reload" {
+  tab = open_step("Consent")
+  tab.type("Subject of figure 4", "the task “Lights out”")
+  tab.click("Request")
+  tab.type("Description for the listing", "A tour takes 5 minutes.")
+  tab.type("Subject of figure 1", "something else")
+  press_example_buttons(tab)
+  tab.reload()
+  tab.click("Request")
+  expect tab.texts(css(".stamp")) == ["Ready to send"]
+  expect notes(tab).filter(it => it.starts_with("Corrected")) == [
+    "Corrected: The researcher says that “4 hours” is about the task “Lights out” in: Please avoid caffeine for 4 hours before you come in.",
+    "Corrected: The researcher says that “5 minutes” is about something else in: A tour takes 5 minutes.",
+  ]
 }
 
 test "a correction lasts while its number is retyped, and never moves to another figure" {

@@ -1,5 +1,6 @@
 import test_tabs { css, open_tab, wait }
-import ./helpers { checks_heading, open_step }
+import ../testing/saved_requests { with_length_and_correction }
+import ./helpers { checks_heading, download, enter, open_step }
 
 with test_tabs
 
@@ -64,6 +65,22 @@ test "a saved copy opens again, after a blank request has replaced it" {
   tab.type(css("input[type=file]"), "copy.json")
   expect tab.value("Study title") == "Naps"
   expect tab.texts(css(".figures dd")) == ["108", "563", "75", "135"]
+}
+
+test "a saved copy keeps the names that files have always had, and opens with its correction" {
+  tab = open_tab("/")
+  enter(tab, "Length to advertise for session 1", "90")
+  tab.click("Consent")
+  tab.type("Subject of figure 3", "each session")
+  expect download(tab, "Save a copy", "study-request.json") == with_length_and_correction
+
+  other = open_tab("/", browser: "other")
+  other.add_file("copy.json", "application/json", with_length_and_correction.bytes)
+  other.type(css("input[type=file]"), "copy.json")
+  expect other.value("Length to advertise for session 1") == "90"
+  other.click("Consent")
+  expect other.texts(css(".figure:has(.badge) :is(strong, option:checked, .badge)"))
+    == ["“15 minutes”", "each session", "Corrected"]
 }
 
 test "a file that isn't a sound request is refused" {
