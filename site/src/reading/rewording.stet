@@ -14,11 +14,11 @@ pub fn reread(
   replacement: Str,
 ) -> (Amount, Subject)? {
   (start, stop) = statement.passage
-  opening = "{sheet[start..statement.from]}{replacement}"
-  for sentence in sentences.split("{opening}{sheet[statement.to..stop]}") {
+  head = "{sheet[start..statement.from]}{replacement}"
+  for sentence in sentences.split("{head}{sheet[statement.to..stop]}") {
     all = figures.find(sentence)
-    figure = all.first_where(it => sentence.span(it.first, it.end).1 == opening.size) else continue
-    if sentence.tokens[figure.first].from < opening.size - replacement.size
+    figure = all.first_where(it => sentence.span(it.first, it.end).1 == head.size) else continue
+    if sentence.tokens[figure.first].from < head.size - replacement.size
         or ranges.fails_to_rise(sentence, figure, all)
         or takes_away_hours(sentence, figure, statement) {
       return none

@@ -32,7 +32,7 @@ pub data Statement {
   quote: Text,
   bare: Text,  // The quote without any "less than".
   // What a fix puts before the new figure, such as "up to ". With none, there's no fix.
-  opening: Text?,
+  fix_prefix: Text?,
   sentence: Text,
   is_beside_unread_time: Bool,  // Its sentence has a time that wasn't read.
   passage: (Int, Int),  // The offsets of its sentence and the one before, which a fix may join.
@@ -116,7 +116,7 @@ fn guesses(source: Source, text: Str, task_names: [Text]) -> List<Statement> {
         to,
         quote: text[from..to],
         bare: text[sentence.tokens[figure.first].from..to],
-        opening: if bound is some(it) { bounds.eased(text, sentence, it, figure) } else { "" },
+        fix_prefix: if bound is some(it) { bounds.eased(text, sentence, it, figure) } else { "" },
         sentence: sentence.quoted(text),
         is_beside_unread_time,
         passage: (previous_start, stop),

@@ -118,17 +118,17 @@ fn say(study: Study, statement: Statement, replacement: Str) -> Fix? {
 
 // The figure in "a 45-minute session" or "an hour-long session" has to stay an adjective.
 fn say_minutes(study: Study, statement: Statement, minutes: Int) -> Fix? {
-  opening = try statement.opening
+  prefix = try statement.fix_prefix
   quote = statement.bare.lower_ascii()
   is_adjective = ["-minute", "-min", "-hour", "-hr", "hourlong"].any(end => quote.ends_with(end))
     or statement.sentence.lower_ascii().contains("{quote}-long")
   if not is_adjective {
-    return say(study, statement, "{opening}{wording.minutes(minutes)}")
+    return say(study, statement, "{prefix}{wording.minutes(minutes)}")
   }
 
   has_article = quote.starts_with("a ") or quote.starts_with("an ")
   article = if has_article { "{statement.bare.first_bytes(1)} " } else { "" }
-  say(study, statement, "{opening}{article}{minutes}-minute")
+  say(study, statement, "{prefix}{article}{minutes}-minute")
 }
 
 // The "research" in "1 research credit" stays. The bare number in "Credits: 1" gets no fix, since
@@ -160,7 +160,7 @@ spec fn quotes_unread(found: [Finding], source: Source, text: Str) -> Bool {
 pub spec fn reports_unread_times(found: [Finding], study: Study) -> Bool {
   quotes_unread(found, :sheet, study.sheet)
     and quotes_unread(found, :title, study.title)
-    and quotes_unread(found, :description, study.summary)
+    and quotes_unread(found, :description, study.description)
 }
 
 pub fn check_unread(study: Study) -> List<Finding> {
@@ -169,7 +169,7 @@ pub fn check_unread(study: Study) -> List<Finding> {
 
   unread_in(:sheet, study.sheet)
     + unread_in(:title, study.title)
-    + unread_in(:description, study.summary)
+    + unread_in(:description, study.description)
 }
 
 fn unread_in(source: Source, text: Str) -> List<Finding> {

@@ -250,7 +250,7 @@ test "two figures are about the same thing, however it's named" {
 }
 
 test "the title and the description hold back no button, and aren't asked about" {
-  study = Study { ..example.nap_study(), summary: "Session 1 takes 5 minutes, for 1 credit." }
+  study = Study { ..example.nap_study(), description: "Session 1 takes 5 minutes, for 1 credit." }
   expect finding_at(study, 1)?.fix?.label == "Say “60 minutes”"
   listed = study.listing_statements()
   expect listed.map(it => asks_about(study.design, listed, it)) == [false, false]

@@ -25,8 +25,8 @@ pub type Request {
 }
 
 // Whether there's an entry with this label, whose value starts with these words.
-spec fn lists(entries: [Entry], label: [u8], opening: [u8]) -> Bool {
-  any it in entries { it.label == label and opening.is_prefix_of(it.value) }
+spec fn lists(entries: [Entry], label: [u8], start: [u8]) -> Bool {
+  any it in entries { it.label == label and start.is_prefix_of(it.value) }
 }
 
 // What the coordinator grants.
@@ -204,7 +204,7 @@ fn listing(study: Study) -> List<Entry> {
   claim advertises_every_session(result, study.design)
 
   design = study.design
-  var entries: List<Entry> = [typed("Description", study.summary)]
+  var entries: List<Entry> = [typed("Description", study.description)]
   for index, session in design.sessions {
     invariant every earlier in 0..index {
       advertises(

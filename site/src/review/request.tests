@@ -15,7 +15,7 @@ test "the example's request, in full" {
     "It takes 75 minutes, for 1.5 credits. Voluntary; withdraw; risks; anonymous; contact; EEG."
   study = Study {
     ..example.nap_study(),
-    summary: "Rest.",
+    description: "Rest.",
     untested_requirements: "Owns a phone",
     sheet,
   }
@@ -78,7 +78,7 @@ test "the example's request, in full" {
 
 test "figures that the example happens to have equal are told apart" {
   var study = Study { ..example.undated_nap_study(), goal: 100 }
-  study.design.sessions[0].slot = 90
+  study.design.sessions[0].own_length = 90
   text = request_for(study).text()
   expect text.contains("Expected to finish: 102 after 15% dropout, for a goal of 100\n")
   expect text.contains("Lab hours: 63 in 42 slots, over at least 7 weeks\n")
@@ -96,7 +96,7 @@ test "the coordinator is told of open problems, and of a promise that was explai
 }
 
 test "the coordinator is told of a figure that was guessed to promise nothing" {
-  study = Study { ..example.nap_study(), summary: "Earn 2 credits per 30 minutes." }
+  study = Study { ..example.nap_study(), description: "Earn 2 credits per 30 minutes." }
   expect request_for(study).text().lines().filter(line => line.starts_with("Not checked")) == [
     "Not checked: “4 hours” in: Please avoid caffeine for 4 hours before you come in.",
     "Not checked: “2 credits” in: Earn 2 credits per 30 minutes.",

@@ -100,7 +100,11 @@ fn review(study: Study, eligible: Int, minors: Int) -> List<Finding> {
     }
   }
 
-  // Nor is it ready while a session pays less than the pool's rate, or the pool has too few people.
+  // The next three follow from `is_sound` today. They stay because that changes along with the
+  // checks, so a rule that was dropped from both would break no other claim.
+
+  // A request isn't ready while a session pays less than the pool's rate, or the pool has too few
+  // people.
   claim if is_ready(result) {
     every session in study.design.sessions {
       session.credits >= credit.owed(study.rate, timing.advertised(study.design, session))

@@ -8,7 +8,7 @@ fn sound_study() -> Study {
   Study { ..study, sheet: template.sheet(study) }
 }
 
-fn summary(study: Study, eligible: Int = 600) -> List<Text> {
+fn findings_outside_sheet(study: Study, eligible: Int = 600) -> List<Text> {
   review(study, eligible, 0)
     .filter(it => it.step != :consent)
     .map(it => "{it.severity.name}: {it.message}")
@@ -20,26 +20,26 @@ test "a sound study is ready, and the example isn't" {
 }
 
 test "a blank study says what it needs" {
-  expect summary(Study()) == [
+  expect findings_outside_sheet(Study()) == [
     "problem: Session 1 has no task that anyone does.",
     "problem: The request needs a title, your name, a valid email address, your supervisor and an ethics approval number.",
   ]
 }
 
 test "the pool has to hold the recruits, and should hold twice as many" {
-  expect summary(sound_study(), eligible: 107)
+  expect findings_outside_sheet(sound_study(), eligible: 107)
     == ["problem: You need 108 people, but only 107 in the pool could take part."]
-  expect summary(sound_study(), eligible: 108)
+  expect findings_outside_sheet(sound_study(), eligible: 108)
     == ["caution: You need 108 people, which is over half of the 108 who could take part."]
   expect is_ready(review(sound_study(), 108, 0))
-  expect summary(sound_study(), eligible: 216) == []
+  expect findings_outside_sheet(sound_study(), eligible: 216) == []
 }
 
 test "too little credit is a problem, and too much is a caution" {
   var study = sound_study()
-  study.design.sessions[0].slot = 61
+  study.design.sessions[0].own_length = 61
   study.design.sessions[1].credits = 1
-  expect summary(study) == [
+  expect findings_outside_sheet(study) == [
     "problem: Session 1 offers 1 credit, but the pool's rate for 61 minutes is 1.5 credits.",
     "caution: Session 2 offers 1 credit, but the pool's rate for 15 minutes is 0.5 credits.",
   ]
@@ -48,13 +48,13 @@ test "too little credit is a problem, and too much is a caution" {
 test "slips in the design" {
   var study = sound_study()
   study.design.conditions[1].name = " NAP"
-  study.design.sessions[0].slot = 45
+  study.design.sessions[0].own_length = 45
   study.design.sessions[1].tasks[0].name = ""
   for edit session in study.design.sessions {
     for edit task in session.tasks { task.set_done_in(3, false) }
   }
 
-  expect summary(study) == [
+  expect findings_outside_sheet(study) == [
     "problem: Conditions 1 and 2 are both called “NAP”.",
     "problem: “Puzzles” has no tasks.",
     "caution: Session 1 doesn't fit in 45 minutes, so it's advertised as 60 minutes.",
@@ -64,12 +64,18 @@ test "slips in the design" {
 }
 
 test "the listing's words can't promise too short a time either" {
-  study = Study { ..sound_study(), title: "A 20-minute nap", summary: "A quick 30-minute study!" }
-  expect summary(study) == [
+  study = Study {
+    ..sound_study(),
+    title: "A 20-minute nap",
+    description: "A quick 30-minute study!",
+  }
+
+  expect findings_outside_sheet(study) == [
     "problem: The title says “20-minute” for the whole study, but the tasks take up to 71 minutes.",
     "problem: The description says “30-minute” for the whole study, but the tasks take up to 71 minutes.",
   ]
-  expect summary(Study { ..sound_study(), summary: "Session 1 takes an hour." }) == []
+  expect findings_outside_sheet(Study { ..sound_study(), description: "Session 1 takes an hour." })
+    == []
 }
 
 fn problems(study: Study) -> List<Text> {
@@ -97,7 +103,7 @@ test "a minute too few keeps any design a draft, in the sheet or the description
     promise = "The study takes {minutes} minutes."
     expect is_ready(review(Study { ..sound, sheet: "{sound.sheet} {promise}" }, 600, 0))
       == (minutes == longest)
-    expect is_ready(review(Study { ..sound, summary: promise }, 600, 0)) == (minutes == longest)
+    expect is_ready(review(Study { ..sound, description: promise }, 600, 0)) == (minutes == longest)
   }
 }
 
@@ -148,7 +154,7 @@ test "a listing that promises what the study doesn't give keeps the request a dr
     "Session 3 takes 5 minutes.",
     "A quick 10-minute memory study",
   )
-  expect problems(Study { ..sound_study(), summary: words }).size == 1
+  expect problems(Study { ..sound_study(), description: words }).size == 1
   expect problems(Study { ..sound_study(), title: words }).size == 1
 }
 
@@ -275,7 +281,7 @@ test "a time is ready just when it's true of the tasks, and so is what its butto
     for minutes in [needed - 1, needed, needed + 1, needed + 40] {
       promise = "The study takes {words.replace("#", "{minutes}")}."
       is_true = if is_ruled_out { needed < minutes } else { needed <= minutes }
-      expect (promise, is_ready(review(Study { ..sound, summary: promise }, 600, 0)))
+      expect (promise, is_ready(review(Study { ..sound, description: promise }, 600, 0)))
         == (promise, is_true)
 
       var study = with_guesses_confirmed(Study { ..sound, sheet: "{promise}\n\n{sound.sheet}" })
@@ -302,7 +308,7 @@ test "a time that's guessed to be a task's is in doubt just when it's between th
       for study in [
         Study { ..sound, sheet: "{words} {sound.sheet}" },
         Study { ..sound, title: words },
-        Study { ..sound, summary: words },
+        Study { ..sound, description: words },
       ] {
         doubts = review(study, 600, 0).filter(it => it.severity == :problem)
         expect (words, doubts.size) == (words, Int(is_longer and is_short))

@@ -45,12 +45,12 @@ fn check_session(design: Design, index: Size) -> List<Finding> {
   }
 
   var found = List<Finding>()
-  if session.slot is some(slot) and slot < needed {
+  if session.own_length is some(own) and own < needed {
     advertised = wording.minutes(timing.advertised(design, session))
     found.push(
       caution(
         :design,
-        "{name} doesn't fit in {wording.minutes(slot)}, so it's advertised as {advertised}.",
+        "{name} doesn't fit in {wording.minutes(own)}, so it's advertised as {advertised}.",
       )
     )
   }

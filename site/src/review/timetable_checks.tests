@@ -111,7 +111,7 @@ test "there's no timetable with one date, dates the wrong way round, or a blank 
 
 test "a session that nobody does leaves no timetable, even if it has a length" {
   var study = pair_study()
-  study.design.sessions[1].slot = 60
+  study.design.sessions[1].own_length = 60
   study.design.sessions[1].tasks.clear()
   expect_no_timetable(study, "Session 2 has no task that anyone does.")
 }

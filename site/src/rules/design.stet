@@ -45,10 +45,12 @@ pub data Session {
   place: Place = :lab,
   seats: Seats = 1,  // How many people the lab can run at once.
   tasks: List<Task> = [],
-  slot: Minutes? = none,  // The length that the researcher would like to advertise.
+  own_length: Minutes? = none,  // The length that the researcher would like to advertise.
   credits: Offer = 0.5,
   gap: Gap? = none,  // The days since the session before. The first session's is never used.
 }
+
+pub Session is Json { own_length as "slot" }
 
 pub data Design { conditions: List<Condition>, sessions: List<Session> }
   where 1 <= conditions.size <= max_conditions and 1 <= sessions.size <= max_sessions

@@ -24,7 +24,7 @@ const sheet = """
 pub fn nap_study() -> Study {
   Study {
     title,
-    summary: "Learn some word pairs, take a break, and find out how many stayed with you overnight.",
+    description: "Learn some word pairs, take a break, and find out how many stayed with you overnight.",
     researcher: "Maya Okafor",
     email: "m.okafor@example.edu",
     supervisor: "Dr. Lena Brandt",
@@ -49,7 +49,7 @@ pub fn nap_study() -> Study {
   }
 }
 
-// The example as a browser may have saved it before there were timetables.
+// The example with no dates and no gap, as an earlier version of the page may have saved it.
 pub fn undated_nap_study() -> Study {
   var study = Study { ..nap_study(), term: Term {} }
   study.design.sessions[1].gap = none

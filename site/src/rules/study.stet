@@ -14,7 +14,7 @@ pub const weekly_hours_allowed = "Enter a whole number of hours from 1 to 168."
 
 pub data Study {
   title: Text = "",
-  summary: Text = "",
+  description: Text = "",
   researcher: Text = "",
   email: Text = "",
   supervisor: Text = "",
@@ -31,7 +31,7 @@ pub data Study {
   corrections: List<Correction> = [],
 }
 
-pub Study is Json
+pub Study is Json { description as "summary" }
 
 pub fn Study.new() -> Study { Study { design: Design() } }
 
@@ -87,14 +87,14 @@ pub fn Study.listing_statements(self) -> List<Statement> {
 
   names = @task_names()
   statements.read(@title, names, @corrections, source: :title)
-    + statements.read(@summary, names, @corrections, source: :description)
+    + statements.read(@description, names, @corrections, source: :description)
 }
 
 fn Study.text(self, source: Source) -> Str {
   match source {
     :sheet => @sheet
     :title => @title
-    :description => @summary
+    :description => @description
   }
 }
 
@@ -104,7 +104,7 @@ pub fn Study.set_text(edit self, source: Source, text: Str) {
   match source {
     :sheet => @sheet = text
     :title => @title = text
-    :description => @summary = text
+    :description => @description = text
   }
 }
 

@@ -35,20 +35,20 @@ test "a sheet is read with the study's own task names, and its latest correction
 
 test "any figure can be corrected by itself, even if the sheet and the listing use the same words" {
   words = "It takes 20 minutes. It takes 30 minutes."
-  var study = Study { ..example.nap_study(), sheet: words, title: words, summary: words }
+  var study = Study { ..example.nap_study(), sheet: words, title: words, description: words }
   at = each(0..6)
   study.correct((study.statements() + study.listing_statements())[at].answer(:other))
   expect (study.statements() + study.listing_statements()).map(it => it.is_corrected)
     == List.filled_by(6, other => other == at)
 }
 
-test "a request that was saved before bounds were read opens with its corrections" {
+test "an old correction to a time after “less than” or “under” still applies" {
   study = opened(without_bounds)
   expect study.statements().map(it => (it.amount, it.subject, it.is_corrected))
     == [(:under(5), :other, true), (:under(3), :other, true)]
 }
 
-test "the example that was saved before timetables opens with its correction, no dates and no gap" {
+test "a request that was saved with no term opens with its correction, no dates and no gap" {
   study = opened(without_term)
   expect (study.term.first_day, study.term.last_day) == (none, none)
   expect study.design.sessions[1].gap is none
@@ -234,7 +234,7 @@ test "a saved correction that had lapsed, or is placed outside the sheet, is dro
   expect Study.read(json.encode(study))?.corrections == []
 }
 
-// Each context is as the build before places saved it.
+// Each context is as an earlier version of the page saved it, with nothing to say where it was.
 test "an old correction stays with its figure, though the figure is now read differently" {
   (sheet, context, corrected) = each(
     (
@@ -275,7 +275,7 @@ test "so does an old correction in the title or the description" {
   words = "It takes 5 minutes. It takes 9 minutes."
   contexts = ["it takes <this> . <title> <2 of 2>", "it takes <this> . <description> <1 of 2>"]
   corrections = contexts.map(context => Correction { context, subject: :other })
-  saved = Study { ..Study(), sheet: words, title: words, summary: words, corrections }
+  saved = Study { ..Study(), sheet: words, title: words, description: words, corrections }
   study = opened(json.encode(saved))
   expect (study.statements() + study.listing_statements()).map(it => it.is_corrected)
     == [false, false, false, true, true, false]

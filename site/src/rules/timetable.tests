@@ -65,16 +65,16 @@ test "conditions that share days two at a time take turns to come first" {
   }
 }
 
-test "the example's days still begin with each condition in turn" {
+test "the example's days begin with each condition in turn" {
   table = laid_out(example.nap_study())
   expect List.filled_by(max_days, day => order_on(table, day)).join("") == "ABCBCACAB".repeat(4)
 }
 
 test "a slot has her own length, if the tasks fit in it" {
   var study = example.nap_study()
-  study.design.sessions[0].slot = 90
+  study.design.sessions[0].own_length = 90
   expect (laid_out(study).lab_minutes(), laid_out(study).ends()) == (54 * 60, february(25))
-  study.design.sessions[0].slot = 30
+  study.design.sessions[0].own_length = 30
   expect laid_out(study).slots_on(0).map(it => it.end - it.start) == [60, 60, 60]
 }
 
@@ -207,7 +207,8 @@ test "a later recruit takes the room that's left after a longer session" {
   expect_as_the_model(study)
 }
 
-// The rest is a slow model, written from the ticket's words. It books each person into a slot.
+// The rest is a slow model of README.md's rules for the timetable, which books each person into a
+// slot. It has to share no code with what it checks.
 
 // An online session's booking takes no room, and holds everyone.
 data Booking { session: Size, condition: Size, people: Size }

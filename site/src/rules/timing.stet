@@ -53,14 +53,14 @@ pub fn advertised(design: Design, session: Session) -> Int {
 
   // The researcher's own length is used if it's long enough. Otherwise under five minutes are
   // added.
-  claim if session.slot is some(slot) and slot >= needed(design, session) {
-    result == slot
+  claim if session.own_length is some(own) and own >= needed(design, session) {
+    result == own
   } else {
     result < needed(design, session) + 5 and result % 5 == 0
   }
 
   least = needed(design, session)
-  if session.slot is some(slot) and slot >= least { return slot }
+  if session.own_length is some(own) and own >= least { return own }
   least.ceil_div(rounding) * rounding
 }
 

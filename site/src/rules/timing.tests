@@ -20,8 +20,8 @@ test "each session is advertised by its own longest condition" {
 
 test "a length of the researcher's own is used only if the tasks fit in it" {
   var design = crossover()
-  for (slot, expected) in [(31, 35), (32, 32), (60, 60)] {
-    design.sessions[0].slot = slot
+  for (own_length, expected) in [(31, 35), (32, 32), (60, 60)] {
+    design.sessions[0].own_length = own_length
     expect advertised(design, design.sessions[0]) == expected
   }
 }

@@ -57,7 +57,8 @@ pub fn closing_at(take study: Study, closes: Int) -> Study {
 // The most recruits, conditions and sessions, in a lab that's always open. Its 100,000 recruits
 // come two at a time for a minute.
 pub fn largest_study() -> Study {
-  sessions = List.filled_by(8, id => Session { ..lab_session(id, 1, seats: 2, gap: 1), slot: 1 })
+  sessions =
+    List.filled_by(8, id => Session { ..lab_session(id, 1, seats: 2, gap: 1), own_length: 1 })
   var study = Study { ..morning_study(8, sessions), goal: 10_000, dropout: 90 }
   study.term.week = List.filled(7, some(Opening { opens: 0, closes: 1439 }))
   study

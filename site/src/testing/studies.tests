@@ -18,7 +18,7 @@ pub fn stroop_study(words: Str) -> Study {
   Study {
     ..example.nap_study(),
     title: "Colors and words",
-    summary: "Name some colors.",
+    description: "Name some colors.",
     design: Design {
       conditions: [Condition { id: 1 }],
       sessions: [Session { id: 1, tasks, credits: 1 }],

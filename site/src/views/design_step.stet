@@ -105,8 +105,8 @@ view AdvertisedLength(plan: Design, session: Session) {
   <footer>
     <p class="advertised">
       <strong>"Advertised as {wording.minutes(timing.advertised(plan, session))}."</strong>
-      if session.slot is some(slot) and slot < @needed {
-        <span class="warning">" Your {slot} won't do, since the tasks take up to {@needed}."</span>
+      if session.own_length is some(own) and own < @needed {
+        <span class="warning">" Your {own} won't do, since the tasks take up to {@needed}."</span>
       } else {
         " The tasks take up to {@needed}."
       }
@@ -117,12 +117,12 @@ view AdvertisedLength(plan: Design, session: Session) {
         class="short"
         placeholder="Auto"
         aria-label="Length to advertise for session {plan.number_of(session)}"
-        saved={session.slot}
+        saved={session.own_length}
         admit={it => Minutes.of(it)}
         allowed={design.minutes_allowed}
         can_be_blank={true}
-        on.enter={draft.change_session(session.id, it => it.slot = value)}
-        on.clear={draft.change_session(session.id, it => it.slot = none)}
+        on.enter={draft.change_session(session.id, it => it.own_length = value)}
+        on.clear={draft.change_session(session.id, it => it.own_length = none)}
       />
     </label>
   </footer>

@@ -77,8 +77,8 @@ view Details() {
     <label>
       "Description for the listing"
       <textarea
-        value={study.summary}
-        on.input={draft.change(it => it.set_text(:description, value), burst: "summary")}
+        value={study.description}
+        on.input={draft.change(it => it.set_text(:description, value), burst: "description")}
       ></textarea>
     </label>
   </section>

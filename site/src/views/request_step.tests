@@ -61,7 +61,7 @@ test "a time that wasn't read is passed on to the coordinator" {
   sheet =
     "The study takes 55 minutes. Duration (minutes): 30. A reminder comes from the administrator."
   var study = stroop_study(sheet)
-  study.summary = "It only takes a few minutes!"
+  study.description = "It only takes a few minutes!"
   tab = open_with(study, step: "Request")
   cautions: List<Text> = [
     "The consent sheet says “Duration (minutes): 30.” This time wasn't checked.",

@@ -144,7 +144,7 @@ test "however a request is replaced, another tab can bring it back, and then swa
   }
 }
 
-test "the example from before timetables doesn't push out the request that she had before" {
+test "the example with no dates doesn't push out the request that she had before" {
   tab = open_tab("/")
   tab.store(:local, "set_aside", json.encode(Study { ..Study(), title: "Mine" }))
   tab.store(:local, "study", json.encode(example.undated_nap_study()))
