@@ -25,7 +25,7 @@ pub fn reread(
     }
 
     guess = subjects.guess(sentence, figure, all, task_names)
-    return (figure.amount, if statement.is_answered { statement.subject } else { guess })
+    return (figure.amount, if statement.is_answered() { statement.subject } else { guess })
   }
 
   none

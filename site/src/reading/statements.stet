@@ -20,13 +20,15 @@ pub table Source | label: Str {
   description    | "description"
 }
 
+// What she has said to the page's guess of a figure's subject.
+pub type Reply = unanswered | same_as_guess | corrected
+
 // `from` and `to` are byte offsets in the source, and `quote` is what lies between them.
 pub data Statement {
   source: Source,
   amount: Amount,
   subject: Subject,
-  is_answered: Bool,   // She has said what it's about,
-  is_corrected: Bool,  // and that isn't what was guessed.
+  reply: Reply,
   from: Int,
   to: Int,
   quote: Text,
@@ -39,9 +41,14 @@ pub data Statement {
   context: Text,
 }
 
-// She has said that a time or a credit is about what was guessed, which settles any doubt.
+pub fn Statement.is_answered(self) -> Bool { @reply != :unanswered }
+
+pub fn Statement.is_corrected(self) -> Bool { @reply == :corrected }
+
+// She has agreed with the guess for a time or a credit that's checked. No other guess is ever asked
+// about, so agreeing with one changes nothing, and isn't shown.
 pub fn Statement.is_confirmed(self) -> Bool {
-  @is_answered and not @is_corrected and @subject != :other and @amount is not :sessions(_)
+  @reply == :same_as_guess and @subject != :other and @amount is not :sessions(_)
 }
 
 // Her word that this figure is about that subject.
@@ -76,7 +83,7 @@ pub fn read(
 
   // A figure is answered only by a correction that was placed on it, and given for its words.
   claim every it in result {
-    not it.is_answered or any correction in corrections {
+    not it.is_answered() or any correction in corrections {
       correction.is_for(it) and correction.subject == it.subject
     }
   }
@@ -85,8 +92,12 @@ pub fn read(
   number_repeats(edit found)
   for edit statement in found {
     correction = corrections.first_where(it => it.is_for(statement)) else continue
-    statement.is_answered = true
-    statement.is_corrected = correction.subject != statement.subject
+    statement.reply = if correction.subject == statement.subject {
+      :same_as_guess
+    } else {
+      :corrected
+    }
+
     statement.subject = correction.subject
   }
 
@@ -95,7 +106,7 @@ pub fn read(
 
 fn guesses(source: Source, text: Str, task_names: [Text]) -> List<Statement> {
   claim every it in result {
-    it.source == source and text.slice(it.from, it.to) == it.quote and not it.is_answered
+    it.source == source and text.slice(it.from, it.to) == it.quote and not it.is_answered()
   }
 
   var found = List<Statement>(), previous_start = 0
@@ -110,8 +121,7 @@ fn guesses(source: Source, text: Str, task_names: [Text]) -> List<Statement> {
         source,
         amount: figure.amount,
         subject: subjects.guess(sentence, figure, all, task_names),
-        is_answered: false,
-        is_corrected: false,
+        reply: :unanswered,
         from,
         to,
         quote: text[from..to],

@@ -119,7 +119,7 @@ test "a correction changes its own figure, and no other" (picks: Frames) {
     var expected = stated.map(it => (it.subject, false))
     expected[at] = (:session(7), true)
     corrections = [statement.answer(:session(7))]
-    expect read(sheet, [], corrections).map(it => (it.subject, it.is_corrected)) == expected
+    expect read(sheet, [], corrections).map(it => (it.subject, it.is_corrected())) == expected
   }
 }
 

@@ -55,7 +55,7 @@ pub fn check_statement(study: Study, stated: [Statement], statement: Statement) 
 
   // Nor does one act on any guess, unless its figure stands alone.
   claim if result?.fix is not none {
-    statement.is_answered or promises.stands_alone(study.design, stated, statement)
+    statement.is_answered() or promises.stands_alone(study.design, stated, statement)
   }
 
   design = study.design

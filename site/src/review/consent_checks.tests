@@ -558,7 +558,7 @@ test "a button leaves a time that passes, and every correction as it was" (piece
     expect after.size == before.size
     expect (fixed.sheet, finding_at(fixed, at)) == (fixed.sheet, none)
     for other, was in before {
-      if was.is_corrected { expect after[other].subject == was.subject }
+      if was.is_corrected() { expect after[other].subject == was.subject }
     }
   }
 }

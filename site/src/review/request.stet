@@ -65,9 +65,9 @@ spec fn reports(entries: [Entry], found: [Finding]) -> Bool {
 
 spec fn reports_readings(entries: [Entry], stated: [Statement]) -> Bool {
   every it in stated {
-    if it.is_corrected {
+    if it.is_corrected() {
       lists(entries, "Corrected", "The researcher says that “{it.quote}”")
-    } else if it.is_answered and it.subject != :other and it.amount is not :sessions(_) {
+    } else if it.is_answered() and it.subject != :other and it.amount is not :sessions(_) {
       lists(entries, "Confirmed", "The researcher says that “{it.quote}”")
     } else {
       it.subject != :other or lists(entries, "Not checked", "“{it.quote}”")
@@ -321,14 +321,14 @@ fn notes(study: Study, found: [Finding]) -> List<Entry> {
   open =
     found.map(it => entry(if it.severity == :problem { "Problem" } else { "Caution" }, it.message))
   stated = study.statements() + study.listing_statements()
-  answered = stated.filter(it => it.is_corrected or it.is_confirmed()).map(it => {
+  answered = stated.filter(it => it.is_corrected() or it.is_confirmed()).map(it => {
     subject = consent_checks.subject_name(it.subject)
-    label = if it.is_corrected { "Corrected" } else { "Confirmed" }
+    label = if it.is_corrected() { "Corrected" } else { "Confirmed" }
     entry(label, "The researcher says that “{it.quote}” is about {subject} in: {it.sentence}")
   })
 
   unchecked = stated
-    .filter(it => it.subject == :other and not it.is_corrected)
+    .filter(it => it.subject == :other and not it.is_corrected())
     .map(it => entry("Not checked", "“{it.quote}” in: {it.sentence}"))
   open + answered + unchecked
 }

@@ -52,7 +52,7 @@ spec fn fix_is_confined(study: Study, stated: [Statement], finding: Finding) -> 
       it.from == from
         and it.quote == quote
         and fix.sentence == it.sentence
-        and (it.is_answered or promises.stands_alone(study.design, stated, it))
+        and (it.is_answered() or promises.stands_alone(study.design, stated, it))
     }
     :append(_) => true
     :offer(id, credits) => any session in study.design.sessions {
@@ -91,7 +91,7 @@ fn review(study: Study, eligible: Int, minors: Int) -> List<Finding> {
   // study.
   claim if is_ready(result) {
     every it in study.statements() + study.listing_statements() {
-      if it.amount is :minutes(minutes) and it.subject is :task(name) and not it.is_answered {
+      if it.amount is :minutes(minutes) and it.subject is :task(name) and not it.is_answered() {
         not promises.overruns(study.design, :whole_study, minutes)
           or any session in study.design.sessions {
             any task in session.tasks { task.is_called(name) and task.minutes == minutes }

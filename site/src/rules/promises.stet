@@ -94,7 +94,7 @@ pub fn judge(design: Design, amount: Amount, subject: Subject) -> Verdict {
 pub spec fn outlasts_guessed_task(design: Design, statement: Statement) -> Bool {
   :task(name) = statement.subject else return false
   (:minutes(minutes) | :under(minutes)) = statement.amount else return false
-  not statement.is_answered
+  not statement.is_answered()
     and is_in_design(design, statement.subject)
     and (every session in design.sessions {
       every task in session.tasks { not task.is_called(name) or task.minutes < minutes }
@@ -116,7 +116,7 @@ pub spec fn needs_an_answer(design: Design, statement: Statement) -> Bool {
 pub fn is_unsettled(design: Design, statement: Statement) -> Bool {
   claim result == outlasts_guessed_task(design, statement)
 
-  not statement.is_answered
+  not statement.is_answered()
     and statement.subject is :task(_)
     and judge(design, statement.amount, statement.subject) is :too_long(_)
 }
@@ -143,10 +143,13 @@ pub spec fn stands_alone(design: Design, stated: [Statement], figure: Statement)
 // unsafe to reword it by. `stated` has every figure in the sheet.
 pub fn is_held_back(design: Design, stated: [Statement], figure: Statement) -> Bool {
   claim if figure.source == :sheet and figure.amount is not :sessions(_) {
-    result == not (figure.is_answered or stands_alone(design, stated, figure))
+    result == not (figure.is_answered() or stands_alone(design, stated, figure))
   }
 
-  if figure.source != :sheet or figure.is_answered or figure.amount is :sessions(_) { return false }
+  if figure.source != :sheet or figure.is_answered() or figure.amount is :sessions(_) {
+    return false
+  }
+
   figure.is_beside_unread_time or stated.any(other => casts_doubt(design, other, figure))
 }
 

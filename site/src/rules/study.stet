@@ -123,7 +123,7 @@ pub fn Study.reword(edit self, from: Int, to: Int, replacement: Str) {
 
   @corrections.retain(it => not after.any(now => it.is_for(now)))
   for was in before {
-    if not was.is_answered { continue }
+    if not was.is_answered() { continue }
     end = if was.to <= from { was.to } else { was.to - to + from + replacement.size }
     now = after.first_where(it => it.to == end) else continue
     @correct(now.answer(was.subject))

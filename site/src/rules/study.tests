@@ -30,7 +30,7 @@ test "a sheet is read with the study's own task names, and its latest correction
     study.correct(study.statements()[0].answer(subject))
   }
 
-  expect study.statements().map(it => (it.subject, it.is_corrected)) == [(:session(2), true)]
+  expect study.statements().map(it => (it.subject, it.is_corrected())) == [(:session(2), true)]
 }
 
 test "any figure can be corrected by itself, even if the sheet and the listing use the same words" {
@@ -38,13 +38,13 @@ test "any figure can be corrected by itself, even if the sheet and the listing u
   var study = Study { ..example.nap_study(), sheet: words, title: words, description: words }
   at = each(0..6)
   study.correct((study.statements() + study.listing_statements())[at].answer(:other))
-  expect (study.statements() + study.listing_statements()).map(it => it.is_corrected)
+  expect (study.statements() + study.listing_statements()).map(it => it.is_corrected())
     == List.filled_by(6, other => other == at)
 }
 
 test "an old correction to a time after “less than” or “under” still applies" {
   study = opened(without_bounds)
-  expect study.statements().map(it => (it.amount, it.subject, it.is_corrected))
+  expect study.statements().map(it => (it.amount, it.subject, it.is_corrected()))
     == [(:under(5), :other, true), (:under(3), :other, true)]
 }
 
@@ -52,7 +52,7 @@ test "a request that was saved with no term opens with its correction, no dates 
   study = opened(without_term)
   expect (study.term.first_day, study.term.last_day) == (none, none)
   expect study.design.sessions[1].gap is none
-  expect study.statements().filter(it => it.is_corrected).map(it => it.quote) == ["two sessions"]
+  expect study.statements().filter(it => it.is_corrected()).map(it => it.quote) == ["two sessions"]
   expect Study { ..study, corrections: [] } == example.undated_nap_study()
 }
 
@@ -167,12 +167,12 @@ test "whatever she edits, a correction stays with its own figure, and outlasts a
     take_step(edit study, edit lines, step, id)
     numbered = lines.filter(it => not it.number.is_empty())
     for at, it in study.statements() {
-      if it.is_answered {
+      if it.is_answered() {
         expect (study.sheet, it.subject) == (study.sheet, :session(numbered[at].id))
       }
 
       if numbered[at].is_sure and numbered.size == lines.size {
-        expect (study.sheet, at, it.is_answered) == (study.sheet, at, true)
+        expect (study.sheet, at, it.is_answered()) == (study.sheet, at, true)
       }
     }
   }
@@ -184,7 +184,7 @@ fn answers_after(first: Str, later: [Text]) -> List<Bool> {
   study.correct(study.statements()[0].answer(:other))
   for sheet in later { study.set_text(:sheet, sheet) }
 
-  study.statements().map(it => it.is_answered)
+  study.statements().map(it => it.is_answered())
 }
 
 test "a correction lasts however its number is retyped" {
@@ -223,7 +223,7 @@ test "a correction follows its figure when a button rewords one before it" {
   var study = Study { ..Study(), sheet: "It takes half an hour. Rest for 5 minutes." }
   study.correct(study.statements()[1].answer(:other))
   study.reword(9, 21, "1 hour")
-  expect study.statements().map(it => (it.quote, it.is_answered))
+  expect study.statements().map(it => (it.quote, it.is_answered()))
     == [("1 hour", false), ("5 minutes", true)]
 }
 
@@ -266,7 +266,7 @@ test "an old correction stays with its figure, though the figure is now read dif
   )
   saved = Study { ..Study(), sheet, corrections: [Correction { context, subject: :session(7) }] }
   study = opened(json.encode(saved))
-  expect study.statements().filter(it => it.is_corrected).map(it => it.quote).join(", ")
+  expect study.statements().filter(it => it.is_corrected()).map(it => it.quote).join(", ")
     == corrected
   expect Study.read(json.encode(study)) == study
 }
@@ -277,6 +277,6 @@ test "so does an old correction in the title or the description" {
   corrections = contexts.map(context => Correction { context, subject: :other })
   saved = Study { ..Study(), sheet: words, title: words, description: words, corrections }
   study = opened(json.encode(saved))
-  expect (study.statements() + study.listing_statements()).map(it => it.is_corrected)
+  expect (study.statements() + study.listing_statements()).map(it => it.is_corrected())
     == [false, false, false, true, true, false]
 }

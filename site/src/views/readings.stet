@@ -46,7 +46,7 @@ view Reading(number: Int, statement: Statement, stated: [Statement]) {
           <option value="{at}">{consent_checks.subject_name(subject)}</option>
         }
       </select>
-      if statement.is_corrected { <span class="badge">"Corrected"</span> }
+      if statement.is_corrected() { <span class="badge">"Corrected"</span> }
       if statement.is_confirmed() { <span class="badge">"Confirmed"</span> }
     </div>
     <div class="verdict">
