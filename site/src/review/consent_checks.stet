@@ -6,12 +6,13 @@ import ../reading/subjects { Subject }
 import ../reading/unread
 import ../rules/credit { Credits }
 import ../rules/design { Design }
-import ../rules/promises
+import ../rules/promises { Verdict }
 import ../rules/study { Study }
 import ../rules/template
 import ../rules/topics { Topic }
 import ../rules/wording
 import ./findings { Finding, Fix, Step, caution, fixes_only_append, has_problem, problem }
+import ./rulings { Ruling }
 import ./soundness
 
 pub fn subject_name(subject: Subject) -> Text {
@@ -28,14 +29,7 @@ fn step_of(source: Source) -> Step {
   if source == :sheet { :consent } else { :request }
 }
 
-// Whether she's asked what this figure is about. `stated` has every figure in its text.
-pub fn asks_about(design: Design, stated: [Statement], statement: Statement) -> Bool {
-  promises.is_unsettled(design, statement)
-    or (promises.judge(design, statement.amount, statement.subject) is not (:agrees
-        | :not_a_promise)
-      and promises.is_held_back(design, stated, statement))
-}
-
+// `stated` has every figure in the same text.
 pub fn check_statement(study: Study, stated: [Statement], statement: Statement) -> Finding? {
   // A fix rewrites the sheet's figure that's at fault, and no other words.
   claim if result?.fix is some(fix) {
@@ -48,65 +42,58 @@ pub fn check_statement(study: Study, stated: [Statement], statement: Statement) 
 
   claim (result?.severity == :problem)
     == (not promises.is_kept(study.design, statement.amount, statement.subject)
-      or promises.needs_an_answer(study.design, statement))
+      or rulings.needs_an_answer(study.design, statement))
 
   // No button cuts a time down to a guessed task until she has said what it's about.
-  claim if promises.outlasts_guessed_task(study.design, statement) { result?.fix is none }
+  claim if rulings.outlasts_guessed_task(study.design, statement) { result?.fix is none }
 
   // Nor does one act on any guess, unless its figure stands alone.
   claim if result?.fix is not none {
-    statement.is_answered() or promises.stands_alone(study.design, stated, statement)
+    statement.is_answered() or rulings.stands_alone(study.design, stated, statement)
   }
 
-  design = study.design
-  step = step_of(statement.source)
-  says = "The {statement.source.label} says “{statement.quote.words().list().join(" ")}”"
-  if promises.is_in_doubt(design, statement) {
-    guess = subject_name(statement.subject)
-    return problem(
-      step,
-      "{says}, which is longer than {guess} but too short for the whole study. Choose what it's about.",
-    )
+  ruling = rulings.rule_on(study.design, stated, statement)
+  Finding {
+    severity: try ruling.severity,
+    step: step_of(statement.source),
+    message: message_for(study.design, statement, ruling),
+    fix: if ruling.allows_button { fix_for(study, statement, ruling.verdict) } else { none },
   }
-
-  about = "{says} for {subject_name(statement.subject)}"
-  finding = match promises.judge(design, statement.amount, statement.subject) {
-    :agrees | :not_a_promise => return none
-    :too_short(needed, advertised) => problem(
-      step,
-      "{about}, but the tasks take up to {wording.minutes(needed)}.",
-      say_minutes(study, statement, advertised),
-    )
-    :too_long(advertised) => caution(
-      step,
-      "{about}, which is longer than the {wording.minutes(advertised)} advertised.",
-      if promises.is_unsettled(design, statement) {
-        none
-      } else {
-        say_minutes(study, statement, advertised)
-      },
-    )
-    :wrong_credits(offered) => problem(
-      step,
-      "{about}, but you offer {wording.credits(offered)}.",
-      say_credits(study, statement, offered),
-    )
-    :uneven_credits => problem(step, "{about}, but the sessions earn different amounts.")
-    :wrong_session_count => problem(
-      step,
-      "{says}, but the design has {design.sessions.size.with_noun("session", "sessions")}.",
-    )
-    :no_such_subject => problem(step, "{about}, which isn't in the design.")
-  }
-
-  if not promises.is_held_back(design, stated, statement) { return finding }
-  Finding { ..finding, message: "{finding.message} Choose what it's about.", fix: none }
 }
 
-// The listing is short, so it's left to be mended by hand. So is a figure whose new words wouldn't
-// pass.
+fn message_for(design: Design, statement: Statement, ruling: Ruling) -> Text {
+  says = "The {statement.source.label} says “{statement.quote.words().list().join(" ")}”"
+  subject = subject_name(statement.subject)
+  fault = if ruling.doubt == :between_task_and_study {
+    "{says}, which is longer than {subject} but too short for the whole study."
+  } else {
+    about = "{says} for {subject}"
+    match ruling.verdict {
+      :too_short(needed, _) => "{about}, but the tasks take up to {wording.minutes(needed)}."
+      :too_long(advertised) =>
+        "{about}, which is longer than the {wording.minutes(advertised)} advertised."
+      :wrong_credits(offered) => "{about}, but you offer {wording.credits(offered)}."
+      :uneven_credits => "{about}, but the sessions earn different amounts."
+      :wrong_session_count =>
+        "{says}, but the design has {design.sessions.size.with_noun("session", "sessions")}."
+      :no_such_subject => "{about}, which isn't in the design."
+      :agrees | :not_a_promise => panic("a figure that passes has no message")
+    }
+  }
+
+  if ruling.asks_in_words() { "{fault} Choose what it's about." } else { fault }
+}
+
+fn fix_for(study: Study, statement: Statement, verdict: Verdict) -> Fix? {
+  match verdict {
+    :too_short(_, advertised) | :too_long(advertised) => say_minutes(study, statement, advertised)
+    :wrong_credits(offered) => say_credits(study, statement, offered)
+    else => none
+  }
+}
+
+// It's none if the new words wouldn't pass.
 fn say(study: Study, statement: Statement, replacement: Str) -> Fix? {
-  if statement.source != :sheet { return none }
   (amount, subject) = try rewording.reread(study.sheet, study.task_names(), statement, replacement)
   if promises.judge(study.design, amount, subject) is not (:agrees | :not_a_promise) { return none }
   Fix {

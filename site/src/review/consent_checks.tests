@@ -253,7 +253,7 @@ test "the title and the description hold back no button, and aren't asked about"
   study = Study { ..example.nap_study(), description: "Session 1 takes 5 minutes, for 1 credit." }
   expect finding_at(study, 1)?.fix?.label == "Say “60 minutes”"
   listed = study.listing_statements()
-  expect listed.map(it => asks_about(study.design, listed, it)) == [false, false]
+  expect listed.map(it => rulings.rule_on(study.design, listed, it).doubt) == [none, none]
 }
 
 test "a drafted sheet that the design has outgrown has its buttons at once" {

@@ -8,6 +8,7 @@ import ../rules/timetable
 import ../rules/timing
 import ./consent_checks
 import ./findings { Finding, has_problem }
+import ./rulings
 import ./soundness
 import ./study_checks
 import ./timetable_checks
@@ -52,7 +53,7 @@ spec fn fix_is_confined(study: Study, stated: [Statement], finding: Finding) -> 
       it.from == from
         and it.quote == quote
         and fix.sentence == it.sentence
-        and (it.is_answered() or promises.stands_alone(study.design, stated, it))
+        and (it.is_answered() or rulings.stands_alone(study.design, stated, it))
     }
     :append(_) => true
     :offer(id, credits) => any session in study.design.sessions {

@@ -10,6 +10,7 @@ import ../rules/study { Study }
 import ../rules/timetable
 import ../rules/timing
 import ../rules/topics { Topic }
+import ./rulings
 
 // `eligible` is how many of the pool meet the study's requirements.
 pub spec fn is_sound(study: Study, eligible: Int) -> Bool {
@@ -85,7 +86,7 @@ pub spec fn has_details(study: Study) -> Bool {
 
 pub spec fn figures_are_kept(design: Design, stated: [Statement]) -> Bool {
   every it in stated {
-    promises.is_kept(design, it.amount, it.subject) and not promises.needs_an_answer(design, it)
+    promises.is_kept(design, it.amount, it.subject) and not rulings.needs_an_answer(design, it)
   }
 }
 

@@ -1,6 +1,5 @@
 // Holds each figure in a consent sheet against the design.
 import ../reading/figures { Amount }
-import ../reading/sentences
 import ../reading/statements { Statement }
 import ../reading/subjects { Subject }
 import ./budget
@@ -36,7 +35,7 @@ pub spec fn overruns(design: Design, subject: Subject, minutes: Int) -> Bool {
   }
 }
 
-spec fn is_in_design(design: Design, subject: Subject) -> Bool {
+pub spec fn is_in_design(design: Design, subject: Subject) -> Bool {
   match subject {
     :session(number) => 1 <= number <= design.sessions.size
     :task(name) => any session in design.sessions {
@@ -87,85 +86,6 @@ pub fn judge(design: Design, amount: Amount, subject: Subject) -> Verdict {
     :minutes(minutes) | :under(minutes) => judge_time(design, subject, minutes, amount is :under(_))
     :credits(credits) => judge_credits(design, subject, credits)
     :sessions(count) => if count == design.sessions.size { :agrees } else { :wrong_session_count }
-  }
-}
-
-// Whether a time that's only guessed to be about a task is longer than that task.
-pub spec fn outlasts_guessed_task(design: Design, statement: Statement) -> Bool {
-  :task(name) = statement.subject else return false
-  (:minutes(minutes) | :under(minutes)) = statement.amount else return false
-  not statement.is_answered()
-    and is_in_design(design, statement.subject)
-    and (every session in design.sessions {
-      every task in session.tasks { not task.is_called(name) or task.minutes < minutes }
-    })
-}
-
-// Whether such a time is shorter than the whole study's tasks, too.
-pub spec fn needs_an_answer(design: Design, statement: Statement) -> Bool {
-  most = match statement.amount {
-    :minutes(minutes) => minutes
-    :under(minutes) => minutes - 1
-    else => return false
-  }
-
-  outlasts_guessed_task(design, statement) and overruns(design, :whole_study, most)
-}
-
-// If the guess is wrong, cutting such a time down to its task would make a false promise.
-pub fn is_unsettled(design: Design, statement: Statement) -> Bool {
-  claim result == outlasts_guessed_task(design, statement)
-
-  not statement.is_answered()
-    and statement.subject is :task(_)
-    and judge(design, statement.amount, statement.subject) is :too_long(_)
-}
-
-pub fn is_in_doubt(design: Design, statement: Statement) -> Bool {
-  claim result == needs_an_answer(design, statement)
-
-  is_unsettled(design, statement)
-    and judge(design, statement.amount, :whole_study) is :too_short(_, _)
-}
-
-// Whether nothing else in the sheet casts doubt on the guess of what this figure is about.
-pub spec fn stands_alone(design: Design, stated: [Statement], figure: Statement) -> Bool {
-  not figure.is_beside_unread_time and every other in stated {
-    if other.from != figure.from and other.amount is not :sessions(_) {
-      not other.shares_sentence(figure)
-        and not (other.amount.is_like(figure.amount)
-          and are_the_same(design, other.subject, figure.subject))
-    }
-  }
-}
-
-// Whether a time or a credit of the sheet is only guessed at, and other words there make that guess
-// unsafe to reword it by. `stated` has every figure in the sheet.
-pub fn is_held_back(design: Design, stated: [Statement], figure: Statement) -> Bool {
-  claim if figure.source == :sheet and figure.amount is not :sessions(_) {
-    result == not (figure.is_answered() or stands_alone(design, stated, figure))
-  }
-
-  if figure.source != :sheet or figure.is_answered() or figure.amount is :sessions(_) {
-    return false
-  }
-
-  figure.is_beside_unread_time or stated.any(other => casts_doubt(design, other, figure))
-}
-
-fn casts_doubt(design: Design, other: Statement, figure: Statement) -> Bool {
-  if other.from == figure.from or other.amount is :sessions(_) { return false }
-  other.shares_sentence(figure)
-    or (other.amount.is_like(figure.amount) and are_the_same(design, other.subject, figure.subject))
-}
-
-// A task's name may be typed in two ways, and a study's only session is all of it.
-pub fn are_the_same(design: Design, left: Subject, right: Subject) -> Bool {
-  match (left, right) {
-    (:task(name), :task(other)) => sentences.words_of(name) == sentences.words_of(other)
-    (:whole_study | :each_session | :session(1), :whole_study | :each_session | :session(1)) =>
-      left == right or design.sessions.size == 1
-    else => left == right
   }
 }
 

@@ -1,7 +1,7 @@
 // Studies for tests of the consent sheet and its checks.
+import ../review/rulings
 import ../rules/design { Condition, Design, Session, Task }
 import ../rules/example
-import ../rules/promises
 import ../rules/screening { AgeLimits }
 import ../rules/study { Study }
 import ../rules/topics
@@ -28,11 +28,11 @@ pub fn stroop_study(words: Str) -> Study {
   }
 }
 
-// She confirms each guess that's held back, so that its figure can have a button.
+// She confirms each crowded guess, so that its figure can have a button.
 pub fn with_guesses_confirmed(take study: Study) -> Study {
   stated = study.statements()
   for it in stated {
-    if promises.is_held_back(study.design, stated, it) { study.correct(it.answer(it.subject)) }
+    if rulings.is_crowded_guess(study.design, stated, it) { study.correct(it.answer(it.subject)) }
   }
 
   study

@@ -3,6 +3,7 @@ import ../draft
 import ../reading/statements { Statement }
 import ../reading/subjects { Subject }
 import ../review/consent_checks
+import ../review/rulings
 import ../rules/study { Study }
 import ./fix_button { FixButton }
 import ./sheet_editor
@@ -26,22 +27,24 @@ pub view Readings(heading: Str, stated: [Statement]) {
 
 view Reading(number: Int, statement: Statement, stated: [Statement]) {
   live choices = subjects_for(draft.current, statement)
-  live is_unsettled = consent_checks.asks_about(draft.current.design, stated, statement)
+  live ruling = rulings.rule_on(draft.current.design, stated, statement)
+  live is_asked_about = @ruling.doubt is not none
 
-  // An unsettled figure has nothing chosen, so that choosing the guess is an answer too.
-  live chosen: Int = if @is_unsettled { -1 } else { @choices.find(statement.subject) else 0 }
+  // A figure that she's asked about has nothing chosen, so that choosing the guess is an answer
+  // too.
+  live chosen: Int = if @is_asked_about { -1 } else { @choices.find(statement.subject) else 0 }
 
   fn correct(choice: Int) {
     correction = statement.answer(@choices[choice])
     draft.change(it => it.correct(correction))
   }
 
-  <li class={sheet_editor.tone(draft.current.design, statement)}>
+  <li class={sheet_editor.tone(@ruling)}>
     <div class="figure">
       <strong>"“{statement.quote}”"</strong>
       <span class="muted">"is about"</span>
       <select aria-label="Subject of figure {number}" value={@chosen} on.change={correct(value)}>
-        if @is_unsettled { <option value="-1" disabled>"Choose…"</option> }
+        if @is_asked_about { <option value="-1" disabled>"Choose…"</option> }
         for at, subject in @choices key at {
           <option value="{at}">{consent_checks.subject_name(subject)}</option>
         }
