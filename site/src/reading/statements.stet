@@ -1,24 +1,17 @@
 // What a sheet or a listing states, with the researcher's corrections where a guess was wrong.
 import json { Json }
 import ./bounds
-import ./figures { Amount, Figure }
-import ./sentences { Sentence }
+import ./contexts
+import ./figures { Amount }
+import ./sentences
+import ./spans { Source, Span }
 import ./subjects { Subject }
 import ./unread
 
-// Where a figure is, in byte offsets, or what's left of it while she retypes it.
-pub data Place { source: Source, from: Int, to: Int }
+// Only a request that an older page saved has no `span`, and opening it gives it one.
+pub data Correction { context: Text, subject: Subject, span: Span? = none }
 
-// Only a request that an older page saved has no `place`, and opening it gives it one.
-pub data Correction { context: Text, subject: Subject, place: Place? = none }
-
-pub Correction is Json
-
-pub table Source | label: Str {
-  sheet          | "consent sheet"
-  title          | "title"
-  description    | "description"
-}
+pub Correction is Json { span as "place" }
 
 // What she has said to the page's guess of a figure's subject.
 pub type Reply = unanswered | same_as_guess | corrected
@@ -38,7 +31,7 @@ pub data Statement {
   sentence: Text,
   is_beside_unread_time: Bool,  // Its sentence has a time that wasn't read.
   passage: (Int, Int),  // The offsets of its sentence and the one before, which a fix may join.
-  context: Text,
+  context: Text,  // Its sentence's words, by which a correction knows it.
 }
 
 pub fn Statement.is_answered(self) -> Bool { @reply != :unanswered }
@@ -53,20 +46,18 @@ pub fn Statement.is_confirmed(self) -> Bool {
 
 // Her word that this figure is about that subject.
 pub fn Statement.answer(self, subject: Subject) -> Correction {
-  Correction { context: @context, subject, place: @place() }
+  Correction { context: @context, subject, span: @span() }
 }
 
-pub fn Statement.place(self) -> Place { Place { source: @source, from: @from, to: @to } }
+pub fn Statement.span(self) -> Span { Span { source: @source, from: @from, to: @to } }
 
-pub fn Correction.overlaps(self, other: Place) -> Bool {
-  @place is some(place)
-    and place.source == other.source
-    and max(place.from, other.from) < min(place.to, other.to)
+pub fn Correction.overlaps(self, other: Span) -> Bool {
+  @span is some(span) and span.overlaps(other)
 }
 
 // The same words elsewhere are another figure, and so are other words in the same place.
 pub fn Correction.is_for(self, statement: Statement) -> Bool {
-  @context == statement.context and @overlaps(statement.place())
+  @context == statement.context and @overlaps(statement.span())
 }
 
 pub fn Statement.shares_sentence(self, other: Statement) -> Bool { @passage == other.passage }
@@ -130,7 +121,7 @@ fn guesses(source: Source, text: Str, task_names: [Text]) -> List<Statement> {
         sentence: sentence.quoted(text),
         is_beside_unread_time,
         passage: (previous_start, stop),
-        context: context_of(source, sentence, figure, all),
+        context: contexts.of(source, sentence, figure, all),
       })
     }
 
@@ -140,23 +131,7 @@ fn guesses(source: Source, text: Str, task_names: [Text]) -> List<Statement> {
   found
 }
 
-// A figure's sentence with all of its figures blanked out. So a correction lasts while the numbers
-// change, and lapses if the sentence is reworded.
-fn context_of(source: Source, sentence: Sentence, figure: Figure, all: [Figure]) -> Text {
-  words = sentence.words()
-  var kept = List<Text>(), at = 0
-  for other in all {
-    kept.extend(words[at..other.first])
-    kept.push(if other == figure { "<this>" } else { "<figure>" })
-    at = other.end
-  }
-
-  kept.extend(words[at..])
-  if source != :sheet { kept.push("<{source.name}>") }
-  kept.join(" ")
-}
-
-// Sentences in the same words are told apart as in "<1 of 2>". So if one of them comes or goes,
+// Sentences in the same words are told apart by their order. So if one of them comes or goes,
 // their corrections lapse, and don't pass to a neighbor.
 fn number_repeats(edit found: List<Statement>) {
   var totals = Map<Text, Int>(), seen = Map<Text, Int>()
@@ -165,8 +140,8 @@ fn number_repeats(edit found: List<Statement>) {
   for edit it in found {
     total = totals.get(it.context) else panic("every context was counted")
     if total == 1 { continue }
-    edit place = seen.get_or_insert(it.context, 0)
-    place += 1
-    it.context.add(" <{place} of {total}>")
+    edit nth = seen.get_or_insert(it.context, 0)
+    nth += 1
+    it.context.add(contexts.repeat_marker(nth, total))
   }
 }

@@ -1,7 +1,8 @@
 // Checks the words of the consent sheet and the listing against the design and the credit.
 import ../reading/figures
 import ../reading/rewording
-import ../reading/statements { Source, Statement }
+import ../reading/spans { Source }
+import ../reading/statements { Statement }
 import ../reading/subjects { Subject }
 import ../reading/unread
 import ../rules/credit { Credits }

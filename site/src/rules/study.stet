@@ -1,7 +1,8 @@
 // Everything that the researcher enters. All else is worked out from this.
 import json { Json }
 import ../reading/corrections
-import ../reading/statements { Correction, Source, Statement }
+import ../reading/spans { Source }
+import ../reading/statements { Correction, Statement }
 import ./credit { Rate }
 import ./design { Design }
 import ./recruiting { Dropout, Goal, Target }
@@ -109,7 +110,7 @@ pub fn Study.set_text(edit self, source: Source, text: Str) {
 }
 
 pub fn Study.correct(edit self, correction: Correction) {
-  if correction.place is some(place) { @corrections.retain(other => not other.overlaps(place)) }
+  if correction.span is some(span) { @corrections.retain(other => not other.overlaps(span)) }
   @corrections.push(correction)
 }
 

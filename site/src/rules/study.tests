@@ -229,8 +229,8 @@ test "a correction follows its figure when a button rewords one before it" {
 
 test "a saved correction that had lapsed, or is placed outside the sheet, is dropped" {
   var study = Study { ..Study(), sheet: "It takes 5 minutes. It takes 30 minutes." }
-  place = each(none, some(statements.Place { source: :sheet, from: 9, to: 99 }))
-  study.corrections = [Correction { context: "it takes <this> .", subject: :other, place }]
+  span = each(none, some(spans.Span { source: :sheet, from: 9, to: 99 }))
+  study.corrections = [Correction { context: "it takes <this> .", subject: :other, span }]
   expect Study.read(json.encode(study))?.corrections == []
 }
 
