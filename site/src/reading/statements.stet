@@ -1,5 +1,4 @@
-// What a sheet or a listing states, with the researcher's corrections where a guess was wrong.
-import json { Json }
+// What a sheet or a listing states: each figure, where it is, and what it's taken to be about.
 import ./bounds
 import ./contexts
 import ./figures { Amount }
@@ -7,11 +6,6 @@ import ./sentences
 import ./spans { Source, Span }
 import ./subjects { Subject }
 import ./unread
-
-// Only a request that an older page saved has no `span`, and opening it gives it one.
-pub data Correction { context: Text, subject: Subject, span: Span? = none }
-
-pub Correction is Json { span as "place" }
 
 // What she has said to the page's guess of a figure's subject.
 pub type Reply = unanswered | same_as_guess | corrected
@@ -44,58 +38,12 @@ pub fn Statement.is_confirmed(self) -> Bool {
   @reply == :same_as_guess and @subject != :other and @amount is not :sessions(_)
 }
 
-// Her word that this figure is about that subject.
-pub fn Statement.answer(self, subject: Subject) -> Correction {
-  Correction { context: @context, subject, span: @span() }
-}
-
 pub fn Statement.span(self) -> Span { Span { source: @source, from: @from, to: @to } }
-
-pub fn Correction.overlaps(self, other: Span) -> Bool {
-  @span is some(span) and span.overlaps(other)
-}
-
-// The same words elsewhere are another figure, and so are other words in the same place.
-pub fn Correction.is_for(self, statement: Statement) -> Bool {
-  @context == statement.context and @overlaps(statement.span())
-}
 
 pub fn Statement.shares_sentence(self, other: Statement) -> Bool { @passage == other.passage }
 
-pub fn read(
-  text: Str,
-  task_names: [Text],
-  corrections: [Correction],
-  source: Source = :sheet,
-) -> List<Statement> {
-  claim every it in result {
-    it.source == source and text.slice(it.from, it.to) == it.quote
-  }
-
-  // A figure is answered only by a correction that was placed on it, and given for its words.
-  claim every it in result {
-    not it.is_answered() or any correction in corrections {
-      correction.is_for(it) and correction.subject == it.subject
-    }
-  }
-
-  var found = guesses(source, text, task_names)
-  number_repeats(edit found)
-  for edit statement in found {
-    correction = corrections.first_where(it => it.is_for(statement)) else continue
-    statement.reply = if correction.subject == statement.subject {
-      :same_as_guess
-    } else {
-      :corrected
-    }
-
-    statement.subject = correction.subject
-  }
-
-  found
-}
-
-fn guesses(source: Source, text: Str, task_names: [Text]) -> List<Statement> {
+// Each subject is as it was guessed. `corrections.read` adds what she has said.
+pub fn guesses(source: Source, text: Str, task_names: [Text]) -> List<Statement> {
   claim every it in result {
     it.source == source and text.slice(it.from, it.to) == it.quote and not it.is_answered()
   }
@@ -128,6 +76,7 @@ fn guesses(source: Source, text: Str, task_names: [Text]) -> List<Statement> {
     previous_start = start
   }
 
+  number_repeats(edit found)
   found
 }
 

@@ -1,5 +1,5 @@
-fn subjects_in(sheet: Str, corrections: [Correction] = []) -> Text {
-  read(sheet, ["Nap", "Study", "Word recall", "5-minute break"], corrections)
+fn subjects_in(sheet: Str) -> Text {
+  guesses(:sheet, sheet, ["Nap", "Study", "Word recall", "5-minute break"])
     .map(it => match it.subject {
       :whole_study => "whole"
       :each_session => "each"
@@ -81,13 +81,6 @@ test "figures that promise nothing" {
   ])
 }
 
-test "a correction outlasts a new number, but not new words" {
-  [first, _] = read("Rest for 5 minutes, then 10 minutes.", [], []) else panic("two figures")
-  corrections = [first.answer(:other)]
-  expect subjects_in("Hello. Rest for half an hour, then 9 minutes.", corrections) == "other, whole"
-  expect subjects_in("It takes 5 minutes, then 10 minutes.", corrections) == "whole, whole"
-}
-
 type Pick = Int where 0 <= it < 43
 
 test "statements come in order and never overlap, however the words are jumbled" (
@@ -97,36 +90,8 @@ test "statements come in order and never overlap, however the words are jumbled"
     .list()
   sheet = picks.map(at => words[at]).join(" ").replace(" - ", each(" - ", "-"))
   var end = 0
-  for statement in read(sheet, ["Nap"], []) {
+  for statement in guesses(:sheet, sheet, ["Nap"]) {
     expect end <= statement.from and sheet[statement.from..statement.to] == statement.quote
     end = statement.to
   }
-}
-
-const frames: List<Text> = [
-  "It takes # minutes.",
-  "It takes # credits.",
-  "Rest for # minutes, then # minutes.",
-]
-
-type Frame = Int where 0 <= it < 3
-type Frames = List<(Frame, u8)> where it.size <= 6
-
-test "a correction changes its own figure, and no other" (picks: Frames) {
-  sheet = picks.map(((at, number)) => frames[at].replace("#", "{number}")).join(" ")
-  stated = read(sheet, [], [])
-  for at, statement in stated {
-    var expected = stated.map(it => (it.subject, false))
-    expected[at] = (:session(7), true)
-    corrections = [statement.answer(:session(7))]
-    expect read(sheet, [], corrections).map(it => (it.subject, it.is_corrected())) == expected
-  }
-}
-
-test "a correction isn't handed on when a sentence in the same words comes or goes" {
-  stated = read("It takes 5 minutes. It takes 9 minutes.", [], [])
-  corrections = [stated[0].answer(:other)]
-  expect subjects_in("It takes 9 minutes.", corrections) == "whole"
-  expect subjects_in("It takes 1 minute. It takes 5 minutes. It takes 9 minutes.", corrections)
-    == "whole, whole, whole"
 }

@@ -164,7 +164,7 @@ test "an addition leaves the sheet's own spacing as it was" {
 
 test "no fix is offered that would do nothing" {
   var study = with_sheet(after_first_fix(""))
-  for it in study.statements() { study.correct(it.answer(:other)) }
+  for it in study.statements() { study.correct(it, :other) }
 
   expect findings_in(study).map(it => (it.message, it.fix)) == [
     ("The consent sheet doesn't say how long all of the study takes.", none),
@@ -223,7 +223,7 @@ test "a figure has its button just when it stands alone, or she has confirmed it
     (_, own, has_unread) = wrong_sentences[pick]
     for figure in own {
       it = stated[expected.size]
-      if is_confirmed { study.correct(it.answer(it.subject)) }
+      if is_confirmed { study.correct(it, it.subject) }
 
       is_alone = own.size == 1 and not has_unread and all.count(other => other == figure) == 1
       expected.push(is_confirmed or is_alone)
@@ -241,10 +241,10 @@ test "two figures are about the same thing, however it's named" {
 
   study = stroop_study("It takes 55 minutes. The survey takes 9 minutes. Rest for 20 minutes.")
   study.design.sessions[0].tasks[3].name = "SURVEY "
-  study.correct(study.statements()[2].answer(:task("Consent")))
+  study.correct(study.statements()[2], :task("Consent"))
   expect finding_at(study, 1)?.fix?.label == "Say “20 minutes”"
   for name in ["Survey", "SURVEY "] {
-    study.correct(study.statements()[2].answer(:task(name)))
+    study.correct(study.statements()[2], :task(name))
     expect findings_in(study).map(it => it.fix) == [none]
   }
 }
@@ -499,7 +499,7 @@ test "no button is offered whose time would be read as another, or as about some
 
 test "a correction outlasts a fix that changes the words around its number" {
   var study = stroop_study("You answer a half-hour quiz.")
-  study.correct(study.statements()[0].answer(:task("Survey")))
+  study.correct(study.statements()[0], :task("Survey"))
   fix = findings_in(study)[0].fix else panic("there's no fix")
   fix.change.apply(edit study)
   expect study.sheet.starts_with("You answer a 20-minute quiz.")
@@ -545,7 +545,7 @@ test "a button leaves a time that passes, and every correction as it was" (piece
   study.design.sessions[0].tasks[2].name = "5-minute break"
   for at, it in study.statements() {
     subject = answers.get(pieces.get(at)?.3 else continue) else continue
-    study.correct(it.answer(subject))
+    study.correct(it, subject)
   }
 
   study = with_guesses_confirmed(study)

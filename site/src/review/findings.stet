@@ -90,19 +90,7 @@ pub fn Change.apply(self, edit study: Study) {
     :reword(from, quote, replacement) => if study.sheet.slice(from, from + quote.size) == quote {
       study.reword(from, from + quote.size, replacement)
     }
-    :append(text) => if not study.sheet.contains(text) {
-      study.sheet = if study.sheet.is_blank() {
-        text
-      } else {
-        "{study.sheet}{paragraph_break(study.sheet)}{text}"
-      }
-    }
+    :append(text) => if not study.sheet.contains(text) { study.add_paragraph(text) }
     :offer(id, credits) => study.design.change_session(id, it => it.credits = credits)
   }
-}
-
-// What it takes to leave an empty line after the sheet.
-fn paragraph_break(sheet: Str) -> Str {
-  if sheet.ends_with("\n\n") { return "" }
-  if sheet.ends_with("\n") { "\n" } else { "\n\n" }
 }

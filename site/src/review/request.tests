@@ -86,7 +86,7 @@ test "figures that the example happens to have equal are told apart" {
 
 test "the coordinator is told of open problems, and of a promise that was explained away" {
   var study = example.nap_study()
-  study.correct(study.statements()[1].answer(:other))
+  study.correct(study.statements()[1], :other)
   text = request_for(study).text()
   expect text.contains("Draft, with open problems")
   expect text.contains("Problem: The consent sheet doesn't say how long all of the study takes.")

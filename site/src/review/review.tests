@@ -133,8 +133,8 @@ test "two sessions that are described in the same words can each be corrected" {
   var study = sound_study()
   study.sheet += "\n\nIn the lab\nThis takes 60 minutes.\n\nAt home\nThis takes 15 minutes."
   stated = study.statements()
-  study.correct(stated[stated.size - 2].answer(:session(1)))
-  study.correct(stated[stated.size - 1].answer(:session(2)))
+  study.correct(stated[stated.size - 2], :session(1))
+  study.correct(stated[stated.size - 1], :session(2))
   expect review(study, 600, 0) == []
 }
 

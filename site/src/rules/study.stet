@@ -1,8 +1,9 @@
 // Everything that the researcher enters. All else is worked out from this.
 import json { Json }
-import ../reading/corrections
+import ../reading/corrections { Correction }
 import ../reading/spans { Source }
-import ../reading/statements { Correction, Statement }
+import ../reading/statements { Statement }
+import ../reading/subjects { Subject }
 import ./credit { Rate }
 import ./design { Design }
 import ./recruiting { Dropout, Goal, Target }
@@ -79,7 +80,7 @@ pub fn Study.task_names(self) -> List<Text> {
 }
 
 pub fn Study.statements(self) -> List<Statement> {
-  statements.read(@sheet, @task_names(), @corrections)
+  corrections.read(@corrections, :sheet, @sheet, @task_names())
 }
 
 // The title and the description, which volunteers read before they sign up.
@@ -87,8 +88,8 @@ pub fn Study.listing_statements(self) -> List<Statement> {
   claim every it in result { it.source != :sheet }
 
   names = @task_names()
-  statements.read(@title, names, @corrections, source: :title)
-    + statements.read(@description, names, @corrections, source: :description)
+  corrections.read(@corrections, :title, @title, names)
+    + corrections.read(@corrections, :description, @description, names)
 }
 
 fn Study.text(self, source: Source) -> Str {
@@ -109,38 +110,36 @@ pub fn Study.set_text(edit self, source: Source, text: Str) {
   }
 }
 
-pub fn Study.correct(edit self, correction: Correction) {
-  if correction.span is some(span) { @corrections.retain(other => not other.overlaps(span)) }
-  @corrections.push(correction)
-}
-
-// Replaces the sheet's words between these byte offsets. A fix may change more than a number, so
-// each correction is handed on to its figure's new context.
+// A button replaces the sheet's words between these byte offsets.
 pub fn Study.reword(edit self, from: Int, to: Int, replacement: Str) {
-  before = @statements()
-  sheet = @text(:sheet)
-  @set_text(:sheet, "{sheet[..from]}{replacement}{sheet[to..]}")
-  after = @statements()
-
-  @corrections.retain(it => not after.any(now => it.is_for(now)))
-  for was in before {
-    if not was.is_answered() { continue }
-    end = if was.to <= from { was.to } else { was.to - to + from + replacement.size }
-    now = after.first_where(it => it.to == end) else continue
-    @correct(now.answer(was.subject))
-  }
+  after = "{@sheet[..from]}{replacement}{@sheet[to..]}"
+  change = spans.Edit { from, to, growth: after.size - @sheet.size }
+  @corrections = corrections.after_button(@corrections, change, @sheet, after)
+  @sheet = after
 }
 
-// A correction gives a session by its number, so those about later sessions move up with them.
+// The corrections needn't be moved, since every figure stays where it was. A blank sheet is
+// replaced, but has no figures. `set_text` would have to guess where the words were added.
+pub fn Study.add_paragraph(edit self, text: Str) {
+  @sheet = if @sheet.is_blank() { text } else { "{@sheet}{paragraph_break(@sheet)}{text}" }
+}
+
+// What it takes to leave an empty line after the sheet.
+fn paragraph_break(sheet: Str) -> Str {
+  if sheet.ends_with("\n\n") { return "" }
+  if sheet.ends_with("\n") { "\n" } else { "\n\n" }
+}
+
+// She says what this figure is about.
+pub fn Study.correct(edit self, figure: Statement, subject: Subject) {
+  corrections.add(edit @corrections, figure, subject)
+}
+
 pub fn Study.remove_session(edit self, id: Int) {
   if @design.sessions.size == 1 { return }
   at = @design.sessions.find_where(session => session.id == id) else return
-  removed = at + 1
   @design.remove_session(id)
-  @corrections.retain(it => it.subject != :session(removed))
-  for edit it in @corrections {
-    if it.subject is :session(number) and number > removed { it.subject = :session(number - 1) }
-  }
+  corrections.remove_session(edit @corrections, at + 1)
 }
 
 // This takes the place of any requirement that has the same label.

@@ -1,4 +1,3 @@
-import ../reading/subjects { Subject }
 import ../testing/saved_requests { opened, without_bounds, without_term }
 import ./example
 import ./screening { AnswerRule }
@@ -26,9 +25,7 @@ test "a sheet is read with the study's own task names, and its latest correction
   var study = Study { ..example.nap_study(), sheet: "Word learning takes 10 minutes." }
   expect study.statements().map(it => it.subject) == [:task("Word learning")]
 
-  for subject in [Subject.other, :session(2)] {
-    study.correct(study.statements()[0].answer(subject))
-  }
+  for subject in [Subject.other, :session(2)] { study.correct(study.statements()[0], subject) }
 
   expect study.statements().map(it => (it.subject, it.is_corrected())) == [(:session(2), true)]
 }
@@ -37,7 +34,7 @@ test "any figure can be corrected by itself, even if the sheet and the listing u
   words = "It takes 20 minutes. It takes 30 minutes."
   var study = Study { ..example.nap_study(), sheet: words, title: words, description: words }
   at = each(0..6)
-  study.correct((study.statements() + study.listing_statements())[at].answer(:other))
+  study.correct((study.statements() + study.listing_statements())[at], :other)
   expect (study.statements() + study.listing_statements()).map(it => it.is_corrected())
     == List.filled_by(6, other => other == at)
 }
@@ -139,7 +136,7 @@ fn take_step(edit study: Study, edit lines: List<Line>, step: Edit, id: Int) {
       lines[at].number = number
     }
     :correct(at) if at < lines.size and lines.all(it => not it.number.is_empty()) => {
-      study.correct(study.statements()[at].answer(:session(lines[at].id)))
+      study.correct(study.statements()[at], :session(lines[at].id))
       lines[at].is_sure = true
     }
     :reload => study = opened(json.encode(study))
@@ -181,7 +178,7 @@ test "whatever she edits, a correction stays with its own figure, and outlasts a
 // Which figures are answered, after a correction of the first figure and then these sheets.
 fn answers_after(first: Str, later: [Text]) -> List<Bool> {
   var study = Study { ..Study(), sheet: first }
-  study.correct(study.statements()[0].answer(:other))
+  study.correct(study.statements()[0], :other)
   for sheet in later { study.set_text(:sheet, sheet) }
 
   study.statements().map(it => it.is_answered())
@@ -221,7 +218,7 @@ test "it doesn't come back on a figure that's typed in its place, or beside it" 
 
 test "a correction follows its figure when a button rewords one before it" {
   var study = Study { ..Study(), sheet: "It takes half an hour. Rest for 5 minutes." }
-  study.correct(study.statements()[1].answer(:other))
+  study.correct(study.statements()[1], :other)
   study.reword(9, 21, "1 hour")
   expect study.statements().map(it => (it.quote, it.is_answered()))
     == [("1 hour", false), ("5 minutes", true)]

@@ -32,7 +32,7 @@ pub fn stroop_study(words: Str) -> Study {
 pub fn with_guesses_confirmed(take study: Study) -> Study {
   stated = study.statements()
   for it in stated {
-    if rulings.is_crowded_guess(study.design, stated, it) { study.correct(it.answer(it.subject)) }
+    if rulings.is_crowded_guess(study.design, stated, it) { study.correct(it, it.subject) }
   }
 
   study

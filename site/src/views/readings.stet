@@ -35,8 +35,8 @@ view Reading(number: Int, statement: Statement, stated: [Statement]) {
   live chosen: Int = if @is_asked_about { -1 } else { @choices.find(statement.subject) else 0 }
 
   fn correct(choice: Int) {
-    correction = statement.answer(@choices[choice])
-    draft.change(it => it.correct(correction))
+    (figure, subject) = (copy statement, @choices[choice])
+    draft.change(it => it.correct(figure, subject))
   }
 
   <li class={sheet_editor.tone(@ruling)}>
