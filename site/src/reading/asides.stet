@@ -1,7 +1,8 @@
 // Tells the figures that promise nothing about the study, as in "cancel 24 hours before".
-import ./clauses { Clause, is_study_word, is_total_word }
-import ./figures { Figure, is_session_word }
+import ./clauses { Clause }
+import ./figures { Figure }
 import ./sentences { Sentence }
+import ./vocabulary { is_session_word, is_study_word, is_total_word }
 
 // A time this long is a deadline or a wait, unless the sentence says otherwise.
 const half_a_day = 720

@@ -1,29 +1,28 @@
 // Finds the "less than", "fewer than" or "under" that rules out the very time that follows it.
-import ./figures { Figure }
-import ./numbers
 import ./ranges
 import ./sentences { Sentence }
+import ./vocabulary
 
 // It's made of the sentence's tokens from `first` up to `end`.
 pub data Bound { first: Int, end: Int }
 
-pub fn before(sentence: Sentence, figure: Figure) -> Bound? {
-  if not figure.amount.is_time() { return none }
-  leading_to(sentence, figure.first)
-    else leading_to(sentence, (try ranges.start_before(sentence, figure)).first)
+// `time_at` is the position of a time's first token.
+pub fn before(sentence: Sentence, time_at: Int) -> Bound? {
+  leading_to(sentence, time_at)
+    else leading_to(sentence, (try ranges.start_before(sentence, time_at)).first)
 }
 
 // The words that a fix puts in place of all that's between the bound's start and its figure. There
 // are none that are sure to be true after a denial, as in "nobody is done in under an hour", or
 // around a number, as in "under 18 - 30 minutes".
-pub fn eased(text: Str, sentence: Sentence, bound: Bound, figure: Figure) -> Text? {
+pub fn eased(text: Str, sentence: Sentence, bound: Bound, time_at: Int) -> Text? {
   if sentence.tokens[..bound.first].any(token => is_denial(token.word)) { return none }
-  for at in bound.end..figure.first {
+  for at in bound.end..time_at {
     if not is_filler(sentence, at) { return none }
   }
 
   (from, to) = sentence.span(bound.first, bound.end)
-  between = text[to..sentence.tokens[figure.first].from].replace("-", " ")
+  between = text[to..sentence.tokens[time_at].from].replace("-", " ")
   if text[from] is 'A'..='Z' { "Up to{between}" } else { "up to{between}" }
 }
 
@@ -44,13 +43,16 @@ fn leading_to(sentence: Sentence, time_at: Int) -> Bound? {
 // What may stand between a bound and its time.
 fn is_filler(sentence: Sentence, at: Int) -> Bool {
   word = sentence.word(at)
-  numbers.is_mark(word) or numbers.is_hedge(word) or sentence.is_hyphen(at) or word is "a" | "an"
+  vocabulary.is_mark(word)
+    or vocabulary.is_hedge(word)
+    or sentence.is_hyphen(at)
+    or word is "a" | "an"
 }
 
 // The position of the word before this one, over any marks and hyphens.
 fn previous(sentence: Sentence, from: Int) -> Int {
   var at = from - 1
-  while numbers.is_mark(sentence.word(at)) or sentence.is_hyphen(at) { at -= 1 }
+  while vocabulary.is_mark(sentence.word(at)) or sentence.is_hyphen(at) { at -= 1 }
 
   at
 }

@@ -5,10 +5,6 @@ import ./sentences { Sentence }
 // It's made of the sentence's tokens from `first` up to `end`.
 pub data Clause { first: Int, end: Int, words: List<Text> }
 
-pub fn is_total_word(word: Str) -> Bool { word is "total" | "altogether" | "overall" | "combined" }
-
-pub fn is_study_word(word: Str) -> Bool { word is "study" | "experiment" | "participation" }
-
 // `all` has every figure in the sentence.
 pub fn around(sentence: Sentence, figure: Figure, all: [Figure]) -> Clause {
   var first = figure.first, end = figure.end

@@ -1,9 +1,9 @@
 // Finds the words in a sentence that name a session or a task.
-import ./clauses { is_study_word }
-import ./figures { Figure, is_session_word }
+import ./figures { Figure }
 import ./numbers
 import ./sentences { Sentence }
 import ./subjects { Subject }
+import ./vocabulary { is_session_word, is_study_word }
 
 // It's made of the sentence's tokens from `first` up to `end`.
 pub data Cue { subject: Subject, first: Int, end: Int }

@@ -1,10 +1,14 @@
 // Finds the lengths of time, the credits and the counts of sessions in a sentence.
 import ../rules/credit { Credits }
 import ./bounds
-import ./clauses { is_study_word }
 import ./fractions { Fraction }
-import ./numbers { Number, past }
+import ./numbers
+import ./numerals { Number }
 import ./sentences { Sentence }
+import ./vocabulary {
+  describes_credit, describes_sessions, is_hour_word, is_minute_word, is_numbered_word,
+  is_study_word,
+}
 
 // `under` is a time that rules out its own number of minutes, as "less than an hour" does.
 pub type Amount = minutes(Int) | under(Int) | credits(Credits) | sessions(Int)
@@ -18,30 +22,6 @@ pub fn Amount.is_like(self, other: Amount) -> Bool {
   (@is_time() and other.is_time())
     or (self, other) is (:credits(_), :credits(_)) | (:sessions(_), :sessions(_))
 }
-
-pub fn is_session_word(word: Str) -> Bool { word is "session" | "visit" | "part" | "appointment" }
-
-// The number after one of these says which one is meant.
-pub fn is_numbered_word(word: Str) -> Bool {
-  is_session_word(word)
-    or word is "day" | "week" | "task" | "step" | "stage" | "phase" | "block" | "round" | "study"
-      | "experiment" | "group" | "condition"
-}
-
-// As in "1 research credit".
-pub fn describes_credit(word: Str) -> Bool {
-  word is "course" | "research" | "participation" | "extra" | "sona" | "pool" | "psychology"
-    | "psych" | "bonus" | "full" | "experiment"
-}
-
-// "Lab" and "online" aren't among these, since "one lab session" may count only some of them.
-fn describes_sessions(word: Str) -> Bool {
-  word is "separate" | "study" | "testing" | "experimental" | "weekly" | "daily"
-}
-
-pub fn is_hour_word(word: Str) -> Bool { word is "hour" | "hours" | "hr" | "hrs" | "h" }
-
-pub fn is_minute_word(word: Str) -> Bool { word is "minute" | "minutes" | "min" | "mins" }
 
 pub fn find(sentence: Sentence) -> List<Figure> {
   var found = List<Figure>(), at = 0
@@ -58,7 +38,7 @@ pub fn find(sentence: Sentence) -> List<Figure> {
 }
 
 fn with_bound(sentence: Sentence, figure: Figure) -> Figure {
-  if figure.amount is :minutes(minutes) and bounds.before(sentence, figure) is not none {
+  if figure.amount is :minutes(minutes) and bounds.before(sentence, figure.first) is not none {
     Figure { ..figure, amount: :under(minutes) }
   } else {
     figure
@@ -78,7 +58,7 @@ pub fn figure_at(sentence: Sentence, at: Int) -> Figure? {
 
 // A range, such as "30 to 45 minutes", promises no more than its upper end.
 fn time_range_at(sentence: Sentence, first: Int) -> Figure? {
-  low_at = past(sentence, first, "between")
+  low_at = sentence.past(first, "between")
   low = time_at(sentence, low_at)
   low_end = low?.1 else (try numbers.read(sentence, low_at)).end
   joiner = sentence.word(low_end)
@@ -125,10 +105,10 @@ fn time_at(sentence: Sentence, at: Int) -> (Int, Int)? {
   }
 
   // In "between 1 hour and 90 minutes", the minutes are no part of the hour.
-  minutes_first = past(sentence, end, "and")
+  minutes_first = sentence.past(end, "and")
   if minutes_at(sentence, minutes_first) is some((minutes, later_end))
       and minutes < 60
-      and numbers.may_add(sentence, end, minutes_first) {
+      and numerals.may_add(sentence, end, minutes_first) {
     return (hours + minutes, later_end)
   }
 
@@ -142,7 +122,7 @@ fn fraction_after_unit(sentence: Sentence, at: Int) -> Fraction? {
   if first is none and not is_hour_word(sentence.word(at - 1)) { return none }
 
   // As in "an hour and half a credit", or "1 credit and a half-price coffee".
-  unit_at = past(sentence, numbers.past_one_whole(sentence, part.end), "-")
+  unit_at = sentence.past(numbers.past_one_whole(sentence, part.end), "-")
   unit = sentence.word(unit_at)
   has_own_unit = is_hour_word(unit)
     or is_minute_word(unit)
@@ -172,7 +152,7 @@ fn clock_time_at(sentence: Sentence, at: Int) -> (Int, Int)? {
   if not is_hour_word(sentence.word(at + 1)) { return none }
   (hours, minutes, end) = match sentence.word(at).cut(':') {
     (before, some(after)) => (before, after, at + 2)
-    (before, none) if sentence.word(at + 1) == "h" and numbers.may_add(sentence, at + 2, at + 2) =>
+    (before, none) if sentence.word(at + 1) == "h" and numerals.may_add(sentence, at + 2, at + 2) =>
       (before, sentence.word(at + 2), at + 3)
     else => return none
   }

@@ -1,7 +1,8 @@
 // Finds a fraction in words or digits. Halves, thirds and quarters are read. Any other is still
 // found, so that its end isn't taken for a figure.
-import ./numbers { is_label, past }
+import ./numerals { is_label }
 import ./sentences { Sentence }
+import ./vocabulary
 
 // It has no `hundredths` if it isn't one that's read. `end` is the first token after it.
 pub data Fraction { hundredths: Int?, end: Int }
@@ -82,9 +83,9 @@ fn in_words(sentence: Sentence, at: Int, is_added: Bool) -> Fraction? {
 fn counted(sentence: Sentence, at: Int, is_added: Bool) -> Fraction? {
   word = sentence.word(at)
   top = if word is "a" | "an" {
-    numbers.Number { hundredths: 100, end: at + 1 }
+    numerals.Number { hundredths: 100, end: at + 1 }
   } else {
-    try numbers.plain_at(sentence, at)
+    try numerals.plain_at(sentence, at)
   }
 
   bottom_first = past_hyphen(sentence, top.end)
@@ -145,18 +146,18 @@ pub fn past_hyphen(sentence: Sentence, at: Int) -> Int {
 
 // Where the fraction starts that "and" joins to what stops at `at`.
 pub fn after_and(sentence: Sentence, at: Int) -> Int? {
-  and_at = past(sentence, at, "-")
-  if sentence.word(and_at) is "and" | "&" { past(sentence, and_at + 1, "-") } else { none }
+  and_at = sentence.past(at, "-")
+  if sentence.word(and_at) is "and" | "&" { sentence.past(and_at + 1, "-") } else { none }
 }
 
 // The end of "1½", "1-1/2" or "one and two thirds", whose whole number stops at `at`.
 pub fn added(sentence: Sentence, at: Int) -> Fraction? {
   first = after_and(sentence, at) else if sentence.is_hyphen(at) { at + 1 } else { at }
-  if not numbers.may_add(sentence, at, first) { return none }
+  if not numerals.may_add(sentence, at, first) { return none }
   part = if after_and(sentence, at) is none {
     try in_digits(sentence, first)
   } else {
-    in_digits(sentence, past(sentence, first, "a"))
+    in_digits(sentence, sentence.past(first, "a"))
       else try in_words(sentence, first, is_added: true)
   }
 
@@ -176,7 +177,7 @@ pub fn run_into(sentence: Sentence, first: Int) -> Bool {
 
   if sentence.tokens[end..first].any(token => token.word == "of") {
     word = sentence.word(end - 1)
-    is_decimal = numbers.plain_at(sentence, end - 1) is some(it) and it.hundredths % 100 != 0
+    is_decimal = numerals.plain_at(sentence, end - 1) is some(it) and it.hundredths % 100 != 0
     is_decimal or word is "%" | "percent" | "cent" | "fraction" or ends_at(sentence, end)
   } else {
     sentence.word(first) is "an" | "hour" and ends_at(sentence, end)
@@ -187,8 +188,8 @@ pub fn run_into(sentence: Sentence, first: Int) -> Bool {
 fn is_glue(sentence: Sentence, at: Int) -> Bool {
   word = sentence.word(at)
   word is "of" | "(" | ")"
-    or numbers.is_mark(word)
-    or numbers.is_hedge(word)
+    or vocabulary.is_mark(word)
+    or vocabulary.is_hedge(word)
     or sentence.is_hyphen(at)
 }
 
@@ -204,12 +205,12 @@ fn ends_at(sentence: Sentence, end: Int) -> Bool {
 // As in "one point two five hours", but not "at that point five minutes are left".
 fn follows_point(sentence: Sentence, first: Int) -> Bool {
   var at = first
-  while numbers.plain_at(sentence, at) is not none { at -= 1 }
+  while numerals.plain_at(sentence, at) is not none { at -= 1 }
 
   at < first
     and sentence.word(at) == "point"
     and sentence.are_together(at, first)
-    and (numbers.plain_at(sentence, at - 1) is not none
+    and (numerals.plain_at(sentence, at - 1) is not none
       or (not sentence.word(first)[0].is_digit()
         and sentence.word(at - 1) is not ("this" | "that" | "which" | "some" | "any" | "sona")))
 }

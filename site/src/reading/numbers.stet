@@ -1,29 +1,8 @@
-// Reads a number that's written in digits or in words.
-import ./figures
+// Reads all of a number: its numeral, any fraction, and the marks and words that dress it.
 import ./fractions
+import ./numerals { Number, is_label, plain_at }
 import ./sentences { Sentence }
-
-// `end` is the position of the first token after the number.
-pub data Number { hundredths: Int, end: Int }
-
-const small_numbers: List<Text> = [
-  "zero", "one", "two", "three", "four", "five", "six", "seven", "eight", "nine", "ten", "eleven",
-  "twelve", "thirteen", "fourteen", "fifteen", "sixteen", "seventeen", "eighteen", "nineteen",
-]
-
-const tens: List<Text> = [
-  "twenty", "thirty", "forty", "fifty", "sixty", "seventy", "eighty", "ninety",
-]
-
-// Anything longer is a phone number or the like, and might overflow.
-const longest_numeral = 7
-
-pub fn is_mark(word: Str) -> Bool { word is "_" | "*" | "[" | "]" }
-
-// A stop in the middle of a sentence is an abbreviation's, as in "approx."
-pub fn is_hedge(word: Str) -> Bool {
-  word is "about" | "around" | "roughly" | "approximately" | "approx" | "." | "~"
-}
+import ./vocabulary { is_mark }
 
 fn past_marks(sentence: Sentence, at: Int) -> Int {
   var end = at
@@ -51,7 +30,7 @@ fn unmarked_at(sentence: Sentence, at: Int) -> Number? {
   }
 
   is_rough = sentence.has_at(number.end, ["or", "so"])
-  Number { ..number, end: if is_rough { number.end + 2 } else { past(sentence, number.end, "+") } }
+  Number { ..number, end: if is_rough { number.end + 2 } else { sentence.past(number.end, "+") } }
 }
 
 // A number with the words that lead to its unit, as in "a quarter of an hour" or "30-minute".
@@ -62,7 +41,7 @@ pub fn before_unit(sentence: Sentence, at: Int) -> Number? {
   is_decimal = sentence.tokens[at..number.end].any(it => it.word.has('.') or it.word.has(','))
   is_share = number.hundredths % 100 != 0 and (not is_decimal or sentence.word(number.end) == "of")
   end = if is_share { past_one_whole(sentence, number.end) } else { number.end }
-  Number { ..number, end: past(sentence, end, "-") }
+  Number { ..number, end: sentence.past(end, "-") }
 }
 
 // Steps over the "an", "of an" or "of one" that follows a fraction.
@@ -95,71 +74,9 @@ fn stands_apart(sentence: Sentence, at: Int, end: Int, part_end: Int) -> Bool {
   if not is_joined or not is_label(sentence, at) { return false }
 
   var unit_at = part_end
-  while figures.describes_credit(sentence.word(unit_at)) { unit_at += 1 }
+  while vocabulary.describes_credit(sentence.word(unit_at)) { unit_at += 1 }
 
   sentence.word(at - 2) == "for"
-    or not figures.is_numbered_word(sentence.word(at - 1))
+    or not vocabulary.is_numbered_word(sentence.word(at - 1))
     or sentence.word(unit_at) is not ("hours" | "hrs" | "credits" | "points")
-}
-
-// Whether the number here belongs to the word before it, as in "session 1" and "$5".
-pub fn is_label(sentence: Sentence, at: Int) -> Bool {
-  lead = sentence.word(at - 1)
-  (figures.is_numbered_word(lead) or lead is "$" | "£" | "€") and sentence.are_together(at - 1, at)
-}
-
-// In digits or in words, with no fraction after it.
-pub fn plain_at(sentence: Sentence, at: Int) -> Number? {
-  numeral_at(sentence, at) else spelled_at(sentence, at)
-}
-
-// Whether the number that starts at `next` may be added to what stops at `end`. Separate lines and
-// cells are separate numbers, unless "and" joins them.
-pub fn may_add(sentence: Sentence, end: Int, next: Int) -> Bool {
-  (any at in end..next { sentence.word(at) is "and" | "&" }) or sentence.are_together(end - 1, next)
-}
-
-// Steps over this word if it's there.
-pub fn past(sentence: Sentence, at: Int, word: Str) -> Int {
-  if sentence.word(at) == word { at + 1 } else { at }
-}
-
-fn numeral_at(sentence: Sentence, at: Int) -> Number? {
-  word = sentence.word(at)
-  if word.size > longest_numeral { return none }
-
-  // The comma in 1,200 separates thousands, and the one in 1,5 is a decimal mark.
-  has_thousands = word.cut_last(',').1?.size == 3
-  (whole, decimals) = word.replace(",", if has_thousands { "" } else { "." }).cut('.')
-  hundredths = try "{whole}{(decimals else "").first_bytes(2).pad_end(2, '0')}".parse_digits(10)
-  if word is "" | "." | "," { return none }
-  Number { hundredths, end: at + 1 }
-}
-
-fn spelled_at(sentence: Sentence, at: Int) -> Number? {
-  if sentence.word(at + 1) != "hundred" { return below_hundred(sentence, at) }
-
-  count = if sentence.word(at) == "a" { 1 } else { try small_numbers.find(sentence.word(at)) }
-  rest_at = past(sentence, at + 2, "and")
-  if below_hundred(sentence, rest_at) is some(rest) and may_add(sentence, at + 2, rest_at) {
-    return Number { hundredths: count * 10_000 + rest.hundredths, end: rest.end }
-  }
-
-  Number { hundredths: count * 10_000, end: at + 2 }
-}
-
-fn below_hundred(sentence: Sentence, at: Int) -> Number? {
-  word = sentence.word(at)
-  if small_numbers.find(word) is some(value) {
-    return Number { hundredths: value * 100, end: at + 1 }
-  }
-
-  round = (try tens.find(word) + 2) * 10
-  ones_at = past(sentence, at + 1, "-")
-  if small_numbers[..10].find(sentence.word(ones_at)) is some(ones)
-      and may_add(sentence, at + 1, ones_at) {
-    return Number { hundredths: (round + ones) * 100, end: ones_at + 1 }
-  }
-
-  Number { hundredths: round * 100, end: at + 1 }
 }

@@ -1,9 +1,9 @@
 // Finds what may be the other end of a range, where the reader hasn't taken the two for one figure.
 // It may as well be a label, as in "Trial 2 - 30 minutes".
 import ../rules/design { max_sessions }
-import ./figures { Amount, Figure, is_session_word }
 import ./numbers
 import ./sentences { Sentence }
+import ./vocabulary { is_session_word }
 
 // A number that has no unit of its own, and starts at the token `first`.
 pub data Start { hundredths: Int, first: Int }
@@ -11,16 +11,9 @@ pub data Start { hundredths: Int, first: Int }
 // As in "one hundred and twenty-five (125)".
 const longest_number = 9
 
-// `all` has every figure in the sentence.
-pub fn fails_to_rise(sentence: Sentence, figure: Figure, all: [Figure]) -> Bool {
-  size = hundredths(figure.amount)
-  (end_before(sentence, figure, all) is some(low) and low >= size)
-    or (end_after(sentence, figure, all) is some(high) and high <= size)
-}
-
-// The 60 in "expect 60 to 90 minutes".
-pub fn start_before(sentence: Sentence, figure: Figure) -> Start? {
-  end = try gap_before(sentence, figure.first)
+// The 60 in "expect 60 to 90 minutes", where `figure_at` is the position of the 90.
+pub fn start_before(sentence: Sentence, figure_at: Int) -> Start? {
+  end = try gap_before(sentence, figure_at)
   for first in max(end - longest_number, 0)..end {
     if numbers.read(sentence, first) is some(number) and number.end >= end {
       // A sentence that opens with "Session 2 - " is surely a label.
@@ -36,34 +29,16 @@ pub fn start_before(sentence: Sentence, figure: Figure) -> Start? {
   none
 }
 
-fn hundredths(amount: Amount) -> Int {
-  match amount {
-    :minutes(count) | :under(count) | :sessions(count) => count * 100
-    :credits(credits) => credits.units
-  }
-}
-
-fn end_before(sentence: Sentence, figure: Figure, all: [Figure]) -> Int? {
-  end = try gap_before(sentence, figure.first)
-  other = all.first_where(it => it.first < end <= it.end)
-    else return start_before(sentence, figure)?.hundredths
-  if other.amount.is_like(figure.amount) { hundredths(other.amount) } else { none }
-}
-
-fn end_after(sentence: Sentence, figure: Figure, all: [Figure]) -> Int? {
-  first = try gap_after(sentence, figure.end)
-  if all.first_where(it => it.first <= first < it.end) is some(other) {
-    return if other.amount.is_like(figure.amount) { hundredths(other.amount) } else { none }
-  }
-
-  // The 25 in "10 minutes - 25 questions" has a unit of its own.
+// The hundredths of a number that has no unit of its own, as the 25 in "10 minutes - 25 questions"
+// has.
+pub fn bare_number_at(sentence: Sentence, first: Int) -> Int? {
   number = try numbers.read(sentence, first)
   next = sentence.word(number.end)
   if next is "" | "!" | ";" | ")" or is_filler(next) { number.hundredths } else { none }
 }
 
 // Where the words that join a range start, if they end here.
-fn gap_before(sentence: Sentence, end: Int) -> Int? {
+pub fn gap_before(sentence: Sentence, end: Int) -> Int? {
   var first = end, is_joined = false
   while is_joiner(sentence, first - 1) or is_filler(sentence.word(first - 1)) {
     first -= 1
@@ -74,7 +49,7 @@ fn gap_before(sentence: Sentence, end: Int) -> Int? {
 }
 
 // Where the words that join a range end, if they start here.
-fn gap_after(sentence: Sentence, first: Int) -> Int? {
+pub fn gap_after(sentence: Sentence, first: Int) -> Int? {
   var end = first, is_joined = false
   while is_joiner(sentence, end) or is_filler(sentence.word(end)) {
     if is_joiner(sentence, end) { is_joined = true }
@@ -99,5 +74,5 @@ const fillers: List<Text> = [
 ]
 
 fn is_filler(word: Str) -> Bool {
-  numbers.is_mark(word) or numbers.is_hedge(word) or fillers.has(word)
+  vocabulary.is_mark(word) or vocabulary.is_hedge(word) or fillers.has(word)
 }

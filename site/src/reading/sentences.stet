@@ -48,6 +48,11 @@ pub fn Sentence.are_together(self, first: Int, last: Int) -> Bool {
   0 <= first <= last < @tokens.size and not @tokens[first + 1..last + 1].any(it => it.follows_break)
 }
 
+// Steps over this word if it's there.
+pub fn Sentence.past(self, at: Int, word: Str) -> Int {
+  if @word(at) == word { at + 1 } else { at }
+}
+
 pub fn Sentence.has_at(self, at: Int, words: [Text]) -> Bool {
   for offset, word in words {
     if @word(at + offset) != word { return false }

@@ -2,6 +2,7 @@
 import ./bounds
 import ./contexts
 import ./figures { Amount }
+import ./guessing
 import ./sentences
 import ./spans { Source, Span }
 import ./subjects { Subject }
@@ -54,18 +55,22 @@ pub fn guesses(source: Source, text: Str, task_names: [Text]) -> List<Statement>
     all = figures.find(sentence)
     is_beside_unread_time = not all.is_empty() and unread.has_time_outside(sentence, all)
     for figure in all {
-      bound = bounds.before(sentence, figure)
+      bound = if figure.amount is :under(_) { bounds.before(sentence, figure.first) } else { none }
       (from, to) = sentence.span(bound?.first else figure.first, figure.end)
       found.push(Statement {
         source,
         amount: figure.amount,
-        subject: subjects.guess(sentence, figure, all, task_names),
+        subject: guessing.subject_of(sentence, figure, all, task_names),
         reply: :unanswered,
         from,
         to,
         quote: text[from..to],
         bare: text[sentence.tokens[figure.first].from..to],
-        fix_prefix: if bound is some(it) { bounds.eased(text, sentence, it, figure) } else { "" },
+        fix_prefix: if bound is some(it) {
+          bounds.eased(text, sentence, it, figure.first)
+        } else {
+          ""
+        },
         sentence: sentence.quoted(text),
         is_beside_unread_time,
         passage: (previous_start, stop),

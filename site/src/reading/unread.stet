@@ -1,6 +1,7 @@
 // Finds the sentences that speak of minutes or hours where no figure was read.
 import ./figures { Figure }
 import ./sentences { Sentence }
+import ./vocabulary
 
 spec fn has_unread_time(sentence: Sentence) -> Bool {
   any at, token in sentence.tokens {
@@ -36,5 +37,5 @@ pub fn has_time_outside(sentence: Sentence, all: [Figure]) -> Bool {
 
 // An "h" by itself is seldom an hour.
 fn is_time_word(word: Str) -> Bool {
-  figures.is_minute_word(word) or (figures.is_hour_word(word) and word != "h")
+  vocabulary.is_minute_word(word) or (vocabulary.is_hour_word(word) and word != "h")
 }

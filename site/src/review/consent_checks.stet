@@ -1,10 +1,10 @@
 // Checks the words of the consent sheet and the listing against the design and the credit.
-import ../reading/figures
 import ../reading/rewording
 import ../reading/spans { Source }
 import ../reading/statements { Statement }
 import ../reading/subjects { Subject }
 import ../reading/unread
+import ../reading/vocabulary
 import ../rules/credit { Credits }
 import ../rules/design { Design }
 import ../rules/promises { Verdict }
@@ -126,7 +126,7 @@ fn say_credits(study: Study, statement: Statement, credits: Credits) -> Fix? {
   if not (quote.contains("credit") or quote.contains("point")) { return none }
 
   kinds =
-    statement.quote.words().list().filter(word => figures.describes_credit(word.lower_ascii()))
+    statement.quote.words().list().filter(word => vocabulary.describes_credit(word.lower_ascii()))
   unit = if credits == 1 { "credit" } else { "credits" }
   say(
     study,
