@@ -62,8 +62,8 @@ fn follows_verb_of_length(figure: Figure, clause: Clause) -> Bool {
 
 // As in "the session ends 30 minutes after you arrive".
 fn follows_verb_of_ending(sentence: Sentence, figure: Figure) -> Bool {
-  is_rough =
-    sentence.word(figure.first - 1) is "about" | "around" | "roughly" | "approximately" | "within"
+  lead = sentence.word(figure.first - 1)
+  is_rough = vocabulary.means_about(lead) or lead == "within"
   at = figure.first - (if is_rough { 2 } else { 1 })
   sentence.word(at) is "end" | "ends" | "finish" | "finishes"
     or (sentence.word(at) == "over" and sentence.word(at - 1) is "be" | "is")

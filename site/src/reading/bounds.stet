@@ -18,7 +18,7 @@ pub fn before(sentence: Sentence, time_at: Int) -> Bound? {
 pub fn eased(text: Str, sentence: Sentence, bound: Bound, time_at: Int) -> Text? {
   if sentence.tokens[..bound.first].any(token => is_denial(token.word)) { return none }
   for at in bound.end..time_at {
-    if not is_filler(sentence, at) { return none }
+    if not vocabulary.may_follow_bound(sentence, at) { return none }
   }
 
   (from, to) = sentence.span(bound.first, bound.end)
@@ -28,7 +28,7 @@ pub fn eased(text: Str, sentence: Sentence, bound: Bound, time_at: Int) -> Text?
 
 fn leading_to(sentence: Sentence, time_at: Int) -> Bound? {
   var end = time_at
-  while is_filler(sentence, end - 1) { end -= 1 }
+  while vocabulary.may_follow_bound(sentence, end - 1) { end -= 1 }
 
   start = match sentence.word(end - 1) {
     "under" => end - 1
@@ -38,15 +38,6 @@ fn leading_to(sentence: Sentence, time_at: Int) -> Bound? {
 
   first = with_degree(sentence, start)
   if is_denied(sentence, first) { none } else { Bound { first, end } }
-}
-
-// What may stand between a bound and its time.
-fn is_filler(sentence: Sentence, at: Int) -> Bool {
-  word = sentence.word(at)
-  vocabulary.is_mark(word)
-    or vocabulary.is_hedge(word)
-    or sentence.is_hyphen(at)
-    or word is "a" | "an"
 }
 
 // The position of the word before this one, over any marks and hyphens.

@@ -46,18 +46,28 @@ fn with_bound(sentence: Sentence, figure: Figure) -> Figure {
 }
 
 pub fn figure_at(sentence: Sentence, at: Int) -> Figure? {
-  // Most words start nothing, and one look for a number shows that.
-  word = sentence.word(at)
-  may_start = word is "between" | "a" | "an" | "hour" | "hourlong" | "single"
-    or word.has(':')
-    or numbers.read(sentence, at) is not none
-  if not may_start { return none }
+  // The shortcut misses nothing. Each form claims that `may_start` allows for it, so one that
+  // begins in a new way can't be proved until it's added there.
+  claim result == any_form_at(sentence, at)
 
+  if may_start(sentence, at) { any_form_at(sentence, at) } else { none }
+}
+
+// This is only for speed. Most words start nothing, and one look for a number shows that.
+fn may_start(sentence: Sentence, at: Int) -> Bool {
+  sentence.word(at) is "between" | "a" | "an" | "hour" | "hourlong" | "single"
+    or is_hour_word(sentence.word(at + 1))
+    or numbers.read(sentence, at) is not none
+}
+
+fn any_form_at(sentence: Sentence, at: Int) -> Figure? {
   time_range_at(sentence, at) else credits_at(sentence, at) else sessions_at(sentence, at)
 }
 
 // A range, such as "30 to 45 minutes", promises no more than its upper end.
 fn time_range_at(sentence: Sentence, first: Int) -> Figure? {
+  claim result is none or may_start(sentence, first)
+
   low_at = sentence.past(first, "between")
   low = time_at(sentence, low_at)
   low_end = low?.1 else (try numbers.read(sentence, low_at)).end
@@ -65,9 +75,9 @@ fn time_range_at(sentence: Sentence, first: Int) -> Figure? {
   is_joined = joiner is "to" | "-" | "or" or (low_at > first and joiner == "and")
 
   // "Day 1 - 30 minutes" is no range, and a fix that took it for one would erase the day's number.
-  is_label = low is none and low_at == first and not may_start_range(sentence, first, low_end)
+  may_be_range = low is not none or low_at > first or may_start_range(sentence, first, low_end)
   if is_joined
-      and not is_label
+      and may_be_range
       and time_at(sentence, low_end + 1) is some((high, end))
       and high >= (low?.0 else 0) {
     return Figure { amount: :minutes(high), first, end }
@@ -77,26 +87,19 @@ fn time_range_at(sentence: Sentence, first: Int) -> Figure? {
   Figure { amount: :minutes(minutes), first, end }
 }
 
-// Any word might name something that's numbered, so it's the words which lead to a length that are
-// listed. Either way, the time that's read is the same.
-const range_leads: List<Text> = [
-  ":", "(", ",", ".", "-", "—", "~", "a", "an", "the", "this", "is", "be", "for", "of", "in",
-  "from", "within", "about", "around", "roughly", "approximately", "only", "just", "take", "takes",
-  "taking", "last", "lasts", "lasting", "need", "needs", "require", "requires", "spend", "allow",
-  "involve", "involves", "per", "every", "each",
-]
-
 fn may_start_range(sentence: Sentence, first: Int, joiner_at: Int) -> Bool {
   // As in a numbered list.
   if first == 0 {
     return sentence.word(joiner_at) != "-" or sentence.is_hyphen(joiner_at)
   }
 
-  range_leads.has(sentence.word(first - 1))
+  vocabulary.leads_to_range(sentence.word(first - 1))
 }
 
 // Returns the minutes, and the position after them.
 fn time_at(sentence: Sentence, at: Int) -> (Int, Int)? {
+  claim result is none or may_start(sentence, at)
+
   if clock_time_at(sentence, at) is some(found) { return found }
 
   (hours, end) = hours_at(sentence, at) else return minutes_at(sentence, at)
@@ -202,6 +205,8 @@ fn past_credit_unit(sentence: Sentence, at: Int) -> Int? {
 }
 
 fn credits_at(sentence: Sentence, first: Int) -> Figure? {
+  claim result is none or may_start(sentence, first)
+
   // "A credit" counts only before a fraction, since it may be a credit card.
   if sentence.has_at(first, ["a", "credit"]) {
     total = try with_fraction(sentence, 100, first + 2)
@@ -216,8 +221,9 @@ fn credits_at(sentence: Sentence, first: Int) -> Figure? {
   }
 
   // As in "Credits: 2".
-  is_labeled = sentence.word(first - 2) is "credit" | "credits" and sentence.word(first - 1) == ":"
-  if is_labeled and sentence.word(number.end) is "" | "." {
+  follows_its_unit =
+    sentence.word(first - 2) is "credit" | "credits" and sentence.word(first - 1) == ":"
+  if follows_its_unit and sentence.word(number.end) is "" | "." {
     Figure { amount: :credits(Credits.units(number.hundredths)), first, end: number.end }
   } else {
     none
@@ -225,6 +231,8 @@ fn credits_at(sentence: Sentence, first: Int) -> Figure? {
 }
 
 fn sessions_at(sentence: Sentence, first: Int) -> Figure? {
+  claim result is none or may_start(sentence, first)
+
   number = if sentence.word(first) == "single" {
     Number { hundredths: 100, end: first + 1 }
   } else {

@@ -1,6 +1,6 @@
 // Finds a fraction in words or digits. Halves, thirds and quarters are read. Any other is still
 // found, so that its end isn't taken for a figure.
-import ./numerals { is_label }
+import ./numerals { is_label_or_price }
 import ./sentences { Sentence }
 import ./vocabulary
 
@@ -40,7 +40,8 @@ fn in_digits(sentence: Sentence, at: Int) -> Fraction? {
   (count, parts) = (try digits(word), try digits(sentence.word(at + 2)))
 
   // A slash that has a space before it may only part two things, as in "Session 1 / 2 hours".
-  is_divider = not sentence.is_attached(at + 1) and (count >= parts or is_label(sentence, at))
+  is_divider =
+    not sentence.is_attached(at + 1) and (count >= parts or is_label_or_price(sentence, at))
   if is_divider or not sentence.are_together(at, at + 2) { return none }
   share(count, parts, past_suffix(sentence, at + 3))
 }
@@ -57,6 +58,7 @@ fn sign(word: Str) -> (Int, Int)? {
   }
 }
 
+// A raised or lowered digit counts too.
 fn digits(word: Str) -> Int? {
   if (raised.find(word) else lowered.find(word)) is some(digit) { return digit }
   word.parse_digits(10)
@@ -100,9 +102,9 @@ fn counted(sentence: Sentence, at: Int, is_added: Bool) -> Fraction? {
   is_together = sentence.are_together(at, bottom_first)
   is_fraction = bottom.is_plural or is_added or match word {
     "a" | "an" => next is "of" | "to" | "or" or sentence.word(bottom_first) is "half" | "quarter"
-    "one" => is_together or not is_label(sentence, at)
+    "one" => is_together or not is_label_or_price(sentence, at)
     else => bottom.parts > 2
-      and not is_label(sentence, at)
+      and not is_label_or_price(sentence, at)
       and (bottom_first > top.end or (next == "of" and is_together))
   }
 
@@ -173,7 +175,7 @@ pub fn run_into(sentence: Sentence, first: Int) -> Bool {
   if follows_point(sentence, first) { return true }
 
   var end = first
-  while is_glue(sentence, end - 1) { end -= 1 }
+  while vocabulary.may_follow_fraction(sentence, end - 1) { end -= 1 }
 
   if sentence.tokens[end..first].any(token => token.word == "of") {
     word = sentence.word(end - 1)
@@ -182,15 +184,6 @@ pub fn run_into(sentence: Sentence, first: Int) -> Bool {
   } else {
     sentence.word(first) is "an" | "hour" and ends_at(sentence, end)
   }
-}
-
-// What may stand between a fraction and what it's a share of.
-fn is_glue(sentence: Sentence, at: Int) -> Bool {
-  word = sentence.word(at)
-  word is "of" | "(" | ")"
-    or vocabulary.is_mark(word)
-    or vocabulary.is_hedge(word)
-    or sentence.is_hyphen(at)
 }
 
 fn ends_at(sentence: Sentence, end: Int) -> Bool {

@@ -1,6 +1,6 @@
 // Reads all of a number: its numeral, any fraction, and the marks and words that dress it.
 import ./fractions
-import ./numerals { Number, is_label, plain_at }
+import ./numerals { Number, is_label_or_price, plain_at }
 import ./sentences { Sentence }
 import ./vocabulary { is_mark }
 
@@ -71,7 +71,7 @@ fn bare_at(sentence: Sentence, at: Int) -> Number? {
 fn stands_apart(sentence: Sentence, at: Int, end: Int, part_end: Int) -> Bool {
   is_joined = sentence.word(end) is "and" | "&"
     or (sentence.word(end) == "-" and fractions.after_and(sentence, end) is none)
-  if not is_joined or not is_label(sentence, at) { return false }
+  if not is_joined or not is_label_or_price(sentence, at) { return false }
 
   var unit_at = part_end
   while vocabulary.describes_credit(sentence.word(unit_at)) { unit_at += 1 }

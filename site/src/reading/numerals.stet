@@ -18,7 +18,7 @@ const tens: List<Text> = [
 const longest_numeral = 7
 
 // Whether the number here belongs to the word before it, as in "session 1" and "$5".
-pub fn is_label(sentence: Sentence, at: Int) -> Bool {
+pub fn is_label_or_price(sentence: Sentence, at: Int) -> Bool {
   lead = sentence.word(at - 1)
   (vocabulary.is_numbered_word(lead) or lead is "$" | "£" | "€")
     and sentence.are_together(at - 1, at)

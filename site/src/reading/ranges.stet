@@ -3,7 +3,7 @@
 import ../rules/design { max_sessions }
 import ./numbers
 import ./sentences { Sentence }
-import ./vocabulary { is_session_word }
+import ./vocabulary { is_session_word, may_pad_range }
 
 // A number that has no unit of its own, and starts at the token `first`.
 pub data Start { hundredths: Int, first: Int }
@@ -16,13 +16,13 @@ pub fn start_before(sentence: Sentence, figure_at: Int) -> Start? {
   end = try gap_before(sentence, figure_at)
   for first in max(end - longest_number, 0)..end {
     if numbers.read(sentence, first) is some(number) and number.end >= end {
-      // A sentence that opens with "Session 2 - " is surely a label.
-      is_label = first == 1
+      // A sentence that opens with "Session 2 - " is surely a heading.
+      is_heading = first == 1
         and is_session_word(sentence.word(0))
         and number.hundredths <= max_sessions * 100
         and sentence.word(end) is "-" | "—"
         and not sentence.is_hyphen(end)
-      return if is_label { none } else { Start { hundredths: number.hundredths, first } }
+      return if is_heading { none } else { Start { hundredths: number.hundredths, first } }
     }
   }
 
@@ -34,13 +34,13 @@ pub fn start_before(sentence: Sentence, figure_at: Int) -> Start? {
 pub fn bare_number_at(sentence: Sentence, first: Int) -> Int? {
   number = try numbers.read(sentence, first)
   next = sentence.word(number.end)
-  if next is "" | "!" | ";" | ")" or is_filler(next) { number.hundredths } else { none }
+  if next is "" | "!" | ";" | ")" or may_pad_range(next) { number.hundredths } else { none }
 }
 
 // Where the words that join a range start, if they end here.
 pub fn gap_before(sentence: Sentence, end: Int) -> Int? {
   var first = end, is_joined = false
-  while is_joiner(sentence, first - 1) or is_filler(sentence.word(first - 1)) {
+  while is_joiner(sentence, first - 1) or may_pad_range(sentence.word(first - 1)) {
     first -= 1
     if is_joiner(sentence, first) { is_joined = true }
   }
@@ -51,7 +51,7 @@ pub fn gap_before(sentence: Sentence, end: Int) -> Int? {
 // Where the words that join a range end, if they start here.
 pub fn gap_after(sentence: Sentence, first: Int) -> Int? {
   var end = first, is_joined = false
-  while is_joiner(sentence, end) or is_filler(sentence.word(end)) {
+  while is_joiner(sentence, end) or may_pad_range(sentence.word(end)) {
     if is_joiner(sentence, end) { is_joined = true }
     end += 1
   }
@@ -65,14 +65,4 @@ fn is_joiner(sentence: Sentence, at: Int) -> Bool {
     "and" => sentence.tokens[..at].any(token => token.word is "between" | "least" | "minimum")
     else => false
   }
-}
-
-// As in "60 to as much as 90 minutes".
-const fillers: List<Text> = [
-  ",", "+", "up", "as", "much", "many", "long", "at", "most", "a", "maximum", "of", "no", "more",
-  "less", "fewer", "than", "under", "even", "maybe", "perhaps",
-]
-
-fn is_filler(word: Str) -> Bool {
-  vocabulary.is_mark(word) or vocabulary.is_hedge(word) or fillers.has(word)
 }
