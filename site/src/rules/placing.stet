@@ -3,6 +3,8 @@
 import ./design { Place, Seats }
 import ./term { Spacing }
 
+part placing_specs, placing_proofs
+
 // A session as the timetable sees it. It falls `offset` days after a recruit's start.
 pub data Visit { place: Place, seats: Seats, minutes: Int, offset: Size } where minutes >= 1
 
@@ -11,135 +13,6 @@ pub type Starts = List<Size>
 
 // `free` has the minutes that are left of each day, counting a wait after every slot.
 pub data Placement { placed: List<Starts>, free: List<Int> }
-
-pub spec fn are_in_order(visits: [Visit]) -> Bool {
-  every later in 0..visits.size {
-    every earlier in 0..later { visits[earlier].offset < visits[later].offset }
-  }
-}
-
-// Those who do a session on a day are those who started its offset earlier.
-pub spec fn due(visit: Visit, starts: [Size], day: Int) -> Int {
-  claim result >= 0
-
-  if 0 <= day - visit.offset < starts.size { starts[day - visit.offset] } else { 0 }
-}
-
-pub spec fn has_slots(visit: Visit, starts: [Size], day: Int) -> Bool {
-  visit.place == :lab and due(visit, starts, day) > 0
-}
-
-pub spec fn takes_part(visits: [Visit], starts: [Size], day: Int) -> Bool {
-  any visit in visits { has_slots(visit, starts, day) }
-}
-
-pub spec fn slots_for(visit: Visit, people: Int) -> Int {
-  claim result >= 0
-
-  if visit.place == :lab and people > 0 { people.ceil_div(visit.seats) } else { 0 }
-}
-
-// As `Spacing.stride`, for a length of any size.
-pub spec fn stride_of(visit: Visit, spacing: Spacing) -> Int {
-  minutes = visit.minutes + spacing.reset
-  if spacing.on_quarter_hour { minutes.ceil_div(15) * 15 } else { minutes }
-}
-
-// The minutes of the room that this many people take, where every slot counts up to the next
-// one's start.
-pub spec fn room_for(visit: Visit, spacing: Spacing, people: Int) -> Int {
-  claim result >= 0
-
-  slots_for(visit, people) * stride_of(visit, spacing)
-}
-
-pub spec fn load_of(visits: [Visit], spacing: Spacing, starts: [Size], day: Int) -> Int {
-  claim result >= 0
-
-  visits.sum(visit => room_for(visit, spacing, due(visit, starts, day)))
-}
-
-pub spec fn load(visits: [Visit], spacing: Spacing, placed: [Starts], day: Int) -> Int {
-  placed.sum(starts => load_of(visits, spacing, starts, day))
-}
-
-// Where a condition comes on a day that begins with `lead`.
-pub spec fn turn_of(condition: Int, lead: Int, conditions: Int) -> Int {
-  if condition >= lead { condition - lead } else { condition - lead + conditions }
-}
-
-// Whether this session and condition have the last slot of a day that begins with `lead`.
-pub spec fn comes_last(
-  visits: [Visit],
-  placed: [Starts],
-  day: Int,
-  lead: Int,
-  session: Size,
-  condition: Size,
-) -> Bool {
-  session < visits.size
-    and condition < placed.size
-    and has_slots(visits[session], placed[condition], day)
-    and every at, visit in visits {
-      every other, starts in placed {
-        if has_slots(visit, starts, day) {
-          turn_of(other, lead, placed.size) < turn_of(condition, lead, placed.size)
-            or (other == condition and at <= session)
-        }
-      }
-    }
-}
-
-// Whether a day's slots fit in this room, leaving out the wait after the last.
-pub spec fn holds(
-  visits: [Visit],
-  spacing: Spacing,
-  placed: [Starts],
-  day: Int,
-  lead: Int,
-  room: Int,
-) -> Bool {
-  over = load(visits, spacing, placed, day) - room
-  lead < placed.size
-    and (over <= 0 or every session, visit in visits {
-      every condition in 0..placed.size {
-        if comes_last(visits, placed, day, lead, session, condition) {
-          over <= spacing.wait_after(visit.minutes)
-        }
-      }
-    })
-}
-
-// Whether this condition has a slot that day, and the day would end in time if it came first.
-pub spec fn could_begin(
-  visits: [Visit],
-  spacing: Spacing,
-  placed: [Starts],
-  day: Int,
-  lead: Int,
-  room: Int,
-) -> Bool {
-  0 <= lead < placed.size
-    and takes_part(visits, placed[lead], day)
-    and holds(visits, spacing, placed, day, lead, room)
-}
-
-// A day fits if any of its conditions could begin it.
-spec fn day_fits(visits: [Visit], spacing: Spacing, placed: [Starts], day: Int, room: Int) -> Bool {
-  load(visits, spacing, placed, day) <= room
-    or any lead in 0..placed.size { could_begin(visits, spacing, placed, day, lead, room) }
-}
-
-pub spec fn all_fit(visits: [Visit], spacing: Spacing, placed: [Starts], room: [Size]) -> Bool {
-  every day, minutes in room { day_fits(visits, spacing, placed, day, minutes) }
-}
-
-// Whether these are the starts of this many recruits, whose sessions all fall within these days.
-pub spec fn starts_all(visits: [Visit], starts: [Size], recruits: Int, days: Int) -> Bool {
-  starts.size == days and starts.sum() == recruits and every start, count in starts {
-    count == 0 or every visit in visits { start + visit.offset < days }
-  }
-}
 
 pub fn Visit.people_on(self, starts: Starts, day: Size) -> Size {
   claim result == due(self, starts, day)
@@ -328,120 +201,4 @@ fn last_slot(visits: [Visit], placed: [Starts], day: Size, lead: Size) -> (Size,
   }
 
   panic("the day has no slots")
-}
-
-// The rest of this file proves that `free` keeps count of the room, and that a booking leaves the
-// other days as they were.
-
-spec fn cost(visit: Visit, spacing: Spacing, others: Int) -> Int {
-  if visit.place == :lab and others % visit.seats == 0 { stride_of(visit, spacing) } else { 0 }
-}
-
-spec fn cost_on(visits: [Visit], spacing: Spacing, start: Int, others: Int, day: Int) -> Int {
-  visits.sum(visit => if start + visit.offset == day { cost(visit, spacing, others) } else { 0 })
-}
-
-pub spec fn accounts_for(
-  visits: [Visit],
-  spacing: Spacing,
-  placed: [Starts],
-  free: [Int],
-  room: [Size],
-) -> Bool {
-  free.size == room.size
-    and every day in 0..room.size { load(visits, spacing, placed, day) + free[day] == room[day] }
-}
-
-proof fn one_more_person(visit: Visit, spacing: Spacing, others: Size) {
-  claim room_for(visit, spacing, others + 1)
-    == room_for(visit, spacing, others) + cost(visit, spacing, others)
-}
-
-spec fn has_one_more(before: [Size], after: [Size], start: Size) -> Bool {
-  start < before.size
-    and after.size == before.size
-    and every day in 0..before.size { after[day] == before[day] + Int(day == start) }
-}
-
-proof fn one_more_recruit(
-  visits: [Visit],
-  spacing: Spacing,
-  before: [Size],
-  after: [Size],
-  start: Size,
-  day: Int,
-) {
-  require has_one_more(before, after, start)
-  claim load_of(visits, spacing, after, day)
-    == load_of(visits, spacing, before, day) + cost_on(visits, spacing, start, before[start], day)
-
-  if visits.last() is some(visit) {
-    one_more_recruit(visits[..visits.size - 1], spacing, before, after, start, day)
-    one_more_person(visit, spacing, before[start])
-  }
-}
-
-proof fn one_more_start(
-  visits: [Visit],
-  spacing: Spacing,
-  before: [Starts],
-  after: [Starts],
-  condition: Size,
-  start: Size,
-) {
-  require condition < before.size and after.size == before.size
-  require after == before.with_item_at(condition, after[condition])
-  require has_one_more(before[condition], after[condition], start)
-  claim every day: Int {
-    load(visits, spacing, after, day)
-      == load(visits, spacing, before, day)
-        + cost_on(visits, spacing, start, before[condition][start], day)
-  } by {
-    one_more_recruit(visits, spacing, before[condition], after[condition], start, day)
-  }
-}
-
-proof fn other_days_still_fit(
-  visits: [Visit],
-  spacing: Spacing,
-  before: [Starts],
-  after: [Starts],
-  room: [Size],
-  condition: Size,
-  start: Size,
-) {
-  require condition < before.size and after.size == before.size
-  require after == before.with_item_at(condition, after[condition])
-  require has_one_more(before[condition], after[condition], start)
-  require all_fit(visits, spacing, before, room)
-  claim every day, minutes in room {
-    day_fits(visits, spacing, after, day, minutes)
-      or any visit in visits { start + visit.offset == day }
-  } by {
-    one_more_start(visits, spacing, before, after, condition, start)
-    if every visit in visits { start + visit.offset != day } {
-      same_day(visits, spacing, before, after, day, minutes)
-    }
-  }
-}
-
-proof fn same_day(
-  visits: [Visit],
-  spacing: Spacing,
-  before: [Starts],
-  after: [Starts],
-  day: Int,
-  room: Int,
-) {
-  require after.size == before.size
-    and load(visits, spacing, after, day) == load(visits, spacing, before, day)
-  require every condition, starts in before {
-    every visit in visits { due(visit, after[condition], day) == due(visit, starts, day) }
-  }
-
-  claim every lead in 0..before.size {
-    if could_begin(visits, spacing, before, day, lead, room) {
-      could_begin(visits, spacing, after, day, lead, room)
-    }
-  }
 }
