@@ -1,5 +1,8 @@
 // Finds the day on which each recruit starts. Days are counted from the first day of testing, which
 // is day 0. The gaps are exact, so a recruit's start settles all of their sessions.
+//
+// Each function whose name begins with `check_` works out the spec function that has the rest of
+// its name. Those are in placing_specs.stet.
 import ./design { Place, Seats }
 import ./term { Spacing }
 
@@ -11,28 +14,20 @@ pub data Visit { place: Place, seats: Seats, minutes: Int, offset: Size } where 
 // How many of one condition's recruits start on each day.
 pub type Starts = List<Size>
 
-// `free` has the minutes that are left of each day, counting a wait after every slot.
-pub data Placement { placed: List<Starts>, free: List<Int> }
+// Who comes on which day, and how their slots are spaced. `placed` goes by condition.
+pub data Roster { visits: List<Visit>, spacing: Spacing, placed: List<Starts> }
 
-pub fn Visit.people_on(self, starts: Starts, day: Size) -> Size {
-  claim result == due(self, starts, day)
+// The lists go by day, and count minutes from the first time when a slot may start. `usable` runs
+// to closing. `used` runs to where one more slot would start, so it includes the pause after the
+// last slot. That pause isn't needed, and may run past closing.
+pub data Placement { roster: Roster, usable: List<Size>, used: List<Int> }
 
-  if @offset <= day < starts.size + @offset { starts[day - @offset] } else { 0 }
-}
-
-// The minutes of the room that one more person takes, after this many. A free seat takes none.
-fn Visit.cost_of_another(self, people: Size, spacing: Spacing) -> Int {
-  claim result == cost(self, spacing, people)
-
-  if @place == :lab and people % @seats == 0 { spacing.stride(@minutes) } else { 0 }
-}
-
-// Gives none if someone can't be placed. `room` has the minutes that each day can hold, where every
-// slot counts with a reset, and every slot but the last with its wait.
+// Takes the conditions in turn, and gives each recruit the earliest start that fits. It's none if
+// someone can't be placed.
 pub fn place(
   visits: [Visit],
   spacing: Spacing,
-  room: [Size],
+  usable: [Size],
   conditions: Size,
   recruits_each: Size,
 ) -> Placement? {
@@ -40,165 +35,170 @@ pub fn place(
 
   // Every recruit is placed, and no day is asked for more than it can hold.
   claim if result is some(it) {
-    it.placed.size == conditions
-      and (every starts in it.placed { starts_all(visits, starts, recruits_each, room.size) })
-      and accounts_for(visits, spacing, it.placed, it.free, room)
-      and all_fit(visits, spacing, it.placed, room)
+    it.is_for(visits, spacing, usable, conditions)
+      and (every starts in it.roster.placed {
+        starts_all(visits, starts, recruits_each, usable.size)
+      })
+      and it.counts_its_minutes()
+      and it.every_day_fits()
   }
 
-  var placed: List<Starts> = List.filled(conditions, List.filled(room.size, Size(0)))
-  var free: List<Int> = room.map(minutes => Int(minutes))
-  longest_wait =
-    visits.filter(it => it.place == :lab).map(it => spacing.wait_after(it.minutes)).max() else 0
+  nobody = List.filled(conditions, List.filled(usable.size, Size(0)))
+  var placement = Placement {
+    roster: Roster { visits, spacing, placed: nobody },
+    usable,
+    used: List.filled(usable.size, 0),
+  }
 
-  // The room only fills up, so a day that was no good for a condition needn't be tried again.
+  longest_pause =
+    visits.filter(it => it.place == :lab).map(it => spacing.pause_after(it.minutes)).max() else 0
+
+  // The lab only fills up, so a day that was no good for a condition needn't be tried again.
   var earliest = List.filled(conditions, Size(0))
-  prove every day in 0..room.size { load(visits, spacing, placed, day) == 0 }
+  prove every day in 0..usable.size { placement.roster.load_on(day) == 0 }
 
   for round in 0..recruits_each {
     for condition in 0..conditions {
-      invariant placed.size == conditions and accounts_for(visits, spacing, placed, free, room)
-      invariant every at, starts in placed {
-        starts_all(visits, starts, round + Int(at < condition), room.size)
+      invariant placement.is_for(visits, spacing, usable, conditions)
+      invariant placement.counts_its_minutes() and placement.every_day_fits()
+      invariant every at, starts in placement.roster.placed {
+        starts_all(visits, starts, round + Int(at < condition), usable.size)
       }
 
-      invariant all_fit(visits, spacing, placed, room)
-
-      loop {
-        invariant placed.size == conditions and accounts_for(visits, spacing, placed, free, room)
-        invariant all_fit(visits, spacing, placed, room)
-        invariant every at, starts in placed {
-          starts_all(visits, starts, round + Int(at < condition), room.size)
-        }
-
-        start = try first_chance(
-          visits,
-          spacing,
-          free,
-          longest_wait,
-          placed[condition],
-          earliest[condition],
-        )
-        earliest[condition] = start
-        others = placed[condition][start]
-        book(visits, spacing, edit free, start, others, 1)
-        spec before = placed
-        placed[condition][start] += 1
-        proof one_more_start(visits, spacing, before, placed, condition, start)
-
-        if visits.all(it => fits(visits, spacing, placed, free, start + it.offset)) {
-          proof other_days_still_fit(visits, spacing, before, placed, room, condition, start)
-          break
-        }
-
-        book(visits, spacing, edit free, start, others, -1)
-        placed[condition][start] -= 1
-        earliest[condition] += 1
-      }
+      earliest[condition] =
+        try placement.book_earliest(condition, earliest[condition], longest_pause)
     }
   }
 
-  Placement { placed, free }
+  placement
 }
 
-// The first start that would fit if each of its days ended with the longest wait.
-fn first_chance(
-  visits: [Visit],
-  spacing: Spacing,
-  free: [Int],
-  longest_wait: Int,
-  starts: Starts,
-  from: Size,
-) -> Size? {
-  claim if result is some(day) {
-    day < free.size and every visit in visits { day + visit.offset < free.size }
+// Books one recruit at the first start that fits, trying those from `from` on, and returns it.
+fn Placement.book_earliest(edit self, condition: Size, from: Size, longest_pause: Int) -> Size? {
+  proved require are_in_order(@roster.visits) and condition < @roster.placed.size
+  proved require @counts_its_minutes() and @every_day_fits()
+  claim if result is some(start) {
+    @counts_its_minutes()
+      and @every_day_fits()
+      and @usable == old @usable
+      and @roster.adds_one_to(old @roster, condition, start)
+      and every visit in @roster.visits { start + visit.offset < @usable.size }
   }
 
-  for start in from..free.size {
-    others = starts[start]
-    has_room = visits.all(
-      visit => start + visit.offset < free.size
-        and visit.cost_of_another(others, spacing) <= free[start + visit.offset] + longest_wait
-    )
-    if has_room { return start }
+  for start in from..@usable.size {
+    invariant self == old self
+
+    // Which slot ends a day can depend on this recruit, so they're counted while the days are
+    // tried.
+    others = @roster.placed[condition][start]
+    @roster.placed[condition][start] += 1
+    proof one_more_start(old @roster, @roster, condition, start)
+    proof each_day_has_one_visit(@roster.visits, @roster.spacing, start, others)
+
+    if @has_room(start, others, longest_pause) {
+      proof other_days_still_fit(old self, @roster, condition, start)
+      @use_room(start, others)
+      return start
+    }
+
+    @roster.placed[condition][start] = others
   }
 
   none
 }
 
-// Takes the room for one more recruit, who starts on the same day as `others` of their condition.
-// With a `sign` of -1, it gives that room back.
-fn book(
-  visits: [Visit],
-  spacing: Spacing,
-  edit free: List<Int>,
-  start: Size,
-  others: Size,
-  sign: Int,
-) {
-  claim free.size == old free.size
-  claim every day in 0..free.size {
-    free[day] == (old free)[day] - sign * cost_on(visits, spacing, start, others, day)
+// Whether each of the newest recruit's days fits, where `others` of their condition have the same
+// start. The recruit is in the roster, but not yet in `used`.
+fn Placement.has_room(self, start: Size, others: Size, longest_pause: Int) -> Bool {
+  proved require @used.size == @usable.size and every visit in @roster.visits {
+    day = start + visit.offset
+    day >= @used.size or @roster.load_on(day) == @used[day] + cost(visit, @roster.spacing, others)
   }
 
-  for visit in visits {
-    free[start + visit.offset] -= sign * visit.cost_of_another(others, spacing)
+  claim if result {
+    every visit in @roster.visits {
+      day = start + visit.offset
+      day < @usable.size and @roster.day_fits(day, @usable[day])
+    }
+  }
+
+  @roster.visits.all(visit => {
+    day = start + visit.offset
+    if day >= @usable.size { return false }
+    used = @used[day] + visit.cost_of_another(others, @roster.spacing)
+
+    // A day that's over by more than the longest pause needn't be tried in any order.
+    used - longest_pause <= @usable[day] and @roster.check_day_fits(day, used, @usable[day])
+  })
+}
+
+fn Placement.use_room(edit self, start: Size, others: Size) {
+  claim identical(self, Placement { ..old self, used: @used }) and @used.size == old @used.size
+  claim every day in 0..@used.size {
+    @used[day] == (old @used)[day] + cost_on(@roster.visits, @roster.spacing, start, others, day)
+  }
+
+  for visit in @roster.visits {
+    @used[start + visit.offset] += visit.cost_of_another(others, @roster.spacing)
   }
 }
 
-fn fits(visits: [Visit], spacing: Spacing, placed: [Starts], free: [Int], day: Size) -> Bool {
-  proved require day < free.size
-  claim result
-    == day_fits(visits, spacing, placed, day, load(visits, spacing, placed, day) + free[day])
+fn Roster.check_day_fits(self, day: Size, used: Int, usable: Size) -> Bool {
+  proved require used == @load_on(day)
+  claim result == @day_fits(day, usable)
 
-  free[day] >= 0
-    or any lead in 0..placed.size { can_begin(visits, spacing, placed, day, lead, free[day]) }
+  used - @spacing.reset <= usable
+    or any lead in 0..@placed.size { @check_could_begin(day, lead, used, usable) }
 }
 
-pub fn has_a_slot(visits: [Visit], starts: Starts, day: Size) -> Bool {
+pub fn Roster.check_could_begin(self, day: Size, lead: Size, used: Int, usable: Size) -> Bool {
+  proved require lead < @placed.size and used == @load_on(day)
+  claim result == @could_begin(day, lead, usable)
+
+  if not check_takes_part(@visits, @placed[lead], day) { return false }
+  if used - @spacing.reset <= usable { return true }
+  (session, condition) = @last_slot(day, lead)
+  prove @comes_last(day, lead, session, condition)
+  used - @spacing.pause_after(@visits[session].minutes) <= usable
+}
+
+pub fn check_takes_part(visits: [Visit], starts: Starts, day: Size) -> Bool {
   claim result == takes_part(visits, starts, day)
 
   visits.any(it => it.place == :lab and it.people_on(starts, day) > 0)
 }
 
-// `free` counts a wait after every slot, but a day's last slot needs none.
-pub fn can_begin(
-  visits: [Visit],
-  spacing: Spacing,
-  placed: [Starts],
-  day: Size,
-  lead: Size,
-  free: Int,
-) -> Bool {
-  proved require lead < placed.size
-  claim result
-    == could_begin(visits, spacing, placed, day, lead, load(visits, spacing, placed, day) + free)
-
-  if not has_a_slot(visits, placed[lead], day) { return false }
-  if free >= 0 { return true }
-  (session, condition) = last_slot(visits, placed, day, lead)
-  prove comes_last(visits, placed, day, lead, session, condition)
-  free + spacing.wait_after(visits[session].minutes) >= 0
-}
-
 // The session and the condition that end a day which begins with `lead`.
-fn last_slot(visits: [Visit], placed: [Starts], day: Size, lead: Size) -> (Size, Size) {
-  proved require lead < placed.size
-  claim comes_last(visits, placed, day, lead, result.0, result.1)
+fn Roster.last_slot(self, day: Size, lead: Size) -> (Size, Size) {
+  proved require lead < @placed.size
+  claim @comes_last(day, lead, result.0, result.1)
 
-  for turn in reverse 0..placed.size {
+  for turn in reverse 0..@placed.size {
     // No condition that comes later in the round has a slot.
-    invariant every other, starts in placed {
-      turn_of(other, lead, placed.size) <= turn or not takes_part(visits, starts, day)
+    invariant every other, starts in @placed {
+      turn_of(other, lead, @placed.size) <= turn or not takes_part(@visits, starts, day)
     }
 
-    condition = (lead + turn) % placed.size
-    starts = placed[condition]
-    for session in reverse 0..visits.size {
-      visit = visits[session]
+    condition = (lead + turn) % @placed.size
+    starts = @placed[condition]
+    for session in reverse 0..@visits.size {
+      visit = @visits[session]
       if visit.place == :lab and visit.people_on(starts, day) > 0 { return (session, condition) }
     }
   }
 
   panic("the day has no slots")
+}
+
+pub fn Visit.people_on(self, starts: Starts, day: Size) -> Size {
+  claim result == due(self, starts, day)
+
+  if @offset <= day < starts.size + @offset { starts[day - @offset] } else { 0 }
+}
+
+// The minutes of the lab that one more person takes, after this many. A free seat takes none.
+fn Visit.cost_of_another(self, people: Size, spacing: Spacing) -> Int {
+  claim result == cost(self, spacing, people)
+
+  if @place == :lab and people % @seats == 0 { spacing.stride(@minutes) } else { 0 }
 }

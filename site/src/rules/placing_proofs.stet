@@ -1,4 +1,5 @@
-// Proves that `free` keeps count of the room, and that a booking leaves the other days as they were.
+// Proves that `used` keeps count of the minutes, and that a booking leaves the other days as they
+// were.
 part of placing
 
 spec fn cost(visit: Visit, spacing: Spacing, others: Int) -> Int {
@@ -38,67 +39,67 @@ proof fn one_more_recruit(
   }
 }
 
-proof fn one_more_start(
-  visits: [Visit],
-  spacing: Spacing,
-  before: [Starts],
-  after: [Starts],
-  condition: Size,
-  start: Size,
-) {
-  require condition < before.size and after.size == before.size
-  require after == before.with_item_at(condition, after[condition])
-  require has_one_more(before[condition], after[condition], start)
+spec fn Roster.adds_one_to(self, before: Roster, condition: Size, start: Size) -> Bool {
+  @visits == before.visits
+    and @spacing == before.spacing
+    and condition < before.placed.size
+    and @placed.size == before.placed.size
+    and @placed == before.placed.with_item_at(condition, @placed[condition])
+    and has_one_more(before.placed[condition], @placed[condition], start)
+}
+
+proof fn one_more_start(before: Roster, after: Roster, condition: Size, start: Size) {
+  require after.adds_one_to(before, condition, start)
   claim every day: Int {
-    load(visits, spacing, after, day)
-      == load(visits, spacing, before, day)
-        + cost_on(visits, spacing, start, before[condition][start], day)
+    after.load_on(day)
+      == before.load_on(day)
+        + cost_on(before.visits, before.spacing, start, before.placed[condition][start], day)
   } by {
-    one_more_recruit(visits, spacing, before[condition], after[condition], start, day)
+    one_more_recruit(
+      before.visits,
+      before.spacing,
+      before.placed[condition],
+      after.placed[condition],
+      start,
+      day,
+    )
   }
 }
 
-proof fn other_days_still_fit(
-  visits: [Visit],
-  spacing: Spacing,
-  before: [Starts],
-  after: [Starts],
-  room: [Size],
-  condition: Size,
-  start: Size,
-) {
-  require condition < before.size and after.size == before.size
-  require after == before.with_item_at(condition, after[condition])
-  require has_one_more(before[condition], after[condition], start)
-  require all_fit(visits, spacing, before, room)
-  claim every day, minutes in room {
-    day_fits(visits, spacing, after, day, minutes)
-      or any visit in visits { start + visit.offset == day }
+// No two of a recruit's sessions fall on one day.
+proof fn each_day_has_one_visit(visits: [Visit], spacing: Spacing, start: Size, others: Size) {
+  require are_in_order(visits)
+  claim every visit in visits {
+    cost_on(visits, spacing, start, others, start + visit.offset) == cost(visit, spacing, others)
+  }
+
+  if not visits.is_empty() {
+    each_day_has_one_visit(visits[..visits.size - 1], spacing, start, others)
+  }
+}
+
+proof fn other_days_still_fit(before: Placement, after: Roster, condition: Size, start: Size) {
+  require after.adds_one_to(before.roster, condition, start) and before.every_day_fits()
+  claim every day, minutes in before.usable {
+    after.day_fits(day, minutes) or any visit in after.visits { start + visit.offset == day }
   } by {
-    one_more_start(visits, spacing, before, after, condition, start)
-    if every visit in visits { start + visit.offset != day } {
-      same_day(visits, spacing, before, after, day, minutes)
+    one_more_start(before.roster, after, condition, start)
+    if every visit in after.visits { start + visit.offset != day } {
+      same_day(before.roster, after, day, minutes)
     }
   }
 }
 
-proof fn same_day(
-  visits: [Visit],
-  spacing: Spacing,
-  before: [Starts],
-  after: [Starts],
-  day: Int,
-  room: Int,
-) {
-  require after.size == before.size
-    and load(visits, spacing, after, day) == load(visits, spacing, before, day)
-  require every condition, starts in before {
-    every visit in visits { due(visit, after[condition], day) == due(visit, starts, day) }
+proof fn same_day(before: Roster, after: Roster, day: Int, usable: Int) {
+  require after.visits == before.visits and after.spacing == before.spacing
+  require after.placed.size == before.placed.size and after.load_on(day) == before.load_on(day)
+  require every condition, starts in before.placed {
+    every visit in before.visits {
+      due(visit, after.placed[condition], day) == due(visit, starts, day)
+    }
   }
 
-  claim every lead in 0..before.size {
-    if could_begin(visits, spacing, before, day, lead, room) {
-      could_begin(visits, spacing, after, day, lead, room)
-    }
+  claim every lead in 0..before.placed.size {
+    if before.could_begin(day, lead, usable) { after.could_begin(day, lead, usable) }
   }
 }

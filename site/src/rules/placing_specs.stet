@@ -52,75 +52,60 @@ pub spec fn load(visits: [Visit], spacing: Spacing, placed: [Starts], day: Int) 
   placed.sum(starts => load_of(visits, spacing, starts, day))
 }
 
+pub spec fn Roster.load_on(self, day: Int) -> Int { load(@visits, @spacing, @placed, day) }
+
 // Where a condition comes on a day that begins with `lead`.
 pub spec fn turn_of(condition: Int, lead: Int, conditions: Int) -> Int {
   if condition >= lead { condition - lead } else { condition - lead + conditions }
 }
 
 // Whether this session and condition have the last slot of a day that begins with `lead`.
-pub spec fn comes_last(
-  visits: [Visit],
-  placed: [Starts],
-  day: Int,
-  lead: Int,
-  session: Size,
-  condition: Size,
-) -> Bool {
-  session < visits.size
-    and condition < placed.size
-    and has_slots(visits[session], placed[condition], day)
-    and every at, visit in visits {
-      every other, starts in placed {
+pub spec fn Roster.comes_last(self, day: Int, lead: Int, session: Size, condition: Size) -> Bool {
+  session < @visits.size
+    and condition < @placed.size
+    and has_slots(@visits[session], @placed[condition], day)
+    and every at, visit in @visits {
+      every other, starts in @placed {
         if has_slots(visit, starts, day) {
-          turn_of(other, lead, placed.size) < turn_of(condition, lead, placed.size)
+          turn_of(other, lead, @placed.size) < turn_of(condition, lead, @placed.size)
             or (other == condition and at <= session)
         }
       }
     }
 }
 
-// Whether a day's slots fit in this room, leaving out the wait after the last.
-pub spec fn holds(
-  visits: [Visit],
-  spacing: Spacing,
-  placed: [Starts],
-  day: Int,
-  lead: Int,
-  room: Int,
-) -> Bool {
-  over = load(visits, spacing, placed, day) - room
-  lead < placed.size
-    and (over <= 0 or every session, visit in visits {
-      every condition in 0..placed.size {
-        if comes_last(visits, placed, day, lead, session, condition) {
-          over <= spacing.wait_after(visit.minutes)
+// The next four build on each other, from one order of one day's slots up to the whole term.
+
+// Whether the last slot ends by closing, if the day's slots go round from `lead`. Every pause has
+// a reset in it, so a day that's over by no more than that ends in time in any order.
+pub spec fn Roster.ends_in_time(self, day: Int, lead: Int, usable: Int) -> Bool {
+  used = @load_on(day)
+  lead < @placed.size
+    and (used - @spacing.reset <= usable or every session, visit in @visits {
+      every condition in 0..@placed.size {
+        if @comes_last(day, lead, session, condition) {
+          used - @spacing.pause_after(visit.minutes) <= usable
         }
       }
     })
 }
 
 // Whether this condition has a slot that day, and the day would end in time if it came first.
-pub spec fn could_begin(
-  visits: [Visit],
-  spacing: Spacing,
-  placed: [Starts],
-  day: Int,
-  lead: Int,
-  room: Int,
-) -> Bool {
-  0 <= lead < placed.size
-    and takes_part(visits, placed[lead], day)
-    and holds(visits, spacing, placed, day, lead, room)
+pub spec fn Roster.could_begin(self, day: Int, lead: Int, usable: Int) -> Bool {
+  0 <= lead < @placed.size
+    and takes_part(@visits, @placed[lead], day)
+    and @ends_in_time(day, lead, usable)
 }
 
-// A day fits if any of its conditions could begin it.
-spec fn day_fits(visits: [Visit], spacing: Spacing, placed: [Starts], day: Int, room: Int) -> Bool {
-  load(visits, spacing, placed, day) <= room
-    or any lead in 0..placed.size { could_begin(visits, spacing, placed, day, lead, room) }
+// Whether the day ends in time in any order, as an empty one does, or some condition could begin
+// it.
+spec fn Roster.day_fits(self, day: Int, usable: Int) -> Bool {
+  @load_on(day) - @spacing.reset <= usable
+    or any lead in 0..@placed.size { @could_begin(day, lead, usable) }
 }
 
-pub spec fn all_fit(visits: [Visit], spacing: Spacing, placed: [Starts], room: [Size]) -> Bool {
-  every day, minutes in room { day_fits(visits, spacing, placed, day, minutes) }
+pub spec fn Placement.every_day_fits(self) -> Bool {
+  every day, minutes in @usable { @roster.day_fits(day, minutes) }
 }
 
 // Whether these are the starts of this many recruits, whose sessions all fall within these days.
@@ -130,13 +115,22 @@ pub spec fn starts_all(visits: [Visit], starts: [Size], recruits: Int, days: Int
   }
 }
 
-pub spec fn accounts_for(
+// Whether it has an entry for every day, and `used` is what the roster's slots come to.
+pub spec fn Placement.counts_its_minutes(self) -> Bool {
+  @used.size == @usable.size
+    and (every starts in @roster.placed { starts.size == @usable.size })
+    and every day in 0..@usable.size { @used[day] == @roster.load_on(day) }
+}
+
+pub spec fn Placement.is_for(
+  self,
   visits: [Visit],
   spacing: Spacing,
-  placed: [Starts],
-  free: [Int],
-  room: [Size],
+  usable: [Size],
+  conditions: Int,
 ) -> Bool {
-  free.size == room.size
-    and every day in 0..room.size { load(visits, spacing, placed, day) + free[day] == room[day] }
+  @roster.visits == visits
+    and @roster.spacing == spacing
+    and @usable == usable
+    and @roster.placed.size == conditions
 }

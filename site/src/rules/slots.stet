@@ -25,7 +25,7 @@ pub fn Timetable.slots_on(self, day: Size) -> List<Slot> {
   claim if result.first() is some(first) { first.group.condition == @leads[day] }
 
   // They hold everyone who is due in the lab that day, in their own condition, and nobody else.
-  claim @hold(result.map(slot => slot.group), day, 0, @placed.size)
+  claim @seat_just_those_due(result.map(slot => slot.group), day, 0, @placed.size)
 
   // They're the slots and the minutes that the request asks for.
   claim result.size == @slot_counts[day]
@@ -82,7 +82,7 @@ spec fn Timetable.can_share_a_slot(self, group: Group) -> Bool {
 }
 
 // Whether these groups have just those who are due in the lab, of the conditions in `from..to`.
-spec fn Timetable.hold(self, groups: [Group], day: Int, from: Int, to: Int) -> Bool {
+spec fn Timetable.seat_just_those_due(self, groups: [Group], day: Int, from: Int, to: Int) -> Bool {
   every session, visit in @visits {
     every condition, starts in @placed {
       people_in(groups, session, condition)
@@ -104,7 +104,7 @@ spec fn Timetable.minutes_of(self, groups: [Group], spacing: Spacing) -> Int {
 // Whether they do that in just the slots that were counted for those conditions.
 spec fn Timetable.are_booked(self, groups: [Group], day: Int, from: Int, to: Int) -> Bool {
   0 <= from <= to <= @placed.size
-    and @hold(groups, day, from, to)
+    and @seat_just_those_due(groups, day, from, to)
     and (every group in groups { @can_share_a_slot(group) })
     and groups.size == slots_needed(@visits, @placed[from..to], day)
     and @minutes_of(groups, back_to_back) == load(@visits, back_to_back, @placed[from..to], day)
@@ -135,7 +135,7 @@ fn Timetable.lab_groups(self, day: Size) -> List<Group> {
   require day < @openings.size
   claim @are_booked(result, day, 0, @placed.size)
   claim if result.last() is some(last) {
-    placing.comes_last(@visits, @placed, day, @leads[day], last.session, last.condition)
+    @roster().comes_last(day, @leads[day], last.session, last.condition)
   }
 
   claim if result.first() is some(first) { first.condition == @leads[day] }

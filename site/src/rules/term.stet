@@ -47,8 +47,8 @@ pub fn Spacing.next_start(self, time: Int) -> Int {
 // The minutes from the start of a slot of this length to the start of the next.
 pub fn Spacing.stride(self, minutes: Int) -> Int { @next_start(minutes + @reset) }
 
-// The part of that which comes after the reset.
-pub fn Spacing.wait_after(self, minutes: Int) -> Int { @stride(minutes) - minutes - @reset }
+// The part of that which comes after the slot: its reset, and any wait for a quarter hour.
+pub fn Spacing.pause_after(self, minutes: Int) -> Int { @stride(minutes) - minutes }
 
 // The minutes from a day's first start until closing.
 pub fn Spacing.usable_minutes(self, hours: Opening) -> Size {

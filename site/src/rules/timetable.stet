@@ -2,8 +2,8 @@
 import time { Date }
 import ./design { Design }
 import ./placing {
-  Placement, Starts, Visit, are_in_order, due, has_slots, holds, load, load_of, slots_for,
-  starts_all, takes_part,
+  Roster, Starts, Visit, are_in_order, due, has_slots, load, load_of, slots_for, starts_all,
+  takes_part,
 }
 import ./study { Study }
 import ./term { Opening, Spacing, Term, back_to_back }
@@ -39,14 +39,21 @@ pub type Timetable {
   claim @leads.size == @openings.size
   claim every starts in @placed { starts_all(@visits, starts, starts.sum(), @openings.size) }
   claim every day, opening in @openings {
-    holds(@visits, @term.spacing(), @placed, day, @leads[day], room_in(opening, @term.spacing()))
-      and @slot_counts[day] == slots_needed(@visits, @placed, day)
+    Roster { visits: @visits, spacing: @term.spacing(), placed: @placed }.ends_in_time(
+      day,
+      @leads[day],
+      usable_in(opening, @term.spacing()),
+    ) and @slot_counts[day] == slots_needed(@visits, @placed, day)
   }
   claim every day, lead in @leads {
     every starts in @placed {
       if takes_part(@visits, starts, day) { takes_part(@visits, @placed[lead], day) }
     }
   }
+
+spec fn Timetable.roster(self) -> Roster {
+  Roster { visits: @visits, spacing: @term.spacing(), placed: @placed }
+}
 
 spec fn slots_needed(visits: [Visit], placed: [Starts], day: Int) -> Int {
   placed.sum(starts => slots_needed_by(visits, starts, day))
@@ -106,9 +113,8 @@ pub fn lay_out(study: Study) -> Timetable? {
 
   // No condition begins a shared day while another that could begin it has waited longer.
   claim if result is some(table) {
-    spacing = study.term.spacing()
-    room = table.openings.map(opening => room_in(opening, spacing))
-    turns.are_fair(table.visits, spacing, table.placed, room, table.leads)
+    usable = table.openings.map(opening => usable_in(opening, study.term.spacing()))
+    turns.are_fair(table.roster(), usable, table.leads)
   }
 
   if not can_be_tried(study) { return none }
@@ -116,12 +122,13 @@ pub fn lay_out(study: Study) -> Timetable? {
   first_day = try term.first_day
   days = min(max_days, time.days_between(first_day, last_date) + 1)
   openings = List.filled_by(days, day => term.opening_on(date_after(first_day, day)))
-  room = openings.map(opening => room_in(opening, term.spacing()))
+  usable = openings.map(opening => usable_in(opening, term.spacing()))
   visits = visits_of(study.design)
   conditions = study.design.conditions.size
-  Placement { placed, free } =
-    try placing.place(visits, term.spacing(), room, conditions, study.target().recruits_each)
-  leads = turns.choose_leads(visits, term.spacing(), placed, free, room)
+  placement =
+    try placing.place(visits, term.spacing(), usable, conditions, study.target().recruits_each)
+  leads = turns.choose_leads(placement)
+  placed = take placement.roster.placed
   Timetable {
     term,
     first_day,
@@ -185,10 +192,9 @@ fn date_after(first_day: Date, days: Int) -> Date {
   Date.from_day_number(first_day.day_number() + days)
 }
 
-// The last slot of a day needs no reset, so the room counts as open for one reset longer.
-fn room_in(opening: Opening?, spacing: Spacing) -> Size {
+fn usable_in(opening: Opening?, spacing: Spacing) -> Size {
   hours = opening else return 0
-  spacing.usable_minutes(hours) + spacing.reset
+  spacing.usable_minutes(hours)
 }
 
 fn visits_of(design: Design) -> List<Visit> {
