@@ -88,14 +88,16 @@ fn Placement.book_earliest(edit self, condition: Size, from: Size, longest_pause
   for start in from..@usable.size {
     invariant self == old self
 
+    others = @roster.placed[condition][start]
+    overrun = @overrun(start, others, longest_pause) else continue
+
     // Which slot ends a day can depend on this recruit, so they're counted while the days are
     // tried.
-    others = @roster.placed[condition][start]
     @roster.placed[condition][start] += 1
     proof one_more_start(old @roster, @roster, condition, start)
     proof each_day_has_one_visit(@roster.visits, @roster.spacing, start, others)
 
-    if @has_room(start, others, longest_pause) {
+    if overrun <= @roster.spacing.reset or @fits_in_some_order(start, others) {
       proof other_days_still_fit(old self, @roster, condition, start)
       @use_room(start, others)
       return start
@@ -107,28 +109,45 @@ fn Placement.book_earliest(edit self, condition: Size, from: Size, longest_pause
   none
 }
 
-// Whether each of the newest recruit's days fits, where `others` of their condition have the same
-// start. The recruit is in the roster, but not yet in `used`.
-fn Placement.has_room(self, start: Size, others: Size, longest_pause: Int) -> Bool {
-  proved require @used.size == @usable.size and every visit in @roster.visits {
-    day = start + visit.offset
-    day >= @used.size or @roster.load_on(day) == @used[day] + cost(visit, @roster.spacing, others)
-  }
-
-  claim if result {
+// The most that `used` would pass `usable` on any day of one more recruit, where `others` of their
+// condition have the same start. It's none if no order of the slots could make up for that.
+fn Placement.overrun(self, start: Size, others: Size, longest_pause: Int) -> Int? {
+  proved require @used.size == @usable.size
+  claim if result is some(most) {
     every visit in @roster.visits {
       day = start + visit.offset
-      day < @usable.size and @roster.day_fits(day, @usable[day])
+      day < @usable.size
+        and @used[day] + cost(visit, @roster.spacing, others) - @usable[day] <= most
     }
+  }
+
+  var most = 0
+  for visit in @roster.visits {
+    day = start + visit.offset
+    if day >= @usable.size { return none }
+    over = @used[day] + visit.cost_of_another(others, @roster.spacing) - @usable[day]
+    if over > longest_pause { return none }
+    most = max(most, over)
+  }
+
+  most
+}
+
+// Whether each of the newest recruit's days fits. They're in the roster, but not yet in `used`.
+fn Placement.fits_in_some_order(self, start: Size, others: Size) -> Bool {
+  proved require @used.size == @usable.size and every visit in @roster.visits {
+    day = start + visit.offset
+    day < @used.size and @roster.load_on(day) == @used[day] + cost(visit, @roster.spacing, others)
+  }
+
+  claim result == every visit in @roster.visits {
+    @roster.day_fits(start + visit.offset, @usable[start + visit.offset])
   }
 
   @roster.visits.all(visit => {
     day = start + visit.offset
-    if day >= @usable.size { return false }
     used = @used[day] + visit.cost_of_another(others, @roster.spacing)
-
-    // A day that's over by more than the longest pause needn't be tried in any order.
-    used - longest_pause <= @usable[day] and @roster.check_day_fits(day, used, @usable[day])
+    @roster.check_day_fits(day, used, @usable[day])
   })
 }
 

@@ -39,11 +39,8 @@ pub type Timetable {
   claim @leads.size == @openings.size
   claim every starts in @placed { starts_all(@visits, starts, starts.sum(), @openings.size) }
   claim every day, opening in @openings {
-    Roster { visits: @visits, spacing: @term.spacing(), placed: @placed }.ends_in_time(
-      day,
-      @leads[day],
-      usable_in(opening, @term.spacing()),
-    ) and @slot_counts[day] == slots_needed(@visits, @placed, day)
+    @roster().ends_in_time(day, @leads[day], usable_in(opening, @term.spacing()))
+      and @slot_counts[day] == slots_needed(@visits, @placed, day)
   }
   claim every day, lead in @leads {
     every starts in @placed {
