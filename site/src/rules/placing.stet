@@ -35,7 +35,10 @@ pub fn place(
 
   // Every recruit is placed, and no day is asked for more than it can hold.
   claim if result is some(it) {
-    it.is_for(visits, spacing, usable, conditions)
+    it.roster.visits == visits
+      and it.roster.spacing == spacing
+      and it.roster.placed.size == conditions
+      and it.usable == usable
       and (every starts in it.roster.placed {
         starts_all(visits, starts, recruits_each, usable.size)
       })
@@ -59,7 +62,6 @@ pub fn place(
 
   for round in 0..recruits_each {
     for condition in 0..conditions {
-      invariant placement.is_for(visits, spacing, usable, conditions)
       invariant placement.counts_its_minutes() and placement.every_day_fits()
       invariant every at, starts in placement.roster.placed {
         starts_all(visits, starts, round + Int(at < condition), usable.size)

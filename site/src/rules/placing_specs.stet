@@ -121,16 +121,3 @@ pub spec fn Placement.counts_its_minutes(self) -> Bool {
     and (every starts in @roster.placed { starts.size == @usable.size })
     and every day in 0..@usable.size { @used[day] == @roster.load_on(day) }
 }
-
-pub spec fn Placement.is_for(
-  self,
-  visits: [Visit],
-  spacing: Spacing,
-  usable: [Size],
-  conditions: Int,
-) -> Bool {
-  @roster.visits == visits
-    and @roster.spacing == spacing
-    and @usable == usable
-    and @roster.placed.size == conditions
-}
