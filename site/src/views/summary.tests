@@ -4,6 +4,7 @@ import ./helpers { checks_heading, enter, open_mended, open_with, press_example_
 
 with test_tabs
 
+// README.md walks through this.
 test "the example is ready after its three fixes" {
   tab = open_tab("/")
   expect tab.texts(css(".figures dd")) == ["108", "563", "75", "135"]
@@ -14,6 +15,8 @@ test "the example is ready after its three fixes" {
   expect checks_heading(tab) == "Ready to send" and tab.count(css(".dot")) == 0
   tab.click("See the request")
   expect tab.has_text(css(".stamp"), "Ready to send")
+  expect tab.texts(css(".letter dd"))[4..8].map(it => Text(it.cut(',').0))
+    == ["108", "90 after 15% dropout", "135", "162"]
   expect tab.has_text(css(".sheet"), "in the lab and takes about 60 minutes. The second")
 }
 
