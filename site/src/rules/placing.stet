@@ -18,8 +18,8 @@ pub type Starts = List<Size>
 pub data Roster { visits: List<Visit>, spacing: Spacing, placed: List<Starts> }
 
 // The lists go by day, and count minutes from the first time when a slot may start. `usable` runs
-// to closing. `used` runs to where one more slot would start, so it includes the pause after the
-// last slot. That pause isn't needed, and may run past closing.
+// to closing. `used` counts each slot with its pause, which is its reset and any wait for a quarter
+// hour. The last slot needs no pause, so `used` may pass `usable` by that much.
 pub data Placement { roster: Roster, usable: List<Size>, used: List<Int> }
 
 // Takes the conditions in turn, and gives each recruit the earliest start that fits. It's none if
@@ -93,8 +93,7 @@ fn Placement.book_earliest(edit self, condition: Size, from: Size, longest_pause
     others = @roster.placed[condition][start]
     overrun = @overrun(start, others, longest_pause) else continue
 
-    // Which slot ends a day can depend on this recruit, so they're counted while the days are
-    // tried.
+    // Which slot ends a day can depend on this recruit, so they're counted before it's tried.
     @roster.placed[condition][start] += 1
     proof one_more_start(old @roster, @roster, condition, start)
     proof each_day_has_one_visit(@roster.visits, @roster.spacing, start, others)
